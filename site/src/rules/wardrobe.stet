@@ -54,6 +54,13 @@ pub data Costume {
   is_uniform: Bool = false,
 }
 
+// The costume's kinds, once each, in the order that they're put on.
+pub fn Costume.layers(self) -> List<Kind> {
+  claim every kind: Kind { result.has(kind) == @kinds.has(kind) }
+
+  Kind.all.filter(kind => @kinds.has(kind))
+}
+
 pub type Allowance = Int where 0 <= it <= 50, "Use whole centimeters, from 0 to 50."
 
 // One physical garment.

@@ -1,0 +1,63 @@
+// A small company that tests can build up a line at a time.
+import ./fit { Body, Measure, Ranges, Span }
+import ./register { Register }
+import ./show { Dance, DanceId, Length, Seconds, Show, ShowId, Slot }
+import ./wardrobe { Costume, CostumeId, Dancer, DancerId, Kind, Piece, PieceId }
+
+pub data Company { register: Register, show_id: ShowId, costume: CostumeId }
+
+// There's one costume and one show, whose clothes take three minutes to change hands.
+pub fn Company.new(
+  kinds: List<Kind> = [:skirt],
+  matched: List<Kind> = [],
+  is_uniform: Bool = false,
+) -> Company {
+  var register = Register()
+  costume = register.add_costume(Costume { name: "Jalisco", kinds, matched, is_uniform })
+  show_id = register.add_show(Show { name: "Gala" })
+  Company { register, show_id, costume }
+}
+
+pub fn Company.show(self) -> Show { @register.shows.get(@show_id) else panic("no show") }
+
+pub fn Company.dancer(edit self, name: Str, waist: Int, wore: List<PieceId> = []) -> DancerId {
+  var body = Body()
+  body[:waist] = waist
+  @register.add_dancer(Dancer { name, body, wore })
+}
+
+// Every piece is sized by the waist, to keep the tests short.
+pub fn Company.piece(
+  edit self,
+  tag: Str,
+  low: Int,
+  high: Int,
+  kind: Kind = :skirt,
+  set: Text? = none,
+  allowance: Int = 0,
+) -> ignorable PieceId {
+  var ranges = Ranges()
+  ranges[:waist] = Span { low, high }
+  @register.add_piece(Piece { tag, kind, costumes: [@costume], set, ranges, allowance })
+}
+
+// Adds a dance of 100 seconds to the end of the show.
+pub fn Company.dance(edit self, dancers: [DancerId], pause: Seconds = 30) -> ignorable DanceId {
+  id = DanceId(@register.new_id())
+  cast = Map.of(dancers, dancer => (dancer, @costume))
+  title = "Dance {@show().dances.size + 1}"
+  @register.change_show(@show_id, it => it.dances.push(Dance {
+    id,
+    title,
+    length: 100,
+    pause,
+    cast,
+  }))
+
+  id
+}
+
+pub fn Company.pin(edit self, dance: DanceId, dancer: DancerId, piece: PieceId) {
+  kind = @register.pieces.get(piece)?.kind else panic("no such piece")
+  @register.pin(@show_id, Slot { dance, dancer, costume: @costume, kind }, piece)
+}
