@@ -18,7 +18,7 @@ pub data Need {
   matching: Matching,
   body: Body,
   pin: PieceId?,
-}
+} where 0 <= start < end
 
 fn matching_of(costume: Costume, kind: Kind) -> Matching {
   claim (result != :free) == costume.matched.has(kind)

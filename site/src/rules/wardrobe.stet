@@ -76,6 +76,3 @@ pub data Piece {
   allowance: Allowance = 0,
   is_in_repair: Bool = false,
 }
-
-// A piece that's in no set matches nothing.
-pub fn Piece.matches(self, other: Piece) -> Bool { @set is not none and @set == other.set }
