@@ -1,0 +1,209 @@
+// The scratch paper that the search works on: a plan that can be changed, scored and rewound.
+// Needs, pieces, sets and groups are all known here by their positions, which is faster than ids.
+import ./fit { Body }
+import ./needs { Need, can_share, must_match }
+import ./plan { Plan }
+import ./wardrobe { Dancer, DancerId, Piece, PieceId }
+
+// Each aim outweighs any likely amount of those below it.
+const reward_for_need_met = 1_000_000_000
+const reward_for_worn_before = 10_000
+const cost_of_another_piece = 2
+const cost_of_sharing = 1
+
+pub data Choice { piece: Size, was_worn_before: Bool }
+
+// Needs that have to be met from one set. A need that matches nothing is a group by itself.
+pub data Group {
+  members: List<Size>,
+  // The sets worth trying, where none stands for any piece at all.
+  sets: List<Size?> = [],
+  chosen: Size? = none,
+}
+
+type Undo = wore(need: Size, piece: Size?) | chose(group: Size, set: Size?)
+
+pub type Draft {
+  pub readonly needs: List<Need>,
+  pub readonly choices: List<List<Choice>>,
+  pub readonly groups: List<Group>,
+  pub readonly group_of: List<Size>,
+  pub readonly set_of: List<Size>,
+  pub readonly worn: List<Size?>,
+  pub readonly score: Int = 0,
+  ids: List<PieceId>,
+  wearers: List<List<Size>>,
+  journal: List<Undo> = [],
+}
+
+// Starts from a plan that has only the keeper's pins in it.
+pub fn Draft.new(pinned: Plan, dancers: Map<DancerId, Dancer>) -> Draft {
+  (ids, pieces) = (pinned.pieces.keys(), pinned.pieces.values())
+  (groups, group_of) = group_needs(pinned.needs)
+  var draft = Draft {
+    needs: pinned.needs,
+    choices: pinned.needs.map(need => choices_for(need, ids, pieces, dancers)),
+    groups,
+    group_of,
+    set_of: number_sets(pieces),
+    worn: List.filled(pinned.needs.size, none),
+    wearers: List.filled(ids.size, []),
+    ids,
+  }
+
+  for need, given in pinned.given {
+    if given is some(id) { draft.wear(need, draft.ids.find(id)) }
+  }
+
+  for group in 0..draft.groups.size {
+    draft.groups[group].sets = draft.sets_for(draft.groups[group].members)
+  }
+
+  draft
+}
+
+// A set is numbered by its first piece, so a piece that's in no set is a set of its own.
+fn number_sets(pieces: [Piece]) -> List<Size> {
+  var firsts = Map<Text, Size>(), numbers = List<Size>()
+  for at, piece in pieces {
+    numbers.push(if piece.set is some(name) { firsts.get_or_insert(name, at) } else { at })
+  }
+
+  numbers
+}
+
+fn group_needs(all: [Need]) -> (List<Group>, List<Size>) {
+  var groups = List<Group>(), group_of = List<Size>()
+  for at, need in all {
+    found = groups.find_last_where(group => must_match(all[group.members[0]], need))
+    group_of.push(found else groups.size)
+    if found is some(group) {
+      groups[group].members.push(at)
+    } else {
+      groups.push(Group { members: [at] })
+    }
+  }
+
+  (groups, group_of)
+}
+
+// The pieces that would do for a need, with the most comfortable first.
+fn choices_for(
+  need: Need,
+  ids: [PieceId],
+  pieces: [Piece],
+  dancers: Map<DancerId, Dancer>,
+) -> List<Choice> {
+  var found = List<Choice>()
+  if need.pin is not none { return found }
+
+  dancer = dancers.get(need.slot.dancer) else panic("a need is for a dancer in the register")
+  for at, piece in pieces {
+    if need.accepts(piece) {
+      found.push(Choice { piece: at, was_worn_before: dancer.wore.has(ids[at]) })
+    }
+  }
+
+  found.sort_by(choice => distance_from_middle(pieces[choice.piece], need.body))
+  found
+}
+
+fn distance_from_middle(piece: Piece, body: Body) -> Int {
+  var total = 0
+  for measure, span in piece.ranges {
+    if body.get(measure) is some(size) { total += (Int(span.low) + span.high - size * 2).abs() }
+  }
+
+  total
+}
+
+// A pin decides its group's set. So does one that's held back, since the keeper may yet free it.
+fn Draft.sets_for(self, members: [Size]) -> List<Size?> {
+  if members.size == 1 { return [none] }
+
+  honored = members.filter_map(need => @worn[need])
+  wanted = members.filter_map(need => @ids.find(try @needs[need].pin))
+  if (honored.first() else wanted.first()) is some(piece) { return [@set_of[piece]] }
+
+  var sets = List<Size?>()
+  for choice in members.flat_map(need => @choices[need]) {
+    if not sets.has(@set_of[choice.piece]) { sets.push(@set_of[choice.piece]) }
+  }
+
+  sets
+}
+
+pub fn Draft.is_pinned(self, need: Size) -> Bool { @needs[need].pin is not none }
+
+// Those who have this piece too near in time for it to serve `need` as well.
+pub fn Draft.rivals(self, need: Size, piece: Size) -> List<Size> {
+  @wearers[piece].filter(other => not can_share(@needs[need], @needs[other]))
+}
+
+// The pieces in its group's chosen set that would do for an open need, with the best first.
+pub fn Draft.options(self, need: Size) -> List<Size> {
+  set = @groups[@group_of[need]].chosen
+  var pieces = @choices[need].map(choice => choice.piece)
+  pieces.retain(piece => set is none or set == @set_of[piece])
+  pieces.sort_by(piece => -@gain(need, piece))
+  pieces
+}
+
+pub fn Draft.was_worn_before(self, need: Size, piece: Size) -> Bool {
+  @choices[need].any(choice => choice.piece == piece and choice.was_worn_before)
+}
+
+// What the score would rise by if an open need got this piece.
+fn Draft.gain(self, need: Size, piece: Size) -> Int {
+  dancer = @needs[need].slot.dancer
+  var gain = reward_for_need_met
+  if @was_worn_before(need, piece) { gain += reward_for_worn_before }
+  if not @wearers[piece].any(other => @needs[other].slot.dancer == dancer) {
+    gain -= cost_of_another_piece
+    if not @wearers[piece].is_empty() { gain -= cost_of_sharing }
+  }
+
+  gain
+}
+
+pub fn Draft.wear(edit self, need: Size, piece: Size?) {
+  @journal.push(:wore(need, @worn[need]))
+  @put(need, piece)
+}
+
+fn Draft.put(edit self, need: Size, piece: Size?) {
+  if copy @worn[need] is some(before) {
+    @wearers[before].retain(other => other != need)
+    @score -= @gain(need, before)
+  }
+
+  @worn[need] = piece
+  if piece is some(after) {
+    @score += @gain(need, after)
+    @wearers[after].push(need)
+  }
+}
+
+// Takes back all that the page gave a group, so that it can start again in this set.
+pub fn Draft.start_over(edit self, group: Size, set: Size?) {
+  for need in copy @groups[group].members {
+    if not @is_pinned(need) { @wear(need, none) }
+  }
+
+  @journal.push(:chose(group, @groups[group].chosen))
+  @groups[group].chosen = set
+}
+
+// Marks a moment that `rewind` can go back to.
+pub fn Draft.mark(self) -> Size { @journal.size }
+
+pub fn Draft.rewind(edit self, mark: Size) {
+  while @journal.size > mark {
+    match @journal.pop() else break {
+      :wore(need, piece) => @put(need, piece)
+      :chose(group, set) => @groups[group].chosen = set
+    }
+  }
+}
+
+pub fn Draft.proposal(self) -> List<PieceId?> { @worn.map(piece => piece.map(at => @ids[at])) }
