@@ -1,0 +1,31 @@
+// Plans a show from the register. Every plan that the page shows comes from here.
+import ./needs { covers_dance, is_faithful }
+import ./plan { Plan }
+import ./register { Register }
+import ./search
+import ./show { Show }
+
+pub fn plan_show(register: Register, show: Show) -> Plan {
+  // The plan is for this show and this wardrobe, and leaves nobody out.
+  claim identical(result.pieces, register.pieces)
+  claim every need in result.needs { is_faithful(need, register, show) }
+  claim every position in 0..show.dances.size {
+    covers_dance(result.needs, register, show, position)
+  }
+
+  // The keeper's assignments stay put, and a gap is only left where no piece can be added.
+  claim every at in 0..result.needs.size { result.respects_pin(at) and result.is_settled(at) }
+
+  // Whatever the changing times are, nobody in a dance wears what another is wearing in it.
+  claim every i, a in result.needs {
+    every j, b in result.needs {
+      if a.position == b.position and a.slot.dancer != b.slot.dancer {
+        result.given[i] is none or result.given[i] != result.given[j]
+      }
+    }
+  }
+
+  var planned = plan.with_pins(needs.needs_of(register, show), register.pieces)
+  planned.complete(search.propose(planned, register.dancers))
+  planned
+}

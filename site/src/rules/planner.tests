@@ -1,0 +1,96 @@
+import ./company { Company }
+import ./wardrobe
+
+// The tag of the piece for each need, or a dash for a gap.
+fn tags(company: Company) -> Text {
+  planned = plan_show(company.register, company.show())
+  planned.given.map(id => id.map(it => planned.pieces[it].tag) else "-").join(" ")
+}
+
+test "a dancer gives up the only skirt that fits someone else" {
+  var company = Company()
+  company.piece("wide", 60, 72)
+  company.piece("narrow", 50, 66)
+  company.dance([company.dancer("Ana", 66), company.dancer("Bea", 72)])
+  expect tags(company) == "narrow wide"
+}
+
+test "a dancer keeps what she wore before, though someone listed earlier fits it better" {
+  var company = Company()
+  hers = company.piece("hers", 60, 72)
+  company.piece("other", 64, 80)
+  company.dance([company.dancer("Ana", 66), company.dancer("Bea", 72, wore: [hers])])
+  expect tags(company) == "other hers"
+}
+
+test "dressing everyone matters more than what was worn before" {
+  var company = Company()
+  hers = company.piece("hers", 60, 72)
+  company.piece("other", 60, 66)
+  company.dance([company.dancer("Ana", 66, wore: [hers]), company.dancer("Bea", 72)])
+  expect tags(company) == "other hers"
+}
+
+test "a piece changes hands only if there's time" {
+  pause = each(179, 180)
+  var company = Company()
+  company.piece("red", 60, 72)
+  company.dance([company.dancer("Ana", 66)], pause: pause)
+  company.dance([company.dancer("Bea", 66)])
+  expect tags(company) == if pause == 180 { "red red" } else { "red -" }
+}
+
+test "a dancer keeps her piece through the show, and nothing is shared without need" {
+  var company = Company()
+  (ana, bea) = (company.dancer("Ana", 66), company.dancer("Bea", 66))
+  for tag in ["red", "blue"] { company.piece(tag, 60, 72) }
+  for dancer in [ana, bea, bea, ana] { company.dance([dancer], pause: 600) }
+  expect tags(company) == "red blue blue red"
+}
+
+test "a dancer moves to another set to free the one that fits someone else" {
+  var company = Company(kinds: [:blouse, :skirt], matched: [:blouse, :skirt])
+  for kind in [wardrobe.Kind.blouse, :skirt] {
+    company.piece("rosa", 60, 72, kind: kind, set: "Rosa")
+    company.piece("azul", 50, 66, kind: kind, set: "Azul")
+  }
+
+  company.dance([company.dancer("Ana", 66), company.dancer("Bea", 72)])
+  expect tags(company) == "azul azul rosa rosa"
+}
+
+test "half an outfit doesn't spoil a whole one" {
+  var company = Company(kinds: [:blouse, :skirt], matched: [:blouse, :skirt])
+  company.piece("blouse", 60, 80, kind: :blouse, set: "Rosa")
+  company.piece("skirt", 60, 70, set: "Rosa")
+  company.dance([company.dancer("Ana", 78), company.dancer("Bea", 66)])
+  expect tags(company) == "- - blouse skirt"
+}
+
+test "a line that has to match wears the set that dresses most of it" {
+  var company = Company(matched: [:skirt], is_uniform: true)
+  company.piece("rosa", 60, 72, set: "Rosa")
+  for _ in 0..2 { company.piece("azul", 60, 80, set: "Azul") }
+  company.dance(["Ana", "Bea", "Cleo"].map(name => company.dancer(name, 66)))
+  expect tags(company) == "azul azul -"
+}
+
+test "a pin stays put though it costs a gap, and brings the rest of its set" {
+  var company = Company(kinds: [:blouse, :skirt], matched: [:blouse, :skirt])
+  company.piece("rosa", 60, 72, kind: :blouse, set: "Rosa")
+  company.piece("azul", 60, 66, kind: :blouse, set: "Azul")
+  company.piece("azul", 60, 66, set: "Azul")
+  skirt = company.piece("rosa", 60, 72, set: "Rosa")
+  (ana, bea) = (company.dancer("Ana", 66), company.dancer("Bea", 72))
+  company.pin(company.dance([ana, bea]), ana, skirt)
+  expect tags(company) == "rosa rosa - -"
+}
+
+test "a piece that's in repair, or is for another costume, isn't chosen" {
+  var company = Company()
+  (torn, foreign) = (company.piece("torn", 60, 72), company.piece("foreign", 60, 72))
+  company.register.pieces[torn].is_in_repair = true
+  company.register.pieces[foreign].costumes = []
+  company.dance([company.dancer("Ana", 66)])
+  expect tags(company) == "-"
+}

@@ -1,0 +1,142 @@
+// Looks for a good way to hand out the pieces. It only proposes, and a Plan decides what to take,
+// so a mistake here can make a plan poorer but can't make it break a rule.
+import ./draft { Draft }
+import ./plan { Plan }
+import ./wardrobe { Dancer, DancerId, PieceId }
+
+// The most dancers that are asked, one after another, to give up a piece for someone else.
+const longest_chain = 40
+
+// An attempt contests each piece once in each dance, and moves each group once, so it always ends.
+type Attempt { contested: Set<(Size, Size)> = Set(), moved: Set<Size> = Set(), depth: Int = 0 }
+
+pub fn propose(pinned: Plan, dancers: Map<DancerId, Dancer>) -> List<PieceId?> {
+  var draft = Draft(pinned, dancers)
+
+  // Whole outfits come first, so that half of one never spoils another dancer's.
+  for group in 0..draft.groups.size {
+    mark = draft.mark()
+    improve(edit draft, group)
+    if not is_dressed(draft, group) { draft.rewind(mark) }
+  }
+
+  loop {
+    before = copy draft.score
+    for group in 0..draft.groups.size { improve(edit draft, group) }
+    for need in 0..draft.needs.size { reclaim(edit draft, need) }
+    if draft.score == before { return draft.proposal() }
+  }
+}
+
+fn open_needs(draft: Draft, group: Size) -> List<Size> {
+  draft.groups[group].members.filter(need => draft.worn[need] is none and not draft.is_pinned(need))
+}
+
+fn is_dressed(draft: Draft, group: Size) -> Bool { open_needs(draft, group).is_empty() }
+
+// Dresses a group from the best of its sets. Others are only disturbed if what's free won't do.
+fn improve(edit draft: Draft, group: Size) {
+  try_each_set(edit draft, group, may_displace: false)
+  if not is_dressed(draft, group) { try_each_set(edit draft, group, may_displace: true) }
+}
+
+fn try_each_set(edit draft: Draft, group: Size, may_displace: Bool) {
+  var best: Size? = none, best_score = copy draft.score
+  for at, set in copy draft.groups[group].sets {
+    mark = draft.mark()
+    draft.start_over(group, set)
+    fill(edit draft, group, may_displace)
+    if draft.score > best_score { (best, best_score) = (at, draft.score) }
+    draft.rewind(mark)
+  }
+
+  draft.start_over(group, copy draft.groups[group].sets[best else return])
+  fill(edit draft, group, may_displace)
+}
+
+fn fill(edit draft: Draft, group: Size, may_displace: Bool) {
+  for need in open_needs(draft, group) {
+    if may_displace {
+      var attempt = Attempt { moved: Set.of([group]) }
+      attempt.place(edit draft, need)
+    } else {
+      take_free_piece(edit draft, need)
+    }
+  }
+}
+
+fn take_free_piece(edit draft: Draft, need: Size) -> ignorable Bool {
+  options = draft.options(need)
+  piece = options.first_where(piece => draft.rivals(need, piece).is_empty()) else return false
+  draft.wear(need, piece)
+  true
+}
+
+// Wins back a piece that the dancer wore before, if the plan as a whole is better for it.
+fn reclaim(edit draft: Draft, need: Size) {
+  group = copy draft.group_of[need]
+  for choice in draft.choices[need].filter(it => it.was_worn_before) {
+    if draft.worn[need] is some(piece) and draft.was_worn_before(need, piece) { return }
+
+    set = copy draft.set_of[choice.piece]
+    if not draft.groups[group].sets.any(it => it is none or it == set) { continue }
+
+    (mark, before) = (draft.mark(), copy draft.score)
+    if draft.groups[group].members.size > 1 and draft.groups[group].chosen != set {
+      draft.start_over(group, set)
+    }
+
+    draft.wear(need, none)
+    var attempt = Attempt { moved: Set.of([group]) }
+    is_won = attempt.contest(edit draft, need, choice.piece)
+    if is_won { fill(edit draft, group, may_displace: true) }
+    if not is_won or draft.score <= before { draft.rewind(mark) }
+  }
+}
+
+// Meets a need from its group's set, by moving other dancers into other pieces if it has to.
+fn Attempt.place(edit self, edit draft: Draft, need: Size) -> ignorable Bool {
+  if take_free_piece(edit draft, need) { return true }
+  for piece in draft.options(need) {
+    if @contest(edit draft, need, piece) { return true }
+  }
+
+  false
+}
+
+// Takes a piece from those who have it, provided that all of them can be given something else.
+fn Attempt.contest(edit self, edit draft: Draft, need: Size, piece: Size) -> Bool {
+  key = (piece, copy draft.needs[need].position)
+  rivals = draft.rivals(need, piece)
+  if @depth == longest_chain or @contested.has(key) { return false }
+  if rivals.any(rival => draft.is_pinned(rival)) { return false }
+
+  @contested.add(key)
+  mark = draft.mark()
+  for rival in rivals { draft.wear(rival, none) }
+  draft.wear(need, piece)
+
+  @depth += 1
+  is_won = rivals.all(rival => @place(edit draft, rival) or @change_set(edit draft, rival))
+  @depth -= 1
+
+  if not is_won { draft.rewind(mark) }
+  is_won
+}
+
+// Meets a need by moving its whole group to another set, without losing anything that it has.
+fn Attempt.change_set(edit self, edit draft: Draft, need: Size) -> Bool {
+  group = copy draft.group_of[need]
+  if @moved.has(group) { return false }
+  @moved.add(group)
+
+  wanted = draft.groups[group].members.filter(it => it == need or draft.worn[it] is not none)
+  for set in draft.groups[group].sets.filter(it => it != draft.groups[group].chosen) {
+    mark = draft.mark()
+    draft.start_over(group, set)
+    if wanted.all(member => @place(edit draft, member)) { return true }
+    draft.rewind(mark)
+  }
+
+  false
+}
