@@ -1,0 +1,103 @@
+// Judges plans by the brief's own words, with none of the planner's helpers.
+import ./company { Company }
+import ./planner
+import ./show { Slot }
+import ./wardrobe { PieceId }
+import ./worlds { world }
+
+data Wearing { position: Size, slot: Slot, piece: PieceId }
+
+fn wearings(company: Company) -> List<Wearing> {
+  plan = planner.plan_show(company.register, company.show())
+  var all = List<Wearing>()
+  for at, need in plan.needs {
+    if plan.given[at] is some(piece) {
+      all.push(Wearing { position: need.position, slot: need.slot, piece })
+    }
+  }
+
+  all
+}
+
+fn fits(company: Company, slot: Slot, id: PieceId) -> Bool {
+  piece = company.register.pieces[id]
+  waist = company.register.dancers[slot.dancer].body[:waist]
+  piece.kind == slot.kind and piece.ranges[:waist].low <= waist <= piece.ranges[:waist].high
+}
+
+// Whether `b`, which is in the same dance as `a` or a later one, breaks a rule with it.
+fn clash(company: Company, a: Wearing, b: Wearing) -> Bool {
+  is_same_dancer = a.slot.dancer == b.slot.dancer
+  if a.position > b.position or a.slot == b.slot { return false }
+  if a.position < b.position {
+    dances = company.show().dances
+    var seconds = Int(dances[a.position].pause)
+    for between in dances[a.position + 1..b.position] { seconds += between.length + between.pause }
+    needed = if a.slot.kind == :hat { 45 } else { 180 }
+    return a.piece == b.piece and not is_same_dancer and seconds < needed
+  }
+
+  costume = company.register.costumes[company.costume]
+  (one, other) = (company.register.pieces[a.piece].set, company.register.pieces[b.piece].set)
+  are_matched = costume.matched.has(a.slot.kind) and costume.matched.has(b.slot.kind)
+  a.piece == b.piece
+    or (are_matched and (is_same_dancer or costume.is_uniform) and (one is none or one != other))
+}
+
+fn can_join(company: Company, all: [Wearing], new: Wearing) -> Bool {
+  not all.any(other => clash(company, new, other) or clash(company, other, new))
+}
+
+test "no plan breaks a rule" (seed: u32) {
+  company = world(seed)
+  all = wearings(company)
+  for wearing in all {
+    expect can_join(company, all, wearing)
+    match company.show().pins.get(wearing.slot) {
+      some(pinned) => expect wearing.piece == pinned
+      none => expect fits(company, wearing.slot, wearing.piece)
+    }
+  }
+}
+
+test "nobody gets a new piece while one that they wore before could take its place" (seed: u32) {
+  var company = world(seed)
+  company.register.shows[company.show_id].pins = Map()
+  all = wearings(company)
+  for wearing in all {
+    wore = company.register.dancers[wearing.slot.dancer].wore
+    if wore.has(wearing.piece) { continue }
+    for piece in wore.filter(it => fits(company, wearing.slot, it)) {
+      expect not can_join(company, all, Wearing { ..wearing, piece })
+    }
+  }
+}
+
+// The most of these slots that any plan can fill, found by trying every one.
+fn most_filled(company: Company, slots: [Slot], edit chosen: List<Wearing>) -> Int {
+  slot = slots.first() else return chosen.size
+  var most = most_filled(company, slots[1..], edit chosen)
+  for piece in company.register.pieces.keys() {
+    wearing = Wearing { position: 0, slot, piece }
+    if fits(company, slot, piece) and can_join(company, chosen, wearing) {
+      chosen.push(wearing)
+      most = max(most, most_filled(company, slots[1..], edit chosen))
+      chosen.pop()
+    }
+  }
+
+  most
+}
+
+test "in one dance with nothing to match, as many are dressed as possible" (seed: u32) {
+  var company = world(seed, most_dancers: 5, most_dances: 1)
+  company.register.shows[company.show_id].pins = Map()
+  company.register.costumes[company.costume].kinds = [:skirt]
+  company.register.costumes[company.costume].matched = []
+
+  dance = company.show().dances[0].id
+  slots = company.show().dances[0].cast
+    .map((dancer, costume) => Slot { dance, dancer, costume, kind: :skirt })
+  var chosen = List<Wearing>()
+  expect wearings(company).size == most_filled(company, slots, edit chosen)
+}
