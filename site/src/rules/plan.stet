@@ -13,7 +13,8 @@ pub type Plan {
   claim every i, a in @needs {
     every j, b in @needs {
       if @given[i] is not none and @given[i] == @given[j] and a.slot.dancer != b.slot.dancer {
-        a.end + b.changing_time <= b.start or b.end + a.changing_time <= a.start
+        needed = max(a.changing_time, b.changing_time)
+        a.end + needed <= b.start or b.end + needed <= a.start
       }
     }
   }
