@@ -1,0 +1,47 @@
+// A show's plan, with all that the page reads from it.
+import ./gaps { Gap }
+import ./handovers { Handover }
+import ./plan { Plan }
+import ./planner
+import ./racks { Outfit }
+import ./register { Register }
+import ./show { Show }
+import ./wardrobe { Piece }
+
+pub data Report {
+  plan: Plan,
+  outfits: List<Outfit>,
+  gaps: List<Gap>,
+  handovers: List<Handover>,
+  too_quick: List<Handover>,
+  // The places in the plan where a dancer has a piece that they wore in an earlier show.
+  familiar: Set<Size>,
+}
+
+pub fn report_on(register: Register, show: Show) -> Report {
+  plan = planner.plan_show(register, show)
+  open = gaps.gaps_in(plan)
+  var familiar = Set<Size>()
+  for at, need in plan.needs {
+    if plan.given[at] is some(id) and register.dancers[need.slot.dancer].wore.has(id) {
+      familiar.add(at)
+    }
+  }
+
+  Report {
+    outfits: racks.outfits_in(plan),
+    handovers: handovers.handovers_in(plan),
+    too_quick: handovers.too_quick(plan, open),
+    gaps: open,
+    familiar,
+    plan,
+  }
+}
+
+pub fn Report.piece_at(self, at: Size) -> read Piece? { @plan.pieces.get(try @plan.given[at]) }
+
+pub fn Report.given_count(self) -> Int { @plan.needs.size - @gaps.size }
+
+pub fn Report.gaps_in_dance(self, position: Size) -> List<Gap> {
+  @gaps.filter(gap => @plan.needs[gap.at].position == position)
+}
