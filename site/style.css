@@ -5,7 +5,10 @@
 
 :root { --font-heading: "Iowan Old Style", "Palatino Linotype", Palatino, Georgia, "Liberation Serif", serif; }
 
-main.flow { max-width: 82rem; }
 h1 { font-size: 2rem; }
 h2 { font-family: var(--font-heading); font-size: 1.4rem; }
 .brand { font-family: var(--font-heading); font-size: 1.3rem; }
+article.stack > * { margin-bottom: 0; }
+:root:has(:modal) { overflow: hidden; }
+dialog.roomy { width: min(42rem, 100vw - 2rem); max-width: none; }
+.tools { --gap: 0; }

@@ -1,15 +1,48 @@
 // The register as it's saved in this browser, and the plan for the show that's open.
 import storage
+import extra/undo { History }
 import ./rules/register as registers { Register }
 import ./rules/report as reports
 import ./rules/show as shows { Show, ShowId }
 import ./sample
 
-live saved = storage.slot("wardrobe", sample.company(), area: :unsent)
+var history = History<Register>.new(max_steps: 100)
+
+// Undoing past another tab's change would erase it.
+live saved =
+  storage.slot("wardrobe", sample.company(), area: :unsent, on.outside_change: @history.clear())
 
 pub live register: Register = @saved.value
+pub live can_undo = @history.can_undo()
+pub live can_redo = @history.can_redo()
 
 // This is none while the register has no shows.
 pub live show_id: ShowId? = @register.shows.keys().last()
 pub live show: Show = if @show_id is some(id) { @register.shows[id] } else { Show { name: "" } }
 pub live report = reports.report_on(@register, @show)
+
+// Saves a change, as one step that can be undone.
+pub fn change(make_change: pure fn(edit Register)) {
+  before = @saved.change(it => {
+    earlier = copy it
+    make_change(edit it)
+    earlier
+  })
+
+  if before != @saved.value { @history.record(before) }
+}
+
+pub fn change_show(make_change: pure fn(edit Show)) {
+  id = copy (@show_id else return)
+  change(it => it.change_show(id, make_change))
+}
+
+pub fn undo() {
+  var value = copy @register
+  if @history.undo(edit value) { @saved.set(value) }
+}
+
+pub fn redo() {
+  var value = copy @register
+  if @history.redo(edit value) { @saved.set(value) }
+}

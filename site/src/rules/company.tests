@@ -59,5 +59,5 @@ pub fn Company.dance(edit self, dancers: [DancerId], pause: Seconds = 30) -> ign
 
 pub fn Company.pin(edit self, dance: DanceId, dancer: DancerId, piece: PieceId) {
   kind = @register.pieces.get(piece)?.kind else panic("no such piece")
-  @register.pin(@show_id, Slot { dance, dancer, costume: @costume, kind }, piece)
+  @register.shows[@show_id].pins[Slot { dance, dancer, costume: @costume, kind }] = piece
 }

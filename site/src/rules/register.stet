@@ -1,6 +1,6 @@
 // Everything that the keeper has recorded. Plans are worked out from this, and are never stored.
 import json { Json }
-import ./show { Show, ShowId, Slot }
+import ./show { Show, ShowId }
 import ./wardrobe { Costume, CostumeId, Dancer, DancerId, Piece, PieceId }
 
 pub data Register {
@@ -50,12 +50,4 @@ pub fn Register.add_show(edit self, take show: Show) -> ignorable ShowId {
 // Does nothing if the show has gone, as when another tab has deleted it.
 pub fn Register.change_show(edit self, id: ShowId, change: fn(edit Show)) {
   if edit @shows.get(id) is some(show) { change(edit show) }
-}
-
-pub fn Register.pin(edit self, show: ShowId, slot: Slot, piece: PieceId) {
-  @change_show(show, it => it.pins[slot] = piece)
-}
-
-pub fn Register.unpin(edit self, show: ShowId, slot: Slot) {
-  @change_show(show, it => it.pins.retain((other, _) => other != slot))
 }

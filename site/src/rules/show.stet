@@ -47,6 +47,8 @@ pub fn Show.start_of(self, position: Size) -> Int {
 // The pause after the last dance isn't part of the show.
 pub fn Show.running_time(self) -> Int { @start_of(@dances.size) - (@dances.last()?.pause else 0) }
 
+pub fn Show.unpin(edit self, slot: Slot) { @pins.retain((other, _) => other != slot) }
+
 test "the clock counts dances and the pauses between them" {
   show = Show {
     name: "Gala",

@@ -2,6 +2,7 @@
 import ../clock
 import ../rules/show { Dance, DanceId }
 import ../store
+import ./cast { Cast }
 import ./stage { Stage }
 
 pub view Program() {
@@ -59,5 +60,6 @@ view DanceDetail(dance: Dance, position: Size) {
   <article class="stack" id="dance">
     <header class="row"><h2>"{position + 1}. {dance.title}"</h2></header>
     <Stage outfits={@outfits}/>
+    <Cast outfits={@outfits}/>
   </article>
 }

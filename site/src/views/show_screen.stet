@@ -3,6 +3,7 @@ import locale
 import ../app { Layout }
 import ../clock
 import ../store
+import ./picker { Picker }
 import ./program { Program }
 
 view ShowScreen() at "/" in Layout {
@@ -17,4 +18,5 @@ view ShowScreen() at "/" in Layout {
     </hgroup>
   </header>
   <Program/>
+  <Picker/>
 }

@@ -1,0 +1,58 @@
+// Who wears what in one dance. Each piece is a button, which opens the picker.
+import icons { Icon }
+import ../rules/racks { Outfit }
+import ../store
+import ./picker
+import ./swatch { Swatch }
+import ./words
+
+pub view Cast(outfits: [Outfit]) {
+  if outfits.is_empty() { return }
+  <p class="legend muted">
+    <span>"Choose any piece to pin your own."</span>
+    <span><Icon name={icons.history}/>"worn before"</span>
+    <span><Icon name={icons.arrow_left_right}/>"handed over"</span>
+    <span><Icon name={icons.pin}/>"pinned"</span>
+  </p>
+  <ul class="cast">
+    for outfit in outfits key outfit.dancer {
+      <li>
+        <div class="who">
+          <strong>{store.register.dancers[outfit.dancer].name}</strong>
+          <small class="muted">{store.register.costumes[outfit.costume].name}</small>
+        </div>
+        <div class="pieces">
+          for at in outfit.needs key store.report.plan.needs[at].slot.kind {
+            <PieceButton at={at}/>
+          }
+        </div>
+      </li>
+    }
+  </ul>
+}
+
+view PieceButton(at: Size) {
+  need = store.report.plan.needs[at]
+  piece = store.report.piece_at(at)
+
+  <button
+    class="piece"
+    class.open={piece is none}
+    class.pinned={need.pin is not none}
+    aria-label="{words.dancer_at(at)}'s {words.kind_at(at)}: {piece?.tag else "none"}"
+    on.click={picker.open(need.slot)}
+  >
+    if piece is some(given) {
+      <Swatch dye={given.dye}/>
+      <span>"{need.slot.kind.label} " <b>{given.tag}</b></span>
+    } else {
+      <Icon name={icons.circle_dashed}/>
+      <span>"No {words.kind_at(at)}"</span>
+    }
+    if store.report.familiar.has(at) { <Icon class="mark familiar" name={icons.history}/> }
+    if store.report.handovers.any(it => it.to == at) {
+      <Icon class="mark handed" name={icons.arrow_left_right}/>
+    }
+    if need.pin is not none { <Icon class="pin" name={icons.pin}/> }
+  </button>
+}

@@ -1,0 +1,90 @@
+// The dialog in which the keeper pins a piece to a slot, or takes a pin out.
+import icons { Icon }
+import widgets/dialog
+import ../rules/fit { Measure }
+import ../rules/gaps { Candidate }
+import ../rules/show { Slot }
+import ../rules/wardrobe { PieceId }
+import ../store
+import ./swatch { Swatch }
+import ./words
+
+var opened: Slot? = none
+
+pub fn open(slot: Slot) { @opened = slot }
+
+fn set_pin(piece: PieceId?) {
+  slot = @opened.take() else return
+  store.change_show(show => if piece is some(id) { show.pins[slot] = id } else { show.unpin(slot) })
+}
+
+pub view Picker() {
+  at = store.report.plan.needs.find_where(need => need.slot == @opened) else return
+  need = store.report.plan.needs[at]
+  title = "{need.slot.kind.label} for {words.dancer_at(at)}"
+  sizes = Measure.all.filter_map(measure => "{measure.name} {try need.body.get(measure)}")
+  candidates = gaps.candidates(store.report.plan, at)
+
+  <dialog.Dialog class="roomy" aria-label={title} on.close={@opened = none}>
+    <hgroup>
+      <h2>{title}</h2>
+      <p>
+        "{words.dance_at(at)} · {if sizes.is_empty() { "not measured yet" } else { sizes.join(", ") }}"
+      </p>
+    </hgroup>
+    if candidates.is_empty() {
+      <p class="empty">"The wardrobe has no {words.kind_at(at)} for this costume."</p>
+    } else {
+      <p class="muted">"A pinned piece stays put, and everyone else is planned around it."</p>
+    }
+    <ul class="list">
+      for candidate in candidates { <Choice at={at} candidate={candidate}/> }
+    </ul>
+    <footer><button on.click={@opened = none}>"Close"</button></footer>
+  </dialog.Dialog>
+}
+
+view Choice(at: Size, candidate: Candidate) {
+  plan = store.report.plan
+  piece = plan.pieces[candidate.id]
+
+  // A new pin isn't allowed to push out an older one.
+  is_taken = candidate.obstacles.any(it => gaps.is_from_pin(plan, it))
+
+  <li class="choice">
+    <div>
+      <span class="row name">
+        <Swatch dye={piece.dye}/>
+        <strong>{piece.tag}</strong>
+        if piece.set is some(set) { <span>{set}</span> }
+        if plan.given[at] == candidate.id { <span class="badge primary">"Wearing now"</span> }
+        if store.register.dancers[plan.needs[at].slot.dancer].wore.has(candidate.id) {
+          <span class="badge">"Worn before"</span>
+        }
+      </span>
+      <small>{words.ranges_text(piece.ranges)}</small>
+      if candidate.obstacles.is_empty() {
+        <span class="verdict success">"It fits, and nobody else needs it then."</span>
+      } else {
+        <span class="verdict warning">
+          {words.explain(at, candidate.obstacles)}
+          if is_taken { " Another pin is in the way." }
+        </span>
+      }
+    </div>
+    if plan.needs[at].pin == candidate.id {
+      <button class="small" aria-label="Unpin {piece.tag}" on.click={set_pin(none)}>
+        <Icon name={icons.pin_off}/>"Unpin"
+      </button>
+    } else {
+      <button
+        class="small"
+        aria-label="Pin {piece.tag}"
+        disabled={is_taken}
+        on.click={set_pin(candidate.id)}
+      >
+        <Icon name={icons.pin}/>"Pin"
+      </button>
+    }
+  </li>
+}

@@ -1,0 +1,53 @@
+import test_tabs { BrowserTab, css, open_tab }
+
+with test_tabs
+
+fn outfit(tab: BrowserTab, row: Int) -> Text {
+  tab.texts(css(".cast li:nth-child({row}) .piece")).join(", ")
+}
+
+test "each dancer's pieces are listed, with what she wore before" {
+  tab = open_tab("/")
+  expect outfit(tab, 2) == "Blouse JB-5, Skirt JF-5, Headpiece TR-5"
+  expect tab.count(css(".cast li:nth-child(2) .familiar")) == 3
+  expect outfit(tab, 4) == "Blouse JB-6, No skirt, Headpiece TR-6"
+}
+
+test "a pin brings its set, moves whoever had it, and lasts until it's taken out" {
+  tab = open_tab("/")
+  tab.click("Citlali Ruiz's skirt: JF-4")
+  tab.click("Pin JF-6")
+  tab.reload()
+  expect outfit(tab, 3) == "Blouse JB-6, Skirt JF-6, Headpiece TR-4"
+  expect outfit(tab, 4) == "Blouse JB-4, No skirt, Headpiece TR-6"
+
+  tab.click("Citlali Ruiz's skirt: JF-6")
+  tab.click("Unpin JF-6")
+  expect outfit(tab, 3) == "Blouse JB-4, Skirt JF-4, Headpiece TR-4"
+}
+
+test "the picker says what's wrong with a piece, and won't push out another pin" {
+  tab = open_tab("/")
+  tab.click("Renata Plascencia's skirt: none")
+  expect tab.texts(css(".verdict"))[0] == "It's 3 cm too tight at the waist."
+  expect tab.is_disabled("Pin JF-1")
+
+  tab.click("Pin JF-6")
+  expect outfit(tab, 4) == "Blouse JB-6, Skirt JF-6, Headpiece TR-6"
+}
+
+test "a pin can be undone and redone, but not after another tab's change" {
+  tab = open_tab("/")
+  expect tab.is_disabled("Undo")
+  tab.click("Renata Plascencia's skirt: none")
+  tab.click("Pin JF-6")
+  tab.press("ctrl+z")
+  expect tab.is_visible("No skirt")
+  tab.click("Redo")
+  expect not tab.is_visible("No skirt")
+
+  other = open_tab("/")
+  other.click("Lupita Arámbula's skirt: JF-1")
+  other.click("Unpin JF-1")
+  expect tab.count(css(".pinned")) == 1 and tab.is_disabled("Undo")
+}

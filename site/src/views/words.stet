@@ -1,0 +1,68 @@
+// Puts the open show's plan into words. Each `at` is a need's place in that plan.
+import unicode
+import ../clock
+import ../rules/fit { Measure, Ranges, Span }
+import ../rules/gaps { Obstacle }
+import ../rules/wardrobe { Kind, Piece }
+import ../store
+
+pub fn dancer_at(at: Size) -> Text {
+  store.register.dancers[store.report.plan.needs[at].slot.dancer].name
+}
+
+pub fn dance_at(at: Size) -> Text {
+  store.show.dances[store.report.plan.needs[at].position].title
+}
+
+pub fn kind_at(at: Size) -> Text { noun(store.report.plan.needs[at].slot.kind) }
+
+pub fn noun(kind: Kind) -> Text { unicode.lower(kind.label) }
+
+// Such as "Pink skirt".
+pub fn look_of(piece: Piece) -> Text { "{piece.dye.label} {noun(piece.kind)}" }
+
+pub fn span_text(span: Span) -> Text {
+  if span.low == span.high { "{span.low}" } else { "{span.low}–{span.high}" }
+}
+
+pub fn ranges_text(ranges: Ranges) -> Text {
+  parts = Measure.all.filter_map(measure => "{measure.name} {span_text(try ranges.get(measure))}")
+  if parts.is_empty() { "one size" } else { parts.join(", ") }
+}
+
+// Such as "a, b and c".
+pub fn listed(items: [Text]) -> Text {
+  if items.size < 2 { return items.join("") }
+  "{items[..items.size - 1].join(", ")} and {items[items.size - 1]}"
+}
+
+// Says what keeps a piece from the need at `at`, as whole sentences.
+pub fn explain(at: Size, obstacles: [Obstacle]) -> Text {
+  var sizes = List<Text>(), sentences = List<Text>()
+  for obstacle in obstacles {
+    match obstacle {
+      :misfit(:off(measure, excess)) => sizes.push(misfit_text(measure, excess))
+      :misfit(:unmeasured(measure)) =>
+        sentences.push("{dancer_at(at)} has no {measure.name} measurement.")
+      :in_repair => sentences.push("It's in repair.")
+      :on_stage(other) => sentences.push("{dancer_at(other)} has it in this dance.")
+      :too_quick(other, seconds, needed) => sentences.push(
+        "{dancer_at(other)} has it in {dance_at(other)}, which leaves {clock.write(seconds)} for a handover that takes {clock.write(needed)}."
+      )
+      // A whole line can be in another set, and saying so once is enough.
+      :other_set(other) => if obstacles.first_where(it => it is :other_set(_)) == obstacle {
+        sentences.push("It doesn't match {store.report.piece_at(other)?.tag else "the rest"}.")
+      }
+    }
+  }
+
+  if not sizes.is_empty() { sentences.insert(0, "It's {listed(sizes)}.") }
+  sentences.join(" ")
+}
+
+table misfit_text(measure: Measure, excess: Int) -> Text {
+  :height | 1.. => "{excess} cm too short"
+  :height | _   => "{-excess} cm too long"
+  _       | 1.. => "{excess} cm too tight at the {measure.name}"
+  _       | _   => "{-excess} cm too loose at the {measure.name}"
+}
