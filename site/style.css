@@ -12,3 +12,6 @@ article.stack > * { margin-bottom: 0; }
 :root:has(:modal) { overflow: hidden; }
 dialog.roomy { width: min(42rem, 100vw - 2rem); max-width: none; }
 .tools { --gap: 0; }
+.halves { --column-width: 22rem; --gap: 2.5rem; align-items: start; }
+.halves > * { --gap: 0.875rem; }
+.list > li small { white-space: normal; }

@@ -1,6 +1,7 @@
 // The register as it's saved in this browser, and the plan for the show that's open.
 import storage
 import extra/undo { History }
+import ./rules/alterations as alteration_rules
 import ./rules/register as registers { Register }
 import ./rules/report as reports
 import ./rules/show as shows { Show, ShowId }
@@ -20,6 +21,7 @@ pub live can_redo = @history.can_redo()
 pub live show_id: ShowId? = @register.shows.keys().last()
 pub live show: Show = if @show_id is some(id) { @register.shows[id] } else { Show { name: "" } }
 pub live report = reports.report_on(@register, @show)
+pub live alterations = alteration_rules.suggest(@register, @show, @report.plan)
 
 // Saves a change, as one step that can be undone.
 pub fn change(make_change: pure fn(edit Register)) {

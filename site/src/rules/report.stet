@@ -40,8 +40,19 @@ pub fn report_on(register: Register, show: Show) -> Report {
 
 pub fn Report.piece_at(self, at: Size) -> read Piece? { @plan.pieces.get(try @plan.given[at]) }
 
-pub fn Report.given_count(self) -> Int { @plan.needs.size - @gaps.size }
+pub fn Report.given_count(self) -> Int { @plan.given.count(id => id is not none) }
 
 pub fn Report.gaps_in_dance(self, position: Size) -> List<Gap> {
   @gaps.filter(gap => @plan.needs[gap.at].position == position)
+}
+
+// The pins that are honored, though the piece doesn't fit or is in repair.
+pub fn Report.doubtful_pins(self) -> List<Size> {
+  var found = List<Size>()
+  for at, need in @plan.needs {
+    pin = need.pin else continue
+    if @plan.given[at] == pin and not gaps.obstacles(@plan, at, pin).is_empty() { found.push(at) }
+  }
+
+  found
 }

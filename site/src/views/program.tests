@@ -7,7 +7,8 @@ test "the running order has each dance's start, and its gaps" {
   expect tab.texts(css(".starts"))
     == ["0:00", "4:00", "9:10", "13:00", "32:00", "36:10", "41:15", "44:55"]
   expect tab.texts(css(".dance .badge")) == ["1 gap", "2 gaps"]
-  expect tab.texts(css("hgroup p")) == ["Mar 14, 2027 · 8 dances · runs 48:45"]
+  expect tab.texts(css("hgroup p"))
+    == ["Mar 14, 2027 · 8 dances · runs 48:45 · 111 of 114 pieces assigned"]
 }
 
 test "the stage draws each dancer in her own pieces, and outlines what's missing" {

@@ -1,12 +1,19 @@
-// The screen for the show that's open.
+// The screen for the show that's open, with a tab for each way of reading its plan.
 import locale
+import widgets/tabs
 import ../app { Layout }
 import ../clock
 import ../store
+import ./gap_list { Gaps }
 import ./picker { Picker }
 import ./program { Program }
 
-view ShowScreen() at "/" in Layout {
+table Tab | label: Str {
+  program | "Program"
+  gaps    | "Gaps"
+}
+
+view ShowScreen(edit tab: Tab = :program) at "/" in Layout {
   <title>"{store.show.name} · Vestuario"</title>
   <header>
     <hgroup>
@@ -14,9 +21,36 @@ view ShowScreen() at "/" in Layout {
       <p>
         if store.show.date is some(day) { "{locale.date(day)} · " }
         "{store.show.dances.size.with_noun("dance", "dances")} · runs {clock.write(store.show.running_time())}"
+        " · {store.report.given_count()} of {store.report.plan.needs.size.with_noun("piece", "pieces")} assigned"
       </p>
     </hgroup>
   </header>
-  <Program/>
+  <tabs.Tabs
+    id="plan"
+    aria-label="The plan"
+    items={Tab.all}
+    selected={@tab}
+    on.select={@tab = value}
+  >
+    view label(choice) {
+      {choice.label}
+      if problems_in(choice) > 0 {
+        " " <span class="badge danger">{problems_in(choice)}</span>
+      }
+    }
+  </tabs.Tabs>
+  <tabs.Panel id="plan">
+    match @tab {
+      :program => <Program/>
+      :gaps => <Gaps/>
+    }
+  </tabs.Panel>
   <Picker/>
+}
+
+fn problems_in(tab: Tab) -> Int {
+  match tab {
+    :gaps => store.report.gaps.size
+    :program => 0
+  }
 }

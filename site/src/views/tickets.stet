@@ -1,0 +1,79 @@
+// The alterations, as tickets for whoever does the sewing.
+import icons { Icon }
+import widgets/toasts
+import ../rules/alterations { Alteration }
+import ../rules/fit { Measure }
+import ../rules/sewing
+import ../store
+import ./swatch { Swatch }
+import ./words
+
+pub view Tickets() {
+  <div class="stack" tabindex="-1">
+    <h2>"Alterations"</h2>
+    if store.report.gaps.is_empty() {
+      <p class="empty">"There's nothing to sew."</p>
+    } else if store.alterations.is_empty() {
+      <p class="empty">"No alteration was found that would fill a gap."</p>
+    } else {
+      <p class="muted">
+        "Done in this order, each fills the gaps that it names and opens none in this show."
+      </p>
+    }
+    for alteration in store.alterations { <Ticket alteration={alteration}/> }
+  </div>
+}
+
+// The next ticket slides up under the pointer, so the second half of a double click is ignored.
+view Ticket(alteration: Alteration) {
+  piece = alteration.before
+
+  <div class="card stack ticket">
+    <header>
+      <h3>
+        <Swatch dye={piece.dye}/>" {piece.tag} " <small class="muted">{words.look_of(piece)}</small>
+      </h3>
+      <button
+        class="small"
+        aria-label="Mark {piece.tag} as done"
+        on.click={if event.click_count < 2 { mark_done(alteration) }}
+      >
+        <Icon name={icons.check}/>"Mark as done"
+      </button>
+    </header>
+    for stitch in sewing.stitches(piece, alteration.after) {
+      <p class="stitch">
+        <Icon name={icons.scissors}/>
+        <span>
+          <strong>"{verb(stitch.measure, stitch.shift)} by {stitch.shift.abs()} cm"</strong>
+          ", so that it fits {words.span_text(stitch.after)} cm"
+        </span>
+      </p>
+    }
+    <ul class="fills muted">
+      for at in alteration.fills {
+        <li>"Fills {words.dancer_at(at)}'s {words.kind_at(at)} in {words.dance_at(at)}"</li>
+      }
+    </ul>
+  </div>
+}
+
+table verb(measure: Measure, shift: Int) -> Text {
+  :height | 1.. => "Let the hem down"
+  :height | _   => "Take the hem up"
+  _       | 1.. => "Let the {measure.name} out"
+  _       | _   => "Take the {measure.name} in"
+}
+
+fn mark_done(alteration: Alteration) {
+  store.change(register => {
+    if register.pieces.get(alteration.id) == alteration.before {
+      register.pieces[alteration.id] = alteration.after
+    }
+  })
+
+  toasts.show(
+    "{alteration.after.tag} now fits {words.ranges_text(alteration.after.ranges)}.",
+    kind: :success,
+  )
+}
