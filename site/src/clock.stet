@@ -1,6 +1,8 @@
 // Times as a stage manager writes them, in minutes and seconds.
 import ./rules/show { Seconds }
 
+pub const hint = "Write minutes and seconds, as in 3:30."
+
 pub fn write(seconds: Int) -> Text { "{seconds / 60}:{(seconds % 60).zero_pad(2)}" }
 
 // A bare "45" could be minutes or seconds, so it isn't guessed at.

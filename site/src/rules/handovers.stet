@@ -2,6 +2,7 @@
 import ./gaps { Gap }
 import ./needs { time_between }
 import ./plan { Plan }
+import ./show { DanceId, Seconds, Show }
 import ./wardrobe { PieceId }
 
 // `from` and `to` are the places in the plan of the two needs.
@@ -45,4 +46,13 @@ pub fn too_quick(plan: Plan, gaps: [Gap]) -> List<Handover> {
   }
 
   found
+}
+
+// Lengthens the pause before a piece is due on stage, just enough for its handover.
+pub fn make_time(edit show: Show, due_in: DanceId, seconds: Int) {
+  position = show.dances.find_where(dance => dance.id == due_in) else return
+  if position == 0 { return }
+
+  edit before = show.dances[position - 1]
+  before.pause = Seconds.of(before.pause + seconds) else return
 }

@@ -5,12 +5,14 @@ import ../app { Layout }
 import ../clock
 import ../store
 import ./gap_list { Gaps }
+import ./handover_list { Handovers }
 import ./picker { Picker }
 import ./program { Program }
 
-table Tab | label: Str {
-  program | "Program"
-  gaps    | "Gaps"
+table Tab   | label: Str {
+  program   | "Program"
+  handovers | "Handovers"
+  gaps      | "Gaps"
 }
 
 view ShowScreen(edit tab: Tab = :program) at "/" in Layout {
@@ -42,6 +44,7 @@ view ShowScreen(edit tab: Tab = :program) at "/" in Layout {
   <tabs.Panel id="plan">
     match @tab {
       :program => <Program/>
+      :handovers => <Handovers/>
       :gaps => <Gaps/>
     }
   </tabs.Panel>
@@ -51,6 +54,7 @@ view ShowScreen(edit tab: Tab = :program) at "/" in Layout {
 fn problems_in(tab: Tab) -> Int {
   match tab {
     :gaps => store.report.gaps.size
+    :handovers => store.report.too_quick.size
     :program => 0
   }
 }

@@ -24,7 +24,6 @@ pub view Tickets() {
   </div>
 }
 
-// The next ticket slides up under the pointer, so the second half of a double click is ignored.
 view Ticket(alteration: Alteration) {
   piece = alteration.before
 
@@ -33,11 +32,7 @@ view Ticket(alteration: Alteration) {
       <h3>
         <Swatch dye={piece.dye}/>" {piece.tag} " <small class="muted">{words.look_of(piece)}</small>
       </h3>
-      <button
-        class="small"
-        aria-label="Mark {piece.tag} as done"
-        on.click={if event.click_count < 2 { mark_done(alteration) }}
-      >
+      <button class="small" aria-label="Mark {piece.tag} as done" on.click={mark_done(alteration)}>
         <Icon name={icons.check}/>"Mark as done"
       </button>
     </header>

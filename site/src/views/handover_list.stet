@@ -1,0 +1,133 @@
+// The pieces that change hands backstage, with those that can't do so in time at the top.
+import fields
+import icons { Icon }
+import extra/data_table
+import widgets/toasts
+import ../clock
+import ../rules/handovers { Handover }
+import ../rules/show { Seconds }
+import ../store
+import ./timeline { Timeline }
+import ./words
+
+pub view Handovers() {
+  <div class="stack handovers">
+    <ChangingTimes/>
+    for handover in store.report.too_quick key (handover.from, handover.to, handover.piece) {
+      <TooQuick handover={handover}/>
+    }
+    if store.report.handovers.is_empty() and store.report.too_quick.is_empty() {
+      <p class="empty">"No piece has to change hands in this show."</p>
+    } else {
+      <h2>"Where the shared pieces go"</h2>
+      <Timeline/>
+      <h2>"Cue sheet"</h2>
+      <CueSheet/>
+    }
+  </div>
+}
+
+view ChangingTimes() {
+  <div class="row times">
+    <p>
+      <strong>"Changing time"</strong><br/>
+      <span class="muted">"From one dancer's exit in a piece to the next one's entrance."</span>
+    </p>
+    <TimeField
+      label="Clothes"
+      seconds={store.show.changing_time.clothes}
+      on.change={store.change_show(show => show.changing_time.clothes = value)}
+    />
+    <TimeField
+      label="Hats and accessories"
+      seconds={store.show.changing_time.accessories}
+      on.change={store.change_show(show => show.changing_time.accessories = value)}
+    />
+  </div>
+}
+
+// An entry that can't be read is put back to the time in force, so the field never misleads.
+view TimeField(label: Str, seconds: Seconds, on.change: Seconds) {
+  fn enter(text: Str) {
+    if clock.read(text) is some(entered) { return on.change(entered) }
+    toasts.show("“{text}” wasn't understood. {clock.hint}", kind: :error)
+  }
+
+  <label>{label} <input size="6" value={clock.write(seconds)} on.change={enter(value)}/></label>
+}
+
+view TooQuick(handover: Handover) {
+  tag = store.register.pieces[handover.piece].tag
+  missing = -handover.spare()
+  due_in = store.report.plan.needs[handover.to].slot.dance
+
+  <div class="alert danger too-quick">
+    <Icon name={icons.timer}/>
+    <div>
+      <strong>
+        "{tag} can't get from {words.dancer_at(handover.from)} to {words.dancer_at(handover.to)} in time."
+      </strong>
+      <p>
+        "There's {clock.write(handover.seconds)} between {words.dance_at(handover.from)} and {words.dance_at(handover.to)}, and it takes {clock.write(handover.needed)}."
+      </p>
+    </div>
+    <button
+      class="small"
+      aria-label="Add {clock.write(missing)} to the pause for {tag}"
+      on.click={store.change_show(show => handovers.make_time(edit show, due_in, missing))}
+    >
+      "Add {clock.write(missing)} to the pause"
+    </button>
+  </div>
+}
+
+data Cue {
+  id: Int,
+  piece: Text,
+  from: Text,
+  after: Text,
+  to: Text,
+  before: Text,
+  seconds: Int,
+  spare: Int,
+}
+
+Cue is fields.Fields
+
+const columns = [
+  data_table.column("piece", "Piece"),
+  data_table.column("from", "From"),
+  data_table.column("after", "After"),
+  data_table.column("to", "To"),
+  data_table.column("before", "For"),
+  data_table.column("seconds", "Time", numeric: true),
+  data_table.column("spare", "To spare", numeric: true),
+]
+
+fn cue_for(handover: Handover) -> Cue {
+  Cue {
+    id: handover.to,
+    piece: "{store.register.pieces[handover.piece].tag} {words.kind_at(handover.to)}",
+    from: words.dancer_at(handover.from),
+    after: words.dance_at(handover.from),
+    to: words.dancer_at(handover.to),
+    before: words.dance_at(handover.to),
+    seconds: handover.seconds,
+    spare: handover.spare(),
+  }
+}
+
+view CueSheet() {
+  live cues = store.report.handovers.map(handover => cue_for(handover))
+  live table = data_table.table(@cues, cue => "{cue.id}", columns, is_paged: false)
+
+  <data_table.Table table={@table} label="Cue sheet" empty="No handover can be made in time.">
+    view cell(cue, field) {
+      match field {
+        "seconds" => "{clock.write(cue.seconds)}"
+        "spare" => "{clock.write(cue.spare)}"
+        else => "{@table.cell_text(cue, field)}"
+      }
+    }
+  </data_table.Table>
+}

@@ -1,0 +1,43 @@
+import test_tabs { css, open_tab }
+
+with test_tabs
+
+test "a handover that's too quick is flagged, and a longer pause mends it" {
+  tab = open_tab("/")
+  tab.click("Handovers 1")
+  expect tab.texts(css(".too-quick strong"))
+    == ["RB-2 can't get from Citlali Ruiz to Renata Plascencia in time."]
+  expect tab.texts(css(".too-quick p"))
+    == ["There's 0:30 between La Bruja and Jarabe Michoacano, and it takes 0:45."]
+  expect tab.texts(css(".missed")) == ["Renata"]
+
+  tab.click("Add 0:15 to the pause for RB-2")
+  expect tab.count(css(".too-quick")) == 0 and tab.count(css(".missed")) == 0
+  expect tab.is_visible("Gaps 2")
+  tab.click("Program")
+  expect tab.is_visible("3:40, then a 0:45 pause")
+}
+
+// La Bamba ends at 17:00 and Jarabe Michoacano begins at 36:10, in a show of 48:45.
+test "the cue sheet and the timeline follow a rebozo from Lupita to Itzel" {
+  tab = open_tab("/?tab=handovers")
+  expect tab.texts(css("tbody tr"))
+    .has("RB-1 rebozo Lupita Arámbula La Bamba Itzel Navarro Jarabe Michoacano 19:10 18:25")
+
+  track = tab.bounding_box(css(".heads .track"))
+  turn = tab.bounding_box(css(".turn", text: "Itzel"))
+  expect ((turn.x - track.x) / track.width * 2925.0 - 2170.0).abs() < 5.0
+  expect (turn.width / track.width * 2925.0 - 260.0).abs() < 5.0
+}
+
+test "the changing time can be set, and a slip leaves it as it was" {
+  tab = open_tab("/?tab=handovers")
+  tab.type("Hats and accessories", "30")
+  tab.press("enter")
+  expect tab.is_visible("“30” wasn't understood. Write minutes and seconds, as in 3:30.")
+  expect tab.value("Hats and accessories") == "0:45"
+
+  tab.type("Hats and accessories", "0:30")
+  tab.press("enter")
+  expect tab.count(css(".too-quick")) == 0 and tab.value("Clothes") == "3:00"
+}
