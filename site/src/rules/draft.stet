@@ -31,8 +31,8 @@ pub type Draft {
   pub readonly set_of: List<Size>,
   pub readonly worn: List<Size?>,
   pub readonly score: Int = 0,
+  pub readonly wearers: List<List<Size>>,
   ids: List<PieceId>,
-  wearers: List<List<Size>>,
   journal: List<Undo> = [],
 }
 

@@ -48,6 +48,15 @@ test "a dancer keeps her piece through the show, and nothing is shared without n
   expect tags(company) == "red blue blue red"
 }
 
+test "a newcomer takes the spare, and not a piece that would go back and forth" {
+  var company = Company()
+  hers = company.piece("hers", 60, 72)
+  company.piece("spare", 60, 72)
+  (ana, bea) = (company.dancer("Ana", 66), company.dancer("Bea", 66, wore: [hers]))
+  for dancer in [ana, bea, ana] { company.dance([dancer], pause: 600) }
+  expect tags(company) == "spare hers spare"
+}
+
 test "a dancer moves to another set to free the one that fits someone else" {
   var company = Company(kinds: [:blouse, :skirt], matched: [:blouse, :skirt])
   for kind in [wardrobe.Kind.blouse, :skirt] {

@@ -24,6 +24,7 @@ pub fn propose(pinned: Plan, dancers: Map<DancerId, Dancer>) -> List<PieceId?> {
     before = copy draft.score
     for group in 0..draft.groups.size { improve(edit draft, group) }
     for need in 0..draft.needs.size { reclaim(edit draft, need) }
+    for need in 0..draft.needs.size { stop_sharing(edit draft, need) }
     if draft.score == before { return draft.proposal() }
   }
 }
@@ -92,6 +93,20 @@ fn reclaim(edit draft: Draft, need: Size) {
     if is_won { fill(edit draft, group, may_displace: true) }
     if not is_won or draft.score <= before { draft.rewind(mark) }
   }
+}
+
+// Moves a dancer out of a shared piece in all of their dances at once, if that saves handovers.
+// Moving in one dance alone would never look like a gain.
+fn stop_sharing(edit draft: Draft, need: Size) {
+  wearers = copy draft.wearers[draft.worn[need] else return]
+  own = wearers.filter(it => draft.needs[it].slot.dancer == draft.needs[need].slot.dancer)
+  if own.size < 2 or own.size == wearers.size or own.min() != need { return }
+
+  (mark, before) = (draft.mark(), copy draft.score)
+  groups = own.map(it => draft.group_of[it])
+  for group in groups { draft.start_over(group, none) }
+  for group in groups { try_each_set(edit draft, group, may_displace: false) }
+  if draft.score <= before { draft.rewind(mark) }
 }
 
 // Meets a need from its group's set, by moving other dancers into other pieces if it has to.
