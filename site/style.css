@@ -15,3 +15,7 @@ dialog.roomy { width: min(42rem, 100vw - 2rem); max-width: none; }
 .halves { --column-width: 22rem; --gap: 2.5rem; align-items: start; }
 .halves > * { --gap: 0.875rem; }
 .list > li small { white-space: normal; }
+
+@media print {
+  .screen-only, .shell > header, [role="tablist"] { display: none; }
+}

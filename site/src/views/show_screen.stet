@@ -8,11 +8,13 @@ import ./gap_list { Gaps }
 import ./handover_list { Handovers }
 import ./picker { Picker }
 import ./program { Program }
+import ./rack_list { Racks }
 
 table Tab   | label: Str {
   program   | "Program"
   handovers | "Handovers"
   gaps      | "Gaps"
+  racks     | "Rack lists"
 }
 
 view ShowScreen(edit tab: Tab = :program) at "/" in Layout {
@@ -46,6 +48,7 @@ view ShowScreen(edit tab: Tab = :program) at "/" in Layout {
       :program => <Program/>
       :handovers => <Handovers/>
       :gaps => <Gaps/>
+      :racks => <Racks/>
     }
   </tabs.Panel>
   <Picker/>
@@ -55,6 +58,6 @@ fn problems_in(tab: Tab) -> Int {
   match tab {
     :gaps => store.report.gaps.size
     :handovers => store.report.too_quick.size
-    :program => 0
+    :program | :racks => 0
   }
 }
