@@ -15,6 +15,9 @@ dialog.roomy { width: min(42rem, 100vw - 2rem); max-width: none; }
 .halves { --column-width: 22rem; --gap: 2.5rem; align-items: start; }
 .halves > * { --gap: 0.875rem; }
 .list > li small { white-space: normal; }
+.fields { display: grid; grid-template-columns: repeat(auto-fit, minmax(6.5rem, 1fr)); gap: 0.75rem; }
+.fields input { width: 100%; min-width: 0; }
+.field { display: grid; gap: 0.3rem; }
 
 @media print {
   .screen-only, .shell > header, [role="tablist"] { display: none; }

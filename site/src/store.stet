@@ -23,15 +23,15 @@ pub live show: Show = if @show_id is some(id) { @register.shows[id] } else { Sho
 pub live report = reports.report_on(@register, @show)
 pub live alterations = alteration_rules.suggest(@register, @show, @report.plan)
 
-// Saves a change, as one step that can be undone.
-pub fn change(make_change: pure fn(edit Register)) {
-  before = @saved.change(it => {
+// Saves a change, as one step that can be undone, and returns what `make_change` did.
+pub fn change<R: Owned>(make_change: pure fn(edit Register) -> R) -> ignorable R {
+  (before, answer) = @saved.change(it => {
     earlier = copy it
-    make_change(edit it)
-    earlier
+    (earlier, make_change(edit it))
   })
 
   if before != @saved.value { @history.record(before) }
+  answer
 }
 
 pub fn change_show(make_change: pure fn(edit Show)) {

@@ -47,6 +47,24 @@ pub fn Show.start_of(self, position: Size) -> Int {
 // The pause after the last dance isn't part of the show.
 pub fn Show.running_time(self) -> Int { @start_of(@dances.size) - (@dances.last()?.pause else 0) }
 
+// Replaces the dance that has this id, or else adds it at the end. A dancer who is taken out of the
+// cast keeps their pins, which apply again if they're put back.
+pub fn Show.put_dance(edit self, take dance: Dance) {
+  claim identical(@pins, old @pins)
+
+  match @dances.find_where(it => it.id == dance.id) {
+    some(position) => @dances[position] = dance
+    none => @dances.push(dance)
+  }
+}
+
+pub fn Show.remove_dance(edit self, id: DanceId) {
+  claim every slot, piece in old @pins { slot.dance == id or @pins.get(slot) == piece }
+
+  @dances.retain(dance => dance.id != id)
+  @pins.retain((slot, _) => slot.dance != id)
+}
+
 pub fn Show.unpin(edit self, slot: Slot) { @pins.retain((other, _) => other != slot) }
 
 test "the clock counts dances and the pauses between them" {

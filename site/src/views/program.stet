@@ -1,34 +1,73 @@
 // The running order, beside the dance that's picked from it.
+import icons { Icon }
+import extra/sortable { Sortable }
 import ../clock
 import ../rules/show { Dance, DanceId }
 import ../store
 import ./cast { Cast }
+import ./dance_form { DanceForm }
 import ./stage { Stage }
+
+// The form is for a new dance, or for one as it was when the form opened.
+data Editing { dance: Dance? }
 
 pub view Program() {
   var picked: DanceId? = none
+  var editing: Editing? = none
   live position = store.show.dances.find_where(dance => dance.id == @picked) else 0
+
+  // On a narrow screen the stage is below the list, and would change out of sight.
+  fn pick(id: DanceId) {
+    @picked = id
+    if Window.matches_media("(max-width: 56rem)") { Window.scroll_to("dance") }
+  }
+
+  fn move(moved: sortable.Move<DanceId>) {
+    @picked = moved.id
+    store.change_show(show => moved.apply(edit show.dances, dance => dance.id))
+  }
 
   <div class="program">
     <div class="stack">
-      <h2>"Running order"</h2>
-      <ol class="order">
-        for at, dance in store.show.dances {
-          <li>
-            <DanceRow
-              dance={dance}
-              position={at}
-              is_picked={at == @position}
-              on.pick={@picked = dance.id}
-            />
-          </li>
+      <div class="row">
+        <h2>"Running order"</h2>
+        <button class="ghost end" on.click={@editing = Editing { dance: none }}>
+          <Icon name={icons.plus}/>"Add dance"
+        </button>
+      </div>
+      <Sortable
+        class="order"
+        label="Running order"
+        items={store.show.dances}
+        id={dance => dance.id}
+        name={dance => dance.title}
+        on.move={move(value)}
+      >
+        view row(dance) {
+          at = store.show.dances.find_where(it => it.id == dance.id) else return
+          <DanceRow
+            dance={dance}
+            position={at}
+            is_picked={at == @position}
+            on.pick={pick(dance.id)}
+          />
         }
-      </ol>
+      </Sortable>
     </div>
     if store.show.dances.get(@position) is some(dance) {
-      <DanceDetail dance={dance} position={@position}/>
+      <DanceDetail dance={dance} position={@position} on.edit={@editing = Editing { dance }}/>
+    } else {
+      <p class="empty">"Add the first dance, and say who's in it and what they wear."</p>
     }
   </div>
+  if @editing is some(editing) {
+    <DanceForm
+      key={editing.dance?.id}
+      dance={editing.dance}
+      on.saved={(@picked, @editing) = (value, none)}
+      on.close={@editing = none}
+    />
+  }
 }
 
 view DanceRow(dance: Dance, position: Size, is_picked: Bool, on.pick) {
@@ -54,11 +93,14 @@ view DanceRow(dance: Dance, position: Size, is_picked: Bool, on.pick) {
   </button>
 }
 
-view DanceDetail(dance: Dance, position: Size) {
+view DanceDetail(dance: Dance, position: Size, on.edit) {
   live outfits = store.report.outfits.filter(outfit => outfit.position == position)
 
   <article class="stack" id="dance">
-    <header class="row"><h2>"{position + 1}. {dance.title}"</h2></header>
+    <header class="row">
+      <h2>"{position + 1}. {dance.title}"</h2>
+      <button on.click={on.edit()}><Icon name={icons.pencil}/>"Edit dance"</button>
+    </header>
     <Stage outfits={@outfits}/>
     <Cast outfits={@outfits}/>
   </article>

@@ -22,3 +22,14 @@ test "the stage draws each dancer in her own pieces, and outlines what's missing
   expect tab.texts(css("figcaption")) == ["Mateo Zepeda", "Nacho Villaseñor"]
   expect tab.count(css(".missing")) == 0
 }
+
+// With El Gavilancillo between them, the rebozos have time to go from La Bruja to Michoacán.
+test "moving a dance plans the show again" {
+  tab = open_tab("/")
+  tab.press_in(css(".order li:nth-child(6) button:not(.dance)"), "space")
+  tab.press("down")
+  tab.press("space")
+  expect tab.texts(css(".dance strong"))[4..7]
+    == ["La Bruja", "El Gavilancillo", "Jarabe Michoacano"]
+  expect tab.is_visible("7. Jarabe Michoacano") and tab.is_visible("Gaps 2")
+}

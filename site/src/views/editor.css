@@ -1,0 +1,2 @@
+form { max-width: none; }
+.delete { margin-inline-end: auto; }
