@@ -1,10 +1,12 @@
 // The frame around every screen.
 import calls { CallError }
 import icons { Icon }
+import router
 import widgets/shortcuts
 import widgets/toasts
 import widgets/tooltips
 import ./store
+import ./views/dancer_screen
 import ./views/show_screen
 
 type Shortcut = undo | redo
@@ -27,7 +29,8 @@ pub view Layout(children: view()) {
     <header>
       <a class="brand" href="/"><img src="/icon.svg" alt="" width="28" height="28"/>"Vestuario"</a>
       <nav>
-        <a href="/" aria-current="page"><Icon name={icons.drama}/>"Show"</a>
+        <NavLink section=""><Icon name={icons.drama}/>"Show"</NavLink>
+        <NavLink section="dancers"><Icon name={icons.users}/>"Dancers"</NavLink>
       </nav>
       <div class="row tools">
         <button
@@ -54,6 +57,14 @@ pub view Layout(children: view()) {
     <toasts.ToastList/>
     <tooltips.Tooltips/>
   </div>
+}
+
+view NavLink(section: Str, children: view()) {
+  live is_here = (router.segments().first() else "") == section
+
+  <a href="/{section}" aria-current={if @is_here { "page" }}>
+    children()
+  </a>
 }
 
 view NotFound(error: CallError) at else in Layout {

@@ -34,7 +34,7 @@ pub fn company() -> Register {
   var register = Register()
   for (name, sizes) in dancers {
     body: Body = Map.of(Measure.all, measure => (measure, sizes[Int(measure)]))
-    register.add_dancer(Dancer { name, body })
+    register.put_dancer(Dancer { name, body })
   }
 
   add_jalisco(edit register)
@@ -46,7 +46,7 @@ pub fn company() -> Register {
 
 fn add_jalisco(edit register: Register) {
   ranchera = [
-    register.add_costume(Costume {
+    register.put_costume(Costume {
       name: "Jalisco ranchera",
       kinds: [:blouse, :skirt, :headpiece],
       matched: [:blouse, :skirt],
@@ -68,7 +68,7 @@ fn add_jalisco(edit register: Register) {
 
   suit: List<Kind> = [:trousers, :jacket, :hat]
   charro = [
-    register.add_costume(Costume {
+    register.put_costume(Costume {
       name: "Jalisco charro",
       kinds: suit,
       matched: suit,
@@ -89,20 +89,20 @@ fn add_jalisco(edit register: Register) {
 // Veracruz and Michoacán share their rebozos, their white cotton and their palm hats.
 fn add_other_regions(edit register: Register) {
   jarocha =
-    register.add_costume(Costume { name: "Veracruz jarocha", kinds: [:dress, :apron, :rebozo] })
-  jarocho = register.add_costume(Costume {
+    register.put_costume(Costume { name: "Veracruz jarocha", kinds: [:dress, :apron, :rebozo] })
+  jarocho = register.put_costume(Costume {
     name: "Veracruz jarocho",
     kinds: [:shirt, :trousers, :sash, :hat],
   })
 
   guare =
-    register.add_costume(Costume { name: "Michoacán guare", kinds: [:blouse, :skirt, :rebozo] })
-  viejito = register.add_costume(Costume {
+    register.put_costume(Costume { name: "Michoacán guare", kinds: [:blouse, :skirt, :rebozo] })
+  viejito = register.put_costume(Costume {
     name: "Michoacán viejito",
     kinds: [:shirt, :trousers, :sarape, :hat],
   })
 
-  chiapas = register.add_costume(Costume { name: "Chiapaneca", kinds: [:dress, :headpiece] })
+  chiapas = register.put_costume(Costume { name: "Chiapaneca", kinds: [:dress, :headpiece] })
 
   stock(edit register, "VV", :dress, :white, [jarocha], [:her_s, :her_m, :her_l])
   stock(edit register, "VD", :apron, :black, [jarocha], [:her_s, :her_m, :her_l])
@@ -144,7 +144,7 @@ fn stock(
       it => (it, Span { low: cut.smallest[Int(it)], high: cut.largest[Int(it)] }),
     )
     allowance = if kind.is_accessory { 0 } else { 4 }
-    register.add_piece(Piece {
+    register.put_piece(Piece {
       tag: "{prefix}-{number}",
       kind,
       dye,
@@ -218,7 +218,7 @@ fn add_gala(edit register: Register) {
   }
 
   gala.pins[slot] = tagged(register, "JF-1")
-  register.add_show(gala)
+  register.put_show(gala)
 }
 
 fn named(register: Register, first_name: Str) -> wardrobe.DancerId {

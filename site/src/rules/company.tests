@@ -13,8 +13,8 @@ pub fn Company.new(
   is_uniform: Bool = false,
 ) -> Company {
   var register = Register()
-  costume = register.add_costume(Costume { name: "Jalisco", kinds, matched, is_uniform })
-  show_id = register.add_show(Show { name: "Gala" })
+  costume = register.put_costume(Costume { name: "Jalisco", kinds, matched, is_uniform })
+  show_id = register.put_show(Show { name: "Gala" })
   Company { register, show_id, costume }
 }
 
@@ -23,7 +23,7 @@ pub fn Company.show(self) -> Show { @register.shows.get(@show_id) else panic("no
 pub fn Company.dancer(edit self, name: Str, waist: Int, wore: List<PieceId> = []) -> DancerId {
   var body = Body()
   body[:waist] = waist
-  @register.add_dancer(Dancer { name, body, wore })
+  @register.put_dancer(Dancer { name, body, wore })
 }
 
 // Every piece is sized by the waist, to keep the tests short.
@@ -38,7 +38,7 @@ pub fn Company.piece(
 ) -> ignorable PieceId {
   var ranges = Ranges()
   ranges[:waist] = Span { low, high }
-  @register.add_piece(Piece { tag, kind, costumes: [@costume], set, ranges, allowance })
+  @register.put_piece(Piece { tag, kind, costumes: [@costume], set, ranges, allowance })
 }
 
 // Adds a dance of 100 seconds to the end of the show.
