@@ -18,6 +18,7 @@ dialog.roomy { width: min(42rem, 100vw - 2rem); max-width: none; }
 .fields { display: grid; grid-template-columns: repeat(auto-fit, minmax(6.5rem, 1fr)); gap: 0.75rem; }
 .fields input { width: 100%; min-width: 0; }
 .field { display: grid; gap: 0.3rem; }
+.wraps td { white-space: normal; }
 
 @media print {
   .screen-only, .shell > header, [role="tablist"] { display: none; }

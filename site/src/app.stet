@@ -7,6 +7,7 @@ import widgets/toasts
 import widgets/tooltips
 import ./store
 import ./views/dancer_screen
+import ./views/piece_screen
 import ./views/show_screen
 
 type Shortcut = undo | redo
@@ -29,8 +30,9 @@ pub view Layout(children: view()) {
     <header>
       <a class="brand" href="/"><img src="/icon.svg" alt="" width="28" height="28"/>"Vestuario"</a>
       <nav>
-        <NavLink section=""><Icon name={icons.drama}/>"Show"</NavLink>
-        <NavLink section="dancers"><Icon name={icons.users}/>"Dancers"</NavLink>
+        <a href="/" aria-current={current("")}><Icon name={icons.drama}/>"Show"</a>
+        <a href="/dancers" aria-current={current("dancers")}><Icon name={icons.users}/>"Dancers"</a>
+        <a href="/pieces" aria-current={current("pieces")}><Icon name={icons.shirt}/>"Pieces"</a>
       </nav>
       <div class="row tools">
         <button
@@ -59,12 +61,8 @@ pub view Layout(children: view()) {
   </div>
 }
 
-view NavLink(section: Str, children: view()) {
-  live is_here = (router.segments().first() else "") == section
-
-  <a href="/{section}" aria-current={if @is_here { "page" }}>
-    children()
-  </a>
+fn current(section: Str) -> Literal? {
+  if (router.segments().first() else "") == section { "page" } else { none }
 }
 
 view NotFound(error: CallError) at else in Layout {

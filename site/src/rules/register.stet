@@ -75,6 +75,36 @@ pub fn Register.remove_dancer(edit self, id: DancerId) {
   }
 }
 
+pub fn Register.remove_piece(edit self, id: PieceId) {
+  @pieces.retain((other, _) => other != id)
+  for _, edit show in @shows { show.pins.retain((_, piece) => piece != id) }
+  for _, edit dancer in @dancers { dancer.wore.retain(piece => piece != id) }
+}
+
+pub fn Register.set_names(self) -> List<Text> {
+  Set.of(@pieces.values().filter_map(piece => piece.set)).map(name => name)
+}
+
+// The set that a typed name means. "rosa " joins the set "Rosa", and doesn't start a second one.
+pub fn Register.set_called(self, typed: Str) -> Text? {
+  name: Text = unicode.trim(typed)
+  if name.is_empty() { return none }
+  @set_names().first_where(known => is_same_name(known, name)) else name
+}
+
+// A free tag for a copy, such as "JF-7" for "JF-2".
+pub fn Register.tag_like(self, tag: Str) -> Text {
+  stem = if tag.cut_last('-') is (before, some(after)) and after.parse_digits(10) is not none {
+    before
+  } else {
+    tag
+  }
+
+  var number = 2
+  while @pieces.any((_, piece) => is_same_name(piece.tag, "{stem}-{number}")) { number += 1 }
+  "{stem}-{number}"
+}
+
 // Whether a name differs from another only in its case or its spaces.
 pub fn is_same_name(one: Str, other: Str) -> Bool {
   unicode.name_key(one) == unicode.name_key(other)

@@ -121,7 +121,12 @@ view CueSheet() {
   live cues = store.report.handovers.map(handover => cue_for(handover))
   live table = data_table.table(@cues, cue => "{cue.id}", columns, is_paged: false)
 
-  <data_table.Table table={@table} label="Cue sheet" empty="No handover can be made in time.">
+  <data_table.Table
+    class="wraps"
+    table={@table}
+    label="Cue sheet"
+    empty="No handover can be made in time."
+  >
     view cell(cue, field) {
       match field {
         "seconds" => "{clock.write(cue.seconds)}"
