@@ -6,6 +6,7 @@ import widgets/shortcuts
 import widgets/toasts
 import widgets/tooltips
 import ./store
+import ./views/costume_screen
 import ./views/dancer_screen
 import ./views/piece_screen
 import ./views/show_screen
@@ -33,6 +34,9 @@ pub view Layout(children: view()) {
         <a href="/" aria-current={current("")}><Icon name={icons.drama}/>"Show"</a>
         <a href="/dancers" aria-current={current("dancers")}><Icon name={icons.users}/>"Dancers"</a>
         <a href="/pieces" aria-current={current("pieces")}><Icon name={icons.shirt}/>"Pieces"</a>
+        <a href="/costumes" aria-current={current("costumes")}>
+          <Icon name={icons.flower}/>"Costumes"
+        </a>
       </nav>
       <div class="row tools">
         <button

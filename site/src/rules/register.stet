@@ -81,6 +81,15 @@ pub fn Register.remove_piece(edit self, id: PieceId) {
   for _, edit dancer in @dancers { dancer.wore.retain(piece => piece != id) }
 }
 
+pub fn Register.remove_costume(edit self, id: CostumeId) {
+  @costumes.retain((other, _) => other != id)
+  for _, edit piece in @pieces { piece.costumes.retain(costume => costume != id) }
+  for _, edit show in @shows {
+    show.pins.retain((slot, _) => slot.costume != id)
+    for edit dance in show.dances { dance.cast.retain((_, costume) => costume != id) }
+  }
+}
+
 pub fn Register.set_names(self) -> List<Text> {
   Set.of(@pieces.values().filter_map(piece => piece.set)).map(name => name)
 }
