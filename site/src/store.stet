@@ -17,11 +17,21 @@ pub live register: Register = @saved.value
 pub live can_undo = @history.can_undo()
 pub live can_redo = @history.can_redo()
 
-// This is none while the register has no shows.
-pub live show_id: ShowId? = @register.shows.keys().last()
+// Each tab has its own open show, so that one can't be swapped under a form in another.
+live opened = storage.slot("open show", 0, area: :session)
+
+// The newest show stands in for one that has gone. This is none while the register has no shows.
+pub live show_id: ShowId? = if @register.shows.has(ShowId(@opened.value)) {
+  ShowId(@opened.value)
+} else {
+  @register.shows.keys().last()
+}
+
 pub live show: Show = if @show_id is some(id) { @register.shows[id] } else { Show { name: "" } }
 pub live report = reports.report_on(@register, @show)
 pub live alterations = alteration_rules.suggest(@register, @show, @report.plan)
+
+pub fn open_show(id: ShowId) { @opened.set(Int(id)) }
 
 // Saves a change, as one step that can be undone, and returns what `make_change` did.
 pub fn change<R: Owned>(make_change: pure fn(edit Register) -> R) -> ignorable R {

@@ -9,6 +9,7 @@ import ./handover_list { Handovers }
 import ./picker { Picker }
 import ./program { Program }
 import ./rack_list { Racks }
+import ./show_menus { FirstSteps, ShowMenus }
 
 table Tab   | label: Str {
   program   | "Program"
@@ -18,6 +19,11 @@ table Tab   | label: Str {
 }
 
 view ShowScreen(edit tab: Tab = :program) at "/" in Layout {
+  if store.show_id is none {
+    <title>"Vestuario"</title>
+    <FirstSteps/>
+    return
+  }
   <title>"{store.show.name} · Vestuario"</title>
   <header>
     <hgroup>
@@ -28,6 +34,7 @@ view ShowScreen(edit tab: Tab = :program) at "/" in Layout {
         " · {store.report.given_count()} of {store.report.plan.needs.size.with_noun("piece", "pieces")} assigned"
       </p>
     </hgroup>
+    <ShowMenus/>
   </header>
   <tabs.Tabs
     id="plan"
@@ -45,7 +52,7 @@ view ShowScreen(edit tab: Tab = :program) at "/" in Layout {
   </tabs.Tabs>
   <tabs.Panel id="plan">
     match @tab {
-      :program => <Program/>
+      :program => <Program key={store.show_id}/>
       :handovers => <Handovers/>
       :gaps => <Gaps/>
       :racks => <Racks/>

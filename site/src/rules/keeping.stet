@@ -1,0 +1,20 @@
+// Two ways to keep a plan: as pins for this show, or as history for the next.
+import ./plan { Plan }
+import ./register { Register }
+import ./show { Show }
+
+// Pins every assignment, so that later changes to the register can't reshuffle printed rack lists.
+pub fn pin_all(edit show: Show, plan: Plan) {
+  for at, need in plan.needs {
+    if plan.given[at] is some(id) { show.pins[need.slot] = id }
+  }
+}
+
+pub fn record_as_worn(edit register: Register, plan: Plan) {
+  for at, need in plan.needs {
+    id = plan.given[at] else continue
+    if edit register.dancers.get(need.slot.dancer) is some(dancer) and not dancer.wore.has(id) {
+      dancer.wore.push(id)
+    }
+  }
+}
