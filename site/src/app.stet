@@ -2,6 +2,7 @@
 import calls { CallError }
 import icons { Icon }
 import router
+import widgets/dialog
 import widgets/shortcuts
 import widgets/toasts
 import widgets/tooltips
@@ -9,6 +10,7 @@ import ./store
 import ./views/costume_screen
 import ./views/dancer_screen
 import ./views/piece_screen
+import ./views/safekeeping { Notices, RegisterMenu }
 import ./views/show_screen
 
 type Shortcut = undo | redo
@@ -57,9 +59,14 @@ pub view Layout(children: view()) {
         >
           <Icon name={icons.redo_2}/>
         </button>
+        <RegisterMenu/>
       </div>
     </header>
-    <main class="flow">children()</main>
+    <main class="flow">
+      <Notices/>
+      children()
+    </main>
+    <dialog.ConfirmDialog/>
     <toasts.ToastList/>
     <tooltips.Tooltips/>
   </div>

@@ -31,7 +31,7 @@ const dancers: List<(Text, List<Int>)> = [
 ]
 
 pub fn company() -> Register {
-  var register = Register()
+  var register = Register { ..Register(), is_sample: true }
   for (name, sizes) in dancers {
     body: Body = Map.of(Measure.all, measure => (measure, sizes[Int(measure)]))
     register.put_dancer(Dancer { name, body })

@@ -2,6 +2,7 @@
 import storage
 import extra/undo { History }
 import ./rules/alterations as alteration_rules
+import ./rules/backup
 import ./rules/register as registers { Register }
 import ./rules/report as reports
 import ./rules/show as shows { Show, ShowId }
@@ -10,10 +11,19 @@ import ./sample
 var history = History<Register>.new(max_steps: 100)
 
 // Undoing past another tab's change would erase it.
-live saved =
-  storage.slot("wardrobe", sample.company(), area: :unsent, on.outside_change: @history.clear())
+live saved = storage.slot(
+  "wardrobe",
+  sample.company(),
+  from_text: backup.read,
+  area: :unsent,
+  shows_notice: false,
+  on.outside_change: @history.clear(),
+)
 
 pub live register: Register = @saved.value
+pub live is_untouched = @saved.found is none and not @saved.is_unreadable
+pub live is_unreadable = @saved.is_unreadable
+pub live has_save_failed = @saved.has_failed
 pub live can_undo = @history.can_undo()
 pub live can_redo = @history.can_redo()
 

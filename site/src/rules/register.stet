@@ -11,6 +11,8 @@ pub data Register {
   shows: Map<ShowId, Show>,
   // Ids are never used again, so nothing new inherits a deleted record's pins or history.
   last_id: Int,
+  // Whether the page should still say that this company is made up.
+  is_sample: Bool = false,
 }
 
 pub Register is Json

@@ -1,0 +1,30 @@
+// Reads a register from text that may have been damaged, or edited by hand.
+import json
+import ./register { Register }
+import ./show { Show }
+
+// Far more ids than a keeper could use, and far fewer than would overflow.
+const most_ids = 1_000_000_000
+
+pub fn write(register: Register) -> Text { json.encode(register) }
+
+pub fn read(text: Str) -> Register? {
+  register = try json.try_decode<Register>(text)
+  if is_sound(register) { register } else { none }
+}
+
+// A new id mustn't land on an old record.
+fn is_sound(register: Register) -> Bool {
+  last = register.last_id
+  0 <= last <= most_ids
+    and register.dancers.all((id, _) => Int(id) <= last)
+    and register.costumes.all((id, _) => Int(id) <= last)
+    and register.pieces.all((id, _) => Int(id) <= last)
+    and register.shows.all((id, show) => Int(id) <= last and is_sound_show(register, show))
+}
+
+fn is_sound_show(register: Register, show: Show) -> Bool {
+  Set.of(show.dances.map(dance => dance.id)).size == show.dances.size
+    and show.dances.all(dance => Int(dance.id) <= register.last_id)
+    and show.pins.all((slot, id) => register.pieces.get(id)?.kind == slot.kind)
+}
