@@ -1,4 +1,4 @@
-import test_tabs { open_tab }
+import test_tabs { css, open_tab }
 
 with test_tabs
 
@@ -6,4 +6,21 @@ test "an unknown address leads back to the show" {
   tab = open_tab("/nowhere")
   tab.click("Back to the show")
   expect tab.is_visible("Gala at the Teatro Degollado")
+}
+
+test "every screen fits a phone" {
+  tab = open_tab("/")
+  tab.resize(360, 740)
+  for address in [
+    "/", "/?tab=handovers", "/?tab=gaps", "/?tab=racks", "/dancers", "/pieces", "/costumes",
+  ] {
+    tab.visit(address)
+    expect not tab.overflows_horizontally(css("html"))
+  }
+}
+
+test "the page survives whatever is clicked and typed" {
+  set_time_limit(120s)
+  tab = open_tab(each("/", "/?tab=handovers", "/?tab=gaps", "/costumes"))
+  tab.run_random_steps(40)
 }

@@ -1,6 +1,6 @@
 .legend { display: flex; flex-wrap: wrap; gap: 0.25rem 1rem; max-width: none; font-size: 0.8rem; }
 .legend span { display: flex; gap: 0.3em; align-items: center; }
-.legend span:first-child { margin-inline-end: auto; }
+.legend span:first-child { flex: 1 1 20rem; }
 
 .cast { margin: 0; padding: 0; list-style: none; }
 li { display: flex; flex-wrap: wrap; gap: 0.375rem 0.75rem; align-items: center; margin: 0; padding-block: 0.45rem; border-top: 1px solid var(--border); }

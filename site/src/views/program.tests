@@ -33,3 +33,10 @@ test "moving a dance plans the show again" {
     == ["La Bruja", "El Gavilancillo", "Jarabe Michoacano"]
   expect tab.is_visible("7. Jarabe Michoacano") and tab.is_visible("Gaps 2")
 }
+
+test "a dance can be dragged by its row" {
+  tab = open_tab("/")
+  tab.drag("Las Chiapanecas", "El Son de la Negra")
+  expect tab.texts(css(".dance strong"))[..3].has("Las Chiapanecas")
+  expect tab.texts(css(".dance strong"))[2] == "Danza de los Viejitos"
+}

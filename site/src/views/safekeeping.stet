@@ -80,7 +80,7 @@ pub view Notices() {
       "The saved register couldn't be read, so this is the sample company. Restore a backup, if you have one."
     </p>
   } else if store.register.is_sample {
-    <p class="alert notice screen-only">
+    <p class="alert notice sample screen-only">
       <span>
         "This is a sample company. Try dragging a dance, pinning a piece or mending the gaps."
       </span>

@@ -9,6 +9,7 @@ import ./words
 pub view Timeline() {
   live shared = Set.of((store.report.too_quick + store.report.handovers).map(it => it.piece))
 
+  <small class="muted narrow-only">"Scroll sideways to follow the show."</small>
   <div class="timeline" tabindex="0" role="group" aria-label="Timeline of shared pieces">
     <div style.min-width="{9 + store.show.dances.size * 7}rem">
       <div class="lane heads">
