@@ -1,0 +1,126 @@
+#!/usr/bin/env python3
+"""Restores a very large company into the built page, in Chromium, and times each screen."""
+import http.server, json, os, queue, random, shutil, signal, subprocess, sys, tempfile, threading
+
+# This is only meant to catch a hang. The times are printed for a person to judge.
+MOST_SECONDS = 20
+
+SIZES = {"height": (152, 185), "chest": (80, 108), "waist": (60, 92), "head": (53, 60)}
+KINDS = {"blouse": ["chest"], "skirt": ["waist", "height"], "rebozo": [], "hat": ["head"]}
+
+
+def company():
+    """48 dancers and 768 pieces, for 20 dances of 16. The wardrobe is too small, which is slowest."""
+    rng = random.Random(7)
+    ids = iter(range(1, 10_000))
+
+    def size(measure, build):
+        low, high = SIZES[measure]
+        return round(low + (high - low) * build + rng.uniform(-2, 2))
+
+    def span(measure, build):
+        middle, half = size(measure, build), 1 if measure == "head" else 5
+        return {"low": middle - half, "high": middle + half}
+
+    costumes, pieces = {}, {}
+    for region in range(12):
+        costume = next(ids)
+        is_uniform = region % 3 == 0
+        costumes[costume] = {"name": f"Region {region}", "kinds": list(KINDS),
+                             "matched": ["blouse", "skirt"], "is_uniform": is_uniform}
+        for outfit in range(16):
+            build = rng.random()
+            for kind, measures in KINDS.items():
+                id = next(ids)
+                pieces[id] = {"tag": f"P-{id}", "kind": kind, "costumes": [costume], "allowance": 4,
+                              "set": f"{region}/{outfit % 2 if is_uniform else outfit}",
+                              "ranges": [[it, span(it, build)] for it in measures]}
+
+    dancers = {}
+    for number in range(48):
+        build = rng.random()
+        dancers[next(ids)] = {"name": f"Dancer {number}", "wore": rng.sample(list(pieces), 30),
+                              "body": [[it, size(it, build)] for it in SIZES]}
+
+    dances = [{"id": next(ids), "title": f"Dance {number}", "length": 200, "pause": 30,
+               "cast": [[it, list(costumes)[number * 12 // 20]] for it in rng.sample(list(dancers), 16)]}
+              for number in range(20)]
+    shows = {next(ids): {"name": "Large", "dances": dances}}
+    tables = {"dancers": dancers, "costumes": costumes, "pieces": pieces, "shows": shows}
+    return {name: list(table.items()) for name, table in tables.items()} | {"last_id": next(ids)}
+
+
+DRIVER = """<!doctype html><iframe src="/" width="1280" height="900"></iframe><script type="module">
+const page = () => frames[0].document, times = {};
+const until = async find => { while (!find()) await new Promise(go => setTimeout(go, 5)); return find() };
+const showing = selector => until(() => page().querySelector(selector));
+const timed = async (name, act, selector) => {
+  const start = performance.now();
+  act();
+  await showing(selector);
+  times[name] = (performance.now() - start) / 1000;
+};
+const tab = at => () => page().querySelectorAll("[role=tab]")[at].click();
+
+(await showing("[aria-label=Backups]")).click();
+const field = await showing("input[type=file]"), chosen = new DataTransfer();
+chosen.items.add(new File([await (await fetch("/company.json")).text()], "company.json"));
+field.files = chosen.files;
+await timed("restore and plan", () => field.dispatchEvent(new Event("change", {bubbles: true})), "[aria-label='Dance 19']");
+await timed("handovers", tab(1), ".timeline");
+await timed("gaps and alterations", tab(2), ".ticket");
+await timed("rack lists", tab(3), ".rack");
+fetch("/done", {method: "POST", body: JSON.stringify([page().querySelector("hgroup p").textContent, times])});
+</script>"""
+
+results = queue.Queue()
+
+
+class Handler(http.server.SimpleHTTPRequestHandler):
+    def __init__(self, *args):
+        super().__init__(*args, directory=os.environ["SITE"])
+
+    def do_GET(self):
+        made = {"/driver": DRIVER, "/company.json": json.dumps(company())}.get(self.path)
+        if made is None:
+            return super().do_GET()
+        self.send_response(200)
+        self.send_header("Content-Type", "text/html; charset=utf-8")
+        self.end_headers()
+        self.wfile.write(made.encode())
+
+    def do_POST(self):
+        results.put(json.loads(self.rfile.read(int(self.headers["Content-Length"]))))
+
+    def log_message(self, *args):
+        pass
+
+
+def main():
+    chromium = os.environ.get("CHROME_PATH") or shutil.which("chromium")
+    if not chromium:
+        with open(os.environ["SKIP_FILE"], "w") as reason:
+            return reason.write("Chromium wasn't found.")
+
+    server = http.server.ThreadingHTTPServer(("127.0.0.1", 0), Handler)
+    threading.Thread(target=server.serve_forever, daemon=True).start()
+    with tempfile.TemporaryDirectory(ignore_cleanup_errors=True) as profile:
+        browser = subprocess.Popen(
+            [chromium, "--headless", "--no-sandbox", "--disable-background-networking",
+             "--remote-debugging-port=0", f"--user-data-dir={profile}",
+             f"http://127.0.0.1:{server.server_port}/driver"],
+            stderr=subprocess.DEVNULL, start_new_session=True)
+        try:
+            summary, times = results.get(timeout=MOST_SECONDS * 5)
+        finally:
+            os.killpg(browser.pid, signal.SIGKILL)
+            browser.wait()
+
+    print(summary)
+    for name, seconds in times.items():
+        print(f"{name}: {seconds:.2f} s")
+    if "of 1,280 pieces" not in summary or max(times.values()) > MOST_SECONDS:
+        sys.exit("The large company wasn't planned in time.")
+
+
+main()
