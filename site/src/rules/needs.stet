@@ -130,6 +130,11 @@ pub fn time_between(a: Need, b: Need) -> Int { max(a.start, b.start) - min(a.end
 
 // Whether one piece can serve both needs.
 pub fn can_share(a: Need, b: Need) -> Bool {
+  // Exactly the changing time is enough, and a dancer needs none to keep a piece on.
+  spec needed = max(a.changing_time, b.changing_time)
+  claim result
+    == (a.slot.dancer == b.slot.dancer or a.end + needed <= b.start or b.end + needed <= a.start)
+
   a.slot.dancer == b.slot.dancer or time_between(a, b) >= max(a.changing_time, b.changing_time)
 }
 
