@@ -95,7 +95,13 @@ view CastFields(edit lines: List<Line>) {
     )
   }
 
-  for at, line in @lines {
+  fn set_dancers(costume: CostumeId, chosen: [DancerId]) {
+    if edit @lines.first_where(line => line.costume == costume) is some(line) {
+      line.dancers = chosen
+    }
+  }
+
+  for line in @lines {
     name = store.register.costumes.get(line.costume)?.name else continue
     <div class="field">
       <div class="row">
@@ -104,7 +110,7 @@ view CastFields(edit lines: List<Line>) {
           type="button"
           class="ghost icon small end"
           aria-label="Remove {name}"
-          on.click={@lines.remove(at)}
+          on.click={@lines.retain(other => other.costume != line.costume)}
         >
           <Icon name={icons.x}/>
         </button>
@@ -113,7 +119,7 @@ view CastFields(edit lines: List<Line>) {
         label="Dancers in {name}"
         all={free_for(line)}
         chosen={line.dancers}
-        on.change={@lines[at].dancers = value}
+        on.change={set_dancers(line.costume, value)}
       />
     </div>
   }
