@@ -21,5 +21,5 @@ dialog.roomy { width: min(42rem, 100vw - 2rem); max-width: none; }
 .wraps td { white-space: normal; }
 
 @media print {
-  .screen-only, .shell > header, [role="tablist"] { display: none; }
+  .screen-only, .shell > header, [role="tablist"] { display: none !important; }
 }
