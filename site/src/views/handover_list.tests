@@ -28,6 +28,10 @@ test "the cue sheet and the timeline follow a rebozo from Lupita to Itzel" {
   turn = tab.bounding_box(css(".turn", text: "Itzel"))
   expect ((turn.x - track.x) / track.width * 2925.0 - 2170.0).abs() < 5.0
   expect (turn.width / track.width * 2925.0 - 260.0).abs() < 5.0
+
+  link = tab.bounding_box(css(".lane:last-child .link-line"))
+  expect ((link.x - track.x) / track.width * 2925.0 - 1020.0).abs() < 5.0
+  expect (link.x + link.width - turn.x).abs() < 2.0
 }
 
 test "the changing time can be set, and a slip leaves it as it was" {
@@ -40,4 +44,10 @@ test "the changing time can be set, and a slip leaves it as it was" {
   tab.type("Hats and accessories", "0:30")
   tab.press("enter")
   expect tab.count(css(".too-quick")) == 0 and tab.value("Clothes") == "3:00"
+
+  // Lupita's dress has the 15 minutes of the intermission to reach Paloma.
+  tab.type("Clothes", "15:01")
+  tab.press("enter")
+  expect tab.is_visible("Add 0:01 to the pause for VV-1")
+    and tab.value("Hats and accessories") == "0:30"
 }

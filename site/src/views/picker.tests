@@ -13,6 +13,15 @@ test "each dancer's pieces are listed, with what she wore before" {
   expect outfit(tab, 4) == "Blouse JB-6, No skirt, Headpiece TR-6"
 }
 
+test "a shared piece is marked for the dancer who receives it" {
+  tab = open_tab("/")
+  tab.click("La Bruja")
+  expect tab.texts(css(".piece:has(.handed)")) == ["Dress VV-1", "Apron VD-1"]
+
+  tab.click("Paloma Íñiguez's dress: VV-1")
+  expect tab.texts(css(".choice .name")) == ["VV-1 Wearing now", "VV-2", "VV-3"]
+}
+
 test "a pin brings its set, moves whoever had it, and lasts until it's taken out" {
   tab = open_tab("/")
   tab.click("Citlali Ruiz's skirt: JF-4")

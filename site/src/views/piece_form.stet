@@ -107,7 +107,8 @@ pub view PieceForm(id: PieceId?, start: Piece, on.close) {
     <SetField text={edit @set}/>
     <RangeFields kind={@piece.kind} ends={edit @ends}/>
     <label>
-      "Seam allowance" <input inputmode="numeric" value={edit @piece.allowance}/>
+      "Seam allowance"
+      <input aria-label="Seam allowance" inputmode="numeric" value={edit @piece.allowance}/>
       <small>"How many centimeters it could be let out or taken in by sewing."</small>
     </label>
     <label><input type="checkbox" checked={edit @piece.is_in_repair}/>"In repair"</label>
