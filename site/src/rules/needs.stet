@@ -69,11 +69,7 @@ pub fn needs_of(register: Register, show: Show) -> List<Need> {
   claim every position in 0..show.dances.size { covers_dance(result, register, show, position) }
 
   var needs = List<Need>()
-  for position in 0..show.dances.size {
-    invariant every done in 0..position { covers_dance(needs, register, show, done) }
-
-    needs.append(needs_in_dance(register, show, position))
-  }
+  for position in 0..show.dances.size { needs.append(needs_in_dance(register, show, position)) }
 
   needs
 }

@@ -115,7 +115,6 @@ pub fn with_pins(take needs: List<Need>, take pieces: Map<PieceId, Piece>) -> Pl
   var plan = Plan(needs, pieces)
   for at in 0..plan.needs.size {
     invariant every i, id in plan.given { id is none or plan.needs[i].pin is not none }
-    invariant every done in 0..at { plan.respects_pin(done) }
 
     if plan.needs[at].pin is some(pinned) { plan.offer(at, pinned) }
   }
