@@ -20,13 +20,20 @@ pub fn Company.new(
 
 pub fn Company.show(self) -> Show { @register.shows.get(@show_id) else panic("no show") }
 
-pub fn Company.dancer(edit self, name: Str, waist: Int, wore: List<PieceId> = []) -> DancerId {
+pub fn Company.dancer(
+  edit self,
+  name: Str,
+  waist: Int,
+  wore: List<PieceId> = [],
+  chest: Int? = none,
+) -> DancerId {
   var body = Body()
   body[:waist] = waist
+  if chest is some(size) { body[:chest] = size }
   @register.put_dancer(Dancer { name, body, wore })
 }
 
-// Every piece is sized by the waist, to keep the tests short.
+// A piece has one range, which is for the waist unless it says otherwise, to keep the tests short.
 pub fn Company.piece(
   edit self,
   tag: Str,
@@ -35,9 +42,10 @@ pub fn Company.piece(
   kind: Kind = :skirt,
   set: Text? = none,
   allowance: Int = 0,
+  measure: Measure = :waist,
 ) -> ignorable PieceId {
   var ranges = Ranges()
-  ranges[:waist] = Span { low, high }
+  ranges[measure] = Span { low, high }
   @register.put_piece(Piece { tag, kind, costumes: [@costume], set, ranges, allowance })
 }
 
