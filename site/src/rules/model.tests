@@ -1,9 +1,10 @@
 // Judges plans by the brief's own words, with none of the planner's helpers.
 import ./company { Company }
 import ./planner
+import ./report
 import ./show { Slot }
 import ./wardrobe { PieceId }
-import ./worlds { world }
+import ./worlds { world, world_of_sets }
 
 data Wearing { position: Size, slot: Slot, piece: PieceId }
 
@@ -100,4 +101,82 @@ test "in one dance with nothing to match, as many are dressed as possible" (seed
     .map((dancer, costume) => Slot { dance, dancer, costume, kind: :skirt })
   var chosen = List<Wearing>()
   expect wearings(company).size == most_filled(company, slots, edit chosen)
+}
+
+// The slots in a dance that have to come from one set: a list for each dancer, or one for the line.
+fn matched_slots(company: Company, position: Size) -> List<List<Slot>> {
+  (costume, dance) = (company.register.costumes[company.costume], company.show().dances[position])
+  each_dancer = dance.cast.keys().map(dancer => {
+    costume.matched.map(kind => Slot { dance: dance.id, dancer, costume: company.costume, kind })
+  })
+
+  if costume.is_uniform { [each_dancer.flatten()] } else { each_dancer }
+}
+
+// Every way to fill these slots from one set, if no other dance had to be thought of.
+fn whole_outfits(company: Company, position: Size, slots: [Slot]) -> List<List<Wearing>> {
+  others = wearings(company).filter(it => it.position == position and not slots.has(it.slot))
+  var outfits: List<List<Wearing>> = [[]]
+  for slot in slots {
+    suitable = company.register.pieces.keys().filter(id => match company.show().pins.get(slot) {
+      some(pinned) => id == pinned
+      none => fits(company, slot, id) and not company.register.pieces[id].is_in_repair
+    })
+
+    free = suitable.filter(id => not others.any(it => it.piece == id))
+    outfits = outfits.flat_map(outfit => {
+      free
+        .map(piece => Wearing { position, slot, piece })
+        .filter(next => can_join(company, outfit, next))
+        .map(next => outfit + [next])
+    })
+  }
+
+  outfits
+}
+
+// Expects that where only time keeps some slots from a whole set, the pieces of one are flagged.
+fn check_flags(company: Company, position: Size, slots: [Slot]) {
+  all = wearings(company)
+  found = report.report_on(company.register, company.show())
+  var flagged = List<Wearing>(), for_outfit = List<Wearing>()
+  for it in found.too_quick {
+    at = if found.plan.given[it.from] == it.piece { it.to } else { it.from }
+    wish = Wearing { position, slot: found.plan.needs[at].slot, piece: it.piece }
+    if not slots.has(wish.slot) { continue }
+
+    flagged.push(wish)
+    is_for_gap_alone = found.gaps.any(gap => {
+      gap.at == at
+        and gap.nearest is some(nearest)
+        and nearest.id == it.piece
+        and (found.plan.needs[at].pin is not none or nearest.only_lacks_time())
+    })
+
+    if not is_for_gap_alone { for_outfit.push(wish) }
+  }
+
+  elsewhere = all.filter(it => it.position != position)
+  late_pieces = whole_outfits(company, position, slots)
+    .map(outfit => outfit.filter(it => not can_join(company, elsewhere, it)))
+  if late_pieces.is_empty() or slots.all(slot => all.any(it => it.slot == slot)) {
+    expect for_outfit.is_empty()
+    return
+  }
+
+  // One outfit is flagged in full, and no outfit would have done with fewer of those notices.
+  shown = late_pieces.filter(late => late.all(it => flagged.has(it)))
+  expect not shown.is_empty()
+  expect shown.all(late => for_outfit.all(it => late.has(it)))
+}
+
+test "if only the changing time keeps anyone from a whole set, just one is flagged" (seed: u32) {
+  for company in [world(seed)]
+      + List.filled_by(10, step => world_of_sets(seed *% 10 +% u32(step))) {
+    for position in 0..company.show().dances.size {
+      for slots in matched_slots(company, position) {
+        if slots.size > 1 { check_flags(company, position, slots) }
+      }
+    }
+  }
 }

@@ -43,3 +43,39 @@ pub fn world(seed: u32, most_dancers: Int = 4, most_dances: Int = 3) -> Company 
 
   company
 }
+
+// A company whose sets are each cut near one size, so that dancers often get half of an outfit.
+pub fn world_of_sets(seed: u32) -> Company {
+  var rng = random.new(seed)
+  kinds = [Kind.blouse, :skirt, :hat][..2 + rng.below(2)]
+  var company = Company(kinds: kinds, matched: kinds, is_uniform: rng.below(4) == 0)
+
+  for set in ["Rosa", "Azul", "Verde"][..2 + rng.below(2)] {
+    size = 62 + rng.below(5)
+    for kind in kinds {
+      for number in 0..[0, 1, 1, 1, 1, 2, 2][rng.below(7)] {
+        low = size + rng.below(4)
+        (tag, high) = ("{set} {kind.name} {number}", low + 2 + rng.below(6))
+        id = company.piece(tag, low, high, kind: kind, set: set, allowance: rng.below(5))
+        company.register.pieces[id].is_in_repair = rng.below(20) == 0
+      }
+    }
+  }
+
+  pieces = company.register.pieces.keys()
+  dancers = List.filled_by(1 + rng.below(4), number => {
+    company.dancer("Dancer {number}", 67 + rng.below(5), wore: pieces.filter(_ => rng.below(8) == 0))
+  })
+
+  for _ in 0..=rng.below(3) {
+    cast = dancers.filter(_ => rng.below(2) == 0)
+    dance = company.dance(cast, pause: [0, 30, 30, 45, 180][rng.below(5)])
+    for dancer in cast {
+      if not pieces.is_empty() and rng.below(10) == 0 {
+        company.pin(dance, dancer, pieces[rng.below(pieces.size)])
+      }
+    }
+  }
+
+  company
+}
