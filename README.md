@@ -64,6 +64,13 @@ These are **only tested**:
 
 ## Other things to know
 
+- If a dancer lacks a piece that has to match, and only the changing time keeps them from a whole
+  outfit, each piece of it that can't change hands in time is flagged. The outfit has to fit, be out
+  of repair, agree with their pins, and be on nobody else in the dance. Where a costume matches along
+  the whole line, it has to dress the whole line.
+- Of several such sets, one is flagged. It's one that no other dancer in the dance is pointed to, if
+  it can be, and then the one that lacks the least time. A set whose late pieces are all flagged
+  already, as the closest to a gap, isn't joined by another.
 - Sewing moves a range without widening it, and uses up allowance. The list has at most eight
   alterations, from at most 24 trials, and only considers the show that's open.
 - A dance's pause moves with it. An intermission is a long pause.

@@ -1,9 +1,13 @@
 // The moments when a piece goes from one dancer to another backstage.
-import ./gaps { Gap }
-import ./needs { time_between }
-import ./plan { Plan }
+import ./gaps { Gap, Obstacle }
+import ./needs { matched_with, time_between }
+import ./pairing { Offer }
+import ./plan { Plan, is_eligible }
 import ./show { DanceId, Seconds, Show }
 import ./wardrobe { PieceId }
+
+// This outweighs any likely number of missing seconds.
+const cost_of_pointing_twice = 1_000_000_000
 
 // `from` and `to` are the places in the plan of the two needs.
 pub data Handover { piece: PieceId, from: Size, to: Size, seconds: Int, needed: Int }
@@ -32,20 +36,68 @@ pub fn too_quick(plan: Plan, gaps: [Gap]) -> List<Handover> {
   var found = List<Handover>()
   for gap in gaps {
     nearest = gap.nearest else continue
-    if plan.needs[gap.at].pin is none and not nearest.only_lacks_time() { continue }
+    if plan.needs[gap.at].pin is not none or nearest.only_lacks_time() {
+      found.append(missed_for(gap.at, nearest.id, nearest.obstacles))
+    }
+  }
 
-    // The piece may have to come from someone and go on to someone. The worst of each is first.
-    for is_earlier in [true, false] {
-      worst = nearest.obstacles.first_where(
-        it => it is :too_quick(at, _, _) and (at < gap.at) == is_earlier
-      )
-      some(:too_quick(other, seconds, needed)) = worst else continue
-      (from, to) = (min(other, gap.at), max(other, gap.at))
-      found.push(Handover { piece: nearest.id, from, to, seconds, needed })
+  // A piece that has to match may only be of use with the rest of its set.
+  var seen = Set<Size>()
+  for gap in gaps {
+    group = matched_with(plan.needs, gap.at)
+    if group.size > 1 and seen.add(group[0]) { found.append(missed_for_set(plan, group, found)) }
+  }
+
+  found
+}
+
+// The piece may have to come from someone and go on to someone. The worst of each is first.
+fn missed_for(at: Size, piece: PieceId, obstacles: [Obstacle]) -> List<Handover> {
+  [true, false].filter_map(is_earlier => {
+    worst =
+      obstacles.first_where(it => it is :too_quick(other, _, _) and (other < at) == is_earlier)
+    some(:too_quick(other, seconds, needed)) = worst else return none
+    Handover { piece, from: min(other, at), to: max(other, at), seconds, needed }
+  })
+}
+
+// What's still to be flagged for one set that would meet all of a group's needs, given time.
+fn missed_for_set(plan: Plan, group: [Size], flagged: [Handover]) -> List<Handover> {
+  suitable =
+    group.map(at => plan.pieces.keys().filter(id => is_eligible(plan.pieces, plan.needs[at], id)))
+  outfits = Set.of(suitable[0].filter_map(id => plan.pieces[id].set)).filter_map(set => {
+    pairing.cheapest(List.filled_by(group.size, member => {
+      suitable[member]
+        .filter(id => plan.pieces[id].set == set)
+        .filter_map(id => offer_for(plan, group, group[member], id, flagged))
+    }))
+  })
+
+  outfit = outfits.min_by(offers => offers.sum(it => it.cost)) else return []
+  var found = List<Handover>()
+  for member, offer in outfit {
+    at = group[member]
+    if offer.cost > 0 {
+      found.append(missed_for(at, offer.piece, gaps.obstacles(plan, at, offer.piece)))
     }
   }
 
   found
+}
+
+// A piece costs the seconds that it lacks, or nothing if it's flagged for this need already.
+// This is none if someone outside the group has it in the same dance.
+fn offer_for(plan: Plan, group: [Size], at: Size, id: PieceId, flagged: [Handover]) -> Offer? {
+  obstacles = gaps.obstacles(plan, at, id)
+  if obstacles.any(it => it is :on_stage(other) and not group.has(other)) { return none }
+
+  ends = flagged.filter(it => it.piece == id).flat_map(it => [it.from, it.to])
+  lacking = missed_for(at, id, obstacles).sum(it => -it.spare())
+  if lacking == 0 or ends.has(at) { return Offer { piece: id, cost: 0 } }
+
+  // Two dancers in one dance aren't pointed to the same handover while there's another.
+  is_taken = ends.any(other => plan.needs[other].position == plan.needs[at].position)
+  Offer { piece: id, cost: lacking + if is_taken { cost_of_pointing_twice } else { 0 } }
 }
 
 // Lengthens the pause before a piece is due on stage, just enough for its handover.

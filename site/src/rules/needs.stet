@@ -141,3 +141,13 @@ pub fn must_match(a: Need, b: Need) -> Bool {
     and b.matching != :free
     and (a.slot.dancer == b.slot.dancer or a.matching == :whole_line or b.matching == :whole_line)
 }
+
+// The places of the needs that must match the one at `at`. That includes it, unless it's free.
+pub fn matched_with(needs: [Need], at: Size) -> List<Size> {
+  var found = List<Size>()
+  for other, need in needs {
+    if must_match(needs[at], need) { found.push(other) }
+  }
+
+  found
+}
