@@ -2,7 +2,7 @@
 import test_tabs { BrowserTab, css, open_tab }
 import ./rules/backup
 import ./rules/company { Company }
-import ./rules/wardrobe { PieceId }
+import ./rules/wardrobe { Piece, PieceId }
 
 with test_tabs
 
@@ -94,5 +94,73 @@ test "a set that would dress the whole line is flagged" {
   expect tab.texts(css("tbody tr")) == [
     "R-1 skirt Ana La Negra Cata Jarabe 3:00 0:00",
     "R-2 skirt Bea La Negra Dora Jarabe 3:00 0:00",
+  ]
+}
+
+// Bea has outgrown the Rosa blouse and skirt by 1 cm each, and the Azul skirt is too large for her.
+fn outgrown(
+  blouse_allowance: Int = 4,
+  is_azul_near: Bool = false,
+  has_ana: Bool = false,
+) -> Company {
+  var company = blouse_and_skirt()
+  blouse(edit company, "AB", 88, 96, "Azul")
+  if is_azul_near {
+    company.piece("AF", 74, 82, set: "Azul", allowance: 2)
+  } else {
+    company.piece("AF", 80, 88, set: "Azul")
+  }
+
+  blouse(edit company, "RB", 84, 92, "Rosa", allowance: blouse_allowance)
+  company.piece("RF", 64, 72, set: "Rosa", allowance: 4)
+  if has_ana {
+    company.dance([company.dancer("Ana", 64, chest: 84)], pause: 600)
+  }
+
+  company.dance([company.dancer("Bea", 73, chest: 93)])
+  company
+}
+
+fn saved_pieces(tab: BrowserTab) -> List<Piece> {
+  register = backup.read(tab.stored(:unsent, "wardrobe") else "") else panic("a register is saved")
+  register.pieces.values()
+}
+
+test "two alterations that only help together are one ticket, and one step to undo" {
+  company = outgrown()
+  tab = open(company, "/?tab=gaps")
+  expect tab.texts(css(".gaps .headline")) == ["Bea has no skirt in Jarabe"]
+  expect tab.count(css(".ticket")) == 1
+  expect tab.texts(css(".ticket h3, .stitch, .fills li")) == [
+    "RB White blouse",
+    "Let the chest out by 1 cm, so that it fits 85–93 cm",
+    "RF White skirt",
+    "Let the waist out by 1 cm, so that it fits 65–73 cm",
+    "Fills Bea's skirt in Jarabe",
+  ]
+
+  tab.click("Mark RB and RF as done")
+  expect tab.is_visible("RB now fits chest 85–93. RF now fits waist 65–73.")
+  expect tab.is_visible("Everyone has every piece that they need.")
+  expect saved_pieces(tab).map(it => it.allowance) == [0, 0, 3, 3]
+  tab.click("Rack lists")
+  expect tab.has_text(css(".rack"), "RB") and tab.has_text(css(".rack"), "RF")
+
+  tab.click("Undo")
+  expect saved_pieces(tab) == company.register.pieces.values() and tab.is_disabled("Undo")
+}
+
+test "an outfit isn't offered if part of it can't be sewn, or someone would be left without" {
+  tab = open(each(outgrown(blouse_allowance: 0), outgrown(has_ana: true)), "/?tab=gaps")
+  expect tab.texts(css(".gaps .headline")) == ["Bea has no skirt in Jarabe"]
+  expect tab.is_visible("No alteration was found that would fill a gap.")
+}
+
+test "one piece is offered where that's enough" {
+  tab = open(outgrown(is_azul_near: true), "/?tab=gaps")
+  expect tab.texts(css(".ticket h3, .stitch, .fills li")) == [
+    "AF White skirt",
+    "Take the waist in by 1 cm, so that it fits 73–81 cm",
+    "Fills Bea's skirt in Jarabe",
   ]
 }
