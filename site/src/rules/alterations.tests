@@ -1,5 +1,6 @@
 import ./company { Company }
-import ./worlds { world }
+import ./wardrobe { DancerId }
+import ./worlds { world, world_of_sets }
 
 fn suggested(company: Company) -> List<Alteration> {
   suggest(company.register, company.show(), planner.plan_show(company.register, company.show()))
@@ -59,5 +60,67 @@ test "doing the list in order fills just the gaps that it says" (seed: u32) {
     for at in alteration.fills { open[at] = false }
     company.register.pieces[alteration.id] = alteration.after
     expect planner.plan_show(company.register, company.show()).given.map(id => id is none) == open
+  }
+}
+
+fn plan_of(company: Company) -> Plan { planner.plan_show(company.register, company.show()) }
+
+// The gaps that are filled by altering these pieces for a dancer, if that does nobody any harm.
+fn filled_by(take company: Company, dancer: DancerId, ids: [PieceId]) -> List<Size> {
+  before = plan_of(company)
+  for id in ids {
+    after =
+      altered_for(company.register.pieces[id], company.register.dancers[dancer].body) else return []
+    if before.needs.any(it => it.pin == id and not fits(after.ranges, it.body)) { return [] }
+    company.register.pieces[id] = after
+  }
+
+  var filled = List<Size>()
+  for at, id in plan_of(company).given {
+    if id is none and before.given[at] is not none { return [] }
+    if id is not none and before.given[at] is none { filled.push(at) }
+  }
+
+  filled
+}
+
+// Every choice of pieces from one set, with at most one of a kind, that don't fit a dancer.
+fn choices_to_sew(company: Company, dancer: DancerId) -> List<List<PieceId>> {
+  (pieces, body) = (company.register.pieces, company.register.dancers[dancer].body)
+  company.register.set_names().flat_map(set => {
+    var choices: List<List<PieceId>> = [[]]
+    for kind in company.register.costumes[company.costume].matched {
+      ids = pieces.keys().filter(id => {
+        pieces[id].set == set and pieces[id].kind == kind and not fits(pieces[id].ranges, body)
+      })
+
+      choices += choices.flat_map(choice => ids.map(id => choice + [id]))
+    }
+
+    choices
+  })
+}
+
+test "no pieces are overlooked that would fill a dancer's gap together" (seed: u32) {
+  for step in 0..10 {
+    var company = world_of_sets(seed *% 10 +% u32(step))
+    listed = suggested(company)
+    if listed.size == longest_list { continue }
+
+    // What's left is looked for once the list is done, among the pieces that aren't on it.
+    for it in listed {
+      company.register.pieces[it.id] = Piece { ..it.after, allowance: 0 }
+    }
+
+    plan = plan_of(company)
+    for dancer in company.register.dancers.keys() {
+      for ids in choices_to_sew(company, dancer) {
+        if ids.size < 2 or ids.any(id => plan.pieces[id].is_in_repair) { continue }
+        for gap in filled_by(company, dancer, ids) {
+          expect plan.needs[gap].slot.dancer != dancer
+            or ids.any(id => filled_by(company, dancer, [id]).has(gap))
+        }
+      }
+    }
   }
 }
