@@ -19,5 +19,7 @@ test "the gala has the problems that it's meant to show" {
       "6: Renata Plascencia, rebozo",
     ]
   expect found.too_quick.map(it => it.spare()) == [-15]
-  expect alterations.suggest(register, gala, found.plan).map(it => it.after.tag) == ["JF-6", "MF-3"]
+  expect alterations.suggest(register, gala, found.plan)
+      .map(ticket => ticket.pieces.map(it => it.after.tag))
+    == [["JF-6"], ["MF-3"]]
 }

@@ -5,7 +5,7 @@ import ./needs { Need, is_for, must_match }
 import ./plan { Plan }
 import ./planner
 import ./register { Register }
-import ./sewing { altered_for }
+import ./sewing { Sewing, altered_for, sewing_for }
 import ./show { Show }
 import ./wardrobe { Piece, PieceId }
 
@@ -15,33 +15,69 @@ const longest_list = 8
 const most_trials = 24
 
 // `fills` has the places in the plan of the gaps that close, once those listed before it are done.
-pub data Alteration { key id: PieceId, before: Piece, after: Piece, fills: List<Size> }
+pub data Alteration { pieces: List<Sewing>, fills: List<Size> }
 
 // An alteration that hasn't been tried yet. The lower its `doubt`, the sooner it's tried.
-data Idea { gap: Size, id: PieceId, after: Piece, doubt: (Int, Int) }
+data Idea { gap: Size, pieces: List<Sewing>, doubt: (Int, Int) }
+
+// The plan that came of sewing some pieces, after the first `listed` alterations.
+data Trial { pieces: List<Sewing>, listed: Size, plan: Plan }
+
+// The list so far, with the register and the plan as they'll be once it's done.
+type Workroom {
+  register: Register,
+  show: Show,
+  plan: Plan,
+  found: List<Alteration> = [],
+  trials: List<Trial> = [],
+}
 
 // An idea is only listed if planning the show with it closes a gap, and opens none.
 pub fn suggest(register: Register, show: Show, plan: Plan) -> List<Alteration> {
-  var sewn = copy register, given = copy plan.given
-  var found = List<Alteration>(), tried = List<(PieceId, Piece)>()
+  var room = Workroom { register, show, plan }
   for idea in ideas_for(plan) {
-    if found.size == longest_list or tried.size == most_trials { break }
-    if given[idea.gap] is not none or found.any(it => it.id == idea.id) { continue }
-    if tried.has((idea.id, idea.after)) { continue }
-    tried.push((idea.id, idea.after))
-
-    before = replace(edit sewn.pieces[idea.id], idea.after)
-    trial = planner.plan_show(sewn, show).given
-    fills = gaps_closed(given, trial)
-    if fills.is_empty() or not gaps_closed(trial, given).is_empty() {
-      sewn.pieces[idea.id] = before
-    } else {
-      found.push(Alteration { id: idea.id, before, after: idea.after, fills })
-      given = trial
-    }
+    if room.found.size == longest_list or room.trials.size == most_trials { break }
+    if room.plan.given[idea.gap] is not none or room.is_listed(idea) { continue }
+    if not room.was_tried(idea) { room.offer(idea.pieces) }
   }
 
-  found
+  room.found
+}
+
+// A piece is only ever on one ticket, so each ticket starts from its whole allowance.
+fn Workroom.is_listed(self, idea: Idea) -> Bool {
+  idea.pieces.any(piece => @found.any(ticket => ticket.pieces.any(it => it.id == piece.id)))
+}
+
+fn Workroom.was_tried(self, idea: Idea) -> Bool { @trials.any(it => it.pieces == idea.pieces) }
+
+// Plans the show with these pieces sewn next, unless that's been done. Returns the trial's place.
+fn Workroom.try_out(edit self, pieces: [Sewing]) -> Size {
+  known = @trials.find_where(it => it.listed == @found.size and it.pieces == pieces)
+  if known is some(at) { return at }
+
+  for it in pieces { @register.pieces[it.id] = it.after }
+  @trials.push(Trial { pieces, listed: @found.size, plan: planner.plan_show(@register, @show) })
+  for it in pieces { @register.pieces[it.id] = it.before }
+  @trials.size - 1
+}
+
+// The gaps that close if these pieces are sewn next. There are none if another gap would open.
+fn Workroom.filled_by(edit self, pieces: [Sewing]) -> List<Size> {
+  trial = @try_out(pieces)
+  (before, after) = (@plan.given, @trials[trial].plan.given)
+  if gaps_closed(after, before).is_empty() { gaps_closed(before, after) } else { [] }
+}
+
+// Adds a ticket for these pieces, if they fill a gap.
+fn Workroom.offer(edit self, pieces: [Sewing]) {
+  fills = @filled_by(pieces)
+  if fills.is_empty() { return }
+
+  trial = @try_out(pieces)
+  @plan = @trials[trial].plan
+  for it in pieces { @register.pieces[it.id] = it.after }
+  @found.push(Alteration { pieces, fills })
 }
 
 fn gaps_closed(before: [PieceId?], after: [PieceId?]) -> List<Size> {
@@ -83,7 +119,8 @@ fn ideas_to_fit(plan: Plan, gap: Size, at: Size, candidates: [Candidate]) -> Lis
     before = plan.pieces[candidate.id]
     if before.is_in_repair or fits(before.ranges, need.body) { return none }
 
-    after = try altered_for(before, need.body)
+    sewn = try sewing_for(candidate.id, before, need.body)
+    after = sewn.after
     if spoils_a_pin(plan, candidate.id, after) or not can_complete_outfit(plan, need, after) {
       return none
     }
@@ -93,7 +130,7 @@ fn ideas_to_fit(plan: Plan, gap: Size, at: Size, candidates: [Candidate]) -> Lis
     doubt = clashes * 4
       + (if at == gap { 0 } else { 2 })
       + (if plan.given.has(candidate.id) { 1 } else { 0 })
-    Idea { gap, id: candidate.id, after, doubt: (doubt, before.allowance - after.allowance) }
+    Idea { gap, pieces: [sewn], doubt: (doubt, before.allowance - after.allowance) }
   })
 }
 

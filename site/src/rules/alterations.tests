@@ -7,8 +7,12 @@ fn suggested(company: Company) -> List<Alteration> {
 }
 
 fn tickets(company: Company) -> List<Text> {
-  suggested(company).flat_map(it => {
-    sewing.stitches(it.before, it.after).map(stitch => "{it.before.tag} by {stitch.shift}")
+  suggested(company).map(ticket => {
+    lines = ticket.pieces.flat_map(it => {
+      sewing.stitches(it.before, it.after).map(stitch => "{it.before.tag} by {stitch.shift}")
+    })
+
+    lines.join(", ")
   })
 }
 
@@ -58,7 +62,7 @@ test "doing the list in order fills just the gaps that it says" (seed: u32) {
   for alteration in suggested(company) {
     expect not alteration.fills.is_empty() and alteration.fills.all(at => open[at])
     for at in alteration.fills { open[at] = false }
-    company.register.pieces[alteration.id] = alteration.after
+    for it in alteration.pieces { company.register.pieces[it.id] = it.after }
     expect planner.plan_show(company.register, company.show()).given.map(id => id is none) == open
   }
 }
@@ -108,7 +112,7 @@ test "no pieces are overlooked that would fill a dancer's gap together" (seed: u
     if listed.size == longest_list { continue }
 
     // What's left is looked for once the list is done, among the pieces that aren't on it.
-    for it in listed {
+    for it in listed.flat_map(ticket => ticket.pieces) {
       company.register.pieces[it.id] = Piece { ..it.after, allowance: 0 }
     }
 

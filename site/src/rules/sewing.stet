@@ -1,6 +1,6 @@
 // What a needle can do for one piece.
 import ./fit { Body, Centimeters, Measure, Ranges, Span, fits }
-import ./wardrobe { Piece }
+import ./wardrobe { Piece, PieceId }
 
 // Moves each of a piece's ranges just far enough to take in a body. Sewing moves a range without
 // widening it, and uses up allowance. This is none if there isn't enough, or a size isn't known.
@@ -26,6 +26,19 @@ pub fn altered_for(piece: Piece, body: Body) -> Piece? {
   }
 
   Piece { ..piece, ranges, allowance: piece.allowance - used }
+}
+
+// One piece on a ticket.
+pub type Sewing { pub readonly id: PieceId, pub readonly before: Piece, pub readonly after: Piece }
+  // No range moves by more than the allowance that's used up.
+  claim every measure, span in @before.ranges {
+    @after.ranges.get(measure) is some(moved)
+      and moved.high - moved.low == span.high - span.low
+      and (moved.low - span.low).abs() <= @before.allowance - @after.allowance
+  }
+
+pub fn sewing_for(id: PieceId, before: Piece, body: Body) -> Sewing? {
+  Sewing { id, before, after: try altered_for(before, body) }
 }
 
 // One line of the seamstress's ticket. A positive `shift` makes the piece larger.

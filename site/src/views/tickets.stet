@@ -20,30 +20,35 @@ pub view Tickets() {
         "Done in this order, each fills the gaps that it names and opens none in this show."
       </p>
     }
-    for alteration in store.alterations { <Ticket alteration={alteration}/> }
+    for alteration in store.alterations key alteration.pieces[0].id { <Ticket alteration={alteration}/> }
   </div>
 }
 
 view Ticket(alteration: Alteration) {
-  piece = alteration.before
+  tags = words.listed(alteration.pieces.map(it => it.before.tag))
 
   <div class="card stack ticket">
-    <header>
-      <h3>
-        <Swatch dye={piece.dye}/>" {piece.tag} " <small class="muted">{words.look_of(piece)}</small>
-      </h3>
-      <button class="small" aria-label="Mark {piece.tag} as done" on.click={mark_done(alteration)}>
-        <Icon name={icons.check}/>"Mark as done"
-      </button>
-    </header>
-    for stitch in sewing.stitches(piece, alteration.after) {
-      <p class="stitch">
-        <Icon name={icons.scissors}/>
-        <span>
-          <strong>"{verb(stitch.measure, stitch.shift)} by {stitch.shift.abs()} cm"</strong>
-          ", so that it fits {words.span_text(stitch.after)} cm"
-        </span>
-      </p>
+    for at, piece in alteration.pieces key piece.id {
+      <header>
+        <h3>
+          <Swatch dye={piece.before.dye}/>" {piece.before.tag} "
+          <small class="muted">{words.look_of(piece.before)}</small>
+        </h3>
+        if at == 0 {
+          <button class="small" aria-label="Mark {tags} as done" on.click={mark_done(alteration)}>
+            <Icon name={icons.check}/>"Mark as done"
+          </button>
+        }
+      </header>
+      for stitch in sewing.stitches(piece.before, piece.after) {
+        <p class="stitch">
+          <Icon name={icons.scissors}/>
+          <span>
+            <strong>"{verb(stitch.measure, stitch.shift)} by {stitch.shift.abs()} cm"</strong>
+            ", so that it fits {words.span_text(stitch.after)} cm"
+          </span>
+        </p>
+      }
     }
     <ul class="fills muted">
       for at in alteration.fills {
@@ -62,13 +67,11 @@ table verb(measure: Measure, shift: Int) -> Text {
 
 fn mark_done(alteration: Alteration) {
   store.change(register => {
-    if register.pieces.get(alteration.id) == alteration.before {
-      register.pieces[alteration.id] = alteration.after
+    if alteration.pieces.all(it => register.pieces.get(it.id) == it.before) {
+      for it in alteration.pieces { register.pieces[it.id] = it.after }
     }
   })
 
-  toasts.show(
-    "{alteration.after.tag} now fits {words.ranges_text(alteration.after.ranges)}.",
-    kind: :success,
-  )
+  news = alteration.pieces.map(it => "{it.after.tag} now fits {words.ranges_text(it.after.ranges)}.")
+  toasts.show(news.join(" "), kind: :success)
 }
