@@ -52,14 +52,17 @@ These are **proved** of every plan, in site/src/rules/plan.stet and planner.stet
 - A gap is only left where no suitable piece could be added to the plan as it stands.
 
 It's also proved that a piece altered for a dancer then fits them, and that its ranges move by no
-more than its seam allowance (sewing.stet). That an alteration closes a gap and opens none is
-**checked on every call**, by planning the show again.
+more than its seam allowance, on any ticket (sewing.stet). That a ticket closes the gaps that it names
+and opens none is **checked on every call**, by planning the show again.
 
 These are **only tested**:
 
 - How good a plan is. The search tries to leave the fewest gaps, then to give what was worn before,
   then to keep dancers in the same pieces and avoid handovers. It can miss a better plan.
 - The reasons given for gaps, which handovers are listed or flagged, and the rack lists.
+- Which alterations are found, and that no piece is on two tickets. On small drawn companies, the
+  tickets and the flags for whole sets are compared with trying every outfit (alterations.tests and
+  model.tests).
 - All that the page draws, and its forms, saving, backups and Undo.
 
 ## Other things to know
@@ -72,7 +75,12 @@ These are **only tested**:
   it can be, and then the one that lacks the least time. A set whose late pieces are all flagged
   already, as the closest to a gap, isn't joined by another.
 - Sewing moves a range without widening it, and uses up allowance. The list has at most eight
-  alterations, from at most 24 trials, and only considers the show that's open.
+  tickets, puts no piece on two of them, and only considers the show that's open.
+- Where a dancer's gap takes two or more pieces of one set, altered for them, those share a ticket.
+  **Mark as done** alters them all, and one Undo takes that back. Where one piece is enough, it's
+  offered alone, unless the rest of its set could never be made to fit.
+- Each trial of an alteration plans the show again. Single pieces get the first 24 trials. Outfits
+  come next, and no new one is begun after 72 trials in all.
 - A dance's pause moves with it. An intermission is a long pause.
 - Deleting a dancer, costume, piece or dance deletes its pins. Taking a dancer out of a cast keeps
   theirs, for if they're put back.

@@ -1,8 +1,8 @@
 // A short list of alterations that would fill a show's gaps.
 import ./fit { fits }
 import ./gaps { Candidate }
-import ./needs { Need, is_for, must_match }
-import ./plan { Plan }
+import ./needs { Need, is_for, matched_with, must_match }
+import ./plan { Plan, is_eligible }
 import ./planner
 import ./register { Register }
 import ./sewing { Sewing, altered_for, sewing_for }
@@ -11,8 +11,13 @@ import ./wardrobe { Piece, PieceId }
 
 const longest_list = 8
 
-// Each trial plans the whole show again, so there's a limit to keep the page quick.
-const most_trials = 24
+// Each trial plans the whole show again, so there are limits to keep the page quick. Single pieces
+// are tried first, and leave the rest of the trials for outfits.
+const most_single_trials = 24
+const most_trials = 72
+
+// An outfit that would still lack a piece is tried after those that would be whole.
+const doubt_of_missing_piece = 1000
 
 // `fills` has the places in the plan of the gaps that close, once those listed before it are done.
 pub data Alteration { pieces: List<Sewing>, fills: List<Size> }
@@ -36,12 +41,56 @@ type Workroom {
 pub fn suggest(register: Register, show: Show, plan: Plan) -> List<Alteration> {
   var room = Workroom { register, show, plan }
   for idea in ideas_for(plan) {
-    if room.found.size == longest_list or room.trials.size == most_trials { break }
+    if room.found.size == longest_list or room.trials.size == most_single_trials { break }
     if room.plan.given[idea.gap] is not none or room.is_listed(idea) { continue }
     if not room.was_tried(idea) { room.offer(idea.pieces) }
   }
 
+  while room.found.size < longest_list { room.offer(room.next_for_outfit() else break) }
+
   room.found
+}
+
+// The next pieces to list, found by thinking of each dancer's matching pieces together.
+fn Workroom.next_for_outfit(edit self) -> List<Sewing>? {
+  // An idea that failed before the latest ticket may work now, but new ones go first.
+  ideas = outfit_ideas(@plan)
+    .filter(idea => not @is_listed(idea))
+    .sorted_by(idea => (@was_tried(idea), idea.doubt))
+
+  for idea in ideas {
+    if @trials.size >= most_trials { break }
+    fills = @filled_by(idea.pieces)
+    if not fills.has(idea.gap) { continue }
+    if idea.pieces.size == 1 { return idea.pieces }
+
+    // One piece is offered in place of several, if it fills any of the same gaps.
+    parts = idea.pieces.map(it => Idea { ..idea, pieces: [it] })
+    singles = parts.filter(it => is_worth_offering(@plan, it))
+      + ideas.filter(it => it.pieces.size == 1 and fills.has(it.gap))
+      + fills.flat_map(gap => ideas_to_free(@plan, gap, gaps.candidates(@plan, gap)))
+    for single in singles {
+      if @is_listed(single) { continue }
+      if @filled_by(single.pieces).any(gap => fills.has(gap)) { return single.pieces }
+    }
+
+    if not parts.any(it => @filled_by(it.pieces).has(idea.gap)) {
+      return @without_needless(idea.pieces, fills)
+    }
+  }
+
+  none
+}
+
+// Leaves out any piece without which the same gaps are filled, since sewing uses up allowance.
+fn Workroom.without_needless(edit self, pieces: [Sewing], fills: [Size]) -> List<Sewing> {
+  var kept = pieces.list()
+  for piece in pieces {
+    rest = kept.filter(it => it.id != piece.id)
+    if @filled_by(rest) == fills { kept = rest }
+  }
+
+  kept
 }
 
 // A piece is only ever on one ticket, so each ticket starts from its whole allowance.
@@ -89,49 +138,121 @@ fn gaps_closed(before: [PieceId?], after: [PieceId?]) -> List<Size> {
   closed
 }
 
+// No sewing helps a gap that's pinned.
+fn open_gaps(plan: Plan) -> List<Size> {
+  var found = List<Size>()
+  for at, need in plan.needs {
+    if plan.given[at] is none and need.pin is none { found.push(at) }
+  }
+
+  found
+}
+
+// Ideas for altering a single piece.
 fn ideas_for(plan: Plan) -> List<Idea> {
-  var ideas = List<Idea>()
-  for gap, need in plan.needs {
-    if plan.given[gap] is not none or need.pin is not none { continue }
-
+  ideas = open_gaps(plan).flat_map(gap => {
     candidates = gaps.candidates(plan, gap)
-    ideas.append(ideas_to_fit(plan, gap, gap, candidates))
+    ideas_to_fit(plan, gap, gap, candidates) + ideas_to_free(plan, gap, candidates)
+  })
 
-    // Altering a spare for someone else may free the piece that they're in.
-    for candidate in candidates {
-      if candidate.obstacles is [only]
-          and only.rival() is some(rival)
-          and plan.given[rival] == candidate.id
-          and plan.needs[rival].pin is none {
-        ideas.append(ideas_to_fit(plan, gap, rival, gaps.candidates(plan, rival)))
-      }
+  ideas.sorted_by(idea => idea.doubt)
+}
+
+// Altering a spare for someone else may free the piece that they're in.
+fn ideas_to_free(plan: Plan, gap: Size, candidates: [Candidate]) -> List<Idea> {
+  var ideas = List<Idea>()
+  for candidate in candidates {
+    if candidate.obstacles is [only]
+        and only.rival() is some(rival)
+        and plan.given[rival] == candidate.id
+        and plan.needs[rival].pin is none {
+      ideas.append(ideas_to_fit(plan, gap, rival, gaps.candidates(plan, rival)))
     }
   }
 
-  ideas.sort_by(idea => idea.doubt)
   ideas
 }
 
-// Ways to make one of the candidates fit the need at `at`, in the hope of closing `gap`.
+// Ideas for dressing a dancer who has a gap from one set, by sewing any of its pieces for them.
+fn outfit_ideas(plan: Plan) -> List<Idea> {
+  open_gaps(plan).flat_map(gap => {
+    dancer = plan.needs[gap].slot.dancer
+    outfit = matched_with(plan.needs, gap).filter(at => plan.needs[at].slot.dancer == dancer)
+    if outfit.size < 2 { return [] }
+
+    candidates = Map.of(outfit, at => (at, gaps.candidates(plan, at)))
+    var found = List<Idea>()
+    for set in Set.of(candidates[gap].filter_map(it => plan.pieces[it.id].set)) {
+      var ideas: List<Idea> = [Idea { gap, pieces: [], doubt: (0, 0) }]
+      for at, all in candidates {
+        ways = ways_to_meet(plan, gap, at, all.filter(it => plan.pieces[it.id].set == set))
+        ideas = ideas.flat_map(idea => ways.map(way => idea.joined_with(way)))
+
+        // The ways multiply with each kind, so those that could never get a trial are dropped.
+        ideas.sort_by(idea => idea.doubt)
+        ideas.truncate(most_trials)
+      }
+
+      found.append(ideas.filter(idea => is_worth_offering(plan, idea)))
+    }
+
+    found
+  })
+}
+
+// One part of an outfit can be sewn, or taken as it is, or left out if it's missing already.
+fn ways_to_meet(plan: Plan, gap: Size, at: Size, candidates: [Candidate]) -> List<Idea> {
+  need = plan.needs[at]
+  var ways = List<Idea>()
+  as_it_is = candidates.filter(it => is_eligible(plan.pieces, need, it.id)).map(doubt_from_clashes)
+  if as_it_is.min() is some(doubt) {
+    ways.push(Idea { gap, pieces: [], doubt: (doubt, 0) })
+  } else if at != gap and plan.given[at] is none {
+    ways.push(Idea { gap, pieces: [], doubt: (doubt_of_missing_piece, 0) })
+  }
+
+  ways + ways_to_fit(plan, gap, at, candidates.filter(it => need.pin is none or need.pin == it.id))
+}
+
+fn Idea.joined_with(self, other: Idea) -> Idea {
+  doubt = (@doubt.0 + other.doubt.0, @doubt.1 + other.doubt.1)
+  Idea { gap: @gap, pieces: @pieces + other.pieces, doubt }
+}
+
+// A lone piece of an outfit is held to the same test as any other single piece.
+fn is_worth_offering(plan: Plan, idea: Idea) -> Bool {
+  match idea.pieces {
+    [] => false
+    [only] => can_complete_outfit(plan, plan.needs[idea.gap], only.after)
+    else => true
+  }
+}
+
 fn ideas_to_fit(plan: Plan, gap: Size, at: Size, candidates: [Candidate]) -> List<Idea> {
+  ways_to_fit(plan, gap, at, candidates)
+    .filter(idea => can_complete_outfit(plan, plan.needs[at], idea.pieces[0].after))
+}
+
+// Ways to make one of the candidates fit the need at `at`, in the hope of closing `gap`.
+fn ways_to_fit(plan: Plan, gap: Size, at: Size, candidates: [Candidate]) -> List<Idea> {
   need = plan.needs[at]
   candidates.filter_map(candidate => {
     before = plan.pieces[candidate.id]
     if before.is_in_repair or fits(before.ranges, need.body) { return none }
 
     sewn = try sewing_for(candidate.id, before, need.body)
-    after = sewn.after
-    if spoils_a_pin(plan, candidate.id, after) or not can_complete_outfit(plan, need, after) {
-      return none
-    }
+    if spoils_a_pin(plan, candidate.id, sewn.after) { return none }
 
     // A piece that someone is wearing is the likeliest to be missed.
-    clashes = candidate.obstacles.count(it => it.rival() is not none)
-    doubt = clashes * 4
+    doubt = doubt_from_clashes(candidate)
       + (if at == gap { 0 } else { 2 })
       + (if plan.given.has(candidate.id) { 1 } else { 0 })
-    Idea { gap, pieces: [sewn], doubt: (doubt, before.allowance - after.allowance) }
+    Idea { gap, pieces: [sewn], doubt: (doubt, before.allowance - sewn.after.allowance) }
   })
+}
+
+fn doubt_from_clashes(candidate: Candidate) -> Int {
+  candidate.obstacles.count(it => it.rival() is not none) * 4
 }
 
 // A pinned piece stays on its dancer whatever its size, so planning again wouldn't notice this.

@@ -1,5 +1,5 @@
 import ./company { Company }
-import ./wardrobe { DancerId }
+import ./wardrobe { DancerId, Kind }
 import ./worlds { world, world_of_sets }
 
 fn suggested(company: Company) -> List<Alteration> {
@@ -56,20 +56,72 @@ test "only a set that can be finished is sewn" {
   expect tickets(company) == ["azul blouse by 2", "azul skirt by 3"]
 }
 
+// A dancer in an Azul blouse alone, who has outgrown each piece of a set of her own by 1 cm.
+fn add_outgrown(edit company: Company, waist: Int, kinds: [Kind]) -> ignorable DancerId {
+  company.piece("azul", waist, waist, kind: :blouse, set: "Azul")
+  for kind in kinds {
+    company.piece(kind.name, waist - 4, waist - 1, kind: kind, set: "Rosa {waist}", allowance: 1)
+  }
+
+  dancer = company.dancer("Dancer {waist}", waist)
+  company.dance([dancer])
+  dancer
+}
+
+fn matching(kinds: List<Kind>) -> Company { Company(kinds: kinds, matched: kinds) }
+
+test "an outfit is one ticket, which names its gaps in every dance" {
+  var company = matching([:blouse, :skirt, :apron])
+  company.dance([add_outgrown(edit company, 70, [:blouse, :skirt, :apron])])
+  expect tickets(company) == ["blouse by 1, skirt by 1, apron by 1"]
+  expect suggested(company)[0].fills == [1, 2, 4, 5]
+}
+
+test "two pieces that fill a gap are offered, though the set lacks a third" {
+  var company = matching([:blouse, :skirt, :apron])
+  add_outgrown(edit company, 70, [:blouse, :skirt])
+  expect tickets(company) == ["blouse by 1, skirt by 1"]
+}
+
+test "a blouse is offered alone if it gets her into a skirt, even where two would take less sewing" {
+  var company = matching([:blouse, :skirt])
+  add_outgrown(edit company, 70, [:blouse, :skirt])
+  company.piece("verde blouse", 60, 67, kind: :blouse, set: "Verde", allowance: 3)
+  company.piece("verde skirt", 66, 70, set: "Verde")
+  expect plan_of(company).given.map(id => id is none) == [false, true]
+  expect tickets(company) == ["verde blouse by 3"]
+}
+
+test "an outfit counts as one of the eight, even after single pieces have had all their trials" {
+  var company = matching([:blouse, :skirt])
+  for number in 0..each(9, 30) {
+    add_outgrown(edit company, 60 + number * 6, [:blouse, :skirt])
+  }
+
+  expect tickets(company) == List.filled(8, "blouse by 1, skirt by 1")
+}
+
 test "doing the list in order fills just the gaps that it says" (seed: u32) {
-  var company = world(seed)
+  var company = each(world(seed), world_of_sets(seed))
   var open = planner.plan_show(company.register, company.show()).given.map(id => id is none)
   for alteration in suggested(company) {
     expect not alteration.fills.is_empty() and alteration.fills.all(at => open[at])
     for at in alteration.fills { open[at] = false }
-    for it in alteration.pieces { company.register.pieces[it.id] = it.after }
+    for it in alteration.pieces {
+      // Each piece starts from what's in the register, so that its allowance is only spent once.
+      expect company.register.pieces[it.id] == it.before and not it.before.is_in_repair
+      expect it.before.set == alteration.pieces[0].before.set
+      company.register.pieces[it.id] = it.after
+    }
+
     expect planner.plan_show(company.register, company.show()).given.map(id => id is none) == open
   }
 }
 
 fn plan_of(company: Company) -> Plan { planner.plan_show(company.register, company.show()) }
 
-// The gaps that are filled by altering these pieces for a dancer, if that does nobody any harm.
+// A dancer's gaps that are filled by altering these pieces, if that does nobody any harm. Several
+// pieces only count as altered for the dancer in a dance where they'd wear them all.
 fn filled_by(take company: Company, dancer: DancerId, ids: [PieceId]) -> List<Size> {
   before = plan_of(company)
   for id in ids {
@@ -79,13 +131,16 @@ fn filled_by(take company: Company, dancer: DancerId, ids: [PieceId]) -> List<Si
     company.register.pieces[id] = after
   }
 
-  var filled = List<Size>()
-  for at, id in plan_of(company).given {
+  plan = plan_of(company)
+  var filled = List<Size>(), worn = List<(Size, PieceId?)>()
+  for at, id in plan.given {
     if id is none and before.given[at] is not none { return [] }
+    if plan.needs[at].slot.dancer != dancer { continue }
     if id is not none and before.given[at] is none { filled.push(at) }
+    worn.push((plan.needs[at].position, id))
   }
 
-  filled
+  filled.filter(at => ids.size == 1 or ids.all(id => worn.has((plan.needs[at].position, some(id)))))
 }
 
 // Every choice of pieces from one set, with at most one of a kind, that don't fit a dancer.
@@ -121,8 +176,7 @@ test "no pieces are overlooked that would fill a dancer's gap together" (seed: u
       for ids in choices_to_sew(company, dancer) {
         if ids.size < 2 or ids.any(id => plan.pieces[id].is_in_repair) { continue }
         for gap in filled_by(company, dancer, ids) {
-          expect plan.needs[gap].slot.dancer != dancer
-            or ids.any(id => filled_by(company, dancer, [id]).has(gap))
+          expect ids.any(id => filled_by(company, dancer, [id]).has(gap))
         }
       }
     }
