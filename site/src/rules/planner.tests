@@ -103,3 +103,21 @@ test "a piece that's in repair, or is for another costume, isn't chosen" {
   company.dance([company.dancer("Ana", 66)])
   expect tags(company) == "-"
 }
+
+// Here the search gains a piece in one round and loses it in the next, over and over.
+test "a search that goes round in a circle ends, with the better of its plans" {
+  set_time_limit(10s)
+  var company = Company(kinds: [:blouse, :skirt], matched: [:blouse, :skirt])
+  worn = company.piece("RB-1", 66, 72, kind: :blouse, set: "Rosa")
+  company.piece("RB-2", 65, 71, kind: :blouse, set: "Rosa")
+  company.piece("RF", 64, 71, set: "Rosa")
+  company.piece("AB-1", 63, 68, kind: :blouse, set: "Azul")
+  company.piece("AB-2", 67, 71, kind: :blouse, set: "Azul")
+  company.piece("AF", 64, 69, set: "Azul")
+  (ana, bea) = (company.dancer("Ana", 71, wore: [worn]), company.dancer("Bea", 67))
+  (cata, dora) = (company.dancer("Cata", 69), company.dancer("Dora", 71))
+  company.dance([bea, cata, dora])
+  company.dance([cata, dora], pause: 45)
+  company.dance([ana, cata])
+  expect plan_show(company.register, company.show()).given.count(id => id is not none) == 11
+}
