@@ -4,7 +4,7 @@ import ./planner
 import ./report
 import ./show { Slot }
 import ./wardrobe { PieceId }
-import ./worlds { world, world_of_sets }
+import ./worlds { crowded_world, world, world_of_sets }
 
 data Wearing { position: Size, slot: Slot, piece: PieceId }
 
@@ -59,6 +59,12 @@ test "no plan breaks a rule" (seed: u32) {
       none => expect fits(company, wearing.slot, wearing.piece)
     }
   }
+}
+
+test "however crowded a show is, the search ends, in a plan that keeps the rules" (seed: u32) {
+  company = crowded_world(seed)
+  all = wearings(company)
+  expect not all.is_empty() and all.all(wearing => can_join(company, all, wearing))
 }
 
 test "nobody gets a new piece while one that they wore before could take its place" (seed: u32) {

@@ -79,3 +79,25 @@ pub fn world_of_sets(seed: u32) -> Company {
 
   company
 }
+
+// Eight dancers in six dances, who keep the search moving them between too few outfits.
+pub fn crowded_world(seed: u32) -> Company {
+  var rng = random.new(seed)
+  kinds: List<Kind> = [:blouse, :skirt]
+  var company = Company(kinds: kinds, matched: kinds)
+  for kind in kinds {
+    for number in 0..8 {
+      low = 62 + rng.below(6)
+      (high, set) = (low + 3 + rng.below(6), "Set {rng.below(3)}")
+      company.piece("{kind.label} {number}", low, high, kind: kind, set: set)
+    }
+  }
+
+  pieces = company.register.pieces.keys()
+  dancers = List.filled_by(8, number => {
+    company.dancer("Dancer {number}", 66 + rng.below(6), wore: pieces.filter(_ => rng.below(8) == 0))
+  })
+
+  for _ in 0..6 { company.dance(dancers.filter(_ => rng.below(3) > 0)) }
+  company
+}
