@@ -57,8 +57,9 @@ and opens none is **checked on every call**, by planning the show again.
 
 These are **only tested**:
 
-- How good a plan is. The search tries to leave the fewest gaps, then to give what was worn before,
-  then to keep dancers in the same pieces and avoid handovers. It can miss a better plan.
+- That the search ends, and how good its plan is. It tries to leave the fewest gaps, then to give
+  what was worn before, then to keep dancers in the same pieces and avoid handovers. It can miss a
+  better plan.
 - The reasons given for gaps, which handovers are listed or flagged, and the rack lists.
 - Which alterations are found, and that no piece is on two tickets. On small drawn companies, the
   tickets and the flags for whole sets are compared with trying every outfit (alterations.tests and

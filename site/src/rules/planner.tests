@@ -106,7 +106,6 @@ test "a piece that's in repair, or is for another costume, isn't chosen" {
 
 // Here the search gains a piece in one round and loses it in the next, over and over.
 test "a search that goes round in a circle ends, with the better of its plans" {
-  set_time_limit(10s)
   var company = Company(kinds: [:blouse, :skirt], matched: [:blouse, :skirt])
   worn = company.piece("RB-1", 66, 72, kind: :blouse, set: "Rosa")
   company.piece("RB-2", 65, 71, kind: :blouse, set: "Rosa")

@@ -20,12 +20,16 @@ pub fn propose(pinned: Plan, dancers: Map<DancerId, Dancer>) -> List<PieceId?> {
     if not is_dressed(draft, group) { draft.rewind(mark) }
   }
 
+  // A round can lose ground, so the scores may go in a circle. There are only so many of them, and
+  // the search ends when it comes back to one, unless that's on the way down.
+  var reached = Set<Int>()
   loop {
     before = copy draft.score
+    reached.add(before)
     for group in 0..draft.groups.size { improve(edit draft, group) }
     for need in 0..draft.needs.size { reclaim(edit draft, need) }
     for need in 0..draft.needs.size { stop_sharing(edit draft, need) }
-    if draft.score == before { return draft.proposal() }
+    if draft.score >= before and reached.has(draft.score) { return draft.proposal() }
   }
 }
 
