@@ -81,14 +81,15 @@ These are **only tested**:
   **Mark as done** alters them all, and one Undo takes that back. Where one piece is enough, it's
   offered alone, unless the rest of its set could never be made to fit.
 - Each trial of an alteration plans the show again. Single pieces get the first 24 trials. Outfits
-  come next, and no new one is begun after 72 trials in all.
+  come next, and no new one is begun after 72 trials in all. A trial after the 24th first plans only
+  its own costumes, and goes no further unless they then have fewer gaps.
 - A dance's pause moves with it. An intermission is a long pause.
 - Deleting a dancer, costume, piece or dance deletes its pins. Taking a dancer out of a cast keeps
   theirs, for if they're put back.
 - A piece's kind can't be changed. Tags, names and sets are compared without regard to case.
 - Undo is forgotten at a reload, and when another tab changes the register.
-- With 48 dancers, 768 pieces and 400 gaps, a plan took under half a second, and the alterations
-  about two seconds, during which the page doesn't respond.
+- With 48 dancers, 768 pieces and 400 gaps, a plan took about half a second. The alterations took
+  about three seconds, or nine when most trials failed, and the page doesn't respond meanwhile.
 
 ## The code
 

@@ -11,7 +11,7 @@ import ./wardrobe { Piece, PieceId }
 
 const longest_list = 8
 
-// Each trial plans the whole show again, so there are limits to keep the page quick. Single pieces
+// Each trial plans the show again, so there are limits to keep the page quick. Single pieces
 // are tried first, and leave the rest of the trials for outfits.
 const most_single_trials = 24
 const most_trials = 72
@@ -25,7 +25,8 @@ pub data Alteration { pieces: List<Sewing>, fills: List<Size> }
 // An alteration that hasn't been tried yet. The lower its `doubt`, the sooner it's tried.
 data Idea { gap: Size, pieces: List<Sewing>, doubt: (Int, Int) }
 
-// The plan that came of sewing some pieces, after the first `listed` alterations.
+// The plan that came of sewing some pieces, after the first `listed` alterations. If a quick look
+// showed no gain, it's just the plan from before.
 data Trial { pieces: List<Sewing>, listed: Size, plan: Plan }
 
 // The list so far, with the register and the plan as they'll be once it's done.
@@ -106,9 +107,21 @@ fn Workroom.try_out(edit self, pieces: [Sewing]) -> Size {
   if known is some(at) { return at }
 
   for it in pieces { @register.pieces[it.id] = it.after }
-  @trials.push(Trial { pieces, listed: @found.size, plan: planner.plan_show(@register, @show) })
+  is_hopeless = @trials.size >= most_single_trials and not @looks_better(pieces)
+  plan = if is_hopeless { @plan } else { planner.plan_show(@register, @show) }
+  @trials.push(Trial { pieces, listed: @found.size, plan })
   for it in pieces { @register.pieces[it.id] = it.before }
   @trials.size - 1
+}
+
+// A quick look for the later trials, which plans only the costumes that the sewn pieces are for.
+fn Workroom.looks_better(self, pieces: [Sewing]) -> Bool {
+  costumes = pieces.flat_map(it => it.before.costumes)
+  var part = copy @show
+  for edit dance in part.dances { dance.cast.retain((_, costume) => costumes.has(costume)) }
+
+  gaps_before = open_gaps(@plan).count(at => costumes.has(@plan.needs[at].slot.costume))
+  open_gaps(planner.plan_show(@register, part)).size < gaps_before
 }
 
 // The gaps that close if these pieces are sewn next. There are none if another gap would open.

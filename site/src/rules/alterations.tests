@@ -1,5 +1,5 @@
 import ./company { Company }
-import ./wardrobe { DancerId, Kind }
+import ./wardrobe { Costume, DancerId, Kind }
 import ./worlds { world, world_of_sets }
 
 fn suggested(company: Company) -> List<Alteration> {
@@ -98,6 +98,17 @@ test "an outfit counts as one of the eight, even after single pieces have had al
     add_outgrown(edit company, 60 + number * 6, [:blouse, :skirt])
   }
 
+  expect tickets(company) == List.filled(8, "blouse by 1, skirt by 1")
+}
+
+test "a late trial isn't put off by the gaps in another costume" {
+  var company = matching([:blouse, :skirt])
+  for number in 0..30 {
+    add_outgrown(edit company, 60 + number * 6, [:blouse, :skirt])
+  }
+
+  company.costume = company.register.put_costume(Costume { name: "Veracruz", kinds: [:dress] })
+  company.dance(company.register.dancers.keys())
   expect tickets(company) == List.filled(8, "blouse by 1, skirt by 1")
 }
 
