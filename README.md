@@ -52,8 +52,8 @@ These are **proved** of every plan, in site/src/rules/plan.stet and planner.stet
 - A gap is only left where no suitable piece could be added to the plan as it stands.
 
 It's also proved that a piece altered for a dancer then fits them, and that its ranges move by no
-more than its seam allowance, on any ticket (sewing.stet). That a ticket closes the gaps that it names
-and opens none is **checked on every call**, by planning the show again.
+more than its seam allowance, on any ticket (sewing.stet). That a ticket closes the gaps that it
+names and opens none is **checked on every call**, by planning the show again.
 
 These are **only tested**:
 
@@ -70,8 +70,8 @@ These are **only tested**:
 
 - If a dancer lacks a piece that has to match, and only the changing time keeps them from a whole
   outfit, each piece of it that can't change hands in time is flagged. The outfit has to fit, be out
-  of repair, agree with their pins, and be on nobody else in the dance. Where a costume matches along
-  the whole line, it has to dress the whole line.
+  of repair, agree with their pins, and be on nobody else in the dance. A pinned piece counts
+  whatever its size or state. Where a costume matches along the line, the set has to dress it all.
 - Of several such sets, one is flagged. It's one that no other dancer in the dance is pointed to, if
   it can be, and then the one that lacks the least time. A set whose late pieces are all flagged
   already, as the closest to a gap, isn't joined by another.

@@ -38,6 +38,8 @@ pub type Sewing { pub readonly id: PieceId, pub readonly before: Piece, pub read
   }
 
 pub fn sewing_for(id: PieceId, before: Piece, body: Body) -> Sewing? {
+  claim if result is some(it) { identical(it.before, before) and fits(it.after.ranges, body) }
+
   Sewing { id, before, after: try altered_for(before, body) }
 }
 

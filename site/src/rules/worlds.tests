@@ -64,7 +64,11 @@ pub fn world_of_sets(seed: u32) -> Company {
 
   pieces = company.register.pieces.keys()
   dancers = List.filled_by(1 + rng.below(4), number => {
-    company.dancer("Dancer {number}", 67 + rng.below(5), wore: pieces.filter(_ => rng.below(8) == 0))
+    company.dancer(
+      "Dancer {number}",
+      67 + rng.below(5),
+      wore: pieces.filter(_ => rng.below(8) == 0),
+    )
   })
 
   for _ in 0..=rng.below(3) {
@@ -95,7 +99,11 @@ pub fn crowded_world(seed: u32) -> Company {
 
   pieces = company.register.pieces.keys()
   dancers = List.filled_by(8, number => {
-    company.dancer("Dancer {number}", 66 + rng.below(6), wore: pieces.filter(_ => rng.below(8) == 0))
+    company.dancer(
+      "Dancer {number}",
+      66 + rng.below(6),
+      wore: pieces.filter(_ => rng.below(8) == 0),
+    )
   })
 
   for _ in 0..6 { company.dance(dancers.filter(_ => rng.below(3) > 0)) }

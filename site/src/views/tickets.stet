@@ -20,7 +20,9 @@ pub view Tickets() {
         "Done in this order, each fills the gaps that it names and opens none in this show."
       </p>
     }
-    for alteration in store.alterations key alteration.pieces[0].id { <Ticket alteration={alteration}/> }
+    for alteration in store.alterations key alteration.pieces[0].id {
+      <Ticket alteration={alteration}/>
+    }
   </div>
 }
 
@@ -72,6 +74,7 @@ fn mark_done(alteration: Alteration) {
     }
   })
 
-  news = alteration.pieces.map(it => "{it.after.tag} now fits {words.ranges_text(it.after.ranges)}.")
+  news =
+    alteration.pieces.map(it => "{it.after.tag} now fits {words.ranges_text(it.after.ranges)}.")
   toasts.show(news.join(" "), kind: :success)
 }
