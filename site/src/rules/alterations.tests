@@ -1,6 +1,6 @@
 import ./company { Company }
 import ./wardrobe { Costume, DancerId, Kind }
-import ./worlds { world, world_of_sets }
+import ./worlds { mixed_world, world, world_of_sets }
 
 fn suggested(company: Company) -> List<Alteration> {
   suggest(company.register, company.show(), planner.plan_show(company.register, company.show()))
@@ -113,7 +113,7 @@ test "a late trial isn't put off by the gaps in another costume" {
 }
 
 test "doing the list in order fills just the gaps that it says" (seed: u32) {
-  var company = each(world(seed), world_of_sets(seed))
+  var company = each(world(seed), world_of_sets(seed), mixed_world(seed))
   var open = planner.plan_show(company.register, company.show()).given.map(id => id is none)
   for alteration in suggested(company) {
     expect not alteration.fills.is_empty() and alteration.fills.all(at => open[at])

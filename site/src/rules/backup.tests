@@ -1,7 +1,7 @@
-import ./worlds { world }
+import ./worlds { mixed_world, world }
 
 test "a register reads back as it was written, and still does after a deletion" (seed: u32) {
-  var register = world(seed).register
+  var register = each(world(seed), mixed_world(seed)).register
   expect read(write(register)) == register
 
   if register.pieces.keys().first() is some(id) { register.remove_piece(id) }

@@ -1,6 +1,6 @@
 import ./company { Company }
 import ./planner
-import ./worlds { world }
+import ./worlds { mixed_world, world }
 
 fn reasons(company: Company) -> List<List<Obstacle>?> {
   gaps_in(planner.plan_show(company.register, company.show())).map(gap => gap.nearest?.obstacles)
@@ -38,5 +38,5 @@ test "two dancers who are waiting are pointed to different pieces" {
 }
 
 test "every gap has a reason" (seed: u32) {
-  for reason in reasons(world(seed)) { expect reason?.is_empty() != true }
+  for reason in reasons(each(world(seed), mixed_world(seed))) { expect reason?.is_empty() != true }
 }

@@ -4,7 +4,7 @@ import ./planner
 import ./report
 import ./show { Slot }
 import ./wardrobe { PieceId }
-import ./worlds { crowded_world, world, world_of_sets }
+import ./worlds { crowded_world, mixed_world, small_worlds, world, world_of_sets }
 
 data Wearing { position: Size, slot: Slot, piece: PieceId }
 
@@ -20,10 +20,19 @@ fn wearings(company: Company) -> List<Wearing> {
   all
 }
 
-fn fits(company: Company, slot: Slot, id: PieceId) -> Bool {
-  piece = company.register.pieces[id]
-  waist = company.register.dancers[slot.dancer].body[:waist]
-  piece.kind == slot.kind and piece.ranges[:waist].low <= waist <= piece.ranges[:waist].high
+// Whether the page may choose this piece by itself.
+fn suits(company: Company, slot: Slot, id: PieceId) -> Bool {
+  (piece, body) = (company.register.pieces[id], company.register.dancers[slot.dancer].body)
+  piece.kind == slot.kind
+    and piece.costumes.has(slot.costume)
+    and not piece.is_in_repair
+    and piece.ranges.all((measure, span) => span.low <= (body.get(measure) else 0) <= span.high)
+}
+
+// The pinned piece, or else all that suit the slot.
+fn pieces_for(company: Company, slot: Slot) -> List<PieceId> {
+  if company.show().pins.get(slot) is some(pinned) { return [pinned] }
+  company.register.pieces.keys().filter(id => suits(company, slot, id))
 }
 
 // Whether `b`, which is in the same dance as `a` or a later one, breaks a rule with it.
@@ -34,13 +43,17 @@ fn clash(company: Company, a: Wearing, b: Wearing) -> Bool {
     dances = company.show().dances
     var seconds = Int(dances[a.position].pause)
     for between in dances[a.position + 1..b.position] { seconds += between.length + between.pause }
-    needed = if a.slot.kind == :hat { 45 } else { 180 }
+    is_accessory = a.slot.kind is :apron | :sash | :rebozo | :sarape | :headpiece | :hat
+    times = company.show().changing_time
+    needed = if is_accessory { times.accessories } else { times.clothes }
     return a.piece == b.piece and not is_same_dancer and seconds < needed
   }
 
-  costume = company.register.costumes[company.costume]
+  costume = company.register.costumes[a.slot.costume]
   (one, other) = (company.register.pieces[a.piece].set, company.register.pieces[b.piece].set)
-  are_matched = costume.matched.has(a.slot.kind) and costume.matched.has(b.slot.kind)
+  are_matched = a.slot.costume == b.slot.costume
+    and costume.matched.has(a.slot.kind)
+    and costume.matched.has(b.slot.kind)
   a.piece == b.piece
     or (are_matched and (is_same_dancer or costume.is_uniform) and (one is none or one != other))
 }
@@ -50,14 +63,56 @@ fn can_join(company: Company, all: [Wearing], new: Wearing) -> Bool {
 }
 
 test "no plan breaks a rule" (seed: u32) {
-  company = world(seed)
-  all = wearings(company)
-  for wearing in all {
-    expect can_join(company, all, wearing)
-    match company.show().pins.get(wearing.slot) {
-      some(pinned) => expect wearing.piece == pinned
-      none => expect fits(company, wearing.slot, wearing.piece)
+  for company in small_worlds(seed) {
+    all = wearings(company)
+    for wearing in all {
+      expect can_join(company, all, wearing)
+      expect pieces_for(company, wearing.slot).has(wearing.piece)
     }
+  }
+}
+
+// Every slot in the dance at `position`.
+fn slots_in(company: Company, position: Size) -> List<Slot> {
+  dance = company.show().dances[position]
+  dance.cast.keys().flat_map(dancer => {
+    costume = dance.cast[dancer]
+    company.register.costumes[costume].kinds.map(kind => Slot {
+      dance: dance.id,
+      dancer,
+      costume,
+      kind,
+    })
+  })
+}
+
+test "each slot is met or is a gap, once, and no piece could be added for a gap" (seed: u32) {
+  for company in small_worlds(seed) {
+    (all, found) = (wearings(company), report.report_on(company.register, company.show()))
+    open = found.gaps.map(gap => found.plan.needs[gap.at].slot)
+    for position in 0..company.show().dances.size {
+      for slot in slots_in(company, position) {
+        expect all.count(it => it.slot == slot) + open.count(it => it == slot) == 1
+        if not open.has(slot) { continue }
+        for piece in pieces_for(company, slot) {
+          expect not can_join(company, all, Wearing { position, slot, piece })
+        }
+      }
+    }
+  }
+}
+
+test "the pins are worn in the order of the program, unless an earlier one clashes" (seed: u32) {
+  for company in small_worlds(seed) {
+    var kept = List<Wearing>()
+    for need in planner.plan_show(company.register, company.show()).needs {
+      piece = company.show().pins.get(need.slot) else continue
+      wearing = Wearing { position: need.position, slot: need.slot, piece }
+      expect kept.all(it => it.position <= need.position)
+      if can_join(company, kept, wearing) { kept.push(wearing) }
+    }
+
+    expect wearings(company).filter(it => company.show().pins.has(it.slot)) == kept
   }
 }
 
@@ -68,13 +123,13 @@ test "however crowded a show is, the search ends, in a plan that keeps the rules
 }
 
 test "nobody gets a new piece while one that they wore before could take its place" (seed: u32) {
-  var company = world(seed)
+  var company = each(world(seed), mixed_world(seed))
   company.register.shows[company.show_id].pins = Map()
   all = wearings(company)
   for wearing in all {
     wore = company.register.dancers[wearing.slot.dancer].wore
     if wore.has(wearing.piece) { continue }
-    for piece in wore.filter(it => fits(company, wearing.slot, it)) {
+    for piece in wore.filter(it => suits(company, wearing.slot, it)) {
       expect not can_join(company, all, Wearing { ..wearing, piece })
     }
   }
@@ -86,7 +141,7 @@ fn most_filled(company: Company, slots: [Slot], edit chosen: List<Wearing>) -> I
   var most = most_filled(company, slots[1..], edit chosen)
   for piece in company.register.pieces.keys() {
     wearing = Wearing { position: 0, slot, piece }
-    if fits(company, slot, piece) and can_join(company, chosen, wearing) {
+    if suits(company, slot, piece) and can_join(company, chosen, wearing) {
       chosen.push(wearing)
       most = max(most, most_filled(company, slots[1..], edit chosen))
       chosen.pop()
@@ -111,12 +166,13 @@ test "in one dance with nothing to match, as many are dressed as possible" (seed
 
 // The slots in a dance that have to come from one set: a list for each dancer, or one for the line.
 fn matched_slots(company: Company, position: Size) -> List<List<Slot>> {
-  (costume, dance) = (company.register.costumes[company.costume], company.show().dances[position])
-  each_dancer = dance.cast.keys().map(dancer => {
-    costume.matched.map(kind => Slot { dance: dance.id, dancer, costume: company.costume, kind })
+  all = slots_in(company, position)
+  company.register.costumes.keys().flat_map(id => {
+    costume = company.register.costumes[id]
+    line = all.filter(it => it.costume == id and costume.matched.has(it.kind))
+    if costume.is_uniform { return [line] }
+    company.register.dancers.keys().map(dancer => line.filter(it => it.dancer == dancer))
   })
-
-  if costume.is_uniform { [each_dancer.flatten()] } else { each_dancer }
 }
 
 // Every way to fill these slots from one set, if no other dance had to be thought of.
@@ -124,12 +180,7 @@ fn whole_outfits(company: Company, position: Size, slots: [Slot]) -> List<List<W
   others = wearings(company).filter(it => it.position == position and not slots.has(it.slot))
   var outfits: List<List<Wearing>> = [[]]
   for slot in slots {
-    suitable = company.register.pieces.keys().filter(id => match company.show().pins.get(slot) {
-      some(pinned) => id == pinned
-      none => fits(company, slot, id) and not company.register.pieces[id].is_in_repair
-    })
-
-    free = suitable.filter(id => not others.any(it => it.piece == id))
+    free = pieces_for(company, slot).filter(id => not others.any(it => it.piece == id))
     outfits = outfits.flat_map(outfit => {
       free
         .map(piece => Wearing { position, slot, piece })
@@ -177,7 +228,7 @@ fn check_flags(company: Company, position: Size, slots: [Slot]) {
 }
 
 test "if only the changing time keeps anyone from a whole set, just one is flagged" (seed: u32) {
-  for company in [world(seed)]
+  for company in small_worlds(seed)
       + List.filled_by(10, step => world_of_sets(seed *% 10 +% u32(step))) {
     for position in 0..company.show().dances.size {
       for slots in matched_slots(company, position) {

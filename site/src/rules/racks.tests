@@ -1,6 +1,6 @@
 import ./company { Company }
 import ./planner
-import ./worlds { world }
+import ./worlds { mixed_world, world }
 
 test "a shared piece starts on its first wearer's rack, and a quick change is noticed" {
   var company = Company(kinds: [:skirt, :hat])
@@ -23,7 +23,7 @@ test "a shared piece starts on its first wearer's rack, and a quick change is no
 }
 
 test "every need is on its own dancer's rack list, and every piece hangs once" (seed: u32) {
-  company = world(seed)
+  company = each(world(seed), mixed_world(seed))
   plan = planner.plan_show(company.register, company.show())
   racks = company.register.dancers.keys().filter_map(id => rack_for(plan, outfits_in(plan), id))
 

@@ -1,7 +1,11 @@
 // Small companies made from a seed, with few enough pieces that dancers compete for them.
 import random
+import ./alterations
 import ./company { Company }
-import ./wardrobe { Kind }
+import ./fit { Body, Measure, Ranges, Span }
+import ./report
+import ./show { ChangingTime, Seconds, Slot }
+import ./wardrobe { Costume, CostumeId, Dancer, Kind, Piece }
 
 pub fn world(seed: u32, most_dancers: Int = 4, most_dances: Int = 3) -> Company {
   var rng = random.new(seed)
@@ -108,4 +112,115 @@ pub fn crowded_world(seed: u32) -> Company {
 
   for _ in 0..6 { company.dance(dancers.filter(_ => rng.below(3) > 0)) }
   company
+}
+
+// A company with all that the others leave out: several costumes that share pieces, any kind of
+// piece, every measurement, some of them missing, repairs, and its own lengths and changing times.
+pub fn mixed_world(seed: u32) -> Company {
+  var rng = random.new(seed), company = Company(), all_kinds = Kind.all.list()
+  rng.shuffle(edit all_kinds)
+  kinds = all_kinds[..2 + rng.below(3)]
+
+  costumes = List.filled_by(1 + rng.below(3), number => {
+    worn = kinds.filter(kind => kind == kinds[0] or rng.below(4) > 0)
+    matched = worn.filter(_ => rng.below(2) == 0)
+    is_uniform = rng.below(4) == 0
+    company.register.put_costume(Costume {
+      name: "Region {number}",
+      kinds: worn,
+      matched,
+      is_uniform,
+    })
+  })
+
+  for kind in kinds {
+    for number in 0..1 + rng.below(6) {
+      company.register.put_piece(drawn_piece(edit rng, "{kind.label} {number}", kind, costumes))
+    }
+  }
+
+  pieces = company.register.pieces.keys()
+  dancers = List.filled_by(2 + rng.below(4), number => {
+    var body = Body()
+    for measure in Measure.all {
+      if rng.below(15) > 0 { body[measure] = usual_size(measure) + rng.below(5) }
+    }
+
+    wore = pieces.filter(_ => rng.below(6) == 0)
+    company.register.put_dancer(Dancer { name: "Dancer {number}", body, wore })
+  })
+
+  times: List<Seconds> = [0, 1, 20, 45, 100, 180]
+  company.register.shows[company.show_id].changing_time = ChangingTime {
+    clothes: times[rng.below(6)],
+    accessories: times[rng.below(6)],
+  }
+
+  pin_odds = [3, 10, 1000][rng.below(3)]
+  for position in 0..=rng.below(5) {
+    id = company.dance([], pause: max(0, times[rng.below(6)] - rng.below(2)))
+    edit show = company.register.shows[company.show_id]
+    show.dances[position].length = [1, 19, 60, 200][rng.below(4)]
+    for dancer in dancers {
+      costume = costumes[rng.below(costumes.size)]
+      if rng.below(3) > 0 { show.dances[position].cast[dancer] = costume }
+
+      // A pin may be of any size, state or costume, and for someone who's no longer in the cast.
+      for kind in kinds {
+        ids = pieces.filter(it => company.register.pieces[it].kind == kind)
+        if rng.below(pin_odds) == 0 {
+          show.pins[Slot { dance: id, dancer, costume, kind }] = ids[rng.below(ids.size)]
+        }
+      }
+    }
+  }
+
+  company
+}
+
+// These are far apart, so that nothing fits if one measurement is taken for another.
+table usual_size(measure: Measure) -> Int {
+  :height => 165
+  :chest  => 86
+  :waist  => 68
+  :hips   => 98
+  :head   => 54
+}
+
+fn drawn_piece(edit rng: random.Rng, tag: Text, kind: Kind, costumes: [CostumeId]) -> Piece {
+  var ranges = Ranges()
+  for measure in kind.measures {
+    low = usual_size(measure) - 2 + rng.below(4)
+    if rng.below(5) > 0 { ranges[measure] = Span { low, high: low + 2 + rng.below(5) } }
+  }
+
+  Piece {
+    tag,
+    kind,
+    costumes: costumes.filter(_ => rng.below(4) > 0),
+    set: if rng.below(8) == 0 { none } else { some("Set {rng.below(2)}") },
+    ranges,
+    allowance: rng.below(4),
+    is_in_repair: rng.below(8) == 0,
+  }
+}
+
+// One company of each sort that's small enough to be judged by trying everything.
+pub fn small_worlds(seed: u32) -> List<Company> {
+  [world(seed), world_of_sets(seed)]
+    + List.filled_by(4, step => mixed_world(seed *% 4 +% u32(step)))
+}
+
+// A test on drawn companies shows little if they never get into trouble.
+test "mixed companies often have handovers, clashing pins and sewing to do" {
+  companies = List.filled_by(200, seed => mixed_world(u32(seed)))
+  reports = companies.map(it => report.report_on(it.register, it.show()))
+  expect reports.count(it => not it.handovers.is_empty()) >= 20
+  expect reports.count(it => not it.too_quick.is_empty()) >= 20
+  expect reports.count(it => not it.doubtful_pins().is_empty()) >= 20
+  expect reports.count(it => it.gaps.any(gap => it.plan.needs[gap.at].pin is not none)) >= 20
+  expect companies.count(it => {
+    plan = report.report_on(it.register, it.show()).plan
+    not alterations.suggest(it.register, it.show(), plan).is_empty()
+  }) >= 20
 }
