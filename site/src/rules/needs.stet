@@ -1,5 +1,6 @@
 // Turns a show into the list of pieces that it needs, and states the rules between two of them.
 import ./fit { Body }
+import ./promises { time_to_change }
 import ./register { Register }
 import ./show { Seconds, Show, Slot }
 import ./wardrobe { Costume, DancerId, Kind, Piece, PieceId }
@@ -39,7 +40,7 @@ pub spec fn is_faithful(need: Need, register: Register, show: Show) -> Bool {
     and costume.kinds.has(need.slot.kind)
     and need.start == show.dances[..need.position].sum(it => Int(it.length) + it.pause)
     and need.end == need.start + dance.length
-    and need.changing_time == show.changing_time.of(need.slot.kind)
+    and need.changing_time == time_to_change(show, need.slot.kind)
     and need.matching == matching_of(costume, need.slot.kind)
     and need.body == dancer.body
     and need.pin == show.pins.get(need.slot)
@@ -63,13 +64,34 @@ pub spec fn covers_dance(needs: [Need], register: Register, show: Show, position
   }
 }
 
-// The needs are in the order of the program, and each dancer's in a dance are together.
+pub spec fn is_same_outfit(a: Need, b: Need) -> Bool {
+  a.position == b.position and a.slot.dancer == b.slot.dancer
+}
+
+// The needs follow the program, each dancer's in a dance are together, and none comes twice.
+pub spec fn is_in_order(needs: [Need]) -> Bool {
+  every later in 0..needs.size {
+    every earlier in 0..later {
+      needs[earlier].position <= needs[later].position
+        and if is_same_outfit(needs[earlier], needs[later]) {
+          is_same_outfit(needs[later - 1], needs[later])
+            and needs[earlier].slot.kind != needs[later].slot.kind
+        }
+    }
+  }
+}
+
 pub fn needs_of(register: Register, show: Show) -> List<Need> {
   claim every need in result { is_faithful(need, register, show) }
   claim every position in 0..show.dances.size { covers_dance(result, register, show, position) }
+  claim is_in_order(result)
 
   var needs = List<Need>()
-  for position in 0..show.dances.size { needs.append(needs_in_dance(register, show, position)) }
+  for position in 0..show.dances.size {
+    invariant is_in_order(needs) and every need in needs { need.position < position }
+
+    needs.append(needs_in_dance(register, show, position))
+  }
 
   needs
 }
@@ -78,6 +100,7 @@ fn needs_in_dance(register: Register, show: Show, position: Size) -> List<Need> 
   require position < show.dances.size
   claim every need in result { is_faithful(need, register, show) }
   claim covers_dance(result, register, show, position)
+  claim is_in_order(result) and every need in result { need.position == position }
 
   dance = show.dances[position]
   start = show.start_of(position)
@@ -90,6 +113,12 @@ fn needs_in_dance(register: Register, show: Show, position: Size) -> List<Need> 
         covers(needs, position, id, it)
       }
     }
+
+    invariant every need in needs {
+      need.position == position and not _rest.has(need.slot.dancer)
+    }
+
+    invariant is_in_order(needs)
 
     dancer = register.dancers.get(dancer_id) else continue
     costume = register.costumes.get(costume_id) else continue

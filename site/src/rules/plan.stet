@@ -91,13 +91,13 @@ pub fn Plan.offer(edit self, at: Size, id: PieceId) {
   if @allows(at, id) { @given[at] = id }
 }
 
-// Whether a pin is honored, or else is kept out by nothing less than another of the keeper's pins.
+// Whether a pin is honored, or else is kept out by nothing less than an earlier pin.
 pub spec fn Plan.respects_pin(self, at: Int) -> Bool {
   pinned = @needs[at].pin else return true
 
   @given[at] == pinned
     or not @pieces.has(pinned)
-    or any other in 0..@needs.size { @needs[other].pin is not none and @blocks(other, at, pinned) }
+    or any other in 0..at { @needs[other].pin is not none and @blocks(other, at, pinned) }
 }
 
 // Whether a need is met, or else every piece that would do for it is ruled out.

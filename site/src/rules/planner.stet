@@ -1,21 +1,20 @@
 // Plans a show from the register. Every plan that the page shows comes from here.
-import ./fit { fits }
-import ./needs { covers_dance, is_faithful }
-import ./plan { Plan }
+import ./needs { Need, can_share, covers_dance, is_faithful, is_in_order, must_match }
+import ./plan { Plan, is_eligible }
+import ./promises { are_matched, clash, leaves_time, share_a_set, suits }
 import ./register { Register }
 import ./search
 import ./show { Show }
+import ./wardrobe { PieceId }
 
 pub fn plan_show(register: Register, show: Show) -> Plan {
-  // The plan is for this show and this wardrobe, and leaves nobody out.
+  // The plan is for this show and this wardrobe, follows the program, and leaves nobody out.
   claim identical(result.pieces, register.pieces)
   claim every need in result.needs { is_faithful(need, register, show) }
+  claim is_in_order(result.needs)
   claim every position in 0..show.dances.size {
     covers_dance(result.needs, register, show, position)
   }
-
-  // The keeper's assignments stay put, and a gap is only left where no piece can be added.
-  claim every at in 0..result.needs.size { result.respects_pin(at) and result.is_settled(at) }
 
   // Whatever the changing times are, nobody in a dance wears what another is wearing in it.
   claim every i, a in result.needs {
@@ -26,14 +25,15 @@ pub fn plan_show(register: Register, show: Show) -> Plan {
     }
   }
 
-  // The page never sends anyone on stage in a piece that doesn't fit them, or is being mended.
-  claim every at, need in result.needs {
-    if not show.pins.has(need.slot) and result.given[at] is some(id) {
-      register.pieces.get(id) is some(piece)
-        and register.dancers.get(need.slot.dancer) is some(dancer)
-        and piece.kind == need.slot.kind
-        and not piece.is_in_repair
-        and fits(piece.ranges, dancer.body)
+  // A piece that goes to another dancer has the show's changing time for its kind.
+  claim every i, a in result.needs {
+    every j, b in result.needs {
+      if a.position < b.position
+          and a.slot.dancer != b.slot.dancer
+          and result.given[i] is not none
+          and result.given[i] == result.given[j] {
+        leaves_time(show, a, b)
+      }
     }
   }
 
@@ -41,20 +41,87 @@ pub fn plan_show(register: Register, show: Show) -> Plan {
   claim every i, a in result.needs {
     every j, b in result.needs {
       if i != j
-          and a.position == b.position
-          and a.slot.costume == b.slot.costume
-          and register.costumes.get(a.slot.costume) is some(costume)
-          and costume.matched.has(a.slot.kind)
-          and costume.matched.has(b.slot.kind)
-          and (costume.is_uniform or a.slot.dancer == b.slot.dancer)
+          and are_matched(register, a, b)
           and result.given[i] is some(one)
           and result.given[j] is some(other) {
-        register.pieces.get(one)?.set is some(set) and register.pieces.get(other)?.set == set
+        share_a_set(register, one, other)
+      }
+    }
+  }
+
+  // A dancer wears what was pinned, or else something of their costume that fits and is in order.
+  claim every at, need in result.needs {
+    if result.given[at] is some(id) {
+      if show.pins.get(need.slot) is some(pinned) {
+        id == pinned
+      } else {
+        suits(register, need.slot, id)
+      }
+    }
+  }
+
+  // A pin is worn, unless it clashes with an earlier pin that is, or its piece has gone.
+  claim every at, need in result.needs {
+    if show.pins.get(need.slot) is some(pinned)
+        and register.pieces.has(pinned)
+        and result.given[at] != pinned {
+      any earlier in 0..at {
+        result.given[earlier] is some(worn)
+          and show.pins.get(result.needs[earlier].slot) == worn
+          and clash(register, show, need, pinned, result.needs[earlier], worn)
+      }
+    }
+  }
+
+  // Any other gap is only left if each piece that suits it would clash with what's being worn.
+  claim every at, need in result.needs {
+    every id, _ in register.pieces {
+      if result.given[at] is none
+          and not show.pins.has(need.slot)
+          and suits(register, need.slot, id) {
+        any other, rival in result.needs {
+          result.given[other] is some(worn) and clash(register, show, need, id, rival, worn)
+        }
       }
     }
   }
 
   var planned = plan.with_pins(needs.needs_of(register, show), register.pieces)
   planned.complete(search.propose(planned, register.dancers))
+  prove every a in planned.needs {
+    every b in planned.needs {
+      can_share(a, b)
+          == (a.slot.dancer == b.slot.dancer or leaves_time(show, a, b) or leaves_time(show, b, a))
+        and must_match(a, b) == are_matched(register, a, b)
+    }
+  } by {
+    pair_agrees(register, show, a, b)
+  }
+
+  prove every need in planned.needs {
+    every id: PieceId {
+      if not show.pins.has(need.slot) {
+        is_eligible(planned.pieces, need, id) == suits(register, need.slot, id)
+      }
+    }
+  } by {
+    choice_agrees(register, show, need, id)
+  }
+
   planned
+}
+
+// The planner's own tests, on two needs and on one piece, say just what the promises do.
+proof fn pair_agrees(register: Register, show: Show, a: Need, b: Need) {
+  require is_faithful(a, register, show) and is_faithful(b, register, show)
+  claim can_share(a, b)
+    == (a.slot.dancer == b.slot.dancer or leaves_time(show, a, b) or leaves_time(show, b, a))
+  claim must_match(a, b) == are_matched(register, a, b)
+}
+
+proof fn choice_agrees(register: Register, show: Show, need: Need, id: PieceId) {
+  require is_faithful(need, register, show)
+  claim if not show.pins.has(need.slot) {
+    is_eligible(register.pieces, need, id) == suits(register, need.slot, id)
+  }
 }

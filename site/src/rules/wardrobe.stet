@@ -57,6 +57,9 @@ pub data Costume {
 // The costume's kinds, once each, in the order that they're put on.
 pub fn Costume.layers(self) -> List<Kind> {
   claim every kind: Kind { result.has(kind) == @kinds.has(kind) }
+  claim every later in 0..result.size {
+    every earlier in 0..later { result[earlier] != result[later] }
+  }
 
   Kind.all.filter(kind => @kinds.has(kind))
 }
