@@ -15,10 +15,12 @@ pub fn cheapest(offers: [List<Offer>]) -> List<Offer>? {
 
     // The chain is followed back from a free piece, and each place hands on the one that it had.
     var swap = try ends.min_by(it => it.total)
-    while swap.place != newcomer {
+    for _ in 0..newcomer {
+      if swap.place == newcomer { break }
       swap = chains[replace(edit chosen[swap.place], swap.offer).piece]
     }
 
+    if swap.place != newcomer { panic("a cheapest chain moves each place once") }
     chosen.push(swap.offer)
   }
 
@@ -32,16 +34,19 @@ fn holder_of(chosen: [Offer], piece: PieceId) -> Size? {
 // The cheapest way to reach each piece, when the next place takes one, its holder another, and so
 // on.
 fn cheapest_chains(offers: [List<Offer>], chosen: [Offer]) -> Map<PieceId, Swap> {
-  var chains = Map<PieceId, Swap>(), displaced = Deque<(Size, Int)>()
-  displaced.push_back((chosen.size, 0))
-  while displaced.pop_front() is some((place, so_far)) {
-    for offer in offers[place] {
-      total = so_far + offer.cost
-      if chains.get(offer.piece) is some(known) and known.total <= total { continue }
+  var chains = Map<PieceId, Swap>(), displaced: List<(Size, Int)> = [(chosen.size, 0)]
 
-      chains[offer.piece] = Swap { place, offer, total }
-      if holder_of(chosen, offer.piece) is some(holder) {
-        displaced.push_back((holder, total - chosen[holder].cost))
+  // Each round makes the chains one swap longer, and a cheapest chain moves each place once.
+  for _ in 0..=chosen.size {
+    for (place, so_far) in replace(edit displaced, []) {
+      for offer in offers[place] {
+        total = so_far + offer.cost
+        if chains.get(offer.piece) is some(known) and known.total <= total { continue }
+
+        chains[offer.piece] = Swap { place, offer, total }
+        if holder_of(chosen, offer.piece) is some(holder) {
+          displaced.push((holder, total - chosen[holder].cost))
+        }
       }
     }
   }

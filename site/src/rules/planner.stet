@@ -8,6 +8,8 @@ import ./show { Show }
 import ./wardrobe { PieceId }
 
 pub fn plan_show(register: Register, show: Show) -> Plan {
+  claim terminates
+
   // The plan is for this show and this wardrobe, follows the program, and leaves nobody out.
   claim identical(result.pieces, register.pieces)
   claim every need in result.needs { is_faithful(need, register, show) }

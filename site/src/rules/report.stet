@@ -19,6 +19,8 @@ pub data Report {
 }
 
 pub fn report_on(register: Register, show: Show) -> Report {
+  claim terminates
+
   plan = planner.plan_show(register, show)
   open = gaps.gaps_in(plan)
   var familiar = Set<Size>()

@@ -7,8 +7,11 @@ import ./wardrobe { Dancer, DancerId, PieceId }
 // The most dancers that are asked, one after another, to give up a piece for someone else.
 const longest_chain = 40
 
-// An attempt contests each piece once in each dance, and moves each group once, so it always ends.
-type Attempt { contested: Set<(Size, Size)> = Set(), moved: Set<Size> = Set(), depth: Int = 0 }
+// A search takes a handful of rounds. This is so that no show can keep the page waiting for ever.
+const most_rounds = 50
+
+// An attempt contests each piece once in each dance, and moves each group once.
+type Attempt { contested: Set<(Size, Size)> = Set(), moved: Set<Size> = Set() }
 
 pub fn propose(pinned: Plan, dancers: Map<DancerId, Dancer>) -> List<PieceId?> {
   var draft = Draft(pinned, dancers)
@@ -20,17 +23,19 @@ pub fn propose(pinned: Plan, dancers: Map<DancerId, Dancer>) -> List<PieceId?> {
     if not is_dressed(draft, group) { draft.rewind(mark) }
   }
 
-  // A round can lose ground, so the scores may go in a circle. There are only so many of them, and
-  // the search ends when it comes back to one, unless that's on the way down.
+  // A round can lose ground, so the scores may go in a circle. The search ends when it comes back
+  // to one, unless that's on the way down.
   var reached = Set<Int>()
-  loop {
+  for _ in 0..most_rounds {
     before = copy draft.score
     reached.add(before)
     for group in 0..draft.groups.size { improve(edit draft, group) }
     for need in 0..draft.needs.size { reclaim(edit draft, need) }
     for need in 0..draft.needs.size { stop_sharing(edit draft, need) }
-    if draft.score >= before and reached.has(draft.score) { return draft.proposal() }
+    if draft.score >= before and reached.has(draft.score) { break }
   }
+
+  draft.proposal()
 }
 
 fn open_needs(draft: Draft, group: Size) -> List<Size> {
@@ -63,7 +68,7 @@ fn fill(edit draft: Draft, group: Size, may_displace: Bool) {
   for need in open_needs(draft, group) {
     if may_displace {
       var attempt = Attempt { moved: Set.of([group]) }
-      attempt.place(edit draft, need)
+      attempt.place(edit draft, need, longest_chain)
     } else {
       take_free_piece(edit draft, need)
     }
@@ -93,7 +98,7 @@ fn reclaim(edit draft: Draft, need: Size) {
 
     draft.wear(need, none)
     var attempt = Attempt { moved: Set.of([group]) }
-    is_won = attempt.contest(edit draft, need, choice.piece)
+    is_won = attempt.contest(edit draft, need, choice.piece, longest_chain)
     if is_won { fill(edit draft, group, may_displace: true) }
     if not is_won or draft.score <= before { draft.rewind(mark) }
   }
@@ -114,20 +119,25 @@ fn stop_sharing(edit draft: Draft, need: Size) {
 }
 
 // Meets a need from its group's set, by moving other dancers into other pieces if it has to.
-fn Attempt.place(edit self, edit draft: Draft, need: Size) -> ignorable Bool {
+// `reach` is how much longer the chain of dancers may get.
+fn Attempt.place(edit self, edit draft: Draft, need: Size, reach: Size) -> ignorable Bool {
+  decreases (reach, 1)
+
   if take_free_piece(edit draft, need) { return true }
   for piece in draft.options(need) {
-    if @contest(edit draft, need, piece) { return true }
+    if @contest(edit draft, need, piece, reach) { return true }
   }
 
   false
 }
 
 // Takes a piece from those who have it, provided that all of them can be given something else.
-fn Attempt.contest(edit self, edit draft: Draft, need: Size, piece: Size) -> Bool {
+fn Attempt.contest(edit self, edit draft: Draft, need: Size, piece: Size, reach: Size) -> Bool {
+  decreases (reach, 0)
+
   key = (piece, copy draft.needs[need].position)
   rivals = draft.rivals(need, piece)
-  if @depth == longest_chain or @contested.has(key) { return false }
+  if reach == 0 or @contested.has(key) { return false }
   if rivals.any(rival => draft.is_pinned(rival)) { return false }
 
   @contested.add(key)
@@ -135,16 +145,19 @@ fn Attempt.contest(edit self, edit draft: Draft, need: Size, piece: Size) -> Boo
   for rival in rivals { draft.wear(rival, none) }
   draft.wear(need, piece)
 
-  @depth += 1
-  is_won = rivals.all(rival => @place(edit draft, rival) or @change_set(edit draft, rival))
-  @depth -= 1
+  is_won = rivals.all(rival => {
+    @place(edit draft, rival, reach - 1) or @change_set(edit draft, rival, reach - 1)
+  })
 
   if not is_won { draft.rewind(mark) }
   is_won
 }
 
 // Meets a need by moving its whole group to another set, without losing anything that it has.
-fn Attempt.change_set(edit self, edit draft: Draft, need: Size) -> Bool {
+fn Attempt.change_set(edit self, edit draft: Draft, need: Size, reach: Size) -> Bool {
+  claim terminates
+  decreases (reach, 2)
+
   group = copy draft.group_of[need]
   if @moved.has(group) { return false }
   @moved.add(group)
@@ -153,7 +166,7 @@ fn Attempt.change_set(edit self, edit draft: Draft, need: Size) -> Bool {
   for set in draft.groups[group].sets.filter(it => it != draft.groups[group].chosen) {
     mark = draft.mark()
     draft.start_over(group, set)
-    if wanted.all(member => @place(edit draft, member)) { return true }
+    if wanted.all(member => @place(edit draft, member, reach)) { return true }
     draft.rewind(mark)
   }
 
