@@ -14,9 +14,56 @@ pub data Handover { piece: PieceId, from: Size, to: Size, seconds: Int, needed: 
 
 pub fn Handover.spare(self) -> Int { @seconds - @needed }
 
+// Whether the next to wear the piece that's given for `from` is another dancer, at `to`.
+pub spec fn changes_hands(plan: Plan, from: Int, to: Int) -> Bool {
+  0 <= from < to < plan.needs.size
+    and plan.given[to] is not none
+    and plan.given[from] == plan.given[to]
+    and plan.needs[from].slot.dancer != plan.needs[to].slot.dancer
+    and every between in from + 1..to { plan.given[between] != plan.given[to] }
+}
+
+// Whether these are all of the plan's handovers, once each and in order, and no others.
+pub spec fn is_cue_sheet(plan: Plan, cues: [Handover]) -> Bool {
+  (every it in cues {
+    changes_hands(plan, it.from, it.to) and plan.given[it.to] == it.piece
+  })
+    and (every to in 0..plan.needs.size {
+      every from in 0..to {
+        if changes_hands(plan, from, to) {
+          any it in cues { it.from == from and it.to == to }
+        }
+      }
+    })
+    and every later in 1..cues.size { cues[later - 1].to < cues[later].to }
+}
+
 // The handovers that the plan relies on, in the order that the pieces are due on stage.
 pub fn handovers_in(plan: Plan) -> List<Handover> {
+  claim is_cue_sheet(plan, result)
   claim every it in result { it.seconds >= it.needed }
+  claim every it in result {
+    it.to < plan.needs.size
+      and it.from < it.to
+      and it.seconds == time_between(plan.needs[it.from], plan.needs[it.to])
+      and it.needed == plan.needs[it.to].changing_time
+  }
+
+  // Nobody is due on stage in a piece that another dancer had, unless it's handed to them after
+  // that.
+  claim every at, need in plan.needs {
+    every earlier in 0..at {
+      if plan.given[at] is some(id)
+          and plan.given[earlier] == id
+          and plan.needs[earlier].slot.dancer != need.slot.dancer {
+        any it in result {
+          it.piece == id
+            and earlier < it.to <= at
+            and plan.needs[it.to].slot.dancer == need.slot.dancer
+        }
+      }
+    }
+  }
 
   var found = List<Handover>()
   for to, need in plan.needs {

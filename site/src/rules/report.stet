@@ -1,8 +1,9 @@
 // A show's plan, with all that the page reads from it.
 import ./gaps { Gap }
-import ./handovers { Handover }
+import ./handovers { Handover, is_cue_sheet }
 import ./plan { Plan }
 import ./planner
+import ./promises { time_backstage, time_to_change }
 import ./racks { Outfit }
 import ./register { Register }
 import ./show { Show }
@@ -18,8 +19,28 @@ pub data Report {
   familiar: Set<Size>,
 }
 
+// Whether a handover is to a later dance, and gives the time that there really is before it.
+spec fn is_timed(show: Show, plan: Plan, handover: Handover) -> Bool {
+  plan.needs.get(handover.from) is some(from)
+    and plan.needs.get(handover.to) is some(to)
+    and from.position < to.position < show.dances.size
+    and handover.seconds == time_backstage(show, from.position, to.position)
+}
+
 pub fn report_on(register: Register, show: Show) -> Report {
   claim terminates
+  claim identical(result.plan, planner.plan_show(register, show))
+  claim every at in 0..result.plan.needs.size {
+    (result.plan.given[at] is none) == result.gaps.any(gap => gap.at == at)
+  }
+
+  // The cue sheet has every handover, with its times by the show's own clock.
+  claim is_cue_sheet(result.plan, result.handovers)
+  claim every it in result.handovers {
+    is_timed(show, result.plan, it)
+      and it.needed == time_to_change(show, result.plan.needs[it.to].slot.kind)
+      and it.seconds >= it.needed
+  }
 
   plan = planner.plan_show(register, show)
   open = gaps.gaps_in(plan)
