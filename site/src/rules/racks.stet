@@ -1,14 +1,61 @@
 // The plan as each dancer sees it: an outfit for every dance that they're in.
+import ./needs { is_in_order, is_same_outfit }
 import ./plan { Plan }
 import ./wardrobe { CostumeId, DancerId, PieceId }
 
 // `needs` has the places in the plan of all that the dancer has to wear, given or not.
 pub data Outfit { position: Size, dancer: DancerId, costume: CostumeId, needs: List<Size> }
 
+// Whether an outfit has just what its dancer needs in its dance, of the first `done` needs.
+pub spec fn is_outfit(plan: Plan, outfit: Outfit, done: Int) -> Bool {
+  not outfit.needs.is_empty()
+    and (every at in outfit.needs { at < done })
+    and (every later in 1..outfit.needs.size { outfit.needs[later - 1] < outfit.needs[later] })
+    and every at, need in plan.needs {
+      if at < done {
+        outfit.needs.has(at)
+          == (need.position == outfit.position and need.slot.dancer == outfit.dancer)
+      }
+    }
+}
+
+// Whether each dancer has one outfit for each of their dances, in the order of the program.
+pub spec fn are_outfits(plan: Plan, outfits: [Outfit], done: Int) -> Bool {
+  (every outfit in outfits { is_outfit(plan, outfit, done) })
+    and (every at in 0..done {
+      any outfit in outfits { outfit.needs.has(at) }
+    })
+    and every later in 0..outfits.size {
+      every earlier in 0..later {
+        outfits[earlier].position < outfits[later].position
+          or (outfits[earlier].position == outfits[later].position
+            and outfits[earlier].dancer != outfits[later].dancer)
+      }
+    }
+}
+
 pub fn outfits_in(plan: Plan) -> List<Outfit> {
+  proved require is_in_order(plan.needs)
+  claim are_outfits(plan, result, plan.needs.size)
+
   var outfits = List<Outfit>()
   for at, need in plan.needs {
+    invariant are_outfits(plan, outfits, at)
+    invariant at == 0 or (outfits.last() is some(last) and last.needs.has(at - 1))
+
     (position, dancer) = (need.position, need.slot.dancer)
+    prove every outfit in outfits { outfit.needs.has(outfit.needs[0]) and outfit.needs[0] < at }
+    prove every outfit in outfits {
+      plan.needs[outfit.needs[0]].position == outfit.position
+        and plan.needs[outfit.needs[0]].slot.dancer == outfit.dancer
+    }
+
+    prove every outfit in outfits {
+      if outfit.position == position and outfit.dancer == dancer {
+        is_same_outfit(plan.needs[at - 1], need)
+      }
+    }
+
     if edit outfits.last() is some(last) and last.position == position and last.dancer == dancer {
       last.needs.push(at)
     } else {
@@ -34,8 +81,38 @@ pub data Rack {
   entrances: List<Entrance>,
 }
 
+// Whether this dancer is the first in the show to wear this piece.
+pub spec fn wears_first(plan: Plan, dancer: DancerId, id: PieceId) -> Bool {
+  any at, need in plan.needs {
+    need.slot.dancer == dancer
+      and plan.given[at] == id
+      and every earlier in 0..at { plan.given[earlier] != id }
+  }
+}
+
 // This is none for a dancer who isn't in the show.
 pub fn rack_for(plan: Plan, outfits: [Outfit], dancer: DancerId) -> Rack? {
+  proved require are_outfits(plan, outfits, plan.needs.size)
+  claim (result is none) == every need in plan.needs { need.slot.dancer != dancer }
+  claim if result is some(rack) {
+    rack.dancer == dancer
+      and rack.entrances.map(it => it.outfit) == outfits.filter(it => it.dancer == dancer)
+  }
+
+  // A dancer's list has all that they have to wear, and nothing of anyone else's.
+  claim if result is some(rack) {
+    every at, need in plan.needs {
+      (need.slot.dancer == dancer) == any it in rack.entrances {
+        it.outfit.position == need.position and it.outfit.needs.has(at)
+      }
+    }
+  }
+
+  // Each piece starts on the rack of its first wearer, and so on no other.
+  claim if result is some(rack) {
+    every id: PieceId { rack.hangers.has(id) == wears_first(plan, dancer, id) }
+  }
+
   own = outfits.filter(outfit => outfit.dancer == dancer)
   if own.is_empty() { return none }
 
@@ -44,11 +121,27 @@ pub fn rack_for(plan: Plan, outfits: [Outfit], dancer: DancerId) -> Rack? {
     Entrance { outfit: own[at], change }
   })
 
-  hangers = own.flat_map(outfit => outfit.needs).filter_map(at => {
-    if plan.given.find(plan.given[at]) == at { plan.given[at] } else { none }
-  })
+  places = own.flat_map(outfit => outfit.needs)
+  prove every at in places { at < plan.needs.size }
+  prove every at, need in plan.needs { places.has(at) == (need.slot.dancer == dancer) }
+  Rack { dancer, hangers: first_worn(plan, places), entrances }
+}
 
-  Rack { dancer, hangers, entrances }
+// The pieces that nobody wears before they're worn in one of these places.
+fn first_worn(plan: Plan, places: [Size]) -> List<PieceId> {
+  proved require every at in places { at < plan.needs.size }
+  claim every id: PieceId {
+    result.has(id) == any at in places {
+      plan.given[at] == id and every earlier in 0..at { plan.given[earlier] != id }
+    }
+  }
+
+  var pieces = List<PieceId>()
+  for at in places {
+    if plan.given[at] is some(id) and plan.given.find(id) == at { pieces.push(id) }
+  }
+
+  pieces
 }
 
 fn change_between(plan: Plan, before: Outfit, after: Outfit) -> Change? {

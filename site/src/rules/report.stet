@@ -4,20 +4,21 @@ import ./handovers { Handover, is_cue_sheet }
 import ./plan { Plan }
 import ./planner
 import ./promises { time_backstage, time_to_change }
-import ./racks { Outfit }
+import ./racks { Outfit, Rack, are_outfits }
 import ./register { Register }
 import ./show { Show }
-import ./wardrobe { Piece }
+import ./wardrobe { DancerId, Piece }
 
-pub data Report {
-  plan: Plan,
-  outfits: List<Outfit>,
-  gaps: List<Gap>,
-  handovers: List<Handover>,
-  too_quick: List<Handover>,
+pub type Report {
+  pub readonly plan: Plan,
+  pub readonly outfits: List<Outfit>,
+  pub readonly gaps: List<Gap>,
+  pub readonly handovers: List<Handover>,
+  pub readonly too_quick: List<Handover>,
   // The places in the plan where a dancer has a piece that they wore in an earlier show.
-  familiar: Set<Size>,
+  pub readonly familiar: Set<Size>,
 }
+  claim are_outfits(@plan, @outfits, @plan.needs.size)
 
 // Whether a handover is to a later dance, and gives the time that there really is before it.
 spec fn is_timed(show: Show, plan: Plan, handover: Handover) -> Bool {
@@ -60,6 +61,8 @@ pub fn report_on(register: Register, show: Show) -> Report {
     plan,
   }
 }
+
+pub fn Report.rack_for(self, dancer: DancerId) -> Rack? { racks.rack_for(@plan, @outfits, dancer) }
 
 pub fn Report.piece_at(self, at: Size) -> read Piece? { @plan.pieces.get(try @plan.given[at]) }
 

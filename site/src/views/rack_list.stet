@@ -12,7 +12,7 @@ import ./words
 fn all_racks() -> List<Rack> {
   var ids = store.register.dancers.keys()
   locale.sort_by(edit ids, id => store.register.dancers[id].name)
-  ids.filter_map(id => racks.rack_for(store.report.plan, store.report.outfits, id))
+  ids.filter_map(id => store.report.rack_for(id))
 }
 
 pub view Racks() {
