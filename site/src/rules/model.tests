@@ -3,12 +3,12 @@ import ./company { Company }
 import ./planner
 import ./report
 import ./show { Slot }
-import ./wardrobe { PieceId }
+import ./wardrobe { Kind, PieceId }
 import ./worlds { crowded_world, mixed_world, small_worlds, world, world_of_sets }
 
-data Wearing { position: Size, slot: Slot, piece: PieceId }
+pub data Wearing { position: Size, slot: Slot, piece: PieceId }
 
-fn wearings(company: Company) -> List<Wearing> {
+pub fn wearings(company: Company) -> List<Wearing> {
   plan = planner.plan_show(company.register, company.show())
   var all = List<Wearing>()
   for at, need in plan.needs {
@@ -21,7 +21,7 @@ fn wearings(company: Company) -> List<Wearing> {
 }
 
 // Whether the page may choose this piece by itself.
-fn suits(company: Company, slot: Slot, id: PieceId) -> Bool {
+pub fn suits(company: Company, slot: Slot, id: PieceId) -> Bool {
   (piece, body) = (company.register.pieces[id], company.register.dancers[slot.dancer].body)
   piece.kind == slot.kind
     and piece.costumes.has(slot.costume)
@@ -30,23 +30,31 @@ fn suits(company: Company, slot: Slot, id: PieceId) -> Bool {
 }
 
 // The pinned piece, or else all that suit the slot.
-fn pieces_for(company: Company, slot: Slot) -> List<PieceId> {
+pub fn pieces_for(company: Company, slot: Slot) -> List<PieceId> {
   if company.show().pins.get(slot) is some(pinned) { return [pinned] }
   company.register.pieces.keys().filter(id => suits(company, slot, id))
 }
 
+pub fn seconds_between(company: Company, earlier: Size, later: Size) -> Int {
+  dances = company.show().dances
+  var seconds = Int(dances[earlier].pause)
+  for between in dances[earlier + 1..later] { seconds += between.length + between.pause }
+  seconds
+}
+
+pub fn seconds_for(company: Company, kind: Kind) -> Int {
+  is_accessory = kind is :apron | :sash | :rebozo | :sarape | :headpiece | :hat
+  times = company.show().changing_time
+  if is_accessory { times.accessories } else { times.clothes }
+}
+
 // Whether `b`, which is in the same dance as `a` or a later one, breaks a rule with it.
-fn clash(company: Company, a: Wearing, b: Wearing) -> Bool {
+pub fn clash(company: Company, a: Wearing, b: Wearing) -> Bool {
   is_same_dancer = a.slot.dancer == b.slot.dancer
   if a.position > b.position or a.slot == b.slot { return false }
   if a.position < b.position {
-    dances = company.show().dances
-    var seconds = Int(dances[a.position].pause)
-    for between in dances[a.position + 1..b.position] { seconds += between.length + between.pause }
-    is_accessory = a.slot.kind is :apron | :sash | :rebozo | :sarape | :headpiece | :hat
-    times = company.show().changing_time
-    needed = if is_accessory { times.accessories } else { times.clothes }
-    return a.piece == b.piece and not is_same_dancer and seconds < needed
+    is_rushed = seconds_between(company, a.position, b.position) < seconds_for(company, a.slot.kind)
+    return a.piece == b.piece and not is_same_dancer and is_rushed
   }
 
   costume = company.register.costumes[a.slot.costume]
@@ -73,7 +81,7 @@ test "no plan breaks a rule" (seed: u32) {
 }
 
 // Every slot in the dance at `position`.
-fn slots_in(company: Company, position: Size) -> List<Slot> {
+pub fn slots_in(company: Company, position: Size) -> List<Slot> {
   dance = company.show().dances[position]
   dance.cast.keys().flat_map(dancer => {
     costume = dance.cast[dancer]
