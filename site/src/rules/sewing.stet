@@ -1,17 +1,29 @@
 // What a needle can do for one piece.
-import ./fit { Body, Centimeters, Measure, Ranges, Span, fits }
+import ./fit { Body, Centimeters, Measure, Ranges, Span }
+import ./promises { takes_in }
 import ./wardrobe { Piece, PieceId }
+
+// Whether only the ranges have changed, each without widening, by no more allowance than is used
+// up.
+pub spec fn is_within_allowance(before: Piece, after: Piece) -> Bool {
+  identical(after, Piece { ..before, ranges: after.ranges, allowance: after.allowance })
+    and after.allowance <= before.allowance
+    and (every measure, _ in after.ranges { before.ranges.has(measure) })
+    and every measure, span in before.ranges {
+      after.ranges.get(measure) is some(moved)
+        and moved.high - moved.low == span.high - span.low
+        and (moved.low - span.low).abs() <= before.allowance - after.allowance
+    }
+}
 
 // Moves each of a piece's ranges just far enough to take in a body. Sewing moves a range without
 // widening it, and uses up allowance. This is none if there isn't enough, or a size isn't known.
 pub fn altered_for(piece: Piece, body: Body) -> Piece? {
-  claim if result is some(altered) { fits(altered.ranges, body) }
-  claim if result is some(altered) {
-    every measure, before in piece.ranges {
-      altered.ranges.get(measure) is some(after)
-        and after.high - after.low == before.high - before.low
-        and (after.low - before.low).abs() <= piece.allowance - altered.allowance
-    }
+  claim if result is some(altered) { takes_in(altered.ranges, body) }
+  claim if result is some(altered) { is_within_allowance(piece, altered) }
+  claim (result is not none) == every measure, span in piece.ranges {
+    body.get(measure) is some(size)
+      and span.low - piece.allowance <= size <= span.high + piece.allowance
   }
 
   var ranges = Ranges(), used = 0
@@ -30,15 +42,12 @@ pub fn altered_for(piece: Piece, body: Body) -> Piece? {
 
 // One piece on a ticket.
 pub type Sewing { pub readonly id: PieceId, pub readonly before: Piece, pub readonly after: Piece }
-  // No range moves by more than the allowance that's used up.
-  claim every measure, span in @before.ranges {
-    @after.ranges.get(measure) is some(moved)
-      and moved.high - moved.low == span.high - span.low
-      and (moved.low - span.low).abs() <= @before.allowance - @after.allowance
-  }
+  claim is_within_allowance(@before, @after)
 
 pub fn sewing_for(id: PieceId, before: Piece, body: Body) -> Sewing? {
-  claim if result is some(it) { identical(it.before, before) and fits(it.after.ranges, body) }
+  claim if result is some(it) {
+    it.id == id and identical(it.before, before) and takes_in(it.after.ranges, body)
+  }
 
   Sewing { id, before, after: try altered_for(before, body) }
 }
@@ -47,6 +56,20 @@ pub fn sewing_for(id: PieceId, before: Piece, body: Body) -> Sewing? {
 pub data Stitch { key measure: Measure, shift: Int, after: Span }
 
 pub fn stitches(before: Piece, after: Piece) -> List<Stitch> {
+  // The seamstress is told of each range that moves, and by just how much.
+  claim every measure: Measure {
+    if before.ranges.get(measure) is some(span) and after.ranges.get(measure) is some(moved) {
+      span.low == moved.low
+        or result.has(Stitch { measure, shift: moved.low - span.low, after: moved })
+    }
+  }
+
+  claim every it in result {
+    after.ranges.get(it.measure) == it.after
+      and before.ranges.get(it.measure) is some(span)
+      and it.after.low == span.low + it.shift
+  }
+
   Measure.all.filter_map(measure => {
     span = try after.ranges.get(measure)
     shift = span.low - (try before.ranges.get(measure)).low
