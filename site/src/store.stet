@@ -1,7 +1,6 @@
 // The register as it's saved in this browser, and the plan for the show that's open.
 import storage
 import extra/undo { History }
-import ./rules/alterations as alteration_rules
 import ./rules/backup
 import ./rules/register as registers { Register }
 import ./rules/report as reports
@@ -39,7 +38,7 @@ pub live show_id: ShowId? = if @register.shows.has(ShowId(@opened.value)) {
 
 pub live show: Show = if @show_id is some(id) { @register.shows[id] } else { Show { name: "" } }
 pub live report = reports.report_on(@register, @show)
-pub live alterations = alteration_rules.suggest(@register, @show, @report.plan)
+pub live alterations = @report.alterations()
 
 pub fn open_show(id: ShowId) { @opened.set(Int(id)) }
 

@@ -1,4 +1,4 @@
-// A short list of alterations that would fill a show's gaps.
+// Looks for alterations that would fill a show's gaps. It only proposes, and a Worklist decides.
 import ./fit { fits }
 import ./gaps { Candidate }
 import ./needs { Need, is_for, matched_with, must_match }
@@ -8,6 +8,7 @@ import ./register { Register }
 import ./sewing { Sewing, altered_for, sewing_for }
 import ./show { Show }
 import ./wardrobe { Piece, PieceId }
+import ./worklist { Alteration, Worklist, are_distinct, is_sound, keeps_its_word, with_sewn }
 
 const longest_list = 8
 
@@ -19,43 +20,53 @@ const most_trials = 72
 // An outfit that would still lack a piece is tried after those that would be whole.
 const doubt_of_missing_piece = 1000
 
-// `fills` has the places in the plan of the gaps that close, once those listed before it are done.
-pub data Alteration { pieces: List<Sewing>, fills: List<Size> }
-
 // An alteration that hasn't been tried yet. The lower its `doubt`, the sooner it's tried.
 data Idea { gap: Size, pieces: List<Sewing>, doubt: (Int, Int) }
 
-// The plan that came of sewing some pieces, after the first `listed` alterations. If a quick look
-// showed no gain, it's just the plan from before.
-data Trial { pieces: List<Sewing>, listed: Size, plan: Plan }
+// The gaps that some pieces would close, after the first `listed` alterations. If a quick look
+// showed no gain, there are none.
+data Trial { pieces: List<Sewing>, listed: Size, fills: List<Size> }
 
-// The list so far, with the register and the plan as they'll be once it's done.
-type Workroom {
-  register: Register,
-  show: Show,
-  plan: Plan,
-  found: List<Alteration> = [],
-  trials: List<Trial> = [],
-}
+// The list so far, and all that has been tried for it.
+type Workroom { list: Worklist, trials: List<Trial> = [] }
 
-// An idea is only listed if planning the show with it closes a gap, and opens none.
 pub fn suggest(register: Register, show: Show, plan: Plan) -> List<Alteration> {
-  var room = Workroom { register, show, plan }
-  for idea in ideas_for(plan) {
-    if room.found.size == longest_list or room.trials.size == most_single_trials { break }
-    if room.plan.given[idea.gap] is not none or room.is_listed(idea) { continue }
-    if not room.was_tried(idea) { room.offer(idea.pieces) }
+  proved require planner.is_plan_for(plan, register, show)
+  claim terminates
+  claim result.size <= 8
+
+  // Done in this order, each ticket closes just the gaps that it names, and opens none.
+  claim every at in 0..result.size { keeps_its_word(register, show, result, at) }
+
+  // Each piece is the register's own, is sewn for a dancer in this show, and is on one ticket.
+  claim every ticket in result {
+    every it in ticket.pieces { is_sound(it, register, plan.needs) }
   }
 
-  while room.found.size < longest_list { room.offer(room.next_for_outfit() else break) }
+  claim are_distinct(result.flat_map(ticket => ticket.pieces))
 
-  room.found
+  var room = Workroom { list: Worklist(register, show, plan) }
+  for idea in ideas_for(plan) {
+    if room.list.tickets.size == longest_list or room.trials.size == most_single_trials { break }
+    if room.list.plan.given[idea.gap] is not none or room.is_listed(idea) or room.was_tried(idea) {
+      continue
+    }
+
+    if not room.filled_by(idea.pieces).is_empty() { room.list.offer(idea.pieces) }
+  }
+
+  for _ in room.list.tickets.size..longest_list {
+    pieces = room.next_for_outfit() else break
+    if not room.list.offer(pieces) { break }
+  }
+
+  room.list.tickets
 }
 
 // The next pieces to list, found by thinking of each dancer's matching pieces together.
 fn Workroom.next_for_outfit(edit self) -> List<Sewing>? {
   // An idea that failed before the latest ticket may work now, but new ones go first.
-  ideas = outfit_ideas(@plan)
+  ideas = outfit_ideas(@list.plan)
     .filter(idea => not @is_listed(idea))
     .sorted_by(idea => (@was_tried(idea), idea.doubt))
 
@@ -67,9 +78,9 @@ fn Workroom.next_for_outfit(edit self) -> List<Sewing>? {
 
     // One piece is offered in place of several, if it fills any of the same gaps.
     parts = idea.pieces.map(it => Idea { ..idea, pieces: [it] })
-    singles = parts.filter(it => is_worth_offering(@plan, it))
+    singles = parts.filter(it => is_worth_offering(@list.plan, it))
       + ideas.filter(it => it.pieces.size == 1 and fills.has(it.gap))
-      + fills.flat_map(gap => ideas_to_free(@plan, gap, gaps.candidates(@plan, gap)))
+      + fills.flat_map(gap => ideas_to_free(@list.plan, gap, gaps.candidates(@list.plan, gap)))
     for single in singles {
       if @is_listed(single) { continue }
       if @filled_by(single.pieces).any(gap => fills.has(gap)) { return single.pieces }
@@ -96,59 +107,31 @@ fn Workroom.without_needless(edit self, pieces: [Sewing], fills: [Size]) -> List
 
 // A piece is only ever on one ticket, so each ticket starts from its whole allowance.
 fn Workroom.is_listed(self, idea: Idea) -> Bool {
-  idea.pieces.any(piece => @found.any(ticket => ticket.pieces.any(it => it.id == piece.id)))
+  idea.pieces.any(piece => @list.tickets.any(ticket => ticket.pieces.any(it => it.id == piece.id)))
 }
 
 fn Workroom.was_tried(self, idea: Idea) -> Bool { @trials.any(it => it.pieces == idea.pieces) }
 
-// Plans the show with these pieces sewn next, unless that's been done. Returns the trial's place.
-fn Workroom.try_out(edit self, pieces: [Sewing]) -> Size {
-  known = @trials.find_where(it => it.listed == @found.size and it.pieces == pieces)
-  if known is some(at) { return at }
+// The gaps that close if these pieces are sewn next. That takes a trial, unless it's had one.
+fn Workroom.filled_by(edit self, pieces: [Sewing]) -> List<Size> {
+  listed = @list.tickets.size
+  known = @trials.find_where(it => it.listed == listed and it.pieces == pieces)
+  if known is some(at) { return @trials[at].fills }
 
-  for it in pieces { @register.pieces[it.id] = it.after }
   is_hopeless = @trials.size >= most_single_trials and not @looks_better(pieces)
-  plan = if is_hopeless { @plan } else { planner.plan_show(@register, @show) }
-  @trials.push(Trial { pieces, listed: @found.size, plan })
-  for it in pieces { @register.pieces[it.id] = it.before }
-  @trials.size - 1
+  fills = if is_hopeless { List<Size>() } else { @list.filled_by(pieces) }
+  @trials.push(Trial { pieces, listed, fills })
+  fills
 }
 
 // A quick look for the later trials, which plans only the costumes that the sewn pieces are for.
 fn Workroom.looks_better(self, pieces: [Sewing]) -> Bool {
   costumes = pieces.flat_map(it => it.before.costumes)
-  var part = copy @show
+  var part = copy @list.show
   for edit dance in part.dances { dance.cast.retain((_, costume) => costumes.has(costume)) }
 
-  gaps_before = open_gaps(@plan).count(at => costumes.has(@plan.needs[at].slot.costume))
-  open_gaps(planner.plan_show(@register, part)).size < gaps_before
-}
-
-// The gaps that close if these pieces are sewn next. There are none if another gap would open.
-fn Workroom.filled_by(edit self, pieces: [Sewing]) -> List<Size> {
-  trial = @try_out(pieces)
-  (before, after) = (@plan.given, @trials[trial].plan.given)
-  if gaps_closed(after, before).is_empty() { gaps_closed(before, after) } else { [] }
-}
-
-// Adds a ticket for these pieces, if they fill a gap.
-fn Workroom.offer(edit self, pieces: [Sewing]) {
-  fills = @filled_by(pieces)
-  if fills.is_empty() { return }
-
-  trial = @try_out(pieces)
-  @plan = @trials[trial].plan
-  for it in pieces { @register.pieces[it.id] = it.after }
-  @found.push(Alteration { pieces, fills })
-}
-
-fn gaps_closed(before: [PieceId?], after: [PieceId?]) -> List<Size> {
-  var closed = List<Size>()
-  for at, id in before {
-    if id is none and after[at] is not none { closed.push(at) }
-  }
-
-  closed
+  gaps_before = open_gaps(@list.plan).count(at => costumes.has(@list.plan.needs[at].slot.costume))
+  open_gaps(planner.plan_show(with_sewn(@list.register, pieces), part)).size < gaps_before
 }
 
 // No sewing helps a gap that's pinned.

@@ -125,7 +125,15 @@ test "doing the list in order fills just the gaps that it says" (seed: u32) {
       company.register.pieces[it.id] = it.after
     }
 
-    expect planner.plan_show(company.register, company.show()).given.map(id => id is none) == open
+    plan = plan_of(company)
+    expect plan.given.map(id => id is none) == open
+
+    // No allowance is spent in vain: someone now wears each piece who couldn't have before.
+    for it in alteration.pieces {
+      expect any at in 0..plan.needs.size {
+        plan.given[at] == it.id and not fits(it.before.ranges, plan.needs[at].body)
+      }
+    }
   }
 }
 

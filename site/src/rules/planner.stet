@@ -113,6 +113,13 @@ pub fn plan_show(register: Register, show: Show) -> Plan {
   planned
 }
 
+// A proof reads this as none if planning panics, so a claim needn't show that it never does.
+pub fn known_plan(register: Register, show: Show) -> Plan? { plan_show(register, show) }
+
+pub spec fn is_plan_for(plan: Plan, register: Register, show: Show) -> Bool {
+  identical(known_plan(register, show), some(plan))
+}
+
 // The planner's own tests, on two needs and on one piece, say just what the promises do.
 proof fn pair_agrees(register: Register, show: Show, a: Need, b: Need) {
   require is_faithful(a, register, show) and is_faithful(b, register, show)

@@ -1,4 +1,5 @@
 // A show's plan, with all that the page reads from it.
+import ./alterations { suggest }
 import ./gaps { Gap }
 import ./handovers { Handover, is_cue_sheet }
 import ./plan { Plan }
@@ -8,8 +9,11 @@ import ./racks { Outfit, Rack, are_outfits }
 import ./register { Register }
 import ./show { Show }
 import ./wardrobe { DancerId, Piece }
+import ./worklist { Alteration }
 
 pub type Report {
+  pub readonly register: Register,
+  pub readonly show: Show,
   pub readonly plan: Plan,
   pub readonly outfits: List<Outfit>,
   pub readonly gaps: List<Gap>,
@@ -18,6 +22,7 @@ pub type Report {
   // The places in the plan where a dancer has a piece that they wore in an earlier show.
   pub readonly familiar: Set<Size>,
 }
+  claim planner.is_plan_for(@plan, @register, @show)
   claim are_outfits(@plan, @outfits, @plan.needs.size)
 
 // Whether a handover is to a later dance, and gives the time that there really is before it.
@@ -30,7 +35,7 @@ spec fn is_timed(show: Show, plan: Plan, handover: Handover) -> Bool {
 
 pub fn report_on(register: Register, show: Show) -> Report {
   claim terminates
-  claim identical(result.plan, planner.plan_show(register, show))
+  claim identical(result.register, register) and identical(result.show, show)
   claim every at in 0..result.plan.needs.size {
     (result.plan.given[at] is none) == result.gaps.any(gap => gap.at == at)
   }
@@ -53,6 +58,8 @@ pub fn report_on(register: Register, show: Show) -> Report {
   }
 
   Report {
+    register,
+    show,
     outfits: racks.outfits_in(plan),
     handovers: handovers.handovers_in(plan),
     too_quick: handovers.too_quick(plan, open),
@@ -63,6 +70,9 @@ pub fn report_on(register: Register, show: Show) -> Report {
 }
 
 pub fn Report.rack_for(self, dancer: DancerId) -> Rack? { racks.rack_for(@plan, @outfits, dancer) }
+
+// These take many plans to find, so they're only looked for when they're asked for.
+pub fn Report.alterations(self) -> List<Alteration> { suggest(@register, @show, @plan) }
 
 pub fn Report.piece_at(self, at: Size) -> read Piece? { @plan.pieces.get(try @plan.given[at]) }
 

@@ -1,9 +1,9 @@
 // The alterations, as tickets for whoever does the sewing.
 import icons { Icon }
 import widgets/toasts
-import ../rules/alterations { Alteration }
 import ../rules/fit { Measure }
 import ../rules/sewing
+import ../rules/worklist { Alteration }
 import ../store
 import ./swatch { Swatch }
 import ./words
@@ -68,11 +68,7 @@ table verb(measure: Measure, shift: Int) -> Text {
 }
 
 fn mark_done(alteration: Alteration) {
-  store.change(register => {
-    if alteration.pieces.all(it => register.pieces.get(it.id) == it.before) {
-      for it in alteration.pieces { register.pieces[it.id] = it.after }
-    }
-  })
+  store.change(register => worklist.mark_done(edit register, alteration))
 
   news =
     alteration.pieces.map(it => "{it.after.tag} now fits {words.ranges_text(it.after.ranges)}.")
