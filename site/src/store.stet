@@ -1,6 +1,7 @@
 // The register as it's saved in this browser, and the plan for the show that's open.
 import storage
 import extra/undo { History }
+import widgets/toasts
 import ./rules/backup
 import ./rules/register as registers { Register }
 import ./rules/report as reports
@@ -42,12 +43,19 @@ pub live alterations = @report.alterations()
 
 pub fn open_show(id: ShowId) { @opened.set(Int(id)) }
 
-// Saves a change, as one step that can be undone, and returns what `make_change` did.
+// Saves a change, as one step that can be undone, and returns what `make_change` did. One that
+// would leave the register unreadable isn't made.
 pub fn change<R: Owned>(make_change: pure fn(edit Register) -> R) -> ignorable R {
-  (before, answer) = @saved.change(it => {
+  (before, answer, is_kept) = @saved.change(it => {
     earlier = copy it
-    (earlier, make_change(edit it))
+    made = make_change(edit it)
+    was_sound = backup.keep_if_sound(edit it, earlier)
+    (earlier, made, was_sound)
   })
+
+  if not is_kept {
+    toasts.show("That wasn't saved, because the register changed meanwhile. Try again.", kind: :error)
+  }
 
   if before != @saved.value { @history.record(before) }
   answer

@@ -13,6 +13,17 @@ pub fn read(text: Str) -> Register? {
   if is_sound(register) { register } else { none }
 }
 
+// Takes a change back if `read` would refuse the register after it, since saving that would lose
+// everything at the next reload. A form that was open during an Undo can ask for such a change.
+pub fn keep_if_sound(edit register: Register, before: Register) -> Bool {
+  claim result == is_sound(old register)
+  claim identical(register, if result { old register } else { before })
+
+  if is_sound(register) { return true }
+  register = before
+  false
+}
+
 // A new id mustn't land on an old record.
 fn is_sound(register: Register) -> Bool {
   last = register.last_id

@@ -1,3 +1,6 @@
+import ./company { Company }
+import ./show { Dance, DanceId, ShowId }
+import ./wardrobe { Costume, CostumeId, Dancer, DancerId, Piece, PieceId }
 import ./worlds { mixed_world, world }
 
 test "a register reads back as it was written, and still does after a deletion" (seed: u32) {
@@ -6,6 +9,9 @@ test "a register reads back as it was written, and still does after a deletion" 
 
   if register.pieces.keys().first() is some(id) { register.remove_piece(id) }
   register.remove_dancer(register.dancers.keys()[0])
+  expect read(write(register)) == register
+
+  register.remove_costume(register.costumes.keys().last() else panic("there's a costume"))
   expect read(write(register)) == register
 }
 
@@ -21,4 +27,40 @@ test "other files, and registers that contradict themselves, are refused" {
   }
 
   expect read(write(company.register)) is none
+}
+
+type Slip =
+  | stale_dancer
+  | stale_costume
+  | stale_piece
+  | stale_show
+  | stale_dance
+  | lost_piece
+  | other_kind
+
+test "a change that couldn't be read back is undone, and a fair one is kept" {
+  var company = Company()
+  (ana, skirt) = (company.dancer("Ana", 66), company.piece("skirt", 60, 70))
+  before = copy company.register
+  company.pin(company.dance([ana]), ana, skirt)
+  expect keep_if_sound(edit company.register, before) and company.register != before
+
+  var register = copy company.register
+  unused = register.last_id + 1
+  match each(Slip.all) {
+    :stale_dancer => register.put_dancer(Dancer { name: "Bea" }, over: DancerId(unused))
+    :stale_costume => register.put_costume(Costume { name: "Sonora" }, over: CostumeId(unused))
+    :stale_piece => register.put_piece(Piece { tag: "hat", kind: :hat }, over: PieceId(unused))
+    :stale_show => register.put_show(Show { name: "Matinee" }, over: ShowId(unused))
+    :stale_dance => register.shows[company.show_id].put_dance(Dance {
+      id: DanceId(unused),
+      title: "Son",
+      length: 9,
+    })
+    :lost_piece => register.pieces.clear()
+    :other_kind => register.pieces[skirt].kind = :hat
+  }
+
+  expect read(write(register)) is none
+  expect not keep_if_sound(edit register, company.register) and register == company.register
 }

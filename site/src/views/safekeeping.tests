@@ -1,4 +1,4 @@
-import test_tabs { css, open_blank_tab, open_tab, role }
+import test_tabs { BrowserTab, css, open_blank_tab, open_tab, role, wait }
 
 with test_tabs
 
@@ -51,4 +51,39 @@ test "the keeper is told when what was saved can't be read" {
   tab.store(:unsent, "wardrobe", "damaged")
   tab.reload()
   expect tab.has_text(css(".notice"), "couldn't be read")
+}
+
+fn expect_save_refused(tab: BrowserTab) {
+  tab.click("Save")
+  expect tab.is_visible("That wasn't saved, because the register changed meanwhile. Try again.")
+  tab.reload()
+  expect not tab.has_text(css(".notice"), "couldn't be read")
+}
+
+// JF-1 is pinned in the gala, so the copy in the open form has a pin of a piece that has gone.
+test "a show that's copied while another tab deletes a pinned piece doesn't lose the register" {
+  set_time_limit(120s)
+  tab = open_tab("/")
+  tab.click("Shows")
+  tab.click("New show from this one")
+
+  other = open_tab("/pieces")
+  other.type(css("input[type=search]"), "JF-1")
+  wait(1s)
+  other.click("JF-1")
+  other.click("Delete")
+  expect_save_refused(tab)
+}
+
+test "a dancer who's saved after another tab has undone adding her doesn't lose the register" {
+  set_time_limit(120s)
+  other = open_tab("/dancers")
+  other.click("Add dancer")
+  other.type("Name", "Ana")
+  other.click("Save")
+
+  tab = open_tab("/dancers")
+  tab.click("Ana")
+  other.click("Undo")
+  expect_save_refused(tab)
 }
