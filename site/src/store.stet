@@ -54,7 +54,10 @@ pub fn change<R: Owned>(make_change: pure fn(edit Register) -> R) -> ignorable R
   })
 
   if not is_kept {
-    toasts.show("That wasn't saved, because the register changed meanwhile. Try again.", kind: :error)
+    toasts.show(
+      "That wasn't saved, because the register changed meanwhile. Try again.",
+      kind: :error,
+    )
   }
 
   if before != @saved.value { @history.record(before) }

@@ -149,6 +149,8 @@ fn offer_for(plan: Plan, group: [Size], at: Size, id: PieceId, flagged: [Handove
 
 // Lengthens the pause before a piece is due on stage, just enough for its handover.
 pub fn make_time(edit show: Show, due_in: DanceId, seconds: Int) {
+  claim identical(show, Show { ..old show, dances: show.dances })
+
   position = show.dances.find_where(dance => dance.id == due_in) else return
   if position == 0 { return }
 

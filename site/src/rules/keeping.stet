@@ -5,6 +5,14 @@ import ./show { Show }
 
 // Pins every assignment, so that later changes to the register can't reshuffle printed rack lists.
 pub fn pin_all(edit show: Show, plan: Plan) {
+  claim identical(show, Show { ..old show, pins: show.pins })
+  claim every at, need in plan.needs { plan.given[at] is none or show.pins.has(need.slot) }
+
+  // With this show's own plan, no pin of the keeper's moves, even one that's held back.
+  claim if every need in plan.needs { need.pin == (old show).pins.get(need.slot) } {
+    every slot, piece in (old show).pins { show.pins.get(slot) == piece }
+  }
+
   for at, need in plan.needs {
     if plan.given[at] is some(id) { show.pins[need.slot] = id }
   }

@@ -70,6 +70,13 @@ pub fn Register.change_show(edit self, id: ShowId, change: fn(edit Show)) {
 
 // Removing a record also removes all that refers to it, and leaves every other pin where it is.
 pub fn Register.remove_dancer(edit self, id: DancerId) {
+  claim every show_id, before in old @shows {
+    every slot, piece in before.pins {
+      @shows.get(show_id) is some(after)
+        and after.pins.get(slot) == if slot.dancer == id { none } else { some(piece) }
+    }
+  }
+
   @dancers.retain((other, _) => other != id)
   for _, edit show in @shows {
     show.pins.retain((slot, _) => slot.dancer != id)
@@ -78,12 +85,26 @@ pub fn Register.remove_dancer(edit self, id: DancerId) {
 }
 
 pub fn Register.remove_piece(edit self, id: PieceId) {
+  claim every show_id, before in old @shows {
+    every slot, piece in before.pins {
+      @shows.get(show_id) is some(after)
+        and after.pins.get(slot) == if piece == id { none } else { some(piece) }
+    }
+  }
+
   @pieces.retain((other, _) => other != id)
   for _, edit show in @shows { show.pins.retain((_, piece) => piece != id) }
   for _, edit dancer in @dancers { dancer.wore.retain(piece => piece != id) }
 }
 
 pub fn Register.remove_costume(edit self, id: CostumeId) {
+  claim every show_id, before in old @shows {
+    every slot, piece in before.pins {
+      @shows.get(show_id) is some(after)
+        and after.pins.get(slot) == if slot.costume == id { none } else { some(piece) }
+    }
+  }
+
   @costumes.retain((other, _) => other != id)
   for _, edit piece in @pieces { piece.costumes.retain(costume => costume != id) }
   for _, edit show in @shows {

@@ -65,7 +65,13 @@ pub fn Show.remove_dance(edit self, id: DanceId) {
   @pins.retain((slot, _) => slot.dance != id)
 }
 
-pub fn Show.unpin(edit self, slot: Slot) { @pins.retain((other, _) => other != slot) }
+pub fn Show.unpin(edit self, slot: Slot) {
+  claim every other: Slot {
+    @pins.get(other) == if other == slot { none } else { (old @pins).get(other) }
+  }
+
+  @pins.retain((other, _) => other != slot)
+}
 
 test "the clock counts dances and the pauses between them" {
   show = Show {
