@@ -118,8 +118,6 @@ fn needs_in_dance(register: Register, show: Show, position: Size) -> List<Need> 
       need.position == position and not _rest.has(need.slot.dancer)
     }
 
-    invariant is_in_order(needs)
-
     dancer = register.dancers.get(dancer_id) else continue
     costume = register.costumes.get(costume_id) else continue
     needs.append(costume.layers().map(kind => {

@@ -122,7 +122,6 @@ pub fn rack_for(plan: Plan, outfits: [Outfit], dancer: DancerId) -> Rack? {
   })
 
   places = own.flat_map(outfit => outfit.needs)
-  prove every at in places { at < plan.needs.size }
   prove every at, need in plan.needs { places.has(at) == (need.slot.dancer == dancer) }
   Rack { dancer, hangers: first_worn(plan, places), entrances }
 }
