@@ -27,43 +27,88 @@ A first visit shows a sample company, whose gala has a few problems. **Start my 
 
 ## Questions that the brief leaves open
 
-- **What if two pins can't both be kept?** The picker won't make such a pin, but a shorter pause or
-  a new order can set two against each other. Both stay in the register. The earlier one is worn,
-  and the later is listed as a gap and gets no substitute until the keeper settles it.
+- **What if two pins can't both be kept?** The picker won't make a pin that clashes with one that's
+  being worn, but a shorter pause or a new order can set two against each other. Both stay in the
+  register. The earlier one is worn, which within a dance is the one that's listed first. The later
+  is listed as a gap, and gets no substitute until the keeper settles it.
 - **May a pin be the wrong size, or in repair?** Yes. It's worn, and listed under "Pinned, but check".
 - **What has to match?** Each costume says which kinds of piece do, and whether that's on each dancer
   or along the whole line. A piece that's in no set matches nothing.
-- **What's the changing time?** Each show has one for clothes and one for accessories. It runs from
-  the end of one dance to the start of the next that needs the piece. A dancer's own quick change
-  is noted on their rack list, and isn't prevented.
+- **What's the changing time?** Each show has one for clothes and one for accessories, which are
+  aprons, sashes, rebozos, sarapes, headpieces and hats. It runs from the end of one dance to the
+  start of the next that needs the piece. A dancer's own quick change is noted on their rack list,
+  and isn't prevented.
 
 ## Its rules
 
-These are **proved** of every plan, in site/src/rules/plan.stet and planner.stet:
+The files named here are in site/src/rules/.
+
+### Proved
+
+Of every plan (planner.stet). These are claimed in the register's own terms, by promises.stet, which
+shares no helper with the planner.
 
 - No piece is on two dancers in one dance.
-- A piece that two dancers wear has at least the changing time between them.
+- A piece that two dancers wear has at least the show's changing time for its kind between them,
+  counting the pauses and dances in between.
 - Pieces that must match come from one set.
-- A piece that the page chooses is of the right kind, isn't in repair, and fits every measurement
-  that it has a range for. A missing measurement doesn't fit.
-- A pinned place never gets another piece. It gets the pinned one, unless another pin is in the way
-  or the piece is no longer in the register.
-- Every piece of every cast dancer's costume is either given or on the list of gaps (gaps.stet).
-- A gap is only left where no suitable piece could be added to the plan as it stands.
+- A piece that the page chooses is of the right kind, belongs to the costume, isn't in repair, and
+  fits every measurement that it has a range for. A missing measurement doesn't fit.
+- A pinned place never gets another piece. It gets the pinned one, unless wearing it along with an
+  earlier pin that is worn would break one of the first three rules, or the piece is no longer in
+  the register.
+- Any other gap is only left if each suitable piece would break one of those three rules, with the
+  plan as it stands.
 
-It's also proved that a piece altered for a dancer then fits them, and that its ranges move by no
-more than its seam allowance, on any ticket (sewing.stet). That a ticket closes the gaps that it
-names and opens none is **checked on every call**, by planning the show again.
+Of what the dancers are told (report.stet, handovers.stet and racks.stet):
 
-These are **only tested**:
+- Every piece of every cast dancer's costume is either given or on the list of gaps.
+- The cue sheet has each time that a piece goes from one dancer to the next, once, in the order of
+  the program, and nothing else. Its times are the show's own.
+- A rack list has all that its dancer has to wear, given or not, under the right dance, and nothing
+  of anyone else's. Each piece that's worn starts on its first wearer's rack, and on no other.
 
-- That the search ends, and how good its plan is. It tries to leave the fewest gaps, then to give
-  what was worn before, then to keep dancers in the same pieces and avoid handovers. It can miss a
-  better plan.
-- The reasons given for gaps, which handovers are listed or flagged, and the rack lists.
-- Which alterations are found, and that no piece is on two tickets. On small drawn companies, the
-  tickets and the flags for whole sets are compared with trying every outfit (alterations.tests and
-  model.tests).
+Of the register and of sewing (register.stet, show.stet, keeping.stet and sewing.stet):
+
+- Deleting a dancer, costume, piece or dance leaves every other pin where it is. So does taking out
+  one pin, and so does pinning all of a show's own plan.
+- Sewing a piece for a dancer makes it fit them, and is possible just when their sizes are known and
+  within its allowance. Only its ranges and allowance change. No range widens, or moves by more than
+  the allowance that's used up, and a ticket's stitches give each move exactly.
+
+And planning a show, working out its gaps, cue sheet and flags, and looking for alterations all come
+to an end. The search has at most 50 rounds.
+
+**Where the proofs stop.** They don't say how long anything takes, or that it never panics. They're
+about the values that the views are given, and not about what the views draw.
+
+### Checked on every call
+
+A search proposes each ticket, and worklist.stet checks it and leaves out any that fails. The check
+is proved, along with the plans that it remembers, so these hold of every list that's shown:
+
+- Done in order, each ticket closes just the gaps that it names, and opens none in this show.
+- Each of its pieces is as the register has it, isn't in repair, and comes to fit a dancer in the
+  show who needs such a piece. It fits anyone it's pinned to there.
+- No piece is on two tickets, and there are at most eight.
+
+An empty list would pass, so that any ticket is found is only tested.
+
+Each change to the register is checked before it's saved, and is refused if a reload would turn the
+result down (backup.stet).
+
+### Only tested
+
+Many of these run on small drawn companies, with several costumes, every kind and measurement,
+missing measurements, repairs, clashing pins and their own changing times (worlds.tests).
+
+- How good a plan is. The search tries to leave the fewest gaps, then to give what was worn before,
+  then to keep dancers in the same pieces and avoid handovers. It can miss a better plan.
+- The reasons given for gaps, which handovers are flagged as too quick, the button that makes time
+  for one, a dancer's own quick changes, and "Pinned, but check" (report.tests). The flags for whole
+  sets are compared with trying every outfit (model.tests).
+- Which alterations are found, and that someone then wears each sewn piece. On companies with one
+  costume, the tickets are compared with trying every outfit (alterations.tests).
 - All that the page draws, and its forms, saving, backups and Undo.
 
 ## Other things to know
@@ -88,14 +133,17 @@ These are **only tested**:
   theirs, for if they're put back.
 - A piece's kind can't be changed. Tags, names and sets are compared without regard to case.
 - Undo is forgotten at a reload, and when another tab changes the register.
+- A form may be refused, with a message, if an Undo or another tab has taken away something that it
+  refers to while it was open.
 - With 48 dancers, 768 pieces and 400 gaps, a plan took about half a second. The alterations took
-  about three seconds, or nine when most trials failed, and the page doesn't respond meanwhile.
+  three to five seconds, or nine when most trials failed, and the page doesn't respond meanwhile.
 
 ## The code
 
 site/src/rules/ has the register, the planner and the claims, and knows nothing of the page.
-search.stet proposes assignments, and a `Plan` takes only those that keep the rules. store.stet has
-the saved state, and views/ has the screens.
+search.stet proposes assignments, and a `Plan` takes only those that keep the rules. In the same
+way, alterations.stet proposes tickets to a `Worklist`. store.stet has the saved state, and views/
+has the screens.
 
 The tables, running order, dialogs, tabs, menus, pickers, toasts, tooltips, shortcuts, file button,
 icons and Undo are Stet's own parts. These were left:
