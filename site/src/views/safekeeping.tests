@@ -53,29 +53,41 @@ test "the keeper is told when what was saved can't be read" {
   expect tab.has_text(css(".notice"), "couldn't be read")
 }
 
-fn expect_save_refused(tab: BrowserTab) {
-  tab.click("Save")
-  expect tab.is_visible("That wasn't saved, because the register changed meanwhile. Try again.")
+// An earlier version of the page could save either of these.
+test "a saved register with a loose end isn't lost" {
+  var register = sample.company()
+  register.shows[register.shows.keys()[0]].name = "My own"
+  if each(false, true) {
+    register.pieces.retain((_, it) => it.tag != "JF-1")
+  } else {
+    register.last_id -= 1
+  }
+
+  tab = open_tab("/")
+  tab.store(:unsent, "wardrobe", backup.write(register))
   tab.reload()
-  expect not tab.has_text(css(".notice"), "couldn't be read")
+  expect tab.texts(css("h1")) == ["My own"]
 }
 
 // JF-1 is pinned in the gala, so the copy in the open form has a pin of a piece that has gone.
-test "a show that's copied while another tab deletes a pinned piece doesn't lose the register" {
+test "a show that's copied while another tab deletes a pinned piece is saved without it" {
   set_time_limit(120s)
   tab = open_tab("/")
   tab.click("Shows")
   tab.click("New show from this one")
+  tab.type("Name", "Matinee")
 
   other = open_tab("/pieces")
   other.type(css("input[type=search]"), "JF-1")
   wait(1s)
   other.click("JF-1")
   other.click("Delete")
-  expect_save_refused(tab)
+  tab.click("Save")
+  tab.reload()
+  expect tab.texts(css("h1")) == ["Matinee"] and tab.count(css(".pinned")) == 0
 }
 
-test "a dancer who's saved after another tab has undone adding her doesn't lose the register" {
+test "a dancer who's saved after another tab has undone adding her is in the register" {
   set_time_limit(120s)
   other = open_tab("/dancers")
   other.click("Add dancer")
@@ -84,6 +96,29 @@ test "a dancer who's saved after another tab has undone adding her doesn't lose 
 
   tab = open_tab("/dancers")
   tab.click("Ana")
+  tab.type("Height", "162")
   other.click("Undo")
-  expect_save_refused(tab)
+  tab.click("Save")
+  tab.reload()
+  expect tab.texts(css("tbody tr")).count(row => row.starts_with("Ana 162")) == 1
+}
+
+test "a dancer who's cast in a costume that another tab deletes can be cast in another" {
+  set_time_limit(120s)
+  tab = open_tab("/")
+  tab.click("Add dance")
+  tab.type("Title", "El Rascapetate")
+  tab.type("Add a costume", "Chiapaneca")
+  tab.type("Dancers in Chiapaneca", "ximena")
+  tab.click(role(:option, "Ximena Orozco"))
+
+  other = open_tab("/costumes")
+  other.click("Edit Chiapaneca")
+  other.click("Delete")
+  tab.click("Save")
+
+  tab.click("Edit dance")
+  tab.type("Add a costume", "Jalisco ranchera")
+  tab.type("Dancers in Jalisco ranchera", "ximena")
+  expect tab.is_visible(role(:option, "Ximena Orozco"))
 }
