@@ -8,7 +8,20 @@ const most_ids = 1_000_000_000
 
 pub fn write(register: Register) -> Text { json.encode(register) }
 
+// Whether everyone in a cast is in the register, with their costume, and so is planned for.
+spec fn has_whole_casts(register: Register) -> Bool {
+  every _, show in register.shows {
+    every dance in show.dances {
+      every dancer, costume in dance.cast {
+        register.dancers.has(dancer) and register.costumes.has(costume)
+      }
+    }
+  }
+}
+
 pub fn read(text: Str) -> Register? {
+  claim if result is some(found) { has_whole_casts(found) }
+
   register = try json.try_decode<Register>(text)
   if is_sound(register) { register } else { none }
 }
@@ -18,6 +31,7 @@ pub fn read(text: Str) -> Register? {
 pub fn keep_if_sound(edit register: Register, before: Register) -> Bool {
   claim result == is_sound(old register)
   claim identical(register, if result { old register } else { before })
+  claim if result { has_whole_casts(register) }
 
   if is_sound(register) { return true }
   register = before

@@ -15,6 +15,20 @@ test "a register reads back as it was written, and still does after a deletion" 
   expect read(write(register)) == register
 }
 
+test "a register that has lost any record reads back as if that had been deleted" (seed: u32) {
+  register = mixed_world(seed).register
+  for id in 1..=register.last_id {
+    var lost = copy register, deleted = copy register
+    lost.dancers.retain((it, _) => Int(it) != id)
+    lost.costumes.retain((it, _) => Int(it) != id)
+    lost.pieces.retain((it, _) => Int(it) != id)
+    deleted.remove_dancer(DancerId(id))
+    deleted.remove_costume(CostumeId(id))
+    deleted.remove_piece(PieceId(id))
+    expect read(write(lost)) == deleted
+  }
+}
+
 test "other files, and registers that contradict themselves, are refused" {
   expect ["", "\{}", "[]", "not json"].all(text => read(text) is none)
 
