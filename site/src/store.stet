@@ -49,13 +49,14 @@ pub fn change<R: Owned>(make_change: pure fn(edit Register) -> R) -> ignorable R
   (before, answer, is_kept) = @saved.change(it => {
     earlier = copy it
     made = make_change(edit it)
+    it.mend()
     was_sound = backup.keep_if_sound(edit it, earlier)
     (earlier, made, was_sound)
   })
 
   if not is_kept {
     toasts.show(
-      "That wasn't saved, because the register changed meanwhile. Try again.",
+      "That wasn't saved, because it would have damaged the register.",
       kind: :error,
     )
   }

@@ -22,12 +22,13 @@ spec fn has_whole_casts(register: Register) -> Bool {
 pub fn read(text: Str) -> Register? {
   claim if result is some(found) { has_whole_casts(found) }
 
-  register = try json.try_decode<Register>(text)
+  var register = try json.try_decode<Register>(text)
+  register.mend()
   if is_sound(register) { register } else { none }
 }
 
 // Takes a change back if `read` would refuse the register after it, since saving that would lose
-// everything at the next reload. A form that was open during an Undo can ask for such a change.
+// everything at the next reload.
 pub fn keep_if_sound(edit register: Register, before: Register) -> Bool {
   claim result == is_sound(old register)
   claim identical(register, if result { old register } else { before })
@@ -51,5 +52,8 @@ fn is_sound(register: Register) -> Bool {
 fn is_sound_show(register: Register, show: Show) -> Bool {
   Set.of(show.dances.map(dance => dance.id)).size == show.dances.size
     and show.dances.all(dance => Int(dance.id) <= register.last_id)
+    and show.dances.all(dance => dance.cast.all((dancer, costume) => {
+      register.dancers.has(dancer) and register.costumes.has(costume)
+    }))
     and show.pins.all((slot, id) => register.pieces.get(id)?.kind == slot.kind)
 }

@@ -37,7 +37,7 @@ test "other files, and registers that contradict themselves, are refused" {
   if each(false, true) {
     show.dances.push(copy show.dances[0])
   } else {
-    company.register.last_id = 1
+    company.register.last_id = Int.max_value()
   }
 
   expect read(write(company.register)) is none
@@ -52,7 +52,7 @@ type Slip =
   | lost_piece
   | other_kind
 
-test "a change that couldn't be read back is undone, and a fair one is kept" {
+test "a change with a loose end is only kept once it's mended, and a fair one is kept" {
   var company = Company()
   (ana, skirt) = (company.dancer("Ana", 66), company.piece("skirt", 60, 70))
   before = copy company.register
@@ -75,6 +75,8 @@ test "a change that couldn't be read back is undone, and a fair one is kept" {
     :other_kind => register.pieces[skirt].kind = :hat
   }
 
-  expect read(write(register)) is none
+  var mended = copy register
+  mended.mend()
+  expect read(write(register)) == mended and keep_if_sound(edit mended, company.register)
   expect not keep_if_sound(edit register, company.register) and register == company.register
 }

@@ -9,7 +9,7 @@ pub data Register {
   costumes: Map<CostumeId, Costume>,
   pieces: Map<PieceId, Piece>,
   shows: Map<ShowId, Show>,
-  // Ids are never used again, so nothing new inherits a deleted record's pins or history.
+  // A deleted record's id isn't used again, though an Undo or a restore can wind this back.
   last_id: Int,
   // Whether the page should still say that this company is made up.
   is_sample: Bool = false,
@@ -111,6 +111,44 @@ pub fn Register.remove_costume(edit self, id: CostumeId) {
     show.pins.retain((slot, _) => slot.costume != id)
     for edit dance in show.dances { dance.cast.retain((_, costume) => costume != id) }
   }
+}
+
+// Drops all that refers to a record that has gone, as deleting it would have, and makes sure that no
+// new id lands on an old record. A form that was open during another tab's change can leave either.
+pub fn Register.mend(edit self) {
+  claim every show_id, before in old @shows {
+    every slot, piece in before.pins {
+      if (old @dancers).has(slot.dancer)
+          and (old @costumes).has(slot.costume)
+          and (old @pieces).get(piece)?.kind == slot.kind {
+        @shows.get(show_id) is some(after) and after.pins.get(slot) == piece
+      }
+    }
+  }
+
+  @last_id = max(@last_id, @highest_id())
+  for _, edit dancer in @dancers { dancer.wore.retain(id => @pieces.has(id)) }
+  for _, edit piece in @pieces { piece.costumes.retain(id => @costumes.has(id)) }
+  for _, edit show in @shows {
+    show.pins.retain((slot, id) => {
+      @dancers.has(slot.dancer)
+        and @costumes.has(slot.costume)
+        and @pieces.get(id)?.kind == slot.kind
+    })
+
+    for edit dance in show.dances {
+      dance.cast.retain((dancer, costume) => @dancers.has(dancer) and @costumes.has(costume))
+    }
+  }
+}
+
+fn Register.highest_id(self) -> Int {
+  ids = @dancers.map((id, _) => Int(id))
+    + @costumes.map((id, _) => Int(id))
+    + @pieces.map((id, _) => Int(id))
+    + @shows.map((id, _) => Int(id))
+    + @shows.values().flat_map(show => show.dances.map(dance => Int(dance.id)))
+  ids.max() else 0
 }
 
 pub fn Register.set_names(self) -> List<Text> {

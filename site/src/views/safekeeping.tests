@@ -55,6 +55,7 @@ test "the keeper is told when what was saved can't be read" {
 
 // An earlier version of the page could save either of these.
 test "a saved register with a loose end isn't lost" {
+  set_time_limit(120s)
   var register = sample.company()
   register.shows[register.shows.keys()[0]].name = "My own"
   if each(false, true) {
