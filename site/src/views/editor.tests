@@ -1,9 +1,46 @@
 // What every form does to keep the keeper's work.
 import test_tabs { BrowserTab, css, open_tab, wait }
+import ../rules/backup
+import ../rules/register { Register }
+import ../rules/wardrobe { PieceId }
+import ../sample
 
 with test_tabs
 
 const question = "Save over the other change?"
+
+// Every form, with the way to a record of its kind in the sample company.
+table Form | address: Str | clicks: List<Text>                | field: Str {
+  dancer   | "/dancers"   | ["Lupita Arámbula"]               | "Name"
+  costume  | "/costumes"  | ["Edit Jalisco ranchera"]         | "Name"
+  piece    | "/pieces"    | ["CH-1"]                          | "Tag"
+  dance    | "/"          | ["Edit dance"]                    | "Title"
+  show     | "/"          | ["This show", "Rename or delete"] | "Name"
+}
+
+fn piece_id() -> PieceId {
+  sample.company().pieces.filter((_, it) => it.tag == "CH-1").key_at(0)
+}
+
+fn fill_in(form: Form) -> BrowserTab {
+  tab = open_tab(form.address)
+  for target in form.clicks { tab.click(target) }
+  tab.type(form.field, "Typed here")
+  tab
+}
+
+// Changes something that the form has a field for, and that `fill_in` leaves alone.
+fn change_record(edit register: Register, form: Form) {
+  match form {
+    :dancer => register.dancers.value_at(0).wore.clear()
+    :costume => register.costumes.value_at(0).is_uniform = true
+    :piece => register.pieces[piece_id()].is_in_repair = true
+    :dance => register.shows.value_at(0).dances[0].pause = 600
+    :show => register.shows.value_at(0).date = none
+  }
+}
+
+fn saved_text(tab: BrowserTab) -> Text { tab.stored(:unsent, "wardrobe") else "" }
 
 test "a piece's form doesn't take back an alteration that's marked as done while it's open" {
   set_time_limit(120s)
@@ -18,4 +55,44 @@ test "a piece's form doesn't take back an alteration that's marked as done while
   tab.type("Color", "Red")
   tab.click("Save")
   expect other.is_visible("Gaps 2") and tab.is_visible(question)
+}
+
+test "no form saves over another tab's change to its record, until the keeper says so" {
+  set_time_limit(120s)
+  form = each(Form.all)
+  tab = fill_in(form)
+  var theirs = sample.company()
+  change_record(edit theirs, form)
+  tab.store(:unsent, "wardrobe", backup.write(theirs))
+
+  tab.click("Save")
+  expect backup.read(saved_text(tab)) == theirs
+  tab.click("Go back")
+  expect backup.read(saved_text(tab)) == theirs and tab.value(form.field) == "Typed here"
+
+  tab.click("Save")
+  tab.click("Save mine")
+  expect saved_text(tab).contains("Typed here") and not tab.is_visible("Save")
+}
+
+test "a form keeps another tab's changes to other records, and doesn't ask about them" {
+  set_time_limit(120s)
+  form = each(Form.all)
+  tab = fill_in(form)
+  var theirs = sample.company()
+  for other in Form.all {
+    if other != form { change_record(edit theirs, other) }
+  }
+
+  tab.store(:unsent, "wardrobe", backup.write(theirs))
+  tab.click("Save")
+  match form {
+    :dancer => theirs.dancers.value_at(0).name = "Typed here"
+    :costume => theirs.costumes.value_at(0).name = "Typed here"
+    :piece => theirs.pieces[piece_id()].tag = "Typed here"
+    :dance => theirs.shows.value_at(0).dances[0].title = "Typed here"
+    :show => theirs.shows.value_at(0).name = "Typed here"
+  }
+
+  expect backup.read(saved_text(tab)) == theirs
 }
