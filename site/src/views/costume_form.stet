@@ -44,6 +44,7 @@ pub view CostumeForm(id: CostumeId?, start: Costume, on.close) {
 
   <Editor
     title={if id is none { "New costume" } else { "Edit costume" }}
+    replaces={if id is some(known) { store.register.costumes.get(known) } else { none }}
     problem={@problem}
     can_delete={id is not none}
     on.save={save()}

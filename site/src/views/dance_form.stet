@@ -65,6 +65,7 @@ pub view DanceForm(dance: Dance?, on.saved: DanceId, on.close) {
 
   <Editor
     title={if dance is none { "New dance" } else { "Edit dance" }}
+    replaces={store.show.dances.first_where(it => it.id == dance?.id)}
     problem={@problem}
     can_delete={dance is not none}
     on.save={save()}

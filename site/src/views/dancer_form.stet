@@ -52,6 +52,7 @@ pub view DancerForm(id: DancerId?, on.close) {
 
   <Editor
     title={if id is none { "New dancer" } else { "Edit dancer" }}
+    replaces={if id is some(known) { store.register.dancers.get(known) } else { none }}
     problem={@problem}
     can_delete={id is not none}
     on.save={save()}

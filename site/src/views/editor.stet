@@ -5,9 +5,11 @@ import text_search
 import widgets/combobox
 import widgets/dialog
 
-// A click outside doesn't close this, so a half-filled form isn't lost by accident.
-pub view Editor(
+// A click outside doesn't close this, so a half-filled form isn't lost by accident. `replaces` is
+// what Save would replace, as the register has it now.
+pub view Editor<T: Equal + Copy + Owned>(
   title: Str,
+  replaces: T?,
   problem: Text?,
   can_delete: Bool,
   on.save,
@@ -15,9 +17,18 @@ pub view Editor(
   on.close,
   children: view(),
 ) {
+  var last_seen = copy replaces
+
+  fn save() {
+    latest = copy replaces
+    if latest != @last_seen and not await may_save_over() { return }
+    @last_seen = latest
+    await on.save()
+  }
+
   <dialog.AlertDialog class="roomy" aria-label={title} on.close={on.close()}>
     <h2>{title}</h2>
-    <form on.submit={on.save()}>
+    <form on.submit={await save()}>
       children()
       if problem is some(message) { <p class="alert danger" role="alert">{message}</p> }
       <footer>
@@ -31,6 +42,16 @@ pub view Editor(
       </footer>
     </form>
   </dialog.AlertDialog>
+}
+
+fn may_save_over() -> Bool {
+  await dialog.confirm(
+    "Save over the other change?",
+    detail: "This was changed or deleted in another tab while the form was open. Saving puts it back as you have it here.",
+    accept: "Save mine",
+    decline: "Go back",
+    is_destructive: true,
+  )
 }
 
 pub data Named<K> { key id: K, name: Text }

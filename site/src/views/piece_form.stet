@@ -70,6 +70,7 @@ pub view PieceForm(id: PieceId?, start: Piece, on.close) {
 
   <Editor
     title={if id is none { "New piece" } else { "Edit piece" }}
+    replaces={if id is some(known) { store.register.pieces.get(known) } else { none }}
     problem={@problem}
     can_delete={id is not none}
     on.save={save()}

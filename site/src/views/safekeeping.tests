@@ -100,6 +100,7 @@ test "a dancer who's saved after another tab has undone adding her is in the reg
   tab.type("Height", "162")
   other.click("Undo")
   tab.click("Save")
+  tab.click("Save mine")
   tab.reload()
   expect tab.texts(css("tbody tr")).count(row => row.starts_with("Ana 162")) == 1
 }

@@ -1,5 +1,6 @@
 // Choosing a show, starting one, and the things that are done to a show as a whole.
 import icons { Icon }
+import time
 import unicode
 import widgets/menus
 import widgets/toasts
@@ -86,6 +87,12 @@ pub view FirstSteps() {
   }
 }
 
+// The parts of a show that its form saves.
+fn heading_of(id: ShowId?) -> (Text, time.Date?)? {
+  show = try store.register.shows.get(try id)
+  (show.name, show.date)
+}
+
 view ShowForm(id: ShowId?, start: Show, on.close) {
   var name = copy start.name
   var date = copy start.date
@@ -117,6 +124,7 @@ view ShowForm(id: ShowId?, start: Show, on.close) {
 
   <Editor
     title={if id is none { "New show" } else { "Edit show" }}
+    replaces={heading_of(id)}
     problem={@problem}
     can_delete={id is not none}
     on.save={save()}
