@@ -7,6 +7,12 @@ fn choose(tab: BrowserTab, menu: Str, item: Str) {
   tab.click(item)
 }
 
+fn add_show(tab: BrowserTab, name: Str) {
+  choose(tab, "Shows", "New show")
+  tab.type("Name", name)
+  tab.click("Save")
+}
+
 test "a copy of a show has its own program, and stays open after a reload" {
   tab = open_tab("/")
   choose(tab, "Shows", "New show from this one")
@@ -58,4 +64,16 @@ test "with the last show deleted, the page says how to begin, and an empty show 
     tab.click(name)
     expect tab.is_visible(message)
   }
+}
+
+test "a show that's added in another tab doesn't close this tab's form" {
+  set_time_limit(120s)
+  tab = open_tab("/")
+  tab.click("Add dance")
+  tab.type("Title", "El Rascapetate")
+
+  add_show(open_tab("/"), "Matinee")
+  expect tab.texts(css("h1")) == ["Gala at the Teatro Degollado"]
+  tab.click("Save")
+  expect tab.is_visible("9. El Rascapetate")
 }
