@@ -77,3 +77,26 @@ test "a show that's added in another tab doesn't close this tab's form" {
   tab.click("Save")
   expect tab.is_visible("9. El Rascapetate")
 }
+
+type Arrival = first_visit | added | picked | after_delete | after_undo | restored
+
+test "however a tab came to its show, it stays there while other tabs add shows" {
+  set_time_limit(120s)
+  (tab, arrival) = (open_tab("/"), each(Arrival.all))
+  if arrival != :first_visit { add_show(tab, "Matinee") }
+  match arrival {
+    :first_visit | :added => {}
+    :picked => choose(tab, "Shows", "Gala at the Teatro Degollado")
+    :after_undo => tab.click("Undo")
+    :after_delete | :restored => {
+      choose(tab, "This show", "Rename or delete")
+      tab.click("Delete")
+      if arrival == :restored { tab.click("Undo") }
+    }
+  }
+
+  name = if arrival is :added | :restored { "Matinee" } else { "Gala at the Teatro Degollado" }
+  expect tab.texts(css("h1")) == [name]
+  add_show(open_tab("/"), "Elsewhere")
+  expect tab.texts(css("h1")) == [name]
+}
