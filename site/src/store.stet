@@ -30,9 +30,21 @@ pub live can_redo = @history.can_redo()
 // Each tab has its own open show, so that one can't be swapped under a form in another.
 live opened = storage.slot("open show", 0, area: :session)
 
-// The newest show stands in for one that has gone. This is none while the register has no shows.
+// While no show has been chosen, or that one has gone, the newest stands in. It goes on doing so
+// when another tab adds a newer one.
+var last_shown: ShowId? = none
+
+task remember_show {
+  restart on @show_id
+
+  @last_shown = @show_id
+}
+
+// This is none while the register has no shows.
 pub live show_id: ShowId? = if @register.shows.has(ShowId(@opened.value)) {
   ShowId(@opened.value)
+} else if @last_shown is some(id) and @register.shows.has(id) {
+  id
 } else {
   @register.shows.keys().last()
 }
@@ -72,10 +84,15 @@ pub fn change_show(make_change: pure fn(edit Show)) {
 
 pub fn undo() {
   var value = copy @register
-  if @history.undo(edit value) { @saved.set(value) }
+  if @history.undo(edit value) { go_to(value) }
 }
 
 pub fn redo() {
   var value = copy @register
-  if @history.redo(edit value) { @saved.set(value) }
+  if @history.redo(edit value) { go_to(value) }
+}
+
+// An id that was undone isn't given out again, since a tab may still have that record open.
+fn go_to(version: Register) {
+  @saved.set(Register { ..version, last_id: max(version.last_id, @register.last_id) })
 }

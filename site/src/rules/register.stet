@@ -9,7 +9,7 @@ pub data Register {
   costumes: Map<CostumeId, Costume>,
   pieces: Map<PieceId, Piece>,
   shows: Map<ShowId, Show>,
-  // A deleted record's id isn't used again, though an Undo or a restore can wind this back.
+  // An id isn't used again until the whole register is replaced, so nothing new inherits a past.
   last_id: Int,
   // Whether the page should still say that this company is made up.
   is_sample: Bool = false,
