@@ -96,3 +96,12 @@ test "a form keeps another tab's changes to other records, and doesn't ask about
 
   expect backup.read(saved_text(tab)) == theirs
 }
+
+test "Back doesn't throw away a half-entered dancer without asking" {
+  tab = open_tab("/")
+  tab.click("Dancers")
+  tab.click("Add dancer")
+  tab.type("Name", "Abril Luna")
+  tab.back()
+  expect tab.address() == "/dancers" and tab.value("Name") == "Abril Luna"
+}
