@@ -105,3 +105,19 @@ test "Back doesn't throw away a half-entered dancer without asking" {
   tab.back()
   expect tab.address() == "/dancers" and tab.value("Name") == "Abril Luna"
 }
+
+test "the page asks before it's left with any form open, and not once that's closed" {
+  set_time_limit(120s)
+  form = each(Form.all)
+  tab = fill_in(form)
+  tab.reload()
+  expect tab.browser_messages() == ["Leave site?"]
+
+  for button in ["Cancel", "Save"] {
+    for target in form.clicks { tab.click(target) }
+    tab.click(button)
+    tab.reload()
+  }
+
+  expect tab.browser_messages() == ["Leave site?"]
+}
