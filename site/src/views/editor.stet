@@ -1,6 +1,7 @@
 // The parts that every form for a record shares.
 import icons { Icon }
 import locale
+import router
 import text_search
 import widgets/combobox
 import widgets/dialog
@@ -18,6 +19,10 @@ pub view Editor<T: Equal + Copy + Owned>(
   children: view(),
 ) {
   var last_seen = copy replaces
+
+  task keep_form {
+    await router.ask_before_leaving("Leave without saving this form?")
+  }
 
   fn save() {
     latest = copy replaces
