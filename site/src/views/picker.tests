@@ -1,4 +1,6 @@
 import test_tabs { BrowserTab, css, open_tab }
+import ../rules/backup
+import ../rules/company { Company }
 
 with test_tabs
 
@@ -59,4 +61,22 @@ test "a pin can be undone and redone, but not after another tab's change" {
   other.click("Lupita Arámbula's skirt: JF-1")
   other.click("Unpin JF-1")
   expect tab.count(css(".pinned")) == 1 and tab.is_disabled("Undo")
+}
+
+// Once there's time for Bea to take the skirt from Ana, there's none for Cata to take it from Bea.
+test "the picker won't make a pin that clashes with one that's held back" {
+  var company = Company()
+  skirt = company.piece("S-1", 60, 70)
+  for name in ["Ana", "Bea"] {
+    dancer = company.dancer(name, 66)
+    company.pin(company.dance([dancer], pause: 60), dancer, skirt)
+  }
+
+  company.dance([company.dancer("Cata", 66)])
+  tab = open_tab("/")
+  tab.store(:unsent, "wardrobe", backup.write(company.register))
+  tab.click("Dance 3")
+  tab.click("Cata's skirt: S-1")
+  expect tab.is_disabled("Pin S-1")
+  expect tab.texts(css(".verdict")) == ["The pin for Bea's skirt in Dance 2 is in the way."]
 }
