@@ -4,11 +4,11 @@ import ./gaps { Gap }
 import ./handovers { Handover, is_cue_sheet }
 import ./plan { Plan }
 import ./planner
-import ./promises { time_backstage, time_to_change }
+import ./promises { clash, time_backstage, time_to_change }
 import ./racks { Outfit, Rack, are_outfits }
 import ./register { Register }
 import ./show { Show }
-import ./wardrobe { DancerId, Piece }
+import ./wardrobe { DancerId, Piece, PieceId }
 import ./worklist { Alteration }
 
 pub type Report {
@@ -80,6 +80,18 @@ pub fn Report.given_count(self) -> Int { @plan.given.count(id => id is not none)
 
 pub fn Report.gaps_in_dance(self, position: Size) -> List<Gap> {
   @gaps.filter(gap => @plan.needs[gap.at].position == position)
+}
+
+// The place of a pin that couldn't be worn along with this piece at `at`, if there is one.
+pub fn Report.pin_in_the_way(self, at: Size, id: PieceId) -> Size? {
+  require at < @plan.needs.size
+  claim (result is none) == every other, rival in @plan.needs {
+    if other != at and @show.pins.get(rival.slot) is some(pinned) {
+      not clash(@register, @show, @plan.needs[at], id, rival, pinned)
+    }
+  }
+
+  gaps.obstacles(@plan, at, id).first_where(it => gaps.is_from_pin(@plan, it))?.rival()
 }
 
 // The pins that are honored, though the piece doesn't fit or is in repair.

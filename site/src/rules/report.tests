@@ -1,10 +1,8 @@
 // Judges what the dancers and the keeper are told, on drawn companies, by the model's own terms.
 import ./company { Company }
-import ./model {
-  Wearing, clash, pieces_for, seconds_between, seconds_for, slots_in, suits, wearings,
-}
+import ./model { Wearing, pieces_for, seconds_between, seconds_for, slots_in, suits, wearings }
 import ./racks { Change }
-import ./wardrobe { CostumeId, Kind, PieceId }
+import ./wardrobe { CostumeId, Kind }
 import ./worlds { small_worlds }
 
 fn report_of(company: Company) -> Report { report_on(company.register, company.show()) }
@@ -101,7 +99,7 @@ test "a flagged handover is too quick, is flagged once, and a longer pause makes
 
 // Those who are wearing something that rules this out.
 fn in_the_way(company: Company, wish: Wearing) -> List<Wearing> {
-  wearings(company).filter(it => clash(company, wish, it) or clash(company, it, wish))
+  wearings(company).filter(it => model.clash(company, wish, it) or model.clash(company, it, wish))
 }
 
 test "a gap that only the changing time keeps open is flagged" (seed: u32) {

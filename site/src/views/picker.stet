@@ -49,7 +49,7 @@ view Choice(at: Size, candidate: Candidate) {
   piece = plan.pieces[candidate.id]
 
   // A new pin isn't allowed to push out an older one.
-  is_taken = candidate.obstacles.any(it => gaps.is_from_pin(plan, it))
+  is_taken = store.report.pin_in_the_way(at, candidate.id) is not none
 
   <li class="choice">
     <div>
