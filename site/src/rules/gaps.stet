@@ -104,7 +104,7 @@ fn nearest_piece(plan: Plan, at: Size, earlier: [Gap]) -> Candidate? {
 }
 
 // Whether an obstacle is another of the keeper's pins, which the page can't move out of the way.
-pub fn is_from_pin(plan: Plan, obstacle: Obstacle) -> Bool {
+fn is_from_pin(plan: Plan, obstacle: Obstacle) -> Bool {
   obstacle.rival() is some(other) and plan.needs[other].pin is not none
 }
 

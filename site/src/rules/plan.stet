@@ -52,10 +52,13 @@ pub fn Plan.blocks(self, other: Size, at: Size, id: PieceId) -> Bool {
   require other < @needs.size and at < @needs.size
 
   worn = @given[other] else return false
-  (need, rival) = (@needs[at], @needs[other])
-  if other == at { return false }
-  if worn == id and not can_share(need, rival) { return true }
-  must_match(need, rival) and not is_one_set(@pieces, id, worn)
+  other != at and are_at_odds(@pieces, @needs[at], id, @needs[other], worn)
+}
+
+// Whether it would break a rule to give `one` for `a` and `other` for `b`.
+pub fn are_at_odds(pieces: Map<PieceId, Piece>, a: Need, one: PieceId, b: Need, other: PieceId) -> Bool {
+  if one == other and not can_share(a, b) { return true }
+  must_match(a, b) and not is_one_set(pieces, one, other)
 }
 
 // A piece that's in no set matches nothing.

@@ -121,7 +121,7 @@ pub spec fn is_plan_for(plan: Plan, register: Register, show: Show) -> Bool {
 }
 
 // The planner's own tests, on two needs and on one piece, say just what the promises do.
-proof fn pair_agrees(register: Register, show: Show, a: Need, b: Need) {
+pub proof fn pair_agrees(register: Register, show: Show, a: Need, b: Need) {
   require is_faithful(a, register, show) and is_faithful(b, register, show)
   claim can_share(a, b)
     == (a.slot.dancer == b.slot.dancer or leaves_time(show, a, b) or leaves_time(show, b, a))

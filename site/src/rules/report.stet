@@ -2,9 +2,10 @@
 import ./alterations { suggest }
 import ./gaps { Gap }
 import ./handovers { Handover, is_cue_sheet }
-import ./plan { Plan }
+import ./needs { can_share, must_match }
+import ./plan { Plan, are_at_odds }
 import ./planner
-import ./promises { clash, time_backstage, time_to_change }
+import ./promises { are_matched, clash, leaves_time, time_backstage, time_to_change }
 import ./racks { Outfit, Rack, are_outfits }
 import ./register { Register }
 import ./show { Show }
@@ -91,7 +92,26 @@ pub fn Report.pin_in_the_way(self, at: Size, id: PieceId) -> Size? {
     }
   }
 
-  gaps.obstacles(@plan, at, id).first_where(it => gaps.is_from_pin(@plan, it))?.rival()
+  need = @plan.needs[at]
+  prove every rival in @plan.needs {
+    can_share(need, rival)
+        == (need.slot.dancer == rival.slot.dancer
+          or leaves_time(@show, need, rival)
+          or leaves_time(@show, rival, need))
+      and must_match(need, rival) == are_matched(@register, need, rival)
+  } by {
+    planner.pair_agrees(@register, @show, need, rival)
+  }
+
+  for other, rival in @plan.needs {
+    if other != at
+        and rival.pin is some(pinned)
+        and are_at_odds(@plan.pieces, need, id, rival, pinned) {
+      return other
+    }
+  }
+
+  none
 }
 
 // The pins that are honored, though the piece doesn't fit or is in repair.

@@ -48,8 +48,8 @@ view Choice(at: Size, candidate: Candidate) {
   plan = store.report.plan
   piece = plan.pieces[candidate.id]
 
-  // A new pin isn't allowed to push out an older one.
-  is_taken = store.report.pin_in_the_way(at, candidate.id) is not none
+  // A new pin isn't allowed to clash with an older one, even one that's held back.
+  in_the_way = store.report.pin_in_the_way(at, candidate.id)
 
   <li class="choice">
     <div>
@@ -63,12 +63,14 @@ view Choice(at: Size, candidate: Candidate) {
         }
       </span>
       <small>{words.ranges_text(piece.ranges)}</small>
-      if candidate.obstacles.is_empty() {
+      if candidate.obstacles.is_empty() and in_the_way is none {
         <span class="verdict success">"It fits, and nobody else needs it then."</span>
       } else {
         <span class="verdict warning">
           {words.explain(at, candidate.obstacles)}
-          if is_taken { " Another pin is in the way." }
+          if in_the_way is some(other) {
+            " The pin for {words.dancer_at(other)}'s {words.kind_at(other)} in {words.dance_at(other)} is in the way."
+          }
         </span>
       }
     </div>
@@ -80,7 +82,7 @@ view Choice(at: Size, candidate: Candidate) {
       <button
         class="small"
         aria-label="Pin {piece.tag}"
-        disabled={is_taken}
+        disabled={in_the_way is not none}
         on.click={set_pin(candidate.id)}
       >
         <Icon name={icons.pin}/>"Pin"
