@@ -68,6 +68,23 @@ test "a dancer moves to another set to free the one that fits someone else" {
   expect tags(company) == "azul azul rosa rosa"
 }
 
+test "nobody goes without when each of four dancers has an outfit that fits" {
+  var company = Company(kinds: [:blouse, :skirt], matched: [:blouse, :skirt])
+  outfits = [
+    ("Ana", (87, 87, 91), (68, 68, 73)),
+    ("Bea", (87, 90, 91), (71, 73, 76)),
+    ("Cata", (84, 87, 92), (69, 74, 77)),
+    ("Dora", (83, 89, 94), (64, 66, 70)),
+  ]
+  company.dance(outfits.map(((name, chest, waist)) => {
+    company.piece(name, chest.0, chest.2, kind: :blouse, set: name, measure: :chest)
+    company.piece(name, waist.0, waist.2, set: name)
+    company.dancer(name, waist.1, chest: chest.1)
+  }))
+
+  expect not tags(company).contains("-")
+}
+
 test "half an outfit doesn't spoil a whole one" {
   var company = Company(kinds: [:blouse, :skirt], matched: [:blouse, :skirt])
   company.piece("blouse", 60, 80, kind: :blouse, set: "Rosa")
