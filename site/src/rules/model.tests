@@ -4,7 +4,7 @@ import ./planner
 import ./report
 import ./show { Slot }
 import ./wardrobe { Kind, PieceId }
-import ./worlds { crowded_world, mixed_world, small_worlds, world, world_of_sets }
+import ./worlds { crowded_world, fitted_world, mixed_world, small_worlds, world, world_of_sets }
 
 pub data Wearing { position: Size, slot: Slot, piece: PieceId }
 
@@ -170,6 +170,17 @@ test "in one dance with nothing to match, as many are dressed as possible" (seed
     .map((dancer, costume) => Slot { dance, dancer, costume, kind: :skirt })
   var chosen = List<Wearing>()
   expect wearings(company).size == most_filled(company, slots, edit chosen)
+}
+
+// The search can't promise this of every company, so these are the same ones on each run.
+test "a show has no gaps if every dancer could have an outfit to themselves" {
+  set_time_limit(120s)
+  with_gaps = List.filled_by(1000, seed => u32(seed)).filter(seed => {
+    company = fitted_world(seed)
+    planner.plan_show(company.register, company.show()).given.has(none)
+  })
+
+  expect with_gaps == []
 }
 
 // The slots in a dance that have to come from one set: a list for each dancer, or one for the line.

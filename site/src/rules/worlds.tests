@@ -114,6 +114,26 @@ pub fn crowded_world(seed: u32) -> Company {
   company
 }
 
+// Ten dancers who each have an outfit that fits, though others often fit it or half of it.
+pub fn fitted_world(seed: u32) -> Company {
+  var rng = random.new(seed)
+  kinds: List<Kind> = [:blouse, :skirt]
+  (is_matched, is_uniform) = [(false, false), (true, false), (true, false), (true, true)][rng.below(4)]
+  var company = Company(kinds: kinds, matched: if is_matched { kinds } else { [] }, is_uniform: is_uniform)
+
+  dancers = List.filled_by(10, number => {
+    (chest, waist) = (84 + rng.below(12), 64 + rng.below(12))
+    set: Text = if is_uniform { "Line" } else { "Set {number}" }
+    (low, high) = (chest - rng.below(7), chest + rng.below(7))
+    company.piece("Blouse {number}", low, high, kind: :blouse, set: set, measure: :chest)
+    company.piece("Skirt {number}", waist - rng.below(7), waist + rng.below(7), set: set)
+    company.dancer("Dancer {number}", waist, chest: chest)
+  })
+
+  for _ in 0..6 { company.dance(dancers.filter(_ => rng.below(3) > 0)) }
+  company
+}
+
 // A company with all that the others leave out: several costumes that share pieces, any kind of
 // piece, every measurement, some of them missing, repairs, and its own lengths and changing times.
 pub fn mixed_world(seed: u32) -> Company {
