@@ -23,7 +23,11 @@ pub data Group {
 
 type Undo = wore(need: Size, piece: Size?) | chose(group: Size, set: Size?)
 
+// When the search lets a piece go from one dancer to another.
+pub type Sharing = if_there_is_time | not_at_all
+
 pub type Draft {
+  pub sharing: Sharing = :if_there_is_time,
   pub readonly needs: List<Need>,
   pub readonly choices: List<List<Choice>>,
   pub readonly groups: List<Group>,
@@ -135,9 +139,17 @@ fn Draft.sets_for(self, members: [Size]) -> List<Size?> {
 
 pub fn Draft.is_pinned(self, need: Size) -> Bool { @needs[need].pin is not none }
 
-// Those who have this piece too near in time for it to serve `need` as well.
+// Those who would have to give this piece up for it to serve `need`.
 pub fn Draft.rivals(self, need: Size, piece: Size) -> List<Size> {
-  @wearers[piece].filter(other => not can_share(@needs[need], @needs[other]))
+  @wearers[piece].filter(other => match @sharing {
+    :if_there_is_time => not can_share(@needs[need], @needs[other])
+    :not_at_all => @needs[need].slot.dancer != @needs[other].slot.dancer
+  })
+}
+
+// Whether a set has any piece that would do for a need, whoever is wearing it.
+pub fn Draft.has_choice_in(self, need: Size, set: Size?) -> Bool {
+  @choices[need].any(choice => set is none or set == @set_of[choice.piece])
 }
 
 // The pieces in its group's chosen set that would do for an open need, with the best first.

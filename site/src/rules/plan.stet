@@ -56,7 +56,13 @@ pub fn Plan.blocks(self, other: Size, at: Size, id: PieceId) -> Bool {
 }
 
 // Whether it would break a rule to give `one` for `a` and `other` for `b`.
-pub fn are_at_odds(pieces: Map<PieceId, Piece>, a: Need, one: PieceId, b: Need, other: PieceId) -> Bool {
+pub fn are_at_odds(
+  pieces: Map<PieceId, Piece>,
+  a: Need,
+  one: PieceId,
+  b: Need,
+  other: PieceId,
+) -> Bool {
   if one == other and not can_share(a, b) { return true }
   must_match(a, b) and not is_one_set(pieces, one, other)
 }

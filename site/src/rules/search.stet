@@ -15,16 +15,32 @@ type Attempt { contested: Set<(Size, Size)> = Set(), moved: Set<Size> = Set() }
 
 pub fn propose(pinned: Plan, dancers: Map<DancerId, Dancer>) -> List<PieceId?> {
   var draft = Draft(pinned, dancers)
+  groups = List.filled_by(draft.groups.size, group => Size(group))
+  dress_whole_outfits(edit draft, groups)
+  refine(edit draft)
 
-  // Whole outfits come first, so that half of one never spoils another dancer's.
-  for group in 0..draft.groups.size {
+  var has_changed = false
+  for costume in Set.of(draft.needs.map(need => need.slot.costume)) {
+    own = groups.filter(it => draft.needs[draft.groups[it].members[0]].slot.costume == costume)
+    if start_afresh(edit draft, own) { has_changed = true }
+  }
+
+  if has_changed { refine(edit draft) }
+  draft.proposal()
+}
+
+// Whole outfits come first, so that half of one never spoils another dancer's.
+fn dress_whole_outfits(edit draft: Draft, groups: [Size]) {
+  for group in groups {
     mark = draft.mark()
     improve(edit draft, group)
     if not is_dressed(draft, group) { draft.rewind(mark) }
   }
+}
 
-  // A round can lose ground, so the scores may go in a circle. The search ends when it comes back
-  // to one, unless that's on the way down.
+// A round can lose ground, so the scores may go in a circle. The search ends when it comes back
+// to one, unless that's on the way down.
+fn refine(edit draft: Draft) {
   var reached = Set<Int>()
   for _ in 0..most_rounds {
     before = copy draft.score
@@ -34,8 +50,23 @@ pub fn propose(pinned: Plan, dancers: Map<DancerId, Dancer>) -> List<PieceId?> {
     for need in 0..draft.needs.size { stop_sharing(edit draft, need) }
     if draft.score >= before and reached.has(draft.score) { break }
   }
+}
 
-  draft.proposal()
+// Handovers can tie dances into a knot that no chain of swaps undoes. So these groups begin again
+// from pieces that nobody shares, and stay that way if it leaves fewer gaps.
+fn start_afresh(edit draft: Draft, groups: [Size]) -> Bool {
+  if groups.all(group => is_dressed(draft, group)) { return false }
+
+  (mark, gaps_before) = (draft.mark(), draft.worn.count(piece => piece is none))
+  for group in groups { draft.start_over(group, none) }
+  draft.sharing = :not_at_all
+  dress_whole_outfits(edit draft, groups)
+  draft.sharing = :if_there_is_time
+  for group in groups { improve(edit draft, group) }
+
+  is_better = draft.worn.count(piece => piece is none) < gaps_before
+  if not is_better { draft.rewind(mark) }
+  is_better
 }
 
 fn open_needs(draft: Draft, group: Size) -> List<Size> {
@@ -164,6 +195,9 @@ fn Attempt.change_set(edit self, edit draft: Draft, need: Size, reach: Size) -> 
 
   wanted = draft.groups[group].members.filter(it => it == need or draft.worn[it] is not none)
   for set in draft.groups[group].sets.filter(it => it != draft.groups[group].chosen) {
+    // Trying a set that only half fits would use up the attempt's one contest for that half.
+    if not wanted.all(member => draft.has_choice_in(member, set)) { continue }
+
     mark = draft.mark()
     draft.start_over(group, set)
     if wanted.all(member => @place(edit draft, member, reach)) { return true }

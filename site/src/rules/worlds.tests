@@ -118,8 +118,10 @@ pub fn crowded_world(seed: u32) -> Company {
 pub fn fitted_world(seed: u32) -> Company {
   var rng = random.new(seed)
   kinds: List<Kind> = [:blouse, :skirt]
-  (is_matched, is_uniform) = [(false, false), (true, false), (true, false), (true, true)][rng.below(4)]
-  var company = Company(kinds: kinds, matched: if is_matched { kinds } else { [] }, is_uniform: is_uniform)
+  (is_matched, is_uniform) =
+    [(false, false), (true, false), (true, false), (true, true)][rng.below(4)]
+  var company =
+    Company(kinds: kinds, matched: if is_matched { kinds } else { [] }, is_uniform: is_uniform)
 
   dancers = List.filled_by(10, number => {
     (chest, waist) = (84 + rng.below(12), 64 + rng.below(12))
