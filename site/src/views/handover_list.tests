@@ -1,4 +1,6 @@
 import test_tabs { css, open_tab }
+import ../rules/backup
+import ../rules/company { Company }
 
 with test_tabs
 
@@ -50,4 +52,25 @@ test "the changing time can be set, and a slip leaves it as it was" {
   tab.press("enter")
   expect tab.is_visible("Add 0:01 to the pause for VV-1")
     and tab.value("Hats and accessories") == "0:30"
+}
+
+// Cata only fits the large skirt, which Bea is in because Ana's can't reach her in time.
+test "a handover is flagged if it would let one dancer leave her piece for another" {
+  var company = Company()
+  company.piece("small", 60, 66)
+  company.piece("large", 64, 74)
+  company.dance([company.dancer("Ana", 62)])
+  company.dance([company.dancer("Bea", 66), company.dancer("Cata", 72)])
+  tab = open_tab("/?tab=gaps")
+  tab.store(:unsent, "wardrobe", backup.write(company.register))
+  expect tab.texts(css(".gaps .headline")) == ["Cata has no skirt in Dance 2"]
+
+  tab.visit("/?tab=handovers")
+  expect tab.texts(css(".too-quick strong")) == ["small can't get from Ana to Bea in time."]
+  expect tab.texts(css(".too-quick p")) == [
+    "There's 0:30 between Dance 1 and Dance 2, and it takes 3:00. That leaves Cata with no skirt.",
+  ]
+
+  tab.click("Add 2:30 to the pause for small")
+  expect tab.count(css(".too-quick")) == 0 and tab.is_visible("Gaps")
 }
