@@ -256,3 +256,45 @@ test "if only the changing time keeps anyone from a whole set, just one is flagg
     }
   }
 }
+
+// Whether these slots can all be filled, if no other dance had to be thought of.
+fn can_dress(company: Company, position: Size, slots: [Slot], edit chosen: List<Wearing>) -> Bool {
+  slot = slots.first() else return true
+  for piece in pieces_for(company, slot) {
+    wearing = Wearing { position, slot, piece }
+    if not can_join(company, chosen, wearing) { continue }
+    chosen.push(wearing)
+    if can_dress(company, position, slots[1..], edit chosen) { return true }
+    chosen.pop()
+  }
+
+  false
+}
+
+// This relies on the search, so these are the same companies on each run.
+test "a dance that only the changing time keeps from being dressed has a flag" {
+  set_time_limit(120s)
+  var short_of_time = 0, unflagged = 0
+  for seed in 0..1000 {
+    for company in small_worlds(u32(seed)) {
+      found = report.report_on(company.register, company.show())
+      waiting = found.too_quick.map(it => if found.plan.given[it.from] == it.piece {
+        it.to
+      } else {
+        it.from
+      })
+
+      for position in 0..company.show().dances.size {
+        var chosen = List<Wearing>()
+        if found.gaps_in_dance(position).is_empty() { continue }
+        if not can_dress(company, position, slots_in(company, position), edit chosen) { continue }
+
+        short_of_time += 1
+        if not waiting.any(at => found.plan.needs[at].position == position) { unflagged += 1 }
+      }
+    }
+  }
+
+  expect short_of_time >= 300
+  expect unflagged == 0
+}
