@@ -24,7 +24,7 @@ pub data Group {
 type Undo = wore(need: Size, piece: Size?) | chose(group: Size, set: Size?)
 
 // When the search lets a piece go from one dancer to another.
-pub type Sharing = if_there_is_time | not_at_all
+pub type Sharing = if_there_is_time | not_at_all | between_any_dances
 
 pub type Draft {
   pub sharing: Sharing = :if_there_is_time,
@@ -40,23 +40,26 @@ pub type Draft {
   journal: List<Undo> = [],
 }
 
-// Starts from a plan that has only the keeper's pins in it.
-pub fn Draft.new(pinned: Plan, dancers: Map<DancerId, Dancer>) -> Draft {
-  (ids, pieces) = (pinned.pieces.keys(), pinned.pieces.values())
-  (groups, group_of) = group_needs(pinned.needs)
+// Starts from what a plan has given, of which only the keeper's pins have to stay.
+pub fn Draft.new(start: Plan, dancers: Map<DancerId, Dancer>) -> Draft {
+  (ids, pieces) = (start.pieces.keys(), start.pieces.values())
+  (groups, group_of) = group_needs(start.needs)
   var draft = Draft {
-    needs: pinned.needs,
-    choices: pinned.needs.map(need => choices_for(need, ids, pieces, dancers)),
+    needs: start.needs,
+    choices: start.needs.map(need => choices_for(need, ids, pieces, dancers)),
     groups,
     group_of,
     set_of: number_sets(pieces),
-    worn: List.filled(pinned.needs.size, none),
+    worn: List.filled(start.needs.size, none),
     wearers: List.filled(ids.size, []),
     ids,
   }
 
-  for need, given in pinned.given {
-    if given is some(id) { draft.wear(need, draft.ids.find(id)) }
+  for need, given in start.given {
+    piece = draft.ids.find(given else continue) else panic("a plan gives its own pieces")
+    draft.wear(need, piece)
+    edit group = draft.groups[draft.group_of[need]]
+    if group.members.size > 1 { group.chosen = draft.set_of[piece] }
   }
 
   for group in 0..draft.groups.size {
@@ -125,7 +128,7 @@ fn distance_from_middle(piece: Piece, body: Body) -> Int {
 fn Draft.sets_for(self, members: [Size]) -> List<Size?> {
   if members.size == 1 { return [none] }
 
-  honored = members.filter_map(need => @worn[need])
+  honored = members.filter(need => @is_pinned(need)).filter_map(need => @worn[need])
   wanted = members.filter_map(need => @ids.find(try @needs[need].pin))
   if (honored.first() else wanted.first()) is some(piece) { return [@set_of[piece]] }
 
@@ -143,6 +146,7 @@ pub fn Draft.is_pinned(self, need: Size) -> Bool { @needs[need].pin is not none 
 pub fn Draft.rivals(self, need: Size, piece: Size) -> List<Size> {
   @wearers[piece].filter(other => match @sharing {
     :if_there_is_time => not can_share(@needs[need], @needs[other])
+    :between_any_dances => @needs[need].position == @needs[other].position
     :not_at_all => @needs[need].slot.dancer != @needs[other].slot.dancer
   })
 }

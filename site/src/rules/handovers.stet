@@ -3,14 +3,23 @@ import ./gaps { Gap, Obstacle }
 import ./needs { matched_with, time_between }
 import ./pairing { Offer }
 import ./plan { Plan, is_eligible }
+import ./search
 import ./show { DanceId, Seconds, Show }
-import ./wardrobe { PieceId }
+import ./wardrobe { Dancer, DancerId, PieceId }
 
 // This outweighs any likely number of missing seconds.
 const cost_of_pointing_twice = 1_000_000_000
 
 // `from` and `to` are the places in the plan of the two needs.
-pub data Handover { piece: PieceId, from: Size, to: Size, seconds: Int, needed: Int }
+pub data Handover {
+  piece: PieceId,
+  from: Size,
+  to: Size,
+  seconds: Int,
+  needed: Int,
+  // The gap that this would fill, if that's by letting dancers swap their pieces around.
+  makes_way_for: Size? = none,
+}
 
 pub fn Handover.spare(self) -> Int { @seconds - @needed }
 
@@ -79,7 +88,7 @@ pub fn handovers_in(plan: Plan) -> List<Handover> {
 }
 
 // The handovers that would fill a gap if only there were time. The plan makes none of them.
-pub fn too_quick(plan: Plan, gaps: [Gap]) -> List<Handover> {
+pub fn too_quick(plan: Plan, gaps: [Gap], dancers: Map<DancerId, Dancer>) -> List<Handover> {
   var found = List<Handover>()
   for gap in gaps {
     nearest = gap.nearest else continue
@@ -93,6 +102,35 @@ pub fn too_quick(plan: Plan, gaps: [Gap]) -> List<Handover> {
   for gap in gaps {
     group = matched_with(plan.needs, gap.at)
     if group.size > 1 and seen.add(group[0]) { found.append(missed_for_set(plan, group, found)) }
+  }
+
+  found + missed_by_others(plan, gaps, dancers, found)
+}
+
+// For a gap that nothing is flagged for, the late piece may be one that would suit someone else in
+// the dance, who could then give up their own.
+fn missed_by_others(
+  plan: Plan,
+  open: [Gap],
+  dancers: Map<DancerId, Dancer>,
+  flagged: [Handover],
+) -> List<Handover> {
+  waiting = Set.of(flagged.map(it => if plan.given[it.from] == it.piece { it.to } else { it.from }))
+  unexplained = open.map(gap => gap.at).filter(at => {
+    plan.needs[at].pin is none
+      and not waiting.has(at)
+      and not matched_with(plan.needs, at).any(other => waiting.has(other))
+  })
+
+  var found = List<Handover>(), seen = Set.of(flagged.map(it => (it.piece, it.from, it.to)))
+  for way in search.given_time(plan, dancers, unexplained) {
+    for (at, piece) in way.pieces {
+      for it in missed_for(at, piece, gaps.obstacles(plan, at, piece)) {
+        if seen.add((piece, it.from, it.to)) {
+          found.push(Handover { ..it, makes_way_for: way.gap })
+        }
+      }
+    }
   }
 
   found

@@ -12,7 +12,7 @@ test "a handover is from the last dancer who wore the piece, and counts the danc
 
   plan = planner.plan_show(company.register, company.show())
   expect handovers_in(plan) == [Handover { piece, from: 1, to: 2, seconds: 190, needed: 180 }]
-  expect too_quick(plan, gaps.gaps_in(plan)).is_empty()
+  expect too_quick(plan, gaps.gaps_in(plan), company.register.dancers).is_empty()
 }
 
 test "a handover that's too quick is flagged and isn't made, whichever end is pinned" {
@@ -25,13 +25,13 @@ test "a handover that's too quick is flagged and isn't made, whichever end is pi
 
   plan = planner.plan_show(company.register, company.show())
   expect handovers_in(plan).is_empty()
-  expect too_quick(plan, gaps.gaps_in(plan))
+  expect too_quick(plan, gaps.gaps_in(plan), company.register.dancers)
     == [Handover { piece, from: 0, to: 1, seconds: 40, needed: 180 }]
 }
 
 fn flags(company: Company) -> List<Text> {
   plan = planner.plan_show(company.register, company.show())
-  too_quick(plan, gaps.gaps_in(plan)).map(it => {
+  too_quick(plan, gaps.gaps_in(plan), company.register.dancers).map(it => {
     names = [it.from, it.to].map(at => company.register.dancers[plan.needs[at].slot.dancer].name)
     "{plan.pieces[it.piece].tag}: {names.join(" to ")}"
   })

@@ -219,7 +219,7 @@ fn check_flags(company: Company, position: Size, slots: [Slot]) {
   for it in found.too_quick {
     at = if found.plan.given[it.from] == it.piece { it.to } else { it.from }
     wish = Wearing { position, slot: found.plan.needs[at].slot, piece: it.piece }
-    if not slots.has(wish.slot) { continue }
+    if not slots.has(wish.slot) or it.makes_way_for is not none { continue }
 
     flagged.push(wish)
     is_for_gap_alone = found.gaps.any(gap => {
@@ -297,4 +297,23 @@ test "a dance that only the changing time keeps from being dressed has a flag" {
 
   expect short_of_time >= 300
   expect unflagged == 0
+}
+
+test "a handover is only said to make way for a gap that could be filled at nobody's cost" (
+  seed: u32,
+) {
+  for company in small_worlds(seed) {
+    found = report.report_on(company.register, company.show())
+    for flag in found.too_quick {
+      gap = flag.makes_way_for else continue
+      (position, slot) = (found.plan.needs[gap].position, found.plan.needs[gap].slot)
+      at = if found.plan.given[flag.from] == flag.piece { flag.to } else { flag.from }
+      expect found.plan.given[gap] is none and found.plan.needs[at].position == position
+
+      wish = Wearing { position, slot: found.plan.needs[at].slot, piece: flag.piece }
+      slots = [slot] + wearings(company).filter(it => it.position == position).map(it => it.slot)
+      var chosen: List<Wearing> = [wish]
+      expect can_dress(company, position, slots.filter(it => it != wish.slot), edit chosen)
+    }
+  }
 }

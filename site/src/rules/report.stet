@@ -63,7 +63,7 @@ pub fn report_on(register: Register, show: Show) -> Report {
     show,
     outfits: racks.outfits_in(plan),
     handovers: handovers.handovers_in(plan),
-    too_quick: handovers.too_quick(plan, open),
+    too_quick: handovers.too_quick(plan, open, register.dancers),
     gaps: open,
     familiar,
     plan,

@@ -69,6 +69,34 @@ fn start_afresh(edit draft: Draft, groups: [Size]) -> Bool {
   is_better
 }
 
+// What a dance would wear to fill the gap at `gap`, where that differs from the plan.
+pub data Rearrangement { gap: Size, pieces: List<(Size, PieceId)> }
+
+// How the other dancers in its dance could make way for each of these gaps, and the rest of its
+// set, if any piece could change hands at once. A gap is left out if that wouldn't help.
+pub fn given_time(plan: Plan, dancers: Map<DancerId, Dancer>, gaps: [Size]) -> List<Rearrangement> {
+  var draft = Draft(plan, dancers), found = List<Rearrangement>(), tried = Set<Size>()
+  draft.sharing = :between_any_dances
+  for gap in gaps {
+    (group, mark) = (copy draft.group_of[gap], draft.mark())
+    if not tried.add(group) { continue }
+
+    improve(edit draft, group)
+    if is_dressed(draft, group) {
+      var pieces = List<(Size, PieceId)>()
+      for need, piece in draft.proposal() {
+        if piece is some(id) and plan.given[need] != id { pieces.push((need, id)) }
+      }
+
+      found.push(Rearrangement { gap, pieces })
+    }
+
+    draft.rewind(mark)
+  }
+
+  found
+}
+
 fn open_needs(draft: Draft, group: Size) -> List<Size> {
   draft.groups[group].members.filter(need => draft.worn[need] is none and not draft.is_pinned(need))
 }

@@ -69,6 +69,9 @@ view TooQuick(handover: Handover) {
       </strong>
       <p>
         "There's {clock.write(handover.seconds)} between {words.dance_at(handover.from)} and {words.dance_at(handover.to)}, and it takes {clock.write(handover.needed)}."
+        if handover.makes_way_for is some(gap) {
+          " That leaves {words.dancer_at(gap)} with no {words.kind_at(gap)}."
+        }
       </p>
     </div>
     <button
