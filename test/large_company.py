@@ -1,5 +1,5 @@
 #!/usr/bin/env python3
-"""Restores a very large company into the built page, in Chromium, and times each screen."""
+"""Restores very large companies into the built page, in Chromium, and times each screen."""
 import http.server, json, os, queue, random, shutil, signal, subprocess, sys, tempfile, threading
 
 # This is only meant to catch a hang. The times are printed for a person to judge.
@@ -50,8 +50,23 @@ def company():
     return {name: list(table.items()) for name, table in tables.items()} | {"last_id": next(ids)}
 
 
+def one_costume():
+    """The same dancers, who all share 32 outfits of one costume. Alterations take minutes here."""
+    register = company()
+    costume, details = register["costumes"][1]
+    register["costumes"] = [(costume, details)]
+    register["pieces"] = [(id, piece | {"costumes": [costume], "set": f"Outfit {at // len(KINDS)}"})
+                          for at, (id, piece) in enumerate(register["pieces"][:32 * len(KINDS)])]
+    kept = dict(register["pieces"])
+    for _, dancer in register["dancers"]:
+        dancer["wore"] = [id for id in dancer["wore"] if id in kept]
+    for dance in register["shows"][0][1]["dances"]:
+        dance["cast"] = [[dancer, costume] for dancer, _ in dance["cast"]]
+    return register
+
+
 DRIVER = """<!doctype html><iframe src="/" width="1280" height="900"></iframe><script type="module">
-const page = () => frames[0].document, times = {};
+const page = () => frames[0].document, company = location.hash.slice(1), times = {};
 const until = async find => { while (!find()) await new Promise(go => setTimeout(go, 5)); return find() };
 const showing = selector => until(() => page().querySelector(selector));
 const timed = async (name, act, selector) => {
@@ -64,11 +79,14 @@ const tab = at => () => page().querySelectorAll("[role=tab]")[at].click();
 
 (await showing("[aria-label=Backups]")).click();
 const field = await showing("input[type=file]"), chosen = new DataTransfer();
-chosen.items.add(new File([await (await fetch("/company.json")).text()], "company.json"));
+chosen.items.add(new File([await (await fetch(`/${company}.json`)).text()], "company.json"));
 field.files = chosen.files;
 await timed("restore and plan", () => field.dispatchEvent(new Event("change", {bubbles: true})), "[aria-label='Dance 19']");
 await timed("handovers", tab(1), ".timeline");
-await timed("gaps and alterations", tab(2), ".ticket");
+await timed("gaps", tab(2), ".gaps li");
+// With one costume, the keeper goes on to the next tab without waiting for the tickets.
+if (company == "company") await timed("alterations", () => {}, ".ticket");
+else await timed("a second's wait", () => setTimeout(() => page().body.id = "awake", 1000), "#awake");
 await timed("rack lists", tab(3), ".rack");
 fetch("/done", {method: "POST", body: JSON.stringify([page().querySelector("hgroup p").textContent, times])});
 </script>"""
@@ -81,7 +99,8 @@ class Handler(http.server.SimpleHTTPRequestHandler):
         super().__init__(*args, directory=os.environ["SITE"])
 
     def do_GET(self):
-        made = {"/driver": DRIVER, "/company.json": json.dumps(company())}.get(self.path)
+        made = {"/driver": DRIVER, "/company.json": json.dumps(company()),
+                "/one_costume.json": json.dumps(one_costume())}.get(self.path)
         if made is None:
             return super().do_GET()
         self.send_response(200)
@@ -104,11 +123,16 @@ def main():
 
     server = http.server.ThreadingHTTPServer(("127.0.0.1", 0), Handler)
     threading.Thread(target=server.serve_forever, daemon=True).start()
+    for name in ["company", "one_costume"]:
+        time_screens(chromium, server, name)
+
+
+def time_screens(chromium, server, company_name):
     with tempfile.TemporaryDirectory(ignore_cleanup_errors=True) as profile:
         browser = subprocess.Popen(
             [chromium, "--headless", "--no-sandbox", "--disable-background-networking",
              "--remote-debugging-port=0", f"--user-data-dir={profile}",
-             f"http://127.0.0.1:{server.server_port}/driver"],
+             f"http://127.0.0.1:{server.server_port}/driver#{company_name}"],
             stderr=subprocess.DEVNULL, start_new_session=True)
         try:
             summary, times = results.get(timeout=MOST_SECONDS * 5)
@@ -116,7 +140,7 @@ def main():
             os.killpg(browser.pid, signal.SIGKILL)
             browser.wait()
 
-    print(summary)
+    print(f"{company_name}: {summary}")
     for name, seconds in times.items():
         print(f"{name}: {seconds:.2f} s")
     if "of 1,280 pieces" not in summary or max(times.values()) > MOST_SECONDS:
