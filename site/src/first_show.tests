@@ -1,5 +1,5 @@
 // A keeper starts from nothing, and gets as far as a rack list.
-import test_tabs { BrowserTab, css, open_tab, role }
+import test_tabs { BrowserTab, css, open_tab, role, wait }
 import ./app
 
 with test_tabs
@@ -68,6 +68,7 @@ test "a company is entered by hand, and its first show is dressed" {
     == ["Feb 9, 2027 · 1 dance · runs 3:00 · 1 of 2 pieces assigned"]
 
   tab.click("Gaps 1")
+  wait(1s)
   expect tab.texts(css(".gaps small"))
     == ["The closest is S-1. It's 4 cm too short and 2 cm too loose at the waist."]
   expect tab.texts(css(".stitch")) == [

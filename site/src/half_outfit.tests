@@ -1,5 +1,5 @@
 // What the page says of a dancer who has half of an outfit, when another set is within reach.
-import test_tabs { BrowserTab, css, open_tab }
+import test_tabs { BrowserTab, css, open_tab, wait }
 import ./rules/backup
 import ./rules/company { Company }
 import ./rules/wardrobe { Piece, PieceId }
@@ -33,6 +33,7 @@ fn open(take company: Company, address: Str) -> BrowserTab {
   tab = open_tab(address)
   tab.store(:unsent, "wardrobe", backup.write(company.register))
   tab.reload()
+  wait(1s)
   tab
 }
 

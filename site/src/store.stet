@@ -51,7 +51,6 @@ pub live show_id: ShowId? = if @register.shows.has(ShowId(@opened.value)) {
 
 pub live show: Show = if @show_id is some(id) { @register.shows[id] } else { Show { name: "" } }
 pub live report = reports.report_on(@register, @show)
-pub live alterations = @report.alterations()
 
 pub fn open_show(id: ShowId) { @opened.set(Int(id)) }
 
@@ -67,10 +66,7 @@ pub fn change<R: Owned>(make_change: pure fn(edit Register) -> R) -> ignorable R
   })
 
   if not is_kept {
-    toasts.show(
-      "That wasn't saved, because it would have damaged the register.",
-      kind: :error,
-    )
+    toasts.show("That wasn't saved, because it would have damaged the register.", kind: :error)
   }
 
   if before != @saved.value { @history.record(before) }

@@ -1,4 +1,4 @@
-import test_tabs { css, open_tab }
+import test_tabs { css, open_tab, wait }
 
 with test_tabs
 
@@ -20,22 +20,42 @@ test "each gap is listed with its reason" {
 
 test "an alteration that's marked as done fills the gap that it named" {
   tab = open_tab("/?tab=gaps")
+  wait(1s)
   expect tab.texts(css(".stitch"))[0] == "Let the waist out by 3 cm, so that it fits 75–83 cm"
   expect tab.texts(css(".fills li")) == [
     "Fills Renata Plascencia's skirt in El Son de la Negra",
     "Fills Renata Plascencia's skirt in Jarabe Michoacano",
   ]
 
-  tab.click("Mark JF-6 as done")
-  tab.click("Mark MF-3 as done")
+  for tag in ["JF-6", "MF-3"] {
+    tab.click("Mark {tag} as done")
+    wait(1s)
+  }
+
   expect tab.texts(css(".gaps .headline"))
     == ["Renata Plascencia has no rebozo in Jarabe Michoacano"]
   expect tab.is_visible("No alteration was found that would fill a gap.")
 }
 
+test "the gaps show at once, and a ticket never does beside a plan that it wasn't found for" {
+  tab = open_tab("/")
+  tab.click("Gaps 3")
+  expect tab.count(css(".gaps li")) == 3 and tab.is_visible("Looking for alterations…")
+  wait(1s)
+  expect tab.count(css(".ticket")) == 2
+
+  tab.click("Choose Renata Plascencia's skirt in Jarabe Michoacano")
+  tab.click("Pin MF-1")
+  expect tab.count(css(".ticket")) == 0 and tab.is_visible("Looking for alterations…")
+  wait(1s)
+  expect tab.texts(css(".ticket h3")) == ["JF-6 Green skirt"]
+}
+
 test "a double click doesn't also mark the ticket that slides up under it" {
   tab = open_tab("/?tab=gaps")
+  wait(1s)
   tab.double_click("Mark JF-6 as done")
+  wait(1s)
   expect tab.is_visible("Mark MF-3 as done")
 }
 

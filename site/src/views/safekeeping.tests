@@ -40,6 +40,7 @@ test "a file that isn't a backup changes nothing" {
 
 test "the keeper is told when a change can't be saved" {
   tab = open_tab("/?tab=gaps")
+  wait(1s)
   tab.set_storage_full(true)
   tab.click("Mark JF-6 as done")
   expect tab.has_text(css(".notice"), "couldn't save your changes")

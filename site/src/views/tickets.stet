@@ -1,29 +1,60 @@
 // The alterations, as tickets for whoever does the sewing.
 import icons { Icon }
+import worker
 import widgets/toasts
 import ../rules/fit { Measure }
+import ../rules/report as reports { Report }
 import ../rules/sewing
 import ../rules/worklist { Alteration }
 import ../store
 import ./swatch { Swatch }
 import ./words
 
+// Tickets are only shown beside the plan that they were found for. They're none if the search
+// couldn't be loaded.
+data Findings { report: Report, tickets: List<Alteration>? }
+
 pub view Tickets() {
+  var findings: Findings? = none
+  live is_current = @findings?.report == store.report
+
+  // This can take minutes in a large show, so it mustn't hold up the page.
+  task search {
+    run while not store.report.gaps.is_empty()
+    restart on store.report
+
+    report = copy store.report
+    tickets = await worker.run(() => report.alterations())
+    @findings = Findings { report, tickets }
+  }
+
   <div class="stack" tabindex="-1">
     <h2>"Alterations"</h2>
     if store.report.gaps.is_empty() {
       <p class="empty">"There's nothing to sew."</p>
-    } else if store.alterations.is_empty() {
-      <p class="empty">"No alteration was found that would fill a gap."</p>
+    } else if not @is_current {
+      <p class="empty" role="status">"Looking for alterations…"</p>
+    } else if @findings?.tickets is some(tickets) {
+      <TicketList tickets={tickets}/>
     } else {
-      <p class="muted">
-        "Done in this order, each fills the gaps that it names and opens none in this show."
+      <p class="alert warning" role="alert">
+        "The search for alterations couldn't be loaded. Check your connection, and reload."
       </p>
     }
-    for alteration in store.alterations key alteration.pieces[0].id {
-      <Ticket alteration={alteration}/>
-    }
   </div>
+}
+
+view TicketList(tickets: [Alteration]) {
+  if tickets.is_empty() {
+    <p class="empty">"No alteration was found that would fill a gap."</p>
+    return
+  }
+  <p class="muted">
+    "Done in this order, each fills the gaps that it names and opens none in this show."
+  </p>
+  for alteration in tickets key alteration.pieces[0].id {
+    <Ticket alteration={alteration}/>
+  }
 }
 
 view Ticket(alteration: Alteration) {
