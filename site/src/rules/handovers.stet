@@ -4,7 +4,7 @@ import ./needs { matched_with, time_between }
 import ./pairing { Offer }
 import ./plan { Plan, is_eligible }
 import ./search
-import ./show { DanceId, Seconds, Show }
+import ./show { Dance, DanceId, Seconds, Show, max_seconds }
 import ./wardrobe { Dancer, DancerId, PieceId }
 
 // This outweighs any likely number of missing seconds.
@@ -188,6 +188,15 @@ fn offer_for(plan: Plan, group: [Size], at: Size, id: PieceId, flagged: [Handove
 // Lengthens the pause before a piece is due on stage, just enough for its handover.
 pub fn make_time(edit show: Show, due_in: DanceId, seconds: Int) {
   claim identical(show, Show { ..old show, dances: show.dances })
+
+  // Nothing changes but the one pause, which gets just that much longer.
+  spec due_at = (old show).dances.find_where(dance => dance.id == due_in)
+  claim show.dances.size == (old show).dances.size
+  claim every at, dance in (old show).dances {
+    spec grows = due_at == at + 1 and 0 <= dance.pause + seconds <= max_seconds
+    show.dances[at].pause == dance.pause + (if grows { seconds } else { 0 })
+      and show.dances[at] == Dance { ..dance, pause: show.dances[at].pause }
+  }
 
   position = show.dances.find_where(dance => dance.id == due_in) else return
   if position == 0 { return }

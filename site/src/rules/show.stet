@@ -51,6 +51,8 @@ pub fn Show.running_time(self) -> Int { @start_of(@dances.size) - (@dances.last(
 // cast keeps their pins, which apply again if they're put back.
 pub fn Show.put_dance(edit self, take dance: Dance) {
   claim identical(@pins, old @pins)
+  claim @dances.has(dance)
+  claim every at, other in old @dances { other.id == dance.id or @dances.get(at) == other }
 
   match @dances.find_where(it => it.id == dance.id) {
     some(position) => @dances[position] = dance
@@ -60,6 +62,7 @@ pub fn Show.put_dance(edit self, take dance: Dance) {
 
 pub fn Show.remove_dance(edit self, id: DanceId) {
   claim every slot, piece in old @pins { slot.dance == id or @pins.get(slot) == piece }
+  claim @dances == (old @dances).filter(dance => dance.id != id)
 
   @dances.retain(dance => dance.id != id)
   @pins.retain((slot, _) => slot.dance != id)
