@@ -9,7 +9,7 @@ It's written in Stet, whose pages are experimental. It has only been tried in Ch
 
     stet run --watch    # serves it at http://127.0.0.1:8080
     stet prove          # proves the claims
-    stet test --scripts # runs the tests, and times a very large company
+    stet test --scripts # runs the tests, and times two very large companies
     stet release        # writes site/dist, for a host that answers unknown paths with index.html
 
 ## Using it
@@ -27,17 +27,33 @@ A first visit shows a sample company, whose gala has a few problems. **Start my 
 
 ## Questions that the brief leaves open
 
-- **What if two pins can't both be kept?** The picker won't make a pin that clashes with one that's
-  being worn, but a shorter pause or a new order can set two against each other. Both stay in the
-  register. The earlier one is worn, which within a dance is the one that's listed first. The later
-  is listed as a gap, and gets no substitute until the keeper settles it.
-- **May a pin be the wrong size, or in repair?** Yes. It's worn, and listed under "Pinned, but check".
-- **What has to match?** Each costume says which kinds of piece do, and whether that's on each dancer
-  or along the whole line. A piece that's in no set matches nothing.
+The first four can each cause trouble on the night, and want the owner's answer before a real show.
+
+- **Should the changing time start when both dancers are free?** Today it runs from one dancer's
+  exit in a piece to the next one's entrance in it, even if either is on stage in between. So a
+  handover can pass although its receiver has only 50 seconds off stage. Her rack list says "Quick
+  change", and Handovers doesn't flag it. Counting only the time off stage would leave more gaps.
+- **How loudly should a doubtful pin be shown?** A pin may be the wrong size, or in repair. It's
+  worn, and listed under "Pinned, but check", but isn't counted on the Gaps tab or marked on the
+  rack list. After **Pin every piece**, that's all that is said of a skirt that goes for repair. A
+  pinned piece that's been taken out of its costume isn't listed at all. Each could be counted and
+  printed.
+- **Should an alteration spare the other shows?** It only considers the one that's open, so a skirt
+  that's let out for Bea may no longer fit Ana, who's pinned to it in another. Checking them all
+  would let shows that are over stand in the way, unless those were told apart by their dates.
+- **May tickets be done out of order?** Any can be marked as done, and the list is then worked out
+  again. Marking a later one first can leave someone without until the earlier ones are done, and
+  now and then a ticket that was handed out is no longer listed. The list could be kept instead.
+- **What if two pins can't both be kept?** The picker won't make a pin that clashes with another,
+  but a shorter pause or a new order can set two against each other. Both stay in the register. The
+  earlier one is worn, which within a dance is the one that's listed first. The later is listed as a
+  gap, and gets no substitute until the keeper settles it. Settle it before **Pin every piece**,
+  which pins the plan as it stands, and so can add pins that clash with the one that's held back.
+- **What has to match?** Each costume says which kinds of piece do, and whether that's on each
+  dancer or along the whole line. A piece that's in no set matches nothing.
 - **What's the changing time?** Each show has one for clothes and one for accessories, which are
-  aprons, sashes, rebozos, sarapes, headpieces and hats. It runs from the end of one dance to the
-  start of the next that needs the piece. A dancer's own quick change is noted on their rack list,
-  and isn't prevented.
+  aprons, sashes, rebozos, sarapes, headpieces and hats. A dancer's own quick change is noted on
+  their rack list, and isn't prevented.
 
 ## Its rules
 
@@ -58,7 +74,7 @@ shares no helper with the planner.
   earlier pin that is worn would break one of the first three rules, or the piece is no longer in
   the register.
 - Any other gap is only left if each suitable piece would break one of those three rules, with the
-  plan as it stands.
+  plan as it stands. Another plan might have no such gap.
 
 Of what the dancers are told (report.stet, handovers.stet and racks.stet):
 
@@ -68,16 +84,22 @@ Of what the dancers are told (report.stet, handovers.stet and racks.stet):
 - A rack list has all that its dancer has to wear, given or not, under the right dance, and nothing
   of anyone else's. Each piece that's worn starts on its first wearer's rack, and on no other.
 
-Of the register and of sewing (register.stet, show.stet, keeping.stet and sewing.stet):
+Of the register, its pins and sewing (register.stet, show.stet, backup.stet, keeping.stet,
+report.stet and sewing.stet):
 
 - Deleting a dancer, costume, piece or dance leaves every other pin where it is. So does taking out
   one pin, and so does pinning all of a show's own plan.
+- The test that the picker uses turns a piece down just when it clashes with another pin of someone
+  in the cast, whether that pin is worn or held back.
+- A register that's read, or that passes the check before a save, has nobody in a cast whose record
+  or costume has gone. Mending one keeps each pin whose dancer, costume and piece are still there,
+  unless the piece is of the wrong kind.
 - Sewing a piece for a dancer makes it fit them, and is possible just when their sizes are known and
   within its allowance. Only its ranges and allowance change. No range widens, or moves by more than
   the allowance that's used up, and a ticket's stitches give each move exactly.
 
 And planning a show, working out its gaps, cue sheet and flags, and looking for alterations all come
-to an end. The search has at most 50 rounds.
+to an end. The search has at most 50 rounds, and 50 more if it starts a costume afresh.
 
 **Where the proofs stop.** They don't say how long anything takes, or that it never panics. They're
 about the values that the views are given, and not about what the views draw.
@@ -94,8 +116,8 @@ is proved, along with the plans that it remembers, so these hold of every list t
 
 An empty list would pass, so that any ticket is found is only tested.
 
-Each change to the register is checked before it's saved, and is refused if a reload would turn the
-result down (backup.stet).
+Each change to the register is mended and then checked before it's saved, and is refused if a reload
+would turn the result down (backup.stet). That the saved text reads back the same is only tested.
 
 ### Only tested
 
@@ -103,10 +125,11 @@ Many of these run on small drawn companies, with several costumes, every kind an
 missing measurements, repairs, clashing pins and their own changing times (worlds.tests).
 
 - How good a plan is. The search tries to leave the fewest gaps, then to give what was worn before,
-  then to keep dancers in the same pieces and avoid handovers. It can miss a better plan.
+  then to keep dancers in the same pieces and avoid handovers. It can miss a better plan. On 1,000
+  drawn shows in which everyone could have an outfit to themselves, it leaves no gap.
 - The reasons given for gaps, which handovers are flagged as too quick, the button that makes time
   for one, a dancer's own quick changes, and "Pinned, but check" (report.tests). The flags for whole
-  sets are compared with trying every outfit (model.tests).
+  sets and for swaps are compared with trying every outfit (model.tests).
 - Which alterations are found, and that someone then wears each sewn piece. On companies with one
   costume, the tickets are compared with trying every outfit (alterations.tests).
 - All that the page draws, and its forms, saving, backups and Undo.
@@ -120,11 +143,14 @@ missing measurements, repairs, clashing pins and their own changing times (world
 - Of several such sets, one is flagged. It's one that no other dancer in the dance is pointed to, if
   it can be, and then the one that lacks the least time. A set whose late pieces are all flagged
   already, as the closest to a gap, isn't joined by another.
+- If nothing is flagged for a gap, but dancers in that dance could swap to fill it given time, the
+  late pieces of one such swap are flagged. It isn't always the one that lacks the least time.
 - Sewing moves a range without widening it, and uses up allowance. The list has at most eight
-  tickets, puts no piece on two of them, and only considers the show that's open.
+  tickets, and puts no piece on two of them.
 - Where a dancer's gap takes two or more pieces of one set, altered for them, those share a ticket.
   **Mark as done** alters them all, and one Undo takes that back. Where one piece is enough, it's
-  offered alone, unless the rest of its set could never be made to fit.
+  offered alone, unless the rest of its set could never be made to fit. Pieces that only help
+  together aren't offered if they're for two dancers of a line, or for someone who has no gap.
 - Each trial of an alteration plans the show again. Single pieces get the first 24 trials. Outfits
   come next, and no new one is begun after 72 trials in all. A trial after the 24th first plans only
   its own costumes, and goes no further unless they then have fewer gaps.
@@ -133,10 +159,16 @@ missing measurements, repairs, clashing pins and their own changing times (world
   theirs, for if they're put back.
 - A piece's kind can't be changed. Tags, names and sets are compared without regard to case.
 - Undo is forgotten at a reload, and when another tab changes the register.
-- A form may be refused, with a message, if an Undo or another tab has taken away something that it
-  refers to while it was open.
-- With 48 dancers, 768 pieces and 400 gaps, a plan took about half a second. The alterations took
-  three to five seconds, or nine when most trials failed, and the page doesn't respond meanwhile.
+- If another tab changes or deletes a record while its form is open, Save asks before replacing it.
+  If it deletes the show, an open dance's form closes.
+- The browser asks before the page is left with a form open. Escape is the same as Cancel.
+- Whatever refers to a record that has gone is dropped, in a form that's saved, a backup or the
+  saved register. If that can't be read at all, its text is kept in the browser under
+  "wardrobe.unread".
+- With 48 dancers, 768 pieces and 400 gaps, a plan took about half a second, and the alterations two
+  or three. When they all shared 32 outfits of one costume, a plan took two or three seconds, and
+  the alterations three minutes. The page goes on responding while it looks for those, and starts
+  again after any change.
 
 ## The code
 

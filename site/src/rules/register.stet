@@ -113,9 +113,8 @@ pub fn Register.remove_costume(edit self, id: CostumeId) {
   }
 }
 
-// Drops all that refers to a record that has gone, as deleting it would have, and makes sure that
-// no new id lands on an old record. A form that was open during another tab's change can leave
-// either.
+// Drops all that refers to a record that has gone, as deleting it would have, and raises the last
+// id past every record. A form that was open during another tab's change can make either necessary.
 pub fn Register.mend(edit self) {
   claim every show_id, before in old @shows {
     every slot, piece in before.pins {
