@@ -28,7 +28,7 @@ fn busy_company(number: Size) -> Company {
   busy[number]
 }
 
-fn open(company: Company, address: Str) -> BrowserTab {
+pub fn open(company: Company, address: Str) -> BrowserTab {
   tab = open_tab(address)
   tab.store(:unsent, "wardrobe", backup.write(company.register))
   tab.reload()

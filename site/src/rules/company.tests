@@ -65,6 +65,22 @@ pub fn Company.dance(edit self, dancers: [DancerId], pause: Seconds = 30) -> ign
   id
 }
 
+// Adds a dance of 3:20 with a title of its own.
+pub fn Company.titled(
+  edit self,
+  title: Str,
+  dancers: [DancerId],
+  pause: Seconds = 30,
+) -> ignorable DanceId {
+  id = @dance(dancers, pause: pause)
+  @register.change_show(@show_id, show => if edit show.dances.last() is some(dance) {
+    dance.title = title
+    dance.length = 200
+  })
+
+  id
+}
+
 pub fn Company.pin(edit self, dance: DanceId, dancer: DancerId, piece: PieceId) {
   kind = @register.pieces.get(piece)?.kind else panic("no such piece")
   @register.shows[@show_id].pins[Slot { dance, dancer, costume: @costume, kind }] = piece

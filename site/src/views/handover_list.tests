@@ -1,6 +1,8 @@
 import test_tabs { css, open_tab }
+import ../backstage { open }
 import ../rules/backup
 import ../rules/company { Company }
+import ../rules/wardrobe { Costume, Kind, Piece }
 
 with test_tabs
 
@@ -73,4 +75,63 @@ test "a handover is flagged if it would let one dancer leave her piece for anoth
 
   tab.click("Add 2:30 to the pause for small")
   expect tab.count(css(".too-quick")) == 0 and tab.is_visible("Gaps")
+}
+
+// There's one of each piece. Bea is on stage in Veracruz until 0:50 before she needs Ana's Jalisco.
+fn bea_in_between() -> Company {
+  var company = Company(kinds: [:skirt, :hat])
+  jalisco = copy company.costume
+  veracruz = company.register.put_costume(Costume { name: "Veracruz", kinds: [:dress] })
+  for (tag, kind, costume) in [
+    ("F-1", Kind.skirt, jalisco),
+    ("H-1", Kind.hat, jalisco),
+    ("V-1", Kind.dress, veracruz),
+  ] {
+    company.register.put_piece(Piece { tag, kind, costumes: [costume] })
+  }
+
+  (ana, bea) = (company.dancer("Ana", 66), company.dancer("Bea", 66))
+  company.titled("La Negra", [ana], pause: 10)
+  company.costume = veracruz
+  company.titled("La Bamba", [bea], pause: 50)
+  company.costume = jalisco
+  company.titled("Jarabe", [bea])
+  company
+}
+
+test "a receiver who's on stage until too late is flagged, and a longer pause mends it" {
+  tab = open(bea_in_between(), "/?tab=handovers")
+  expect tab.texts(css("tbody tr")) == [
+    "F-1 skirt Ana La Negra Bea Jarabe 4:20 2:10 short",
+    "H-1 hat Ana La Negra Bea Jarabe 4:20 0:05",
+  ]
+  expect tab.is_visible("Handovers 1") and tab.is_visible("Gaps")
+  expect tab.texts(css(".rush strong, .rush p, .rush button")) == [
+    "Bea has only 0:50 off stage before Jarabe.",
+    "That's too little to change into F-1.",
+    "Add 2:10 to the pause",
+  ]
+
+  tab.click(css(".rush button"))
+  expect tab.count(css(".rush")) == 0 and tab.is_visible("Handovers")
+  expect tab.texts(css("tbody tr"))
+    == ["F-1 skirt Ana La Negra Bea Jarabe 6:30 0:00", "H-1 hat Ana La Negra Bea Jarabe 6:30 2:15"]
+  tab.click("Program")
+  expect tab.is_visible("3:20, then a 3:00 pause")
+}
+
+test "an entrance is flagged once, with each piece that lacks time and the largest lack" {
+  var company = bea_in_between()
+  company.register.shows[company.show_id].changing_time.accessories = 200
+  tab = open(company, "/?tab=handovers")
+  expect tab.is_visible("Handovers 1")
+  expect tab.texts(css(".rush p, .rush button"))
+    == ["That's too little to change into F-1 and H-1.", "Add 2:30 to the pause"]
+}
+
+test "a dancer is on stage even in a costume that has no pieces" {
+  var company = bea_in_between()
+  for _, edit costume in company.register.costumes { costume.kinds.retain(it => it != :dress) }
+  expect open(company, "/?tab=handovers").texts(css(".rush strong"))
+    == ["Bea has only 0:50 off stage before Jarabe."]
 }
