@@ -3,8 +3,9 @@ import test_tabs { BrowserTab, css, open_tab }
 import ./clock
 import ./rules/backup
 import ./rules/company { Company }
-import ./rules/model { Wearing, seconds_between, seconds_for, slots_in, wearings }
+import ./rules/model { Wearing, seconds_between, seconds_for, seconds_to_spare, slots_in, wearings }
 import ./rules/worlds { mixed_world }
+import ./views/words
 
 with test_tabs
 
@@ -26,6 +27,20 @@ fn busy_company(number: Size) -> Company {
   })
 
   busy[number]
+}
+
+fn spare_in(company: Company, pass: Pass) -> Int {
+  seconds_to_spare(company, pass.from.position, pass.to)
+}
+
+// The first few companies in which some receivers lack time, and others don't.
+fn rushed_company(number: Size) -> Company {
+  rushed = List.filled_by(300, seed => mixed_world(u32(seed))).filter(company => {
+    spares = passes(company).map(pass => spare_in(company, pass))
+    spares.count(spare => spare < 0) > 1 and spares.any(spare => spare >= 0)
+  })
+
+  rushed[number]
 }
 
 pub fn open(company: Company, address: Str) -> BrowserTab {
@@ -78,10 +93,12 @@ test "each dancer's card says what hangs, what to wear or go without, and whom t
 
 test "the cue sheet has a row for each handover, in the order that they're due" {
   set_time_limit(120s)
-  company = busy_company(each(0..3))
+  number = each(0..3)
+  company = if each(false, true) { rushed_company(number) } else { busy_company(number) }
   expect open(company, "/?tab=handovers").texts(css("tbody tr")) == passes(company).map(pass => {
     (from, to) = (pass.from, pass.to)
-    seconds = seconds_between(company, from.position, to.position)
+    (seconds, spare) =
+      (seconds_between(company, from.position, to.position), spare_in(company, pass))
     [
       company.register.pieces[to.piece].tag,
       to.slot.kind.name,
@@ -90,7 +107,34 @@ test "the cue sheet has a row for each handover, in the order that they're due" 
       name_of(company, to),
       title_of(company, to),
       clock.write(seconds),
-      clock.write(seconds - seconds_for(company, to.slot.kind)),
+      if spare < 0 { "{clock.write(-spare)} short" } else { clock.write(spare) },
     ].join(" ")
   })
+}
+
+test "each entrance that lacks time has one notice, which is counted on the tab" {
+  set_time_limit(120s)
+  company = rushed_company(each(0..3))
+  var notices = List<Text>()
+  for position, dance in company.show().dances {
+    for dancer in dance.cast.keys() {
+      late = passes(company).filter(it => {
+        it.to.position == position and it.to.slot.dancer == dancer and spare_in(company, it) < 0
+      })
+
+      worst = late.min_by(it => spare_in(company, it)) else continue
+      lack = -spare_in(company, worst)
+      off_stage = clock.write(seconds_for(company, worst.to.slot.kind) - lack)
+      tags = words.listed(late.map(it => company.register.pieces[it.to.piece].tag))
+      notices += [
+        "{name_of(company, worst.to)} has only {off_stage} off stage before {dance.title}.",
+        "That's too little to change into {tags}.",
+        "Add {clock.write(lack)} to the pause",
+      ]
+    }
+  }
+
+  tab = open(company, "/?tab=handovers")
+  expect tab.texts(css(".rush strong, .rush p, .rush button")) == notices
+  expect tab.is_visible("Handovers {notices.size / 3 + tab.count(css(".too-quick"))}")
 }

@@ -42,6 +42,16 @@ pub fn seconds_between(company: Company, earlier: Size, later: Size) -> Int {
   seconds
 }
 
+// The time that's left once the giver and the receiver are both off stage, less the changing time.
+pub fn seconds_to_spare(company: Company, given_after: Size, to: Wearing) -> Int {
+  var exit = given_after
+  for position in given_after..to.position {
+    if company.show().dances[position].cast.has(to.slot.dancer) { exit = position }
+  }
+
+  seconds_between(company, exit, to.position) - seconds_for(company, to.slot.kind)
+}
+
 pub fn seconds_for(company: Company, kind: Kind) -> Int {
   is_accessory = kind is :apron | :sash | :rebozo | :sarape | :headpiece | :hat
   times = company.show().changing_time

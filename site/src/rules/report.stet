@@ -5,9 +5,10 @@ import ./handovers { Handover, is_cue_sheet }
 import ./needs { can_share, must_match }
 import ./plan { Plan, are_at_odds }
 import ./planner
-import ./promises { are_matched, clash, leaves_time, time_backstage, time_to_change }
+import ./promises { are_matched, clash, leaves_time }
 import ./racks { Outfit, Rack, are_outfits }
 import ./register { Register }
+import ./rushes { Cue, has_true_spare, is_timed }
 import ./show { Show }
 import ./wardrobe { DancerId, Piece, PieceId }
 import ./worklist { Alteration }
@@ -19,20 +20,13 @@ pub type Report {
   pub readonly outfits: List<Outfit>,
   pub readonly gaps: List<Gap>,
   pub readonly handovers: List<Handover>,
+  pub readonly cues: List<Cue>,
   pub readonly too_quick: List<Handover>,
   // The places in the plan where a dancer has a piece that they wore in an earlier show.
   pub readonly familiar: Set<Size>,
 }
   claim planner.is_plan_for(@plan, @register, @show)
   claim are_outfits(@plan, @outfits, @plan.needs.size)
-
-// Whether a handover is to a later dance, and gives the time that there really is before it.
-spec fn is_timed(show: Show, plan: Plan, handover: Handover) -> Bool {
-  plan.needs.get(handover.from) is some(from)
-    and plan.needs.get(handover.to) is some(to)
-    and from.position < to.position < show.dances.size
-    and handover.seconds == time_backstage(show, from.position, to.position)
-}
 
 pub fn report_on(register: Register, show: Show) -> Report {
   claim terminates
@@ -43,14 +37,16 @@ pub fn report_on(register: Register, show: Show) -> Report {
 
   // The cue sheet has every handover, with its times by the show's own clock.
   claim is_cue_sheet(result.plan, result.handovers)
-  claim every it in result.handovers {
-    is_timed(show, result.plan, it)
-      and it.needed == time_to_change(show, result.plan.needs[it.to].slot.kind)
-      and it.seconds >= it.needed
-  }
+  claim every it in result.handovers { is_timed(show, result.plan, it) and it.seconds >= it.needed }
+
+  // It never shows more time to spare than the receiver has.
+  claim result.cues.map(cue => cue.handover) == result.handovers
+  claim every cue in result.cues { has_true_spare(show, result.plan, cue) }
 
   plan = planner.plan_show(register, show)
   open = gaps.gaps_in(plan)
+  made = handovers.handovers_in(plan)
+  cues = made.map(it => rushes.cue_for(show, plan, it))
   var familiar = Set<Size>()
   for at, need in plan.needs {
     if plan.given[at] is some(id) and register.dancers[need.slot.dancer].wore.has(id) {
@@ -62,7 +58,8 @@ pub fn report_on(register: Register, show: Show) -> Report {
     register,
     show,
     outfits: racks.outfits_in(plan),
-    handovers: handovers.handovers_in(plan),
+    handovers: made,
+    cues,
     too_quick: handovers.too_quick(plan, open, register.dancers),
     gaps: open,
     familiar,

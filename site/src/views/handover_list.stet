@@ -5,6 +5,7 @@ import extra/data_table
 import widgets/toasts
 import ../clock
 import ../rules/handovers { Handover }
+import ../rules/rushes { Cue }
 import ../rules/show { Seconds }
 import ../store
 import ./timeline { Timeline }
@@ -84,7 +85,7 @@ view TooQuick(handover: Handover) {
   </div>
 }
 
-data Cue {
+data Row {
   id: Int,
   piece: Text,
   from: Text,
@@ -95,7 +96,7 @@ data Cue {
   spare: Int,
 }
 
-Cue is fields.Fields
+Row is fields.Fields
 
 const columns = [
   data_table.column("piece", "Piece"),
@@ -107,8 +108,9 @@ const columns = [
   data_table.column("spare", "To spare", numeric: true),
 ]
 
-fn cue_for(handover: Handover) -> Cue {
-  Cue {
+fn row_for(cue: Cue) -> Row {
+  handover = cue.handover
+  Row {
     id: handover.to,
     piece: "{store.register.pieces[handover.piece].tag} {words.kind_at(handover.to)}",
     from: words.dancer_at(handover.from),
@@ -116,12 +118,12 @@ fn cue_for(handover: Handover) -> Cue {
     to: words.dancer_at(handover.to),
     before: words.dance_at(handover.to),
     seconds: handover.seconds,
-    spare: handover.spare(),
+    spare: cue.spare,
   }
 }
 
 view CueSheet() {
-  live cues = store.report.handovers.map(handover => cue_for(handover))
+  live cues = store.report.cues.map(row_for)
   live table = data_table.table(@cues, cue => "{cue.id}", columns, is_paged: false)
 
   <data_table.Table
