@@ -8,7 +8,7 @@ import ./planner
 import ./promises { are_matched, clash, leaves_time }
 import ./racks { Outfit, Rack, are_outfits }
 import ./register { Register }
-import ./rushes { Cue, has_true_spare, is_timed }
+import ./rushes { Cue, Rush, has_true_spare, is_rush, is_timed }
 import ./show { Show }
 import ./wardrobe { DancerId, Piece, PieceId }
 import ./worklist { Alteration }
@@ -21,6 +21,7 @@ pub type Report {
   pub readonly gaps: List<Gap>,
   pub readonly handovers: List<Handover>,
   pub readonly cues: List<Cue>,
+  pub readonly rushes: List<Rush>,
   pub readonly too_quick: List<Handover>,
   // The places in the plan where a dancer has a piece that they wore in an earlier show.
   pub readonly familiar: Set<Size>,
@@ -43,10 +44,21 @@ pub fn report_on(register: Register, show: Show) -> Report {
   claim result.cues.map(cue => cue.handover) == result.handovers
   claim every cue in result.cues { has_true_spare(show, result.plan, cue) }
 
+  // Each lack is flagged, with one notice for its entrance.
+  claim every rush in result.rushes { is_rush(result.cues, rush) }
+  claim every cue in result.cues {
+    cue.spare >= 0 or any rush in result.rushes { rush.late.has(cue) }
+  }
+
+  claim result.rushes.map(rush => rush.outfit) == result.outfits.filter(outfit => {
+    result.cues.any(cue => cue.spare < 0 and outfit.needs.has(cue.handover.to))
+  })
+
   plan = planner.plan_show(register, show)
   open = gaps.gaps_in(plan)
+  outfits = racks.outfits_in(plan)
   made = handovers.handovers_in(plan)
-  cues = made.map(it => rushes.cue_for(show, plan, it))
+  cues = rushes.cues_for(show, plan, made)
   var familiar = Set<Size>()
   for at, need in plan.needs {
     if plan.given[at] is some(id) and register.dancers[need.slot.dancer].wore.has(id) {
@@ -57,7 +69,8 @@ pub fn report_on(register: Register, show: Show) -> Report {
   Report {
     register,
     show,
-    outfits: racks.outfits_in(plan),
+    rushes: rushes.rushes_in(outfits, cues),
+    outfits,
     handovers: made,
     cues,
     too_quick: handovers.too_quick(plan, open, register.dancers),

@@ -97,6 +97,25 @@ test "a flagged handover is too quick, is flagged once, and a longer pause makes
   }
 }
 
+test "the time that a rush asks for is just enough for its entrance" (seed: u32) {
+  for company in small_worlds(seed) {
+    found = report_of(company)
+    for rush in found.rushes {
+      var later = copy company
+      due_in = company.show().dances[rush.outfit.position].id
+      handovers.make_time(edit later.register.shows[later.show_id], due_in, rush.lack)
+
+      spares = rush.late.map(cue => {
+        (from, to) = (found.plan.needs[cue.handover.from], found.plan.needs[cue.handover.to])
+        wearing = Wearing { position: to.position, slot: to.slot, piece: cue.handover.piece }
+        model.seconds_to_spare(later, from.position, wearing)
+      })
+
+      expect spares.min() == 0
+    }
+  }
+}
+
 // Those who are wearing something that rules this out.
 fn in_the_way(company: Company, wish: Wearing) -> List<Wearing> {
   wearings(company).filter(it => model.clash(company, wish, it) or model.clash(company, it, wish))

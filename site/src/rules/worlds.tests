@@ -238,6 +238,7 @@ test "mixed companies often have handovers, clashing pins and sewing to do" {
   companies = List.filled_by(200, seed => mixed_world(u32(seed)))
   reports = companies.map(it => report.report_on(it.register, it.show()))
   expect reports.count(it => not it.handovers.is_empty()) >= 20
+  expect reports.count(it => not it.rushes.is_empty()) >= 10
   expect reports.count(it => not it.too_quick.is_empty()) >= 20
   expect reports.count(it => not it.doubtful_pins().is_empty()) >= 20
   expect reports.count(it => it.gaps.any(gap => it.plan.needs[gap.at].pin is not none)) >= 20

@@ -5,7 +5,7 @@ import extra/data_table
 import widgets/toasts
 import ../clock
 import ../rules/handovers { Handover }
-import ../rules/rushes { Cue }
+import ../rules/rushes { Cue, Rush }
 import ../rules/show { Seconds }
 import ../store
 import ./timeline { Timeline }
@@ -16,6 +16,9 @@ pub view Handovers() {
     <ChangingTimes/>
     for handover in store.report.too_quick key (handover.from, handover.to, handover.piece) {
       <TooQuick handover={handover}/>
+    }
+    for rush in store.report.rushes key (rush.outfit.position, rush.outfit.dancer) {
+      <Rushed rush={rush}/>
     }
     if store.report.handovers.is_empty() and store.report.too_quick.is_empty() {
       <p class="empty">"No piece has to change hands in this show."</p>
@@ -85,6 +88,30 @@ view TooQuick(handover: Handover) {
   </div>
 }
 
+view Rushed(rush: Rush) {
+  name = store.register.dancers[rush.outfit.dancer].name
+  dance = store.show.dances[rush.outfit.position]
+  tags = rush.late.map(cue => store.register.pieces[cue.handover.piece].tag)
+  (due_in, missing) = (dance.id, rush.lack)
+
+  <div class="alert warning rush">
+    <Icon name={icons.timer}/>
+    <div>
+      <strong>
+        "{name} has only {clock.write(rush.time_off_stage())} off stage before {dance.title}."
+      </strong>
+      <p>"That's too little to change into {words.listed(tags)}."</p>
+    </div>
+    <button
+      class="small"
+      aria-label="Add {clock.write(missing)} to the pause for {name} before {dance.title}"
+      on.click={store.change_show(show => handovers.make_time(edit show, due_in, missing))}
+    >
+      "Add {clock.write(missing)} to the pause"
+    </button>
+  </div>
+}
+
 data Row {
   id: Int,
   piece: Text,
@@ -135,6 +162,9 @@ view CueSheet() {
     view cell(cue, field) {
       match field {
         "seconds" => "{clock.write(cue.seconds)}"
+        "spare" if cue.spare < 0 => <strong class="danger">
+          "{clock.write(-cue.spare)} short"
+        </strong>
         "spare" => "{clock.write(cue.spare)}"
         else => "{@table.cell_text(cue, field)}"
       }
