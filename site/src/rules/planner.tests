@@ -137,3 +137,42 @@ test "a search that goes round in a circle ends, with the better of its plans" {
   company.dance([ana, cata])
   expect plan_show(company.register, company.show()).given.count(id => id is not none) == 11
 }
+
+// Ana has the Rosa outfit just before Bea's four dances, or needs it just after them.
+test "a dancer stays in one set through a run of dances, though she wore another before" {
+  var company = Company(kinds: [:blouse, :skirt], matched: [:blouse, :skirt])
+  rosa = [wardrobe.Kind.blouse, :skirt].map(kind => {
+    company.piece("azul", 68, 76, kind: kind, set: "Azul")
+    company.piece("rosa", 64, 72, kind: kind, set: "Rosa")
+  })
+
+  (ana, bea) = (company.dancer("Ana", 66), company.dancer("Bea", 70, wore: rosa))
+  is_ana_first = each(true, false)
+  if is_ana_first { company.dance([ana]) }
+  for _ in 0..4 { company.dance([bea]) }
+  if not is_ana_first { company.dance([ana]) }
+
+  run = List.filled(8, "azul").join(" ")
+  expect tags(company) == if is_ana_first { "rosa rosa {run}" } else { "{run} rosa rosa" }
+}
+
+test "a dancer wears her pinned skirt in the dances next to it, unless another is pinned there" {
+  var company = Company()
+  (hers, pinned) = (company.piece("hers", 64, 72), company.piece("pinned", 64, 72))
+  bea = company.dancer("Bea", 70, wore: [hers])
+  dances = List.filled_by(3, _ => company.dance([bea]))
+  company.pin(dances[1], bea, pinned)
+  expect tags(company) == "pinned pinned pinned"
+  company.pin(dances[2], bea, hers)
+  expect tags(company) == "pinned pinned hers"
+}
+
+test "a dancer still changes in a hurry if that fills a gap" {
+  var company = Company()
+  company.piece("small", 60, 70)
+  company.piece("large", 70, 80)
+  (ana, bea, cata) =
+    (company.dancer("Ana", 62), company.dancer("Bea", 70), company.dancer("Cata", 78))
+  for dancer in [ana, bea, bea, cata] { company.titled("Solo", [dancer], pause: 15) }
+  expect tags(company) == "small large small large"
+}

@@ -135,3 +135,23 @@ test "a dancer is on stage even in a costume that has no pieces" {
   expect open(company, "/?tab=handovers").texts(css(".rush strong"))
     == ["Bea has only 0:50 off stage before Jarabe."]
 }
+
+// Ana's F-1 can't reach Bea for La Negra, but could for Jarabe.
+test "a dancer keeps her skirt on, unless she has the time to change into one she wore before" {
+  pause = each(15, 179, 180)
+  var company = Company()
+  hers = company.piece("F-1", 64, 72)
+  company.piece("F-2", 68, 76)
+  bea = company.dancer("Bea", 70, wore: [hers])
+  company.titled("Solo", [company.dancer("Ana", 66)], pause: 15)
+  company.titled("La Negra", [bea], pause: pause)
+  company.titled("Jarabe", [bea])
+
+  tab = open(company, "/?tab=racks")
+  expect tab.texts(css("[aria-label=Ana] .items b")) == ["F-1"]
+  expect tab.texts(css("[aria-label=Bea] .items b"))
+    == ["F-2", if pause == 180 { "F-1" } else { "F-2" }]
+  expect tab.count(css(".rushed")) == 0
+  tab.click("Handovers")
+  expect tab.is_visible("No piece has to change hands in this show.") == (pause < 180)
+}
