@@ -1,4 +1,5 @@
 // Judges plans by the brief's own words, with none of the planner's helpers.
+import random
 import ./company { Company }
 import ./planner
 import ./report
@@ -140,6 +141,60 @@ test "however crowded a show is, the search ends, in a plan that keeps the rules
   expect not all.is_empty() and all.all(wearing => can_join(company, all, wearing))
 }
 
+// Whether `b` is what a dancer wears in place of `a` in their next dance, without time to change.
+fn follows_at_once(company: Company, a: Wearing, b: Wearing) -> Bool {
+  a.slot.dancer == b.slot.dancer
+    and a.slot.kind == b.slot.kind
+    and a.position < b.position
+    and seconds_between(company, a.position, b.position) < seconds_for(company, a.slot.kind)
+    and not company.show().dances[a.position + 1..b.position].any(it => it.cast.has(a.slot.dancer))
+}
+
+fn hurried_changes(company: Company, all: [Wearing]) -> Int {
+  all.sum(a => all.count(b => a.piece != b.piece and follows_at_once(company, a, b)))
+}
+
+test "nobody changes in a hurry who could keep one piece on, with all else as it is" (seed: u32) {
+  for company in small_worlds(seed) + [crowded_world(seed)] {
+    all = wearings(company)
+    for first in all {
+      // Every stretch of dances from this one on, with no time to change between them.
+      var stretch: List<Wearing> = [first]
+      while all.first_where(it => follows_at_once(company, stretch[stretch.size - 1], it))
+          is some(next) {
+        stretch.push(next)
+        if stretch.all(it => it.piece == first.piece) { continue }
+
+        rest = all.filter(it => not stretch.has(it))
+        for piece in pieces_for(company, first.slot) {
+          kept = stretch.map(it => Wearing { ..it, piece })
+          if kept.all(
+            it => pieces_for(company, it.slot).has(piece) and can_join(company, rest, it)
+          ) {
+            expect hurried_changes(company, rest + kept) >= hurried_changes(company, all)
+          }
+        }
+      }
+    }
+  }
+}
+
+// This relies on the search, so these are the same companies on each run.
+test "nobody changes in a hurry if everyone could have an outfit to themselves" {
+  set_time_limit(120s)
+  with_hurry = List.filled_by(300, seed => u32(seed)).filter(seed => {
+    var company = fitted_world(seed), rng = random.new(seed)
+    pieces = company.register.pieces.keys()
+    for _, edit dancer in company.register.dancers {
+      dancer.wore = pieces.filter(_ => rng.below(6) == 0)
+    }
+
+    hurried_changes(company, wearings(company)) > 0
+  })
+
+  expect with_hurry == []
+}
+
 test "nobody gets a new piece while one that they wore before could take its place" (seed: u32) {
   var company = each(world(seed), mixed_world(seed))
   company.register.shows[company.show_id].pins = Map()
@@ -148,7 +203,9 @@ test "nobody gets a new piece while one that they wore before could take its pla
     wore = company.register.dancers[wearing.slot.dancer].wore
     if wore.has(wearing.piece) { continue }
     for piece in wore.filter(it => suits(company, wearing.slot, it)) {
+      swapped = all.map(it => if it == wearing { Wearing { ..it, piece } } else { it })
       expect not can_join(company, all, Wearing { ..wearing, piece })
+        or hurried_changes(company, swapped) > hurried_changes(company, all)
     }
   }
 }
