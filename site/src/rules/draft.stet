@@ -1,12 +1,14 @@
 // The scratch paper that the search works on: a plan that can be changed, scored and rewound.
 // Needs, pieces, sets and groups are all known here by their positions, which is faster than ids.
 import ./fit { Body }
-import ./needs { Need, can_share, must_match }
+import ./needs { Need, can_share, must_match, time_between }
 import ./plan { Plan }
+import ./show { Slot }
 import ./wardrobe { Dancer, DancerId, Piece, PieceId }
 
 // Each aim outweighs any likely amount of those below it.
 const reward_for_need_met = 1_000_000_000
+const cost_of_hurried_change = 3_000_000
 const reward_for_worn_before = 10_000
 const cost_of_another_piece = 2
 const cost_of_sharing = 1
@@ -23,6 +25,10 @@ pub data Group {
 
 type Undo = wore(need: Size, piece: Size?) | chose(group: Size, set: Size?)
 
+// A dancer's needs for the same kind of piece in their last dance and their next, where there's too
+// little time in between to change it.
+pub data Neighbors { before: Size? = none, after: Size? = none }
+
 // When the search lets a piece go from one dancer to another.
 pub type Sharing = if_there_is_time | not_at_all | between_any_dances
 
@@ -36,6 +42,7 @@ pub type Draft {
   pub readonly worn: List<Size?>,
   pub readonly score: Int = 0,
   pub readonly wearers: List<List<Size>>,
+  pub readonly neighbors: List<Neighbors>,
   ids: List<PieceId>,
   journal: List<Undo> = [],
 }
@@ -52,6 +59,7 @@ pub fn Draft.new(start: Plan, dancers: Map<DancerId, Dancer>) -> Draft {
     set_of: number_sets(pieces),
     worn: List.filled(start.needs.size, none),
     wearers: List.filled(ids.size, []),
+    neighbors: List.filled(start.needs.size, Neighbors {}),
     ids,
   }
 
@@ -140,6 +148,31 @@ fn Draft.sets_for(self, members: [Size]) -> List<Size?> {
   sets
 }
 
+// From here on, a hurried change counts against the score. Scores and marks from before don't hold.
+pub fn Draft.mind_hurried_changes(edit self) {
+  for at, need in @needs {
+    last = @needs[..at].last_where(it => {
+      it.slot.dancer == need.slot.dancer and it.position < need.position
+    }) else continue
+
+    if time_between(last, need) >= need.changing_time { continue }
+    slot = Slot { ..last.slot, kind: need.slot.kind }
+    before = @needs[..at].find_last_where(it => it.slot == slot) else continue
+    @neighbors[at].before = before
+    @neighbors[before].after = at
+  }
+}
+
+// Whether `neighbor` is met by some other piece than this one.
+pub fn Draft.differs(self, neighbor: Size?, piece: Size) -> Bool {
+  neighbor is some(need) and @worn[need] is some(other) and other != piece
+}
+
+// Whether a piece is the one that's pinned and worn for a need, or else would do for it.
+pub fn Draft.may_wear(self, need: Size, piece: Size) -> Bool {
+  @worn[need] == piece or @choices[need].any(choice => choice.piece == piece)
+}
+
 pub fn Draft.is_pinned(self, need: Size) -> Bool { @needs[need].pin is not none }
 
 // Those who would have to give this piece up for it to serve `need`.
@@ -174,6 +207,8 @@ fn Draft.gain(self, need: Size, piece: Size) -> Int {
   dancer = @needs[need].slot.dancer
   var gain = reward_for_need_met
   if @was_worn_before(need, piece) { gain += reward_for_worn_before }
+  if @differs(@neighbors[need].before, piece) { gain -= cost_of_hurried_change }
+  if @differs(@neighbors[need].after, piece) { gain -= cost_of_hurried_change }
   if not @wearers[piece].any(other => @needs[other].slot.dancer == dancer) {
     gain -= cost_of_another_piece
     if not @wearers[piece].is_empty() { gain -= cost_of_sharing }
@@ -212,6 +247,11 @@ pub fn Draft.start_over(edit self, group: Size, set: Size?) {
 
 // Marks a moment that `rewind` can go back to.
 pub fn Draft.mark(self) -> Size { @journal.size }
+
+// The needs that have had a piece taken from them since a mark, whatever they have now.
+pub fn Draft.undressed_since(self, mark: Size) -> List<Size> {
+  @journal[mark..].filter_map(undo => if undo is :wore(need, some(_)) { need } else { none })
+}
 
 pub fn Draft.rewind(edit self, mark: Size) {
   while @journal.size > mark {

@@ -154,6 +154,14 @@ fn hurried_changes(company: Company, all: [Wearing]) -> Int {
   all.sum(a => all.count(b => a.piece != b.piece and follows_at_once(company, a, b)))
 }
 
+// Whether a pin that's held back has to match this, and so decides its set.
+fn waits_on_a_pin(company: Company, all: [Wearing], wearing: Wearing) -> Bool {
+  matched_slots(company, wearing.position).any(slots => {
+    slots.has(wearing.slot)
+      and slots.any(slot => company.show().pins.has(slot) and not all.any(it => it.slot == slot))
+  })
+}
+
 test "nobody changes in a hurry who could keep one piece on, with all else as it is" (seed: u32) {
   for company in small_worlds(seed) + [crowded_world(seed)] {
     all = wearings(company)
@@ -164,6 +172,7 @@ test "nobody changes in a hurry who could keep one piece on, with all else as it
           is some(next) {
         stretch.push(next)
         if stretch.all(it => it.piece == first.piece) { continue }
+        if stretch.any(it => waits_on_a_pin(company, all, it)) { continue }
 
         rest = all.filter(it => not stretch.has(it))
         for piece in pieces_for(company, first.slot) {

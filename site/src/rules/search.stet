@@ -10,6 +10,10 @@ const longest_chain = 40
 // A search takes a handful of rounds. This is so that no show can keep the page waiting for ever.
 const most_rounds = 50
 
+// The most dancers, one after another, who get a new piece for a whole run of dances so that the
+// first can keep theirs on.
+const longest_knock_on = 2
+
 // An attempt contests each piece once in each dance, and moves each group once.
 type Attempt { contested: Set<(Size, Size)> = Set(), moved: Set<Size> = Set() }
 
@@ -26,6 +30,7 @@ pub fn propose(pinned: Plan, dancers: Map<DancerId, Dancer>) -> List<PieceId?> {
   }
 
   if has_changed { refine(edit draft) }
+  avoid_hurried_changes(edit draft)
   draft.proposal()
 }
 
@@ -67,6 +72,96 @@ fn start_afresh(edit draft: Draft, groups: [Size]) -> Bool {
   is_better = draft.worn.count(piece => piece is none) < gaps_before
   if not is_better { draft.rewind(mark) }
   is_better
+}
+
+// This comes last, and takes no step that leaves anyone without, so filling gaps comes first.
+fn avoid_hurried_changes(edit draft: Draft) {
+  draft.mind_hurried_changes()
+  for round in 0..most_rounds {
+    before = copy draft.score
+    for need in 0..draft.needs.size { keep_on(edit draft, need, longest_knock_on) }
+    if round == 0 and draft.score == before { return }
+
+    // The pieces that were given up may be of use to others.
+    for group in 0..draft.groups.size {
+      (mark, score) = (draft.mark(), copy draft.score)
+      try_each_set(edit draft, group, may_displace: false)
+      for need in copy draft.groups[group].members { reclaim(edit draft, need) }
+      keep_if_better(edit draft, mark, score)
+    }
+
+    if draft.score == before { return }
+  }
+}
+
+fn keep_if_better(edit draft: Draft, mark: Size, score: Int) {
+  if draft.score <= score or leaves_without(draft, mark) { draft.rewind(mark) }
+}
+
+fn leaves_without(draft: Draft, mark: Size) -> Bool {
+  draft.undressed_since(mark).any(need => draft.worn[need] is none)
+}
+
+fn is_hurried_after(draft: Draft, need: Size) -> Bool {
+  draft.worn[need] is some(piece) and draft.differs(draft.neighbors[need].after, piece)
+}
+
+// Looks for one piece that a dancer could wear on both sides of a hurried change after `need`.
+fn keep_on(edit draft: Draft, need: Size, reach: Size) {
+  claim terminates
+  decreases reach
+
+  if reach == 0 or not is_hurried_after(draft, need) { return }
+  next = copy (draft.neighbors[need].after else return)
+  pieces = [need, next].filter_map(it => draft.worn[it]) + draft.choices[need].map(it => it.piece)
+  for may_displace in [false, true] {
+    for piece in Set.of(pieces) {
+      if not draft.may_wear(need, piece) or not draft.may_wear(next, piece) { continue }
+
+      (mark, score) = (draft.mark(), copy draft.score)
+      if wear_throughout(edit draft, need, piece, may_displace) {
+        for moved in Set.of(draft.undressed_since(mark)) {
+          keep_on(edit draft, moved, reach - 1)
+          if copy draft.neighbors[moved].before is some(it) { keep_on(edit draft, it, reach - 1) }
+        }
+      }
+
+      keep_if_better(edit draft, mark, score)
+    }
+
+    if not is_hurried_after(draft, need) { return }
+  }
+}
+
+// Gives a dancer one piece for as far each way from `need` as it can be had. Moving in one dance
+// alone would only move the change. Returns whether that did away with the one after `need`.
+fn wear_throughout(edit draft: Draft, need: Size, piece: Size, may_displace: Bool) -> Bool {
+  if not change_into(edit draft, need, piece, may_displace) { return false }
+  for is_forward in [true, false] {
+    var at = need
+    for _ in 0..draft.needs.size {
+      at = (if is_forward { draft.neighbors[at].after } else { draft.neighbors[at].before })
+        else break
+      if not change_into(edit draft, at, piece, may_displace) { break }
+    }
+
+    if is_hurried_after(draft, need) { return false }
+  }
+
+  true
+}
+
+// Meets a need with this piece, and the rest of its group from the same set, or changes nothing.
+fn change_into(edit draft: Draft, need: Size, piece: Size, may_displace: Bool) -> Bool {
+  if draft.worn[need] == piece { return true }
+  if not draft.may_wear(need, piece) { return false }
+
+  mark = draft.mark()
+  is_done = (may_displace or draft.rivals(need, piece).is_empty())
+    and win(edit draft, need, piece, may_displace)
+    and not leaves_without(draft, mark)
+  if not is_done { draft.rewind(mark) }
+  is_done
 }
 
 // What a dance would wear to fill the gap at `gap`, where that differs from the plan.
@@ -143,24 +238,28 @@ fn take_free_piece(edit draft: Draft, need: Size) -> ignorable Bool {
 
 // Wins back a piece that the dancer wore before, if the plan as a whole is better for it.
 fn reclaim(edit draft: Draft, need: Size) {
-  group = copy draft.group_of[need]
   for choice in draft.choices[need].filter(it => it.was_worn_before) {
     if draft.worn[need] is some(piece) and draft.was_worn_before(need, piece) { return }
 
-    set = copy draft.set_of[choice.piece]
-    if not draft.groups[group].sets.any(it => it is none or it == set) { continue }
-
     (mark, before) = (draft.mark(), copy draft.score)
-    if draft.groups[group].members.size > 1 and draft.groups[group].chosen != set {
-      draft.start_over(group, set)
-    }
-
-    draft.wear(need, none)
-    var attempt = Attempt { moved: Set.of([group]) }
-    is_won = attempt.contest(edit draft, need, choice.piece, longest_chain)
-    if is_won { fill(edit draft, group, may_displace: true) }
+    is_won = win(edit draft, need, choice.piece, may_displace: true)
     if not is_won or draft.score <= before { draft.rewind(mark) }
   }
+}
+
+// Takes a piece for a need, and moves its group to that set. If it fails, the caller has to rewind.
+fn win(edit draft: Draft, need: Size, piece: Size, may_displace: Bool) -> Bool {
+  (group, set) = (copy draft.group_of[need], copy draft.set_of[piece])
+  if not draft.groups[group].sets.any(it => it is none or it == set) { return false }
+  if draft.groups[group].members.size > 1 and draft.groups[group].chosen != set {
+    draft.start_over(group, set)
+  }
+
+  draft.wear(need, none)
+  var attempt = Attempt { moved: Set.of([group]) }
+  is_won = attempt.contest(edit draft, need, piece, longest_chain)
+  if is_won { fill(edit draft, group, may_displace) }
+  is_won
 }
 
 // Moves a dancer out of a shared piece in all of their dances at once, if that saves handovers.
