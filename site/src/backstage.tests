@@ -1,11 +1,11 @@
 // Reads the printed rack lists and the cue sheet back, for drawn companies.
-import test_tabs { BrowserTab, css, open_tab }
+import test_tabs { css }
 import ./clock
-import ./rules/backup
 import ./rules/company { Company }
 import ./rules/model { Wearing, seconds_between, seconds_for, seconds_to_spare, slots_in, wearings }
 import ./rules/worlds { mixed_world }
 import ./views/words
+import ./visit { open }
 
 with test_tabs
 
@@ -41,13 +41,6 @@ fn rushed_company(number: Size) -> Company {
   })
 
   rushed[number]
-}
-
-pub fn open(company: Company, address: Str) -> BrowserTab {
-  tab = open_tab(address)
-  tab.store(:unsent, "wardrobe", backup.write(company.register))
-  tab.reload()
-  tab
 }
 
 fn name_of(company: Company, it: Wearing) -> Text { company.register.dancers[it.slot.dancer].name }

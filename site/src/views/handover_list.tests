@@ -1,8 +1,8 @@
 import test_tabs { css, open_tab }
-import ../backstage { open }
 import ../rules/backup
 import ../rules/company { Company }
 import ../rules/wardrobe { Costume, Kind, Piece }
+import ../visit { open }
 
 with test_tabs
 
