@@ -2,7 +2,9 @@
 import test_tabs { css }
 import ./clock
 import ./rules/company { Company }
-import ./rules/model { Wearing, seconds_between, seconds_for, seconds_to_spare, slots_in, wearings }
+import ./rules/model {
+  Wearing, seconds_between, seconds_for, seconds_to_spare, slots_in, suits, wearings,
+}
 import ./rules/worlds { mixed_world }
 import ./views/words
 import ./visit { open }
@@ -29,6 +31,16 @@ fn busy_company(number: Size) -> Company {
   busy[number]
 }
 
+// The first few companies that wear pieces with every sort of thing wrong.
+fn doubtful_company(number: Size) -> Company {
+  doubtful = List.filled_by(100, seed => mixed_world(u32(seed))).filter(company => {
+    reasons = wearings(company).map(it => reasons_for(company, it)).join(" ")
+    ["repair", "costume", " cm "].all(word => reasons.contains(word))
+  })
+
+  doubtful[number]
+}
+
 fn spare_in(company: Company, pass: Pass) -> Int {
   seconds_to_spare(company, pass.from.position, pass.to)
 }
@@ -47,8 +59,42 @@ fn name_of(company: Company, it: Wearing) -> Text { company.register.dancers[it.
 
 fn title_of(company: Company, it: Wearing) -> Text { company.show().dances[it.position].title }
 
+// All that's wrong with a piece, as its rack list puts it.
+fn reasons_for(company: Company, it: Wearing) -> Text {
+  piece = company.register.pieces[it.piece]
+  body = company.register.dancers[it.slot.dancer].body
+  var sizes = List<(Int, Text)>(), unmeasured = List<Text>()
+  for measure, span in piece.ranges {
+    size = body.get(measure) else {
+      unmeasured.push("{name_of(company, it)} has no {measure.name} measurement.")
+      continue
+    }
+
+    (small, large) = if measure == :height {
+      ("short", "long")
+    } else {
+      ("tight at the {measure.name}", "loose at the {measure.name}")
+    }
+
+    if size > span.high { sizes.push((size - span.high, "too {small}")) }
+    if size < span.low { sizes.push((span.low - size, "too {large}")) }
+  }
+
+  var sentences = List<Text>()
+  misfits = sizes.sorted_by(size => -size.0).map(((cm, how)) => "{cm} cm {how}")
+  if not misfits.is_empty() { sentences.push("It's {words.listed(misfits)}.") }
+  if not piece.costumes.has(it.slot.costume) { sentences.push("It's no longer in the costume.") }
+  sentences += unmeasured
+  if piece.is_in_repair { sentences.push("It's in repair.") }
+  sentences.join(" ")
+}
+
 fn line_for(company: Company, wearing: Wearing) -> Text {
   var line: Text = "{company.register.pieces[wearing.piece].tag} White {wearing.slot.kind.name}"
+  if not suits(company, wearing.slot, wearing.piece) {
+    line.add(" Check: {reasons_for(company, wearing)}")
+  }
+
   for pass in passes(company) {
     if pass.to == wearing { line.add(" Get it from {name_of(company, pass.from)}") }
     if pass.from == wearing {
@@ -61,7 +107,8 @@ fn line_for(company: Company, wearing: Wearing) -> Text {
 
 test "each dancer's card says what hangs, what to wear or go without, and whom to meet" {
   set_time_limit(120s)
-  company = busy_company(each(0..3))
+  number = each(0..3)
+  company = if each(false, true) { doubtful_company(number) } else { busy_company(number) }
   (tab, all) = (open(company, "/?tab=racks"), wearings(company))
   for id, dancer in company.register.dancers {
     card = ".rack[aria-label='{dancer.name}']"
@@ -82,6 +129,9 @@ test "each dancer's card says what hangs, what to wear or go without, and whom t
 
     expect tab.texts(css("{card} .items li")) == lines
   }
+
+  // Each line that's missing a piece or has a mark is counted on the Gaps tab.
+  expect tab.is_visible("Gaps {tab.count(css(".items li:has(.danger)"))}")
 }
 
 test "the cue sheet has a row for each handover, in the order that they're due" {

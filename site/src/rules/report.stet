@@ -5,7 +5,7 @@ import ./handovers { Handover, is_cue_sheet }
 import ./needs { can_share, must_match }
 import ./plan { Plan, are_at_odds }
 import ./planner
-import ./promises { are_matched, clash, leaves_time }
+import ./promises { are_matched, clash, leaves_time, suits }
 import ./racks { Outfit, Rack, are_outfits }
 import ./register { Register }
 import ./rushes { Cue, Rush, has_true_spare, is_rush, is_timed }
@@ -126,6 +126,11 @@ pub fn Report.pin_in_the_way(self, at: Size, id: PieceId) -> Size? {
 
 // The pins that are honored, though the piece doesn't fit or is in repair.
 pub fn Report.doubtful_pins(self) -> List<Size> {
+  // Nothing that's worn is in repair, the wrong size or of another costume without being listed.
+  claim every at, need in @plan.needs {
+    result.has(at) == (@plan.given[at] is some(id) and not suits(@register, need.slot, id))
+  }
+
   var found = List<Size>()
   for at, need in @plan.needs {
     pin = need.pin else continue

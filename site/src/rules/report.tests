@@ -1,6 +1,6 @@
 // Judges what the dancers and the keeper are told, on drawn companies, by the model's own terms.
 import ./company { Company }
-import ./model { Wearing, pieces_for, seconds_between, seconds_for, slots_in, suits, wearings }
+import ./model { Wearing, pieces_for, seconds_between, seconds_for, slots_in, wearings }
 import ./racks { Change }
 import ./wardrobe { CostumeId, Kind }
 import ./worlds { small_worlds }
@@ -172,17 +172,10 @@ test "the reasons that are given for a gap are true" (seed: u32) {
   }
 }
 
-test "just the pins that are worn but don't fit, or are in repair, are to be checked" (seed: u32) {
+test "just the pieces that are worn but don't suit their place are to be checked" (seed: u32) {
   for company in small_worlds(seed) {
     found = report_of(company)
-
-    // The costume isn't looked at, so each piece is put in all of them.
-    var lenient = copy company
-    for _, edit piece in lenient.register.pieces {
-      piece.costumes = company.register.costumes.keys()
-    }
-
     expect found.doubtful_pins().map(at => found.plan.needs[at].slot)
-      == wearings(company).filter(it => not suits(lenient, it.slot, it.piece)).map(it => it.slot)
+      == wearings(company).filter(it => not model.suits(company, it.slot, it.piece)).map(it => it.slot)
   }
 }
