@@ -38,8 +38,14 @@ pub fn fits(ranges: Ranges, body: Body) -> Bool {
 pub type Misfit = unmeasured(Measure) | off(measure: Measure, excess: Int)
 
 pub fn misfits(ranges: Ranges, body: Body) -> List<Misfit> {
+  claim result.is_empty() == fits(ranges, body)
+
   var found = List<Misfit>()
   for measure, span in ranges {
+    invariant found.is_empty() == every done, it in ranges {
+      _rest.has(done) or (body.get(done) is some(size) and it.low <= size <= it.high)
+    }
+
     match body.get(measure).map(size => span.excess(size)) {
       none => found.push(:unmeasured(measure))
       some(0) => {}

@@ -1,8 +1,9 @@
 // The needs that a plan leaves open, and what stands in the way of each.
 import ./fit { Misfit }
-import ./needs { can_share, is_for, time_between }
+import ./needs { Need, can_share, is_for, time_between }
 import ./plan { Plan }
-import ./wardrobe { PieceId }
+import ./promises { takes_in }
+import ./wardrobe { Piece, PieceId }
 
 // Why a piece can't be given for a need. `other` is the place in the plan of the need in the way.
 pub type Obstacle =
@@ -11,6 +12,7 @@ pub type Obstacle =
   | on_stage(other: Size)
   | in_repair
   | misfit(Misfit)
+  | other_costume
 
 // The higher this is, the less hope there is of getting past the obstacle.
 fn Obstacle.weight(self) -> (Int, Int) {
@@ -21,6 +23,7 @@ fn Obstacle.weight(self) -> (Int, Int) {
     :on_stage(_) => (4, 0)
     :other_set(_) => (5, 0)
     :misfit(:off(_, excess)) => (6, excess.abs())
+    :other_costume => (7, 0)
   }
 }
 
@@ -28,16 +31,28 @@ fn Obstacle.weight(self) -> (Int, Int) {
 pub fn Obstacle.rival(self) -> Size? {
   match self {
     :too_quick(other, _, _) | :other_set(other) | :on_stage(other) => other
-    :in_repair | :misfit(_) => none
+    :in_repair | :misfit(_) | :other_costume => none
   }
+}
+
+// What's wrong with a piece itself for a need, whoever else wants it, with the worst first.
+pub fn flaws(need: Need, piece: Piece) -> List<Obstacle> {
+  claim result.is_empty() == need.accepts(piece)
+  claim result.has(:in_repair) == piece.is_in_repair
+  claim result.has(:other_costume) != is_for(piece, need.slot)
+  claim result.any(it => it is :misfit(_)) != takes_in(piece.ranges, need.body)
+
+  var found = fit.misfits(piece.ranges, need.body).map(misfit => Obstacle.misfit(misfit))
+  if piece.is_in_repair { found.push(:in_repair) }
+  if not is_for(piece, need.slot) { found.push(:other_costume) }
+  found.sort_with((a, b) => a.weight() > b.weight())
+  found
 }
 
 // All that keeps a piece from the need at `at`, with the worst first.
 pub fn obstacles(plan: Plan, at: Size, id: PieceId) -> List<Obstacle> {
-  (need, piece) = (plan.needs[at], plan.pieces[id])
-  var found = fit.misfits(piece.ranges, need.body).map(misfit => Obstacle.misfit(misfit))
-  if piece.is_in_repair { found.push(:in_repair) }
-
+  need = plan.needs[at]
+  var found = flaws(need, plan.pieces[id])
   for other, rival in plan.needs {
     if not plan.blocks(other, at, id) { continue }
     if plan.given[other] != id or can_share(need, rival) {

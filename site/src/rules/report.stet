@@ -1,8 +1,8 @@
 // A show's plan, with all that the page reads from it.
 import ./alterations { suggest }
-import ./gaps { Gap }
+import ./gaps { Gap, Obstacle }
 import ./handovers { Handover, is_cue_sheet }
-import ./needs { can_share, must_match }
+import ./needs { can_share, is_faithful, must_match }
 import ./plan { Plan, are_at_odds }
 import ./planner
 import ./promises { are_matched, clash, leaves_time, suits }
@@ -124,7 +124,20 @@ pub fn Report.pin_in_the_way(self, at: Size, id: PieceId) -> Size? {
   none
 }
 
-// The pins that are honored, though the piece doesn't fit or is in repair.
+// What's wrong with the piece that's worn at `at`. The page never chooses one that has a flaw.
+pub fn Report.flaws_at(self, at: Size) -> List<Obstacle> {
+  require at < @plan.needs.size
+  claim result.is_empty()
+    != (@plan.given[at] is some(id) and not suits(@register, @plan.needs[at].slot, id))
+
+  id = @plan.given[at] else return []
+  (need, piece) = (@plan.needs[at], @plan.pieces[id])
+  prove is_faithful(need, @register, @show) and @register.pieces.get(id) == piece
+  prove need.accepts(piece) == suits(@register, need.slot, id)
+  gaps.flaws(need, piece)
+}
+
+// The pins that are honored, though the piece is in repair, doesn't fit or isn't of the costume.
 pub fn Report.doubtful_pins(self) -> List<Size> {
   // Nothing that's worn is in repair, the wrong size or of another costume without being listed.
   claim every at, need in @plan.needs {
@@ -132,9 +145,8 @@ pub fn Report.doubtful_pins(self) -> List<Size> {
   }
 
   var found = List<Size>()
-  for at, need in @plan.needs {
-    pin = need.pin else continue
-    if @plan.given[at] == pin and not gaps.obstacles(@plan, at, pin).is_empty() { found.push(at) }
+  for at in 0..@plan.needs.size {
+    if not @flaws_at(at).is_empty() { found.push(at) }
   }
 
   found

@@ -160,6 +160,7 @@ test "the reasons that are given for a gap are true" (seed: u32) {
         )
         expect match obstacle {
           :in_repair => piece.is_in_repair
+          :other_costume => not piece.costumes.has(slot.costume)
           :misfit(:unmeasured(measure)) => piece.ranges.has(measure) and not body.has(measure)
           :misfit(:off(measure, excess)) => body[measure] - excess
             == if excess > 0 { piece.ranges[measure].high } else { piece.ranges[measure].low }
@@ -176,6 +177,8 @@ test "just the pieces that are worn but don't suit their place are to be checked
   for company in small_worlds(seed) {
     found = report_of(company)
     expect found.doubtful_pins().map(at => found.plan.needs[at].slot)
-      == wearings(company).filter(it => not model.suits(company, it.slot, it.piece)).map(it => it.slot)
+      == wearings(company)
+        .filter(it => not model.suits(company, it.slot, it.piece))
+        .map(it => it.slot)
   }
 }

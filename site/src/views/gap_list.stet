@@ -11,8 +11,8 @@ pub view Gaps() {
 
   <div class="columns halves">
     <div class="stack">
-      <h2>"Still without"</h2>
-      if store.report.gaps.is_empty() {
+      if @doubtful.is_empty() or not store.report.gaps.is_empty() { <h2>"Still without"</h2> }
+      if @doubtful.is_empty() and store.report.gaps.is_empty() {
         <p class="empty">
           <Icon name={icons.party_popper}/>"Everyone has every piece that they need."
         </p>
@@ -30,7 +30,7 @@ pub view Gaps() {
             <Problem
               at={at}
               headline="wears {store.register.pieces[id].tag}"
-              reason={words.explain(at, gaps.obstacles(store.report.plan, at, id))}
+              reason={words.explain(at, store.report.flaws_at(at))}
             />
           }
         </ul>

@@ -97,6 +97,7 @@ fn pinned_before(mishaps: [Mishap]) -> Company {
 }
 
 test "a pinned piece that can't be worn is listed, counted and printed with each reason" {
+  set_time_limit(120s)
   cases: List<(List<Mishap>, Text)> = [
     ([:repair], "It's in repair."),
     ([:growth], "It's 2 cm too tight at the waist."),

@@ -12,6 +12,7 @@ ul, li, p { margin: 0; padding: 0; list-style: none; }
 .entrance { display: grid; grid-template-columns: 3.75rem 1fr; gap: 0.85rem; align-items: start; margin-top: 0.9rem; }
 .portrait { padding: 0.3rem 0.2rem; border-radius: var(--radius); background: #3a1a55; print-color-adjust: exact; }
 .items, .rushed { font-size: 0.85rem; line-height: 1.45; }
+.flaws { display: block; padding-inline-start: 0.6em; border-inline-start: 2px solid; }
 .pass { display: block; padding-inline-start: 0.6em; border-inline-start: 2px solid #12a0a8; color: var(--muted-foreground); }
 
 @media print {

@@ -69,9 +69,14 @@ view EntranceNotes(entrance: Entrance) {
 }
 
 view Item(at: Size) {
+  flaws = store.report.flaws_at(at)
+
   <li>
     if store.report.piece_at(at) is some(piece) {
       <b>{piece.tag}</b>" {words.look_of(piece)}"
+      if not flaws.is_empty() {
+        <strong class="danger flaws">"Check: {words.explain(at, flaws)}"</strong>
+      }
     } else {
       <strong class="danger">"No {words.kind_at(at)}"</strong>
     }

@@ -63,7 +63,7 @@ view ShowScreen(edit tab: Tab = :program) at "/" in Layout {
 
 fn problems_in(tab: Tab) -> Int {
   match tab {
-    :gaps => store.report.gaps.size
+    :gaps => store.report.gaps.size + store.report.doubtful_pins().size
     :handovers => store.report.too_quick.size + store.report.rushes.size
     :program | :racks => 0
   }

@@ -45,6 +45,7 @@ pub fn explain(at: Size, obstacles: [Obstacle]) -> Text {
       :misfit(:unmeasured(measure)) =>
         sentences.push("{dancer_at(at)} has no {measure.name} measurement.")
       :in_repair => sentences.push("It's in repair.")
+      :other_costume => sentences.push("It's no longer in the costume.")
       :on_stage(other) => sentences.push("{dancer_at(other)} has it in this dance.")
       :too_quick(other, seconds, needed) => sentences.push(
         "{dancer_at(other)} has it in {dance_at(other)}, which leaves {clock.write(seconds)} for a handover that takes {clock.write(needed)}."
