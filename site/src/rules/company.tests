@@ -1,8 +1,12 @@
 // A small company that tests can build up a line at a time.
+import time
 import ./fit { Body, Measure, Ranges, Span }
 import ./register { Register }
 import ./show { Dance, DanceId, Length, Seconds, Show, ShowId, Slot }
 import ./wardrobe { Costume, CostumeId, Dancer, DancerId, Kind, Piece, PieceId }
+
+// The day on which a test's clock starts.
+pub const today = time.Date { year: 2027, month: 3, day: 1 }
 
 pub data Company { register: Register, show_id: ShowId, costume: CostumeId }
 
@@ -84,4 +88,14 @@ pub fn Company.titled(
 pub fn Company.pin(edit self, dance: DanceId, dancer: DancerId, piece: PieceId) {
   kind = @register.pieces.get(piece)?.kind else panic("no such piece")
   @register.shows[@show_id].pins[Slot { dance, dancer, costume: @costume, kind }] = piece
+}
+
+// Puts the show aside with this name and date, and opens a new one that has no dances.
+pub fn Company.start_another_show(edit self, name: Str, date: time.Date? = none) {
+  @register.change_show(@show_id, show => {
+    show.name = name
+    show.date = date
+  })
+
+  @show_id = @register.put_show(Show { name: "Feria" })
 }
