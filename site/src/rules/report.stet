@@ -1,4 +1,5 @@
 // A show's plan, with all that the page reads from it.
+import time
 import ./alterations { suggest }
 import ./gaps { Gap, Obstacle }
 import ./handovers { Handover, is_cue_sheet }
@@ -11,7 +12,8 @@ import ./register { Register }
 import ./rushes { Cue, Rush, has_true_spare, is_rush, is_timed }
 import ./show { Show }
 import ./wardrobe { DancerId, Piece, PieceId }
-import ./worklist { Alteration }
+import ./warnings { Pin, Ticket, is_spoiled }
+import ./worklist { with_sewn }
 
 pub type Report {
   pub readonly register: Register,
@@ -83,7 +85,15 @@ pub fn report_on(register: Register, show: Show) -> Report {
 pub fn Report.rack_for(self, dancer: DancerId) -> Rack? { racks.rack_for(@plan, @outfits, dancer) }
 
 // These take many plans to find, so they're only looked for when they're asked for.
-pub fn Report.alterations(self) -> List<Alteration> { suggest(@register, @show, @plan) }
+pub fn Report.tickets(self, today: time.Date) -> List<Ticket> {
+  // No ticket spoils a pin in a show that's still to come without saying so, and just once.
+  claim every ticket in result {
+    spec sewn = with_sewn(@register, ticket.alteration.pieces)
+    every pin: Pin { ticket.spoils.count(it => it == pin) == Int(is_spoiled(@register, sewn, today, pin)) }
+  }
+
+  suggest(@register, @show, @plan).map(alteration => Ticket { alteration, spoils: [] })
+}
 
 pub fn Report.piece_at(self, at: Size) -> read Piece? { @plan.pieces.get(try @plan.given[at]) }
 

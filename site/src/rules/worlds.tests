@@ -136,6 +136,22 @@ pub fn fitted_world(seed: u32) -> Company {
   company
 }
 
+// Six dancers and six skirts that fit few of them, with enough allowance for several tickets.
+pub fn world_to_sew(seed: u32) -> Company {
+  var rng = random.new(seed), company = Company()
+  for number in 0..6 {
+    low = 60 + rng.below(12)
+    company.piece("Skirt {number}", low, low + rng.below(8), allowance: rng.below(6))
+  }
+
+  dancers = List.filled_by(6, number => company.dancer("Dancer {number}", 60 + rng.below(18)))
+  for _ in 0..3 {
+    company.dance(dancers.filter(_ => rng.below(2) == 0), pause: [30, 600][rng.below(2)])
+  }
+
+  company
+}
+
 // A company with all that the others leave out: several costumes that share pieces, any kind of
 // piece, every measurement, some of them missing, repairs, and its own lengths and changing times.
 pub fn mixed_world(seed: u32) -> Company {

@@ -1,10 +1,13 @@
 // The alterations, as tickets for whoever does the sewing.
 import icons { Icon }
+import locale
+import time
 import worker
 import widgets/toasts
 import ../rules/fit { Measure }
 import ../rules/report as reports { Report }
 import ../rules/sewing
+import ../rules/warnings { Ticket }
 import ../rules/worklist { Alteration }
 import ../store
 import ./swatch { Swatch }
@@ -12,7 +15,11 @@ import ./words
 
 // Tickets are only shown beside the plan that they were found for. They're none if the search
 // couldn't be loaded.
-data Findings { report: Report, tickets: List<Alteration>? }
+data Findings { report: Report, tickets: List<Ticket>? }
+
+fn local_today() -> time.Date {
+  locale.local_date(Clock.now()) else panic("a device knows its own time zone")
+}
 
 pub view Tickets() {
   var findings: Findings? = none
@@ -23,8 +30,8 @@ pub view Tickets() {
     run while not store.report.gaps.is_empty()
     restart on store.report
 
-    report = copy store.report
-    tickets = await worker.run(() => report.alterations())
+    (report, today) = (copy store.report, local_today())
+    tickets = await worker.run(() => report.tickets(today))
     @findings = Findings { report, tickets }
   }
 
@@ -44,7 +51,7 @@ pub view Tickets() {
   </div>
 }
 
-view TicketList(tickets: [Alteration]) {
+view TicketList(tickets: [Ticket]) {
   if tickets.is_empty() {
     <p class="empty">"No alteration was found that would fill a gap."</p>
     return
@@ -52,12 +59,13 @@ view TicketList(tickets: [Alteration]) {
   <p class="muted">
     "Done in this order, each fills the gaps that it names and opens none in this show."
   </p>
-  for alteration in tickets key alteration.pieces[0].id {
-    <Ticket alteration={alteration}/>
+  for ticket in tickets key ticket.alteration.pieces[0].id {
+    <TicketCard ticket={ticket}/>
   }
 }
 
-view Ticket(alteration: Alteration) {
+view TicketCard(ticket: Ticket) {
+  alteration = ticket.alteration
   tags = words.listed(alteration.pieces.map(it => it.before.tag))
 
   <div class="card stack ticket">
