@@ -1,4 +1,5 @@
 import ./rules/alterations
+import ./rules/company as companies { today }
 import ./rules/report
 
 // Renata's waist is 83, and the largest skirts go to 80. La Bruja wears three of the four rebozos,
@@ -19,7 +20,7 @@ test "the gala has the problems that it's meant to show" {
       "6: Renata Plascencia, rebozo",
     ]
   expect found.too_quick.map(it => it.spare()) == [-15]
-  expect alterations.suggest(register, gala, found.plan)
+  expect alterations.suggest(register, gala, found.plan, today)
       .map(ticket => ticket.pieces.map(it => it.after.tag))
     == [["JF-6"], ["MF-3"]]
 }

@@ -1,4 +1,5 @@
 // Looks for alterations that would fill a show's gaps. It only proposes, and a Worklist decides.
+import time
 import ./fit { fits }
 import ./gaps { Candidate }
 import ./needs { Need, is_for, matched_with, must_match }
@@ -8,6 +9,7 @@ import ./register { Register }
 import ./sewing { Sewing, altered_for, sewing_for }
 import ./show { Show }
 import ./wardrobe { Piece, PieceId }
+import ./warnings
 import ./worklist { Alteration, Worklist, are_distinct, is_sound, keeps_its_word, with_sewn }
 
 const longest_list = 8
@@ -28,9 +30,9 @@ data Idea { gap: Size, pieces: List<Sewing>, doubt: (Int, Int) }
 data Trial { pieces: List<Sewing>, listed: Size, fills: List<Size> }
 
 // The list so far, and all that has been tried for it.
-type Workroom { list: Worklist, trials: List<Trial> = [] }
+type Workroom { list: Worklist, today: time.Date, trials: List<Trial> = [] }
 
-pub fn suggest(register: Register, show: Show, plan: Plan) -> List<Alteration> {
+pub fn suggest(register: Register, show: Show, plan: Plan, today: time.Date) -> List<Alteration> {
   proved require planner.is_plan_for(plan, register, show)
   claim terminates
   claim result.size <= 8
@@ -45,28 +47,65 @@ pub fn suggest(register: Register, show: Show, plan: Plan) -> List<Alteration> {
 
   claim are_distinct(result.flat_map(ticket => ticket.pieces))
 
-  var room = Workroom { list: Worklist(register, show, plan) }
-  for idea in ideas_for(plan) {
+  var room = Workroom { list: Worklist(register, show, plan), today }
+  for idea in ideas_for(plan, open_gaps(plan)) {
     if room.list.tickets.size == longest_list or room.trials.size == most_single_trials { break }
     if room.list.plan.given[idea.gap] is not none or room.is_listed(idea) or room.was_tried(idea) {
       continue
     }
 
-    if not room.filled_by(idea.pieces).is_empty() { room.list.offer(idea.pieces) }
+    if not room.filled_by(idea.pieces).is_empty() { room.offer(idea.pieces) }
   }
 
   for _ in room.list.tickets.size..longest_list {
     pieces = room.next_for_outfit() else break
-    if not room.list.offer(pieces) { break }
+    if not room.offer(pieces) { break }
   }
 
   room.list.tickets
 }
 
+// Returns whether the list grew. A single piece that would spoil a pin gives way to those that
+// wouldn't, and is only listed for the gaps that they leave.
+fn Workroom.offer(edit self, pieces: [Sewing]) -> ignorable Bool {
+  claim @list.tickets.size <= max(old @list.tickets.size, longest_list)
+
+  listed = copy @list.tickets.size
+  may_give_way = pieces.size == 1 and @spoils_other_show(pieces)
+  for size in listed..longest_list {
+    invariant @list.tickets.size == size
+
+    if may_give_way and @offer_in_place_of(pieces) { continue }
+    @list.offer(pieces)
+    break
+  }
+
+  @list.tickets.size > listed
+}
+
+// Lists a harmless single piece for any of the same gaps. These tries don't count as trials, so
+// that a pin in another show never costs a later gap its ticket.
+fn Workroom.offer_in_place_of(edit self, pieces: [Sewing]) -> Bool {
+  fills = @list.filled_by(pieces)
+  from_outfits = outfit_ideas(@list.plan, fills).sorted_by(idea => idea.doubt)
+  for idea in ideas_for(@list.plan, fills) + from_outfits {
+    if idea.pieces.size > 1 or @is_listed(idea) or @spoils_other_show(idea.pieces) { continue }
+    if @list.filled_by(idea.pieces).any(gap => fills.has(gap)) and @list.offer(idea.pieces) {
+      return true
+    }
+  }
+
+  false
+}
+
+fn Workroom.spoils_other_show(self, pieces: [Sewing]) -> Bool {
+  not warnings.spoiled_pins(@list.register, with_sewn(@list.register, pieces), @today).is_empty()
+}
+
 // The next pieces to list, found by thinking of each dancer's matching pieces together.
 fn Workroom.next_for_outfit(edit self) -> List<Sewing>? {
   // An idea that failed before the latest ticket may work now, but new ones go first.
-  ideas = outfit_ideas(@list.plan)
+  ideas = outfit_ideas(@list.plan, open_gaps(@list.plan))
     .filter(idea => not @is_listed(idea))
     .sorted_by(idea => (@was_tried(idea), idea.doubt))
 
@@ -145,8 +184,8 @@ fn open_gaps(plan: Plan) -> List<Size> {
 }
 
 // Ideas for altering a single piece.
-fn ideas_for(plan: Plan) -> List<Idea> {
-  ideas = open_gaps(plan).flat_map(gap => {
+fn ideas_for(plan: Plan, open: [Size]) -> List<Idea> {
+  ideas = open.flat_map(gap => {
     candidates = gaps.candidates(plan, gap)
     ideas_to_fit(plan, gap, gap, candidates) + ideas_to_free(plan, gap, candidates)
   })
@@ -170,8 +209,8 @@ fn ideas_to_free(plan: Plan, gap: Size, candidates: [Candidate]) -> List<Idea> {
 }
 
 // Ideas for dressing a dancer who has a gap from one set, by sewing any of its pieces for them.
-fn outfit_ideas(plan: Plan) -> List<Idea> {
-  open_gaps(plan).flat_map(gap => {
+fn outfit_ideas(plan: Plan, open: [Size]) -> List<Idea> {
+  open.flat_map(gap => {
     dancer = plan.needs[gap].slot.dancer
     outfit = matched_with(plan.needs, gap).filter(at => plan.needs[at].slot.dancer == dancer)
     if outfit.size < 2 { return [] }

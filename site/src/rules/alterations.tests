@@ -1,9 +1,9 @@
-import ./company { Company }
+import ./company { Company, today }
 import ./wardrobe { Costume, DancerId, Kind }
 import ./worlds { mixed_world, world, world_of_sets }
 
 fn suggested(company: Company) -> List<Alteration> {
-  suggest(company.register, company.show(), planner.plan_show(company.register, company.show()))
+  suggest(company.register, company.show(), plan_of(company), today)
 }
 
 fn tickets(company: Company) -> List<Text> {
@@ -110,6 +110,49 @@ test "a late trial isn't put off by the gaps in another costume" {
   company.costume = company.register.put_costume(Costume { name: "Veracruz", kinds: [:dress] })
   company.dance(company.register.dancers.keys())
   expect tickets(company) == List.filled(8, "blouse by 1, skirt by 1")
+}
+
+// Puts a dancer with this waist in a piece in another show, before the test's own has any dances.
+fn pin_elsewhere(edit company: Company, piece: PieceId, waist: Int) {
+  dancer = company.dancer("Pinned", waist)
+  company.pin(company.dance([dancer]), dancer, piece)
+  company.start_another_show("Gala")
+}
+
+test "a piece that spoils a pin is still offered, however many harmless ones are of no use" {
+  var company = Company()
+  pin_elsewhere(edit company, company.piece("pinned", 64, 72, allowance: 4), 64)
+  line = List.filled_by(30, number => {
+    company.piece("worn", 74, 80, allowance: 4)
+    company.dancer("Dancer {number}", 80)
+  })
+
+  company.dance(line + [company.dancer("Bea", 73)])
+  expect tickets(company) == ["pinned by 1"]
+}
+
+test "a piece that spoils a pin is only offered for the gaps that harmless ones leave" {
+  var company = Company()
+  pin_elsewhere(edit company, company.piece("pinned", 76, 84, allowance: 4), 84)
+  company.piece("for Bea", 68, 69, allowance: 4)
+  has_third = each(false, true)
+  if has_third { company.piece("for Cata", 79, 79, allowance: 4) }
+  for (name, waist) in [("Bea", 73), ("Cata", 75)] {
+    company.dance([company.dancer(name, waist)], pause: 600)
+  }
+
+  expect tickets(company).sorted()
+    == ["for Bea by 4", if has_third { "for Cata by -4" } else { "pinned by -1" }]
+}
+
+test "a harmless blouse that gets her into a skirt is preferred to a skirt that spoils a pin" {
+  var company = matching([:blouse, :skirt])
+  company.piece("azul blouse", 60, 80, kind: :blouse, set: "Azul")
+  pin_elsewhere(edit company, company.piece("azul skirt", 60, 69, set: "Azul", allowance: 4), 60)
+  company.piece("verde blouse", 60, 67, kind: :blouse, set: "Verde", allowance: 3)
+  company.piece("verde skirt", 66, 70, set: "Verde")
+  company.dance([company.dancer("Bea", 70)])
+  expect tickets(company) == ["verde blouse by 3"]
 }
 
 test "doing the list in order fills just the gaps that it says" (seed: u32) {

@@ -86,13 +86,21 @@ pub fn Report.rack_for(self, dancer: DancerId) -> Rack? { racks.rack_for(@plan, 
 
 // These take many plans to find, so they're only looked for when they're asked for.
 pub fn Report.tickets(self, today: time.Date) -> List<Ticket> {
-  // No ticket spoils a pin in a show that's still to come without saying so, and just once.
+  // No ticket spoils a pin in a show that's still to come without saying so.
   claim every ticket in result {
     spec sewn = with_sewn(@register, ticket.alteration.pieces)
-    every pin: Pin { ticket.spoils.count(it => it == pin) == Int(is_spoiled(@register, sewn, today, pin)) }
+    every pin: Pin {
+      ticket.spoils.has(pin) == is_spoiled(@register, sewn, today, pin)
+    }
   }
 
-  suggest(@register, @show, @plan).map(alteration => Ticket { alteration, spoils: [] })
+  var tickets = List<Ticket>()
+  for alteration in suggest(@register, @show, @plan, today) {
+    sewn = with_sewn(copy @register, alteration.pieces)
+    tickets.push(Ticket { alteration, spoils: warnings.spoiled_pins(@register, sewn, today) })
+  }
+
+  tickets
 }
 
 pub fn Report.piece_at(self, at: Size) -> read Piece? { @plan.pieces.get(try @plan.given[at]) }

@@ -1,5 +1,6 @@
 // What a ticket would cost other dancers, if it were marked as done now.
 import time
+import ./fit { fits }
 import ./promises { takes_in }
 import ./register { Register }
 import ./show { Show, ShowId, Slot }
@@ -9,7 +10,7 @@ import ./worklist { Alteration }
 // A dancer who's pinned to a piece in a show, in however many of its dances.
 pub data Pin { piece: PieceId, dancer: DancerId, show: ShowId }
 
-pub data Ticket { alteration: Alteration, spoils: List<Pin> }
+pub data Ticket { alteration: Alteration, spoils: Set<Pin> }
 
 // Whether a slot's dancer is in that dance's cast, in a costume that has such a piece.
 spec fn is_cast(register: Register, show: Show, slot: Slot) -> Bool {
@@ -33,4 +34,56 @@ pub spec fn is_spoiled(before: Register, after: Register, today: time.Date, pin:
     and any slot, id in show.pins {
       id == pin.piece and slot.dancer == pin.dancer and is_cast(before, show, slot)
     }
+}
+
+// The pins that sewing would spoil, where `after` is the register once it's done.
+pub fn spoiled_pins(before: Register, after: Register, today: time.Date) -> Set<Pin> {
+  claim every pin: Pin { result.has(pin) == is_spoiled(before, after, today, pin) }
+
+  var found = Set<Pin>()
+  for show_id, show in before.shows {
+    invariant every pin: Pin {
+      found.has(pin) == (not _rest.has(pin.show) and is_spoiled(before, after, today, pin))
+    }
+
+    if show.date is some(day) and day < today { continue }
+    spec earlier = found
+    for slot, piece in show.pins {
+      invariant every pin: Pin {
+        found.has(pin)
+          == (earlier.has(pin)
+            or (pin.show == show_id
+              and stops_fitting(before, after, pin.dancer, pin.piece)
+              and any done, id in show.pins {
+                not _rest.has(done)
+                  and id == pin.piece
+                  and done.dancer == pin.dancer
+                  and is_cast(before, show, done)
+              }))
+      }
+
+      if stops_fitting(before, after, slot.dancer, piece) and applies(before, show, slot) {
+        found.add(Pin { piece, dancer: slot.dancer, show: show_id })
+      }
+    }
+  }
+
+  found
+}
+
+fn stops_fitting(before: Register, after: Register, dancer: DancerId, id: PieceId) -> Bool {
+  body = before.dancers.get(dancer)?.body else return false
+  before.pieces.get(id) is some(piece)
+    and after.pieces.get(id) is some(sewn)
+    and fits(piece.ranges, body)
+    and not fits(sewn.ranges, body)
+}
+
+// A pin is kept for someone who's taken out of the cast, but nobody is going to wear it.
+fn applies(register: Register, show: Show, slot: Slot) -> Bool {
+  claim result == is_cast(register, show, slot)
+
+  show.dances.any(dance => dance.id == slot.dance and dance.cast.get(slot.dancer) == slot.costume)
+    and register.costumes.get(slot.costume) is some(costume)
+    and costume.kinds.has(slot.kind)
 }

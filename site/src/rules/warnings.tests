@@ -99,7 +99,7 @@ fn has_harmless_piece(company: Company, gap: Size, listed: [PieceId]) -> Bool {
 test "a single piece only spoils a pin if no other would fill its gaps" {
   set_time_limit(120s)
   var harmful = 0, needless = 0
-  for seed in 0..400 {
+  for seed in 0..600 {
     for start in drawn(u32(seed)) {
       var company = copy start, listed = List<PieceId>()
       for ticket in tickets_of(start) {

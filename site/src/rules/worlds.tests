@@ -1,7 +1,7 @@
 // Small companies made from a seed, with few enough pieces that dancers compete for them.
 import random
 import ./alterations
-import ./company { Company }
+import ./company { Company, today }
 import ./fit { Body, Measure, Ranges, Span }
 import ./report
 import ./show { ChangingTime, Seconds, Slot }
@@ -260,6 +260,6 @@ test "mixed companies often have handovers, clashing pins and sewing to do" {
   expect reports.count(it => it.gaps.any(gap => it.plan.needs[gap.at].pin is not none)) >= 20
   expect companies.count(it => {
     plan = report.report_on(it.register, it.show()).plan
-    not alterations.suggest(it.register, it.show(), plan).is_empty()
+    not alterations.suggest(it.register, it.show(), plan, today).is_empty()
   }) >= 20
 }

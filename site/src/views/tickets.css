@@ -4,3 +4,4 @@
 h3 small { font-weight: 400; }
 .stitch { display: flex; gap: 0.5em; align-items: center; }
 .fills { padding: 0; font-size: 0.85rem; list-style: none; }
+.warnings { margin: 0; padding: 0; list-style: none; }

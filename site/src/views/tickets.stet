@@ -23,15 +23,24 @@ fn local_today() -> time.Date {
 
 pub view Tickets() {
   var findings: Findings? = none
+  var today = local_today()
   live is_current = @findings?.report == store.report
+
+  // Today's show is over at midnight, though the page may have been left open.
+  task follow_date {
+    loop {
+      await sleep(1m)
+      @today = local_today()
+    }
+  }
 
   // This can take minutes in a large show, so it mustn't hold up the page.
   task search {
     run while not store.report.gaps.is_empty()
-    restart on store.report
+    restart on store.report, @today
 
-    (report, today) = (copy store.report, local_today())
-    tickets = await worker.run(() => report.tickets(today))
+    (report, day) = (copy store.report, copy @today)
+    tickets = await worker.run(() => report.tickets(day))
     @findings = Findings { report, tickets }
   }
 
@@ -94,6 +103,23 @@ view TicketCard(ticket: Ticket) {
     <ul class="fills muted">
       for at in alteration.fills {
         <li>"Fills {words.dancer_at(at)}'s {words.kind_at(at)} in {words.dance_at(at)}"</li>
+      }
+    </ul>
+    <Warnings ticket={ticket}/>
+  </div>
+}
+
+view Warnings(ticket: Ticket) {
+  if ticket.spoils.is_empty() { return }
+  <div class="alert warning">
+    <Icon name={icons.triangle_alert}/>
+    <ul class="warnings">
+      for pin in ticket.spoils key pin {
+        tag = store.register.pieces[pin.piece].tag
+        name = store.register.dancers[pin.dancer].name
+        <li>
+          "{tag} would no longer fit {name}, who's pinned to it in {store.register.shows[pin.show].name}."
+        </li>
       }
     </ul>
   </div>
