@@ -70,3 +70,46 @@ test "a show is over once its day has ended where the keeper is" {
   wait(62m)
   expect lines(tab) == f1_for_bea
 }
+
+// F-1 can only go to Bea once F-2 has been taken in, and so fits Ana too.
+fn one_after_another() -> Company {
+  var company = Company()
+  company.piece("F-1", 64, 74, allowance: 1)
+  company.piece("F-2", 66, 70, allowance: 4)
+  company.titled("La Negra", [company.dancer("Ana", 64), company.dancer("Bea", 75)], pause: 600)
+  company.titled("Jarabe", [company.dancer("Cata", 62)])
+  company
+}
+
+const f2_taken_in: List<Text> = [
+  "F-2 White skirt",
+  "Take the waist in by 4 cm, so that it fits 62–66 cm",
+]
+
+const f1_let_out: List<Text> = [
+  "F-1 White skirt",
+  "Let the waist out by 1 cm, so that it fits 65–75 cm",
+]
+
+test "a ticket says who'd be left without if it were done early, until those above it are done" {
+  tab = open_gaps(one_after_another())
+  expect tab.texts(css(".fills li"))
+    == ["Fills Cata's skirt in Jarabe", "Fills Bea's skirt in La Negra"]
+  expect lines(tab)
+    == f2_taken_in
+      + f1_let_out
+      + ["Done before the tickets above it, this leaves Ana with no skirt in La Negra."]
+
+  tab.click("Mark F-2 as done")
+  wait(1s)
+  expect lines(tab) == f1_let_out
+}
+
+test "a ticket can still be done early, and the list is then worked out afresh" {
+  tab = open_gaps(one_after_another())
+  tab.click("Mark F-1 as done")
+  wait(1s)
+  expect tab.texts(css(".gaps .headline"))
+    == ["Ana has no skirt in La Negra", "Cata has no skirt in Jarabe"]
+  expect tab.texts(css(".ticket h3")) == ["F-2 White skirt"]
+}
