@@ -12,7 +12,7 @@ import ./register { Register }
 import ./rushes { Cue, Rush, has_true_spare, is_rush, is_timed }
 import ./show { Show }
 import ./wardrobe { DancerId, Piece, PieceId }
-import ./warnings { Pin, Ticket, is_spoiled }
+import ./warnings { Pin, Ticket, is_spoiled, opens_just }
 import ./worklist { with_sewn }
 
 pub type Report {
@@ -86,6 +86,11 @@ pub fn Report.rack_for(self, dancer: DancerId) -> Rack? { racks.rack_for(@plan, 
 
 // These take many plans to find, so they're only looked for when they're asked for.
 pub fn Report.tickets(self, today: time.Date) -> List<Ticket> {
+  // Whichever ticket is done next, it opens no gap in this show without saying so.
+  claim every ticket in result {
+    opens_just(@plan, with_sewn(@register, ticket.alteration.pieces), @show, ticket.opens)
+  }
+
   // No ticket spoils a pin in a show that's still to come without saying so.
   claim every ticket in result {
     spec sewn = with_sewn(@register, ticket.alteration.pieces)
@@ -97,7 +102,7 @@ pub fn Report.tickets(self, today: time.Date) -> List<Ticket> {
   var tickets = List<Ticket>()
   for alteration in suggest(@register, @show, @plan, today) {
     sewn = with_sewn(copy @register, alteration.pieces)
-    tickets.push(Ticket { alteration, spoils: warnings.spoiled_pins(@register, sewn, today) })
+    tickets.push(Ticket { alteration, opens: [], spoils: warnings.spoiled_pins(@register, sewn, today) })
   }
 
   tickets

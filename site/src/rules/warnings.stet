@@ -1,6 +1,8 @@
 // What a ticket would cost other dancers, if it were marked as done now.
 import time
 import ./fit { fits }
+import ./plan { Plan }
+import ./planner { known_plan }
 import ./promises { takes_in }
 import ./register { Register }
 import ./show { Show, ShowId, Slot }
@@ -10,7 +12,18 @@ import ./worklist { Alteration }
 // A dancer who's pinned to a piece in a show, in however many of its dances.
 pub data Pin { piece: PieceId, dancer: DancerId, show: ShowId }
 
-pub data Ticket { alteration: Alteration, spoils: Set<Pin> }
+// `opens` has the places in the plan that would lose their piece if this were the first to be done.
+pub data Ticket { alteration: Alteration, opens: List<Size>, spoils: Set<Pin> }
+
+// Whether these are just the places that have a piece now, and have none in the plan for `after`.
+pub spec fn opens_just(plan: Plan, after: Register, show: Show, opens: [Size]) -> Bool {
+  known_plan(after, show) is some(next)
+    and next.needs == plan.needs
+    and (every at in opens { at < plan.needs.size })
+    and every at in 0..plan.needs.size {
+      opens.has(at) == (plan.given[at] is not none and next.given[at] is none)
+    }
+}
 
 // Whether a slot's dancer is in that dance's cast, in a costume that has such a piece.
 spec fn is_cast(register: Register, show: Show, slot: Slot) -> Bool {

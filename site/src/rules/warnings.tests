@@ -78,6 +78,24 @@ fn gaps_of(company: Company) -> List<Size> {
   report.report_on(company.register, company.show()).gaps.map(gap => gap.at)
 }
 
+test "whichever ticket is done first, it opens just the gaps that it names" {
+  set_time_limit(120s)
+  var opened = 0, misleading = 0
+  for seed in 0..600 {
+    for company in small_worlds(u32(seed)) + [world_to_sew(u32(seed))] {
+      for ticket in tickets_of(company) {
+        before = gaps_of(company)
+        new = gaps_of(once_sewn(company, ticket.alteration)).filter(at => not before.has(at))
+        if not new.is_empty() { opened += 1 }
+        if new != ticket.opens { misleading += 1 }
+      }
+    }
+  }
+
+  expect misleading == 0
+  expect opened >= 10
+}
+
 // Whether one piece, sewn for the dancer, would fill a gap without opening one or spoiling a pin.
 fn has_harmless_piece(company: Company, gap: Size, listed: [PieceId]) -> Bool {
   needs = report.report_on(company.register, company.show()).plan.needs
