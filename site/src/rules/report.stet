@@ -12,8 +12,7 @@ import ./register { Register }
 import ./rushes { Cue, Rush, has_true_spare, is_rush, is_timed }
 import ./show { Show }
 import ./wardrobe { DancerId, Piece, PieceId }
-import ./warnings { Pin, Ticket, is_spoiled, opens_just }
-import ./worklist { with_sewn }
+import ./warnings { Ticket, is_frank }
 
 pub type Report {
   pub readonly register: Register,
@@ -86,23 +85,14 @@ pub fn Report.rack_for(self, dancer: DancerId) -> Rack? { racks.rack_for(@plan, 
 
 // These take many plans to find, so they're only looked for when they're asked for.
 pub fn Report.tickets(self, today: time.Date) -> List<Ticket> {
-  // Whichever ticket is done next, it opens no gap in this show without saying so.
-  claim every ticket in result {
-    opens_just(@plan, with_sewn(@register, ticket.alteration.pieces), @show, ticket.opens)
-  }
-
-  // No ticket spoils a pin in a show that's still to come without saying so.
-  claim every ticket in result {
-    spec sewn = with_sewn(@register, ticket.alteration.pieces)
-    every pin: Pin {
-      ticket.spoils.has(pin) == is_spoiled(@register, sewn, today, pin)
-    }
-  }
+  // Whichever ticket is done next, it has said all that it opens in this show or spoils in another.
+  claim every ticket in result { is_frank(@register, @show, @plan, today, ticket) }
 
   var tickets = List<Ticket>()
   for alteration in suggest(@register, @show, @plan, today) {
-    sewn = with_sewn(copy @register, alteration.pieces)
-    tickets.push(Ticket { alteration, opens: [], spoils: warnings.spoiled_pins(@register, sewn, today) })
+    invariant every ticket in tickets { is_frank(@register, @show, @plan, today, ticket) }
+
+    tickets.push(warnings.ticket_for(@register, @show, @plan, today, alteration))
   }
 
   tickets

@@ -2,12 +2,12 @@
 import time
 import ./fit { fits }
 import ./plan { Plan }
-import ./planner { known_plan }
+import ./planner { known_plan, plan_show }
 import ./promises { takes_in }
 import ./register { Register }
 import ./show { Show, ShowId, Slot }
 import ./wardrobe { DancerId, PieceId }
-import ./worklist { Alteration }
+import ./worklist { Alteration, with_sewn }
 
 // A dancer who's pinned to a piece in a show, in however many of its dances.
 pub data Pin { piece: PieceId, dancer: DancerId, show: ShowId }
@@ -16,7 +16,7 @@ pub data Pin { piece: PieceId, dancer: DancerId, show: ShowId }
 pub data Ticket { alteration: Alteration, opens: List<Size>, spoils: Set<Pin> }
 
 // Whether these are just the places that have a piece now, and have none in the plan for `after`.
-pub spec fn opens_just(plan: Plan, after: Register, show: Show, opens: [Size]) -> Bool {
+spec fn opens_just(plan: Plan, after: Register, show: Show, opens: [Size]) -> Bool {
   known_plan(after, show) is some(next)
     and next.needs == plan.needs
     and (every at in opens { at < plan.needs.size })
@@ -35,7 +35,7 @@ spec fn is_cast(register: Register, show: Show, slot: Slot) -> Bool {
 }
 
 // Whether sewing stops a piece fitting a cast dancer who's pinned to it in a show that isn't over.
-pub spec fn is_spoiled(before: Register, after: Register, today: time.Date, pin: Pin) -> Bool {
+spec fn is_spoiled(before: Register, after: Register, today: time.Date, pin: Pin) -> Bool {
   show = before.shows.get(pin.show) else return false
   dancer = before.dancers.get(pin.dancer) else return false
   piece = before.pieces.get(pin.piece) else return false
@@ -47,6 +47,52 @@ pub spec fn is_spoiled(before: Register, after: Register, today: time.Date, pin:
     and any slot, id in show.pins {
       id == pin.piece and slot.dancer == pin.dancer and is_cast(before, show, slot)
     }
+}
+
+// Whether a ticket names just the gaps that it would open and the pins that it would spoil.
+pub spec fn is_frank(
+  register: Register,
+  show: Show,
+  plan: Plan,
+  today: time.Date,
+  ticket: Ticket,
+) -> Bool {
+  sewn = with_sewn(register, ticket.alteration.pieces)
+  opens_just(plan, sewn, show, ticket.opens) and every pin: Pin {
+    ticket.spoils.has(pin) == is_spoiled(register, sewn, today, pin)
+  }
+}
+
+pub fn ticket_for(
+  register: Register,
+  show: Show,
+  plan: Plan,
+  today: time.Date,
+  alteration: Alteration,
+) -> Ticket {
+  claim identical(result.alteration, alteration) and is_frank(register, show, plan, today, result)
+
+  sewn = with_sewn(register, alteration.pieces)
+  Ticket {
+    alteration,
+    opens: opened_gaps(plan, sewn, show),
+    spoils: spoiled_pins(register, sewn, today),
+  }
+}
+
+// The gaps that sewing would open in a plan, where `after` is the register once it's done.
+fn opened_gaps(plan: Plan, after: Register, show: Show) -> List<Size> {
+  claim opens_just(plan, after, show, result)
+
+  next = plan_show(after, show)
+  if next.needs != plan.needs { panic("sewing doesn't change what a show needs") }
+
+  var opened = List<Size>()
+  for at, id in plan.given {
+    if id is not none and next.given[at] is none { opened.push(at) }
+  }
+
+  opened
 }
 
 // The pins that sewing would spoil, where `after` is the register once it's done.

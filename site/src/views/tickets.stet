@@ -110,10 +110,15 @@ view TicketCard(ticket: Ticket) {
 }
 
 view Warnings(ticket: Ticket) {
-  if ticket.spoils.is_empty() { return }
+  if ticket.opens.is_empty() and ticket.spoils.is_empty() { return }
   <div class="alert warning">
     <Icon name={icons.triangle_alert}/>
     <ul class="warnings">
+      for at in ticket.opens {
+        <li>
+          "Done before the tickets above it, this leaves {words.dancer_at(at)} with no {words.kind_at(at)} in {words.dance_at(at)}."
+        </li>
+      }
       for pin in ticket.spoils key pin {
         tag = store.register.pieces[pin.piece].tag
         name = store.register.dancers[pin.dancer].name
