@@ -113,3 +113,17 @@ test "a ticket can still be done early, and the list is then worked out afresh" 
     == ["Ana has no skirt in La Negra", "Cata has no skirt in Jarabe"]
   expect tab.texts(css(".ticket h3")) == ["F-2 White skirt"]
 }
+
+// A tab that's been asleep may not have heard of another tab's change.
+test "a ticket isn't done on the strength of warnings that another tab has made out of date" {
+  tab = open_gaps(pinned_in_gala(waist: 65))
+  expect lines(tab) == f1_for_bea
+  latest = backup.write(pinned_in_gala(waist: 64).register)
+  tab.store(:unsent, "wardrobe", latest, is_heard: false)
+
+  tab.click("Mark F-1 as done")
+  expect tab.stored(:unsent, "wardrobe") == latest
+  expect tab.is_visible("The register has changed, so that wasn't marked. Check the new list.")
+  wait(1s)
+  expect lines(tab) == f1_for_bea + spoils_gala
+}
