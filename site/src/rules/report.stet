@@ -13,6 +13,7 @@ import ./rushes { Cue, Rush, has_true_spare, is_rush, is_timed }
 import ./show { Show }
 import ./wardrobe { DancerId, Piece, PieceId }
 import ./warnings { Ticket, is_frank }
+import ./worklist
 
 pub type Report {
   pub readonly register: Register,
@@ -96,6 +97,16 @@ pub fn Report.tickets(self, today: time.Date) -> List<Ticket> {
   }
 
   tickets
+}
+
+// Records one of this report's tickets as done, and returns whether it did.
+pub fn Report.mark_done(self, edit register: Register, ticket: Ticket) -> Bool {
+  // The ticket's warnings are only true of the register that they were worked out for.
+  claim result == (old register == @register)
+  claim result or identical(register, old register)
+
+  worklist.mark_done(edit register, ticket.alteration)
+  true
 }
 
 pub fn Report.piece_at(self, at: Size) -> read Piece? { @plan.pieces.get(try @plan.given[at]) }

@@ -8,7 +8,6 @@ import ../rules/fit { Measure }
 import ../rules/report as reports { Report }
 import ../rules/sewing
 import ../rules/warnings { Ticket }
-import ../rules/worklist { Alteration }
 import ../store
 import ./swatch { Swatch }
 import ./words
@@ -85,7 +84,7 @@ view TicketCard(ticket: Ticket) {
           <small class="muted">{words.look_of(piece.before)}</small>
         </h3>
         if at == 0 {
-          <button class="small" aria-label="Mark {tags} as done" on.click={mark_done(alteration)}>
+          <button class="small" aria-label="Mark {tags} as done" on.click={mark_done(ticket)}>
             <Icon name={icons.check}/>"Mark as done"
           </button>
         }
@@ -137,10 +136,18 @@ table verb(measure: Measure, shift: Int) -> Text {
   _       | _   => "Take the {measure.name} in"
 }
 
-fn mark_done(alteration: Alteration) {
-  store.change(register => worklist.mark_done(edit register, alteration))
+fn mark_done(ticket: Ticket) {
+  report = copy store.report
+  if not store.change(register => report.mark_done(edit register, ticket)) {
+    toasts.show(
+      "The register has changed, so that wasn't marked. Check the new list.",
+      kind: :error,
+    )
+    return
+  }
 
-  news =
-    alteration.pieces.map(it => "{it.after.tag} now fits {words.ranges_text(it.after.ranges)}.")
+  news = ticket.alteration.pieces.map(
+    it => "{it.after.tag} now fits {words.ranges_text(it.after.ranges)}."
+  )
   toasts.show(news.join(" "), kind: :success)
 }
