@@ -105,6 +105,7 @@ pub fn Report.mark_done(self, edit register: Register, ticket: Ticket) -> Bool {
   claim result == (old register == @register)
   claim result or identical(register, old register)
 
+  if register != @register { return false }
   worklist.mark_done(edit register, ticket.alteration)
   true
 }
