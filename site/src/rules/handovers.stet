@@ -21,6 +21,7 @@ pub data Handover {
   makes_way_for: Size? = none,
 }
 
+// This only follows the piece. A Cue has the time that its receiver has to spare.
 pub fn Handover.spare(self) -> Int { @seconds - @needed }
 
 // Whether the next to wear the piece that's given for `from` is another dancer, at `to`.

@@ -86,8 +86,11 @@ pub fn Report.rack_for(self, dancer: DancerId) -> Rack? { racks.rack_for(@plan, 
 
 // These take many plans to find, so they're only looked for when they're asked for.
 pub fn Report.tickets(self, today: time.Date) -> List<Ticket> {
+  claim terminates
+
   // Whichever ticket is done next, it has said all that it opens in this show or spoils in another.
   claim every ticket in result { is_frank(@register, @show, @plan, today, ticket) }
+  claim result.map(ticket => ticket.alteration) == suggest(@register, @show, @plan, today)
 
   var tickets = List<Ticket>()
   for alteration in suggest(@register, @show, @plan, today) {

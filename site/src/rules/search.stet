@@ -10,8 +10,7 @@ const longest_chain = 40
 // A search takes a handful of rounds. This is so that no show can keep the page waiting for ever.
 const most_rounds = 50
 
-// The most dancers, one after another, who get a new piece for a whole run of dances so that the
-// first can keep theirs on.
+// Doing away with one hurried change may cause another. This many in a row are dealt with as one.
 const longest_knock_on = 2
 
 // An attempt contests each piece once in each dance, and moves each group once.
