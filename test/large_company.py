@@ -65,6 +65,28 @@ def one_costume():
     return register
 
 
+def pinned_elsewhere():
+    """The first company, whose dancers are pinned to pieces that fit them in three more shows."""
+    register, rng = company(), random.Random(7)
+    bodies = {id: dict(dancer["body"]) for id, dancer in register["dancers"]}
+    dances = register["shows"][0][1]["dances"]
+
+    def fitting(dancer, costume, kind):
+        return [id for id, piece in register["pieces"]
+                if piece["kind"] == kind and costume in piece["costumes"]
+                and all(span["low"] <= bodies[dancer][it] <= span["high"] for it, span in piece["ranges"])]
+
+    for number in range(3):
+        pins = [[{"dance": dance["id"], "dancer": dancer, "costume": costume, "kind": kind}, rng.choice(ids)]
+                for dance in dances for dancer, costume in dance["cast"] for kind in KINDS
+                if (ids := fitting(dancer, costume, kind))]
+        register["last_id"] += 1
+        register["shows"].insert(0, (register["last_id"], {"name": f"Tour {number}", "dances": dances, "pins": pins}))
+    return register
+
+
+COMPANIES = {"company": company, "one_costume": one_costume, "pinned_elsewhere": pinned_elsewhere}
+
 DRIVER = """<!doctype html><iframe src="/" width="1280" height="900"></iframe><script type="module">
 const page = () => frames[0].document, company = location.hash.slice(1), times = {};
 const until = async find => { while (!find()) await new Promise(go => setTimeout(go, 5)); return find() };
@@ -85,7 +107,7 @@ await timed("restore and plan", () => field.dispatchEvent(new Event("change", {b
 await timed("handovers", tab(1), ".timeline");
 await timed("gaps", tab(2), ".gaps li");
 // With one costume, the keeper goes on to the next tab without waiting for the tickets.
-if (company == "company") await timed("alterations", () => {}, ".ticket");
+if (company != "one_costume") await timed("alterations", () => {}, ".ticket");
 else await timed("a second's wait", () => setTimeout(() => page().body.id = "awake", 1000), "#awake");
 await timed("rack lists", tab(3), ".rack");
 fetch("/done", {method: "POST", body: JSON.stringify([page().querySelector("hgroup p").textContent, times])});
@@ -99,8 +121,8 @@ class Handler(http.server.SimpleHTTPRequestHandler):
         super().__init__(*args, directory=os.environ["SITE"])
 
     def do_GET(self):
-        made = {"/driver": DRIVER, "/company.json": json.dumps(company()),
-                "/one_costume.json": json.dumps(one_costume())}.get(self.path)
+        make = COMPANIES.get(self.path[1:].removesuffix(".json"))
+        made = json.dumps(make()) if make else {"/driver": DRIVER}.get(self.path)
         if made is None:
             return super().do_GET()
         self.send_response(200)
@@ -123,7 +145,7 @@ def main():
 
     server = http.server.ThreadingHTTPServer(("127.0.0.1", 0), Handler)
     threading.Thread(target=server.serve_forever, daemon=True).start()
-    for name in ["company", "one_costume"]:
+    for name in COMPANIES:
         time_screens(chromium, server, name)
 
 
