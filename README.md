@@ -9,7 +9,7 @@ It's written in Stet, whose pages are experimental. It has only been tried in Ch
 
     stet run --watch    # serves it at http://127.0.0.1:8080
     stet prove          # proves the claims
-    stet test --scripts # runs the tests, and times two very large companies
+    stet test --scripts # runs the tests, and times three very large companies
     stet release        # writes site/dist, for a host that answers unknown paths with index.html
 
 ## Using it
@@ -18,42 +18,51 @@ A first visit shows a sample company, whose gala has a few problems. **Start my 
 
 - **Program** has the running order, which you can drag, and each dance on a stage. Choose any piece
   to pin your own.
-- **Handovers** has the changing times, the handovers that are too quick, and where each shared
-  piece goes.
-- **Gaps** says who has nothing and why, beside the alterations.
+- **Handovers** has the changing times, the handovers that are too quick, the dancers who lack time
+  to put on what they're handed, and where each shared piece goes.
+- **Gaps** says who has nothing and why, and which pins to check, beside the alterations.
 - **Rack lists** are for printing. The plan is worked out again after every change, so use **This
   show → Pin every piece** first. After the show, use **Record as worn**.
 - The top bar has Undo, Redo and backups.
 
+## What the owner has decided
+
+- **A rushed receiver.** A handover is made if there's the changing time from the giver's exit to
+  the receiver's entrance, which is the cue sheet's Time. "To spare" counts from the later of the
+  giver's exit and the receiver's last exit, and may be short. Each entrance with such a lack is
+  flagged once, and its button adds the largest lack to the pause before it. Exactly the changing
+  time is enough.
+- **Keeping a piece on.** A dancer who hasn't the changing time keeps on what they're wearing, ahead
+  of getting what they wore before. Filling gaps and keeping pins come first.
+- **Doubtful pins.** A pinned piece is worn even if it's in repair, doesn't fit, or is no longer in
+  the costume. Each such place is listed under "Pinned, but check", counted on the Gaps tab, and
+  marked on the rack list with each reason.
+- **Other shows.** A ticket says if it would stop a piece fitting a cast dancer who's pinned to it
+  in another show. Shows dated before today are ignored, and one with no date counts. Of single
+  pieces that would fill a gap, one that does no such harm is preferred. **Only pins are
+  considered**, so sewing can still open a gap, without a word, in a show that isn't pinned.
+- **Tickets out of order.** Any ticket can be marked as done, and the list is then worked out
+  afresh. One that would open a gap in this show, if done ahead of those above it, names each.
+- **Pins that clash.** The picker won't make a pin that clashes with another, but a shorter pause or
+  a new order can set two against each other. Both stay in the register. The earlier one is worn,
+  which within a dance is the one that's listed first. The later is listed as a gap, and gets no
+  substitute until the keeper settles it. Settle it before **Pin every piece**, which pins the plan
+  as it stands, and so can add pins that clash with the one that's held back.
+- **A line in which two dancers need sewing** gets no ticket, if their pieces only help together.
+- **A dance's form** closes if another tab deletes its show.
+- **A set's name** keeps its capitals. Typing it in another case joins the set, and doesn't rename
+  it.
+- **The search's limits** stay as they're given below, so it can miss a plan or a ticket.
+- **References to a deleted record** are dropped, in a form that's saved, a backup or the saved
+  register.
+
 ## Questions that the brief leaves open
 
-The first four can each cause trouble on the night, and want the owner's answer before a real show.
-
-- **Should the changing time start when both dancers are free?** Today it runs from one dancer's
-  exit in a piece to the next one's entrance in it, even if either is on stage in between. So a
-  handover can pass although its receiver has only 50 seconds off stage. Her rack list says "Quick
-  change", and Handovers doesn't flag it. Counting only the time off stage would leave more gaps.
-- **How loudly should a doubtful pin be shown?** A pin may be the wrong size, or in repair. It's
-  worn, and listed under "Pinned, but check", but isn't counted on the Gaps tab or marked on the
-  rack list. After **Pin every piece**, that's all that is said of a skirt that goes for repair. A
-  pinned piece that's been taken out of its costume isn't listed at all. Each could be counted and
-  printed.
-- **Should an alteration spare the other shows?** It only considers the one that's open, so a skirt
-  that's let out for Bea may no longer fit Ana, who's pinned to it in another. Checking them all
-  would let shows that are over stand in the way, unless those were told apart by their dates.
-- **May tickets be done out of order?** Any can be marked as done, and the list is then worked out
-  again. Marking a later one first can leave someone without until the earlier ones are done, and
-  now and then a ticket that was handed out is no longer listed. The list could be kept instead.
-- **What if two pins can't both be kept?** The picker won't make a pin that clashes with another,
-  but a shorter pause or a new order can set two against each other. Both stay in the register. The
-  earlier one is worn, which within a dance is the one that's listed first. The later is listed as a
-  gap, and gets no substitute until the keeper settles it. Settle it before **Pin every piece**,
-  which pins the plan as it stands, and so can add pins that clash with the one that's held back.
 - **What has to match?** Each costume says which kinds of piece do, and whether that's on each
   dancer or along the whole line. A piece that's in no set matches nothing.
 - **What's the changing time?** Each show has one for clothes and one for accessories, which are
   aprons, sashes, rebozos, sarapes, headpieces and hats. A dancer's own quick change is noted on
-  their rack list, and isn't prevented.
+  their rack list, and never costs them a piece.
 
 ## Its rules
 
@@ -76,16 +85,21 @@ shares no helper with the planner.
 - Any other gap is only left if each suitable piece would break one of those three rules, with the
   plan as it stands. Another plan might have no such gap.
 
-Of what the dancers are told (report.stet, handovers.stet and racks.stet):
+Of what the dancers are told (report.stet, handovers.stet, rushes.stet, gaps.stet and racks.stet):
 
 - Every piece of every cast dancer's costume is either given or on the list of gaps.
 - The cue sheet has each time that a piece goes from one dancer to the next, once, in the order of
   the program, and nothing else. Its times are the show's own.
+- Its time to spare is just what's left after the giver's exit and the receiver's last, less the
+  changing time. Each entrance with a lack has one flag, with just the pieces that lack time and the
+  largest lack.
+- The pins to check are just the places where what's worn is in repair, doesn't fit or isn't of the
+  costume, and each has every one of those reasons that applies. The centimeters are only tested.
 - A rack list has all that its dancer has to wear, given or not, under the right dance, and nothing
   of anyone else's. Each piece that's worn starts on its first wearer's rack, and on no other.
 
 Of the register, its pins and sewing (register.stet, show.stet, backup.stet, keeping.stet,
-report.stet and sewing.stet):
+report.stet, sewing.stet and warnings.stet):
 
 - Deleting a dancer, costume, piece or dance leaves every other pin where it is. So does taking out
   one pin, and so does pinning all of a show's own plan.
@@ -97,9 +111,14 @@ report.stet and sewing.stet):
 - Sewing a piece for a dancer makes it fit them, and is possible just when their sizes are known and
   within its allowance. Only its ranges and allowance change. No range widens, or moves by more than
   the allowance that's used up, and a ticket's stitches give each move exactly.
+- A ticket names just the gaps that it would open in this show if it were done next, and just the
+  pins of cast dancers that it would spoil in shows that aren't over. That sewing leaves the show's
+  list of places as it was is checked on every call. Which day it is, is only tested.
+- A ticket is only marked as done if the register is still the one that it was worked out for.
 
 And planning a show, working out its gaps, cue sheet and flags, and looking for alterations all come
-to an end. The search has at most 50 rounds, and 50 more if it starts a costume afresh.
+to an end. The search has at most 50 rounds, 50 more if it starts a costume afresh, and 50 to
+do away with hurried changes.
 
 **Where the proofs stop.** They don't say how long anything takes, or that it never panics. They're
 about the values that the views are given, and not about what the views draw.
@@ -124,15 +143,19 @@ would turn the result down (backup.stet). That the saved text reads back the sam
 Many of these run on small drawn companies, with several costumes, every kind and measurement,
 missing measurements, repairs, clashing pins and their own changing times (worlds.tests).
 
-- How good a plan is. The search tries to leave the fewest gaps, then to give what was worn before,
-  then to keep dancers in the same pieces and avoid handovers. It can miss a better plan. On 1,000
-  drawn shows in which everyone could have an outfit to themselves, it leaves no gap.
+- How good a plan is. The search tries to leave the fewest gaps, then to spare dancers a change
+  that they haven't time for, then to give what was worn before, then to keep dancers in the same
+  pieces and avoid handovers. It can miss a better plan, or leave a hurried change in a piece that
+  must match a pin that's held back. Of drawn shows in which everyone could have an outfit to
+  themselves, it leaves no gap in any of 1,000, and no hurried change in any of 300.
 - The reasons given for gaps, which handovers are flagged as too quick, the button that makes time
-  for one, a dancer's own quick changes, and "Pinned, but check" (report.tests). The flags for whole
-  sets and for swaps are compared with trying every outfit (model.tests).
+  for one, and a dancer's own quick changes (report.tests). The flags for whole sets and for swaps
+  are compared with trying every outfit (model.tests).
 - Which alterations are found, and that someone then wears each sewn piece. On companies with one
   costume, the tickets are compared with trying every outfit (alterations.tests).
-- All that the page draws, and its forms, saving, backups and Undo.
+- That a single piece which spoils no pin is preferred (warnings.tests).
+- All that the page draws, including the tabs' counts, the marks on rack lists and a rushed dancer's
+  time off stage (backstage.tests), and its forms, saving, backups and Undo.
 
 ## Other things to know
 
@@ -150,32 +173,35 @@ missing measurements, repairs, clashing pins and their own changing times (world
 - Where a dancer's gap takes two or more pieces of one set, altered for them, those share a ticket.
   **Mark as done** alters them all, and one Undo takes that back. Where one piece is enough, it's
   offered alone, unless the rest of its set could never be made to fit. Pieces that only help
-  together aren't offered if they're for two dancers of a line, or for someone who has no gap.
+  together aren't offered for someone who has no gap.
+- A single piece that spoils a pin is still offered for any gap that no harmless one fills. It isn't
+  given up for two or more harmless pieces of one outfit. A pin that didn't fit anyway isn't warned
+  of. "Today" is the device's own date.
 - Each trial of an alteration plans the show again. Single pieces get the first 24 trials. Outfits
   come next, and no new one is begun after 72 trials in all. A trial after the 24th first plans only
-  its own costumes, and goes no further unless they then have fewer gaps.
+  its own costumes, and goes no further unless they then have fewer gaps. Trying harmless pieces in
+  place of one that spoils a pin doesn't count toward those limits.
 - A dance's pause moves with it. An intermission is a long pause.
 - Deleting a dancer, costume, piece or dance deletes its pins. Taking a dancer out of a cast keeps
   theirs, for if they're put back.
 - A piece's kind can't be changed. Tags, names and sets are compared without regard to case.
 - Undo is forgotten at a reload, and when another tab changes the register.
 - If another tab changes or deletes a record while its form is open, Save asks before replacing it.
-  If it deletes the show, an open dance's form closes.
 - The browser asks before the page is left with a form open. Escape is the same as Cancel.
-- Whatever refers to a record that has gone is dropped, in a form that's saved, a backup or the
-  saved register. If that can't be read at all, its text is kept in the browser under
+- If the saved register can't be read at all, its text is kept in the browser under
   "wardrobe.unread".
-- With 48 dancers, 768 pieces and 400 gaps, a plan took about half a second, and the alterations two
-  or three. When they all shared 32 outfits of one costume, a plan took two or three seconds, and
-  the alterations three minutes. The page goes on responding while it looks for those, and starts
-  again after any change.
+- With 48 dancers, 768 pieces and 400 gaps, a plan took about half a second, and the alterations
+  about five, since each ticket is planned once more for its warnings. When they all shared 32
+  outfits of one costume, pinned in three other shows, a plan took two or three seconds, and the
+  alterations six minutes. The page goes on responding while it looks for those, and starts again
+  after any change.
 
 ## The code
 
 site/src/rules/ has the register, the planner and the claims, and knows nothing of the page.
 search.stet proposes assignments, and a `Plan` takes only those that keep the rules. In the same
-way, alterations.stet proposes tickets to a `Worklist`. store.stet has the saved state, and views/
-has the screens.
+way, alterations.stet proposes tickets to a `Worklist`, and warnings.stet adds what each would cost.
+store.stet has the saved state, and views/ has the screens.
 
 The tables, running order, dialogs, tabs, menus, pickers, toasts, tooltips, shortcuts, file button,
 icons and Undo are Stet's own parts. These were left:
