@@ -136,6 +136,40 @@ pub fn fitted_world(seed: u32) -> Company {
   company
 }
 
+// A line in which most dancers have an outfit that they've worn before, and the rest have none.
+pub fn short_world(seed: u32) -> Company {
+  var rng = random.new(seed)
+  kinds = [Kind.blouse, :skirt, :hat][..1 + rng.below(3)]
+  (matched, is_uniform) = (kinds[..rng.below(kinds.size + 1)], rng.below(3) == 0)
+  var company = Company(kinds: kinds, matched: matched, is_uniform: is_uniform)
+
+  sets = 1 + rng.below(if is_uniform { 2 } else { 5 })
+  dancers = List.filled_by(3 + rng.below(4), number => {
+    (waist, has_outfit) = (66 + rng.below(6), rng.below(3) > 0)
+    borrowed = company.register.pieces.keys().filter(_ => rng.below(6) == 0)
+    own = kinds.filter(_ => has_outfit).map(kind => {
+      (low, high) = (waist - rng.below(5), waist + rng.below(5))
+      company.piece("{kind.label} {number}", low, high, kind: kind, set: "Set {number % sets}")
+    })
+
+    company.dancer("Dancer {number}", waist, wore: own + borrowed)
+  })
+
+  (pieces, pin_odds) = (company.register.pieces.keys(), [6, 1000][rng.below(2)])
+  for _ in 0..=rng.below(5) {
+    var cast = dancers.filter(_ => rng.below(3) > 0)
+    rng.shuffle(edit cast)
+    dance = company.dance(cast, pause: [15, 15, 45, 180][rng.below(4)])
+    for dancer in cast {
+      if not pieces.is_empty() and rng.below(pin_odds) == 0 {
+        company.pin(dance, dancer, pieces[rng.below(pieces.size)])
+      }
+    }
+  }
+
+  company
+}
+
 // Six dancers and six skirts that fit few of them, with enough allowance for several tickets.
 pub fn world_to_sew(seed: u32) -> Company {
   var rng = random.new(seed), company = Company()
