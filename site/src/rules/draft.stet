@@ -66,8 +66,7 @@ pub fn Draft.new(start: Plan, dancers: Map<DancerId, Dancer>) -> Draft {
   for need, given in start.given {
     piece = draft.ids.find(given else continue) else panic("a plan gives its own pieces")
     draft.wear(need, piece)
-    edit group = draft.groups[draft.group_of[need]]
-    if group.members.size > 1 { group.chosen = draft.set_of[piece] }
+    draft.choose_set_of(need, piece)
   }
 
   for group in 0..draft.groups.size {
@@ -241,6 +240,16 @@ pub fn Draft.start_over(edit self, group: Size, set: Size?) {
     if not @is_pinned(need) { @wear(need, none) }
   }
 
+  @choose(group, set)
+}
+
+// Has a need's group go on in this piece's set. A need that's alone may still have any piece.
+pub fn Draft.choose_set_of(edit self, need: Size, piece: Size) {
+  group = copy @group_of[need]
+  if @groups[group].members.size > 1 { @choose(group, copy @set_of[piece]) }
+}
+
+fn Draft.choose(edit self, group: Size, set: Size?) {
   @journal.push(:chose(group, @groups[group].chosen))
   @groups[group].chosen = set
 }

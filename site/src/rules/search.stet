@@ -1,6 +1,7 @@
 // Looks for a good way to hand out the pieces. It only proposes, and a Plan decides what to take,
 // so a mistake here can make a plan poorer but can't make it break a rule.
 import ./draft { Draft }
+import ./passing
 import ./plan { Plan }
 import ./wardrobe { Dancer, DancerId, PieceId }
 
@@ -17,6 +18,12 @@ const longest_knock_on = 2
 type Attempt { contested: Set<(Size, Size)> = Set(), moved: Set<Size> = Set() }
 
 pub fn propose(pinned: Plan, dancers: Map<DancerId, Dancer>) -> List<PieceId?> {
+  var draft = first_draft(pinned, dancers)
+  share_out(edit draft)
+  draft.proposal()
+}
+
+fn first_draft(pinned: Plan, dancers: Map<DancerId, Dancer>) -> Draft {
   var draft = Draft(pinned, dancers)
   groups = List.filled_by(draft.groups.size, group => Size(group))
   dress_whole_outfits(edit draft, groups)
@@ -30,7 +37,7 @@ pub fn propose(pinned: Plan, dancers: Map<DancerId, Dancer>) -> List<PieceId?> {
 
   if has_changed { refine(edit draft) }
   avoid_hurried_changes(edit draft)
-  draft.proposal()
+  draft
 }
 
 // Whole outfits come first, so that half of one never spoils another dancer's.
@@ -73,7 +80,7 @@ fn start_afresh(edit draft: Draft, groups: [Size]) -> Bool {
   is_better
 }
 
-// This comes last, and takes no step that leaves anyone without, so filling gaps comes first.
+// This comes late, and takes no step that leaves anyone without, so filling gaps comes first.
 fn avoid_hurried_changes(edit draft: Draft) {
   draft.mind_hurried_changes()
   for round in 0..most_rounds {
@@ -81,16 +88,49 @@ fn avoid_hurried_changes(edit draft: Draft) {
     for need in 0..draft.needs.size { keep_on(edit draft, need, longest_knock_on) }
     if round == 0 and draft.score == before { return }
 
-    // The pieces that were given up may be of use to others.
-    for group in 0..draft.groups.size {
-      (mark, score) = (draft.mark(), copy draft.score)
-      try_each_set(edit draft, group, may_displace: false)
-      for need in copy draft.groups[group].members { reclaim(edit draft, need) }
-      keep_if_better(edit draft, mark, score)
-    }
-
+    use_freed_pieces(edit draft)
     if draft.score == before { return }
   }
+}
+
+// The pieces that were given up may be of use to others.
+fn use_freed_pieces(edit draft: Draft) {
+  for group in 0..draft.groups.size {
+    (mark, score) = (draft.mark(), copy draft.score)
+    try_each_set(edit draft, group, may_displace: false)
+    for need in copy draft.groups[group].members { reclaim(edit draft, need) }
+    keep_if_better(edit draft, mark, score)
+  }
+}
+
+// Settles who goes without. Whatever is mended after a pass may call for another, so passing has
+// the last word, even if the rounds run out.
+fn share_out(edit draft: Draft) {
+  passing.give_leftovers(edit draft)
+  var start = draft.mark()
+  if not passing.pass_pieces(edit draft) { return }
+
+  for _ in 0..most_rounds {
+    before = copy draft.score
+    make_up_for_passes(edit draft, start)
+    if draft.score == before { return }
+
+    start = draft.mark()
+    passing.pass_pieces(edit draft)
+  }
+}
+
+// Looks for other pieces for whoever has lost one since `start`, and for what the passes have
+// hurried or freed. It leaves nobody else without.
+fn make_up_for_passes(edit draft: Draft, start: Size) {
+  for group in Set.of(draft.undressed_since(start).map(need => draft.group_of[need])) {
+    (mark, score) = (draft.mark(), copy draft.score)
+    improve(edit draft, group)
+    keep_if_better(edit draft, mark, score)
+  }
+
+  for need in 0..draft.needs.size { keep_on(edit draft, need, longest_knock_on) }
+  use_freed_pieces(edit draft)
 }
 
 fn keep_if_better(edit draft: Draft, mark: Size, score: Int) {
