@@ -150,7 +150,7 @@ fn follows_at_once(company: Company, a: Wearing, b: Wearing) -> Bool {
     and not company.show().dances[a.position + 1..b.position].any(it => it.cast.has(a.slot.dancer))
 }
 
-fn hurried_changes(company: Company, all: [Wearing]) -> Int {
+pub fn hurried_changes(company: Company, all: [Wearing]) -> Int {
   all.sum(a => all.count(b => a.piece != b.piece and follows_at_once(company, a, b)))
 }
 

@@ -1,9 +1,9 @@
-import ./worlds { crowded_world, short_world, small_worlds }
+import ./worlds { crowded_world, small_worlds }
 import ./needs
 import ./planner
 
 test "settling who goes without adds no gap, and leaves a show that has none alone" (seed: u32) {
-  for company in small_worlds(seed) + [crowded_world(seed), short_world(seed)] {
+  for company in small_worlds(seed) + [crowded_world(seed)] {
     register = company.register
     var first = plan.with_pins(needs.needs_of(register, company.show()), register.pieces)
     first.complete(first_draft(first, register.dancers).proposal())

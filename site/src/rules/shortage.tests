@@ -1,8 +1,9 @@
 // Tries every way to pass a piece or an outfit to a dancer who has a gap, on drawn companies.
+import random
 import ./company { Company }
-import ./model { Wearing, clash, slots_in, suits, wearings }
+import ./model { Wearing, clash, hurried_changes, slots_in, suits, wearings }
 import ./show { Slot }
-import ./wardrobe { PieceId }
+import ./wardrobe { Kind, PieceId }
 import ./worlds { crowded_world, short_world, small_worlds }
 
 fn drawn(seed: u32) -> List<Company> {
@@ -77,4 +78,43 @@ test "nobody goes without where passing them a piece or an outfit would leave fe
     all = wearings(company)
     for after in after_each_pass(company, all) { expect after.size <= all.size }
   }
+}
+
+fn worn_before(company: Company, all: [Wearing]) -> Int {
+  all.count(it => company.register.dancers[it.slot.dancer].wore.has(it.piece))
+}
+
+test "nobody goes without where a pass would give more of what was worn before, at no cost" (
+  seed: u32,
+) {
+  for company in drawn(seed) {
+    all = wearings(company)
+    for after in after_each_pass(company, all) {
+      if after.size == all.size and worn_before(company, after) > worn_before(company, all) {
+        expect hurried_changes(company, after) > hurried_changes(company, all)
+      }
+    }
+  }
+}
+
+test "a newcomer who joins six dancers in their own outfits is the only one to go without" (
+  seed: u32,
+) {
+  var rng = random.new(seed)
+  kinds: List<Kind> = [:blouse, :skirt]
+  var company = Company(kinds: kinds, matched: if each(false, true) { kinds } else { [] })
+  line = List.filled_by(6, number => {
+    waist = 64 + rng.below(10)
+    company.dancer("Dancer {number}", waist, wore: kinds.map(kind => {
+      (low, high) = (waist - rng.below(7), waist + rng.below(7))
+      company.piece("{kind.label} {number}", low, high, kind: kind, set: "Set {number}")
+    }))
+  })
+
+  var cast = line + [company.dancer("Eva", 64 + rng.below(10))]
+  rng.shuffle(edit cast)
+  for _ in 0..=rng.below(3) { company.dance(cast, pause: 15) }
+
+  all = wearings(company)
+  expect all.size == 12 * company.show().dances.size and all.all(it => line.has(it.slot.dancer))
 }

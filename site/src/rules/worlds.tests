@@ -279,7 +279,7 @@ fn drawn_piece(edit rng: random.Rng, tag: Text, kind: Kind, costumes: [CostumeId
 
 // One company of each sort that's small enough to be judged by trying everything.
 pub fn small_worlds(seed: u32) -> List<Company> {
-  [world(seed), world_of_sets(seed)]
+  [world(seed), world_of_sets(seed), short_world(seed)]
     + List.filled_by(4, step => mixed_world(seed *% 4 +% u32(step)))
 }
 
