@@ -1,14 +1,33 @@
 // Settles who goes without when there aren't enough pieces. Unlike the rest of the search, a pass
 // takes a piece from someone even if there's nothing else for them to wear.
-import ./draft { Draft }
+import ./draft { Draft, Neighbors }
+
+// What a change adds to a show's gaps, to its hurried changes, and to the places with a piece that
+// was worn before. These are counted apart, since no one score says when a pass is worthwhile.
+data Effect { gaps: Int = 0, hurried: Int = 0, familiar: Int = 0 }
+
+fn Effect.add(edit self, other: Effect, sign: Int = 1) {
+  @gaps += other.gaps * sign
+  @hurried += other.hurried * sign
+  @familiar += other.familiar * sign
+}
+
+fn Effect.is_worthwhile(self) -> Bool {
+  @gaps < 0 or (@gaps == 0 and @hurried <= 0 and @familiar > 0)
+}
+
+// The lower this is, the better.
+fn Effect.rank(self) -> (Int, Int, Int) { (@gaps, @hurried, -@familiar) }
 
 data Gift { need: Size, piece: Size }
 
-// Pieces for one dancer, and how many more gaps there would be if they were passed.
-data Pass { gifts: List<Gift> = [], gaps: Int = 0 }
+// Pieces for one dancer, and what would come of passing them.
+data Pass { gifts: List<Gift> = [], effect: Effect = Effect {} }
 
 fn Pass.joined_with(self, other: Pass) -> Pass {
-  Pass { gifts: @gifts + other.gifts, gaps: @gaps + other.gaps }
+  var effect = @effect
+  effect.add(other.effect)
+  Pass { gifts: @gifts + other.gifts, effect }
 }
 
 // Fills each gap that disturbs nobody, with the very piece that a Plan would. Passing then starts
@@ -31,7 +50,7 @@ pub fn pass_pieces(edit draft: Draft) -> ignorable Bool {
   first = shortfall(draft)
   var last = first
   loop {
-    decreases last
+    decreases (last.0, last.1)
 
     for _, role in roles {
       dances = role.group_by(need => draft.needs[need].position)
@@ -45,8 +64,12 @@ pub fn pass_pieces(edit draft: Draft) -> ignorable Bool {
   }
 }
 
-// Each pass lowers this, so passing needs no limit on its rounds.
-fn shortfall(draft: Draft) -> Size { draft.worn.count(piece => piece is none) }
+// The gaps, and the places that lack a piece that was worn before. Each pass lowers this, so
+// passing needs no limit on its rounds.
+fn shortfall(draft: Draft) -> (Size, Size) {
+  places = List.filled_by(draft.needs.size, need => effect_of(draft, need))
+  (places.count(it => it.gaps > 0), places.count(it => it.familiar == 0))
+}
 
 // `needs` are all that a dancer has in one costume, for one dance or for several.
 fn pass_for(edit draft: Draft, needs: [Size]) {
@@ -59,7 +82,7 @@ fn pass_for(edit draft: Draft, needs: [Size]) {
     sets = matched
       .flat_map(places => offers_for(draft, places))
       .group_by(offer => draft.set_of[offer[0].piece])
-    outfits = sets.values().map(offers => best_outfit(edit draft, offers))
+    outfits = sets.values().flat_map(offers => best_outfits(edit draft, offers))
     make_best(edit draft, outfits)
   }
 
@@ -70,7 +93,7 @@ fn pass_for(edit draft: Draft, needs: [Size]) {
 }
 
 fn make_best(edit draft: Draft, passes: [Pass]) {
-  best = passes.filter(it => it.gaps < 0).min_by(it => it.gaps) else return
+  best = passes.filter(it => it.effect.is_worthwhile()).min_by(it => it.effect.rank()) else return
   hand_over(edit draft, best.gifts)
 }
 
@@ -86,47 +109,60 @@ fn offers_for(draft: Draft, places: [Size]) -> List<List<Gift>> {
   offers.filter(offer => not offer.is_empty())
 }
 
-// The best outfit that can be made from one set's offers. Once the other sets are out of the way,
+// The best outfits that can be made from one set's offers. Once the other sets are out of the way,
 // no kind of piece affects another, so there's no need to try them in every combination.
-fn best_outfit(edit draft: Draft, offers: [List<Gift>]) -> Pass {
+fn best_outfits(edit draft: Draft, offers: [List<Gift>]) -> List<Pass> {
   mark = draft.mark()
-  var outfit = Pass {}
-  for gift in offers.flatten() { outfit.gaps += move_to_set(edit draft, gift) }
+  var effect = Effect {}
+  for gift in offers.flatten() { effect.add(move_to_set(edit draft, gift)) }
 
+  var outfits: List<Pass> = [Pass { effect }]
   for _, alike in offers.group_by(offer => draft.needs[offer[0].need].slot.kind) {
     ways = [Pass {}] + alike.map(offer => weigh(edit draft, offer))
-    if ways.min_by(it => it.gaps) is some(way) { outfit = outfit.joined_with(way) }
+    outfits = unbeaten(outfits.flat_map(outfit => ways.map(way => outfit.joined_with(way))))
   }
 
   draft.rewind(mark)
-  outfit
+  outfits
+}
+
+// Those with the fewest gaps, less any that's no better than another in either of the other counts.
+// One with more hurried changes may still be wanted, since a later piece can make up for those.
+fn unbeaten(passes: [Pass]) -> List<Pass> {
+  var kept = List<Pass>()
+  for pass in passes.sorted_by(it => it.effect.rank()) {
+    (gaps, familiar) = (pass.effect.gaps, pass.effect.familiar)
+    if kept.all(it => gaps == it.effect.gaps and familiar > it.effect.familiar) { kept.push(pass) }
+  }
+
+  kept
 }
 
 fn weigh(edit draft: Draft, gifts: [Gift]) -> Pass {
   mark = draft.mark()
-  gaps = hand_over(edit draft, gifts)
+  effect = hand_over(edit draft, gifts)
   draft.rewind(mark)
-  Pass { gifts, gaps }
+  Pass { gifts, effect }
 }
 
 // Whoever is in the way goes without.
-fn hand_over(edit draft: Draft, gifts: [Gift]) -> ignorable Int {
-  var gaps = 0
+fn hand_over(edit draft: Draft, gifts: [Gift]) -> ignorable Effect {
+  var effect = Effect {}
   for gift in gifts {
-    gaps += move_to_set(edit draft, gift)
-    for rival in draft.rivals(gift.need, gift.piece) { gaps += dress(edit draft, rival, none) }
-    gaps += dress(edit draft, gift.need, gift.piece)
+    effect.add(move_to_set(edit draft, gift))
+    for rival in draft.rivals(gift.need, gift.piece) { effect.add(dress(edit draft, rival, none)) }
+    effect.add(dress(edit draft, gift.need, gift.piece))
   }
 
-  gaps
+  effect
 }
 
 // Takes away what wouldn't match a gift, from its dancer or from their whole line.
-fn move_to_set(edit draft: Draft, gift: Gift) -> Int {
-  var gaps = 0
-  for need in mismatched(draft, gift) { gaps += dress(edit draft, need, none) }
+fn move_to_set(edit draft: Draft, gift: Gift) -> Effect {
+  var effect = Effect {}
+  for need in mismatched(draft, gift) { effect.add(dress(edit draft, need, none)) }
   draft.choose_set_of(gift.need, gift.piece)
-  gaps
+  effect
 }
 
 fn in_the_way(draft: Draft, gift: Gift) -> List<Size> {
@@ -139,8 +175,20 @@ fn mismatched(draft: Draft, gift: Gift) -> List<Size> {
   })
 }
 
-fn dress(edit draft: Draft, need: Size, piece: Size?) -> Int {
-  was_gap = draft.worn[need] is none
+fn dress(edit draft: Draft, need: Size, piece: Size?) -> Effect {
+  before = effect_of(draft, need)
   draft.wear(need, piece)
-  Int(piece is none) - Int(was_gap)
+  var effect = effect_of(draft, need)
+  effect.add(before, sign: -1)
+  effect
+}
+
+// What one need adds to the counts, with all the others as they are.
+fn effect_of(draft: Draft, need: Size) -> Effect {
+  piece = draft.worn[need] else return Effect { gaps: 1 }
+  Neighbors { before, after } = draft.neighbors[need]
+  Effect {
+    hurried: Int(draft.differs(before, piece)) + Int(draft.differs(after, piece)),
+    familiar: Int(draft.was_worn_before(need, piece)),
+  }
 }
