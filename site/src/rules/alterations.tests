@@ -155,8 +155,7 @@ test "a harmless blouse that gets her into a skirt is preferred to a skirt that 
   expect tickets(company) == ["verde blouse by 3"]
 }
 
-test "doing the list in order fills just the gaps that it says" (seed: u32) {
-  var company = each(world(seed), world_of_sets(seed), mixed_world(seed))
+fn check_list(take company: Company) {
   var open = planner.plan_show(company.register, company.show()).given.map(id => id is none)
   for alteration in suggested(company) {
     expect not alteration.fills.is_empty() and alteration.fills.all(at => open[at])
@@ -178,6 +177,17 @@ test "doing the list in order fills just the gaps that it says" (seed: u32) {
       }
     }
   }
+}
+
+test "doing the list in order fills just the gaps that it says" (seed: u32) {
+  check_list(each(world(seed), world_of_sets(seed), mixed_world(seed)))
+}
+
+// In each of these, sewing a piece that nobody would wear leads the search to a better plan.
+test "nothing is sewn that would only hang on the rail" {
+  check_list(
+    each(world(3599), world_of_sets(25934), world_of_sets(34457), world_of_sets(3444371238))
+  )
 }
 
 fn plan_of(company: Company) -> Plan { planner.plan_show(company.register, company.show()) }
