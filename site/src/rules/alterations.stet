@@ -37,7 +37,8 @@ pub fn suggest(register: Register, show: Show, plan: Plan, today: time.Date) -> 
   claim terminates
   claim result.size <= 8
 
-  // Done in this order, each ticket closes just the gaps that it names, and opens none.
+  // Done in this order, each ticket closes just the gaps that it names, and opens none. Each of its
+  // pieces is then worn by someone it didn't fit before.
   claim every at in 0..result.size { keeps_its_word(register, show, result, at) }
 
   // Each piece is the register's own, is sewn for a dancer in this show, and is on one ticket.

@@ -83,12 +83,20 @@ pub spec fn are_distinct(pieces: [Sewing]) -> Bool {
   }
 }
 
+// Whether a sewn piece is worn by someone it didn't fit before.
+pub spec fn is_put_to_use(it: Sewing, plan: Plan) -> Bool {
+  any at, need in plan.needs {
+    plan.given[at] == it.id and not takes_in(it.before.ranges, need.body)
+  }
+}
+
 pub spec fn keeps_its_word(register: Register, show: Show, tickets: [Alteration], at: Int) -> Bool {
   require 0 <= at < tickets.size
 
   known_plan(once_done(register, tickets[..at]), show) is some(before)
     and known_plan(once_done(register, tickets[..at + 1]), show) is some(after)
     and fills_just(before, after, tickets[at].fills)
+    and every it in tickets[at].pieces { is_put_to_use(it, after) }
 }
 
 // The plan that would come of sewing some pieces next.
