@@ -141,7 +141,8 @@ fn Worklist.rehearse(edit self, pieces: [Sewing]) -> Size {
   @rehearsals.size - 1
 }
 
-// The gaps that close if these pieces are sewn next. There are none if another gap would open.
+// The gaps that close if these pieces are sewn next. There are none if another gap would open, or
+// if a piece would be sewn in vain.
 pub fn Worklist.filled_by(edit self, pieces: [Sewing]) -> List<Size> {
   claim identical(@start, old @start)
     and identical(@show, old @show)
@@ -149,6 +150,7 @@ pub fn Worklist.filled_by(edit self, pieces: [Sewing]) -> List<Size> {
     and identical(@tickets, old @tickets)
 
   at = @rehearse(pieces)
+  if not are_all_worn(pieces, @rehearsals[at].plan) { return [] }
   gaps_filled(@plan, @rehearsals[at].plan)
 }
 
@@ -164,6 +166,7 @@ pub fn Worklist.offer(edit self, offered: [Sewing]) -> ignorable Bool {
   fills = gaps_filled(@plan, plan)
   if fills.is_empty() or not pieces.all(it => is_worth_sewing(it, @start, @needs)) { return false }
 
+  if not are_all_worn(pieces, plan) { return false }
   if has_repeat(@tickets.flat_map(it => it.pieces) + pieces) { return false }
 
   @register = with_sewn(@register, pieces)
@@ -195,6 +198,21 @@ fn is_worth_sewing(it: Sewing, register: Register, needs: [Need]) -> Bool {
   register.pieces.get(it.id) == it.before
     and needs.any(need => need.accepts(it.after) and not need.accepts(it.before))
     and needs.all(need => need.pin != it.id or fits(it.after.ranges, need.body))
+}
+
+// Any change to a piece may lead the search to a better plan, even one that leaves it on the rail.
+fn are_all_worn(pieces: [Sewing], plan: Plan) -> Bool {
+  claim result == every it in pieces { is_put_to_use(it, plan) }
+
+  pieces.all(it => is_worn(it, plan))
+}
+
+fn is_worn(it: Sewing, plan: Plan) -> Bool {
+  for at, need in plan.needs {
+    if plan.given[at] == it.id and not fits(it.before.ranges, need.body) { return true }
+  }
+
+  false
 }
 
 fn has_repeat(pieces: [Sewing]) -> Bool {
