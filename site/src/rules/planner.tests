@@ -176,3 +176,34 @@ test "a dancer still changes in a hurry if that fills a gap" {
   for dancer in [ana, bea, bea, cata] { company.titled("Solo", [dancer], pause: 15) }
   expect tags(company) == "small large small large"
 }
+
+test "a skirt is passed for the rest of a dancer's dances, though a pin keeps it from one" {
+  var company = Company()
+  skirt = company.piece("hers", 64, 72)
+  (eva, bea) = (company.dancer("Eva", 65), company.dancer("Bea", 70, wore: [skirt]))
+  for pause in [15, 600] { company.dance([eva, bea], pause: pause) }
+  company.pin(company.dance([eva, bea]), eva, skirt)
+  expect tags(company) == "- hers - hers hers -"
+}
+
+// Bea's solo is in a pinned skirt that the page wouldn't choose for her, so she can't keep it on.
+test "a dancer is only passed what she wore before if she has the time to change into it" {
+  pause = each(15, 180)
+  var company = Company()
+  (hers, solo) = (company.piece("hers", 64, 72), company.piece("solo", 50, 60))
+  (eva, bea) = (company.dancer("Eva", 65), company.dancer("Bea", 70, wore: [hers]))
+  company.pin(company.dance([bea], pause: pause), bea, solo)
+  company.dance([eva, bea])
+  expect tags(company) == if pause == 180 { "solo - hers" } else { "solo hers -" }
+}
+
+test "a pin that's held back still decides its dancer's set, where she has no other gap" {
+  var company = Company(kinds: [:blouse, :skirt], matched: [:blouse, :skirt])
+  blouse = company.piece("rosa", 60, 72, kind: :blouse, set: "Rosa")
+  for _ in 0..2 { company.piece("rosa", 60, 72, set: "Rosa") }
+  hers = company.piece("azul", 60, 72, set: "Azul")
+  cast = [company.dancer("Eva", 65), company.dancer("Bea", 70, wore: [hers])]
+  dance = company.dance(cast)
+  for dancer in cast { company.pin(dance, dancer, blouse) }
+  expect tags(company) == "rosa rosa - rosa"
+}
