@@ -13,8 +13,6 @@ const reward_for_worn_before = 10_000
 const cost_of_another_piece = 2
 const cost_of_sharing = 1
 
-pub data Choice { piece: Size, was_worn_before: Bool }
-
 // Needs that have to be met from one set. A need that matches nothing is a group by itself.
 pub data Group {
   members: List<Size>,
@@ -35,7 +33,9 @@ pub type Sharing = if_there_is_time | not_at_all | between_any_dances
 pub type Draft {
   pub sharing: Sharing = :if_there_is_time,
   pub readonly needs: List<Need>,
-  pub readonly choices: List<List<Choice>>,
+  // The pieces that would do for each need, and those of them that its dancer wore before.
+  pub readonly choices: List<List<Size>>,
+  pub readonly familiar: List<List<Size>>,
   pub readonly groups: List<Group>,
   pub readonly group_of: List<Size>,
   pub readonly set_of: List<Size>,
@@ -51,9 +51,17 @@ pub type Draft {
 pub fn Draft.new(start: Plan, dancers: Map<DancerId, Dancer>) -> Draft {
   (ids, pieces) = (start.pieces.keys(), start.pieces.values())
   (groups, group_of) = group_needs(start.needs)
+  choices = start.needs.map(need => choices_for(need, pieces))
+  familiar = List.filled_by(choices.size, need => {
+    dancer = dancers.get(start.needs[need].slot.dancer)
+      else panic("a need is for a dancer in the register")
+    choices[need].filter(piece => dancer.wore.has(ids[piece]))
+  })
+
   var draft = Draft {
     needs: start.needs,
-    choices: start.needs.map(need => choices_for(need, ids, pieces, dancers)),
+    choices,
+    familiar,
     groups,
     group_of,
     set_of: number_sets(pieces),
@@ -102,23 +110,15 @@ fn group_needs(all: [Need]) -> (List<Group>, List<Size>) {
 }
 
 // The pieces that would do for a need, with the most comfortable first.
-fn choices_for(
-  need: Need,
-  ids: [PieceId],
-  pieces: [Piece],
-  dancers: Map<DancerId, Dancer>,
-) -> List<Choice> {
-  var found = List<Choice>()
+fn choices_for(need: Need, pieces: [Piece]) -> List<Size> {
+  var found = List<Size>()
   if need.pin is not none { return found }
 
-  dancer = dancers.get(need.slot.dancer) else panic("a need is for a dancer in the register")
   for at, piece in pieces {
-    if need.accepts(piece) {
-      found.push(Choice { piece: at, was_worn_before: dancer.wore.has(ids[at]) })
-    }
+    if need.accepts(piece) { found.push(at) }
   }
 
-  found.sort_by(choice => distance_from_middle(pieces[choice.piece], need.body))
+  found.sort_by(piece => distance_from_middle(pieces[piece], need.body))
   found
 }
 
@@ -140,8 +140,8 @@ fn Draft.sets_for(self, members: [Size]) -> List<Size?> {
   if (honored.first() else wanted.first()) is some(piece) { return [@set_of[piece]] }
 
   var sets = List<Size?>()
-  for choice in members.flat_map(need => @choices[need]) {
-    if not sets.has(@set_of[choice.piece]) { sets.push(@set_of[choice.piece]) }
+  for piece in members.flat_map(need => @choices[need]) {
+    if not sets.has(@set_of[piece]) { sets.push(@set_of[piece]) }
   }
 
   sets
@@ -169,7 +169,7 @@ pub fn Draft.differs(self, neighbor: Size?, piece: Size) -> Bool {
 
 // Whether a piece is the one that's pinned and worn for a need, or else would do for it.
 pub fn Draft.may_wear(self, need: Size, piece: Size) -> Bool {
-  @worn[need] == piece or @choices[need].any(choice => choice.piece == piece)
+  @worn[need] == piece or @choices[need].has(piece)
 }
 
 pub fn Draft.is_pinned(self, need: Size) -> Bool { @needs[need].pin is not none }
@@ -185,21 +185,18 @@ pub fn Draft.rivals(self, need: Size, piece: Size) -> List<Size> {
 
 // Whether a set has any piece that would do for a need, whoever is wearing it.
 pub fn Draft.has_choice_in(self, need: Size, set: Size?) -> Bool {
-  @choices[need].any(choice => set is none or set == @set_of[choice.piece])
+  @choices[need].any(piece => set is none or set == @set_of[piece])
 }
 
 // The pieces in its group's chosen set that would do for an open need, with the best first.
 pub fn Draft.options(self, need: Size) -> List<Size> {
   set = @groups[@group_of[need]].chosen
-  var pieces = @choices[need].map(choice => choice.piece)
-  pieces.retain(piece => set is none or set == @set_of[piece])
+  var pieces = @choices[need].filter(piece => set is none or set == @set_of[piece])
   pieces.sort_by(piece => -@gain(need, piece))
   pieces
 }
 
-pub fn Draft.was_worn_before(self, need: Size, piece: Size) -> Bool {
-  @choices[need].any(choice => choice.piece == piece and choice.was_worn_before)
-}
+pub fn Draft.was_worn_before(self, need: Size, piece: Size) -> Bool { @familiar[need].has(piece) }
 
 // What the score would rise by if an open need got this piece.
 fn Draft.gain(self, need: Size, piece: Size) -> Int {

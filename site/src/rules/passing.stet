@@ -35,7 +35,7 @@ fn Pass.joined_with(self, other: Pass) -> Pass {
 pub fn give_leftovers(edit draft: Draft) {
   for need in 0..draft.needs.size {
     if draft.worn[need] is not none { continue }
-    gifts = draft.choices[need].map(it => Gift { need, piece: it.piece })
+    gifts = draft.choices[need].map(piece => Gift { need, piece })
     gift = gifts.filter(it => in_the_way(draft, it).is_empty()).min_by(it => it.piece) else continue
     hand_over(edit draft, [gift])
   }
@@ -82,14 +82,26 @@ fn pass_for(edit draft: Draft, needs: [Size]) {
     sets = matched
       .flat_map(places => offers_for(draft, places))
       .group_by(offer => draft.set_of[offer[0].piece])
-    outfits = sets.values().flat_map(offers => best_outfits(edit draft, offers))
+    outfits = sets.values()
+      .filter(offers => offers.any(offer => may_help(draft, offer)))
+      .flat_map(offers => best_outfits(edit draft, offers))
     make_best(edit draft, outfits)
   }
 
   for places in kinds {
-    singles = offers_for(draft, places).map(offer => weigh(edit draft, offer))
+    singles = offers_for(draft, places)
+      .filter(offer => may_help(draft, offer))
+      .map(offer => weigh(edit draft, offer))
     make_best(edit draft, singles)
   }
+}
+
+// It saves time not to weigh what would neither fill a gap nor bring back a piece worn before.
+fn may_help(draft: Draft, offer: [Gift]) -> Bool {
+  offer.any(gift => {
+    worn = draft.worn[gift.need] else return true
+    draft.was_worn_before(gift.need, gift.piece) and not draft.was_worn_before(gift.need, worn)
+  })
 }
 
 fn make_best(edit draft: Draft, passes: [Pass]) {
@@ -100,9 +112,9 @@ fn make_best(edit draft: Draft, passes: [Pass]) {
 // An offer is one piece, for each of these places that no pin keeps it from. They're all one
 // dancer's for one kind, so the same pieces suit them.
 fn offers_for(draft: Draft, places: [Size]) -> List<List<Gift>> {
-  offers = draft.choices[places[0]].map(choice => {
+  offers = draft.choices[places[0]].map(piece => {
     places
-      .map(need => Gift { need, piece: choice.piece })
+      .map(need => Gift { need, piece })
       .filter(gift => not in_the_way(draft, gift).any(other => draft.is_pinned(other)))
   })
 
@@ -126,8 +138,8 @@ fn best_outfits(edit draft: Draft, offers: [List<Gift>]) -> List<Pass> {
   outfits
 }
 
-// Those with the fewest gaps, less any that's no better than another in either of the other counts.
-// One with more hurried changes may still be wanted, since a later piece can make up for those.
+// The passes with the fewest gaps. Of those, one with more hurried changes is kept if it has more
+// that was worn before, since the outfit's next piece may do away with as many.
 fn unbeaten(passes: [Pass]) -> List<Pass> {
   var kept = List<Pass>()
   for pass in passes.sorted_by(it => it.effect.rank()) {

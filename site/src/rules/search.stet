@@ -152,7 +152,7 @@ fn keep_on(edit draft: Draft, need: Size, reach: Size) {
 
   if reach == 0 or not is_hurried_after(draft, need) { return }
   next = copy (draft.neighbors[need].after else return)
-  pieces = [need, next].filter_map(it => draft.worn[it]) + draft.choices[need].map(it => it.piece)
+  pieces = [need, next].filter_map(it => draft.worn[it]) + draft.choices[need]
   for may_displace in [false, true] {
     for piece in Set.of(pieces) {
       if not draft.may_wear(need, piece) or not draft.may_wear(next, piece) { continue }
@@ -277,11 +277,11 @@ fn take_free_piece(edit draft: Draft, need: Size) -> ignorable Bool {
 
 // Wins back a piece that the dancer wore before, if the plan as a whole is better for it.
 fn reclaim(edit draft: Draft, need: Size) {
-  for choice in draft.choices[need].filter(it => it.was_worn_before) {
+  for wanted in copy draft.familiar[need] {
     if draft.worn[need] is some(piece) and draft.was_worn_before(need, piece) { return }
 
     (mark, before) = (draft.mark(), copy draft.score)
-    is_won = win(edit draft, need, choice.piece, may_displace: true)
+    is_won = win(edit draft, need, wanted, may_displace: true)
     if not is_won or draft.score <= before { draft.rewind(mark) }
   }
 }
