@@ -85,7 +85,32 @@ def pinned_elsewhere():
     return register
 
 
-COMPANIES = {"company": company, "one_costume": one_costume, "pinned_elsewhere": pinned_elsewhere}
+def short_lines():
+    """The same dancers in 30 dances. In each line, all but one have an outfit that they've worn."""
+    register, rng = company(), random.Random(7)
+    ids = iter(range(register["last_id"] + 1, 10_000))
+    register["pieces"], dances = [], []
+    for _, dancer in register["dancers"]:
+        dancer["wore"] = []
+    for costume, details in register["costumes"][:10]:
+        line = rng.sample(register["dancers"], 16)
+        for number, (_, dancer) in enumerate(line[1:]):
+            body = dict(dancer["body"])
+            for kind, measures in KINDS.items():
+                id = next(ids)
+                ranges = [[it, {"low": body[it] - rng.randrange(7), "high": body[it] + rng.randrange(7)}]
+                          for it in measures]
+                register["pieces"].append((id, {"tag": f"P-{id}", "kind": kind, "costumes": [costume], "ranges": ranges,
+                                                "set": f"{costume}/{0 if details['is_uniform'] else number}"}))
+                dancer["wore"].append(id)
+        for _ in range(3):
+            dances.append({"id": next(ids), "title": f"Dance {len(dances)}", "length": 200, "pause": 15,
+                           "cast": [[id, costume] for id, _ in rng.sample(line, 16)]})
+    register["shows"][0][1]["dances"] = dances
+    return register | {"last_id": next(ids)}
+
+
+COMPANIES = {it.__name__: it for it in [company, one_costume, pinned_elsewhere, short_lines]}
 
 DRIVER = """<!doctype html><iframe src="/" width="1280" height="900"></iframe><script type="module">
 const page = () => frames[0].document, company = location.hash.slice(1), times = {};
@@ -104,10 +129,11 @@ const field = await showing("input[type=file]"), chosen = new DataTransfer();
 chosen.items.add(new File([await (await fetch(`/${company}.json`)).text()], "company.json"));
 field.files = chosen.files;
 await timed("restore and plan", () => field.dispatchEvent(new Event("change", {bubbles: true})), "[aria-label='Dance 19']");
-await timed("handovers", tab(1), ".timeline");
+// The short lines have nothing to hand over or to sew.
+await timed("handovers", tab(1), company == "short_lines" ? "p.empty" : ".timeline");
 await timed("gaps", tab(2), ".gaps li");
 // With one costume, the keeper goes on to the next tab without waiting for the tickets.
-if (company != "one_costume") await timed("alterations", () => {}, ".ticket");
+if (company != "one_costume") await timed("alterations", () => {}, company == "short_lines" ? "p.empty:not([role])" : ".ticket");
 else await timed("a second's wait", () => setTimeout(() => page().body.id = "awake", 1000), "#awake");
 await timed("rack lists", tab(3), ".rack");
 fetch("/done", {method: "POST", body: JSON.stringify([page().querySelector("hgroup p").textContent, times])});
@@ -165,7 +191,9 @@ def time_screens(chromium, server, company_name):
     print(f"{company_name}: {summary}")
     for name, seconds in times.items():
         print(f"{name}: {seconds:.2f} s")
-    if "of 1,280 pieces" not in summary or max(times.values()) > MOST_SECONDS:
+    # A short line lacks one outfit of four pieces, so its dances have 120 gaps in all.
+    assigned = "1800 of 1,920 pieces" if company_name == "short_lines" else "of 1,280 pieces"
+    if assigned not in summary or max(times.values()) > MOST_SECONDS:
         sys.exit("The large company wasn't planned in time.")
 
 
