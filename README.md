@@ -9,7 +9,7 @@ It's written in Stet, whose pages are experimental. It has only been tried in Ch
 
     stet run --watch    # serves it at http://127.0.0.1:8080
     stet prove          # proves the claims
-    stet test --scripts # runs the tests, and times three very large companies
+    stet test --scripts # runs the tests, and times four very large companies
     stet release        # writes site/dist, for a host that answers unknown paths with index.html
 
 ## Using it
@@ -27,6 +27,12 @@ A first visit shows a sample company, whose gala has a few problems. **Start my 
 
 ## What the owner has decided
 
+- **Who goes without.** A dancer who has a gap is passed a piece that suits them, or a whole outfit
+  of one set where pieces must match, for that dance or for all of their dances in that costume.
+  Whoever then can't wear what they have goes without it. The page takes that step if it leaves
+  fewer gaps, or as many gaps, no more hurried changes, and more places with a piece that their
+  dancer wore before. **This is the step that the search never misses.** A gap is one piece in one
+  dance, a pin never gives way, and in a tie either dancer may have the piece.
 - **A rushed receiver.** A handover is made if there's the changing time from the giver's exit to
   the receiver's entrance, which is the cue sheet's Time. "To spare" counts from the later of the
   giver's exit and the receiver's last exit, and may be short. Each entrance with such a lack is
@@ -52,7 +58,10 @@ A first visit shows a sample company, whose gala has a few problems. **Start my 
 - **A dance's form** closes if another tab deletes its show.
 - **A set's name** keeps its capitals. Typing it in another case joins the set, and doesn't rename
   it.
-- **The search's limits** stay as they're given below, so it can miss a plan or a ticket.
+- **The search's limits** stay as they're given below, so it can miss a ticket, or a plan that takes
+  more than one such pass. A hurried change can remain beside a pin that's held back, and one piece
+  that spoils a pin is offered ahead of two harmless ones. Alterations can take minutes, and there's
+  no ticket for a pin that doesn't fit.
 - **References to a deleted record** are dropped, in a form that's saved, a backup or the saved
   register.
 
@@ -62,7 +71,8 @@ A first visit shows a sample company, whose gala has a few problems. **Start my 
   dancer or along the whole line. A piece that's in no set matches nothing.
 - **What's the changing time?** Each show has one for clothes and one for accessories, which are
   aprons, sashes, rebozos, sarapes, headpieces and hats. A dancer's own quick change is noted on
-  their rack list, and never costs them a piece.
+  their rack list, and never adds a gap. They may be the one who goes without, though, where getting
+  back what they wore before would mean changing in a hurry.
 
 ## Its rules
 
@@ -117,8 +127,9 @@ report.stet, sewing.stet and warnings.stet):
 - A ticket is only marked as done if the register is still the one that it was worked out for.
 
 And planning a show, working out its gaps, cue sheet and flags, and looking for alterations all come
-to an end. The search has at most 50 rounds, 50 more if it starts a costume afresh, and 50 to
-do away with hurried changes.
+to an end. The search has at most 50 rounds, 50 more if it starts a costume afresh, 50 to do away
+with hurried changes, and 50 to make up for passes. Passing itself goes on until a round gains
+nothing.
 
 **Where the proofs stop.** They don't say how long anything takes, or that it never panics. They're
 about the values that the views are given, and not about what the views draw.
@@ -130,7 +141,8 @@ is proved, along with the plans that it remembers, so these hold of every list t
 
 - Done in order, each ticket closes just the gaps that it names, and opens none in this show.
 - Each of its pieces is as the register has it, isn't in repair, and comes to fit a dancer in the
-  show who needs such a piece. It fits anyone it's pinned to there.
+  show who needs such a piece. It fits anyone it's pinned to there. Once its ticket is done, in
+  order, it's worn by someone it didn't fit before.
 - No piece is on two tickets, and there are at most eight.
 
 An empty list would pass, so that any ticket is found is only tested.
@@ -148,17 +160,24 @@ missing measurements, repairs, clashing pins and their own changing times (world
   pieces and avoid handovers. It can miss a better plan, or leave a hurried change in a piece that
   must match a pin that's held back. Of drawn shows in which everyone could have an outfit to
   themselves, it leaves no gap in any of 1,000, and no hurried change in any of 300.
+- That no worthwhile pass is missed, which is compared with trying every one (rules/shortage.tests).
+  That passing adds no gap to the search's first draft, and changes nothing in a show that has no
+  gap (search.tests).
 - The reasons given for gaps, which handovers are flagged as too quick, the button that makes time
   for one, and a dancer's own quick changes (report.tests). The flags for whole sets and for swaps
   are compared with trying every outfit (model.tests).
-- Which alterations are found, and that someone then wears each sewn piece. On companies with one
-  costume, the tickets are compared with trying every outfit (alterations.tests).
+- Which alterations are found. On companies with one costume, the tickets are compared with trying
+  every outfit (alterations.tests).
 - That a single piece which spoils no pin is preferred (warnings.tests).
 - All that the page draws, including the tabs' counts, the marks on rack lists and a rushed dancer's
   time off stage (backstage.tests), and its forms, saving, backups and Undo.
 
 ## Other things to know
 
+- A hurried change is one dancer's wearing two pieces of one kind in successive dances of theirs,
+  with less than the changing time between.
+- A pass leaves the dancer's own pinned places as they are. If a pin keeps a piece from one of their
+  dances, it's tried for the rest. A pin that's held back isn't a gap that anything is passed for.
 - If a dancer lacks a piece that has to match, and only the changing time keeps them from a whole
   outfit, each piece of it that can't change hands in time is flagged. The outfit has to fit, be out
   of repair, agree with their pins, and be on nobody else in the dance. A pinned piece counts
@@ -190,18 +209,21 @@ missing measurements, repairs, clashing pins and their own changing times (world
 - The browser asks before the page is left with a form open. Escape is the same as Cancel.
 - If the saved register can't be read at all, its text is kept in the browser under
   "wardrobe.unread".
-- With 48 dancers, 768 pieces and 400 gaps, a plan took about half a second, and the alterations
-  about five, since each ticket is planned once more for its warnings. When they all shared 32
-  outfits of one costume, pinned in three other shows, a plan took two or three seconds, and the
-  alterations six minutes. The page goes on responding while it looks for those, and starts again
-  after any change.
+- With 48 dancers in 30 dances of 16, a plan took about half a second where each line was an outfit
+  short, and a second or a little more with 670 gaps. With 20 dances and 400 gaps, the alterations
+  took six to eight seconds, since each ticket is planned once more for its warnings. When they all
+  shared 32 outfits of one costume, a plan took two or three seconds, and the alterations several
+  minutes. The page goes on responding while it looks for those, and starts again after any change.
+- Planning is slower with larger casts, or with one costume throughout. Lines of 24 took two or
+  three seconds, and a short line that matches along its length in all 30 dances took about ten.
 
 ## The code
 
 site/src/rules/ has the register, the planner and the claims, and knows nothing of the page.
-search.stet proposes assignments, and a `Plan` takes only those that keep the rules. In the same
-way, alterations.stet proposes tickets to a `Worklist`, and warnings.stet adds what each would cost.
-store.stet has the saved state, and views/ has the screens.
+search.stet proposes assignments, with passing.stet to settle who goes without, and a `Plan` takes
+only those that keep the rules. In the same way, alterations.stet proposes tickets to a `Worklist`,
+and warnings.stet adds what each would cost. store.stet has the saved state, and views/ has the
+screens.
 
 The tables, running order, dialogs, tabs, menus, pickers, toasts, tooltips, shortcuts, file button,
 icons and Undo are Stet's own parts. These were left:
