@@ -177,7 +177,8 @@ missing measurements, repairs, clashing pins and their own changing times (world
 - A hurried change is one dancer's wearing two pieces of one kind in successive dances of theirs,
   with less than the changing time between.
 - A pass leaves the dancer's own pinned places as they are. If a pin keeps a piece from one of their
-  dances, it's tried for the rest. A pin that's held back isn't a gap that anything is passed for.
+  dances, it's tried for the rest. A pin that's held back isn't a gap that anything is passed for,
+  but a pass for another gap may be from another set than that pin's.
 - If a dancer lacks a piece that has to match, and only the changing time keeps them from a whole
   outfit, each piece of it that can't change hands in time is flagged. The outfit has to fit, be out
   of repair, agree with their pins, and be on nobody else in the dance. A pinned piece counts
