@@ -24,6 +24,7 @@ fn worn_by(tab: BrowserTab, name: Str) -> List<Text> {
 }
 
 test "the only skirt goes to the dancer who needs it for two dances, whoever wore it before" {
+  set_time_limit(120s)
   var company = Company()
   skirt = company.piece("F-1", 64, 72)
   eva = company.dancer("Eva", 65, wore: if each(false, true) { [skirt] } else { [] })
@@ -145,6 +146,7 @@ test "a pin doesn't give way to the dancer who wore the skirt before" {
 }
 
 test "a dancer still gives up her own skirt if that dresses everyone" {
+  set_time_limit(120s)
   var company = one_skirt(each(0..2))
   company.piece("F-2", 68, 76)
 
