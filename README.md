@@ -22,8 +22,32 @@ A first visit shows a sample company, whose gala has a few problems. **Start my 
   to put on what they're handed, and where each shared piece goes.
 - **Gaps** says who has nothing and why, and which pins to check, beside the alterations.
 - **Rack lists** are for printing. The plan is worked out again after every change, so use **This
-  show → Pin every piece** first. After the show, use **Record as worn**.
+  show → Pin every piece** first. After the show, use **Record as worn**. Each card names its show,
+  and the date if it has one.
+- **This show → Someone is out** covers for a dancer, and leaves the other racks alone.
 - The top bar has Undo, Redo and backups.
+
+## When someone is out
+
+- **Choosing.** Each of the absent dancer's dances goes to a substitute in the same costume, goes to
+  nobody, or stays theirs. All start at nobody, and the page never picks a substitute. One press
+  gives a substitute all of those dances that they aren't already in.
+- **Who could step in.** A dance offers everyone who isn't in it, with the gaps that the substitutes
+  would have and the quick changes that would be added to rack lists, given the other choices.
+  Fewest gaps come first, then fewest quick changes, then by name.
+- **Dressing.** Everyone keeps every piece in every dance that they stay in, even where a swap would
+  fill a gap. Substitutes are dressed around that. Where it adds no gap or hurried change, they get
+  the absent dancer's piece, ahead of one that they wore before. Only then may what's left fill a
+  gap that someone already had.
+- **Pins.** The absent dancer's are kept, and don't pass on. One that a substitute has from an
+  earlier time in that dance applies again, and a choice that would make it clash with a kept piece
+  or with another such pin is refused. A pin that's held back has to be settled first.
+- **The preview** has what each substitute wears, the gaps that open or are filled, the quick
+  changes, doubtful pins and Handovers notices that are added, the pieces that start somewhere else,
+  and the cards to print again or take down.
+- **Confirm** changes the casts and pins every piece that's then worn, as one step for Undo. If the
+  register has changed, it waits for a new preview. Rack lists then has just the pieces to move and
+  the cards to print again, until one press shows them all.
 
 ## What the owner has decided
 
@@ -62,6 +86,8 @@ A first visit shows a sample company, whose gala has a few problems. **Start my 
   more than one such pass. A hurried change can remain beside a pin that's held back, and one piece
   that spoils a pin is offered ahead of two harmless ones. Alterations can take minutes, and there's
   no ticket for a pin that doesn't fit.
+- **Passes and pins.** The two rules for them under "Other things to know" stand, and so do the
+  planning times that are given there.
 - **References to a deleted record** are dropped, in a form that's saved, a backup or the saved
   register.
 
