@@ -115,6 +115,12 @@ pub fn Report.mark_done(self, edit register: Register, ticket: Ticket) -> Bool {
 
 pub fn Report.piece_at(self, at: Size) -> read Piece? { @plan.pieces.get(try @plan.given[at]) }
 
+pub fn Report.dancer_at(self, at: Size) -> Text {
+  @register.dancers[@plan.needs[at].slot.dancer].name
+}
+
+pub fn Report.dance_at(self, at: Size) -> Text { @show.dances[@plan.needs[at].position].title }
+
 pub fn Report.given_count(self) -> Int { @plan.given.count(id => id is not none) }
 
 pub fn Report.gaps_in_dance(self, position: Size) -> List<Gap> {

@@ -2,21 +2,20 @@
 import icons { Icon }
 import locale
 import ../clock
-import ../rules/racks { Entrance, Rack }
+import ../rules/cards { Appearance, Card, Item }
 import ../store
-import ./figure { Figure }
-import ./stage
+import ./figure { Figure, Layer }
 import ./swatch { Swatch }
 import ./words
 
-fn all_racks() -> List<Rack> {
-  var ids = store.register.dancers.keys()
-  locale.sort_by(edit ids, id => store.register.dancers[id].name)
-  ids.filter_map(id => store.report.rack_for(id))
+fn all_cards() -> List<Card> {
+  var all = cards.cards_in(store.report)
+  locale.sort_by(edit all, card => card.name)
+  all
 }
 
 pub view Racks() {
-  live all = all_racks()
+  live all = all_cards()
 
   if @all.is_empty() {
     <p class="empty">"Put some dancers in the program, and each will get a rack list."</p>
@@ -27,67 +26,56 @@ pub view Racks() {
     <button class="end" on.click={Window.print()}><Icon name={icons.printer}/>"Print"</button>
   </div>
   <div class="racks">
-    for rack in @all { <RackCard rack={rack}/> }
+    for card in @all { <RackCard card={card}/> }
   </div>
 }
 
-view RackCard(rack: Rack) {
-  name = store.register.dancers[rack.dancer].name
-
-  <div class="card rack" role="group" aria-label={name}>
-    <h2>{name}</h2>
+// This draws nothing but its Card, which is how the page knows when one has to be printed again.
+view RackCard(card: Card) {
+  <div class="card rack" role="group" aria-label={card.name}>
+    <h2>{card.name}</h2>
+    <p class="muted occasion">
+      {card.show}
+      if card.date is some(day) { " · {locale.date(day)}" }
+    </p>
     <ul class="rail" aria-label="On the rack at the start">
-      for id in rack.hangers key id {
-        <li><Swatch dye={store.register.pieces[id].dye}/>{store.register.pieces[id].tag}</li>
-      }
+      for at, label in card.hangers key at { <li><Swatch dye={label.dye}/>{label.tag}</li> }
     </ul>
-    if rack.hangers.is_empty() { <p class="muted">"Nothing starts on this rack."</p> }
-    for entrance in rack.entrances key entrance.outfit.position {
-      <EntranceNotes entrance={entrance}/>
-    }
+    if card.hangers.is_empty() { <p class="muted">"Nothing starts on this rack."</p> }
+    for appearance in card.appearances { <Notes name={card.name} appearance={appearance}/> }
   </div>
 }
 
-view EntranceNotes(entrance: Entrance) {
-  position = entrance.outfit.position
+view Notes(name: Str, appearance: Appearance) {
+  layers = appearance.items.map(item => Layer { kind: item.kind, dye: item.label?.dye })
 
   <div class="entrance">
-    <div class="portrait"><Figure layers={stage.layers_of(entrance.outfit)}/></div>
+    <div class="portrait"><Figure layers={layers}/></div>
     <div>
-      <h3>
-        <span class="muted">{clock.write(store.show.start_of(position))}</span>
-        " {store.show.dances[position].title}"
-      </h3>
-      if entrance.change is some(change) and change.is_rushed() {
-        <p class="warning rushed">"Quick change: only {clock.write(change.seconds)}"</p>
+      <h3><span class="muted">{clock.write(appearance.start)}</span>" {appearance.title}"</h3>
+      if appearance.quick_change is some(seconds) {
+        <p class="warning rushed">"Quick change: only {clock.write(seconds)}"</p>
       }
       <ul class="items">
-        for at in entrance.outfit.needs key at { <Item at={at}/> }
+        for item in appearance.items { <ItemNotes name={name} item={item}/> }
       </ul>
     </div>
   </div>
 }
 
-view Item(at: Size) {
-  flaws = store.report.flaws_at(at)
-
+view ItemNotes(name: Str, item: Item) {
   <li>
-    if store.report.piece_at(at) is some(piece) {
-      <b>{piece.tag}</b>" {words.look_of(piece)}"
-      if not flaws.is_empty() {
-        <strong class="danger flaws">"Check: {words.explain(at, flaws)}"</strong>
+    if item.label is some(label) {
+      <b>{label.tag}</b>" {words.look(label.dye, label.kind)}"
+      if not item.flaws.is_empty() {
+        <strong class="danger flaws">"Check: {words.explain_for(name, item.flaws)}"</strong>
       }
     } else {
-      <strong class="danger">"No {words.kind_at(at)}"</strong>
+      <strong class="danger">"No {words.noun(item.kind)}"</strong>
     }
-    for handover in store.report.handovers key handover.to {
-      if handover.to == at {
-        <span class="pass">"Get it from {words.dancer_at(handover.from)}"</span>
-      } else if handover.from == at {
-        <span class="pass">
-          "Then give it to {words.dancer_at(handover.to)} for {words.dance_at(handover.to)}"
-        </span>
-      }
+    if item.giver is some(giver) { <span class="pass">"Get it from {giver}"</span> }
+    if item.receiver is some(next) {
+      <span class="pass">"Then give it to {next.name} for {next.title}"</span>
     }
   </li>
 }

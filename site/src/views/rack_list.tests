@@ -1,4 +1,7 @@
 import test_tabs { BrowserTab, css, open_tab }
+import time
+import ../rules/company { Company }
+import ../visit
 
 with test_tabs
 
@@ -40,4 +43,17 @@ test "a dancer's own change is marked when it's shorter than the changing time" 
   tab.click("Rack lists")
   expect on_card(tab, "Itzel Navarro", ".rushed") == ["Quick change: only 4:25"]
   expect on_card(tab, "Ximena Orozco", ".rushed") == []
+}
+
+test "every card names its show, and the date if it has one" {
+  is_dated = each(false, true)
+  var company = Company()
+  company.titled("La Negra", [company.dancer("Ana", 66), company.dancer("Bea", 70)])
+  if is_dated {
+    company.register.shows[company.show_id].date = time.Date.parse("2027-03-14")
+  }
+
+  tab = visit.open(company, "/?tab=racks")
+  heading = if is_dated { "Gala · Mar 14, 2027" } else { "Gala" }
+  expect tab.texts(css(".rack .occasion")) == [heading, heading]
 }

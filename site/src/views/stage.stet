@@ -20,7 +20,7 @@ pub view Stage(outfits: [Outfit]) {
   </div>
 }
 
-pub fn layers_of(outfit: Outfit) -> List<Layer> {
+fn layers_of(outfit: Outfit) -> List<Layer> {
   outfit.needs.map(at => {
     Layer { kind: store.report.plan.needs[at].slot.kind, dye: store.report.piece_at(at)?.dye }
   })

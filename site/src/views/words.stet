@@ -3,23 +3,21 @@ import unicode
 import ../clock
 import ../rules/fit { Measure, Ranges, Span }
 import ../rules/gaps { Obstacle }
-import ../rules/wardrobe { Kind, Piece }
+import ../rules/wardrobe { Dye, Kind, Piece }
 import ../store
 
-pub fn dancer_at(at: Size) -> Text {
-  store.register.dancers[store.report.plan.needs[at].slot.dancer].name
-}
+pub fn dancer_at(at: Size) -> Text { store.report.dancer_at(at) }
 
-pub fn dance_at(at: Size) -> Text {
-  store.show.dances[store.report.plan.needs[at].position].title
-}
+pub fn dance_at(at: Size) -> Text { store.report.dance_at(at) }
 
 pub fn kind_at(at: Size) -> Text { noun(store.report.plan.needs[at].slot.kind) }
 
 pub fn noun(kind: Kind) -> Text { unicode.lower(kind.label) }
 
 // Such as "Pink skirt".
-pub fn look_of(piece: Piece) -> Text { "{piece.dye.label} {noun(piece.kind)}" }
+pub fn look(dye: Dye, kind: Kind) -> Text { "{dye.label} {noun(kind)}" }
+
+pub fn look_of(piece: Piece) -> Text { look(piece.dye, piece.kind) }
 
 pub fn span_text(span: Span) -> Text {
   if span.low == span.high { "{span.low}" } else { "{span.low}–{span.high}" }
@@ -37,13 +35,15 @@ pub fn listed(items: [Text]) -> Text {
 }
 
 // Says what keeps a piece from the need at `at`, as whole sentences.
-pub fn explain(at: Size, obstacles: [Obstacle]) -> Text {
+pub fn explain(at: Size, obstacles: [Obstacle]) -> Text { explain_for(dancer_at(at), obstacles) }
+
+// A piece's own flaws name no place in a plan, so this serves for any plan's.
+pub fn explain_for(name: Str, obstacles: [Obstacle]) -> Text {
   var sizes = List<Text>(), sentences = List<Text>()
   for obstacle in obstacles {
     match obstacle {
       :misfit(:off(measure, excess)) => sizes.push(misfit_text(measure, excess))
-      :misfit(:unmeasured(measure)) =>
-        sentences.push("{dancer_at(at)} has no {measure.name} measurement.")
+      :misfit(:unmeasured(measure)) => sentences.push("{name} has no {measure.name} measurement.")
       :in_repair => sentences.push("It's in repair.")
       :other_costume => sentences.push("It's no longer in the costume.")
       :on_stage(other) => sentences.push("{dancer_at(other)} has it in this dance.")
