@@ -122,7 +122,7 @@ fn choices_for(need: Need, pieces: [Piece]) -> List<Size> {
   found
 }
 
-fn distance_from_middle(piece: Piece, body: Body) -> Int {
+pub fn distance_from_middle(piece: Piece, body: Body) -> Int {
   var total = 0
   for measure, span in piece.ranges {
     if body.get(measure) is some(size) { total += (Int(span.low) + span.high - size * 2).abs() }

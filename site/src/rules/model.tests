@@ -77,7 +77,7 @@ pub fn clash(company: Company, a: Wearing, b: Wearing) -> Bool {
     or (are_matched and (is_same_dancer or costume.is_uniform) and (one is none or one != other))
 }
 
-fn can_join(company: Company, all: [Wearing], new: Wearing) -> Bool {
+pub fn can_join(company: Company, all: [Wearing], new: Wearing) -> Bool {
   not all.any(other => clash(company, new, other) or clash(company, other, new))
 }
 

@@ -1,0 +1,238 @@
+// Dresses substitutes around what's kept. Like the search, it only proposes, and a Plan decides.
+// Unlike it, this never moves anyone else, so it can weigh the few open places all together, and is
+// quick enough to run for everyone who could step in.
+import ./absence { is_taken_over }
+import ./draft { distance_from_middle }
+import ./needs { Need, can_share, must_match, time_between }
+import ./plan { are_at_odds }
+import ./register { Register }
+import ./report { Report }
+import ./wardrobe { CostumeId, DancerId, Kind, PieceId }
+
+// Each aim outweighs any likely amount of those below it.
+const cost_of_gap = 1_000_000_000_000
+const cost_of_hurried_change = 1_000_000_000
+const cost_unless_inherited = 1_000_000
+const cost_unless_worn_before = 1_000
+const cost_of_another_piece = 2
+const cost_of_sharing = 1
+
+// The most ways of dressing some places that are carried on to the next. While there are no more
+// than this, the best is never missed.
+const most_ways = 100
+
+// Each Size here is a need's place in `needs`.
+type Fitting {
+  register: read Register,
+  needs: [Need],
+  worn: List<PieceId?>,
+  wearers: Map<PieceId, List<Size>> = Map(),
+  by_dance: Map<Size, List<Size>>,
+  by_dancer: Map<DancerId, List<Size>>,
+  stock: Map<(CostumeId, Kind), List<PieceId>>,
+  // What the absent dancer had, for the places that a substitute takes over.
+  inherited: Map<Size, PieceId>,
+}
+
+// `wanted` are the needs of the recast show, in which all that's kept is pinned.
+pub fn propose(before: Report, absent: DancerId, wanted: [Need]) -> List<PieceId?> {
+  places = List.filled_by(wanted.size, at => Size(at))
+  open = places.filter(at => wanted[at].pin is none)
+  taken_over = open.filter(at => is_taken_over(before.show, wanted[at]))
+  left = pieces_left_by(before, absent)
+
+  var inherited = Map<Size, PieceId>()
+  for at in taken_over {
+    if left.get((wanted[at].position, wanted[at].slot.kind)) is some(id) { inherited[at] = id }
+  }
+
+  var fitting = Fitting {
+    register: before.register,
+    needs: wanted,
+    worn: List.filled(wanted.size, none),
+    by_dance: places.group_by(at => wanted[at].position),
+    by_dancer: places.group_by(at => wanted[at].slot.dancer),
+    stock: stock_in(before.register),
+    inherited,
+  }
+
+  for at, need in wanted { fitting.wear(at, need.pin) }
+  fitting.dress(taken_over)
+  fitting.dress(open.filter(at => not is_taken_over(before.show, wanted[at])))
+  fitting.worn
+}
+
+fn pieces_left_by(before: Report, absent: DancerId) -> Map<(Size, Kind), PieceId> {
+  var left = Map<(Size, Kind), PieceId>()
+  for at, need in before.plan.needs {
+    if need.slot.dancer == absent and before.plan.given[at] is some(id) {
+      left[(need.position, need.slot.kind)] = id
+    }
+  }
+
+  left
+}
+
+fn stock_in(register: Register) -> Map<(CostumeId, Kind), List<PieceId>> {
+  var stock = Map<(CostumeId, Kind), List<PieceId>>()
+  for id, piece in register.pieces {
+    for costume in piece.costumes { stock.get_or_insert((costume, piece.kind), []).push(id) }
+  }
+
+  stock
+}
+
+fn Fitting.wear(edit self, at: Size, piece: PieceId?) {
+  @worn[at] = piece
+  if piece is some(id) { @wearers.get_or_insert(id, []).push(at) }
+}
+
+// An open need, with the pieces that are free for it. `neighbors` are its dancer's places for the
+// same kind in their last dance and their next, where there's too little time to change.
+data Place { at: Size, pieces: List<PieceId>, neighbors: List<Size> }
+
+fn Fitting.dress(edit self, open: [Size]) {
+  places = open.filter_map(at => {
+    pieces = @free_for(at)
+    if pieces.is_empty() { none } else { Place { at, pieces, neighbors: @neighbors_of(at) } }
+  })
+
+  for knot in @knots_in(places) {
+    for step, piece in @best_for(knot) { @wear(knot[step].at, piece) }
+  }
+}
+
+// The most comfortable comes first.
+fn Fitting.free_for(self, at: Size) -> List<PieceId> {
+  need = @needs[at]
+  alike = @stock.get((need.slot.costume, need.slot.kind)) else return []
+  free = alike.filter(id => {
+    need.accepts(@register.pieces[id])
+      and not (@wearers.get(id) is some(others) and @is_kept_out(at, id, others))
+      and not @is_kept_out(at, id, @by_dance[need.position])
+  })
+
+  free.sorted_by(id => distance_from_middle(@register.pieces[id], need.body))
+}
+
+fn Fitting.is_kept_out(self, at: Size, id: PieceId, others: [Size]) -> Bool {
+  others.any(other => @clashes(at, id, other, @worn[other]))
+}
+
+fn Fitting.clashes(self, at: Size, piece: PieceId?, other: Size, worn: PieceId?) -> Bool {
+  piece is some(one)
+    and worn is some(rival)
+    and are_at_odds(@register.pieces, @needs[at], one, @needs[other], rival)
+}
+
+fn Fitting.neighbors_of(self, at: Size) -> List<Size> {
+  need = @needs[at]
+  own = @by_dancer[need.slot.dancer]
+  positions = own.map(it => @needs[it].position)
+  (last, next) = (
+    positions.last_where(it => it < need.position),
+    positions.first_where(it => it > need.position),
+  )
+  own.filter(it => {
+    (last == @needs[it].position or next == @needs[it].position)
+      and @needs[it].slot.kind == need.slot.kind
+      and time_between(need, @needs[it]) < need.changing_time
+  })
+}
+
+// Whether the choice for one place bears on the choice for the other.
+fn Fitting.are_tied(self, a: Place, b: Place) -> Bool {
+  a.neighbors.has(b.at)
+    or must_match(@needs[a.at], @needs[b.at])
+    or (not can_share(@needs[a.at], @needs[b.at]) and a.pieces.any(id => b.pieces.has(id)))
+}
+
+// Parts the places into groups that have no bearing on each other, each in the program's order.
+fn Fitting.knots_in(self, places: [Place]) -> List<List<Place>> {
+  var knot_of = List.filled_by(places.size, it => Size(it))
+  for later in 0..places.size {
+    for earlier in 0..later {
+      (kept, joined) = (copy knot_of[earlier], copy knot_of[later])
+      if kept != joined and @are_tied(places[earlier], places[later]) {
+        knot_of = knot_of.map(it => if it == joined { kept } else { it })
+      }
+    }
+  }
+
+  steps = List.filled_by(places.size, it => Size(it))
+  steps.group_by(it => knot_of[it]).map((_, knot) => knot.map(it => places[it]))
+}
+
+// A piece, or none for a gap. `ahead` is the least that the dancer's next dances would then cost,
+// for as long as there's no time to change.
+data Option { piece: PieceId?, cost: Int, ahead: Int }
+
+fn hurry(one: PieceId?, other: PieceId?) -> Int {
+  if one is some(a) and other is some(b) and a != b { cost_of_hurried_change } else { 0 }
+}
+
+// What a piece costs beside all that's worn so far.
+fn Fitting.cost_of(self, place: Place, id: PieceId) -> Int {
+  dancer = @needs[place.at].slot.dancer
+  var cost = place.neighbors.sum(it => hurry(id, @worn[it]))
+  if @inherited.get(place.at) != id { cost += cost_unless_inherited }
+  if not @register.dancers[dancer].wore.has(id) { cost += cost_unless_worn_before }
+
+  others = @wearers.get(id) else return cost + cost_of_another_piece
+  if others.any(it => @needs[it].slot.dancer == dancer) { return cost }
+  cost + cost_of_another_piece + cost_of_sharing
+}
+
+fn Fitting.options_for(self, knot: [Place]) -> List<List<Option>> {
+  var options = List<List<Option>>.filled(knot.size, [])
+  for step, place in reverse knot {
+    next = knot.find_where(it => it.at > place.at and place.neighbors.has(it.at))
+    costs = place.pieces.map(id => (some(id), @cost_of(place, id))) + [(none, cost_of_gap)]
+    options[step] = costs.map(((piece, cost)) => {
+      after = next else return Option { piece, cost, ahead: 0 }
+      ahead = options[after].map(it => hurry(piece, it.piece) + it.cost + it.ahead).min()
+      Option { piece, cost, ahead: ahead else panic("a gap is always an option") }
+    })
+  }
+
+  options
+}
+
+// One way to dress the first places of a knot. Its cost counts what's known to be ahead.
+data Way { options: List<Option> = [], cost: Int = 0 }
+
+// Goes through the places in order. Of the ways that leave the rest with the same choices, only the
+// cheapest has to go on.
+fn Fitting.best_for(self, knot: [Place]) -> List<PieceId?> {
+  options = @options_for(knot)
+  last_ties = knot.map(place => knot.find_last_where(it => @are_tied(place, it)))
+  var ways: List<Way> = [Way {}], pending = List<Size>()
+  for step, place in knot {
+    tied = pending.filter(it => @are_tied(knot[it], place))
+    previous = tied.first_where(it => place.neighbors.has(knot[it].at))
+    pending = (pending + [step]).filter(it => last_ties[it] is some(last) and last > step)
+
+    var cheapest = Map<List<PieceId?>, Way>()
+    for way in ways {
+      for option in options[step] {
+        if tied.any(it => @clashes(place.at, option.piece, knot[it].at, way.options[it].piece)) {
+          continue
+        }
+
+        var cost = way.cost + option.cost + option.ahead
+        if previous is some(it) {
+          cost += hurry(way.options[it].piece, option.piece) - way.options[it].ahead
+        }
+
+        bearing = pending.map(it => if it == step { option.piece } else { way.options[it].piece })
+        if cheapest.get(bearing) is some(known) and known.cost <= cost { continue }
+        cheapest[bearing] = Way { options: way.options + [option], cost }
+      }
+    }
+
+    ways = cheapest.values().sorted_by(way => way.cost)
+    ways.truncate(most_ways)
+  }
+
+  ways[0].options.map(option => option.piece)
+}
