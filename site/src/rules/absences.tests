@@ -3,11 +3,13 @@ import random
 import ./absence { Absence, Choice, clash_in, held_back }
 import ./company { Company }
 import ./report { Report, report_on }
+import ./show { Slot }
 import ./worlds { crowded_world, fitted_world, small_worlds }
 
 pub data Case { company: Company, before: Report, absence: Absence }
 
-// Two understudies join the company, and one of them often takes every dance.
+// Two understudies join the company, and one of them often takes every dance. Now and then a
+// substitute has a pin from an earlier time.
 fn case_in(take company: Company, seed: u32) -> Case? {
   var rng = random.new(seed)
   cast = company.show().dances.flat_map(dance => dance.cast.keys())
@@ -29,6 +31,16 @@ fn case_in(take company: Company, seed: u32) -> Case? {
   }
 
   if rng.below(3) == 0 { absence = absence.giving_all(company.show(), dancers[dancers.size - 1]) }
+  for dance in company.show().dances {
+    :substitute(dancer) = absence.choice_in(company.register, dance) else continue
+    if pieces.is_empty() or rng.below(6) > 0 { continue }
+
+    piece = pieces[rng.below(pieces.size)]
+    (costume, kind) = (dance.cast[absence.dancer], copy company.register.pieces[piece].kind)
+    slot = Slot { dance: dance.id, dancer, costume, kind }
+    company.register.shows[company.show_id].pins[slot] = piece
+  }
+
   Case { before: report_on(company.register, company.show()), company, absence }
 }
 

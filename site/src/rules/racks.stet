@@ -1,5 +1,5 @@
 // The plan as each dancer sees it: an outfit for every dance that they're in.
-import ./needs { is_in_order, is_same_outfit }
+import ./needs { Need, is_in_order, is_same_outfit }
 import ./plan { Plan }
 import ./wardrobe { CostumeId, DancerId, PieceId }
 
@@ -117,7 +117,12 @@ pub fn rack_for(plan: Plan, outfits: [Outfit], dancer: DancerId) -> Rack? {
   if own.is_empty() { return none }
 
   entrances = List.filled_by(own.size, at => {
-    change = if at == 0 { none } else { change_between(plan, own[at - 1], own[at]) }
+    change = if at == 0 {
+      none
+    } else {
+      change_between(plan.needs, plan.given, own[at - 1].needs, own[at].needs)
+    }
+
     Entrance { outfit: own[at], change }
   })
 
@@ -143,16 +148,38 @@ fn first_worn(plan: Plan, places: [Size]) -> List<PieceId> {
   pieces
 }
 
-fn change_between(plan: Plan, before: Outfit, after: Outfit) -> Change? {
+// `before` and `after` are the places of a dancer's outfits in two dances in a row.
+fn change_between(needs: [Need], given: [PieceId?], before: [Size], after: [Size]) -> Change? {
   // A gap in the same costume as before is taken to be the same missing piece.
-  fresh = after.needs.filter(at => {
-    not before.needs.any(it => {
-      plan.given[it] == plan.given[at]
-        and plan.needs[it].slot.kind == plan.needs[at].slot.kind
-        and (plan.given[at] is not none or before.costume == after.costume)
+  fresh = after.filter(at => {
+    not before.any(it => {
+      given[it] == given[at]
+        and needs[it].slot.kind == needs[at].slot.kind
+        and (given[at] is not none or needs[it].slot.costume == needs[at].slot.costume)
     })
   })
 
-  needed = try fresh.map(at => Int(plan.needs[at].changing_time)).max()
-  Change { seconds: plan.needs[after.needs[0]].start - plan.needs[before.needs[0]].end, needed }
+  needed = try fresh.map(at => Int(needs[at].changing_time)).max()
+  Change { seconds: needs[after[0]].start - needs[before[0]].end, needed }
+}
+
+// The seconds that a dancer has before the dance at `position`, which are too few.
+pub data QuickChange { dancer: DancerId, position: Size, seconds: Int }
+
+// What the rack lists would mark if these pieces were given, in the order of the program.
+pub fn quick_changes(needs: [Need], given: [PieceId?]) -> List<QuickChange> {
+  var found = List<QuickChange>()
+  places = List.filled_by(needs.size, at => Size(at))
+  for dancer, own in places.group_by(at => needs[at].slot.dancer) {
+    outfits = own.group_by(at => needs[at].position).values()
+    for next in 1..outfits.size {
+      change = change_between(needs, given, outfits[next - 1], outfits[next]) else continue
+      position = needs[outfits[next][0]].position
+      if change.is_rushed() {
+        found.push(QuickChange { dancer, position, seconds: change.seconds })
+      }
+    }
+  }
+
+  found.sorted_by(it => it.position)
 }

@@ -1,0 +1,108 @@
+// What a cover would change. Each Size here is a place in the plan that there would be afterwards.
+import ./cards { Card, cards_in }
+import ./cover { Cover }
+import ./handovers { Handover }
+import ./plan { Plan }
+import ./racks { Outfit, QuickChange, quick_changes }
+import ./report { Report }
+import ./rushes { Cue, Rush }
+import ./show { Slot }
+import ./wardrobe { DancerId, PieceId }
+
+// Where a piece starts the show, which is on a dancer's rack, or else in the store.
+pub data Move { key piece: PieceId, from: DancerId?, to: DancerId? }
+
+// What has to be done backstage. `cards` are all that there are afterwards.
+pub data Rehanging {
+  moves: List<Move>,
+  cards: List<Card>,
+  to_print: List<Card>,
+  to_take_down: List<Card>,
+}
+
+pub type Preview {
+  pub readonly cover: Cover,
+  // The substitutes' outfits, in the dances that they take over.
+  pub readonly outfits: List<Outfit>,
+  pub readonly opened: List<Size>,
+  pub readonly filled: List<Size>,
+  // These have only what's added.
+  pub readonly quick_changes: List<QuickChange>,
+  pub readonly doubtful_pins: List<Size>,
+  pub readonly too_quick: List<Handover>,
+  pub readonly rushes: List<Rush>,
+  pub readonly rehanging: Rehanging,
+}
+
+pub fn preview_of(cover: Cover) -> Preview {
+  (before, after) = (cover.before, cover.after)
+  old_changes = quick_changes(before.plan.needs, before.plan.given)
+  old_doubts = before.doubtful_pins().map(at => before.plan.needs[at].slot)
+  old_misses = Set.of(before.too_quick.map(it => miss_in(before, it)))
+  old_lacks = Set.of(before.rushes.flat_map(rush => rush.late.map(it => lack_in(before, it))))
+  (opened, filled) = changed_gaps(before.plan, after.plan)
+
+  Preview {
+    cover,
+    outfits: after.outfits.filter(it => not before.show.dances[it.position].cast.has(it.dancer)),
+    opened,
+    filled,
+    quick_changes: quick_changes(after.plan.needs, after.plan.given)
+      .filter(it => not old_changes.has(it)),
+    doubtful_pins: after.doubtful_pins()
+      .filter(at => not old_doubts.has(after.plan.needs[at].slot)),
+    too_quick: after.too_quick.filter(it => not old_misses.has(miss_in(after, it))),
+    rushes: after.rushes.filter(rush => rush.late.any(it => not old_lacks.has(lack_in(after, it)))),
+    rehanging: rehanging_for(before, after),
+  }
+}
+
+// A notice is known by its slots, since its places in the plan move when a cast changes.
+fn miss_in(report: Report, handover: Handover) -> (PieceId, Slot, Slot, Slot?) {
+  needs = report.plan.needs
+  gap = handover.makes_way_for.map(at => needs[at].slot)
+  (handover.piece, needs[handover.from].slot, needs[handover.to].slot, gap)
+}
+
+fn lack_in(report: Report, cue: Cue) -> (PieceId, Slot, Int) {
+  (cue.handover.piece, report.plan.needs[cue.handover.to].slot, cue.spare)
+}
+
+// The gaps that open, and those that are filled.
+fn changed_gaps(before: Plan, after: Plan) -> (List<Size>, List<Size>) {
+  var old_gaps = Set<Slot>(), opened = List<Size>(), filled = List<Size>()
+  for at, need in before.needs {
+    if before.given[at] is none { old_gaps.add(need.slot) }
+  }
+
+  for at, need in after.needs {
+    if after.given[at] is none and not old_gaps.has(need.slot) { opened.push(at) }
+    if after.given[at] is not none and old_gaps.has(need.slot) { filled.push(at) }
+  }
+
+  (opened, filled)
+}
+
+fn rehanging_for(before: Report, after: Report) -> Rehanging {
+  (hung, cards) = (cards_in(before), cards_in(after))
+  Rehanging {
+    moves: moves_between(before.plan, after.plan),
+    to_print: cards.filter(card => not hung.has(card)),
+    to_take_down: hung.filter(card => not cards.any(it => it.dancer == card.dancer)),
+    cards,
+  }
+}
+
+fn moves_between(before: Plan, after: Plan) -> List<Move> {
+  var moves = List<Move>()
+  for piece in before.pieces.keys() {
+    (from, to) = (rack_of(before, piece), rack_of(after, piece))
+    if from != to { moves.push(Move { piece, from, to }) }
+  }
+
+  moves
+}
+
+fn rack_of(plan: Plan, piece: PieceId) -> DancerId? {
+  plan.needs[try plan.given.find(piece)].slot.dancer
+}
