@@ -8,12 +8,14 @@ import ../rules/keeping
 import ../rules/show { Show, ShowId }
 import ../store
 import ./editor { Editor }
+import ./someone_out { SomeoneOut }
 
 // The id is none for a new show, which may start as a copy of another.
 data Editing { id: ShowId?, show: Show }
 
 pub view ShowMenus() {
   var editing: Editing? = none
+  var covering: ShowId? = none
 
   <div class="row screen-only">
     <menus.Menu>
@@ -41,6 +43,7 @@ pub view ShowMenus() {
       <menus.MenuItem on.click={@editing = Editing { id: store.show_id, show: store.show }}>
         "Rename or delete"
       </menus.MenuItem>
+      <menus.MenuItem on.click={@covering = store.show_id}>"Someone is out"</menus.MenuItem>
       <menus.MenuItem on.click={pin_all()}>"Pin every piece"</menus.MenuItem>
       <menus.MenuItem disabled={store.show.pins.is_empty()} on.click={unpin_all()}>
         "Take out every pin"
@@ -51,6 +54,8 @@ pub view ShowMenus() {
   if @editing is some(editing) {
     <ShowForm key={editing.id} id={editing.id} start={editing.show} on.close={@editing = none}/>
   }
+  // This closes if another tab deletes its show.
+  if @covering is some(id) and store.show_id == id { <SomeoneOut on.close={@covering = none}/> }
 }
 
 fn pin_all() {

@@ -1,0 +1,5 @@
+.segmented { justify-self: start; }
+.stand-ins { max-height: 17rem; margin: 0; overflow-y: auto; }
+.stand-in > div { display: grid; flex: 1; gap: 0.1rem; min-width: 0; }
+.stand-in .row { --gap: 0.15rem 0.45rem; }
+p { margin: 0; }
