@@ -69,3 +69,20 @@ pub fn open_dance(tab: BrowserTab, title: Str) {
 pub fn saved(tab: BrowserTab) -> Register {
   backup.read(tab.stored(:unsent, "wardrobe") else "") else panic("the register can't be read")
 }
+
+pub fn preview(tab: BrowserTab) {
+  tab.click("Preview")
+  wait(1s)
+}
+
+// The preview of the first dance going to this substitute, or else to nobody.
+pub fn previewing(company: Company, absent: Str, substitute: Str? = none) -> BrowserTab {
+  tab = put_out(company, absent)
+  if substitute is some(name) { tab.click("Choose {name}") }
+  preview(tab)
+  tab
+}
+
+pub fn part(tab: BrowserTab, title: Str) -> List<Text> {
+  tab.texts(css(".preview [aria-label=\"{title}\"] li"))
+}

@@ -1,9 +1,11 @@
 // Puts a cover into words. These take their report, since a preview's isn't the open show's.
 import ../clock
 import ../rules/absence { Absence, Clash, Pin }
+import ../rules/preview { Move }
 import ../rules/racks { QuickChange }
 import ../rules/report { Report }
 import ../rules/show { Dance, Slot }
+import ../rules/wardrobe { DancerId }
 import ./words
 
 // Who has one of the absent dancer's dances.
@@ -36,6 +38,15 @@ pub fn gap_texts(report: Report, gaps: [Slot]) -> List<Text> {
 pub fn quick_change_text(report: Report, change: QuickChange) -> Text {
   (name, title) = (report.register.dancers[change.dancer].name, report.show.dances[change.position].title)
   "{name} would have a quick change of {clock.write(change.seconds)} before {title}."
+}
+
+pub fn move_text(report: Report, move: Move) -> Text {
+  tag = report.register.pieces[move.piece].tag
+  "{tag} goes from {rack_text(report, move.from)} to {rack_text(report, move.to)}."
+}
+
+fn rack_text(report: Report, dancer: DancerId?) -> Text {
+  if dancer is some(id) { "{report.register.dancers[id].name}'s rack" } else { "the store" }
 }
 
 fn name_in(report: Report, slot: Slot) -> Text { report.register.dancers[slot.dancer].name }

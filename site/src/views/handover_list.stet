@@ -62,22 +62,13 @@ view TimeField(label: Str, seconds: Seconds, on.change: Seconds) {
 
 view TooQuick(handover: Handover) {
   tag = store.register.pieces[handover.piece].tag
+  notice = words.too_quick_notice(store.report, handover)
   missing = -handover.spare()
   due_in = store.report.plan.needs[handover.to].slot.dance
 
   <div class="alert danger too-quick">
     <Icon name={icons.timer}/>
-    <div>
-      <strong>
-        "{tag} can't get from {words.dancer_at(handover.from)} to {words.dancer_at(handover.to)} in time."
-      </strong>
-      <p>
-        "There's {clock.write(handover.seconds)} between {words.dance_at(handover.from)} and {words.dance_at(handover.to)}, and it takes {clock.write(handover.needed)}."
-        if handover.makes_way_for is some(gap) {
-          " That leaves {words.dancer_at(gap)} with no {words.kind_at(gap)}."
-        }
-      </p>
-    </div>
+    <div><strong>{notice.headline}</strong><p>{notice.detail}</p></div>
     <button
       class="small"
       aria-label="Add {clock.write(missing)} to the pause for {tag}"
@@ -91,17 +82,12 @@ view TooQuick(handover: Handover) {
 view Rushed(rush: Rush) {
   name = store.register.dancers[rush.outfit.dancer].name
   dance = store.show.dances[rush.outfit.position]
-  tags = rush.late.map(cue => store.register.pieces[cue.handover.piece].tag)
+  notice = words.rush_notice(store.report, rush)
   (due_in, missing) = (dance.id, rush.lack)
 
   <div class="alert warning rush">
     <Icon name={icons.timer}/>
-    <div>
-      <strong>
-        "{name} has only {clock.write(rush.time_off_stage())} off stage before {dance.title}."
-      </strong>
-      <p>"That's too little to change into {words.listed(tags)}."</p>
-    </div>
+    <div><strong>{notice.headline}</strong><p>{notice.detail}</p></div>
     <button
       class="small"
       aria-label="Add {clock.write(missing)} to the pause for {name} before {dance.title}"

@@ -55,7 +55,7 @@ pub view ShowMenus() {
     <ShowForm key={editing.id} id={editing.id} start={editing.show} on.close={@editing = none}/>
   }
   // This closes if another tab deletes its show.
-  if @covering is some(id) and store.show_id == id { <SomeoneOut on.close={@covering = none}/> }
+  if @covering is some(id) and store.show_id == id { <SomeoneOut show_id={id} on.close={@covering = none} on.covered={@covering = none}/> }
 }
 
 fn pin_all() {

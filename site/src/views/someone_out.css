@@ -8,3 +8,4 @@
 /* The buttons, and any refusal, stay in sight while the rest scrolls. */
 footer { position: sticky; bottom: -1.5rem; flex-wrap: wrap; margin-bottom: -1.5rem; padding: 0.75rem 0 1.25rem; background: var(--popover); }
 footer > p { flex-basis: 100%; max-width: none; margin: 0; }
+.back { margin-inline-end: auto; }

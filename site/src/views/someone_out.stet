@@ -1,72 +1,156 @@
 // The dialog in which the keeper covers for a dancer who's out.
 import icons { Icon }
 import router
+import worker
 import widgets/dialog
+import widgets/toasts
 import ../rules/absence as absences { Absence, Pin, clash_in, held_back }
-import ../rules/show { Dance, DanceId }
+import ../rules/cover
+import ../rules/preview as previews { Preview, Rehanging }
+import ../rules/report { Report }
+import ../rules/show { DanceId, ShowId }
 import ../rules/wardrobe { DancerId }
 import ../store
+import ./cover_preview { CoverPreview }
 import ./cover_words
 import ./stand_in_list { StandIns }
 
-pub view SomeoneOut(on.close) {
-  var entered: Absence? = none
-  var refusal: Text? = none
-  live held = held_back(store.report)
-  live cast = stand_in_list.by_name(
-    store.register.dancers.keys().filter(id => store.show.dances.any(it => it.cast.has(id)))
-  )
+// A preview, with the choices that it's for.
+data Seen { absence: Absence, preview: Preview }
 
-  // Another tab may take the dancer out of the show, or set a pin against a choice that was made.
-  live absence = if @entered is some(it) and @cast.has(it.dancer) { some(it) } else { none }
-  live clash = @absence.map(it => clash_in(store.report, it)) else none
-  live problem = @refusal else @clash.map(it => cover_words.clash_text(store.report, it))
+// This is none if the choices are refused.
+fn preview_for(report: Report, show_id: ShowId, absence: Absence) -> Preview? {
+  previews.preview_of(try cover.cover_for(report, show_id, absence))
+}
+
+pub view SomeoneOut(show_id: ShowId, on.close, on.covered: Rehanging) {
+  var entered: Absence? = none
+  var seen: Seen? = none
+
+  // Another tab may take the dancer out of the show.
+  live absence = if @entered is some(it) and is_cast(it.dancer) { some(it) } else { none }
 
   task keep_choices {
     await router.ask_before_leaving("Leave without covering for this dancer?")
   }
 
-  fn pick(id: Int?) {
-    @entered = id.map(it => Absence { dancer: DancerId(it) })
-    @refusal = none
+  // If the choices no longer stand, the keeper is back among them, and is told why.
+  action show_preview() {
+    skip if running
+
+    @seen = none
+    (report, id, chosen) = (copy store.report, copy show_id, copy (@absence else return))
+    found = await worker.run(() => preview_for(report, id, chosen))
+    preview = found else preview_for(report, id, chosen)
+    @seen = preview.map(it => Seen { absence: chosen, preview: it })
   }
 
-  fn choose(changed: Absence) {
-    if clash_in(store.report, changed) is some(found) and @clash is none {
-      @refusal = "That can't be chosen. {cover_words.clash_text(store.report, found)}"
-    } else {
-      (@entered, @refusal) = (changed, none)
-    }
+  // If the register turns out to have changed, the preview then says so.
+  fn confirm() {
+    preview = copy (@seen?.preview else return)
+    if not store.change(register => preview.cover.confirm(edit register)) { return }
+
+    toasts.show(
+      "The casts are changed, and every piece is pinned. Undo takes it all back.",
+      kind: :success,
+    )
+    on.covered(preview.rehanging)
   }
 
   <dialog.AlertDialog class="roomy" aria-label="Someone is out" on.close={on.close()}>
     <h2>"Someone is out"</h2>
-    if not @held.is_empty() {
-      <HeldBack pins={@held}/>
+    if show_preview.running {
+      <p class="empty" role="status">"Working out the preview…"</p>
+      <footer><button on.click={on.close()}>"Cancel"</button></footer>
+    } else if @seen is some(seen) {
+      is_stale = seen.preview.cover.before.register != store.register
+      <CoverPreview preview={seen.preview} absence={seen.absence}/>
+      <footer>
+        if is_stale {
+          <p class="alert warning" role="alert">
+            "The register has changed since this preview, so it can't be confirmed."
+          </p>
+        } else {
+          <p class="muted">
+            "Confirming changes the casts, and pins every piece that's then worn in this show."
+          </p>
+        }
+        <button class="ghost back" on.click={@seen = none}>"Back"</button>
+        <button on.click={on.close()}>"Cancel"</button>
+        if is_stale {
+          <button class="primary" on.click={show_preview()}>"Preview again"</button>
+        } else {
+          <button class="primary" on.click={confirm()}>"Confirm"</button>
+        }
+      </footer>
     } else {
-      <label>
-        "Who is out?"
-        <select
-          autofocus
-          value={@absence.map(it => "{Int(it.dancer)}") else ""}
-          on.change={pick(value.to_int())}
-        >
-          <option value="">"Choose a dancer…"</option>
-          for id in @cast key id {
-            <option value="{Int(id)}">{store.register.dancers[id].name}</option>
-          }
-        </select>
-        <small>"Everyone else keeps every piece that they have now."</small>
-      </label>
-      if @absence is some(absence) {
-        <Dances key={absence.dancer} absence={absence} on.choose={choose(value)}/>
-      }
+      <Choices
+        absence={@absence}
+        on.change={@entered = value}
+        on.preview={show_preview()}
+        on.close={on.close()}
+      />
     }
-    <footer>
-      if @problem is some(message) { <p class="alert danger" role="alert">{message}</p> }
-      <button on.click={on.close()}>"Cancel"</button>
-    </footer>
   </dialog.AlertDialog>
+}
+
+fn is_cast(dancer: DancerId) -> Bool { store.show.dances.any(it => it.cast.has(dancer)) }
+
+view Choices(absence: Absence?, on.change: Absence?, on.preview, on.close) {
+  var refusal: Text? = none
+  live held = held_back(store.report)
+  live cast = stand_in_list.by_name(store.register.dancers.keys().filter(id => is_cast(id)))
+
+  // Another tab may set a pin against a choice that was made. Any choice may then be the way out.
+  live clash = absence.map(it => clash_in(store.report, it)) else none
+  live problem = @refusal else @clash.map(it => cover_words.clash_text(store.report, it))
+
+  fn change(changed: Absence?) {
+    @refusal = none
+    on.change(changed)
+  }
+
+  fn choose(take changed: Absence) {
+    if @clash is none and clash_in(store.report, changed) is some(found) {
+      @refusal = "That can't be chosen. {cover_words.clash_text(store.report, found)}"
+    } else {
+      change(changed)
+    }
+  }
+
+  if not @held.is_empty() {
+    <HeldBack pins={@held}/>
+    <footer><button on.click={on.close()}>"Cancel"</button></footer>
+    return
+  }
+  <label>
+    "Who is out?"
+    <select
+      autofocus
+      value={absence.map(it => "{Int(it.dancer)}") else ""}
+      on.change={change(value.to_int().map(id => Absence { dancer: DancerId(id) }))}
+    >
+      <option value="">"Choose a dancer…"</option>
+      for id in @cast key id {
+        <option value="{Int(id)}">{store.register.dancers[id].name}</option>
+      }
+    </select>
+    <small>"Everyone else keeps every piece that they have now."</small>
+  </label>
+  if absence is some(chosen) {
+    <Dances key={chosen.dancer} absence={chosen} on.choose={choose(value)}/>
+  }
+  <footer>
+    if @problem is some(message) { <p class="alert danger" role="alert">{message}</p> }
+    <button on.click={on.close()}>"Cancel"</button>
+    <button
+      class="primary"
+      disabled={absence is none or @clash is not none}
+      on.click={on.preview()}
+    >
+      "Preview"
+    </button>
+  </footer>
 }
 
 view HeldBack(pins: [Pin]) {

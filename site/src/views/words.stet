@@ -3,6 +3,9 @@ import unicode
 import ../clock
 import ../rules/fit { Measure, Ranges, Span }
 import ../rules/gaps { Obstacle }
+import ../rules/handovers { Handover }
+import ../rules/report { Report }
+import ../rules/rushes { Rush }
 import ../rules/wardrobe { Dye, Kind, Piece }
 import ../store
 
@@ -66,4 +69,29 @@ table misfit_text(measure: Measure, excess: Int) -> Text {
   :height | _   => "{-excess} cm too long"
   _       | 1.. => "{excess} cm too tight at the {measure.name}"
   _       | _   => "{-excess} cm too loose at the {measure.name}"
+}
+
+// What Handovers says of a problem. These take their report, since a preview has them too.
+pub data Notice { headline: Text, detail: Text }
+
+pub fn too_quick_notice(report: Report, handover: Handover) -> Notice {
+  Handover { from, to, seconds, needed, .. } = handover
+  tag = report.register.pieces[handover.piece].tag
+  loss = handover.makes_way_for.map(gap => {
+    " That leaves {report.dancer_at(gap)} with no {noun(report.plan.needs[gap].slot.kind)}."
+  })
+
+  Notice {
+    headline: "{tag} can't get from {report.dancer_at(from)} to {report.dancer_at(to)} in time.",
+    detail: "There's {clock.write(seconds)} between {report.dance_at(from)} and {report.dance_at(to)}, and it takes {clock.write(needed)}.{loss else ""}",
+  }
+}
+
+pub fn rush_notice(report: Report, rush: Rush) -> Notice {
+  at = rush.outfit.needs[0]
+  tags = rush.late.map(cue => report.register.pieces[cue.handover.piece].tag)
+  Notice {
+    headline: "{report.dancer_at(at)} has only {clock.write(rush.time_off_stage())} off stage before {report.dance_at(at)}.",
+    detail: "That's too little to change into {listed(tags)}.",
+  }
 }
