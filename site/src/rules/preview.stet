@@ -4,6 +4,7 @@ import ./cover { Cover }
 import ./handovers { Handover }
 import ./plan { Plan }
 import ./racks { Outfit, QuickChange, quick_changes }
+import ./register { Register }
 import ./report { Report }
 import ./rushes { Cue, Rush }
 import ./show { Slot }
@@ -12,8 +13,10 @@ import ./wardrobe { DancerId, PieceId }
 // Where a piece starts the show, which is on a dancer's rack, or else in the store.
 pub data Move { key piece: PieceId, from: DancerId?, to: DancerId? }
 
-// What has to be done backstage. `cards` are all that there are afterwards.
+// What has to be done backstage. `cards` are all that there are afterwards, and `register` still
+// has the names if a record is deleted later.
 pub data Rehanging {
+  register: Register,
   moves: List<Move>,
   cards: List<Card>,
   to_print: List<Card>,
@@ -86,6 +89,7 @@ fn changed_gaps(before: Plan, after: Plan) -> (List<Size>, List<Size>) {
 fn rehanging_for(before: Report, after: Report) -> Rehanging {
   (hung, cards) = (cards_in(before), cards_in(after))
   Rehanging {
+    register: after.register,
     moves: moves_between(before.plan, after.plan),
     to_print: cards.filter(card => not hung.has(card)),
     to_take_down: hung.filter(card => not cards.any(it => it.dancer == card.dancer)),

@@ -35,7 +35,7 @@ pub view CoverPreview(preview: Preview, absence: Absence) {
     <Part title="Handovers" lines={notices_in(preview)}/>
     <Part
       title="Pieces to move"
-      lines={preview.rehanging.moves.map(it => cover_words.move_text(after, it))}
+      lines={preview.rehanging.moves.map(it => cover_words.move_text(after.register, it))}
       empty="Every piece starts where it does now."
     />
     <Part title="Cards to print again" lines={names_on(preview.rehanging.to_print)} empty="None."/>

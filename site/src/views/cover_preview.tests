@@ -84,7 +84,6 @@ test "the card of whoever is handed the absent dancer's skirt is printed again" 
   tab = previewing(company, "Ana", substitute: if is_replaced { "Eva" } else { none })
   (to_print, moves) = (part(tab, "Cards to print again"), part(tab, "Pieces to move"))
   tab.click("Confirm")
-  tab.click("Rack lists")
   if is_replaced {
     expect to_print == ["Bea", "Eva"]
       and tab.texts(css("[aria-label=Bea] .pass")) == ["Get it from Eva"]

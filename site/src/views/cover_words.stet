@@ -3,6 +3,7 @@ import ../clock
 import ../rules/absence { Absence, Clash, Pin }
 import ../rules/preview { Move }
 import ../rules/racks { QuickChange }
+import ../rules/register { Register }
 import ../rules/report { Report }
 import ../rules/show { Dance, Slot }
 import ../rules/wardrobe { DancerId }
@@ -40,13 +41,13 @@ pub fn quick_change_text(report: Report, change: QuickChange) -> Text {
   "{name} would have a quick change of {clock.write(change.seconds)} before {title}."
 }
 
-pub fn move_text(report: Report, move: Move) -> Text {
-  tag = report.register.pieces[move.piece].tag
-  "{tag} goes from {rack_text(report, move.from)} to {rack_text(report, move.to)}."
+pub fn move_text(register: Register, move: Move) -> Text {
+  tag = register.pieces[move.piece].tag
+  "{tag} goes from {rack_text(register, move.from)} to {rack_text(register, move.to)}."
 }
 
-fn rack_text(report: Report, dancer: DancerId?) -> Text {
-  if dancer is some(id) { "{report.register.dancers[id].name}'s rack" } else { "the store" }
+fn rack_text(register: Register, dancer: DancerId?) -> Text {
+  if dancer is some(id) { "{register.dancers[id].name}'s rack" } else { "the store" }
 }
 
 fn name_in(report: Report, slot: Slot) -> Text { report.register.dancers[slot.dancer].name }

@@ -4,6 +4,7 @@ h2 { margin: 0; font-size: 1.2rem; }
 h3 { margin: 0 0 0.15rem; font-size: 0.92rem; }
 ul, li, p { margin: 0; padding: 0; list-style: none; }
 .occasion { margin-bottom: 0.6rem; font-size: 0.85rem; }
+.moves { display: grid; gap: 0.5rem; margin-top: 1rem; overflow-wrap: anywhere; }
 
 /* Each tag hangs from a rail by a short hook. */
 .rail { display: flex; flex-wrap: wrap; gap: 0.3rem 0; }

@@ -3,20 +3,31 @@ import icons { Icon }
 import locale
 import ../clock
 import ../rules/cards { Appearance, Card, Item }
+import ../rules/preview { Rehanging }
 import ../store
+import ./cover_words
 import ./figure { Figure, Layer }
 import ./swatch { Swatch }
 import ./words
 
-fn all_cards() -> List<Card> {
-  var all = cards.cards_in(store.report)
+// What the latest cover left to do, until the keeper asks for all the cards.
+var rehanging: Rehanging? = none
+
+pub fn show_only(changes: Rehanging) { @rehanging = changes }
+
+fn by_name(take all: List<Card>) -> List<Card> {
   locale.sort_by(edit all, card => card.name)
   all
 }
 
 pub view Racks() {
-  live all = all_cards()
+  live all = cards.cards_in(store.report)
 
+  // After an Undo, or any other change to a card, the cover's list would leave some out.
+  if @rehanging is some(changes) and changes.cards == @all {
+    <Changes changes={changes}/>
+    return
+  }
   if @all.is_empty() {
     <p class="empty">"Put some dancers in the program, and each will get a rack list."</p>
     return
@@ -25,8 +36,30 @@ pub view Racks() {
     <p class="muted">"What to hang on each rack before the curtain, and what to do with it."</p>
     <button class="end" on.click={Window.print()}><Icon name={icons.printer}/>"Print"</button>
   </div>
+  <Cards shown={@all}/>
+}
+
+view Changes(changes: Rehanging) {
+  <div class="row screen-only">
+    <p class="muted">"Just what the cover changed. Every other card reads as before."</p>
+    <button class="ghost end" on.click={@rehanging = none}>"Show all cards"</button>
+    <button on.click={Window.print()}><Icon name={icons.printer}/>"Print"</button>
+  </div>
+  <div class="card moves">
+    <h2>"Pieces to move"</h2>
+    <ul>
+      for move in changes.moves { <li>{cover_words.move_text(changes.register, move)}</li> }
+      if changes.moves.is_empty() { <li class="muted">"Every piece starts where it did."</li> }
+    </ul>
+    for card in changes.to_take_down { <p>"Take down {card.name}'s card."</p> }
+    if changes.to_print.is_empty() { <p>"No card has to be printed again."</p> }
+  </div>
+  <Cards shown={changes.to_print}/>
+}
+
+view Cards(shown: [Card]) {
   <div class="racks">
-    for card in @all { <RackCard card={card}/> }
+    for card in by_name(shown) { <RackCard card={card}/> }
   </div>
 }
 

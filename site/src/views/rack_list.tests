@@ -1,5 +1,7 @@
-import test_tabs { BrowserTab, css, open_tab }
+import test_tabs { BrowserTab, css, open_tab, wait }
 import time
+import ../covering { gala, part, preview, previewing, saved }
+import ../rules/backup
 import ../rules/company { Company }
 import ../visit
 
@@ -56,4 +58,90 @@ test "every card names its show, and the date if it has one" {
   tab = visit.open(company, "/?tab=racks")
   heading = if is_dated { "Gala · Mar 14, 2027" } else { "Gala" }
   expect tab.texts(css(".rack .occasion")) == [heading, heading]
+}
+
+fn after_cover() -> BrowserTab {
+  tab = previewing(gala(), "Ana", substitute: "Eva")
+  tab.click("Confirm")
+  tab
+}
+
+fn headings(tab: BrowserTab) -> List<Text> { tab.texts(css("h2")) }
+
+test "after a cover, just the moves and the changed cards are shown and printed" {
+  tab = after_cover()
+  for is_printing in [false, true] {
+    tab.set_printing(is_printing)
+    expect tab.texts(css(".moves li, .moves p, .rack h2, .occasion")) == [
+      "F-1 goes from Ana's rack to Eva's rack.",
+      "Take down Ana's card.",
+      "Eva",
+      "Gala · Mar 14, 2027",
+    ]
+    expect tab.is_visible("Show all cards") != is_printing
+    expect tab.is_visible(css(".toast")) != is_printing
+  }
+
+  tab.set_printing(false)
+  tab.click("Show all cards")
+  expect headings(tab) == ["Bea", "Cata", "Eva"]
+}
+
+test "all the cards are back after an Undo, and not after a look at another screen" {
+  tab = after_cover()
+  for target in ["Dancers", "Show", "Rack lists"] { tab.click(target) }
+  expect headings(tab) == ["Pieces to move", "Eva"]
+  tab.click("Undo")
+  expect headings(tab) == ["Ana", "Bea", "Cata"]
+}
+
+test "the cover's list outlasts the absent dancer's record, but not a change to a card" {
+  tab = after_cover()
+  var register = saved(tab)
+  register.remove_dancer(register.dancers.keys()[0])
+  tab.store(:unsent, "wardrobe", backup.write(register))
+  expect tab.texts(css(".moves li")) == ["F-1 goes from Ana's rack to Eva's rack."]
+
+  register.shows.value_at(0).dances[1].title = "La Bruja"
+  tab.store(:unsent, "wardrobe", backup.write(register))
+  expect headings(tab) == ["Bea", "Cata", "Eva"]
+}
+
+test "the pieces to move are shown even if no card is left" {
+  var company = Company()
+  company.piece("F-1", 64, 72)
+  company.titled("La Negra", [company.dancer("Ana", 66)])
+  tab = previewing(company, "Ana")
+  tab.click("Confirm")
+  expect tab.texts(css(".moves li, .moves p")) == [
+    "F-1 goes from Ana's rack to the store.",
+    "Take down Ana's card.",
+    "No card has to be printed again.",
+  ]
+}
+
+// Each card's words, by its dancer's name.
+fn drawn_cards(tab: BrowserTab) -> Map<Text, Text> {
+  Map.of(tab.texts(css(".rack h2")), name => (name, on_card(tab, name, "> *").join(" ")))
+}
+
+test "in the sample gala, the cards that the preview names are just those that read differently" {
+  set_time_limit(120s)
+  tab = open_tab("/?tab=racks")
+  hung = drawn_cards(tab)
+  tab.click("This show")
+  tab.click("Someone is out")
+  tab.type(css("dialog select"), each("Lupita Arámbula", "Itzel Navarro", "Renata Plascencia"))
+  wait(1s)
+  tab.click(css(".stand-in:first-child .ghost"))
+  preview(tab)
+  (to_print, to_take_down) = (part(tab, "Cards to print again"), part(tab, "Cards to take down"))
+
+  tab.click("Confirm")
+  expect drawn_cards(tab).keys() == to_print
+  tab.click("Show all cards")
+  now = drawn_cards(tab)
+  expect to_print == now.keys().filter(name => hung.get(name) != now[name])
+  expect to_take_down == hung.keys().filter(name => not now.has(name))
+  expect 0 < to_print.size < now.size
 }

@@ -5,6 +5,7 @@ import unicode
 import widgets/menus
 import widgets/toasts
 import ../rules/keeping
+import ../rules/preview { Rehanging }
 import ../rules/show { Show, ShowId }
 import ../store
 import ./editor { Editor }
@@ -13,7 +14,7 @@ import ./someone_out { SomeoneOut }
 // The id is none for a new show, which may start as a copy of another.
 data Editing { id: ShowId?, show: Show }
 
-pub view ShowMenus() {
+pub view ShowMenus(on.covered: Rehanging) {
   var editing: Editing? = none
   var covering: ShowId? = none
 
@@ -55,7 +56,16 @@ pub view ShowMenus() {
     <ShowForm key={editing.id} id={editing.id} start={editing.show} on.close={@editing = none}/>
   }
   // This closes if another tab deletes its show.
-  if @covering is some(id) and store.show_id == id { <SomeoneOut show_id={id} on.close={@covering = none} on.covered={@covering = none}/> }
+  if @covering is some(id) and store.show_id == id {
+    <SomeoneOut
+      show_id={id}
+      on.close={@covering = none}
+      on.covered={
+        @covering = none
+        on.covered(value)
+      }
+    />
+  }
 }
 
 fn pin_all() {

@@ -34,7 +34,12 @@ view ShowScreen(edit tab: Tab = :program) at "/" in Layout {
         " · {store.report.given_count()} of {store.report.plan.needs.size.with_noun("piece", "pieces")} assigned"
       </p>
     </hgroup>
-    <ShowMenus/>
+    <ShowMenus
+      on.covered={
+        rack_list.show_only(value)
+        @tab = :racks
+      }
+    />
   </header>
   <tabs.Tabs
     id="plan"
