@@ -1,4 +1,4 @@
-import test_tabs { css, open_tab }
+import test_tabs { css, open_tab, wait }
 
 with test_tabs
 
@@ -22,5 +22,18 @@ test "every screen fits a phone" {
 test "the page survives whatever is clicked and typed" {
   set_time_limit(120s)
   tab = open_tab(each("/", "/?tab=handovers", "/?tab=gaps", "/costumes"))
+  tab.run_random_steps(40)
+}
+
+test "Someone is out fits a phone, and survives whatever is clicked and typed" {
+  set_time_limit(120s)
+  tab = open_tab("/")
+  tab.resize(360, 740)
+  tab.click("This show")
+  tab.click("Someone is out")
+  tab.type("Who is out?", "Lupita Arámbula")
+  wait(1s)
+  expect not tab.overflows_horizontally(css("dialog"))
+  expect tab.bounding_boxes(css(".stand-in strong")).all(name => name.height < 30.0)
   tab.run_random_steps(40)
 }

@@ -56,7 +56,7 @@ pub fn open_dialog(company: Company) -> BrowserTab {
 
 pub fn put_out(company: Company, name: Str) -> BrowserTab {
   tab = open_dialog(company)
-  tab.type(css("dialog select"), name)
+  tab.type("Who is out?", name)
   wait(1s)
   tab
 }

@@ -30,7 +30,10 @@ fn case_in(take company: Company, seed: u32) -> Case? {
     absence.choices[dance.id] = [:nobody, :stays, other, other, other][rng.below(5)]
   }
 
-  if rng.below(3) == 0 { absence = absence.giving_all(company.show(), dancers[dancers.size - 1]) }
+  if rng.below(3) == 0 {
+    absence = absence.giving_all(company.show(), dancers[dancers.size - 1])
+  }
+
   for dance in company.show().dances {
     :substitute(dancer) = absence.choice_in(company.register, dance) else continue
     if pieces.is_empty() or rng.below(6) > 0 { continue }

@@ -1,7 +1,6 @@
 import ./absences { Case, all_cases, allowed_cases }
 import ./company { Company }
 import ./model { Wearing, can_join, pieces_for, wearings }
-import ./show { Dance, Show }
 
 pub fn cover_in(case: Case) -> Cover {
   cover_for(case.before, case.company.show_id, case.absence) else panic("it was refused")

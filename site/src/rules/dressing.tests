@@ -4,7 +4,6 @@ import ./absences { Case, allowed_cases }
 import ./company { Company }
 import ./model { Wearing, can_join, hurried_changes, pieces_for, slots_in, wearings }
 import ./report { report_on }
-import ./show { Slot }
 
 // The company with its new casts, and what it's proposed to wear.
 fn dressed(case: Case) -> (Company, List<Wearing>) {

@@ -37,7 +37,8 @@ pub fn gap_texts(report: Report, gaps: [Slot]) -> List<Text> {
 }
 
 pub fn quick_change_text(report: Report, change: QuickChange) -> Text {
-  (name, title) = (report.register.dancers[change.dancer].name, report.show.dances[change.position].title)
+  (name, title) =
+    (report.register.dancers[change.dancer].name, report.show.dances[change.position].title)
   "{name} would have a quick change of {clock.write(change.seconds)} before {title}."
 }
 
@@ -53,5 +54,6 @@ fn rack_text(register: Register, dancer: DancerId?) -> Text {
 fn name_in(report: Report, slot: Slot) -> Text { report.register.dancers[slot.dancer].name }
 
 fn title_of(report: Report, slot: Slot) -> Text {
-  report.show.dances.first_where(it => it.id == slot.dance)?.title else panic("a slot is in its show")
+  report.show.dances.first_where(it => it.id == slot.dance)?.title
+    else panic("a slot is in its show")
 }

@@ -131,7 +131,7 @@ test "in the sample gala, the cards that the preview names are just those that r
   hung = drawn_cards(tab)
   tab.click("This show")
   tab.click("Someone is out")
-  tab.type(css("dialog select"), each("Lupita Arámbula", "Itzel Navarro", "Renata Plascencia"))
+  tab.type("Who is out?", each("Lupita Arámbula", "Itzel Navarro", "Renata Plascencia"))
   wait(1s)
   tab.click(css(".stand-in:first-child .ghost"))
   preview(tab)

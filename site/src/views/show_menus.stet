@@ -55,6 +55,7 @@ pub view ShowMenus(on.covered: Rehanging) {
   if @editing is some(editing) {
     <ShowForm key={editing.id} id={editing.id} start={editing.show} on.close={@editing = none}/>
   }
+
   // This closes if another tab deletes its show.
   if @covering is some(id) and store.show_id == id {
     <SomeoneOut

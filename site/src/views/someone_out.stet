@@ -123,6 +123,9 @@ view Choices(absence: Absence?, on.change: Absence?, on.preview, on.close) {
     <footer><button on.click={on.close()}>"Cancel"</button></footer>
     return
   }
+  <p class="muted">
+    "Everyone keeps the pieces that they have now, in each dance that they stay in."
+  </p>
   <label>
     "Who is out?"
     <select
@@ -135,7 +138,6 @@ view Choices(absence: Absence?, on.change: Absence?, on.preview, on.close) {
         <option value="{Int(id)}">{store.register.dancers[id].name}</option>
       }
     </select>
-    <small>"Everyone else keeps every piece that they have now."</small>
   </label>
   if absence is some(chosen) {
     <Dances key={chosen.dancer} absence={chosen} on.choose={choose(value)}/>
@@ -173,7 +175,7 @@ view Dances(absence: Absence, on.choose: Absence) {
   <ol class="parts">
     for dance in @dances {
       is_open = @opened == dance.id
-      <li>
+      <li tabindex="-1">
         <button
           class="plain part"
           aria-expanded={is_open}

@@ -1,5 +1,6 @@
 .segmented { justify-self: start; }
 .stand-ins { max-height: 17rem; margin: 0; overflow-y: auto; }
-.stand-in > div { display: grid; flex: 1; gap: 0.1rem; min-width: 0; }
-.stand-in .row { --gap: 0.15rem 0.45rem; }
+.stand-in { flex-wrap: wrap; row-gap: 0.35rem; }
+.stand-in > div { display: grid; flex: 1 1 16rem; gap: 0.1rem; min-width: 0; }
+.stand-in .row { --gap: 0.15rem 0.45rem; flex-wrap: wrap; }
 p { margin: 0; }

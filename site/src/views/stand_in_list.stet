@@ -79,7 +79,9 @@ view Offer(stand_in: StandIn, is_chosen: Bool, has_several: Bool, on.choose, on.
             <span class="badge danger">{gaps.size.with_noun("gap", "gaps")}</span>
           }
           if not changes.is_empty() {
-            <span class="badge warning">{changes.size.with_noun("quick change", "quick changes")}</span>
+            <span class="badge warning">
+              {changes.size.with_noun("quick change", "quick changes")}
+            </span>
           }
         }
       </span>
