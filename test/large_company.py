@@ -1,6 +1,6 @@
 #!/usr/bin/env python3
 """Restores very large companies into the built page, in Chromium, and times each screen."""
-import http.server, json, os, queue, random, shutil, signal, subprocess, sys, tempfile, threading
+import http.server, json, os, queue, random, shutil, signal, statistics, subprocess, sys, tempfile, threading
 
 # This is only meant to catch a hang. The times are printed for a person to judge.
 MOST_SECONDS = 20
@@ -110,7 +110,23 @@ def short_lines():
     return register | {"last_id": next(ids)}
 
 
-COMPANIES = {it.__name__: it for it in [company, one_costume, pinned_elsewhere, short_lines]}
+def soloist():
+    """30 dances with about 670 gaps, and one dancer who's in them all, for the most to cover."""
+    register, rng = company(), random.Random(7)
+    (first, _), *rest = register["dancers"]
+    register["shows"][0][1]["dances"] = [
+        {"id": register["last_id"] + 1 + number, "title": f"Dance {number}", "length": 200, "pause": 30,
+         "cast": [[id, register["costumes"][number * 12 // 30][0]] for id in [first] + rng.sample(list(dict(rest)), 15)]}
+        for number in range(30)]
+    return register | {"last_id": register["last_id"] + 30}
+
+
+def busiest(register):
+    """The dancer who's in the most dances of the open show."""
+    return statistics.mode(id for dance in register["shows"][-1][1]["dances"] for id, _ in dance["cast"])
+
+
+COMPANIES = {it.__name__: it for it in [company, one_costume, pinned_elsewhere, short_lines, soloist]}
 
 DRIVER = """<!doctype html><iframe src="/" width="1280" height="900"></iframe><script type="module">
 const page = () => frames[0].document, company = location.hash.slice(1), times = {};
@@ -132,11 +148,33 @@ await timed("restore and plan", () => field.dispatchEvent(new Event("change", {b
 // The short lines have nothing to hand over or to sew.
 await timed("handovers", tab(1), company == "short_lines" ? "p.empty" : ".timeline");
 await timed("gaps", tab(2), ".gaps li");
-// With one costume, the keeper goes on to the next tab without waiting for the tickets.
-if (company != "one_costume") await timed("alterations", () => {}, company == "short_lines" ? "p.empty:not([role])" : ".ticket");
+// In the slowest shows, the keeper goes on to the next tab without waiting for the tickets.
+if (company != "one_costume" && company != "soloist") await timed("alterations", () => {}, company == "short_lines" ? "p.empty:not([role])" : ".ticket");
 else await timed("a second's wait", () => setTimeout(() => page().body.id = "awake", 1000), "#awake");
 await timed("rack lists", tab(3), ".rack");
-fetch("/done", {method: "POST", body: JSON.stringify([page().querySelector("hgroup p").textContent, times])});
+const summary = page().querySelector("hgroup p").textContent;
+
+// The pause keeps a press from being taken for the second half of a double one.
+const press = async (name, text, selector) => {
+  await new Promise(go => setTimeout(go, 600));
+  const button = await until(() => [...page().querySelectorAll("button, [role=menuitem]")].find(it => it.textContent.trim() == text));
+  await timed(name, () => button.click(), selector);
+};
+await press("menu", "This show", "[role=menuitem]");
+await press("someone is out", "Someone is out", "dialog select");
+
+let beat = performance.now(), stall = 0;
+const pulse = setInterval(() => { stall = Math.max(stall, performance.now() - beat); beat = performance.now() }, 5);
+const who = page().querySelector("dialog select");
+who.value = await (await fetch(`/${company}.busiest`)).text();
+await timed("stand-ins", () => who.dispatchEvent(new Event("change", {bubbles: true})), ".stand-in");
+page().querySelector(".stand-in .ghost").click();
+await timed("stand-ins, with every dance given", () => page().querySelector(".parts > :last-child .part").click(), ".parts > :last-child .stand-in");
+await press("preview", "Preview", ".preview");
+clearInterval(pulse);
+times["longest stall while choosing"] = stall / 1000;
+await press("confirm", "Confirm", ".moves");
+fetch("/done", {method: "POST", body: JSON.stringify([summary, times])});
 </script>"""
 
 results = queue.Queue()
@@ -147,8 +185,12 @@ class Handler(http.server.SimpleHTTPRequestHandler):
         super().__init__(*args, directory=os.environ["SITE"])
 
     def do_GET(self):
-        make = COMPANIES.get(self.path[1:].removesuffix(".json"))
-        made = json.dumps(make()) if make else {"/driver": DRIVER}.get(self.path)
+        name, _, part = self.path[1:].partition(".")
+        if name in COMPANIES:
+            register = COMPANIES[name]()
+            made = json.dumps(busiest(register) if part == "busiest" else register)
+        else:
+            made = {"/driver": DRIVER}.get(self.path)
         if made is None:
             return super().do_GET()
         self.send_response(200)
@@ -192,7 +234,7 @@ def time_screens(chromium, server, company_name):
     for name, seconds in times.items():
         print(f"{name}: {seconds:.2f} s")
     # A short line lacks one outfit of four pieces, so its dances have 120 gaps in all.
-    assigned = "1800 of 1,920 pieces" if company_name == "short_lines" else "of 1,280 pieces"
+    assigned = {"short_lines": "1800 of 1,920 pieces", "soloist": "of 1,920 pieces"}.get(company_name, "of 1,280 pieces")
     if assigned not in summary or max(times.values()) > MOST_SECONDS:
         sys.exit("The large company wasn't planned in time.")
 
