@@ -1,6 +1,7 @@
 // What the keeper chooses for a dancer who's out, and the casts and pins that follow from it.
 import ./needs { Need }
 import ./plan { are_at_odds }
+import ./promises { suits }
 import ./register { Register }
 import ./report { Report }
 import ./show { Dance, DanceId, Show, Slot }
@@ -38,8 +39,40 @@ pub fn Absence.giving_all(self, show: Show, substitute: DancerId) -> Absence {
   changed
 }
 
+// Whether a dance is as it was, but for the absent dancer's place, which goes as was chosen.
+pub spec fn is_recast(before: Dance, after: Dance, absent: DancerId, choice: Choice) -> Bool {
+  after == Dance { ..before, cast: after.cast } and every dancer: DancerId {
+    after.cast.get(dancer)
+      == if choice == :substitute(dancer) {
+        before.cast.get(absent)
+      } else if dancer == absent and choice != :stays {
+        none
+      } else {
+        before.cast.get(dancer)
+      }
+  }
+}
+
+// Whether only the casts and the pins differ, and the casts just as was chosen.
+pub spec fn has_chosen_casts(before: Report, absence: Absence, after: Show) -> Bool {
+  identical(after, Show { ..before.show, dances: after.dances, pins: after.pins })
+    and after.dances.size == before.show.dances.size
+    and every at, dance in before.show.dances {
+      is_recast(dance, after.dances[at], absence.dancer, absence.choice_in(before.register, dance))
+    }
+}
+
+// Whether every pin stays, and each new one is of a piece that the page may choose for its place.
+pub spec fn only_adds_pins(register: Register, before: Show, after: Show) -> Bool {
+  (every slot, id in before.pins { after.pins.get(slot) == id })
+    and every slot, id in after.pins { before.pins.has(slot) or suits(register, slot, id) }
+}
+
 // The show with its new casts, and a pin on each piece that's worn by someone who stays.
 pub fn recast(before: Report, absence: Absence) -> Show {
+  claim has_chosen_casts(before, absence, result)
+  claim only_adds_pins(before.register, before.show, result)
+
   dances = before.show.dances.map(dance => {
     recast_dance(dance, absence.dancer, absence.choice_in(before.register, dance))
   })
@@ -56,8 +89,22 @@ pub fn recast(before: Report, absence: Absence) -> Show {
 
 // A substitute takes the absent dancer's place in the line.
 fn recast_dance(dance: Dance, absent: DancerId, choice: Choice) -> Dance {
+  proved require if choice is :substitute(other) { not dance.cast.has(other) }
+  claim is_recast(dance, result, absent, choice)
+
   var changed = Dance { ..dance, cast: Map() }
   for dancer, costume in dance.cast {
+    invariant every id: DancerId {
+      changed.cast.get(id)
+        == if choice == :substitute(id) {
+          if _rest.has(absent) { none } else { dance.cast.get(absent) }
+        } else if _rest.has(id) or (id == absent and choice != :stays) {
+          none
+        } else {
+          dance.cast.get(id)
+        }
+    }
+
     if dancer != absent or choice == :stays {
       changed.cast[dancer] = costume
     } else if choice is :substitute(other) {
@@ -70,6 +117,8 @@ fn recast_dance(dance: Dance, absent: DancerId, choice: Choice) -> Dance {
 
 // Whether a need of the recast show is a substitute's, in a dance that they take over.
 pub fn is_taken_over(before: Show, need: Need) -> Bool {
+  require need.position < before.dances.size
+
   not before.dances[need.position].cast.has(need.slot.dancer)
 }
 
@@ -81,7 +130,15 @@ fn pin_of(need: Need) -> Pin? {
 
 // These can't be worn until the keeper settles them, and nobody is covered for until then.
 pub fn held_back(report: Report) -> List<Pin> {
-  report.gaps.filter_map(gap => pin_of(report.plan.needs[gap.at]))
+  claim result.is_empty()
+    == every at, need in report.plan.needs { need.pin is none or report.plan.given[at] is not none }
+
+  var pins = List<Pin>()
+  for at, need in report.plan.needs {
+    if report.plan.given[at] is none and pin_of(need) is some(pin) { pins.push(pin) }
+  }
+
+  pins
 }
 
 // A substitute's pin from an earlier time, and the kept piece or other such pin that's in its way.
@@ -89,6 +146,18 @@ pub data Clash { pin: Pin, rival: Pin }
 
 // `wanted` are the needs of the recast show.
 pub fn clash_among(before: Report, wanted: [Need]) -> Clash? {
+  require every need in wanted { need.position < before.show.dances.size }
+  claim (result is none) == every at, need in wanted {
+    every other, rival in wanted {
+      if other != at
+          and is_taken_over(before.show, need)
+          and need.pin is some(one)
+          and rival.pin is some(it) {
+        not are_at_odds(before.register.pieces, need, one, rival, it)
+      }
+    }
+  }
+
   for at, need in wanted {
     if not is_taken_over(before.show, need) { continue }
     pin = pin_of(need) else continue

@@ -1,23 +1,56 @@
 // A show as it would be once a dancer is covered for, beside the show as it is.
-import ./absence { Absence, clash_among, held_back, recast }
+import ./absence { Absence, clash_among, has_chosen_casts, held_back, only_adds_pins, recast }
 import ./dressing
 import ./keeping
 import ./needs { needs_of }
-import ./plan { with_pins }
+import ./plan { Plan, with_pins }
+import ./planner
+import ./promises { suits }
 import ./register { Register }
 import ./report { Report, report_on }
 import ./show { ShowId }
 
 // `after` is the very report that the page will show, so a preview can't differ from what follows.
 pub type Cover {
-  pub readonly show_id: ShowId,
+  pub readonly absence: Absence,
   pub readonly before: Report,
   pub readonly after: Report,
 }
+  claim has_chosen_casts(@before, @absence, @after.show)
+  claim only_adds_pins(@before.register, @before.show, @after.show)
+  // Everyone keeps every piece in every dance that they stay in.
+  claim every at, need in @before.plan.needs {
+    every later, same in @after.plan.needs {
+      if same.slot == need.slot and @before.plan.given[at] is some(id) {
+        @after.plan.given[later] == id
+      }
+    }
+  }
+  // All that's worn is pinned, and no pin is held back.
+  claim every at, need in @after.plan.needs {
+    @after.plan.given[at] == @after.show.pins.get(need.slot)
+  }
 
 // This is none while a pin is held back, or if the choices would make one clash.
 pub fn cover_for(before: Report, show_id: ShowId, absence: Absence) -> Cover? {
   require before.register.shows.get(show_id) == before.show
+  claim if result is some(cover) {
+    identical(cover.before, before) and identical(cover.absence, absence)
+  }
+
+  claim if not held_back(before).is_empty() { result is none }
+
+  // No dancer, costume, piece or other show changes.
+  claim if result is some(cover) {
+    identical(cover.after.register, Register {
+      ..before.register,
+      shows: cover.after.register.shows,
+    })
+      and every id: ShowId {
+        cover.after.register.shows.get(id)
+          == if id == show_id { some(cover.after.show) } else { before.register.shows.get(id) }
+      }
+  }
 
   var show = recast(before, absence)
   wanted = needs_of(before.register, show)
@@ -25,13 +58,47 @@ pub fn cover_for(before: Report, show_id: ShowId, absence: Absence) -> Cover? {
 
   var dressed = with_pins(wanted, before.register.pieces)
   dressed.complete(dressing.propose(before, absence.dancer, wanted))
+  prove every at, need in dressed.needs {
+    if dressed.given[at] is some(id) {
+      show.pins.has(need.slot) or suits(before.register, need.slot, id)
+    }
+  } by {
+    if dressed.given[at] is some(id) { planner.choice_agrees(before.register, show, need, id) }
+  }
+
   keeping.pin_all(edit show, dressed)
 
   var register = before.register
   register.shows[show_id] = show
   after = report_on(register, show)
-  if after.plan.given != dressed.given { panic("a plan that's pinned throughout stays as it is") }
-  Cover { show_id, before, after }
+  if not is_pinned_throughout(after.plan) or not keeps_pieces(before.plan, after.plan) {
+    panic("a plan that's pinned throughout stays as it is")
+  }
+
+  Cover { absence, before, after }
+}
+
+fn is_pinned_throughout(plan: Plan) -> Bool {
+  claim result == every at, need in plan.needs { plan.given[at] == need.pin }
+
+  plan.given == plan.needs.map(need => need.pin)
+}
+
+fn keeps_pieces(before: Plan, after: Plan) -> Bool {
+  claim result == every at, need in before.needs {
+    every later, same in after.needs {
+      if same.slot == need.slot and before.given[at] is some(id) { after.given[later] == id }
+    }
+  }
+
+  for at, need in before.needs {
+    id = before.given[at] else continue
+    for later, same in after.needs {
+      if same.slot == need.slot and after.given[later] != id { return false }
+    }
+  }
+
+  true
 }
 
 // Makes the change, and returns whether it did.

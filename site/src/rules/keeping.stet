@@ -8,6 +8,11 @@ pub fn pin_all(edit show: Show, plan: Plan) {
   claim identical(show, Show { ..old show, pins: show.pins })
   claim every at, need in plan.needs { plan.given[at] is none or show.pins.has(need.slot) }
 
+  claim every slot, id in show.pins {
+    (old show).pins.get(slot) == id
+      or any at, need in plan.needs { need.slot == slot and plan.given[at] == id }
+  }
+
   // With this show's own plan, no pin of the keeper's moves, even one that's held back.
   claim if every need in plan.needs { need.pin == (old show).pins.get(need.slot) } {
     every slot, piece in (old show).pins { show.pins.get(slot) == piece }

@@ -128,7 +128,7 @@ pub proof fn pair_agrees(register: Register, show: Show, a: Need, b: Need) {
   claim must_match(a, b) == are_matched(register, a, b)
 }
 
-proof fn choice_agrees(register: Register, show: Show, need: Need, id: PieceId) {
+pub proof fn choice_agrees(register: Register, show: Show, need: Need, id: PieceId) {
   require is_faithful(need, register, show)
   claim if not show.pins.has(need.slot) {
     is_eligible(register.pieces, need, id) == suits(register, need.slot, id)

@@ -3,7 +3,7 @@ import ./cards { Card, cards_in }
 import ./cover { Cover }
 import ./handovers { Handover }
 import ./plan { Plan }
-import ./racks { Outfit, QuickChange, quick_changes }
+import ./racks { Outfit, QuickChange, quick_changes, wears_first }
 import ./register { Register }
 import ./report { Report }
 import ./rushes { Cue, Rush }
@@ -38,6 +38,10 @@ pub type Preview {
 }
 
 pub fn preview_of(cover: Cover) -> Preview {
+  claim identical(result.cover, cover)
+  claim (result.opened, result.filled) == changed_gaps(cover.before.plan, cover.after.plan)
+  claim result.rehanging == rehanging_for(cover.before, cover.after)
+
   (before, after) = (cover.before, cover.after)
   old_changes = quick_changes(before.plan.needs, before.plan.given)
   old_doubts = before.doubtful_pins().map(at => before.plan.needs[at].slot)
@@ -71,13 +75,26 @@ fn lack_in(report: Report, cue: Cue) -> (PieceId, Slot, Int) {
   (cue.handover.piece, report.plan.needs[cue.handover.to].slot, cue.spare)
 }
 
+spec fn was_gap(before: Plan, slot: Slot) -> Bool {
+  any at, need in before.needs { need.slot == slot and before.given[at] is none }
+}
+
 // The gaps that open, and those that are filled.
 fn changed_gaps(before: Plan, after: Plan) -> (List<Size>, List<Size>) {
+  claim every at, need in after.needs {
+    result.0.has(at) == (after.given[at] is none and not was_gap(before, need.slot))
+  }
+
+  claim every at, need in after.needs {
+    result.1.has(at) == (after.given[at] is not none and was_gap(before, need.slot))
+  }
+
   var old_gaps = Set<Slot>(), opened = List<Size>(), filled = List<Size>()
   for at, need in before.needs {
     if before.given[at] is none { old_gaps.add(need.slot) }
   }
 
+  prove every slot: Slot { old_gaps.has(slot) == was_gap(before, slot) }
   for at, need in after.needs {
     if after.given[at] is none and not old_gaps.has(need.slot) { opened.push(at) }
     if after.given[at] is not none and old_gaps.has(need.slot) { filled.push(at) }
@@ -87,6 +104,18 @@ fn changed_gaps(before: Plan, after: Plan) -> (List<Size>, List<Size>) {
 }
 
 fn rehanging_for(before: Report, after: Report) -> Rehanging {
+  claim result.moves == moves_between(before.plan, after.plan)
+
+  // A card is printed just if none that reads the same is hanging, and none is left up in vain.
+  claim every card: Card {
+    result.to_print.has(card) == (cards_in(after).has(card) and not cards_in(before).has(card))
+  }
+
+  claim every card: Card {
+    result.to_take_down.has(card)
+      == (cards_in(before).has(card) and every it in cards_in(after) { it.dancer != card.dancer })
+  }
+
   (hung, cards) = (cards_in(before), cards_in(after))
   Rehanging {
     register: after.register,
@@ -97,7 +126,24 @@ fn rehanging_for(before: Report, after: Report) -> Rehanging {
   }
 }
 
+// Whether a piece hangs on this rack and no other when the curtain rises, or else on none.
+spec fn starts_at(plan: Plan, piece: PieceId, rack: DancerId?) -> Bool {
+  every dancer: DancerId { wears_first(plan, dancer, piece) == (rack == dancer) }
+}
+
 fn moves_between(before: Plan, after: Plan) -> List<Move> {
+  claim every move in result {
+    move.from != move.to
+      and starts_at(before, move.piece, move.from)
+      and starts_at(after, move.piece, move.to)
+  }
+
+  claim every piece, _ in before.pieces {
+    result.any(move => move.piece == piece) or every dancer: DancerId {
+      wears_first(before, dancer, piece) == wears_first(after, dancer, piece)
+    }
+  }
+
   var moves = List<Move>()
   for piece in before.pieces.keys() {
     (from, to) = (rack_of(before, piece), rack_of(after, piece))
@@ -108,5 +154,7 @@ fn moves_between(before: Plan, after: Plan) -> List<Move> {
 }
 
 fn rack_of(plan: Plan, piece: PieceId) -> DancerId? {
+  claim starts_at(plan, piece, result)
+
   plan.needs[try plan.given.find(piece)].slot.dancer
 }

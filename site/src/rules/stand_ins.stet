@@ -23,6 +23,10 @@ pub fn stand_ins_for(
   dance: Dance,
   dancers: [DancerId],
 ) -> List<StandIn> {
+  claim every dancer: DancerId {
+    result.any(it => it.dancer == dancer) == (dancers.has(dancer) and not dance.cast.has(dancer))
+  }
+
   known = Set.of(quick_changes(before.plan.needs, before.plan.given))
   var found = List<StandIn>()
   for dancer in dancers {

@@ -1,8 +1,8 @@
 // All that a cover would change, for the keeper to read before confirming. This draws from the
 // preview alone, so it stays as it was seen if the register changes.
 import locale
-import ../rules/absence { Absence }
 import ../rules/cards { Card }
+import ../rules/cover { Cover }
 import ../rules/preview as previews { Preview }
 import ../rules/racks { Outfit }
 import ../rules/report { Report }
@@ -10,15 +10,15 @@ import ../rules/show { Dance }
 import ./cover_words
 import ./words
 
-pub view CoverPreview(preview: Preview, absence: Absence) {
-  (before, after) = (preview.cover.before, preview.cover.after)
+pub view CoverPreview(preview: Preview) {
+  Cover { absence, before, after } = preview.cover
   dances = before.show.dances.filter(it => it.cast.has(absence.dancer))
   opened = preview.opened.map(at => after.plan.needs[at].slot)
 
   <div class="stack preview" tabindex="-1" autofocus>
     <Part
       title="{before.register.dancers[absence.dancer].name}'s dances"
-      lines={dances.map(dance => dance_text(preview, absence, dance))}
+      lines={dances.map(dance => dance_text(preview, dance))}
     />
     <Part
       title="Gaps"
@@ -55,8 +55,8 @@ view Part(title: Str, lines: [Text], empty: Str = "") {
   </div>
 }
 
-fn dance_text(preview: Preview, absence: Absence, dance: Dance) -> Text {
-  (before, after) = (preview.cover.before, preview.cover.after)
+fn dance_text(preview: Preview, dance: Dance) -> Text {
+  Cover { absence, before, after } = preview.cover
   taker = "{dance.title}: {cover_words.choice_text(before, absence, dance)}"
   outfit = preview.outfits.first_where(it => after.show.dances[it.position].id == dance.id)
     else return taker

@@ -15,9 +15,6 @@ import ./cover_preview { CoverPreview }
 import ./cover_words
 import ./stand_in_list { StandIns }
 
-// A preview, with the choices that it's for.
-data Seen { absence: Absence, preview: Preview }
-
 // This is none if the choices are refused.
 fn preview_for(report: Report, show_id: ShowId, absence: Absence) -> Preview? {
   previews.preview_of(try cover.cover_for(report, show_id, absence))
@@ -25,7 +22,7 @@ fn preview_for(report: Report, show_id: ShowId, absence: Absence) -> Preview? {
 
 pub view SomeoneOut(show_id: ShowId, on.close, on.covered: Rehanging) {
   var entered: Absence? = none
-  var seen: Seen? = none
+  var seen: Preview? = none
 
   // Another tab may take the dancer out of the show.
   live absence = if @entered is some(it) and is_cast(it.dancer) { some(it) } else { none }
@@ -41,13 +38,12 @@ pub view SomeoneOut(show_id: ShowId, on.close, on.covered: Rehanging) {
     @seen = none
     (report, id, chosen) = (copy store.report, copy show_id, copy (@absence else return))
     found = await worker.run(() => preview_for(report, id, chosen))
-    preview = found else preview_for(report, id, chosen)
-    @seen = preview.map(it => Seen { absence: chosen, preview: it })
+    @seen = found else preview_for(report, id, chosen)
   }
 
   // If the register turns out to have changed, the preview then says so.
   fn confirm() {
-    preview = copy (@seen?.preview else return)
+    preview = copy (@seen else return)
     if not store.change(register => preview.cover.confirm(edit register)) { return }
 
     toasts.show(
@@ -63,8 +59,8 @@ pub view SomeoneOut(show_id: ShowId, on.close, on.covered: Rehanging) {
       <p class="empty" role="status">"Working out the preview…"</p>
       <footer><button on.click={on.close()}>"Cancel"</button></footer>
     } else if @seen is some(seen) {
-      is_stale = seen.preview.cover.before.register != store.register
-      <CoverPreview preview={seen.preview} absence={seen.absence}/>
+      is_stale = seen.cover.before.register != store.register
+      <CoverPreview preview={seen}/>
       <footer>
         if is_stale {
           <p class="alert warning" role="alert">
