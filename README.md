@@ -9,7 +9,7 @@ It's written in Stet, whose pages are experimental. It has only been tried in Ch
 
     stet run --watch    # serves it at http://127.0.0.1:8080
     stet prove          # proves the claims
-    stet test --scripts # runs the tests, and times four very large companies
+    stet test --scripts # runs the tests, and times five very large companies
     stet release        # writes site/dist, for a host that answers unknown paths with index.html
 
 ## Using it
@@ -48,6 +48,20 @@ A first visit shows a sample company, whose gala has a few problems. **Start my 
 - **Confirm** changes the casts and pins every piece that's then worn, as one step for Undo. If the
   register has changed, it waits for a new preview. Rack lists then has just the pieces to move and
   the cards to print again, until one press shows them all.
+
+The owner's words leave these open:
+
+- The gaps beside a dancer are those of all the substitutes, in the dances that they take over. One
+  that they already had in a dance of their own isn't counted.
+- A quick change counts as added if it's new on anyone's card, or its time is. So does a notice for
+  a rushed dancer, if it has a new piece or time.
+- "The absent dancer's piece" is the one that they had in that dance. A substitute's old pin applies
+  only if it was for the same costume.
+- Someone whose pin would clash is listed last. Staying in a dance, or giving someone all the
+  dances, is refused too if it would make a pin clash.
+- If another tab deletes a substitute or puts them in the dance, it goes back to nobody.
+- Rack lists keeps to the latest cover, so print before covering for a second dancer. It has all the
+  cards again after a reload, an Undo, or any other change to a card.
 
 ## What the owner has decided
 
@@ -152,6 +166,20 @@ report.stet, sewing.stet and warnings.stet):
   list of places as it was is checked on every call. Which day it is, is only tested.
 - A ticket is only marked as done if the register is still the one that it was worked out for.
 
+Of covering for a dancer (absence.stet, cover.stet, preview.stet and stand_ins.stet):
+
+- Nothing changes but the open show's casts and pins, and the casts only in the absent dancer's
+  place, as was chosen. The plan that's previewed is that show's own, so all of the above holds.
+- Every pin stays. Each new one is of a piece that the page may choose for that dancer, so a
+  doubtful pin doesn't pass to a substitute.
+- There's no cover while a pin is held back. That there is one whenever no pin is held back or would
+  clash is only tested.
+- Confirm saves just the register that was previewed, and only if the register hasn't changed since.
+- The cards to print are just those that are new or differ, and those to take down are just those
+  of dancers who no longer have one. What goes on a card (cards.stet) is only tested.
+- The pieces to move are just those that start somewhere else, each with its two places. The gaps
+  that are said to open or be filled are just those that do.
+
 And planning a show, working out its gaps, cue sheet and flags, and looking for alterations all come
 to an end. The search has at most 50 rounds, 50 more if it starts a costume afresh, 50 to do away
 with hurried changes, and 50 to make up for passes. Passing itself goes on until a round gains
@@ -172,6 +200,10 @@ is proved, along with the plans that it remembers, so these hold of every list t
 - No piece is on two tickets, and there are at most eight.
 
 An empty list would pass, so that any ticket is found is only tested.
+
+A cover is planned afresh once it's pinned, and cover.stet gives no preview unless everyone keeps
+every piece in every dance that they stay in, all that's worn is pinned, and no pin is held back.
+That check is proved, and that it always passes is only tested.
 
 Each change to the register is mended and then checked before it's saved, and is refused if a reload
 would turn the result down (backup.stet). That the saved text reads back the same is only tested.
@@ -195,6 +227,10 @@ missing measurements, repairs, clashing pins and their own changing times (world
 - Which alterations are found. On companies with one costume, the tickets are compared with trying
   every outfit (alterations.tests).
 - That a single piece which spoils no pin is preferred (warnings.tests).
+- How well substitutes are dressed, and what's left is given out. Both are compared with trying
+  every way (dressing.tests), and neither missed the best in over 100,000 drawn covers.
+- The order of those who could step in, that what's beside each agrees with the preview
+  (stand_ins.tests), and the preview's quick changes, doubtful pins and notices.
 - All that the page draws, including the tabs' counts, the marks on rack lists and a rushed dancer's
   time off stage (backstage.tests), and its forms, saving, backups and Undo.
 
@@ -227,6 +263,9 @@ missing measurements, repairs, clashing pins and their own changing times (world
   come next, and no new one is begun after 72 trials in all. A trial after the 24th first plans only
   its own costumes, and goes no further unless they then have fewer gaps. Trying harmless pieces in
   place of one that spoils a pin doesn't count toward those limits.
+- Substitutes' places are dressed in the order of the program, and the 100 best ways so far are
+  carried on. With more than that, the best can be missed, but no gap is left that a free piece
+  would fill. In a tie, a dancer gets a piece that they wear anyway, and then one that nobody does.
 - A dance's pause moves with it. An intermission is a long pause.
 - Deleting a dancer, costume, piece or dance deletes its pins. Taking a dancer out of a cast keeps
   theirs, for if they're put back.
@@ -243,19 +282,26 @@ missing measurements, repairs, clashing pins and their own changing times (world
   minutes. The page goes on responding while it looks for those, and starts again after any change.
 - Planning is slower with larger casts, or with one costume throughout. Lines of 24 took two or
   three seconds, and a short line that matches along its length in all 30 dances took about ten.
+- With 48 dancers in 30 dances, a dance's stand-ins and the preview each took about half a second
+  or less. The stand-ins took five seconds with 30 dances to cover from 70 outfits of one set that
+  fit everyone. The page goes on responding meanwhile, unless it has no connection to load its
+  worker by, and then it does the work itself.
 
 ## The code
 
 site/src/rules/ has the register, the planner and the claims, and knows nothing of the page.
 search.stet proposes assignments, with passing.stet to settle who goes without, and a `Plan` takes
 only those that keep the rules. In the same way, alterations.stet proposes tickets to a `Worklist`,
-and warnings.stet adds what each would cost. store.stet has the saved state, and views/ has the
-screens.
+and warnings.stet adds what each would cost. For a dancer who's out, absence.stet recasts the show,
+dressing.stet proposes the substitutes' pieces to a `Plan`, cover.stet pins it, and preview.stet
+lists what differs. store.stet has the saved state, and views/ has the screens.
 
 The tables, running order, dialogs, tabs, menus, pickers, toasts, tooltips, shortcuts, file button,
 icons and Undo are Stet's own parts. These were left:
 
 - extra/data_table's grid, since a record is checked as a whole in its form.
+- extra/data_table for those who could step in, since that's a list of choices in a fixed order, and
+  widgets/combobox for who is out, since a plain select does for one cast.
 - widgets/range_slider, since a range is typed from a tape measure and may be blank.
 - extra/panes, since the program's two columns don't need resizing, and stack on a phone.
 - avatar, since dancers are drawn in their costumes.
