@@ -14,6 +14,17 @@ pub data Absence { dancer: DancerId, choices: Map<DanceId, Choice> = Map() }
 
 // Another tab may have deleted a substitute, or put them in the dance, since they were chosen.
 pub fn Absence.choice_in(self, register: Register, dance: Dance) -> Choice {
+  // The page never picks a substitute, and never passes over one who can step in.
+  claim every id: DancerId {
+    (result == :substitute(id))
+      == (@choices.get(dance.id) == :substitute(id)
+        and dance.cast.has(@dancer)
+        and register.dancers.has(id)
+        and not dance.cast.has(id))
+  }
+
+  claim (result == :stays) == (@choices.get(dance.id) == :stays or not dance.cast.has(@dancer))
+
   if not dance.cast.has(@dancer) { return :stays }
 
   choice = @choices.get(dance.id) else :nobody
