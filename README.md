@@ -17,7 +17,7 @@ It's written in Stet, whose pages are experimental. It has only been tried in Ch
 A first visit shows a sample company, whose gala has a few problems. **Start my own** empties it.
 
 - **Program** has the running order, which you can drag, and each dance on a stage. Choose any piece
-  to pin your own.
+  to pin your own. **Swap with…** lets two dancers trade outfits.
 - **Handovers** has the changing times, the handovers that are too quick, the dancers who lack time
   to put on what they're handed, and where each shared piece goes.
 - **Gaps** says who has nothing and why, and which pins to check, beside the alterations.
@@ -42,6 +42,8 @@ A first visit shows a sample company, whose gala has a few problems. **Start my 
 - **Pins.** The absent dancer's are kept, and don't pass on. One that a substitute has from an
   earlier time in that dance applies again, and a choice that would make it clash with a kept piece
   or with another such pin is refused. A pin that's held back has to be settled first.
+- **Old pins.** Beside a substitute who's refused, one press takes out their old pins for that
+  dance. That's its own step for Undo, and cancelling the cover doesn't reverse it.
 - **The preview** has what each substitute wears, the gaps that open or are filled, the quick
   changes, doubtful pins and Handovers notices that are added, the pieces that start somewhere else,
   and the cards to print again or take down.
@@ -49,7 +51,7 @@ A first visit shows a sample company, whose gala has a few problems. **Start my 
   register has changed, it waits for a new preview. Rack lists then has just the pieces to move and
   the cards to print again, until one press shows them all.
 
-The owner's words leave these open:
+The owner has accepted these:
 
 - The gaps beside a dancer are those of all the substitutes, in the dances that they take over. One
   that they already had in a dance of their own isn't counted.
@@ -62,6 +64,34 @@ The owner's words leave these open:
 - If another tab deletes a substitute or puts them in the dance, it goes back to nobody.
 - Rack lists keeps to the latest cover, so print before covering for a second dancer. It has all the
   cards again after a reload, an Undo, or any other change to a card.
+
+## When two dancers swap
+
+A swap happens whole or not at all, and never changes or takes away a piece that a third dancer has.
+
+- **Choosing.** **Swap with…** is beside each dancer in Program. It offers the others in that dance
+  who wear the same costume, by name.
+- **Trading.** In every dance where both wear that costume, each gets all that the other had. A gap
+  is traded too, and is then filled if a free piece suits. Every other piece that's worn stays where
+  it is. Casts, other shows and what dancers wore before don't change.
+- **Refusals.** A piece that doesn't fit its new wearer, is in repair or is no longer in the costume
+  stops the swap. So does any pin in the show that's held back. The page says why, and changes
+  nothing.
+- **Confirm.** The page first names the dances, and says that every piece that's then worn will be
+  pinned. The traded pieces replace the two dancers' pins there. It's one step for Undo, and Rack
+  lists then has just the pieces to move and the cards to print again, as after a cover.
+
+The owner's words leave these open:
+
+- A swap is also refused if a piece would have to change hands too quickly, as when a dancer keeps
+  it on for her next dance and the other isn't in that one.
+- A traded gap has the first choice of the free pieces. Any other gap that a piece is then free for
+  is filled too, as in a cover.
+- Pins that aren't in use stay as they are, such as one for a kind that the costume no longer has.
+- If the register changes during the preview, Confirm waits for a new one.
+- Rack lists keeps to the latest swap or cover, so print before making another.
+- A substitute's "old pins for that dance" are all that they have there, in any costume. The offer
+  is also made when "All dances" or "Stays" is refused, for the pin that's named.
 
 ## What the owner has decided
 
