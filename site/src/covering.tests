@@ -70,6 +70,14 @@ pub fn saved(tab: BrowserTab) -> Register {
   backup.read(tab.stored(:unsent, "wardrobe") else "") else panic("the register can't be read")
 }
 
+// Each pin of the show, as its dancer and its piece.
+pub fn pins(tab: BrowserTab) -> List<Text> {
+  register = saved(tab)
+  register.shows.value_at(0).pins
+    .map((slot, id) => "{register.dancers[slot.dancer].name} {register.pieces[id].tag}")
+    .sorted()
+}
+
 pub fn preview(tab: BrowserTab) {
   tab.click("Preview")
   wait(1s)

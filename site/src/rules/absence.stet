@@ -187,3 +187,35 @@ pub fn clash_among(before: Report, wanted: [Need]) -> Clash? {
 pub fn clash_in(before: Report, absence: Absence) -> Clash? {
   clash_among(before, needs.needs_of(before.register, recast(before, absence)))
 }
+
+// Whether a dancer who isn't in a dance has pins left there from an earlier time.
+pub fn has_old_pins(show: Show, dance: DanceId, dancer: DancerId) -> Bool {
+  not show.dances.any(it => it.id == dance and it.cast.has(dancer))
+    and show.pins.any((slot, _) => slot.dance == dance and slot.dancer == dancer)
+}
+
+// Does nothing if the dancer is in that dance, as when another tab has just put them there.
+pub fn take_out_old_pins(edit show: Show, dance: DanceId, dancer: DancerId) {
+  claim identical(show, Show { ..old show, pins: show.pins })
+
+  spec is_out = every it in (old show).dances { it.id != dance or not it.cast.has(dancer) }
+  claim every slot: Slot {
+    show.pins.get(slot)
+      == if is_out and slot.dance == dance and slot.dancer == dancer {
+        none
+      } else {
+        (old show).pins.get(slot)
+      }
+  }
+
+  // Nobody loses a pin in a dance that they're in.
+  claim every it in show.dances {
+    every slot, id in (old show).pins {
+      if slot.dance == it.id and it.cast.has(slot.dancer) { show.pins.get(slot) == id }
+    }
+  }
+
+  if has_old_pins(show, dance, dancer) {
+    show.pins.retain((slot, _) => slot.dance != dance or slot.dancer != dancer)
+  }
+}

@@ -1,6 +1,6 @@
 import ./company { Company }
 import ./report { report_on }
-import ./wardrobe { Kind }
+import ./wardrobe { Costume, Kind }
 
 fn report_for(company: Company) -> Report { report_on(company.register, company.show()) }
 
@@ -86,4 +86,25 @@ test "a pin from an earlier time clashes with a line that's in another set" {
 
   clash = clash_in(report_for(company), Absence { dancer: ana }.choosing(dance, :substitute(eva)))
   expect clash?.pin.piece == blue and clash?.rival.slot.dancer == bea
+}
+
+test "only one dancer's pins in one dance are taken out, and not if she's in it" {
+  var company = Company()
+  skirt = company.piece("F-1", 64, 72)
+  (ana, cata, eva) =
+    (company.dancer("Ana", 66), company.dancer("Cata", 66), company.dancer("Eva", 66))
+  (first, second) = (company.dance([ana]), company.dance([ana]))
+  for (dance, dancer) in [(first, ana), (first, cata), (second, eva)] {
+    company.pin(dance, dancer, skirt)
+  }
+
+  kept = company.show()
+  company.pin(first, eva, skirt)
+  company.costume = company.register.put_costume(Costume { name: "Veracruz", kinds: [:dress] })
+  company.pin(first, eva, company.piece("V-1", 64, 72, kind: :dress))
+
+  var show = company.show()
+  expect has_old_pins(show, first, eva) and not has_old_pins(show, first, ana)
+  for dancer in [eva, ana] { take_out_old_pins(edit show, first, dancer) }
+  expect show == kept and not has_old_pins(show, first, eva)
 }

@@ -1,6 +1,6 @@
 import test_tabs { BrowserTab, css, wait }
 import ../covering {
-  gala, open_dance, part, preview, previewing, put_out, saved, two_dances, with_old_pin,
+  gala, open_dance, part, pins, preview, previewing, put_out, saved, two_dances, with_old_pin,
 }
 import ../rules/backup
 import ../rules/company { Company }
@@ -9,14 +9,6 @@ import ../rules/wardrobe { Kind }
 with test_tabs
 
 fn whole(tab: BrowserTab) -> List<Text> { tab.texts(css(".preview h3, .preview li")) }
-
-// Each pin of the show, as its dancer and its piece.
-fn pins(tab: BrowserTab) -> List<Text> {
-  register = saved(tab)
-  register.shows.value_at(0).pins
-    .map((slot, id) => "{register.dancers[slot.dancer].name} {register.pieces[id].tag}")
-    .sorted()
-}
 
 test "the preview has the substitute's skirt, its move and the cards, and Cancel changes nothing" {
   tab = previewing(gala(), "Ana", substitute: "Eva")

@@ -5,7 +5,7 @@ import ../rules/preview { Move }
 import ../rules/racks { QuickChange }
 import ../rules/register { Register }
 import ../rules/report { Report }
-import ../rules/show { Dance, Slot }
+import ../rules/show { Dance, DanceId, Slot }
 import ../rules/wardrobe { DancerId }
 import ./words
 
@@ -20,19 +20,23 @@ pub fn choice_text(report: Report, absence: Absence, dance: Dance) -> Text {
 
 // Such as "Eva's pin of F-1 in La Negra".
 pub fn pin_text(report: Report, pin: Pin) -> Text {
-  "{name_in(report, pin.slot)}'s pin of {report.register.pieces[pin.piece].tag} in {title_of(report, pin.slot)}"
+  "{name_in(report, pin.slot)}'s pin of {report.register.pieces[pin.piece].tag} in {title_of(report, pin.slot.dance)}"
+}
+
+pub fn old_pins_text(report: Report, dance: DanceId, dancer: DancerId) -> Text {
+  "{report.register.dancers[dancer].name}'s old pins in {title_of(report, dance)}"
 }
 
 pub fn clash_text(report: Report, clash: Clash) -> Text {
   (rival, tag) = (clash.rival.slot, report.register.pieces[clash.rival.piece].tag)
-  "{pin_text(report, clash.pin)} would apply again, and clash with {name_in(report, rival)}'s {tag} in {title_of(report, rival)}."
+  "{pin_text(report, clash.pin)} would apply again, and clash with {name_in(report, rival)}'s {tag} in {title_of(report, rival.dance)}."
 }
 
 // A sentence for each outfit that has gaps.
 pub fn gap_texts(report: Report, gaps: [Slot]) -> List<Text> {
   gaps.group_by(slot => (slot.dance, slot.dancer)).map((_, slots) => {
     lacks = words.listed(slots.map(slot => "no {words.noun(slot.kind)}"))
-    "{name_in(report, slots[0])} would have {lacks} in {title_of(report, slots[0])}."
+    "{name_in(report, slots[0])} would have {lacks} in {title_of(report, slots[0].dance)}."
   })
 }
 
@@ -53,7 +57,7 @@ fn rack_text(register: Register, dancer: DancerId?) -> Text {
 
 fn name_in(report: Report, slot: Slot) -> Text { report.register.dancers[slot.dancer].name }
 
-fn title_of(report: Report, slot: Slot) -> Text {
-  report.show.dances.first_where(it => it.id == slot.dance)?.title
-    else panic("a slot is in its show")
+fn title_of(report: Report, dance: DanceId) -> Text {
+  report.show.dances.first_where(it => it.id == dance)?.title
+    else panic("a dance is in its show")
 }

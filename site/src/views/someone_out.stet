@@ -13,7 +13,7 @@ import ../rules/wardrobe { DancerId }
 import ../store
 import ./cover_preview { CoverPreview }
 import ./cover_words
-import ./stand_in_list { StandIns }
+import ./stand_in_list { OldPins, StandIns }
 
 // This is none if the choices are refused.
 fn preview_for(report: Report, show_id: ShowId, absence: Absence) -> Preview? {
@@ -93,22 +93,25 @@ pub view SomeoneOut(show_id: ShowId, on.close, on.covered: Rehanging) {
 fn is_cast(dancer: DancerId) -> Bool { store.show.dances.any(it => it.cast.has(dancer)) }
 
 view Choices(absence: Absence?, on.change: Absence?, on.preview, on.close) {
-  var refusal: Text? = none
+  var refused: Absence? = none
   live held = held_back(store.report)
   live cast = stand_in_list.by_name(store.register.dancers.keys().filter(id => is_cast(id)))
 
   // Another tab may set a pin against a choice that was made. Any choice may then be the way out.
   live clash = absence.map(it => clash_in(store.report, it)) else none
-  live problem = @refusal else @clash.map(it => cover_words.clash_text(store.report, it))
+
+  // A refusal only stands for as long as its pin does.
+  live refusal = @refused.map(it => clash_in(store.report, it)) else none
+  live problem = @refusal else @clash
 
   fn change(changed: Absence?) {
-    @refusal = none
+    @refused = none
     on.change(changed)
   }
 
   fn choose(take changed: Absence) {
-    if @clash is none and clash_in(store.report, changed) is some(found) {
-      @refusal = "That can't be chosen. {cover_words.clash_text(store.report, found)}"
+    if @clash is none and clash_in(store.report, changed) is not none {
+      @refused = changed
     } else {
       change(changed)
     }
@@ -139,7 +142,13 @@ view Choices(absence: Absence?, on.change: Absence?, on.preview, on.close) {
     <Dances key={chosen.dancer} absence={chosen} on.choose={choose(value)}/>
   }
   <footer>
-    if @problem is some(message) { <p class="alert danger" role="alert">{message}</p> }
+    if @problem is some(found) {
+      <p class="alert danger" role="alert">
+        if @refusal is not none { "That can't be chosen. " }
+        {cover_words.clash_text(store.report, found)}
+      </p>
+      <p><OldPins dance={found.pin.slot.dance} dancer={found.pin.slot.dancer}/></p>
+    }
     <button on.click={on.close()}>"Cancel"</button>
     <button
       class="primary"

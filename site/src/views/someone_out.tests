@@ -1,5 +1,7 @@
 import test_tabs { BrowserTab, css, role, wait }
-import ../covering { gala, open_dance, open_dialog, put_out, two_dances, with_old_pin }
+import ../covering {
+  gala, open_dance, open_dialog, part, pins, preview, put_out, saved, two_dances, with_old_pin,
+}
 import ../rules/backup
 import ../rules/company { Company }
 
@@ -54,8 +56,80 @@ test "someone whose old pin would clash can't be chosen, and the pin is named" {
   expect tab.is_disabled("Choose Eva")
   expect offers(tab) == [
     "Dora No gap or quick change",
-    "Eva Can't be chosen. Eva's pin of F-1 in La Negra would apply again, and clash with Bea's F-1 in La Negra.",
+    "Eva Can't be chosen. Eva's pin of F-1 in La Negra would apply again, and clash with Bea's F-1 in La Negra. Take out Eva's old pins in La Negra",
   ]
+}
+
+fn choose_out(tab: BrowserTab, name: Str) {
+  tab.click("This show")
+  tab.click("Someone is out")
+  tab.type("Who is out?", name)
+  wait(1s)
+}
+
+fn confirm_cover(tab: BrowserTab, substitute: Str) {
+  tab.click("Choose {substitute}")
+  preview(tab)
+  tab.click("Confirm")
+  wait(1s)
+}
+
+test "someone who has covered before can step in again, once her old pins are taken out" {
+  set_time_limit(120s)
+  var company = Company()
+  (first, second) = (company.piece("F-1", 64, 72), company.piece("F-2", 64, 72))
+  (ana, bea) = (company.dancer("Ana", 66, wore: [first]), company.dancer("Bea", 66, wore: [second]))
+  company.titled("La Negra", [ana, bea])
+  _ = company.dancer("Eva", 66)
+
+  tab = put_out(company, "Ana")
+  confirm_cover(tab, "Eva")
+  choose_out(tab, "Eva")
+  confirm_cover(tab, "Ana")
+  choose_out(tab, "Bea")
+  expect tab.is_disabled("Choose Eva") and pins(tab) == ["Ana F-1", "Bea F-2", "Eva F-1"]
+
+  tab.click("Take out Eva's old pins in La Negra")
+  wait(1s)
+  expect offers(tab) == ["Eva No gap or quick change"] and outcomes(tab) == ["Nobody"]
+  tab.click("Choose Eva")
+  preview(tab)
+  expect part(tab, "Bea's dances") == ["La Negra: Eva, with skirt F-2"]
+  tab.click("Confirm")
+  expect pins(tab) == ["Ana F-1", "Bea F-2", "Eva F-2"]
+
+  tab.click("Undo")
+  expect pins(tab) == ["Ana F-1", "Bea F-2"]
+  tab.click("Undo")
+  expect pins(tab) == ["Ana F-1", "Bea F-2", "Eva F-1"]
+}
+
+test "cancelling the cover leaves the old pins out, and Undo puts them back" {
+  tab = put_out(with_old_pin(), "Cata")
+  tab.click("Take out Eva's old pins in La Negra")
+  tab.click("Cancel")
+  expect pins(tab) == ["Bea F-1", "Cata F-2", "Dora F-2"]
+  tab.click("Undo")
+  expect saved(tab) == with_old_pin().register and tab.is_disabled("Undo")
+}
+
+test "old pins are only offered beside someone who's refused" {
+  expect put_out(with_old_pin(), "Bea").count(css(".old-pins")) == 0
+}
+
+test "a refusal goes when another tab deletes its dance or its dancer" {
+  var company = with_old_pin()
+  tab = put_out(company, "Cata")
+  if each(true, false) {
+    company.register.remove_dancer(company.register.dancers.keys()[3])
+  } else {
+    dance = company.show().dances[0].id
+    company.register.shows[company.show_id].remove_dance(dance)
+  }
+
+  tab.store(:unsent, "wardrobe", backup.write(company.register))
+  wait(1s)
+  expect tab.count(css(".old-pins")) == 0 and tab.browser_messages() == []
 }
 
 // Eva has an old pin for F-1 in Jarabe, which Ana wears just before.
@@ -77,6 +151,18 @@ test "staying in a dance is refused if a substitute's old pin would then clash" 
 
   tab.click("Nobody")
   expect outcomes(tab) == ["Nobody", "Eva"] and tab.count(css("dialog .alert")) == 0
+}
+
+test "a choice that's refused for an old pin in another dance offers to take that out" {
+  tab = put_out(pinned_in_jarabe(), "Ana")
+  tab.click("All dances to Eva")
+  tab.click("Ana stays")
+  tab.click("Take out Eva's old pins in Jarabe")
+  expect pins(tab) == [] and tab.count(css("dialog .alert")) == 0
+
+  wait(1s)
+  tab.click("Ana stays")
+  expect outcomes(tab) == ["Ana stays", "Eva"]
 }
 
 test "a pin that's held back is named, and has to be settled first" {

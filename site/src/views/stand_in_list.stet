@@ -1,9 +1,10 @@
 // The choices for one of the absent dancer's dances.
 import locale
 import worker
-import ../rules/absence { Absence, Choice }
+import widgets/toasts
+import ../rules/absence as absences { Absence, Choice }
 import ../rules/report { Report }
-import ../rules/show { Dance }
+import ../rules/show { Dance, DanceId }
 import ../rules/stand_ins { StandIn, stand_ins_for }
 import ../rules/wardrobe { DancerId }
 import ../store
@@ -51,6 +52,7 @@ pub view StandIns(absence: Absence, dance: Dance, on.choose: Absence) {
       for it in ranking.stand_ins {
         <Offer
           stand_in={it}
+          dance={dance.id}
           is_chosen={@choice == :substitute(it.dancer)}
           has_several={@has_several}
           on.choose={choose(:substitute(it.dancer))}
@@ -63,7 +65,7 @@ pub view StandIns(absence: Absence, dance: Dance, on.choose: Absence) {
   }
 }
 
-view Offer(stand_in: StandIn, is_chosen: Bool, has_several: Bool, on.choose, on.choose_all) {
+view Offer(stand_in: StandIn, dance: DanceId, is_chosen: Bool, has_several: Bool, on.choose, on.choose_all) {
   name = store.register.dancers[stand_in.dancer].name
   (gaps, changes) = (stand_in.gaps, stand_in.quick_changes)
   details = cover_words.gap_texts(store.report, gaps)
@@ -87,6 +89,7 @@ view Offer(stand_in: StandIn, is_chosen: Bool, has_several: Bool, on.choose, on.
       </span>
       if stand_in.clash is some(clash) {
         <small>"Can't be chosen. {cover_words.clash_text(store.report, clash)}"</small>
+        <OldPins dance={dance} dancer={stand_in.dancer}/>
       } else if not details.is_empty() {
         <small>{details.join(" ")}</small>
       }
@@ -107,4 +110,19 @@ view Offer(stand_in: StandIn, is_chosen: Bool, has_several: Bool, on.choose, on.
       </button>
     }
   </li>
+}
+
+// The offer to a substitute who's refused. It's saved at once, and isn't part of the cover.
+pub view OldPins(dance: DanceId, dancer: DancerId) {
+  live pins = cover_words.old_pins_text(store.report, dance, dancer)
+
+  fn take_out() {
+    (dance_id, dancer_id) = (copy dance, copy dancer)
+    toasts.show("{@pins} are out. Undo puts them back.")
+    store.change_show(show => absences.take_out_old_pins(edit show, dance_id, dancer_id))
+  }
+
+  if absences.has_old_pins(store.show, dance, dancer) {
+    <button class="small old-pins" on.click={take_out()}>"Take out {@pins}"</button>
+  }
 }
