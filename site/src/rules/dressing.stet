@@ -36,29 +36,44 @@ type Fitting {
 
 // `wanted` are the needs of the recast show, in which all that's kept is pinned.
 pub fn propose(before: Report, absent: DancerId, wanted: [Need]) -> List<PieceId?> {
-  places = List.filled_by(wanted.size, at => Size(at))
-  open = places.filter(at => wanted[at].pin is none)
-  taken_over = open.filter(at => is_taken_over(before.show, wanted[at]))
   left = pieces_left_by(before, absent)
-
   var inherited = Map<Size, PieceId>()
-  for at in taken_over {
-    if left.get((wanted[at].position, wanted[at].slot.kind)) is some(id) { inherited[at] = id }
+  for at, need in wanted {
+    if is_taken_over(before.show, need) and left.get((need.position, need.slot.kind)) is some(id) {
+      inherited[at] = id
+    }
   }
 
+  around_pins(
+    before.register,
+    wanted,
+    need => is_taken_over(before.show, need),
+    inherited: inherited,
+  )
+}
+
+// Dresses the places that have no pin. Those that go first have their choice of the free pieces.
+pub fn around_pins(
+  register: Register,
+  wanted: [Need],
+  goes_first: fn(Need) -> Bool,
+  take inherited: Map<Size, PieceId> = Map(),
+) -> List<PieceId?> {
+  places = List.filled_by(wanted.size, at => Size(at))
+  open = places.filter(at => wanted[at].pin is none)
   var fitting = Fitting {
-    register: before.register,
+    register,
     needs: wanted,
     worn: List.filled(wanted.size, none),
     by_dance: places.group_by(at => wanted[at].position),
     by_dancer: places.group_by(at => wanted[at].slot.dancer),
-    stock: stock_in(before.register),
+    stock: stock_in(register),
     inherited,
   }
 
   for at, need in wanted { fitting.wear(at, need.pin) }
-  fitting.dress(taken_over)
-  fitting.dress(open.filter(at => not is_taken_over(before.show, wanted[at])))
+  fitting.dress(open.filter(at => goes_first(wanted[at])))
+  fitting.dress(open.filter(at => not goes_first(wanted[at])))
   fitting.worn
 }
 

@@ -1,4 +1,4 @@
-// What a cover would change. Each Size here is a place in the plan that there would be afterwards.
+// What a cover or a swap would change. Each Size here is a place in the plan afterwards.
 import ./cards { Card, cards_in }
 import ./cover { Cover }
 import ./handovers { Handover }
@@ -23,10 +23,7 @@ pub data Rehanging {
   to_take_down: List<Card>,
 }
 
-pub type Preview {
-  pub readonly cover: Cover,
-  // The substitutes' outfits, in the dances that they take over.
-  pub readonly outfits: List<Outfit>,
+pub type Effects {
   pub readonly opened: List<Size>,
   pub readonly filled: List<Size>,
   // These have only what's added.
@@ -37,21 +34,36 @@ pub type Preview {
   pub readonly rehanging: Rehanging,
 }
 
+pub type Preview {
+  pub readonly cover: Cover,
+  // The substitutes' outfits, in the dances that they take over.
+  pub readonly outfits: List<Outfit>,
+  pub readonly effects: Effects,
+}
+
 pub fn preview_of(cover: Cover) -> Preview {
   claim identical(result.cover, cover)
-  claim (result.opened, result.filled) == changed_gaps(cover.before.plan, cover.after.plan)
-  claim result.rehanging == rehanging_for(cover.before, cover.after)
+  claim result.effects == effects_of(cover.before, cover.after)
 
   (before, after) = (cover.before, cover.after)
+  Preview {
+    cover,
+    outfits: after.outfits.filter(it => not before.show.dances[it.position].cast.has(it.dancer)),
+    effects: effects_of(before, after),
+  }
+}
+
+pub fn effects_of(before: Report, after: Report) -> Effects {
+  claim (result.opened, result.filled) == changed_gaps(before.plan, after.plan)
+  claim result.rehanging == rehanging_for(before, after)
+
   old_changes = quick_changes(before.plan.needs, before.plan.given)
   old_doubts = before.doubtful_pins().map(at => before.plan.needs[at].slot)
   old_misses = Set.of(before.too_quick.map(it => miss_in(before, it)))
   old_lacks = Set.of(before.rushes.flat_map(rush => rush.late.map(it => lack_in(before, it))))
   (opened, filled) = changed_gaps(before.plan, after.plan)
 
-  Preview {
-    cover,
-    outfits: after.outfits.filter(it => not before.show.dances[it.position].cast.has(it.dancer)),
+  Effects {
     opened,
     filled,
     quick_changes: quick_changes(after.plan.needs, after.plan.given)

@@ -13,8 +13,8 @@ test "what's said of each stand-in is what the preview has once they're chosen" 
       expect (covered is none) == (it.clash is not none)
 
       shown = preview_of(covered else continue)
-      expect it.gaps == shown.opened.map(at => shown.cover.after.plan.needs[at].slot)
-      expect it.quick_changes == shown.quick_changes
+      expect it.gaps == shown.effects.opened.map(at => shown.cover.after.plan.needs[at].slot)
+      expect it.quick_changes == shown.effects.quick_changes
     }
   }
 }

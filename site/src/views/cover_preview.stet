@@ -3,7 +3,7 @@
 import locale
 import ../rules/cards { Card }
 import ../rules/cover { Cover }
-import ../rules/preview as previews { Preview }
+import ../rules/preview as previews { Effects, Preview }
 import ../rules/racks { Outfit }
 import ../rules/report { Report }
 import ../rules/show { Dance }
@@ -13,34 +13,37 @@ import ./words
 pub view CoverPreview(preview: Preview) {
   Cover { absence, before, after } = preview.cover
   dances = before.show.dances.filter(it => it.cast.has(absence.dancer))
-  opened = preview.opened.map(at => after.plan.needs[at].slot)
 
   <div class="stack preview" tabindex="-1" autofocus>
     <Part
       title="{before.register.dancers[absence.dancer].name}'s dances"
       lines={dances.map(dance => dance_text(preview, dance))}
     />
-    <Part
-      title="Gaps"
-      lines={
-        cover_words.gap_texts(after, opened) + preview.filled.map(at => filled_text(after, at))
-      }
-      empty="No gap would open or be filled."
-    />
-    <Part
-      title="Quick changes"
-      lines={preview.quick_changes.map(it => cover_words.quick_change_text(after, it))}
-    />
-    <Part title="Pinned, but check" lines={preview.doubtful_pins.map(at => doubt_text(after, at))}/>
-    <Part title="Handovers" lines={notices_in(preview)}/>
-    <Part
-      title="Pieces to move"
-      lines={preview.rehanging.moves.map(it => cover_words.move_text(after.register, it))}
-      empty="Every piece starts where it does now."
-    />
-    <Part title="Cards to print again" lines={names_on(preview.rehanging.to_print)} empty="None."/>
-    <Part title="Cards to take down" lines={names_on(preview.rehanging.to_take_down)}/>
+    <EffectParts after={after} effects={preview.effects}/>
   </div>
+}
+
+view EffectParts(after: Report, effects: Effects) {
+  opened = effects.opened.map(at => after.plan.needs[at].slot)
+
+  <Part
+    title="Gaps"
+    lines={cover_words.gap_texts(after, opened) + effects.filled.map(at => filled_text(after, at))}
+    empty="No gap would open or be filled."
+  />
+  <Part
+    title="Quick changes"
+    lines={effects.quick_changes.map(it => cover_words.quick_change_text(after, it))}
+  />
+  <Part title="Pinned, but check" lines={effects.doubtful_pins.map(at => doubt_text(after, at))}/>
+  <Part title="Handovers" lines={notices_in(after, effects)}/>
+  <Part
+    title="Pieces to move"
+    lines={effects.rehanging.moves.map(it => cover_words.move_text(after.register, it))}
+    empty="Every piece starts where it does now."
+  />
+  <Part title="Cards to print again" lines={names_on(effects.rehanging.to_print)} empty="None."/>
+  <Part title="Cards to take down" lines={names_on(effects.rehanging.to_take_down)}/>
 }
 
 // A part that has no lines is left out, unless there's something to say about that.
@@ -82,10 +85,9 @@ fn doubt_text(report: Report, at: Size) -> Text {
   "{name} would wear {tag_at(report, at)} in {report.dance_at(at)}. {reasons}"
 }
 
-fn notices_in(preview: Preview) -> List<Text> {
-  after = preview.cover.after
-  notices = preview.too_quick.map(it => words.too_quick_notice(after, it))
-    + preview.rushes.map(it => words.rush_notice(after, it))
+fn notices_in(after: Report, effects: Effects) -> List<Text> {
+  notices = effects.too_quick.map(it => words.too_quick_notice(after, it))
+    + effects.rushes.map(it => words.rush_notice(after, it))
   notices.map(it => "{it.headline} {it.detail}")
 }
 

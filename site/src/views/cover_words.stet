@@ -58,6 +58,5 @@ fn rack_text(register: Register, dancer: DancerId?) -> Text {
 fn name_in(report: Report, slot: Slot) -> Text { report.register.dancers[slot.dancer].name }
 
 fn title_of(report: Report, dance: DanceId) -> Text {
-  report.show.dances.first_where(it => it.id == dance)?.title
-    else panic("a dance is in its show")
+  report.show.dances.first_where(it => it.id == dance)?.title else panic("a dance is in its show")
 }

@@ -50,7 +50,7 @@ pub view SomeoneOut(show_id: ShowId, on.close, on.covered: Rehanging) {
       "The casts are changed, and every piece is pinned. Undo takes it all back.",
       kind: :success,
     )
-    on.covered(preview.rehanging)
+    on.covered(preview.effects.rehanging)
   }
 
   <dialog.AlertDialog class="roomy" aria-label="Someone is out" on.close={on.close()}>

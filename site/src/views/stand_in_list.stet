@@ -65,7 +65,14 @@ pub view StandIns(absence: Absence, dance: Dance, on.choose: Absence) {
   }
 }
 
-view Offer(stand_in: StandIn, dance: DanceId, is_chosen: Bool, has_several: Bool, on.choose, on.choose_all) {
+view Offer(
+  stand_in: StandIn,
+  dance: DanceId,
+  is_chosen: Bool,
+  has_several: Bool,
+  on.choose,
+  on.choose_all,
+) {
   name = store.register.dancers[stand_in.dancer].name
   (gaps, changes) = (stand_in.gaps, stand_in.quick_changes)
   details = cover_words.gap_texts(store.report, gaps)
