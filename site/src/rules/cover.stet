@@ -1,13 +1,11 @@
 // A show as it would be once a dancer is covered for, beside the show as it is.
 import ./absence { Absence, clash_among, has_chosen_casts, held_back, only_adds_pins, recast }
 import ./dressing
-import ./keeping
 import ./needs { needs_of }
-import ./plan { Plan, with_pins }
-import ./planner
-import ./promises { suits }
+import ./pinning { changes_one_show, pinned_down }
+import ./plan { Plan }
 import ./register { Register }
-import ./report { Report, report_on }
+import ./report { Report }
 import ./show { ShowId }
 
 // `after` is the very report that the page will show, so a preview can't differ from what follows.
@@ -41,47 +39,16 @@ pub fn cover_for(before: Report, show_id: ShowId, absence: Absence) -> Cover? {
   claim if not held_back(before).is_empty() { result is none }
 
   // No dancer, costume, piece or other show changes.
-  claim if result is some(cover) {
-    identical(cover.after.register, Register {
-      ..before.register,
-      shows: cover.after.register.shows,
-    })
-      and every id: ShowId {
-        cover.after.register.shows.get(id)
-          == if id == show_id { some(cover.after.show) } else { before.register.shows.get(id) }
-      }
-  }
+  claim if result is some(cover) { changes_one_show(before.register, show_id, cover.after) }
 
-  var show = recast(before, absence)
+  show = recast(before, absence)
   wanted = needs_of(before.register, show)
   if not held_back(before).is_empty() or clash_among(before, wanted) is not none { return none }
 
-  var dressed = with_pins(wanted, before.register.pieces)
-  dressed.complete(dressing.propose(before, absence.dancer, wanted))
-  prove every at, need in dressed.needs {
-    if dressed.given[at] is some(id) {
-      show.pins.has(need.slot) or suits(before.register, need.slot, id)
-    }
-  } by {
-    if dressed.given[at] is some(id) { planner.choice_agrees(before.register, show, need, id) }
-  }
-
-  keeping.pin_all(edit show, dressed)
-
-  var register = before.register
-  register.shows[show_id] = show
-  after = report_on(register, show)
-  if not is_pinned_throughout(after.plan) or not keeps_pieces(before.plan, after.plan) {
-    panic("a plan that's pinned throughout stays as it is")
-  }
-
+  proposal = dressing.propose(before, absence.dancer, wanted)
+  after = pinned_down(before.register, show_id, show, wanted, proposal)
+  if not keeps_pieces(before.plan, after.plan) { panic("a piece that's pinned stays where it is") }
   Cover { absence, before, after }
-}
-
-fn is_pinned_throughout(plan: Plan) -> Bool {
-  claim result == every at, need in plan.needs { plan.given[at] == need.pin }
-
-  plan.given == plan.needs.map(need => need.pin)
 }
 
 fn keeps_pieces(before: Plan, after: Plan) -> Bool {

@@ -1,6 +1,7 @@
 import ./absences { Case, all_cases, allowed_cases }
 import ./company { Company }
 import ./model { Wearing, can_join, pieces_for, wearings }
+import ./report { report_on }
 
 pub fn cover_in(case: Case) -> Cover {
   cover_for(case.before, case.company.show_id, case.absence) else panic("it was refused")
