@@ -20,6 +20,10 @@ dialog.roomy { width: min(42rem, 100vw - 2rem); max-width: none; }
 .field { display: grid; gap: 0.3rem; }
 .wraps td { white-space: normal; }
 
+/* A long dialog's buttons, and any refusal, stay in sight while the rest scrolls. */
+footer.in-sight { position: sticky; bottom: -1.5rem; flex-wrap: wrap; margin-bottom: -1.5rem; padding: 0.75rem 0 1.25rem; background: var(--popover); }
+footer.in-sight > p { flex-basis: 100%; max-width: none; margin: 0; }
+
 @media print {
   .screen-only, .shell > header, [role="tablist"] { display: none !important; }
 }

@@ -1,12 +1,16 @@
 // Who wears what in one dance. Each piece is a button, which opens the picker.
 import icons { Icon }
+import widgets/menus
 import ../rules/racks { Outfit }
+import ../rules/show { Dance }
+import ../rules/trade { Trade, partners_in }
 import ../store
 import ./picker
+import ./stand_in_list { by_name }
 import ./swatch { Swatch }
 import ./words
 
-pub view Cast(outfits: [Outfit]) {
+pub view Cast(dance: Dance, outfits: [Outfit], on.swap: Trade) {
   if outfits.is_empty() { return }
   <p class="legend muted">
     <span>"Choose any piece to pin your own."</span>
@@ -26,9 +30,33 @@ pub view Cast(outfits: [Outfit]) {
             <PieceButton at={at}/>
           }
         </div>
+        <SwapMenu dance={dance} outfit={outfit} on.swap={on.swap(value)}/>
       </li>
     }
   </ul>
+}
+
+view SwapMenu(dance: Dance, outfit: Outfit, on.swap: Trade) {
+  live partners = by_name(partners_in(dance, outfit.dancer))
+
+  <menus.Menu
+    class="ghost small"
+    aria-label="{store.register.dancers[outfit.dancer].name}: Swap with…"
+  >
+    view label() { "Swap with…" }
+    for other in @partners key other {
+      <menus.MenuItem
+        on.click={on.swap(Trade { one: outfit.dancer, other, costume: outfit.costume })}
+      >
+        {store.register.dancers[other].name}
+      </menus.MenuItem>
+    }
+    if @partners.is_empty() {
+      <menus.MenuItem disabled on.click={{}}>
+        "Nobody else wears this costume here"
+      </menus.MenuItem>
+    }
+  </menus.Menu>
 }
 
 view PieceButton(at: Size) {

@@ -1,4 +1,4 @@
-// All that a cover would change, for the keeper to read before confirming. This draws from the
+// All that a cover or a swap would change, to be read before confirming. This draws from the
 // preview alone, so it stays as it was seen if the register changes.
 import locale
 import ../rules/cards { Card }
@@ -14,36 +14,41 @@ pub view CoverPreview(preview: Preview) {
   Cover { absence, before, after } = preview.cover
   dances = before.show.dances.filter(it => it.cast.has(absence.dancer))
 
-  <div class="stack preview" tabindex="-1" autofocus>
-    <Part
-      title="{before.register.dancers[absence.dancer].name}'s dances"
-      lines={dances.map(dance => dance_text(preview, dance))}
-    />
-    <EffectParts after={after} effects={preview.effects}/>
-  </div>
+  <PreviewParts
+    title="{before.register.dancers[absence.dancer].name}'s dances"
+    dances={dances.map(dance => dance_text(preview, dance))}
+    after={after}
+    effects={preview.effects}
+  />
 }
 
-view EffectParts(after: Report, effects: Effects) {
+// A line for each dance that's changed, under `title`, and then what follows from them.
+pub view PreviewParts(title: Str, dances: [Text], after: Report, effects: Effects) {
   opened = effects.opened.map(at => after.plan.needs[at].slot)
 
-  <Part
-    title="Gaps"
-    lines={cover_words.gap_texts(after, opened) + effects.filled.map(at => filled_text(after, at))}
-    empty="No gap would open or be filled."
-  />
-  <Part
-    title="Quick changes"
-    lines={effects.quick_changes.map(it => cover_words.quick_change_text(after, it))}
-  />
-  <Part title="Pinned, but check" lines={effects.doubtful_pins.map(at => doubt_text(after, at))}/>
-  <Part title="Handovers" lines={notices_in(after, effects)}/>
-  <Part
-    title="Pieces to move"
-    lines={effects.rehanging.moves.map(it => cover_words.move_text(after.register, it))}
-    empty="Every piece starts where it does now."
-  />
-  <Part title="Cards to print again" lines={names_on(effects.rehanging.to_print)} empty="None."/>
-  <Part title="Cards to take down" lines={names_on(effects.rehanging.to_take_down)}/>
+  <div class="stack preview" tabindex="-1" autofocus>
+    <Part title={title} lines={dances}/>
+    <Part
+      title="Gaps"
+      lines={
+        cover_words.gap_texts(after, opened) + effects.filled.map(at => filled_text(after, at))
+      }
+      empty="No gap would open or be filled."
+    />
+    <Part
+      title="Quick changes"
+      lines={effects.quick_changes.map(it => cover_words.quick_change_text(after, it))}
+    />
+    <Part title="Pinned, but check" lines={effects.doubtful_pins.map(at => doubt_text(after, at))}/>
+    <Part title="Handovers" lines={notices_in(after, effects)}/>
+    <Part
+      title="Pieces to move"
+      lines={effects.rehanging.moves.map(it => cover_words.move_text(after.register, it))}
+      empty="Every piece starts where it does now."
+    />
+    <Part title="Cards to print again" lines={names_on(effects.rehanging.to_print)} empty="None."/>
+    <Part title="Cards to take down" lines={names_on(effects.rehanging.to_take_down)}/>
+  </div>
 }
 
 // A part that has no lines is left out, unless there's something to say about that.
@@ -66,7 +71,7 @@ fn dance_text(preview: Preview, dance: Dance) -> Text {
   "{taker}, with {pieces_text(after, outfit)}"
 }
 
-fn pieces_text(report: Report, outfit: Outfit) -> Text {
+pub fn pieces_text(report: Report, outfit: Outfit) -> Text {
   words.listed(outfit.needs.map(at => {
     kind = words.noun(report.plan.needs[at].slot.kind)
     if report.piece_at(at) is some(piece) { "{kind} {piece.tag}" } else { "no {kind}" }

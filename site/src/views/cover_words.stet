@@ -19,8 +19,13 @@ pub fn choice_text(report: Report, absence: Absence, dance: Dance) -> Text {
 }
 
 // Such as "Eva's pin of F-1 in La Negra".
-pub fn pin_text(report: Report, pin: Pin) -> Text {
+fn pin_text(report: Report, pin: Pin) -> Text {
   "{name_in(report, pin.slot)}'s pin of {report.register.pieces[pin.piece].tag} in {title_of(report, pin.slot.dance)}"
+}
+
+pub fn held_back_texts(report: Report, pins: [Pin]) -> List<Text> {
+  pins.map(pin => "{pin_text(report, pin)} is held back.")
+    + ["Settle {if pins.size == 1 { "it" } else { "them" }} first, under Gaps."]
 }
 
 pub fn old_pins_text(report: Report, dance: DanceId, dancer: DancerId) -> Text {

@@ -2,18 +2,22 @@
 import icons { Icon }
 import extra/sortable { Sortable }
 import ../clock
+import ../rules/preview { Rehanging }
 import ../rules/show { Dance, DanceId }
+import ../rules/trade { Trade }
 import ../store
 import ./cast { Cast }
 import ./dance_form { DanceForm }
 import ./stage { Stage }
+import ./swap_dialog { SwapDialog }
 
 // The form is for a new dance, or for one as it was when the form opened.
 data Editing { dance: Dance? }
 
-pub view Program() {
+pub view Program(on.swapped: Rehanging) {
   var picked: DanceId? = none
   var editing: Editing? = none
+  var swapping: Trade? = none
   live position = store.show.dances.find_where(dance => dance.id == @picked) else 0
 
   // On a narrow screen the stage is below the list, and would change out of sight.
@@ -55,7 +59,12 @@ pub view Program() {
       </Sortable>
     </div>
     if store.show.dances.get(@position) is some(dance) {
-      <DanceDetail dance={dance} position={@position} on.edit={@editing = Editing { dance }}/>
+      <DanceDetail
+        dance={dance}
+        position={@position}
+        on.edit={@editing = Editing { dance }}
+        on.swap={@swapping = value}
+      />
     } else {
       <p class="empty">"Add the first dance, and say who's in it and what they wear."</p>
     }
@@ -66,6 +75,14 @@ pub view Program() {
       dance={editing.dance}
       on.saved={(@picked, @editing) = (value, none)}
       on.close={@editing = none}
+    />
+  }
+  if @swapping is some(trade) {
+    <SwapDialog
+      key={trade}
+      trade={trade}
+      on.close={@swapping = none}
+      on.swapped={on.swapped(value)}
     />
   }
 }
@@ -93,7 +110,7 @@ view DanceRow(dance: Dance, position: Size, is_picked: Bool, on.pick) {
   </button>
 }
 
-view DanceDetail(dance: Dance, position: Size, on.edit) {
+view DanceDetail(dance: Dance, position: Size, on.edit, on.swap: Trade) {
   live outfits = store.report.outfits.filter(outfit => outfit.position == position)
 
   <article class="stack" id="dance">
@@ -102,6 +119,6 @@ view DanceDetail(dance: Dance, position: Size, on.edit) {
       <button on.click={on.edit()}><Icon name={icons.pencil}/>"Edit dance"</button>
     </header>
     <Stage outfits={@outfits}/>
-    <Cast outfits={@outfits}/>
+    <Cast dance={dance} outfits={@outfits} on.swap={on.swap(value)}/>
   </article>
 }

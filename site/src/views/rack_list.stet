@@ -10,7 +10,7 @@ import ./figure { Figure, Layer }
 import ./swatch { Swatch }
 import ./words
 
-// What the latest cover left to do, until the keeper asks for all the cards.
+// What the latest cover or swap left to do, until the keeper asks for all the cards.
 var rehanging: Rehanging? = none
 
 pub fn show_only(changes: Rehanging) { @rehanging = changes }
@@ -23,7 +23,7 @@ fn by_name(take all: List<Card>) -> List<Card> {
 pub view Racks() {
   live all = cards.cards_in(store.report)
 
-  // After an Undo, or any other change to a card, the cover's list would leave some out.
+  // After an Undo, or any other change to a card, that list would leave some out.
   if @rehanging is some(changes) and changes.cards == @all {
     <Changes changes={changes}/>
     return
@@ -41,7 +41,7 @@ pub view Racks() {
 
 view Changes(changes: Rehanging) {
   <div class="row screen-only">
-    <p class="muted">"Just what the cover changed. Every other card reads as before."</p>
+    <p class="muted">"Just what has changed. Every other card reads as before."</p>
     <button class="ghost end" on.click={@rehanging = none}>"Show all cards"</button>
     <button on.click={Window.print()}><Icon name={icons.printer}/>"Print"</button>
   </div>

@@ -3,6 +3,7 @@ import locale
 import widgets/tabs
 import ../app { Layout }
 import ../clock
+import ../rules/preview { Rehanging }
 import ../store
 import ./gap_list { Gaps }
 import ./handover_list { Handovers }
@@ -19,6 +20,11 @@ table Tab   | label: Str {
 }
 
 view ShowScreen(edit tab: Tab = :program) at "/" in Layout {
+  fn rehang(changes: Rehanging) {
+    rack_list.show_only(changes)
+    @tab = :racks
+  }
+
   if store.show_id is none {
     <title>"Vestuario"</title>
     <FirstSteps/>
@@ -34,12 +40,7 @@ view ShowScreen(edit tab: Tab = :program) at "/" in Layout {
         " · {store.report.given_count()} of {store.report.plan.needs.size.with_noun("piece", "pieces")} assigned"
       </p>
     </hgroup>
-    <ShowMenus
-      on.covered={
-        rack_list.show_only(value)
-        @tab = :racks
-      }
-    />
+    <ShowMenus on.covered={rehang(value)}/>
   </header>
   <tabs.Tabs
     id="plan"
@@ -57,7 +58,7 @@ view ShowScreen(edit tab: Tab = :program) at "/" in Layout {
   </tabs.Tabs>
   <tabs.Panel id="plan">
     match @tab {
-      :program => <Program key={store.show_id}/>
+      :program => <Program key={store.show_id} on.swapped={rehang(value)}/>
       :handovers => <Handovers/>
       :gaps => <Gaps/>
       :racks => <Racks/>

@@ -4,8 +4,4 @@
 .what { flex: 1; min-width: 0; overflow-wrap: anywhere; }
 .outcome { color: var(--primary-text); font-weight: 600; text-align: end; }
 .held-back p { margin: 0; }
-
-/* The buttons, and any refusal, stay in sight while the rest scrolls. */
-footer { position: sticky; bottom: -1.5rem; flex-wrap: wrap; margin-bottom: -1.5rem; padding: 0.75rem 0 1.25rem; background: var(--popover); }
-footer > p { flex-basis: 100%; max-width: none; margin: 0; }
 .back { margin-inline-end: auto; }

@@ -57,11 +57,11 @@ pub view SomeoneOut(show_id: ShowId, on.close, on.covered: Rehanging) {
     <h2>"Someone is out"</h2>
     if show_preview.running {
       <p class="empty" role="status">"Working out the preview…"</p>
-      <footer><button on.click={on.close()}>"Cancel"</button></footer>
+      <footer class="in-sight"><button on.click={on.close()}>"Cancel"</button></footer>
     } else if @seen is some(seen) {
       is_stale = seen.cover.before.register != store.register
       <CoverPreview preview={seen}/>
-      <footer>
+      <footer class="in-sight">
         if is_stale {
           <p class="alert warning" role="alert">
             "The register has changed since this preview, so it can't be confirmed."
@@ -119,7 +119,7 @@ view Choices(absence: Absence?, on.change: Absence?, on.preview, on.close) {
 
   if not @held.is_empty() {
     <HeldBack pins={@held}/>
-    <footer><button on.click={on.close()}>"Cancel"</button></footer>
+    <footer class="in-sight"><button on.click={on.close()}>"Cancel"</button></footer>
     return
   }
   <p class="muted">
@@ -141,7 +141,7 @@ view Choices(absence: Absence?, on.change: Absence?, on.preview, on.close) {
   if absence is some(chosen) {
     <Dances key={chosen.dancer} absence={chosen} on.choose={choose(value)}/>
   }
-  <footer>
+  <footer class="in-sight">
     if @problem is some(found) {
       <p class="alert danger" role="alert">
         if @refusal is not none { "That can't be chosen. " }
@@ -164,10 +164,7 @@ view HeldBack(pins: [Pin]) {
   <div class="alert warning" role="alert">
     <Icon name={icons.pin}/>
     <div class="held-back">
-      for pin in pins key pin.slot {
-        <p>"{cover_words.pin_text(store.report, pin)} is held back."</p>
-      }
-      <p>"Settle {if pins.size == 1 { "it" } else { "them" }} first, under Gaps."</p>
+      for at, line in cover_words.held_back_texts(store.report, pins) key at { <p>{line}</p> }
     </div>
   </div>
 }

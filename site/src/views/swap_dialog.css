@@ -1,0 +1,2 @@
+.refusal { display: grid; gap: 0.25rem; overflow-wrap: anywhere; }
+.refusal p { margin: 0; }

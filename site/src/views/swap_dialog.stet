@@ -1,0 +1,126 @@
+// The dialog in which the keeper sees what a swap would do and confirms it, or is told why not.
+import worker
+import widgets/dialog
+import widgets/toasts
+import ../rules/preview { Effects, Rehanging, effects_of }
+import ../rules/report { Report }
+import ../rules/show { ShowId }
+import ../rules/swap as swaps { Swap }
+import ../rules/trade as trades { Refusal, Trade, Unsuitable }
+import ../store
+import ./cover_preview { PreviewParts, pieces_text }
+import ./cover_words
+import ./words
+
+type Answer = refused(Report, Refusal) | ready(Swap, Effects)
+
+fn answer_for(report: Report, show_id: ShowId, trade: Trade) -> Answer {
+  swap = swaps.swap_for(report, show_id, trade) catch refusal { return :refused(report, refusal) }
+  :ready(swap, effects_of(swap.before, swap.after))
+}
+
+// This draws from its answer alone, so it stays as it was seen if the register changes.
+pub view SwapDialog(trade: Trade, on.close, on.swapped: Rehanging) {
+  var seen: Answer? = none
+  var title =
+    "Swap {store.register.dancers[trade.one].name} with {store.register.dancers[trade.other].name}"
+
+  task work_out {
+    run while @seen is none
+
+    (report, id, chosen) = (copy store.report, copy (store.show_id else return), copy trade)
+    found = await worker.run(() => answer_for(report, id, chosen))
+    @seen = found else answer_for(report, id, chosen)
+  }
+
+  // If the register turns out to have changed, the preview then says so.
+  fn confirm() {
+    some(:ready(swap, effects)) = copy @seen else return
+    if not store.change(register => swap.confirm(edit register)) { return }
+
+    toasts.show(
+      "The outfits are swapped, and every piece is pinned. Undo takes it all back.",
+      kind: :success,
+    )
+    on.swapped(effects.rehanging)
+  }
+
+  <dialog.AlertDialog class="roomy" aria-label={@title} on.close={on.close()}>
+    <h2>{@title}</h2>
+    match @seen {
+      none => {
+        <p class="empty" role="status">"Working out the swap…"</p>
+        <footer><button on.click={on.close()}>"Cancel"</button></footer>
+      }
+      some(:refused(report, refusal)) => {
+        <div class="alert danger refusal" role="alert">
+          <p><strong>"They can't swap, and nothing has changed."</strong></p>
+          for at, reason in reasons_for(report, refusal) key at { <p>{reason}</p> }
+        </div>
+        <footer><button autofocus on.click={on.close()}>"Close"</button></footer>
+      }
+      some(:ready(swap, effects)) => {
+        <PreviewParts
+          title="Dances"
+          dances={dance_texts(swap)}
+          after={swap.after}
+          effects={effects}
+        />
+        <footer class="in-sight">
+          is_stale = swap.before.register != store.register
+          if is_stale {
+            <p class="alert warning" role="alert">
+              "The register has changed since this preview, so it can't be confirmed."
+            </p>
+          } else {
+            <p class="muted">
+              "Confirming swaps their outfits in these dances, and pins every piece that's then worn in this show."
+            </p>
+          }
+          <button on.click={on.close()}>"Cancel"</button>
+          if is_stale {
+            <button class="primary" on.click={@seen = none}>"Preview again"</button>
+          } else {
+            <button class="primary" on.click={confirm()}>"Confirm"</button>
+          }
+        </footer>
+      }
+    }
+  </dialog.AlertDialog>
+}
+
+// Each dance of the swap, with what the two would wear in it.
+fn dance_texts(swap: Swap) -> List<Text> {
+  Swap { trade, after, .. } = swap
+  var texts = List<Text>()
+  for position, dance in after.show.dances {
+    if not trade.is_in(dance) { continue }
+
+    wearers = [trade.one, trade.other].filter_map(id => {
+      outfit = try after.outfits.first_where(it => it.position == position and it.dancer == id)
+      "{after.register.dancers[id].name} would have {pieces_text(after, outfit)}."
+    })
+
+    texts.push("{dance.title}: {wearers.join(" ")}")
+  }
+
+  texts
+}
+
+fn reasons_for(report: Report, refusal: Refusal) -> List<Text> {
+  match refusal {
+    :apart => ["They no longer wear that costume in any dance together."]
+    :held_back(pins) => cover_words.held_back_texts(report, pins)
+    :unsuitable(pieces) => pieces.map(it => unsuitable_text(report, it))
+    :too_quick(handover) => {
+      notice = words.too_quick_notice(report, handover)
+      [notice.headline, notice.detail]
+    }
+  }
+}
+
+fn unsuitable_text(report: Report, it: Unsuitable) -> Text {
+  (tag, name) = (report.register.pieces[it.piece].tag, report.register.dancers[it.dancer].name)
+  verb = if it.flaws.any(flaw => flaw is :misfit(_)) { "doesn't fit" } else { "can't go to" }
+  "{tag} {verb} {name}. {words.explain_for(name, it.flaws)}"
+}
