@@ -12,3 +12,9 @@ li { display: flex; flex-wrap: wrap; gap: 0.375rem 0.75rem; align-items: center;
 .piece.pinned:not(.open) { border-color: var(--primary); }
 .mark { color: var(--muted-foreground); }
 .pin { color: var(--primary-text); fill: currentColor; }
+
+/* On a phone the pieces have a line of their own, and Swap with… stays beside the name. */
+@media (max-width: 42rem) {
+  .who { flex: 1; }
+  .pieces { flex-basis: 100%; order: 1; }
+}
