@@ -121,12 +121,23 @@ def soloist():
     return register | {"last_id": register["last_id"] + 30}
 
 
+def twins():
+    """The soloist is joined by a dancer of her size, in one costume throughout, for the most to swap."""
+    register = soloist()
+    (first, one), (second, other), *_ = register["dancers"]
+    other["body"], costume = one["body"], register["costumes"][1][0]
+    for dance in register["shows"][0][1]["dances"]:
+        rest = [it for it in dance["cast"] if it[0] not in (first, second)]
+        dance["cast"] = [[first, costume], [second, costume]] + rest[:14]
+    return register
+
+
 def busiest(register):
     """The dancer who's in the most dances of the open show."""
     return statistics.mode(id for dance in register["shows"][-1][1]["dances"] for id, _ in dance["cast"])
 
 
-COMPANIES = {it.__name__: it for it in [company, one_costume, pinned_elsewhere, short_lines, soloist]}
+COMPANIES = {it.__name__: it for it in [company, one_costume, pinned_elsewhere, short_lines, soloist, twins]}
 
 DRIVER = """<!doctype html><iframe src="/" width="1280" height="900"></iframe><script type="module">
 const page = () => frames[0].document, company = location.hash.slice(1), times = {};
@@ -149,7 +160,7 @@ await timed("restore and plan", () => field.dispatchEvent(new Event("change", {b
 await timed("handovers", tab(1), company == "short_lines" ? "p.empty" : ".timeline");
 await timed("gaps", tab(2), ".gaps li");
 // In the slowest shows, the keeper goes on to the next tab without waiting for the tickets.
-if (company != "one_costume" && company != "soloist") await timed("alterations", () => {}, company == "short_lines" ? "p.empty:not([role])" : ".ticket");
+if (!["one_costume", "soloist", "twins"].includes(company)) await timed("alterations", () => {}, company == "short_lines" ? "p.empty:not([role])" : ".ticket");
 else await timed("a second's wait", () => setTimeout(() => page().body.id = "awake", 1000), "#awake");
 await timed("rack lists", tab(3), ".rack");
 const summary = page().querySelector("hgroup p").textContent;
@@ -160,17 +171,27 @@ const press = async (name, text, selector) => {
   const button = await until(() => [...page().querySelectorAll("button, [role=menuitem]")].find(it => it.textContent.trim() == text));
   await timed(name, () => button.click(), selector);
 };
-await press("menu", "This show", "[role=menuitem]");
-await press("someone is out", "Someone is out", "dialog select");
-
-let beat = performance.now(), stall = 0;
-const pulse = setInterval(() => { stall = Math.max(stall, performance.now() - beat); beat = performance.now() }, 5);
-const who = page().querySelector("dialog select");
-who.value = await (await fetch(`/${company}.busiest`)).text();
-await timed("stand-ins", () => who.dispatchEvent(new Event("change", {bubbles: true})), ".stand-in");
-page().querySelector(".stand-in .ghost").click();
-await timed("stand-ins, with every dance given", () => page().querySelector(".parts > :last-child .part").click(), ".parts > :last-child .stand-in");
-await press("preview", "Preview", ".preview");
+let beat, stall = 0, pulse;
+const watchForStalls = () => {
+  beat = performance.now();
+  pulse = setInterval(() => { stall = Math.max(stall, performance.now() - beat); beat = performance.now() }, 5);
+};
+if (company == "twins") {
+  await timed("program", tab(0), ".cast");
+  await press("menu", "Swap with…", "[role=menuitem]");
+  watchForStalls();
+  await press("swap's preview", "Dancer 1", ".preview [aria-label=Dances] li:nth-child(30)");
+} else {
+  await press("menu", "This show", "[role=menuitem]");
+  await press("someone is out", "Someone is out", "dialog select");
+  watchForStalls();
+  const who = page().querySelector("dialog select");
+  who.value = await (await fetch(`/${company}.busiest`)).text();
+  await timed("stand-ins", () => who.dispatchEvent(new Event("change", {bubbles: true})), ".stand-in");
+  page().querySelector(".stand-in .ghost").click();
+  await timed("stand-ins, with every dance given", () => page().querySelector(".parts > :last-child .part").click(), ".parts > :last-child .stand-in");
+  await press("preview", "Preview", ".preview");
+}
 clearInterval(pulse);
 times["longest stall while choosing"] = stall / 1000;
 await press("confirm", "Confirm", ".moves");
@@ -205,7 +226,7 @@ class Handler(http.server.SimpleHTTPRequestHandler):
         pass
 
 
-def main():
+def main(names):
     chromium = os.environ.get("CHROME_PATH") or shutil.which("chromium")
     if not chromium:
         with open(os.environ["SKIP_FILE"], "w") as reason:
@@ -213,7 +234,7 @@ def main():
 
     server = http.server.ThreadingHTTPServer(("127.0.0.1", 0), Handler)
     threading.Thread(target=server.serve_forever, daemon=True).start()
-    for name in COMPANIES:
+    for name in names:
         time_screens(chromium, server, name)
 
 
@@ -234,9 +255,11 @@ def time_screens(chromium, server, company_name):
     for name, seconds in times.items():
         print(f"{name}: {seconds:.2f} s")
     # A short line lacks one outfit of four pieces, so its dances have 120 gaps in all.
-    assigned = {"short_lines": "1800 of 1,920 pieces", "soloist": "of 1,920 pieces"}.get(company_name, "of 1,280 pieces")
+    assigned = {"short_lines": "1800 of 1,920 pieces", "soloist": "of 1,920 pieces",
+                "twins": "of 1,920 pieces"}.get(company_name, "of 1,280 pieces")
     if assigned not in summary or max(times.values()) > MOST_SECONDS:
         sys.exit("The large company wasn't planned in time.")
 
 
-main()
+if __name__ == "__main__":
+    main(name for name in COMPANIES if name != "twins")
