@@ -1,7 +1,7 @@
 // Judges swaps in drawn companies by the ticket's words, with none of the code's helpers.
 import random
 import ./company { Company }
-import ./model { Wearing, can_join, slots_in, suits, wearings }
+import ./model { Wearing, can_join, slots_in, wearings }
 import ./report { report_on }
 import ./show { Slot }
 import ./trade { Refusal }
@@ -72,7 +72,7 @@ test "each gets all that the other had, the rest stays, and only pins change" (s
     var company = case.confirmed() else continue
     (all, exchanged, used) = (wearings(company), case.exchanged(), slots_of(company))
     expect exchanged.all(it => all.has(it)) and all.all(it => can_join(company, all, it))
-    expect all.all(it => exchanged.has(it) or suits(company, it.slot, it.piece))
+    expect all.all(it => exchanged.has(it) or model.suits(company, it.slot, it.piece))
 
     var pins = case.company.show().pins
     pins.retain((slot, _) => not used.has(slot))
@@ -90,7 +90,8 @@ test "a swap is refused just for a held-back pin, an unsuitable piece or a hando
     (company, had, exchanged) = (case.company, wearings(case.company), case.exchanged())
     is_held_back = slots_of(company)
       .any(slot => company.show().pins.has(slot) and not had.any(it => it.slot == slot))
-    unsuitable = exchanged.filter(it => not had.has(it) and not suits(company, it.slot, it.piece))
+    unsuitable =
+      exchanged.filter(it => not had.has(it) and not model.suits(company, it.slot, it.piece))
     late = exchanged.filter(it => not can_join(company, exchanged, it))
 
     refusal = refusal_for(case.before, case.trade)

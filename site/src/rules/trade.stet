@@ -3,8 +3,10 @@ import ./absence { Pin, held_back }
 import ./gaps { Obstacle }
 import ./handovers { Handover }
 import ./keeping
-import ./needs { Need, needs_of, time_between }
+import ./needs { Need, covers_dance, is_faithful, needs_of, time_between }
 import ./plan { are_at_odds }
+import ./planner
+import ./promises { clash, suits }
 import ./register { Register }
 import ./report { Report }
 import ./show { Dance, Show, Slot }
@@ -26,6 +28,11 @@ pub fn Trade.is_in(self, dance: Dance) -> Bool {
   dance.cast.get(@one) == @costume and dance.cast.get(@other) == @costume
 }
 
+// Another tab may have deleted one of the two, or changed the casts, since they were chosen.
+pub fn Trade.is_possible(self, register: Register, show: Show) -> Bool {
+  register.dancers.has(@one) and register.dancers.has(@other) and show.dances.any(it => @is_in(it))
+}
+
 // Whether this is a place of one of the two, in a dance where both wear the costume.
 pub fn Trade.takes_in(self, register: Register, show: Show, slot: Slot) -> Bool {
   (slot.dancer == @one or slot.dancer == @other)
@@ -36,18 +43,85 @@ pub fn Trade.takes_in(self, register: Register, show: Show, slot: Slot) -> Bool 
 }
 
 // Where the piece in this place goes, which is also where its next piece comes from.
-fn Trade.counterpart(self, register: Register, show: Show, slot: Slot) -> Slot {
+pub fn Trade.counterpart(self, register: Register, show: Show, slot: Slot) -> Slot {
   if not @takes_in(register, show, slot) { return slot }
   Slot { ..slot, dancer: if slot.dancer == @one { @other } else { @one } }
 }
 
+// A saved register is checked for this, and without it two places could share a pin.
+pub fn has_distinct_dances(show: Show) -> Bool {
+  claim result == every later in 0..show.dances.size {
+    every earlier in 0..later { show.dances[earlier].id != show.dances[later].id }
+  }
+
+  for later, dance in show.dances {
+    if show.dances[..later].any(it => it.id == dance.id) { return false }
+  }
+
+  true
+}
+
+pub spec fn is_in_use(wanted: [Need], slot: Slot) -> Bool {
+  any need in wanted { need.slot == slot }
+}
+
+// A show's needs have a place just for each piece of each cast dancer's costume.
+pub proof fn uses_cast_slots(wanted: [Need], register: Register, show: Show, slot: Slot) {
+  require every need in wanted { is_faithful(need, register, show) }
+  require every position in 0..show.dances.size { covers_dance(wanted, register, show, position) }
+  claim is_in_use(wanted, slot)
+    == (register.dancers.has(slot.dancer)
+      and register.costumes.get(slot.costume) is some(costume)
+      and costume.kinds.has(slot.kind)
+      and any dance in show.dances {
+        dance.id == slot.dance and dance.cast.get(slot.dancer) == slot.costume
+      })
+}
+
+pub proof fn has_distinct_slots(report: Report) {
+  require has_distinct_dances(report.show)
+  claim every at, need in report.plan.needs {
+    every other, rival in report.plan.needs { at == other or need.slot != rival.slot }
+  }
+}
+
 // The show with a pin on each piece that's worn, and the two dancers' pins exchanged.
 pub fn traded(before: Report, trade: Trade) -> Show {
+  require has_distinct_dances(before.show) and trade.is_possible(before.register, before.show)
+  claim identical(result, Show { ..before.show, pins: result.pins })
+  claim every at, need in before.plan.needs {
+    result.pins.get(trade.counterpart(before.register, before.show, need.slot))
+      == (before.plan.given[at] else need.pin)
+  }
+
+  claim every slot: Slot {
+    is_in_use(before.plan.needs, slot) or result.pins.get(slot) == before.show.pins.get(slot)
+  }
+
   var show = before.show
   keeping.pin_all(edit show, before.plan)
+  proof has_distinct_slots(before)
+  prove every at, need in before.plan.needs {
+    show.pins.get(need.slot) == (before.plan.given[at] else need.pin)
+  }
+
+  prove every slot: Slot {
+    is_in_use(before.plan.needs, slot) or show.pins.get(slot) == before.show.pins.get(slot)
+  }
+
+  prove every slot: Slot {
+    is_in_use(before.plan.needs, slot) or not trade.takes_in(before.register, before.show, slot)
+  } by {
+    uses_cast_slots(before.plan.needs, before.register, before.show, slot)
+  }
 
   var pins = Map<Slot, PieceId>()
   for slot, id in show.pins {
+    invariant every it: Slot {
+      pins.get(trade.counterpart(before.register, before.show, it))
+        == if _rest.has(it) { none } else { show.pins.get(it) }
+    }
+
     pins[trade.counterpart(before.register, before.show, slot)] = id
   }
 
@@ -57,16 +131,54 @@ pub fn traded(before: Report, trade: Trade) -> Show {
 // A piece that its new wearer can't be given.
 pub data Unsuitable { dancer: DancerId, piece: PieceId, flaws: List<Obstacle> }
 
-// Dancers are `apart` if they share no dance in the costume, as after another tab's change.
+// Dancers are `apart` if they share no dance in the costume.
 pub type Refusal = apart | held_back(List<Pin>) | unsuitable(List<Unsuitable>) | too_quick(Handover)
 
+// Whether each traded piece suits its new wearer, and breaks no rule beside any other pin.
+spec fn is_wearable(before: Report, trade: Trade, wanted: [Need]) -> Bool {
+  every at, need in wanted {
+    if trade.takes_in(before.register, before.show, need.slot) and need.pin is some(id) {
+      suits(before.register, need.slot, id) and every other, rival in wanted {
+        if other != at and rival.pin is some(it) {
+          not clash(before.register, before.show, need, id, rival, it)
+        }
+      }
+    }
+  }
+}
+
 pub fn refusal_for(before: Report, trade: Trade) -> Refusal? {
-  if not before.show.dances.any(dance => trade.is_in(dance)) { return :apart }
+  require has_distinct_dances(before.show)
+  claim (result is none)
+    == (trade.is_possible(before.register, before.show)
+      and held_back(before).is_empty()
+      and is_wearable(before, trade, needs_of(before.register, traded(before, trade))))
+
+  if not trade.is_possible(before.register, before.show) { return :apart }
 
   held = held_back(before)
   if not held.is_empty() { return :held_back(held) }
 
-  wanted = needs_of(before.register, traded(before, trade))
+  show = traded(before, trade)
+  wanted = needs_of(before.register, show)
+  prove every need in wanted {
+    every id: PieceId {
+      suits(before.register, need.slot, id)
+        == (before.register.pieces.get(id) is some(it) and need.accepts(it))
+    }
+  }
+
+  prove every need in wanted {
+    every rival in wanted {
+      if need.pin is some(one) and rival.pin is some(other) {
+        are_at_odds(before.register.pieces, need, one, rival, other)
+          == clash(before.register, before.show, need, one, rival, other)
+      }
+    }
+  } by {
+    planner.pair_agrees(before.register, show, need, rival)
+  }
+
   unsuitable = unsuitable_among(before, trade, wanted)
   if not unsuitable.is_empty() { return :unsuitable(unsuitable) }
   :too_quick(try late_among(before, trade, wanted))
@@ -74,6 +186,12 @@ pub fn refusal_for(before: Report, trade: Trade) -> Refusal? {
 
 // `wanted` are the needs of the traded show. A piece is listed once, however many dances it's in.
 fn unsuitable_among(before: Report, trade: Trade, wanted: [Need]) -> List<Unsuitable> {
+  claim result.is_empty() == every need in wanted {
+    if trade.takes_in(before.register, before.show, need.slot) and need.pin is some(id) {
+      before.register.pieces.get(id) is some(it) and need.accepts(it)
+    }
+  }
+
   var found = List<Unsuitable>()
   for need in wanted {
     piece = need.pin else continue
@@ -89,6 +207,17 @@ fn unsuitable_among(before: Report, trade: Trade, wanted: [Need]) -> List<Unsuit
 
 // Outfits are traded whole, so their sets still match, and only time can set two pins at odds.
 fn late_among(before: Report, trade: Trade, wanted: [Need]) -> Handover? {
+  claim (result is none) == every at, need in wanted {
+    every other, rival in wanted {
+      if other != at
+          and trade.takes_in(before.register, before.show, need.slot)
+          and need.pin is some(one)
+          and rival.pin is some(it) {
+        not are_at_odds(before.register.pieces, need, one, rival, it)
+      }
+    }
+  }
+
   for at, need in wanted {
     piece = need.pin else continue
     if not trade.takes_in(before.register, before.show, need.slot) { continue }
