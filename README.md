@@ -9,7 +9,7 @@ It's written in Stet, whose pages are experimental. It has only been tried in Ch
 
     stet run --watch    # serves it at http://127.0.0.1:8080
     stet prove          # proves the claims
-    stet test --scripts # runs the tests, and times five very large companies
+    stet test --scripts # runs the tests, and times six very large companies
     stet release        # writes site/dist, for a host that answers unknown paths with index.html
 
 ## Using it
@@ -84,7 +84,7 @@ A swap happens whole or not at all, and never changes or takes away a piece that
 The owner's words leave these open:
 
 - A swap is also refused if a piece would have to change hands too quickly, as when a dancer keeps
-  it on for her next dance and the other isn't in that one.
+  it on for their next dance and the other isn't in that one.
 - A traded gap has the first choice of the free pieces. Any other gap that a piece is then free for
   is filled too, as in a cover.
 - Pins that aren't in use stay as they are, such as one for a kind that the costume no longer has.
@@ -209,6 +209,23 @@ Of covering for a dancer (absence.stet, cover.stet, preview.stet and stand_ins.s
   of dancers who no longer have one. What goes on a card (cards.stet) is only tested.
 - The pieces to move are just those that start somewhere else, each with its two places. The gaps
   that are said to open or be filled are just those that do.
+- Taking out old pins removes just that dancer's pins in that dance, and none if they're in it.
+
+Of a swap (trade.stet, swap.stet and pinning.stet):
+
+- The dancers who are offered are just the others in that dance and costume.
+- Nothing changes but the open show's pins, and those that aren't in use stay. The plan that's
+  previewed is that show's own, so all that's proved of a plan holds, and its moves, cards and gaps
+  are worked out as a cover's are.
+- Each piece that's worn is pinned to its next wearer. That's the other dancer where both wear the
+  costume, and the same dancer everywhere else. So no third dancer gets another piece in place of
+  their own. That every pin is then worn is checked on every call (below).
+- Nobody is given a piece that doesn't fit, is in repair or isn't of the costume, unless they
+  already had it in that place.
+- A swap is refused just when the two share no dance in the costume, a pin is held back, or a traded
+  piece doesn't suit its new wearer or would clash with another. The reason that's given is only
+  tested.
+- Confirm saves all of the register that was previewed, or nothing if the register has changed.
 
 And planning a show, working out its gaps, cue sheet and flags, and looking for alterations all come
 to an end. The search has at most 50 rounds, 50 more if it starts a costume afresh, 50 to do away
@@ -231,9 +248,10 @@ is proved, along with the plans that it remembers, so these hold of every list t
 
 An empty list would pass, so that any ticket is found is only tested.
 
-A cover is planned afresh once it's pinned, and cover.stet gives no preview unless everyone keeps
-every piece in every dance that they stay in, all that's worn is pinned, and no pin is held back.
-That check is proved, and that it always passes is only tested.
+A cover or a swap is planned afresh once it's pinned, and has no preview unless all that's worn is
+pinned and no pin is held back (pinning.stet). It's proved from this that a swap is whole, and takes
+no piece from a third dancer. cover.stet also checks that everyone keeps every piece in every dance
+that they stay in. Those checks are proved, and that they always pass is only tested.
 
 Each change to the register is mended and then checked before it's saved, and is refused if a reload
 would turn the result down (backup.stet). That the saved text reads back the same is only tested.
@@ -261,6 +279,8 @@ missing measurements, repairs, clashing pins and their own changing times (world
   every way (dressing.tests), and neither missed the best in over 100,000 drawn covers.
 - The order of those who could step in, that what's beside each agrees with the preview
   (stand_ins.tests), and the preview's quick changes, doubtful pins and notices.
+- That a traded gap has the first choice of the free pieces (swap.tests), and the dances that a
+  swap's preview names.
 - All that the page draws, including the tabs' counts, the marks on rack lists and a rushed dancer's
   time off stage (backstage.tests), and its forms, saving, backups and Undo.
 
@@ -315,7 +335,8 @@ missing measurements, repairs, clashing pins and their own changing times (world
 - With 48 dancers in 30 dances, a dance's stand-ins and the preview each took about half a second
   or less. The stand-ins took five seconds with 30 dances to cover from 70 outfits of one set that
   fit everyone. The page goes on responding meanwhile, unless it has no connection to load its
-  worker by, and then it does the work itself.
+  worker by, and then it does the work itself. A swap in all 30 dances took about 0.6 seconds to
+  preview, in the same way.
 
 ## The code
 
@@ -324,7 +345,9 @@ search.stet proposes assignments, with passing.stet to settle who goes without, 
 only those that keep the rules. In the same way, alterations.stet proposes tickets to a `Worklist`,
 and warnings.stet adds what each would cost. For a dancer who's out, absence.stet recasts the show,
 dressing.stet proposes the substitutes' pieces to a `Plan`, cover.stet pins it, and preview.stet
-lists what differs. store.stet has the saved state, and views/ has the screens.
+lists what differs. For a swap, trade.stet exchanges the pins or says why it can't, and swap.stet
+does the rest as for a cover. Both end in pinning.stet. store.stet has the saved state, and views/
+has the screens.
 
 The tables, running order, dialogs, tabs, menus, pickers, toasts, tooltips, shortcuts, file button,
 icons and Undo are Stet's own parts. These were left:
