@@ -146,7 +146,9 @@ The owner's words leave these open:
 
 ## Its rules
 
-The files named here are in site/src/rules/.
+The files named here are in site/src/rules/. A *place* is one piece that one dancer needs in one
+dance, such as Ana's skirt in La Negra. A pin is *held back* if it isn't worn, because it clashes
+with an earlier one.
 
 ### Proved
 
@@ -174,52 +176,57 @@ Of what the dancers are told (report.stet, handovers.stet, rushes.stet, gaps.ste
   changing time. Each entrance with a lack has one flag, with just the pieces that lack time and the
   largest lack.
 - The pins to check are just the places where what's worn is in repair, doesn't fit or isn't of the
-  costume, and each has every one of those reasons that applies. The centimeters are only tested.
+  costume. Finding which of those three apply is proved too. The reasons that are then shown, with
+  their centimeters, are only tested.
 - A rack list has all that its dancer has to wear, given or not, under the right dance, and nothing
   of anyone else's. Each piece that's worn starts on its first wearer's rack, and on no other.
+  Copying that onto the printed card (cards.stet) is only tested, and so are the card's "Get it
+  from" and "Then give it to".
 
 Of the register, its pins and sewing (register.stet, show.stet, backup.stet, keeping.stet,
 report.stet, sewing.stet and warnings.stet):
 
 - Deleting a dancer, costume, piece or dance leaves every other pin where it is. So does taking out
   one pin, and so does pinning all of a show's own plan.
-- The test that the picker uses turns a piece down just when it clashes with another pin of someone
-  in the cast, whether that pin is worn or held back.
-- A register that's read, or that passes the check before a save, has nobody in a cast whose record
-  or costume has gone. Mending one keeps each pin whose dancer, costume and piece are still there,
-  unless the piece is of the wrong kind.
+- A piece is refused as a new pin just when it would clash with another pin of someone in the cast,
+  whether that pin is worn or held back. That the picker obeys this is only tested.
+- A register that's loaded or saved has nobody in a cast whose record or costume has gone. Clearing
+  such leftovers keeps each pin whose dancer, costume and piece are still there, unless the piece is
+  of the wrong kind.
 - Sewing a piece for a dancer makes it fit them, and is possible just when their sizes are known and
   within its allowance. Only its ranges and allowance change. No range widens, or moves by more than
   the allowance that's used up, and a ticket's stitches give each move exactly.
 - A ticket names just the gaps that it would open in this show if it were done next, and just the
-  pins of cast dancers that it would spoil in shows that aren't over. That sewing leaves the show's
-  list of places as it was is checked on every call. Which day it is, is only tested.
-- A ticket is only marked as done if the register is still the one that it was worked out for.
+  pins of cast dancers that it would spoil in shows that aren't over. This relies on the show
+  having the same places after sewing, which is checked on every call. Finding today's date is only
+  tested.
+- A ticket is only marked as done if the register hasn't changed since the plan was made. That the
+  tickets on the page belong to that plan is only tested.
 
 Of covering for a dancer (absence.stet, cover.stet, preview.stet and stand_ins.stet):
 
-- Nothing changes but the open show's casts and pins, and the casts only in the absent dancer's
-  place, as was chosen. The plan that's previewed is that show's own, so all of the above holds.
+- Nothing changes but the open show's casts and pins, and in the casts, only who dances for the
+  absent dancer, as was chosen. The preview has the very plan that the show will have, so all of the
+  above holds of it.
 - Every pin stays. Each new one is of a piece that the page may choose for that dancer, so a
   doubtful pin doesn't pass to a substitute.
-- There's no cover while a pin is held back. That there is one whenever no pin is held back or would
-  clash is only tested.
+- A cover is refused while a pin is held back. That it's only refused for that, or for a pin that
+  would clash, is only tested.
 - Confirm saves just the register that was previewed, and only if the register hasn't changed since.
 - The cards to print are just those that are new or differ, and those to take down are just those
-  of dancers who no longer have one. What goes on a card (cards.stet) is only tested.
-- The pieces to move are just those that start somewhere else, each with its two places. The gaps
-  that are said to open or be filled are just those that do.
+  of dancers who no longer have one.
+- The pieces to move are just those that start somewhere else, each with where it comes from and
+  where it goes. The gaps that are said to open or be filled are just those that do.
 - Taking out old pins removes just that dancer's pins in that dance, and none if they're in it.
 
 Of a swap (trade.stet, swap.stet and pinning.stet):
 
 - The dancers who are offered are just the others in that dance and costume.
-- Nothing changes but the open show's pins, and those that aren't in use stay. The plan that's
-  previewed is that show's own, so all that's proved of a plan holds, and its moves, cards and gaps
-  are worked out as a cover's are.
-- Each piece that's worn is pinned to its next wearer. That's the other dancer where both wear the
-  costume, and the same dancer everywhere else. So no third dancer gets another piece in place of
-  their own. That every pin is then worn is checked on every call (below).
+- Nothing changes but the open show's pins, and those that aren't in use stay. As with a cover, the
+  preview has the very plan that the show will have, and just the moves, cards and gaps that differ.
+- In each dance where both wear the costume, each is pinned to all that the other had. Every other
+  piece that's worn is pinned to the dancer who had it, so no third dancer gets a different one.
+  That every pin is then worn is checked on every call (below).
 - Nobody is given a piece that doesn't fit, is in repair or isn't of the costume, unless they
   already had it in that place.
 - A swap is refused just when the two share no dance in the costume, a pin is held back, or a traded
@@ -233,7 +240,12 @@ with hurried changes, and 50 to make up for passes. Passing itself goes on until
 nothing.
 
 **Where the proofs stop.** They don't say how long anything takes, or that it never panics. They're
-about the values that the views are given, and not about what the views draw.
+about what the page works out, and not about what it draws or prints.
+
+Where a rule says that the register hasn't changed, the proof leaves out the order of the dancers in
+a cast, which can decide who wears what. So if another tab changes only that order during a preview,
+Confirm goes ahead and erases the change. A third dancer's piece can then change, without their card
+being listed to print. This is bug 1 in REVIEWS.md.
 
 ### Checked on every call
 
