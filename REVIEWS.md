@@ -74,3 +74,70 @@ README.md gives the first two as decisions that you haven't yet answered.
   costume took nearly eight on a busy machine, with no sign of progress.
 - **A long rack card runs on without its dancer's name.** In print, a card with more than five or
   six dances of four pieces goes on in the next column or page, which doesn't say whose it is.
+
+## 9 January 2027, of b179204
+
+A second review of the same code, which looks where the first didn't. The three bugs above are still
+open. Everything here was seen in the built page, in Chromium.
+
+### What was tried
+
+- 2,300 drawn companies, whose cue sheets, flagged times, quick changes, and cards' "Get it from"
+  and "Then give it to" were checked by a separate clock. All were right. In the 329 with a handover
+  that was too quick, adding the time that the flags asked for always ended with fewer gaps.
+- 87 tickets, sewn in order as they were worded. Each filled just the gaps that it named.
+- Record as worn, once and twice, pinning a piece where it's already worn, and 1,000 shows in which
+  everyone could have a skirt that they'd worn before. These gave most of what's below.
+- Ctrl+Z in a form, double clicks, Back, dragging a dance, printing in dark mode, going offline,
+  coming back to a tab after another changed the register, restoring a downloaded backup, and
+  leaving a long search for alterations eight times. Only Back went wrong (bug 5).
+
+In every example, the costume is a skirt alone. Unless it says otherwise, each skirt fits everyone,
+dances last 3:00, pauses are 0:30, and nothing is pinned.
+
+### Bugs
+
+**4. Record as worn takes away the pieces that it has just recorded, and gives one that was never
+worn.**
+
+- *Input:* There are F-1, F-2 and F-3. Ana has worn nothing, Bea has worn F-1 and F-2, and Cata F-1.
+  Ana dances La Bamba. After a pause of 10:00, Bea and Cata dance La Negra, and then Cata dances
+  Jarabe. Ana has F-3, Bea F-2 and Cata F-1. Choose This show → Record as worn.
+- *Right:* They keep those skirts. The page says "Next time, each dancer gets these pieces first",
+  SPEC.md prefers what a dancer wore before, and the plan that was on screen gave all three that.
+- *Seen:* Bea has F-1, and Cata has F-2 in both dances, though she has only ever worn F-1. Record as
+  worn a second time, and F-2 is saved as a skirt that Cata has worn.
+- *Pinning first only puts it off.* Pin every piece, record, use New show from this one, and take
+  out its pins. Cata has F-2 there too.
+- *How often:* Recording changed who wears what in 190 of the 2,300 shows. In one, of nine dancers,
+  it turned a show with no gap into one with a gap.
+
+**5. The picker opens by itself after Back.** This one is small, and loses nothing.
+
+- *Input:* Go from Dancers to Show, choose Ana's skirt, and press the browser's Back. Later, press
+  Show.
+- *Right:* The show, with no dialog, since the keeper left the picker.
+- *Seen:* "Skirt for Ana" is open over it.
+
+### For the owner to decide
+
+- **A swap is forgotten by the next show.** Take the ticket's first case, where Ana wore F-1 before
+  and Bea F-2. Swap them, and Record as worn. In a copy of the show with its pins out, Ana has F-1
+  and Bea F-2 again, though the page said that each "gets these pieces first". Every piece that a
+  dancer ever wore counts the same. Should the latest come first?
+- **What a dancer wore before is missed even in one dance of three.** Ana has worn F-1 and F-2, Bea
+  F-1 and F-3, and Cata F-3. They get F-1, F-3 and F-2, so Cata's is new to her, though F-2, F-1 and
+  F-3 would give each one of her own. Someone had a new skirt in 111 of the 1,000 shows where nobody
+  needed to. You accepted that the search can miss a better plan. Is that too often?
+- **A ticket that's been sewn can vanish, even when they're done in order.** F-1 fits waists of
+  62–67 and F-2 62–66, each with 3 cm of allowance. Ana (68) and Bea (66) dance La Negra, and 10:00
+  later Cata (69) dances Jarabe. The tickets let F-2 out by 2 cm, and then F-1 by 2 cm. Sew both,
+  and mark the first as done. F-1's ticket is gone, and in its place is one to let F-2 out by 1 cm
+  more, which also "Fills Cata's skirt in Jarabe". F-1's sewing can then only be entered in its
+  form, and marking the new ticket by mistake gives Cata a skirt that's too tight. You accepted a
+  fresh list for tickets out of order. Should the rest stay when they're done in order?
+- **Pinning a piece to the dancer who already has it can add a gap.** There are only F-1 and F-2.
+  Ana, Bea and Cata dance La Negra, Bea and Cata dance Jarabe, and 10:00 later Ana and Bea dance La
+  Bamba. The only gap is Ana's in La Negra. Pin Cata's F-1 there, and Bea has no skirt in two
+  dances, though the first plan keeps that pin. This is within the limits that you accepted. Such a
+  pin moved other pieces in 51 of 900 shows, and added a gap in one.
