@@ -1,5 +1,5 @@
-// Opens the page on a test's own company.
-import test_tabs { BrowserTab, open_tab }
+// Opens the page on a test's own company, and takes the steps that many tests share.
+import test_tabs { BrowserTab, css, open_tab }
 import ./rules/backup
 import ./rules/company { Company }
 
@@ -9,3 +9,11 @@ pub fn open(company: Company, address: Str) -> BrowserTab {
   tab.reload()
   tab
 }
+
+pub fn choose(tab: BrowserTab, menu: Str, item: Str) {
+  tab.click(menu)
+  tab.click(item)
+}
+
+// Each dancer in the dance that's picked, followed by their pieces.
+pub fn worn(tab: BrowserTab) -> List<Text> { tab.texts(css(".who strong, .piece b")) }

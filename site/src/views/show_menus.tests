@@ -1,11 +1,7 @@
 import test_tabs { BrowserTab, css, open_tab }
+import ../visit { choose }
 
 with test_tabs
-
-fn choose(tab: BrowserTab, menu: Str, item: Str) {
-  tab.click(menu)
-  tab.click(item)
-}
 
 fn add_show(tab: BrowserTab, name: Str) {
   choose(tab, "Shows", "New show")

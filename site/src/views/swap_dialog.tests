@@ -4,7 +4,7 @@ import ../covering { part, pins, saved, with_old_pin }
 import ../rules/backup
 import ../rules/company { Company }
 import ../rules/wardrobe { Costume, DancerId, Kind }
-import ../visit
+import ../visit { worn }
 
 with test_tabs
 
@@ -32,8 +32,6 @@ fn swapping(company: Company) -> BrowserTab {
   choose(tab, "Ana", "Bea")
   tab
 }
-
-fn worn(tab: BrowserTab) -> List<Text> { tab.texts(css(".who strong, .piece b")) }
 
 fn on_cards(tab: BrowserTab) -> List<Text> { tab.texts(css(".rack h2, .items b")) }
 
