@@ -81,8 +81,8 @@ fn unpin_all() {
 }
 
 fn record_as_worn() {
-  plan = copy store.report.plan
-  store.change(it => keeping.record_as_worn(edit it, plan))
+  (id, seen) = (copy (store.show_id else return), copy store.report)
+  store.change(it => keeping.record_as_worn(edit it, id, seen))
   toasts.show("Recorded. Next time, each dancer gets these pieces first.", kind: :success)
 }
 
