@@ -27,6 +27,14 @@ A first visit shows a sample company, whose gala has a few problems. **Start my 
 - **This show → Someone is out** covers for a dancer, and leaves the other racks alone.
 - The top bar has Undo, Redo and backups.
 
+## Recording a show
+
+- **Record as worn** adds the pieces on screen to each dancer's history, and pins them, so nobody's
+  piece changes in that show. It's one step for Undo, and recording again changes nothing.
+- It pins as **Pin every piece** does, so a pin that's held back stays so, and isn't recorded.
+- Nothing is recorded if another tab has made a change that isn't on screen yet.
+- **New show from this one** copies the pins too. **Take out every pin** has it planned afresh.
+
 ## When someone is out
 
 - **Choosing.** Each of the absent dancer's dances goes to a substitute in the same costume, goes to
@@ -188,6 +196,8 @@ report.stet, sewing.stet and warnings.stet):
 
 - Deleting a dancer, costume, piece or dance leaves every other pin where it is. So does taking out
   one pin, and so does pinning all of a show's own plan.
+- Recording a show adds just the pieces in its plan to their dancers' histories, pins them, and
+  changes no other show. It does nothing if the register has changed since the plan was made.
 - A piece is refused as a new pin just when it would clash with another pin of someone in the cast,
   whether that pin is worn or held back. That the picker obeys this is only tested.
 - A register that's loaded or saved has nobody in a cast whose record or costume has gone. Clearing
@@ -264,6 +274,10 @@ A cover or a swap is planned afresh once it's pinned, and has no preview unless 
 pinned and no pin is held back (pinning.stet). It's proved from this that a swap is whole, and takes
 no piece from a third dancer. cover.stet also checks that everyone keeps every piece in every dance
 that they stay in. Those checks are proved, and that they always pass is only tested.
+
+A show that's recorded is planned afresh too, and nothing is saved if anyone's piece would change
+(keeping.stet). That this always passes, and that recording twice is the same as once, is only
+tested.
 
 Each change to the register is mended and then checked before it's saved, and is refused if a reload
 would turn the result down (backup.stet). That the saved text reads back the same is only tested.

@@ -1,6 +1,7 @@
 // The owner's cases for Record as worn.
 import test_tabs { BrowserTab, css }
-import ./covering { saved }
+import ./covering { pins, saved }
+import ./rules/backup
 import ./rules/company { Company }
 import ./visit { choose }
 
@@ -40,4 +41,26 @@ test "recording changes nobody's piece, nor does recording again or a reload" {
 
   tab.reload()
   expect on_cards(tab) == cards and histories(tab) == ["F-3", "F-1 F-2", "F-1"]
+}
+
+test "the page says that recording pins every piece, and one Undo takes it all back" {
+  tab = visit.open(three_dances(), "/")
+  record(tab)
+  expect tab.has_text(css(".toast"), "Recorded, and every piece is pinned.")
+  expect pins(tab) == ["Ana F-3", "Bea F-2", "Cata F-1", "Cata F-1"]
+
+  record(tab)
+  tab.click("Undo")
+  expect saved(tab) == three_dances().register and tab.is_disabled("Undo")
+}
+
+test "nothing is recorded over another tab's change that isn't on screen yet" {
+  var company = three_dances()
+  tab = visit.open(company, "/")
+  (ana, first) = (company.register.dancers.keys()[0], company.register.pieces.keys()[0])
+  company.pin(company.show().dances[0].id, ana, first)
+  tab.store(:unsent, "wardrobe", backup.write(company.register), is_heard: false)
+  record(tab)
+  expect saved(tab) == company.register
+  expect tab.has_text(css(".toast"), "The register has changed, so that wasn't recorded.")
 }

@@ -1,6 +1,6 @@
 // Two ways to keep a plan: as pins for this show, or as history for the next.
 import ./plan { Plan }
-import ./planner { known_plan }
+import ./planner { known_plan, plan_show }
 import ./register { Register }
 import ./report { Report }
 import ./show { Show, ShowId }
@@ -30,7 +30,21 @@ spec fn is_given(plan: Plan, dancer: DancerId, piece: PieceId) -> Bool {
   any at, need in plan.needs { need.slot.dancer == dancer and plan.given[at] == piece }
 }
 
-// Records the plan that the keeper has `seen`, and returns whether it did.
+fn given_to(plan: Plan, dancer: DancerId) -> List<PieceId> {
+  claim every piece: PieceId { result.has(piece) == is_given(plan, dancer, piece) }
+
+  var pieces = List<PieceId>()
+  for at, need in plan.needs {
+    if need.slot.dancer == dancer and plan.given[at] is some(id) and not pieces.has(id) {
+      pieces.push(id)
+    }
+  }
+
+  pieces
+}
+
+// Records the plan that the keeper has `seen`, and returns whether it did. This pins it too, since
+// new histories can lead the search to another plan.
 pub fn record_as_worn(edit register: Register, show_id: ShowId, seen: Report) -> Bool {
   require seen.register.shows.get(show_id) == seen.show
 
@@ -52,11 +66,20 @@ pub fn record_as_worn(edit register: Register, show_id: ShowId, seen: Report) ->
     }
   }
 
-  for at, need in seen.plan.needs {
-    id = seen.plan.given[at] else continue
-    if edit register.dancers.get(need.slot.dancer) is some(dancer) and not dancer.wore.has(id) {
-      dancer.wore.push(id)
+  // All that's worn is pinned, and no other show changes.
+  claim if result {
+    every at, need in seen.plan.needs {
+      seen.plan.given[at] is none or register.shows[show_id].pins.has(need.slot)
     }
+  }
+
+  claim every id, show in (old register).shows { id == show_id or register.shows.get(id) == show }
+
+  if register != seen.register { return false }
+  for id, edit dancer in register.dancers { dancer.record(given_to(seen.plan, id)) }
+  pin_all(edit register.shows[show_id], seen.plan)
+  if plan_show(register, register.shows[show_id]).given != seen.plan.given {
+    panic("a plan that's pinned stays as it is")
   }
 
   true

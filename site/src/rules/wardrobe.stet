@@ -44,6 +44,13 @@ pub data Dancer {
   wore: List<PieceId> = [],
 }
 
+// Adds what the dancer wore in one show to their history.
+pub fn Dancer.record(edit self, pieces: [PieceId]) {
+  claim every id: PieceId { @wore.has(id) == ((old @wore).has(id) or pieces.has(id)) }
+
+  @wore += pieces.filter(id => not @wore.has(id))
+}
+
 // A region's dress, as a list of what each dancer has to be given.
 pub data Costume {
   name: Text,

@@ -82,8 +82,15 @@ fn unpin_all() {
 
 fn record_as_worn() {
   (id, seen) = (copy (store.show_id else return), copy store.report)
-  store.change(it => keeping.record_as_worn(edit it, id, seen))
-  toasts.show("Recorded. Next time, each dancer gets these pieces first.", kind: :success)
+  if not store.change(it => keeping.record_as_worn(edit it, id, seen)) {
+    toasts.show("The register has changed, so that wasn't recorded. Check the plan.", kind: :error)
+    return
+  }
+
+  toasts.show(
+    "Recorded, and every piece is pinned. Next time, each dancer gets these pieces first. Undo takes it all back.",
+    kind: :success,
+  )
 }
 
 // Stands in for the plan while there's no show.
