@@ -252,10 +252,9 @@ nothing.
 **Where the proofs stop.** They don't say how long anything takes, or that it never panics. They're
 about what the page works out, and not about what it draws or prints.
 
-Where a rule says that the register hasn't changed, the proof leaves out the order of the dancers in
-a cast, which can decide who wears what. So if another tab changes only that order during a preview,
-Confirm goes ahead and erases the change. A third dancer's piece can then change, without their card
-being listed to print. This is bug 1 in REVIEWS.md.
+Where a rule says that the register hasn't changed, it's proved that every record is the same. The
+order of each cast and of the records is compared too, since it can decide who wears what, but that
+part is only tested (register.tests).
 
 ### Checked on every call
 
@@ -346,6 +345,8 @@ missing measurements, repairs, clashing pins and their own changing times (world
 - Deleting a dancer, costume, piece or dance deletes its pins. Taking a dancer out of a cast keeps
   theirs, for if they're put back.
 - A piece's kind can't be changed. Tags, names and sets are compared without regard to case.
+- A new order for a cast is a change like any other. It's a step for Undo, Confirm waits for a new
+  preview, and an open form asks before saving over it.
 - Undo is forgotten at a reload, and when another tab changes the register.
 - If another tab changes or deletes a record while its form is open, Save asks before replacing it.
 - The browser asks before the page is left with a form open. Escape is the same as Cancel.

@@ -69,7 +69,7 @@ pub fn change<R: Owned>(make_change: pure fn(edit Register) -> R) -> ignorable R
     toasts.show("That wasn't saved, because it would have damaged the register.", kind: :error)
   }
 
-  if before != @saved.value { @history.record(before) }
+  if not before.is_same_as(@saved.value) { @history.record(before) }
   answer
 }
 

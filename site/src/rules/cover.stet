@@ -71,10 +71,10 @@ fn keeps_pieces(before: Plan, after: Plan) -> Bool {
 // Makes the change, and returns whether it did.
 pub fn Cover.confirm(self, edit register: Register) -> Bool {
   // A preview is only true of the register that it was worked out for.
-  claim result == (old register == @before.register)
+  claim result == (old register).is_same_as(@before.register)
   claim identical(register, if result { @after.register } else { old register })
 
-  if register != @before.register { return false }
+  if not register.is_same_as(@before.register) { return false }
   register = @after.register
   true
 }

@@ -49,7 +49,7 @@ pub fn record_as_worn(edit register: Register, show_id: ShowId, seen: Report) ->
   require seen.register.shows.get(show_id) == seen.show
 
   // What was on screen is only true of the register that it was worked out for.
-  claim result == (old register == seen.register)
+  claim result == (old register).is_same_as(seen.register)
   claim result or identical(register, old register)
 
   // Nobody's piece changes.
@@ -75,7 +75,7 @@ pub fn record_as_worn(edit register: Register, show_id: ShowId, seen: Report) ->
 
   claim every id, show in (old register).shows { id == show_id or register.shows.get(id) == show }
 
-  if register != seen.register { return false }
+  if not register.is_same_as(seen.register) { return false }
   for id, edit dancer in register.dancers { dancer.record(given_to(seen.plan, id)) }
   pin_all(edit register.shows[show_id], seen.plan)
   if plan_show(register, register.shows[show_id]).given != seen.plan.given {

@@ -21,6 +21,28 @@ pub fn Register.new() -> Register {
   Register { dancers: Map(), costumes: Map(), pieces: Map(), shows: Map(), last_id: 0 }
 }
 
+// Whether nothing has changed. Ask this, and not `==`, which leaves out the order of a Map. The
+// order of a cast or of the pieces can decide who wears what.
+pub fn Register.is_same_as(self, other: Register) -> Bool {
+  claim if result { self == other }
+  claim if identical(self, other) { result }
+
+  self == other and @orders() == other.orders()
+}
+
+// The ids in each list of records, and in each cast.
+fn Register.orders(self) -> List<List<Int>> {
+  records = [
+    @dancers.map((id, _) => Int(id)),
+    @costumes.map((id, _) => Int(id)),
+    @pieces.map((id, _) => Int(id)),
+    @shows.map((id, _) => Int(id)),
+  ]
+
+  dances = @shows.values().flat_map(show => show.dances)
+  records.list() + dances.map(dance => dance.cast.map((id, _) => Int(id)))
+}
+
 pub fn Register.new_id(edit self) -> Int {
   @last_id += 1
   @last_id

@@ -105,10 +105,10 @@ pub fn Report.tickets(self, today: time.Date) -> List<Ticket> {
 // Records one of this report's tickets as done, and returns whether it did.
 pub fn Report.mark_done(self, edit register: Register, ticket: Ticket) -> Bool {
   // The ticket's warnings are only true of the register that they were worked out for.
-  claim result == (old register == @register)
+  claim result == (old register).is_same_as(@register)
   claim result or identical(register, old register)
 
-  if register != @register { return false }
+  if not register.is_same_as(@register) { return false }
   worklist.mark_done(edit register, ticket.alteration)
   true
 }

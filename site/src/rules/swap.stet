@@ -137,10 +137,10 @@ pub fn swap_for(before: Report, show_id: ShowId, trade: Trade) -> Swap {
 // Makes the change, and returns whether it did.
 pub fn Swap.confirm(self, edit register: Register) -> Bool {
   // All of it is saved or none is, and only over the register that it was worked out for.
-  claim result == (old register == @before.register)
+  claim result == (old register).is_same_as(@before.register)
   claim identical(register, if result { @after.register } else { old register })
 
-  if register != @before.register { return false }
+  if not register.is_same_as(@before.register) { return false }
   register = @after.register
   true
 }

@@ -16,6 +16,12 @@ fn lines_of(cast: Map<DancerId, CostumeId>) -> List<Line> {
     .map(costume => Line { costume, dancers: cast.keys().filter(id => cast[id] == costume) })
 }
 
+// The dance as the register has it, with its cast's order, which `==` would leave out.
+fn as_saved(id: DanceId?) -> (Dance, List<DancerId>)? {
+  dance = try store.show.dances.first_where(it => it.id == id)
+  (dance, dance.cast.keys())
+}
+
 // `dance` is none for a new one. `on.saved` is given the dance's id.
 pub view DanceForm(dance: Dance?, on.saved: DanceId, on.close) {
   var title: Text = dance?.title else ""
@@ -65,7 +71,7 @@ pub view DanceForm(dance: Dance?, on.saved: DanceId, on.close) {
 
   <Editor
     title={if dance is none { "New dance" } else { "Edit dance" }}
-    replaces={store.show.dances.first_where(it => it.id == dance?.id)}
+    replaces={as_saved(dance?.id)}
     problem={@problem}
     can_delete={dance is not none}
     on.save={save()}

@@ -59,7 +59,7 @@ pub view SomeoneOut(show_id: ShowId, on.close, on.covered: Rehanging) {
       <p class="empty" role="status">"Working out the preview…"</p>
       <footer class="in-sight"><button on.click={on.close()}>"Cancel"</button></footer>
     } else if @seen is some(seen) {
-      is_stale = seen.cover.before.register != store.register
+      is_stale = not seen.cover.before.register.is_same_as(store.register)
       <CoverPreview preview={seen}/>
       <footer class="in-sight">
         if is_stale {

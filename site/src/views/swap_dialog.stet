@@ -67,7 +67,7 @@ pub view SwapDialog(trade: Trade, on.close, on.swapped: Rehanging) {
           effects={effects}
         />
         <footer class="in-sight">
-          is_stale = swap.before.register != store.register
+          is_stale = not swap.before.register.is_same_as(store.register)
           if is_stale {
             <p class="alert warning" role="alert">
               "The register has changed since this preview, so it can't be confirmed."
