@@ -1,6 +1,7 @@
 // The owner's cases for a change that's only to the order of a cast.
 import test_tabs { BrowserTab, css, open_tab, role, wait }
 import ./covering { part, previewing, saved }
+import ./rules/backup
 import ./rules/company { Company }
 import ./visit { worn }
 
@@ -94,4 +95,17 @@ test "an open Edit dance asks before it saves over another tab's order" {
 
   tab.click("Save mine")
   expect saved_cast(tab) == ["Ana", "Bea", "Cata"]
+}
+
+test "neither Undo nor Redo erases a change that this tab hasn't heard of yet" {
+  tab = visit.open(la_negra(), "/")
+  put_last(tab, "Ana")
+  button = each("Undo", "Redo")
+  if button == "Redo" { tab.click("Undo") }
+
+  var theirs = saved(tab)
+  theirs.dancers.value_at(2).body[:waist] = 70
+  tab.store(:unsent, "wardrobe", backup.write(theirs), is_heard: false)
+  tab.click(button)
+  expect saved(tab).is_same_as(theirs) and tab.is_disabled(button)
 }

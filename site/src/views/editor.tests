@@ -63,7 +63,9 @@ test "no form saves over another tab's change to its record, until the keeper sa
   tab = fill_in(form)
   var theirs = sample.company()
   change_record(edit theirs, form)
-  tab.store(:unsent, "wardrobe", backup.write(theirs))
+
+  // A tab that's been asleep may not have heard of the change.
+  tab.store(:unsent, "wardrobe", backup.write(theirs), is_heard: each(true, false))
 
   tab.click("Save")
   expect backup.read(saved_text(tab)) == theirs
