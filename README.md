@@ -349,6 +349,7 @@ missing measurements, repairs, clashing pins and their own changing times (world
   preview, and an open form asks before saving over it.
 - Undo is forgotten at a reload, and when another tab changes the register.
 - If another tab changes or deletes a record while its form is open, Save asks before replacing it.
+  Save, Undo and Redo first read the saved register again, in case the tab has been asleep.
 - The browser asks before the page is left with a form open. Escape is the same as Cancel.
 - If the saved register can't be read at all, its text is kept in the browser under
   "wardrobe.unread".

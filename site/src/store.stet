@@ -78,12 +78,17 @@ pub fn change_show(make_change: pure fn(edit Show)) {
   change(it => it.change_show(id, make_change))
 }
 
+// A tab that's been asleep may not have heard of another tab's change.
+pub fn catch_up() { @saved.read_again() }
+
 pub fn undo() {
+  catch_up()
   var value = copy @register
   if @history.undo(edit value) { go_to(value) }
 }
 
 pub fn redo() {
+  catch_up()
   var value = copy @register
   if @history.redo(edit value) { go_to(value) }
 }

@@ -5,6 +5,7 @@ import router
 import text_search
 import widgets/combobox
 import widgets/dialog
+import ../store
 
 // A click outside doesn't close this, so a half-filled form isn't lost by accident. `replaces` is
 // what Save would replace, as the register has it now.
@@ -43,7 +44,8 @@ pub view Editor<T: Equal + Copy + Owned>(
           </button>
         }
         <button type="button" on.click={on.close()}>"Cancel"</button>
-        <button class="primary">"Save"</button>
+        // This comes before the form is submitted, even by Enter, so `replaces` is then up to date.
+        <button class="primary" on.click={store.catch_up()}>"Save"</button>
       </footer>
     </form>
   </dialog.AlertDialog>
