@@ -17,3 +17,9 @@ pub fn choose(tab: BrowserTab, menu: Str, item: Str) {
 
 // Each dancer in the dance that's picked, followed by their pieces.
 pub fn worn(tab: BrowserTab) -> List<Text> { tab.texts(css(".who strong, .piece b")) }
+
+// Opens a copy of the show, with its pins.
+pub fn copy_show(tab: BrowserTab) {
+  choose(tab, "Shows", "New show from this one")
+  tab.click("Save")
+}
