@@ -131,7 +131,8 @@ The owner's words leave these open:
   substitute until the keeper settles it. Settle it before **Pin every piece**, which pins the plan
   as it stands, and so can add pins that clash with the one that's held back.
 - **A line in which two dancers need sewing** gets no ticket, if their pieces only help together.
-- **A dance's form** closes if another tab deletes its show.
+- **A dance's form, the picker and the This show menu** close if another tab deletes their show. A
+  pin goes only into the show that it was chosen in.
 - **A set's name** keeps its capitals. Typing it in another case joins the set, and doesn't rename
   it.
 - **The search's limits** stay as they're given below, so it can miss a ticket, or a plan that takes

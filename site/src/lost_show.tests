@@ -37,6 +37,16 @@ test "the picker closes when another tab deletes its show, and doesn't come back
   expect tab.count(css("dialog")) == 0 and tab.texts(css("h1")) == ["Gala, again"]
 }
 
+test "the picker stays closed once the keeper has gone Back from it" {
+  tab = visit.open(gala(), "/dancers")
+  tab.click("Show")
+  tab.click("Ana's skirt: F-1")
+  expect tab.is_visible("Pin F-2")
+  tab.back()
+  tab.click("Show")
+  expect tab.count(css("dialog")) == 0
+}
+
 // Each thing that can be left open in a show, with the presses that open it and the one that saves.
 table Opened | clicks: List<Text>                            | last: Str {
   pin        | ["Ana's skirt: F-1"]                          | "Pin F-2"

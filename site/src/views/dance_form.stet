@@ -30,6 +30,9 @@ pub view DanceForm(dance: Dance?, on.saved: DanceId, on.close) {
   var lines = lines_of(dance?.cast else Map())
   var problem: Text? = none
 
+  // Another show may be open by the time that the keeper answers whether to save over a change.
+  var opened_in = store.show_id
+
   fn refuse(message: Str) { @problem = message }
 
   fn save() {
@@ -44,7 +47,7 @@ pub view DanceForm(dance: Dance?, on.saved: DanceId, on.close) {
       for dancer in line.dancers { cast[dancer] = line.costume }
     }
 
-    show_id = copy (store.show_id else return)
+    show_id = copy (@opened_in else return)
     known_id = dance?.id
     saved = store.change(register => {
       id = known_id else DanceId(register.new_id())

@@ -3,23 +3,39 @@ import icons { Icon }
 import widgets/dialog
 import ../rules/fit { Measure }
 import ../rules/gaps { Candidate }
-import ../rules/show { Slot }
+import ../rules/show { ShowId, Slot }
 import ../rules/wardrobe { PieceId }
 import ../store
 import ./swatch { Swatch }
 import ./words
 
-var opened: Slot? = none
+// A copy of a show has the same slots, so a slot alone doesn't say where a pin goes.
+data Place { show_id: ShowId, slot: Slot }
 
-pub fn open(slot: Slot) { @opened = slot }
+var opened: Place? = none
+
+pub fn open(slot: Slot) {
+  @opened = store.show_id.map(show_id => Place { show_id, slot })
+}
 
 fn set_pin(piece: PieceId?) {
-  slot = @opened.take() else return
-  store.change_show(show => if piece is some(id) { show.pins[slot] = id } else { show.unpin(slot) })
+  Place { show_id, slot } = @opened.take() else return
+  store.change(it => it.change_show(show_id, show => {
+    if piece is some(id) { show.pins[slot] = id } else { show.unpin(slot) }
+  }))
 }
 
 pub view Picker() {
-  at = store.report.plan.needs.find_where(need => need.slot == @opened) else return
+  // Once its show has left the screen, the picker stays closed, even if the show comes back.
+  task close {
+    restart on store.show_id
+
+    @opened = none
+  }
+
+  if @opened?.show_id != store.show_id { return }
+
+  at = store.report.plan.needs.find_where(need => need.slot == @opened?.slot) else return
   need = store.report.plan.needs[at]
   title = "{need.slot.kind.label} for {words.dancer_at(at)}"
   sizes = Measure.all.filter_map(measure => "{measure.name} {try need.body.get(measure)}")

@@ -39,7 +39,8 @@ pub view ShowMenus(on.covered: Rehanging) {
         "New show from this one"
       </menus.MenuItem>
     </menus.Menu>
-    <menus.Menu>
+    // The key closes this if another show takes its show's place.
+    <menus.Menu key={store.show_id}>
       view label() { "This show" <Icon name={icons.chevron_down}/> }
       <menus.MenuItem on.click={@editing = Editing { id: store.show_id, show: store.show }}>
         "Rename or delete"
