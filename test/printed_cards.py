@@ -1,8 +1,9 @@
 #!/usr/bin/env python3
 """Prints the rack lists to PDF in Chromium, and reads back each column of each page."""
-import base64, collections, functools, http.server, json, os, re, shutil, subprocess, sys, tempfile, threading, zlib
+import base64, collections, functools, http.server, json, os, random, re, shutil, subprocess, sys, tempfile, threading, zlib
 
 PAPERS = {"A4": (8.27, 11.69), "Letter": (8.5, 11)}
+NAMES = "Ana Bea Cata Dora Eva Flor Gabi Hilda Irma Juana Karla Luz Mar Nora Olga Paz".split()
 KINDS = ["blouse", "skirt", "rebozo", "hat", "shirt", "dress", "trousers", "jacket", "apron", "sash", "sarape", "headpiece"]
 
 
@@ -25,7 +26,13 @@ def company(dances_of, kind_count):
             "shows": [(next(ids), {"name": "Gala", "dances": dances, "pins": pins})], "last_id": next(ids)}
 
 
-COMPANIES = [({"Ana": 14, "Bea": 2}, 4)]
+def drawn(seed):
+    rng = random.Random(seed)
+    return {name: rng.randint(1, 20) for name in NAMES[:rng.randint(1, 5)]}, rng.randint(1, len(KINDS))
+
+
+# The owner's two cases, one whose rail alone is taller than a page, and cards that break anywhere.
+COMPANIES = [({"Ana": 14, "Bea": 2}, 4), (dict.fromkeys(NAMES, 15), 4), ({"Ana": 30}, 12), *map(drawn, range(8))]
 
 RESTORE = """async text => {
   const showing = async selector => {
@@ -82,8 +89,8 @@ def columns_in(pdf, width):
     objects = {int(number): body for number, body in re.findall(rb"(\d+) 0 obj\n(.*?)\nendobj", pdf, re.S)}
 
     def stream(owner, key):
-        body = objects[int(re.search(key + rb" (\d+) 0 R", owner)[1])]
-        return zlib.decompressobj().decompress(body.partition(b"stream\n")[2]).decode("latin-1")
+        head, _, data = objects[int(re.search(key + rb" (\d+) 0 R", owner)[1])].partition(b"stream\n")
+        return (zlib.decompressobj().decompress(data) if b"/FlateDecode" in head else data).decode("latin-1")
 
     def letters_of(font):
         text = stream(objects[font], b"/ToUnicode").partition("endcodespacerange")[2]
@@ -94,7 +101,7 @@ def columns_in(pdf, width):
     for page in (body for body in objects.values() if re.search(rb"/Type /Page\b", body)):
         fonts = {name.decode(): letters_of(int(font)) for name, font in re.findall(rb"/(F\d+) (\d+) 0 R", page)}
         origins, lines = [(1, 1, 0, 0)], collections.defaultdict(str)
-        for line in stream(page, b"/Contents").splitlines():
+        for line in filter(None, stream(page, b"/Contents").splitlines()):
             *operands, operator = line.split()
             x_scale, y_scale, left, top = origins[-1]
             if operator == "q":
