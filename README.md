@@ -9,7 +9,7 @@ It's written in Stet, whose pages are experimental. It has only been tried in Ch
 
     stet run --watch    # serves it at http://127.0.0.1:8080
     stet prove          # proves the claims
-    stet test --scripts # runs the tests, and times six very large companies
+    stet test --scripts # runs the tests, prints rack lists, and times very large companies
     stet release        # writes site/dist, for a host that answers unknown paths with index.html
 
 ## Using it
@@ -23,7 +23,7 @@ A first visit shows a sample company, whose gala has a few problems. **Start my 
 - **Gaps** says who has nothing and why, and which pins to check, beside the alterations.
 - **Rack lists** are for printing. The plan is worked out again after every change, so use **This
   show → Pin every piece** first. After the show, use **Record as worn**. Each card names its show,
-  and the date if it has one.
+  and the date if it has one. A long one has that heading again in each column that it goes on in.
 - **This show → Someone is out** covers for a dancer, and leaves the other racks alone.
 - The top bar has Undo, Redo and backups.
 
@@ -307,6 +307,9 @@ missing measurements, repairs, clashing pins and their own changing times (world
   (stand_ins.tests), and the preview's quick changes, doubtful pins and notices.
 - That a traded gap has the first choice of the free pieces (swap.tests), and the dances that a
   swap's preview names.
+- That each printed column of a card has its dancer's name, and that no dance is split. This is read
+  back from PDFs on A4 and Letter (test/printed_cards.py). It relies on the browser repeating a
+  table's header in each column, as Chromium does.
 - All that the page draws, including the tabs' counts, the marks on rack lists and a rushed dancer's
   time off stage (backstage.tests), and its forms, saving, backups and Undo.
 

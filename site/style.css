@@ -26,4 +26,7 @@ footer.in-sight > p { flex-basis: 100%; max-width: none; margin: 0; }
 
 @media print {
   .screen-only, .shell > header, [role="tablist"] { display: none !important; }
+
+  /* Below full columns, this would come out as a blank page. */
+  .shell > main { padding-bottom: 0; }
 }

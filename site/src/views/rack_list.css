@@ -18,6 +18,12 @@ ul, li, p { margin: 0; padding: 0; list-style: none; }
 .pass { display: block; padding-inline-start: 0.6em; border-inline-start: 2px solid #12a0a8; color: var(--muted-foreground); }
 
 @media print {
-  .racks { columns: 2; }
+  /* Balancing the last page would make columns that are too short for a whole dance. */
+  .racks { columns: 2; column-fill: auto; }
   .portrait { background: #ddd6e4; }
+  .entrance { break-inside: avoid; }
+
+  /* A table's header is printed again in each column that the table goes on in. */
+  .rack { display: table; width: 100%; }
+  .heading { display: table-header-group; break-inside: avoid; }
 }

@@ -66,11 +66,13 @@ view Cards(shown: [Card]) {
 // This draws nothing but its Card, which is how the page knows when one has to be printed again.
 view RackCard(card: Card) {
   <div class="card rack" role="group" aria-label={card.name}>
-    <h2>{card.name}</h2>
-    <p class="muted occasion">
-      {card.show}
-      if card.date is some(day) { " · {locale.date(day)}" }
-    </p>
+    <div class="heading">
+      <h2>{card.name}</h2>
+      <p class="muted occasion">
+        {card.show}
+        if card.date is some(day) { " · {locale.date(day)}" }
+      </p>
+    </div>
     <ul class="rail" aria-label="On the rack at the start">
       for at, label in card.hangers key at { <li><Swatch dye={label.dye}/>{label.tag}</li> }
     </ul>
