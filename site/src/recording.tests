@@ -1,9 +1,10 @@
 // The owner's cases for Record as worn.
-import test_tabs { BrowserTab, css }
+import test_tabs { BrowserTab, css, wait }
 import ./covering { pins, saved }
 import ./rules/backup
 import ./rules/company { Company }
-import ./visit { choose }
+import ./rules/wardrobe { Costume }
+import ./visit { choose, copy_show, worn }
 
 with test_tabs
 
@@ -63,4 +64,88 @@ test "nothing is recorded over another tab's change that isn't on screen yet" {
   record(tab)
   expect saved(tab) == company.register
   expect tab.has_text(css(".toast"), "The register has changed, so that wasn't recorded.")
+}
+
+fn start_next_show(tab: BrowserTab) {
+  copy_show(tab)
+  choose(tab, "This show", "Take out every pin")
+}
+
+test "the next show has the plan that was recorded" {
+  tab = visit.open(three_dances(), "/?tab=racks")
+  record(tab)
+  start_next_show(tab)
+  expect on_cards(tab) == ["Ana", "F-3", "Bea", "F-2", "Cata", "F-1", "F-1"]
+}
+
+fn swap_and_record(tab: BrowserTab) {
+  tab.click("Ana: Swap with…")
+  tab.click(css("[role=menuitem]", text: "Bea"))
+  wait(1s)
+  tab.click("Confirm")
+  tab.click("Program")
+  record(tab)
+}
+
+// Ana had worn F-1 and Bea F-2. They swapped in Gala, and this tab has the show after that.
+fn after_swap() -> BrowserTab {
+  var company = Company()
+  skirts = company.costume
+  ana = company.dancer("Ana", 66, wore: [company.piece("F-1", 64, 72)])
+  bea = company.dancer("Bea", 66, wore: [company.piece("F-2", 64, 76)])
+  company.costume = company.register.put_costume(Costume { name: "Veracruz", kinds: [:dress] })
+  for tag in ["V-1", "V-2"] { company.piece(tag, 64, 76, kind: :dress) }
+  company.titled("La Bamba", [ana, bea])
+  company.start_another_show("Fandango")
+  company.costume = skirts
+  company.titled("La Negra", [ana, bea])
+
+  tab = visit.open(company, "/")
+  swap_and_record(tab)
+  start_next_show(tab)
+  tab
+}
+
+const swapped: List<Text> = ["Ana", "F-2", "Bea", "F-1"]
+
+test "the next show remembers a swap, through a reload and a backup, and then the swap back" {
+  set_time_limit(120s)
+  tab = after_swap()
+  expect worn(tab) == swapped
+  tab.reload()
+  expect worn(tab) == swapped
+
+  tab.click("Backups")
+  tab.click("Download a backup")
+  other = test_tabs.open_tab("/", browser: "another")
+  other.add_file("backup.json", "application/json", tab.downloads()[0].body)
+  other.click("Backups")
+  other.type("Restore a backup", "backup.json")
+  expect worn(other) == swapped
+
+  swap_and_record(other)
+  start_next_show(other)
+  expect worn(other) == ["Ana", "F-1", "Bea", "F-2"]
+}
+
+fn edit_dancer(tab: BrowserTab, name: Str, steps: fn()) {
+  tab.click("Dancers")
+  tab.click(name)
+  steps()
+  tab.click("Save")
+  tab.click("Show")
+}
+
+test "a swap outlasts another costume's show and a new height, but gives way to fill a gap" {
+  set_time_limit(120s)
+  tab = after_swap()
+  choose(tab, "Shows", "Fandango")
+  record(tab)
+  choose(tab, "Shows", "Feria, again")
+  expect worn(tab) == swapped
+
+  edit_dancer(tab, "Ana", () => tab.type("Height", "160"))
+  expect worn(tab) == swapped
+  edit_dancer(tab, "Bea", () => tab.type("Waist", "74"))
+  expect worn(tab) == ["Ana", "F-1", "Bea", "F-2"] and tab.is_visible("Gaps")
 }
