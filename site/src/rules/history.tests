@@ -1,0 +1,88 @@
+// Judges the show after some recorded ones by the owner's words, from this file's own log of them.
+import random
+import ./company { Company }
+import ./keeping { pin_all, record }
+import ./model { Wearing, can_join, hurried_changes, pieces_for, wearings }
+import ./planner
+import ./wardrobe { Dancer, DancerId, PieceId }
+import ./worlds { crowded_world, fitted_world, small_worlds }
+
+// `log` has the number of the last show in which a dancer wore a piece. `last` is the latest show.
+data Past { company: Company, log: Map<(DancerId, PieceId), Int>, last: List<Wearing> }
+
+// The same company, with these histories typed in.
+fn with_typed(take company: Company, history: fn(Dancer) -> List<PieceId>) -> Company {
+  for _, edit dancer in company.register.dancers {
+    dancer = Dancer { name: dancer.name, body: dancer.body, wore: history(dancer) }
+  }
+
+  company
+}
+
+// The show is given up to three times, in pieces that the keeper pins, and each time is recorded.
+fn with_past(company: Company, seed: u32) -> Past {
+  var rng = random.new(seed), past = Past { company, log: Map(), last: [] }
+  pieces = company.register.pieces.keys()
+  for number in 1..=1 + rng.below(3) {
+    other = with_typed(company, _ => pieces.filter(_ => rng.below(3) == 0))
+    plan = planner.plan_show(other.register, other.show())
+    pin_all(edit past.company.register.shows[company.show_id], plan)
+    past.last = wearings(past.company)
+    for it in past.last { past.log[(it.slot.dancer, it.piece)] = number }
+
+    record(edit past.company)
+    past.company.register.shows[company.show_id] = company.show()
+  }
+
+  past
+}
+
+fn pasts(seed: u32) -> List<Past> {
+  (small_worlds(seed) + [crowded_world(seed)]).map(company => with_past(company, seed))
+}
+
+// What was typed in comes before the first show.
+fn Past.last_worn(self, it: Wearing) -> Int? {
+  if not @company.register.dancers[it.slot.dancer].wore.has(it.piece) { return none }
+  @log.get((it.slot.dancer, it.piece)) else 0
+}
+
+// All that comes ahead of how lately a piece was worn. The higher this is, the better.
+fn Past.merit(self, all: [Wearing]) -> (Int, Int, Int) {
+  (all.size, -hurried_changes(@company, all), all.count(it => @last_worn(it) is not none))
+}
+
+test "nobody has an older piece while one that was recorded later could take its place" (
+  seed: u32,
+) {
+  for past in pasts(seed) {
+    all = wearings(past.company)
+    for wearing in all {
+      rest = all.filter(it => it != wearing)
+      for piece in pieces_for(past.company, wearing.slot) {
+        other = Wearing { ..wearing, piece }
+        (some(now), some(later)) = (past.last_worn(wearing), past.last_worn(other)) else continue
+        if later > now and can_join(past.company, rest, other) {
+          expect past.merit(rest + [other]) < past.merit(all)
+        }
+      }
+    }
+  }
+}
+
+test "preferring the latest never costs a piece, a hurried change or something worn before" (
+  seed: u32,
+) {
+  for past in pasts(seed) {
+    typed = with_typed(past.company, dancer => dancer.wore)
+    expect past.merit(wearings(past.company)) >= past.merit(wearings(typed))
+  }
+}
+
+test "where each dancer kept to one whole outfit, the next show has the same plan" (seed: u32) {
+  past = with_past(fitted_world(seed), seed)
+  owners = Set.of(past.last.map(it => (it.piece, it.slot.dancer)))
+  roles = Set.of(past.last.map(it => (it.slot.dancer, it.slot.kind)))
+  is_whole = past.last.size == past.company.show().dances.sum(it => it.cast.size * 2)
+  if is_whole and owners.size == roles.size { expect wearings(past.company) == past.last }
+}
