@@ -34,6 +34,27 @@ A first visit shows a sample company, whose gala has a few problems. **Start my 
 - It pins as **Pin every piece** does, so a pin that's held back stays so, and isn't recorded.
 - Nothing is recorded if another tab has made a change that isn't on screen yet.
 - **New show from this one** copies the pins too. **Take out every pin** has it planned afresh.
+- **The latest comes first.** Among the pieces that a dancer has worn, a plan prefers those that
+  were recorded for them most recently, even if they'd worn them earlier too. Pieces that were
+  recorded together tie. History that's typed in, or was saved before recordings were kept apart,
+  counts as oldest, and so does a piece that's taken out of a history and typed in again.
+- Fewer gaps, fewer hurried changes and more places with something worn before all come ahead of
+  that. Covers and swaps take no notice of it.
+
+The owner's words leave this open:
+
+- Where two dancers want one piece, each goes by their own recordings for that costume and kind. It
+  goes to one who last wore it, ahead of one who has worn another since or only has it typed in. If
+  both last wore it, either may have it, whichever show was later.
+
+**Where the search can miss the latest.** It first plans the show as if all history counted the
+same. It then tries dressing the whole show again in what each dancer last wore, then each costume,
+and then one dancer at a time, moving whoever is in the way. It keeps each step only if the plan is
+better for it. So it can miss a plan that takes several such steps, none of which gains by itself.
+That's likeliest in a costume that has gaps, or where a dancer last wore several pieces of one kind,
+since a recording doesn't say which was for which dance. In about 1,900 drawn shows where the plan
+that was last recorded was as good in the other aims, someone had an older piece in 29. Of the 720
+that had no gap, that happened in two.
 
 ## When someone is out
 
@@ -288,10 +309,14 @@ Many of these run on small drawn companies, with several costumes, every kind an
 missing measurements, repairs, clashing pins and their own changing times (worlds.tests).
 
 - How good a plan is. The search tries to leave the fewest gaps, then to spare dancers a change
-  that they haven't time for, then to give what was worn before, then to keep dancers in the same
-  pieces and avoid handovers. It can miss a better plan, or leave a hurried change in a piece that
-  must match a pin that's held back. Of drawn shows in which everyone could have an outfit to
-  themselves, it leaves no gap in any of 1,000, and no hurried change in any of 300.
+  that they haven't time for, then to give what was worn before, then what was worn latest, then to
+  keep dancers in the same pieces and avoid handovers. It can miss a better plan, or leave a hurried
+  change in a piece that must match a pin that's held back. Of drawn shows in which everyone could
+  have an outfit to themselves, it leaves no gap in any of 1,000, and no hurried change in any of
+  300.
+- That the latest pieces come first, and never at the cost of the aims ahead of that. Nobody has an
+  older piece while a later one could simply take its place, and where each dancer kept to one whole
+  outfit, the next show has the same plan (history.tests).
 - That no worthwhile pass is missed, which is compared with trying every one (rules/shortage.tests).
   That passing adds no gap to the search's first draft, and changes nothing in a show that has no
   gap (search.tests).

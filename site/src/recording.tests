@@ -1,5 +1,5 @@
 // The owner's cases for Record as worn.
-import test_tabs { BrowserTab, css, wait }
+import test_tabs { BrowserTab, css, open_tab, role, wait }
 import ./covering { pins, saved }
 import ./rules/backup
 import ./rules/company { Company }
@@ -117,7 +117,7 @@ test "the next show remembers a swap, through a reload and a backup, and then th
 
   tab.click("Backups")
   tab.click("Download a backup")
-  other = test_tabs.open_tab("/", browser: "another")
+  other = open_tab("/", browser: "another")
   other.add_file("backup.json", "application/json", tab.downloads()[0].body)
   other.click("Backups")
   other.type("Restore a backup", "backup.json")
@@ -148,4 +148,28 @@ test "a swap outlasts another costume's show and a new height, but gives way to 
   expect worn(tab) == swapped
   edit_dancer(tab, "Bea", () => tab.type("Waist", "74"))
   expect worn(tab) == ["Ana", "F-1", "Bea", "F-2"] and tab.is_visible("Gaps")
+}
+
+test "a piece that's taken out of a history and typed in again counts as oldest" {
+  set_time_limit(120s)
+  tab = after_swap()
+  for (name, label) in [("Ana", "F-2 skirt"), ("Bea", "F-1 skirt")] {
+    edit_dancer(tab, name, () => {
+      tab.click("Remove: {label}")
+      tab.type("Has worn before", label)
+      tab.click(role(:option, label))
+    })
+  }
+
+  expect histories(tab) == ["F-1 F-2", "F-2 F-1"] and worn(tab) == ["Ana", "F-1", "Bea", "F-2"]
+}
+
+test "in the sample gala, every card reads the same after recording, and in the next show" {
+  set_time_limit(120s)
+  tab = open_tab("/?tab=racks")
+  cards = on_cards(tab)
+  record(tab)
+  expect on_cards(tab) == cards
+  start_next_show(tab)
+  expect on_cards(tab) == cards
 }

@@ -80,3 +80,9 @@ test "a change with a loose end is only kept once it's mended, and a fair one is
   expect read(write(register)) == mended and keep_if_sound(edit mended, company.register)
   expect not keep_if_sound(edit register, company.register) and register == company.register
 }
+
+test "a backup from before recordings were kept apart still loads, with its history as oldest" {
+  text = `{"dancers":[[1,{"name":"Ana","body":[],"wore":[2]}]],"costumes":[],`
+    + `"pieces":[[2,{"tag":"F-1","kind":"skirt"}]],"shows":[],"last_id":2}`
+  expect read(text)?.dancers.values() == [Dancer { name: "Ana", wore: [PieceId(2)] }].list()
+}

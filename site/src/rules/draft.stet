@@ -1,15 +1,16 @@
 // The scratch paper that the search works on: a plan that can be changed, scored and rewound.
 // Needs, pieces, sets and groups are all known here by their positions, which is faster than ids.
 import ./fit { Body }
-import ./needs { Need, can_share, must_match, time_between }
+import ./needs { Need, can_share, is_for, must_match, time_between }
 import ./plan { Plan }
 import ./show { Slot }
 import ./wardrobe { Dancer, DancerId, Piece, PieceId }
 
 // Each aim outweighs any likely amount of those below it.
-const reward_for_need_met = 1_000_000_000
-const cost_of_hurried_change = 3_000_000
-const reward_for_worn_before = 10_000
+const reward_for_need_met = 1_000_000_000_000
+const cost_of_hurried_change = 3_000_000_000
+const reward_for_worn_before = 10_000_000
+const cost_of_age = 1_000
 const cost_of_another_piece = 2
 const cost_of_sharing = 1
 
@@ -43,6 +44,8 @@ pub type Draft {
   pub readonly score: Int = 0,
   pub readonly wearers: List<List<Size>>,
   pub readonly neighbors: List<Neighbors>,
+  // The age of each familiar piece, once the search minds that.
+  ages: List<List<Size>>,
   ids: List<PieceId>,
   journal: List<Undo> = [],
 }
@@ -61,6 +64,7 @@ pub fn Draft.new(start: Plan, dancers: Map<DancerId, Dancer>) -> Draft {
   var draft = Draft {
     needs: start.needs,
     choices,
+    ages: familiar.map(own => List.filled(own.size, Size(0))),
     familiar,
     groups,
     group_of,
@@ -162,6 +166,41 @@ pub fn Draft.mind_hurried_changes(edit self) {
   }
 }
 
+// From here on, an older piece counts against the score. Scores and marks from before don't hold.
+// Returns whether any of these places has a recording to go by.
+pub fn Draft.mind_ages(
+  edit self,
+  pieces: Map<PieceId, Piece>,
+  dancers: Map<DancerId, Dancer>,
+) -> Bool {
+  var is_any_recorded = false
+  for at, need in @needs {
+    if @familiar[at].is_empty() { continue }
+    shows = dancers[need.slot.dancer].recorded.filter(
+      show => show.any(id => is_for(pieces[id], need.slot))
+    )
+    is_any_recorded = is_any_recorded or not shows.is_empty()
+    @ages[at] = @familiar[at].map(piece => {
+      shows.find_where(show => show.has(@ids[piece])) else max(shows.size, 1)
+    })
+  }
+
+  is_any_recorded
+}
+
+// How many shows back a need's dancer wore this piece, counting only those with such a place. What
+// was typed in is older than any of them. This is none if they never wore it.
+pub fn Draft.age_of(self, need: Size, piece: Size) -> Size? {
+  @ages[need][try @familiar[need].find(piece)]
+}
+
+// The pieces that a need's dancer wore later than what they have for it, with the latest first.
+pub fn Draft.later_pieces(self, need: Size) -> List<Size> {
+  now = @worn[need].map(piece => @age_of(need, piece)) else none
+  aged = List.filled_by(@ages[need].size, at => (@ages[need][at], @familiar[need][at]))
+  aged.filter(it => not (now is some(age) and it.0 >= age)).sorted_by(it => it.0).map(it => it.1)
+}
+
 // Whether `neighbor` is met by some other piece than this one.
 pub fn Draft.differs(self, neighbor: Size?, piece: Size) -> Bool {
   neighbor is some(need) and @worn[need] is some(other) and other != piece
@@ -202,7 +241,7 @@ pub fn Draft.was_worn_before(self, need: Size, piece: Size) -> Bool { @familiar[
 fn Draft.gain(self, need: Size, piece: Size) -> Int {
   dancer = @needs[need].slot.dancer
   var gain = reward_for_need_met
-  if @was_worn_before(need, piece) { gain += reward_for_worn_before }
+  if @age_of(need, piece) is some(age) { gain += reward_for_worn_before - cost_of_age * age }
   if @differs(@neighbors[need].before, piece) { gain -= cost_of_hurried_change }
   if @differs(@neighbors[need].after, piece) { gain -= cost_of_hurried_change }
   if not @wearers[piece].any(other => @needs[other].slot.dancer == dancer) {

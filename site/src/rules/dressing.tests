@@ -122,3 +122,16 @@ test "a substitute keeps on her own outfit through the dances before it, in a la
   (_, all) = dressed(Case { before: report_on(company.register, company.show()), company, absence })
   expect all.size == 12 and all.all(it => outfits[11].has(it.piece))
 }
+
+test "a substitute's pieces count the same, however lately she wore them" {
+  var company = Company()
+  company.piece("F-1", 64, 68)
+  (nearer, later) = (company.piece("F-2", 70, 74), company.piece("F-3", 71, 79))
+  (ana, eva) = (company.dancer("Ana", 66), company.dancer("Eva", 72, wore: [nearer]))
+  company.register.dancers[eva].record([later])
+  company.dance([ana])
+
+  absence = Absence { dancer: ana }.giving_all(company.show(), eva)
+  (_, all) = dressed(Case { before: report_on(company.register, company.show()), company, absence })
+  expect all.map(it => it.piece) == [nearer]
+}

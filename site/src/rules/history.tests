@@ -1,14 +1,15 @@
 // Judges the show after some recorded ones by the owner's words, from this file's own log of them.
 import random
+import ./backup
 import ./company { Company }
 import ./keeping { pin_all, record }
 import ./model { Wearing, can_join, hurried_changes, pieces_for, wearings }
 import ./planner
 import ./wardrobe { Dancer, DancerId, PieceId }
-import ./worlds { crowded_world, fitted_world, small_worlds }
+import ./worlds { crowded_world, fitted_world, mixed_world, small_worlds }
 
 // `log` has the number of the last show in which a dancer wore a piece. `last` is the latest show.
-data Past { company: Company, log: Map<(DancerId, PieceId), Int>, last: List<Wearing> }
+pub data Past { company: Company, log: Map<(DancerId, PieceId), Int>, last: List<Wearing> }
 
 // The same company, with these histories typed in.
 fn with_typed(take company: Company, history: fn(Dancer) -> List<PieceId>) -> Company {
@@ -20,7 +21,7 @@ fn with_typed(take company: Company, history: fn(Dancer) -> List<PieceId>) -> Co
 }
 
 // The show is given up to three times, in pieces that the keeper pins, and each time is recorded.
-fn with_past(company: Company, seed: u32) -> Past {
+pub fn with_past(company: Company, seed: u32) -> Past {
   var rng = random.new(seed), past = Past { company, log: Map(), last: [] }
   pieces = company.register.pieces.keys()
   for number in 1..=1 + rng.below(3) {
@@ -85,4 +86,48 @@ test "where each dancer kept to one whole outfit, the next show has the same pla
   roles = Set.of(past.last.map(it => (it.slot.dancer, it.slot.kind)))
   is_whole = past.last.size == past.company.show().dances.sum(it => it.cast.size * 2)
   if is_whole and owners.size == roles.size { expect wearings(past.company) == past.last }
+}
+
+test "recordings are read back, and a piece that's deleted or lost leaves them" (seed: u32) {
+  register = with_past(mixed_world(seed), seed).company.register
+  expect backup.read(backup.write(register)) == register
+  for id in register.pieces.keys() {
+    var lost = copy register, deleted = copy register
+    lost.pieces.retain((it, _) => it != id)
+    deleted.remove_piece(id)
+    expect backup.read(backup.write(lost)) == deleted
+    expect deleted.dancers.all((_, it) => not it.recorded.flatten().has(id))
+  }
+}
+
+// Ana is alone in one dance. Of the skirts that fit her, the first is the nearest to her size.
+fn solo(recordings: [List<Size>]) -> Text {
+  var company = Company()
+  skirts = [("F-1", 62), ("F-2", 63), ("F-3", 64), ("F-4", 90)].map(((tag, low)) => {
+    company.piece(tag, low, low + 8)
+  })
+
+  ana = company.dancer("Ana", 66, wore: [skirts[0]])
+  for worn in recordings {
+    company.register.dancers[ana].record(worn.map(at => skirts[at]))
+  }
+
+  company.dance([ana])
+  company.register.pieces[wearings(company)[0].piece].tag
+}
+
+test "the latest that fits comes first, even if it was worn earlier too, and one show's pieces tie" {
+  expect solo([]) == "F-1" and solo([[2]]) == "F-3"
+  expect solo([[2], [1], [2]]) == "F-3" and solo([[2], [0]]) == "F-1"
+  expect solo([[1], [2], [3]]) == "F-3"
+  expect solo([[1, 2]]) == "F-2" and solo([[2, 1]]) == "F-2"
+}
+
+test "a skirt that was swapped for a gap stays with the dancer who was recorded in it" {
+  var company = Company()
+  skirt = company.piece("F-1", 64, 72)
+  (ana, bea) = (company.dancer("Ana", 66, wore: [skirt]), company.dancer("Bea", 66))
+  company.dance([ana, bea])
+  company.register.dancers[bea].record([skirt])
+  expect wearings(company).map(it => it.slot.dancer) == [bea]
 }

@@ -116,7 +116,7 @@ pub fn Register.remove_piece(edit self, id: PieceId) {
 
   @pieces.retain((other, _) => other != id)
   for _, edit show in @shows { show.pins.retain((_, piece) => piece != id) }
-  for _, edit dancer in @dancers { dancer.wore.retain(piece => piece != id) }
+  for _, edit dancer in @dancers { dancer.set_history(dancer.wore.filter(piece => piece != id)) }
 }
 
 pub fn Register.remove_costume(edit self, id: CostumeId) {
@@ -149,7 +149,10 @@ pub fn Register.mend(edit self) {
   }
 
   @last_id = max(@last_id, @highest_id())
-  for _, edit dancer in @dancers { dancer.wore.retain(id => @pieces.has(id)) }
+  for _, edit dancer in @dancers {
+    dancer.set_history(dancer.wore.filter(id => @pieces.has(id)))
+  }
+
   for _, edit piece in @pieces { piece.costumes.retain(id => @costumes.has(id)) }
   for _, edit show in @shows {
     show.pins.retain((slot, id) => {

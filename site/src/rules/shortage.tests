@@ -1,6 +1,7 @@
 // Tries every way to pass a piece or an outfit to a dancer who has a gap, on drawn companies.
 import random
 import ./company { Company }
+import ./history { with_past }
 import ./model { Wearing, clash, hurried_changes, slots_in, suits, wearings }
 import ./show { Slot }
 import ./wardrobe { Kind, PieceId }
@@ -9,6 +10,7 @@ import ./worlds { crowded_world, short_world, small_worlds }
 fn drawn(seed: u32) -> List<Company> {
   small_worlds(seed)
     + [crowded_world(seed)]
+    + [crowded_world(seed), short_world(seed)].map(it => with_past(it, seed).company)
     + List.filled_by(8, step => short_world(seed *% 8 +% u32(step)))
 }
 

@@ -42,13 +42,31 @@ pub data Dancer {
   body: Body = Map(),
   // The pieces that this dancer has worn in earlier shows.
   wore: List<PieceId> = [],
+  // Those of them that were recorded, each under its latest show, with the latest show first. The
+  // rest were typed in, and count as oldest.
+  recorded: List<List<PieceId>> = [],
 }
 
 // Adds what the dancer wore in one show to their history.
 pub fn Dancer.record(edit self, pieces: [PieceId]) {
   claim every id: PieceId { @wore.has(id) == ((old @wore).has(id) or pieces.has(id)) }
+  claim pieces.is_empty() or @recorded.first() == pieces
 
+  if pieces.is_empty() { return }
   @wore += pieces.filter(id => not @wore.has(id))
+  @retain_recorded(id => not pieces.has(id))
+  @recorded.insert(0, pieces)
+}
+
+// A piece that leaves the history loses its recording, so it's oldest if it's typed in again.
+pub fn Dancer.set_history(edit self, pieces: [PieceId]) {
+  @wore = pieces
+  @retain_recorded(id => pieces.has(id))
+}
+
+fn Dancer.retain_recorded(edit self, is_kept: fn(PieceId) -> Bool) {
+  for edit show in @recorded { show.retain(is_kept) }
+  @recorded.retain(show => not show.is_empty())
 }
 
 // A region's dress, as a list of what each dancer has to be given.

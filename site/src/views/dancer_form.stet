@@ -74,7 +74,7 @@ pub view DancerForm(id: DancerId?, on.close) {
         label="Has worn before"
         all={@pieces}
         chosen={@dancer.wore}
-        on.change={@dancer.wore = value}
+        on.change={@dancer.set_history(value)}
       />
     </div>
   </Editor>
