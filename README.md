@@ -394,6 +394,8 @@ missing measurements, repairs, clashing pins and their own changing times (world
   fit everyone. The page goes on responding meanwhile, unless it has no connection to load its
   worker by, and then it does the work itself. A swap in all 30 dances took about 0.6 seconds to
   preview, in the same way.
+- With recorded shows to go by, those plans and alterations took from a fifth to two thirds longer.
+  Recording a show of 30 dances took about 0.6 seconds.
 
 ## The code
 

@@ -132,12 +132,20 @@ def twins():
     return register
 
 
+def recorded():
+    """The soloist's company after three recorded shows, whose pieces are all over the wardrobe."""
+    register = soloist()
+    for _, dancer in register["dancers"]:
+        dancer["recorded"] = [dancer["wore"][show::4] for show in range(3)]
+    return register
+
+
 def busiest(register):
     """The dancer who's in the most dances of the open show."""
     return statistics.mode(id for dance in register["shows"][-1][1]["dances"] for id, _ in dance["cast"])
 
 
-COMPANIES = {it.__name__: it for it in [company, one_costume, pinned_elsewhere, short_lines, soloist, twins]}
+COMPANIES = {it.__name__: it for it in [company, one_costume, pinned_elsewhere, short_lines, soloist, twins, recorded]}
 
 DRIVER = """<!doctype html><iframe src="/" width="1280" height="900"></iframe><script type="module">
 const page = () => frames[0].document, company = location.hash.slice(1), times = {};
@@ -160,7 +168,7 @@ await timed("restore and plan", () => field.dispatchEvent(new Event("change", {b
 await timed("handovers", tab(1), company == "short_lines" ? "p.empty" : ".timeline");
 await timed("gaps", tab(2), ".gaps li");
 // In the slowest shows, the keeper goes on to the next tab without waiting for the tickets.
-if (!["one_costume", "soloist", "twins"].includes(company)) await timed("alterations", () => {}, company == "short_lines" ? "p.empty:not([role])" : ".ticket");
+if (!["one_costume", "soloist", "twins", "recorded"].includes(company)) await timed("alterations", () => {}, company == "short_lines" ? "p.empty:not([role])" : ".ticket");
 else await timed("a second's wait", () => setTimeout(() => page().body.id = "awake", 1000), "#awake");
 await timed("rack lists", tab(3), ".rack");
 const summary = page().querySelector("hgroup p").textContent;
@@ -176,6 +184,11 @@ const watchForStalls = () => {
   beat = performance.now();
   pulse = setInterval(() => { stall = Math.max(stall, performance.now() - beat); beat = performance.now() }, 5);
 };
+if (company == "recorded") {
+  await press("menu", "This show", "[role=menuitem]");
+  await press("record as worn", "Record as worn", ".toast");
+  if (!page().querySelector(".toast").textContent.includes("Recorded")) throw "it wasn't recorded";
+}
 if (company == "twins") {
   await timed("program", tab(0), ".cast");
   await press("menu", "Swap with…", "[role=menuitem]");
@@ -256,10 +269,10 @@ def time_screens(chromium, server, company_name):
         print(f"{name}: {seconds:.2f} s")
     # A short line lacks one outfit of four pieces, so its dances have 120 gaps in all.
     assigned = {"short_lines": "1800 of 1,920 pieces", "soloist": "of 1,920 pieces",
-                "twins": "of 1,920 pieces"}.get(company_name, "of 1,280 pieces")
+                "twins": "of 1,920 pieces", "recorded": "of 1,920 pieces"}.get(company_name, "of 1,280 pieces")
     if assigned not in summary or max(times.values()) > MOST_SECONDS:
         sys.exit("The large company wasn't planned in time.")
 
 
 if __name__ == "__main__":
-    main(name for name in COMPANIES if name != "twins")
+    main(name for name in COMPANIES if name not in ("twins", "recorded"))
