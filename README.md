@@ -23,7 +23,8 @@ A first visit shows a sample company, whose gala has a few problems. **Start my 
 - **Gaps** says who has nothing and why, and which pins to check, beside the alterations.
 - **Rack lists** are for printing. The plan is worked out again after every change, so use **This
   show → Pin every piece** first. After the show, use **Record as worn**. Each card names its show,
-  and the date if it has one. A long one has that heading again in each column that it goes on in.
+  and the date if it has one. A long card has its dancer's name and show again in each column that
+  it goes on in, and one dance's pieces stay together.
 - **This show → Someone is out** covers for a dancer, and leaves the other racks alone.
 - The top bar has Undo, Redo and backups.
 
@@ -110,7 +111,7 @@ A swap happens whole or not at all, and never changes or takes away a piece that
   pinned. The traded pieces replace the two dancers' pins there. It's one step for Undo, and Rack
   lists then has just the pieces to move and the cards to print again, as after a cover.
 
-The owner's words leave these open:
+The owner has accepted these:
 
 - A swap is also refused if a piece would have to change hands too quickly, as when a dancer keeps
   it on for their next dance and the other isn't in that one.
@@ -164,6 +165,12 @@ The owner's words leave these open:
   planning times that are given there.
 - **References to a deleted record** are dropped, in a form that's saved, a backup or the saved
   register.
+
+The owner has also accepted these limits:
+
+- The search can miss a plan in which everyone has something that they wore before.
+- Pinning a piece where it's already worn can move others, or add a gap.
+- Marking a ticket as done can replace those below it, even when they're done in order.
 
 ## Questions that the brief leaves open
 
@@ -268,8 +275,8 @@ Of a swap (trade.stet, swap.stet and pinning.stet):
 
 And planning a show, working out its gaps, cue sheet and flags, and looking for alterations all come
 to an end. The search has at most 50 rounds, 50 more if it starts a costume afresh, 50 to do away
-with hurried changes, and 50 to make up for passes. Passing itself goes on until a round gains
-nothing.
+with hurried changes, 50 to bring back the latest pieces, and 50 each time that it makes up for
+passes. Passing itself goes on until a round gains nothing.
 
 **Where the proofs stop.** They don't say how long anything takes, or that it never panics. They're
 about what the page works out, and not about what it draws or prints.
@@ -337,6 +344,7 @@ missing measurements, repairs, clashing pins and their own changing times (world
   table's header in each column, as Chromium does.
 - All that the page draws, including the tabs' counts, the marks on rack lists and a rushed dancer's
   time off stage (backstage.tests), and its forms, saving, backups and Undo.
+- That nothing which was opened in one show is saved in another (lost_show.tests).
 
 ## Other things to know
 
@@ -405,8 +413,8 @@ only those that keep the rules. In the same way, alterations.stet proposes ticke
 and warnings.stet adds what each would cost. For a dancer who's out, absence.stet recasts the show,
 dressing.stet proposes the substitutes' pieces to a `Plan`, cover.stet pins it, and preview.stet
 lists what differs. For a swap, trade.stet exchanges the pins or says why it can't, and swap.stet
-does the rest as for a cover. Both end in pinning.stet. store.stet has the saved state, and views/
-has the screens.
+does the rest as for a cover. Both end in pinning.stet. keeping.stet pins and records a show.
+store.stet has the saved state, and views/ has the screens.
 
 The tables, running order, dialogs, tabs, menus, pickers, toasts, tooltips, shortcuts, file button,
 icons and Undo are Stet's own parts. These were left:
