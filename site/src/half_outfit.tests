@@ -76,6 +76,16 @@ test "an outfit isn't flagged if it's against her pin, or doesn't fit her" {
   expect tab.is_visible("No piece has to change hands in this show.")
 }
 
+test "a skirt from another set than her pinned blouse is said not to match, and gets no ticket" {
+  var company = blouse_and_skirt()
+  ana = company.dancer("Ana", 66, chest: 86)
+  company.pin(company.dance([ana]), ana, blouse(edit company, "RB", 84, 92, "Rosa"))
+  company.piece("AF", 64, 72, set: "Azul", allowance: 4)
+  tab = open(company, "/?tab=gaps")
+  expect tab.texts(css(".gaps small")) == ["The closest is AF. It doesn't match RB."]
+  expect tab.is_visible("No alteration was found that would fill a gap.")
+}
+
 test "a set that would dress the whole line is flagged" {
   var company = Company(matched: [:skirt], is_uniform: true)
   company.piece("R-1", 60, 66, set: "Rosa")

@@ -1,6 +1,6 @@
 import test_tabs { BrowserTab, css, open_tab, wait }
 import time
-import ../covering { gala, part, preview, previewing, saved }
+import ../covering { gala, part, preview, previewing, put_out, saved }
 import ../rules/backup
 import ../rules/company { Company }
 import ../visit
@@ -31,6 +31,17 @@ test "a rack list has what to hang, each dance, and who gets a shared piece next
   expect on_card(tab, "Itzel Navarro", ".items li")
     .has("RB-1 Red rebozo Get it from Lupita Arámbula")
   expect not on_card(tab, "Itzel Navarro", ".rail li").has("RB-1")
+}
+
+test "a shared piece hangs on its first wearer's rack, and both cards tell of the handover" {
+  var company = Company()
+  company.piece("F-1", 64, 72)
+  company.titled("La Negra", [company.dancer("Ana", 66)], pause: 180)
+  company.titled("Jarabe", [company.dancer("Bea", 66)])
+  tab = visit.open(company, "/?tab=racks")
+  lines = ":is(.rail li, p:not(.occasion), .pass)"
+  expect on_card(tab, "Ana", lines) == ["F-1", "Then give it to Bea for Jarabe"]
+  expect on_card(tab, "Bea", lines) == ["Nothing starts on this rack.", "Get it from Ana"]
 }
 
 test "a dancer's missing pieces are on her list too" {
@@ -116,6 +127,25 @@ test "the pieces to move are shown even if no card is left" {
   expect tab.texts(css(".moves li, .moves p")) == [
     "F-1 goes from Ana's rack to the store.",
     "Take down Ana's card.",
+    "No card has to be printed again.",
+  ]
+}
+
+test "a cover that moves no piece and changes no card says so" {
+  var company = Company()
+  ana = company.dancer("Ana", 66, wore: [company.piece("F-1", 64, 72)])
+  company.titled("La Negra", [ana, company.dancer("Bea", 66)])
+  tab = put_out(company, "Bea")
+  expect tab.is_visible("Everyone is in this dance already.")
+
+  tab.click("Nobody")
+  preview(tab)
+  tab.click("Confirm")
+  expect tab.is_visible("The casts are changed, and every piece is pinned. Undo takes it all back.")
+  expect tab.count(css(".rack")) == 0
+  expect tab.texts(css(".moves li, .moves p")) == [
+    "Every piece starts where it did.",
+    "Take down Bea's card.",
     "No card has to be printed again.",
   ]
 }

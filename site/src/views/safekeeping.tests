@@ -1,4 +1,6 @@
 import test_tabs { BrowserTab, css, open_blank_tab, open_tab, role, wait }
+import ../rules/company { Company }
+import ../visit { choose, worn }
 
 with test_tabs
 
@@ -27,6 +29,24 @@ test "restoring asks first, and can be undone" {
   expect tab.texts(css("h1")) == ["From the backup"]
   tab.click("Undo")
   expect tab.is_visible("Dress your first show")
+}
+
+test "emptying the keeper's own register asks first, and can be undone and redone" {
+  var company = Company()
+  for tag in ["F-1", "F-2"] { company.piece(tag, 64, 72) }
+  company.titled("La Negra", ["Bea", "Ana"].map(name => company.dancer(name, 66)))
+  tab = visit.open(company, "/")
+  expect worn(tab) == ["Bea", "F-1", "Ana", "F-2"]
+
+  choose(tab, "Backups", "Empty the register")
+  expect tab.is_visible("Replace the register with an empty one?")
+  tab.click("Replace")
+  expect tab.texts(css("h1")) == ["Dress your first show"]
+
+  tab.click("Undo")
+  expect tab.texts(css("h1")) == ["Gala"] and worn(tab) == ["Bea", "F-1", "Ana", "F-2"]
+  tab.press("ctrl+shift+z")
+  expect tab.texts(css("h1")) == ["Dress your first show"]
 }
 
 test "a file that isn't a backup changes nothing" {

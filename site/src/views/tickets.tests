@@ -1,8 +1,10 @@
 import test_tabs { BrowserTab, css, open_blank_tab, wait }
 import time
+import ../covering { saved }
 import ../rules/backup
 import ../rules/company { Company, today }
-import ../visit
+import ../rules/fit { Span }
+import ../visit { worn }
 
 with test_tabs
 
@@ -14,6 +16,28 @@ fn open_gaps(company: Company) -> BrowserTab {
 
 // Each ticket's pieces, sewing and warnings.
 fn lines(tab: BrowserTab) -> List<Text> { tab.texts(css(".ticket h3, .stitch, .warnings li")) }
+
+test "a skirt that's too long and too loose is taken up and in, which uses up its allowance" {
+  var company = Company()
+  (skirt, ana) =
+    (company.piece("F-1", 160, 170, allowance: 3, measure: :height), company.dancer("Ana", 66))
+  company.register.pieces[skirt].ranges[:waist] = Span { low: 68, high: 74 }
+  company.register.dancers[ana].body[:height] = 157
+  company.titled("La Negra", [ana])
+
+  tab = open_gaps(company)
+  expect tab.texts(css(".gaps small"))
+    == ["The closest is F-1. It's 3 cm too long and 2 cm too loose at the waist."]
+  expect lines(tab) == [
+    "F-1 White skirt",
+    "Take the hem up by 3 cm, so that it fits 157–167 cm",
+    "Take the waist in by 2 cm, so that it fits 66–72 cm",
+  ]
+
+  tab.click("Mark F-1 as done")
+  tab.click("Program")
+  expect worn(tab) == ["Ana", "F-1"] and saved(tab).pieces[skirt].allowance == 0
+}
 
 // Ana is pinned to F-1 in both of Gala's dances, and Bea has no skirt in the show that's open.
 fn pinned_in_gala(date: time.Date? = none, waist: Int = 64) -> Company {
