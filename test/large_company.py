@@ -1,6 +1,12 @@
 #!/usr/bin/env python3
-"""Restores very large companies into the built page, in Chromium, and times each screen."""
-import http.server, json, os, queue, random, shutil, signal, statistics, subprocess, sys, tempfile, threading
+"""Restores very large companies into the built page, in Chromium, and times each screen.
+
+To add a company, write a function that returns its register, and give it a line in TRIALS.
+"""
+import dataclasses, random, statistics, sys, typing
+
+sys.dont_write_bytecode = True
+import browser
 
 # This is only meant to catch a hang. The times are printed for a person to judge.
 MOST_SECONDS = 20
@@ -121,158 +127,79 @@ def soloist():
     return register | {"last_id": register["last_id"] + 30}
 
 
-def twins():
-    """The soloist is joined by a dancer of her size, in one costume throughout, for the most to swap."""
-    register = soloist()
-    (first, one), (second, other), *_ = register["dancers"]
-    other["body"], costume = one["body"], register["costumes"][1][0]
-    for dance in register["shows"][0][1]["dances"]:
-        rest = [it for it in dance["cast"] if it[0] not in (first, second)]
-        dance["cast"] = [[first, costume], [second, costume]] + rest[:14]
-    return register
+def watch_for_stalls(page):
+    page.run("""
+        let beat = performance.now();
+        window.stall = 0;
+        setInterval(() => { stall = Math.max(stall, performance.now() - beat); beat = performance.now() }, 5)""")
 
 
-def recorded():
-    """The soloist's company after three recorded shows, whose pieces are all over the wardrobe."""
-    register = soloist()
-    for _, dancer in register["dancers"]:
-        dancer["recorded"] = [dancer["wore"][show::4] for show in range(3)]
-    return register
+def confirm(page):
+    yield "longest stall while choosing", page.run("return stall / 1000")
+    yield "confirm", page.press("Confirm", then=".moves")
 
 
-def busiest(register):
-    """The dancer who's in the most dances of the open show."""
-    return statistics.mode(id for dance in register["shows"][-1][1]["dances"] for id, _ in dance["cast"])
+def cover_for_busiest(page, register):
+    """Gives one substitute all the dances of the dancer who's in the most."""
+    busiest = statistics.mode(id for dance in register["shows"][-1][1]["dances"] for id, _ in dance["cast"])
+    yield "menu", page.press("This show", then="[role=menuitem]")
+    yield "someone is out", page.press("Someone is out", then="dialog select")
+    watch_for_stalls(page)
+    yield "stand-ins", page.select("dialog select", busiest, then=".stand-in")
+    yield "stand-ins, with every dance given", page.run("""
+        document.querySelector(".stand-in .ghost").click();
+        return timed(() => document.querySelector(".parts > :last-child .part").click(), ".parts > :last-child .stand-in")""")
+    yield "preview", page.press("Preview", then=".preview")
+    yield from confirm(page)
 
 
-COMPANIES = {it.__name__: it for it in [company, one_costume, pinned_elsewhere, short_lines, soloist, twins, recorded]}
-
-DRIVER = """<!doctype html><iframe src="/" width="1280" height="900"></iframe><script type="module">
-const page = () => frames[0].document, company = location.hash.slice(1), times = {};
-const until = async find => { while (!find()) await new Promise(go => setTimeout(go, 5)); return find() };
-const showing = selector => until(() => page().querySelector(selector));
-const timed = async (name, act, selector) => {
-  const start = performance.now();
-  act();
-  await showing(selector);
-  times[name] = (performance.now() - start) / 1000;
-};
-const tab = at => () => page().querySelectorAll("[role=tab]")[at].click();
-
-(await showing("[aria-label=Backups]")).click();
-const field = await showing("input[type=file]"), chosen = new DataTransfer();
-chosen.items.add(new File([await (await fetch(`/${company}.json`)).text()], "company.json"));
-field.files = chosen.files;
-await timed("restore and plan", () => field.dispatchEvent(new Event("change", {bubbles: true})), "[aria-label='Dance 19']");
-// The short lines have nothing to hand over or to sew.
-await timed("handovers", tab(1), company == "short_lines" ? "p.empty" : ".timeline");
-await timed("gaps", tab(2), ".gaps li");
-// In the slowest shows, the keeper goes on to the next tab without waiting for the tickets.
-if (!["one_costume", "soloist", "twins", "recorded"].includes(company)) await timed("alterations", () => {}, company == "short_lines" ? "p.empty:not([role])" : ".ticket");
-else await timed("a second's wait", () => setTimeout(() => page().body.id = "awake", 1000), "#awake");
-await timed("rack lists", tab(3), ".rack");
-const summary = page().querySelector("hgroup p").textContent;
-
-// The pause keeps a press from being taken for the second half of a double one.
-const press = async (name, text, selector) => {
-  await new Promise(go => setTimeout(go, 600));
-  const button = await until(() => [...page().querySelectorAll("button, [role=menuitem]")].find(it => it.textContent.trim() == text));
-  await timed(name, () => button.click(), selector);
-};
-let beat, stall = 0, pulse;
-const watchForStalls = () => {
-  beat = performance.now();
-  pulse = setInterval(() => { stall = Math.max(stall, performance.now() - beat); beat = performance.now() }, 5);
-};
-if (company == "recorded") {
-  await press("menu", "This show", "[role=menuitem]");
-  await press("record as worn", "Record as worn", ".toast");
-  if (!page().querySelector(".toast").textContent.includes("Recorded")) throw "it wasn't recorded";
-}
-if (company == "twins") {
-  await timed("program", tab(0), ".cast");
-  await press("menu", "Swap with…", "[role=menuitem]");
-  watchForStalls();
-  await press("swap's preview", "Dancer 1", ".preview [aria-label=Dances] li:nth-child(30)");
-} else {
-  await press("menu", "This show", "[role=menuitem]");
-  await press("someone is out", "Someone is out", "dialog select");
-  watchForStalls();
-  const who = page().querySelector("dialog select");
-  who.value = await (await fetch(`/${company}.busiest`)).text();
-  await timed("stand-ins", () => who.dispatchEvent(new Event("change", {bubbles: true})), ".stand-in");
-  page().querySelector(".stand-in .ghost").click();
-  await timed("stand-ins, with every dance given", () => page().querySelector(".parts > :last-child .part").click(), ".parts > :last-child .stand-in");
-  await press("preview", "Preview", ".preview");
-}
-clearInterval(pulse);
-times["longest stall while choosing"] = stall / 1000;
-await press("confirm", "Confirm", ".moves");
-fetch("/done", {method: "POST", body: JSON.stringify([summary, times])});
-</script>"""
-
-results = queue.Queue()
+@dataclasses.dataclass
+class Trial:
+    """A company, with all that's expected of it."""
+    build: typing.Callable
+    # What the show's heading has to say of its pieces.
+    assigned: str
+    # Selectors for what Handovers and the alterations show once they're ready. In the slowest shows the
+    # second is None, and the keeper goes on to the next tab without waiting for the tickets.
+    handovers: str = ".timeline"
+    alterations: str | None = ".ticket"
+    # What the keeper does after seeing each tab. It yields each step's name and seconds.
+    job: typing.Callable = cover_for_busiest
 
 
-class Handler(http.server.SimpleHTTPRequestHandler):
-    def __init__(self, *args):
-        super().__init__(*args, directory=os.environ["SITE"])
-
-    def do_GET(self):
-        name, _, part = self.path[1:].partition(".")
-        if name in COMPANIES:
-            register = COMPANIES[name]()
-            made = json.dumps(busiest(register) if part == "busiest" else register)
-        else:
-            made = {"/driver": DRIVER}.get(self.path)
-        if made is None:
-            return super().do_GET()
-        self.send_response(200)
-        self.send_header("Content-Type", "text/html; charset=utf-8")
-        self.end_headers()
-        self.wfile.write(made.encode())
-
-    def do_POST(self):
-        results.put(json.loads(self.rfile.read(int(self.headers["Content-Length"]))))
-
-    def log_message(self, *args):
-        pass
+def see_each_tab(page, trial):
+    yield "handovers", page.open_tab("Handovers", then=trial.handovers)
+    yield "gaps", page.open_tab("Gaps", then=".gaps li")
+    if trial.alterations:
+        yield "alterations", page.wait_for(trial.alterations)
+    else:
+        yield "a second's wait", page.run("return timed(() => setTimeout(() => document.body.id = 'awake', 1000), '#awake')")
+    yield "rack lists", page.open_tab("Rack lists", then=".rack")
 
 
-def main(names):
-    chromium = os.environ.get("CHROME_PATH") or shutil.which("chromium")
-    if not chromium:
-        with open(os.environ["SKIP_FILE"], "w") as reason:
-            return reason.write("Chromium wasn't found.")
+def time_screens(trial):
+    register = trial.build()
+    with browser.open_page() as page:
+        times = [("restore and plan", page.restore(register, then="[aria-label='Dance 19']")), *see_each_tab(page, trial)]
+        summary = page.texts("hgroup p")[0]
+        times += trial.job(page, register)
 
-    server = http.server.ThreadingHTTPServer(("127.0.0.1", 0), Handler)
-    threading.Thread(target=server.serve_forever, daemon=True).start()
-    for name in names:
-        time_screens(chromium, server, name)
-
-
-def time_screens(chromium, server, company_name):
-    with tempfile.TemporaryDirectory(ignore_cleanup_errors=True) as profile:
-        browser = subprocess.Popen(
-            [chromium, "--headless", "--no-sandbox", "--disable-background-networking",
-             "--remote-debugging-port=0", f"--user-data-dir={profile}",
-             f"http://127.0.0.1:{server.server_port}/driver#{company_name}"],
-            stderr=subprocess.DEVNULL, start_new_session=True)
-        try:
-            summary, times = results.get(timeout=MOST_SECONDS * 5)
-        finally:
-            os.killpg(browser.pid, signal.SIGKILL)
-            browser.wait()
-
-    print(f"{company_name}: {summary}")
-    for name, seconds in times.items():
+    print(f"{trial.build.__name__}: {summary}")
+    for name, seconds in times:
         print(f"{name}: {seconds:.2f} s")
-    # A short line lacks one outfit of four pieces, so its dances have 120 gaps in all.
-    assigned = {"short_lines": "1800 of 1,920 pieces", "soloist": "of 1,920 pieces",
-                "twins": "of 1,920 pieces", "recorded": "of 1,920 pieces"}.get(company_name, "of 1,280 pieces")
-    if assigned not in summary or max(times.values()) > MOST_SECONDS:
+    if trial.assigned not in summary or any(seconds > MOST_SECONDS for _, seconds in times):
         sys.exit("The large company wasn't planned in time.")
 
 
+TRIALS = [
+    Trial(company, "of 1,280 pieces"),
+    Trial(one_costume, "of 1,280 pieces", alterations=None),
+    Trial(pinned_elsewhere, "of 1,280 pieces"),
+    # Each line lacks one outfit of four pieces, which makes 120 gaps, with nothing to hand over or to sew.
+    Trial(short_lines, "1800 of 1,920 pieces", handovers="p.empty", alterations="p.empty:not([role])"),
+    Trial(soloist, "of 1,920 pieces", alterations=None),
+]
+
 if __name__ == "__main__":
-    main(name for name in COMPANIES if name not in ("twins", "recorded"))
+    for trial in TRIALS:
+        time_screens(trial)

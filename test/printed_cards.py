@@ -1,6 +1,9 @@
 #!/usr/bin/env python3
 """Prints the rack lists to PDF in Chromium, and reads back each column of each page."""
-import base64, collections, functools, http.server, json, os, random, re, shutil, subprocess, sys, tempfile, threading, zlib
+import collections, random, re, sys, zlib
+
+sys.dont_write_bytecode = True
+import browser
 
 PAPERS = {"A4": (8.27, 11.69), "Letter": (8.5, 11)}
 NAMES = "Ana Bea Cata Dora Eva Flor Gabi Hilda Irma Juana Karla Luz Mar Nora Olga Paz".split()
@@ -31,57 +34,9 @@ def drawn(seed):
     return {name: rng.randint(1, 20) for name in NAMES[:rng.randint(1, 5)]}, rng.randint(1, len(KINDS))
 
 
-# The owner's two cases, one whose rail alone is taller than a page, and cards that break anywhere.
+# A long card beside a short one, many long cards, one whose rail alone is taller than a page, and cards
+# that break anywhere.
 COMPANIES = [({"Ana": 14, "Bea": 2}, 4), (dict.fromkeys(NAMES, 15), 4), ({"Ana": 30}, 12), *map(drawn, range(8))]
-
-RESTORE = """async text => {
-  const showing = async selector => {
-    while (!document.querySelector(selector)) await new Promise(go => setTimeout(go, 5));
-    return document.querySelector(selector);
-  };
-  (await showing("[aria-label=Backups]")).click();
-  const field = await showing("input[type=file]"), chosen = new DataTransfer();
-  chosen.items.add(new File([text], "company.json"));
-  field.files = chosen.files;
-  field.dispatchEvent(new Event("change", {bubbles: true}));
-  await showing("[aria-label='Dance 0']");
-  document.querySelectorAll("[role=tab]")[3].click();
-  await showing(".rack");
-}"""
-
-
-class Browser:
-    """Chromium, which reads commands from file 3 and answers on file 4."""
-
-    def __init__(self, chromium, profile):
-        self.process = subprocess.Popen(
-            ["sh", "-c", 'exec "$@" 3<&0 4>&1 >&2', "sh", chromium, "--headless", "--no-sandbox",
-             "--disable-background-networking", "--remote-debugging-pipe", f"--user-data-dir={profile}"],
-            stdin=subprocess.PIPE, stdout=subprocess.PIPE, stderr=subprocess.DEVNULL)
-        self.unread, self.session = b"", {}
-
-    def next_message(self):
-        while b"\0" not in self.unread:
-            self.unread += self.process.stdout.read1() or sys.exit("Chromium has stopped.")
-        message, _, self.unread = self.unread.partition(b"\0")
-        return json.loads(message)
-
-    def call(self, method, **params):
-        self.process.stdin.write(json.dumps({"id": 1, "method": method, "params": params} | self.session).encode() + b"\0")
-        self.process.stdin.flush()
-        while "id" not in (message := self.next_message()):
-            pass
-        return message["result"] if "result" in message else sys.exit(f"{method} failed: {message}")
-
-    def open_racks(self, address, register):
-        self.session = {}
-        target = self.call("Target.createTarget", url="about:blank", **self.call("Target.createBrowserContext"))
-        self.session = self.call("Target.attachToTarget", flatten=True, **target)
-        self.call("Page.navigate", url=address)
-        self.call("Runtime.evaluate", expression=f"({RESTORE})({json.dumps(json.dumps(register))})", awaitPromise=True)
-
-    def print(self, width, height):
-        return base64.b64decode(self.call("Page.printToPDF", paperWidth=width, paperHeight=height)["data"])
 
 
 def columns_in(pdf, width):
@@ -143,31 +98,16 @@ def faults_in(columns, dances_of, kind_count):
         yield f"the pieces that were printed came to {dict(counts)}"
 
 
-class Handler(http.server.SimpleHTTPRequestHandler):
-    def log_message(self, *args):
-        pass
-
-
 def main():
-    chromium = os.environ.get("CHROME_PATH") or shutil.which("chromium")
-    if not chromium:
-        with open(os.environ["SKIP_FILE"], "w") as reason:
-            return reason.write("Chromium wasn't found.")
-
-    server = http.server.ThreadingHTTPServer(("127.0.0.1", 0), functools.partial(Handler, directory=os.environ["SITE"]))
-    threading.Thread(target=server.serve_forever, daemon=True).start()
-    with tempfile.TemporaryDirectory(ignore_cleanup_errors=True) as profile:
-        browser = Browser(chromium, profile)
-        try:
-            for dances_of, kind_count in COMPANIES:
-                browser.open_racks(f"http://127.0.0.1:{server.server_port}/", company(dances_of, kind_count))
-                for paper, (width, height) in PAPERS.items():
-                    columns = list(columns_in(browser.print(width, height), width))
-                    for fault in faults_in(columns, dances_of, kind_count):
-                        sys.exit(f"On {paper}, for {dances_of} in {kind_count} pieces, {fault}.")
-                    print(f"{paper}: {len(dances_of)} cards of {kind_count} pieces a dance, in {len(columns)} columns")
-        finally:
-            browser.process.communicate()  # Chromium ends once its commands do.
+    for dances_of, kind_count in COMPANIES:
+        with browser.open_page() as page:
+            page.restore(company(dances_of, kind_count), then="[aria-label='Dance 0']")
+            page.open_tab("Rack lists", then=".rack")
+            for paper, (width, height) in PAPERS.items():
+                columns = list(columns_in(page.print(width, height), width))
+                for fault in faults_in(columns, dances_of, kind_count):
+                    sys.exit(f"On {paper}, for {dances_of} in {kind_count} pieces, {fault}.")
+                print(f"{paper}: {len(dances_of)} cards of {kind_count} pieces a dance, in {len(columns)} columns")
 
 
 if __name__ == "__main__":
