@@ -94,10 +94,15 @@ def find_chromium():
 
 
 @contextlib.contextmanager
-def serve_site():
+def serve_site(has_worker):
     class Handler(http.server.SimpleHTTPRequestHandler):
         def __init__(self, *args):
             super().__init__(*args, directory=os.environ["SITE"])
+
+        def do_GET(self):
+            if self.headers["Sec-Fetch-Dest"] == "worker" and not has_worker:
+                return self.send_error(503)
+            super().do_GET()
 
         def log_message(self, *args):
             pass
@@ -111,10 +116,10 @@ def serve_site():
 
 
 @contextlib.contextmanager
-def open_page():
-    """A first visit, in a browser of its own."""
+def open_page(has_worker=True):
+    """A first visit, in a browser of its own. Without a worker, all but the worker's script is served."""
     chromium = find_chromium()
-    with serve_site() as address, tempfile.TemporaryDirectory(ignore_cleanup_errors=True) as profile:
+    with serve_site(has_worker) as address, tempfile.TemporaryDirectory(ignore_cleanup_errors=True) as profile:
         # Chromium reads commands from file 3, and answers on file 4.
         process = subprocess.Popen(
             ["sh", "-c", 'exec "$@" 3<&0 4>&1 >&2', "sh", chromium, "--headless", "--no-sandbox",
