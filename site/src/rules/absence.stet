@@ -1,7 +1,8 @@
 // What the keeper chooses for a dancer who's out, and the casts and pins that follow from it.
 import ./needs { Need }
+import ./pins { Pin, only_adds_pins, pin_of }
 import ./plan { are_at_odds }
-import ./promises { suits }
+import ./racks { Outfit }
 import ./register { Register }
 import ./report { Report }
 import ./show { Dance, DanceId, Show, Slot }
@@ -73,12 +74,6 @@ pub spec fn has_chosen_casts(before: Report, absence: Absence, after: Show) -> B
     }
 }
 
-// Whether every pin stays, and each new one is of a piece that the page may choose for its place.
-pub spec fn only_adds_pins(register: Register, before: Show, after: Show) -> Bool {
-  (every slot, id in before.pins { after.pins.get(slot) == id })
-    and every slot, id in after.pins { before.pins.has(slot) or suits(register, slot, id) }
-}
-
 // The show with its new casts, and a pin on each piece that's worn by someone who stays.
 pub fn recast(before: Report, absence: Absence) -> Show {
   claim has_chosen_casts(before, absence, result)
@@ -133,23 +128,9 @@ pub fn is_taken_over(before: Show, need: Need) -> Bool {
   not before.dances[need.position].cast.has(need.slot.dancer)
 }
 
-pub data Pin { slot: Slot, position: Size, piece: PieceId }
-
-fn pin_of(need: Need) -> Pin? {
-  Pin { slot: need.slot, position: need.position, piece: try need.pin }
-}
-
-// These can't be worn until the keeper settles them, and nobody is covered for until then.
-pub fn held_back(report: Report) -> List<Pin> {
-  claim result.is_empty()
-    == every at, need in report.plan.needs { need.pin is none or report.plan.given[at] is not none }
-
-  var pins = List<Pin>()
-  for at, need in report.plan.needs {
-    if report.plan.given[at] is none and pin_of(need) is some(pin) { pins.push(pin) }
-  }
-
-  pins
+// The substitutes' outfits, in the dances that they take over.
+pub fn outfits_taken_over(before: Show, after: Report) -> List<Outfit> {
+  after.outfits.filter(it => not before.dances[it.position].cast.has(it.dancer))
 }
 
 // A substitute's pin from an earlier time, and the kept piece or other such pin that's in its way.

@@ -1,7 +1,8 @@
 // Drawn companies in which a dancer is out, with a drawn choice for each dance.
 import random
-import ./absence { Absence, Choice, clash_in, held_back }
+import ./absence { Absence, Choice, clash_in }
 import ./company { Company }
+import ./pins { held_back }
 import ./report { Report, report_on }
 import ./show { Slot }
 import ./worlds { crowded_world, fitted_world, small_worlds }

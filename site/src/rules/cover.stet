@@ -1,54 +1,80 @@
 // A show as it would be once a dancer is covered for, beside the show as it is.
-import ./absence { Absence, clash_among, has_chosen_casts, held_back, only_adds_pins, recast }
+import ./absence { Absence, clash_among, has_chosen_casts, is_taken_over, recast }
 import ./dressing
-import ./needs { needs_of }
-import ./pinning { changes_one_show, pinned_down }
+import ./needs { Need, needs_of }
+import ./pins { held_back, only_adds_pins }
 import ./plan { Plan }
-import ./register { Register }
 import ./report { Report }
+import ./revision { Revision, changes_one_show, revise }
 import ./show { ShowId }
+import ./wardrobe { DancerId, Kind, PieceId }
 
-// `after` is the very report that the page will show, so a preview can't differ from what follows.
-pub type Cover {
-  pub readonly absence: Absence,
-  pub readonly before: Report,
-  pub readonly after: Report,
-}
-  claim has_chosen_casts(@before, @absence, @after.show)
-  claim only_adds_pins(@before.register, @before.show, @after.show)
+pub type Cover { pub readonly absence: Absence, pub readonly revision: Revision }
+  claim has_chosen_casts(@revision.before, @absence, @revision.after.show)
+  claim only_adds_pins(@revision.before.register, @revision.before.show, @revision.after.show)
   // Everyone keeps every piece in every dance that they stay in.
-  claim every at, need in @before.plan.needs {
-    every later, same in @after.plan.needs {
-      if same.slot == need.slot and @before.plan.given[at] is some(id) {
-        @after.plan.given[later] == id
+  claim every at, need in @revision.before.plan.needs {
+    every later, same in @revision.after.plan.needs {
+      if same.slot == need.slot and @revision.before.plan.given[at] is some(id) {
+        @revision.after.plan.given[later] == id
       }
     }
-  }
-  // All that's worn is pinned, and no pin is held back.
-  claim every at, need in @after.plan.needs {
-    @after.plan.given[at] == @after.show.pins.get(need.slot)
   }
 
 // This is none while a pin is held back, or if the choices would make one clash.
 pub fn cover_for(before: Report, show_id: ShowId, absence: Absence) -> Cover? {
   require before.register.shows.get(show_id) == before.show
   claim if result is some(cover) {
-    identical(cover.before, before) and identical(cover.absence, absence)
+    identical(cover.revision.before, before) and identical(cover.absence, absence)
   }
 
   claim if not held_back(before).is_empty() { result is none }
 
   // No dancer, costume, piece or other show changes.
-  claim if result is some(cover) { changes_one_show(before.register, show_id, cover.after) }
+  claim if result is some(cover) {
+    changes_one_show(before.register, show_id, cover.revision.after)
+  }
 
   show = recast(before, absence)
   wanted = needs_of(before.register, show)
   if not held_back(before).is_empty() or clash_among(before, wanted) is not none { return none }
 
-  proposal = dressing.propose(before, absence.dancer, wanted)
-  after = pinned_down(before.register, show_id, show, wanted, proposal)
-  if not keeps_pieces(before.plan, after.plan) { panic("a piece that's pinned stays where it is") }
-  Cover { absence, before, after }
+  revision =
+    revise(before, show_id, show, wanted, dress_substitutes(before, absence.dancer, wanted))
+  if not keeps_pieces(before.plan, revision.after.plan) {
+    panic("a piece that's pinned stays where it is")
+  }
+
+  Cover { absence, revision }
+}
+
+// A proposal for `wanted`, the needs of the recast show, in which all that's kept is pinned.
+pub fn dress_substitutes(before: Report, absent: DancerId, wanted: [Need]) -> List<PieceId?> {
+  left = pieces_left_by(before, absent)
+  var inherited = Map<Size, PieceId>()
+  for at, need in wanted {
+    if is_taken_over(before.show, need) and left.get((need.position, need.slot.kind)) is some(id) {
+      inherited[at] = id
+    }
+  }
+
+  dressing.around_pins(
+    before.register,
+    wanted,
+    need => is_taken_over(before.show, need),
+    inherited: inherited,
+  )
+}
+
+fn pieces_left_by(before: Report, absent: DancerId) -> Map<(Size, Kind), PieceId> {
+  var left = Map<(Size, Kind), PieceId>()
+  for at, need in before.plan.needs {
+    if need.slot.dancer == absent and before.plan.given[at] is some(id) {
+      left[(need.position, need.slot.kind)] = id
+    }
+  }
+
+  left
 }
 
 fn keeps_pieces(before: Plan, after: Plan) -> Bool {
@@ -65,16 +91,5 @@ fn keeps_pieces(before: Plan, after: Plan) -> Bool {
     }
   }
 
-  true
-}
-
-// Makes the change, and returns whether it did.
-pub fn Cover.confirm(self, edit register: Register) -> Bool {
-  // A preview is only true of the register that it was worked out for.
-  claim result == (old register).is_same_as(@before.register)
-  claim identical(register, if result { @after.register } else { old register })
-
-  if not register.is_same_as(@before.register) { return false }
-  register = @after.register
   true
 }

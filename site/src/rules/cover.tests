@@ -9,7 +9,7 @@ pub fn cover_in(case: Case) -> Cover {
 
 pub fn confirmed(case: Case) -> Company {
   var company = case.company
-  if not cover_in(case).confirm(edit company.register) { panic("it wasn't confirmed") }
+  if not cover_in(case).revision.confirm(edit company.register) { panic("it wasn't confirmed") }
   company
 }
 
@@ -80,5 +80,5 @@ test "nothing is confirmed in a register that has changed" {
 
   company.piece("F-1", 64, 72)
   changed = copy company.register
-  expect not cover.confirm(edit company.register) and company.register == changed
+  expect not cover.revision.confirm(edit company.register) and company.register == changed
 }

@@ -1,12 +1,10 @@
-// Dresses substitutes around what's kept. Like the search, it only proposes, and a Plan decides.
-// Unlike it, this never moves anyone else, so it can weigh the few open places all together, and is
-// quick enough to run for everyone who could step in.
-import ./absence { is_taken_over }
+// Dresses the places that a cover or a swap leaves open. Like the search, it only proposes, and a
+// Plan decides. Unlike it, this never moves anyone else, so it can weigh the few open places all
+// together, and is quick enough to run for everyone who could step in.
 import ./draft { distance_from_middle }
 import ./needs { Need, can_share, must_match, time_between }
 import ./plan { are_at_odds }
 import ./register { Register }
-import ./report { Report }
 import ./wardrobe { CostumeId, DancerId, Kind, PieceId }
 
 // Each aim outweighs any likely amount of those below it.
@@ -30,29 +28,11 @@ type Fitting {
   by_dance: Map<Size, List<Size>>,
   by_dancer: Map<DancerId, List<Size>>,
   stock: Map<(CostumeId, Kind), List<PieceId>>,
-  // What the absent dancer had, for the places that a substitute takes over.
   inherited: Map<Size, PieceId>,
 }
 
-// `wanted` are the needs of the recast show, in which all that's kept is pinned.
-pub fn propose(before: Report, absent: DancerId, wanted: [Need]) -> List<PieceId?> {
-  left = pieces_left_by(before, absent)
-  var inherited = Map<Size, PieceId>()
-  for at, need in wanted {
-    if is_taken_over(before.show, need) and left.get((need.position, need.slot.kind)) is some(id) {
-      inherited[at] = id
-    }
-  }
-
-  around_pins(
-    before.register,
-    wanted,
-    need => is_taken_over(before.show, need),
-    inherited: inherited,
-  )
-}
-
 // Dresses the places that have no pin. Those that go first have their choice of the free pieces.
+// `inherited` has the piece that a place should get if it can, such as an absent dancer's.
 pub fn around_pins(
   register: Register,
   wanted: [Need],
@@ -75,17 +55,6 @@ pub fn around_pins(
   fitting.dress(open.filter(at => goes_first(wanted[at])))
   fitting.dress(open.filter(at => not goes_first(wanted[at])))
   fitting.worn
-}
-
-fn pieces_left_by(before: Report, absent: DancerId) -> Map<(Size, Kind), PieceId> {
-  var left = Map<(Size, Kind), PieceId>()
-  for at, need in before.plan.needs {
-    if need.slot.dancer == absent and before.plan.given[at] is some(id) {
-      left[(need.position, need.slot.kind)] = id
-    }
-  }
-
-  left
 }
 
 fn stock_in(register: Register) -> Map<(CostumeId, Kind), List<PieceId>> {

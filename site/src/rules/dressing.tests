@@ -2,6 +2,7 @@
 import ./absence { Absence, recast }
 import ./absences { Case, allowed_cases }
 import ./company { Company }
+import ./cover { dress_substitutes }
 import ./model { Wearing, can_join, hurried_changes, pieces_for, slots_in, wearings }
 import ./report { report_on }
 
@@ -12,7 +13,7 @@ fn dressed(case: Case) -> (Company, List<Wearing>) {
   wanted = needs.needs_of(company.register, company.show())
 
   var all = List<Wearing>()
-  for at, piece in propose(case.before, case.absence.dancer, wanted) {
+  for at, piece in dress_substitutes(case.before, case.absence.dancer, wanted) {
     if piece is some(id) {
       all.push(Wearing { position: wanted[at].position, slot: wanted[at].slot, piece: id })
     }

@@ -1,11 +1,11 @@
 // What a cover or a swap would change. Each Size here is a place in the plan afterwards.
 import ./cards { Card, cards_in }
-import ./cover { Cover }
 import ./handovers { Handover }
 import ./plan { Plan }
-import ./racks { Outfit, QuickChange, quick_changes, wears_first }
+import ./racks { QuickChange, quick_changes, wears_first }
 import ./register { Register }
 import ./report { Report }
+import ./revision { Revision }
 import ./rushes { Cue, Rush }
 import ./show { Slot }
 import ./wardrobe { DancerId, PieceId }
@@ -23,7 +23,9 @@ pub data Rehanging {
   to_take_down: List<Card>,
 }
 
-pub type Effects {
+pub type Preview {
+  pub readonly revision: Revision,
+  // The gaps that open, and those that are filled.
   pub readonly opened: List<Size>,
   pub readonly filled: List<Size>,
   // These have only what's added.
@@ -34,36 +36,20 @@ pub type Effects {
   pub readonly rehanging: Rehanging,
 }
 
-pub type Preview {
-  pub readonly cover: Cover,
-  // The substitutes' outfits, in the dances that they take over.
-  pub readonly outfits: List<Outfit>,
-  pub readonly effects: Effects,
-}
+pub fn preview_of(revision: Revision) -> Preview {
+  claim identical(result.revision, revision)
+  claim (result.opened, result.filled) == changed_gaps(revision.before.plan, revision.after.plan)
+  claim result.rehanging == rehanging_for(revision.before, revision.after)
 
-pub fn preview_of(cover: Cover) -> Preview {
-  claim identical(result.cover, cover)
-  claim result.effects == effects_of(cover.before, cover.after)
-
-  (before, after) = (cover.before, cover.after)
-  Preview {
-    cover,
-    outfits: after.outfits.filter(it => not before.show.dances[it.position].cast.has(it.dancer)),
-    effects: effects_of(before, after),
-  }
-}
-
-pub fn effects_of(before: Report, after: Report) -> Effects {
-  claim (result.opened, result.filled) == changed_gaps(before.plan, after.plan)
-  claim result.rehanging == rehanging_for(before, after)
-
+  (before, after) = (revision.before, revision.after)
   old_changes = quick_changes(before.plan.needs, before.plan.given)
   old_doubts = before.doubtful_pins().map(at => before.plan.needs[at].slot)
   old_misses = Set.of(before.too_quick.map(it => miss_in(before, it)))
   old_lacks = Set.of(before.rushes.flat_map(rush => rush.late.map(it => lack_in(before, it))))
   (opened, filled) = changed_gaps(before.plan, after.plan)
 
-  Effects {
+  Preview {
+    revision,
     opened,
     filled,
     quick_changes: quick_changes(after.plan.needs, after.plan.given)

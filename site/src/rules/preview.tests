@@ -1,7 +1,10 @@
 // Compares a preview with the page's own reports, before and after it's confirmed.
+import ./absence { outfits_taken_over }
 import ./absences { Case, allowed_cases }
 import ./cover { confirmed, cover_in }
 import ./report { report_on }
+
+fn preview_in(case: Case) -> Preview { preview_of(cover_in(case).revision) }
 
 fn report_after(case: Case) -> Report {
   company = confirmed(case)
@@ -19,13 +22,13 @@ test "a piece is moved just when it would hang somewhere else" (seed: u32) {
       Move { piece, from: hanger_of(case.before, piece), to: hanger_of(after, piece) }
     })
 
-    expect preview_of(cover_in(case)).effects.rehanging.moves == all.filter(it => it.from != it.to)
+    expect preview_in(case).rehanging.moves == all.filter(it => it.from != it.to)
   }
 }
 
 test "the cards that stay up and those that are printed are all the cards afterwards" (seed: u32) {
   for case in allowed_cases(seed) {
-    Rehanging { to_print, to_take_down, .. } = preview_of(cover_in(case)).effects.rehanging
+    Rehanging { to_print, to_take_down, .. } = preview_in(case).rehanging
     hung = cards_in(case.before)
     left_up = hung.filter(card => not (to_print + to_take_down).any(it => it.dancer == card.dancer))
     expect (left_up + to_print).sorted_by(it => Int(it.dancer)) == cards_in(report_after(case))
@@ -46,23 +49,24 @@ fn marked_changes(report: Report) -> Set<QuickChange> {
 test "the quick changes are those that rack lists would gain" (seed: u32) {
   for case in allowed_cases(seed) {
     (before, after) = (marked_changes(case.before), marked_changes(report_after(case)))
-    expect Set.of(preview_of(cover_in(case)).effects.quick_changes)
+    expect Set.of(preview_in(case).quick_changes)
       == Set.of(after.map(it => it).filter(it => not before.has(it)))
   }
 }
 
 test "only a substitute gains a gap or a doubtful pin, and the gaps add up" (seed: u32) {
   for case in allowed_cases(seed) {
-    (preview, after) = (preview_of(cover_in(case)), report_after(case))
-    taken_over = preview.outfits.flat_map(it => it.needs)
-    expect preview.effects.opened == taken_over.filter(at => after.plan.given[at] is none)
-    expect preview.effects.doubtful_pins == after.doubtful_pins().filter(at => taken_over.has(at))
+    (preview, after) = (preview_in(case), report_after(case))
+    taken_over =
+      outfits_taken_over(case.before.show, preview.revision.after).flat_map(it => it.needs)
+    expect preview.opened == taken_over.filter(at => after.plan.given[at] is none)
+    expect preview.doubtful_pins == after.doubtful_pins().filter(at => taken_over.has(at))
 
     staying = case.before.gaps.count(gap => {
       after.plan.needs.any(it => it.slot == case.before.plan.needs[gap.at].slot)
     })
 
-    expect after.gaps.size == staying + preview.effects.opened.size - preview.effects.filled.size
+    expect after.gaps.size == staying + preview.opened.size - preview.filled.size
   }
 }
 
@@ -70,7 +74,7 @@ test "only a substitute gains a gap or a doubtful pin, and the gaps add up" (see
 test "drawn covers often fill a gap, add a notice or bring back a doubtful pin" {
   set_time_limit(120s)
   cases = List.filled_by(150, seed => allowed_cases(u32(seed))).flatten()
-  previews = cases.map(case => preview_of(cover_in(case)).effects)
+  previews = cases.map(case => preview_in(case))
   expect previews.count(it => not it.opened.is_empty()) >= 20
   expect previews.count(it => not it.filled.is_empty()) >= 20
   expect previews.count(it => not it.quick_changes.is_empty()) >= 20

@@ -43,12 +43,12 @@ fn after_each_save(company: Company, seen: Report, now: Register) -> List<Regist
   cast = seen.show.dances[0].cast
   [one, other, ..] = cast.keys() else return all
   if cover_for(seen, company.show_id, Absence { dancer: one }) is some(cover) {
-    _ = cover.confirm(edit all[2])
+    _ = cover.revision.confirm(edit all[2])
   }
 
   trade = Trade { one, other, costume: cast[one] }
   swap = swap_for(seen, company.show_id, trade) catch _ { return all }
-  _ = swap.confirm(edit all[3])
+  _ = swap.revision.confirm(edit all[3])
   all
 }
 

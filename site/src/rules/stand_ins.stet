@@ -1,6 +1,6 @@
 // Who could step into a dance, and what each would cost, given the keeper's other choices.
 import ./absence { Absence, Clash, clash_among, is_taken_over, recast }
-import ./dressing
+import ./cover { dress_substitutes }
 import ./needs { needs_of }
 import ./racks { QuickChange, quick_changes }
 import ./report { Report }
@@ -45,7 +45,7 @@ fn try_out(before: Report, absence: Absence, dancer: DancerId, known: Set<QuickC
   wanted = needs_of(before.register, recast(before, absence))
   if clash_among(before, wanted) is some(clash) { return StandIn { dancer, clash } }
 
-  given = dressing.propose(before, absence.dancer, wanted)
+  given = dress_substitutes(before, absence.dancer, wanted)
   var gaps = List<Slot>()
   for at, need in wanted {
     if given[at] is none and is_taken_over(before.show, need) { gaps.push(need.slot) }

@@ -12,9 +12,9 @@ test "what's said of each stand-in is what the preview has once they're chosen" 
       covered = cover_for(case.before, case.company.show_id, absence)
       expect (covered is none) == (it.clash is not none)
 
-      shown = preview_of(covered else continue)
-      expect it.gaps == shown.effects.opened.map(at => shown.cover.after.plan.needs[at].slot)
-      expect it.quick_changes == shown.effects.quick_changes
+      shown = preview_of(covered?.revision else continue)
+      expect it.gaps == shown.opened.map(at => shown.revision.after.plan.needs[at].slot)
+      expect it.quick_changes == shown.quick_changes
     }
   }
 }

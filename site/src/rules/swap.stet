@@ -1,11 +1,10 @@
 // A show as it would be once two dancers have swapped outfits, beside the show as it is.
 import ./dressing
 import ./needs { Need, needs_of }
-import ./pinning { changes_one_show, pinned_down }
 import ./plan { Plan }
 import ./promises { suits }
-import ./register { Register }
 import ./report { Report }
+import ./revision { Revision, changes_one_show, revise }
 import ./show { Show, ShowId, Slot }
 import ./trade {
   Trade, has_distinct_dances, has_distinct_slots, is_in_use, refusal_for, traded, uses_cast_slots,
@@ -18,7 +17,7 @@ spec fn wears(plan: Plan, slot: Slot, id: PieceId) -> Bool {
     and every at, need in plan.needs { need.slot != slot or plan.given[at] == id }
 }
 
-// Who's to wear the piece that's given for a need, by the owner's words.
+// Who's to wear the piece that's given for a need, worked out from the casts alone.
 spec fn next_wearer(show: Show, trade: Trade, need: Need) -> DancerId {
   require need.position < show.dances.size
 
@@ -34,36 +33,38 @@ spec fn next_wearer(show: Show, trade: Trade, need: Need) -> DancerId {
   }
 }
 
-// `after` is the very report that the page will show, so a preview can't differ from what follows.
-pub type Swap { pub readonly trade: Trade, pub readonly before: Report, pub readonly after: Report }
-  claim identical(@after.show, Show { ..@before.show, pins: @after.show.pins })
+pub type Swap { pub readonly trade: Trade, pub readonly revision: Revision }
+  claim identical(@revision.after.show, Show {
+    ..@revision.before.show,
+    pins: @revision.after.show.pins,
+  })
   // The swap is whole. Each gets all that the other had, and every other piece stays where it is.
-  claim every at, need in @before.plan.needs {
-    if @before.plan.given[at] is some(id) {
-      wears(@after.plan, Slot { ..need.slot, dancer: next_wearer(@before.show, @trade, need) }, id)
+  claim every at, need in @revision.before.plan.needs {
+    if @revision.before.plan.given[at] is some(id) {
+      wears(
+        @revision.after.plan,
+        Slot { ..need.slot, dancer: next_wearer(@revision.before.show, @trade, need) },
+        id,
+      )
     }
   }
   // No third dancer has a piece changed or taken away.
-  claim every at, need in @before.plan.needs {
+  claim every at, need in @revision.before.plan.needs {
     if need.slot.dancer != @trade.one
         and need.slot.dancer != @trade.other
-        and @before.plan.given[at] is some(id) {
-      wears(@after.plan, need.slot, id)
+        and @revision.before.plan.given[at] is some(id) {
+      wears(@revision.after.plan, need.slot, id)
     }
   }
   // Nobody is handed a piece that doesn't fit, is in repair or isn't of the costume.
-  claim every at, need in @after.plan.needs {
-    if @after.plan.given[at] is some(id) {
-      suits(@before.register, need.slot, id) or wears(@before.plan, need.slot, id)
+  claim every at, need in @revision.after.plan.needs {
+    if @revision.after.plan.given[at] is some(id) {
+      suits(@revision.before.register, need.slot, id) or wears(@revision.before.plan, need.slot, id)
     }
   }
-  // All that's worn is pinned, and no pin is held back.
-  claim every at, need in @after.plan.needs {
-    @after.plan.given[at] == @after.show.pins.get(need.slot)
-  }
   // A pin that isn't in use, such as that of someone who's out, stays.
-  claim every slot, id in @before.show.pins {
-    is_in_use(@before.plan.needs, slot) or @after.show.pins.get(slot) == id
+  claim every slot, id in @revision.before.show.pins {
+    is_in_use(@revision.before.plan.needs, slot) or @revision.after.show.pins.get(slot) == id
   }
 
 // This fails with the Refusal, if there is one.
@@ -71,17 +72,22 @@ pub fn swap_for(before: Report, show_id: ShowId, trade: Trade) -> Swap {
   require before.register.shows.get(show_id) == before.show
   require has_distinct_dances(before.show)
   claim fails == (refusal_for(before, trade) is not none)
-  claim if succeeds { identical(result.before, before) and result.trade == trade }
+  claim if succeeds {
+    identical(result.revision.before, before) and result.trade == trade
+  }
 
   // No dancer, costume, piece or other show changes.
-  claim if succeeds { changes_one_show(before.register, show_id, result.after) }
+  claim if succeeds {
+    changes_one_show(before.register, show_id, result.revision.after)
+  }
 
   if refusal_for(before, trade) is some(refusal) { fail refusal }
 
   (register, show) = (before.register, traded(before, trade))
   wanted = needs_of(register, show)
   proposal = dressing.around_pins(register, wanted, it => trade.takes_in(register, show, it.slot))
-  after = pinned_down(register, show_id, show, wanted, proposal)
+  revision = revise(before, show_id, show, wanted, proposal)
+  spec after = revision.after
   prove every need in before.plan.needs {
     trade.counterpart(register, before.show, need.slot)
       == Slot { ..need.slot, dancer: next_wearer(before.show, trade, need) }
@@ -131,16 +137,5 @@ pub fn swap_for(before: Report, show_id: ShowId, trade: Trade) -> Swap {
     }
   }
 
-  Swap { trade, before, after }
-}
-
-// Makes the change, and returns whether it did.
-pub fn Swap.confirm(self, edit register: Register) -> Bool {
-  // All of it is saved or none is, and only over the register that it was worked out for.
-  claim result == (old register).is_same_as(@before.register)
-  claim identical(register, if result { @after.register } else { old register })
-
-  if not register.is_same_as(@before.register) { return false }
-  register = @after.register
-  true
+  Swap { trade, revision }
 }

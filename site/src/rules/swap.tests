@@ -41,7 +41,7 @@ fn cases(seed: u32) -> List<Case> {
 fn Case.confirmed(self) -> Company? {
   swap = swap_for(@before, @company.show_id, @trade) catch _ { return none }
   var company = @company
-  if not swap.confirm(edit company.register) { panic("it wasn't confirmed") }
+  if not swap.revision.confirm(edit company.register) { panic("it wasn't confirmed") }
   company
 }
 
@@ -184,5 +184,5 @@ test "nothing is confirmed in a register that has changed" {
 
   company.piece("F-1", 64, 72)
   changed = copy company.register
-  expect not swap.confirm(edit company.register) and company.register == changed
+  expect not swap.revision.confirm(edit company.register) and company.register == changed
 }

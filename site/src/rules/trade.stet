@@ -1,9 +1,9 @@
 // Two dancers' trade of outfits: where it applies, the pins that follow, and what would stop it.
-import ./absence { Pin, held_back }
 import ./gaps { Obstacle }
 import ./handovers { Handover }
 import ./keeping
 import ./needs { Need, covers_dance, is_faithful, needs_of, time_between }
+import ./pins { Pin, held_back }
 import ./plan { are_at_odds }
 import ./planner
 import ./promises { clash, suits }

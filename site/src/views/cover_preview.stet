@@ -1,53 +1,54 @@
 // All that a cover or a swap would change, to be read before confirming. This draws from the
 // preview alone, so it stays as it was seen if the register changes.
 import locale
+import ../rules/absence { Absence, outfits_taken_over }
 import ../rules/cards { Card }
-import ../rules/cover { Cover }
-import ../rules/preview as previews { Effects, Preview }
+import ../rules/preview as previews { Preview }
 import ../rules/racks { Outfit }
 import ../rules/report { Report }
+import ../rules/revision { Revision }
 import ../rules/show { Dance }
 import ./cover_words
 import ./words
 
-pub view CoverPreview(preview: Preview) {
-  Cover { absence, before, after } = preview.cover
+pub view CoverPreview(absence: Absence, preview: Preview) {
+  before = preview.revision.before
   dances = before.show.dances.filter(it => it.cast.has(absence.dancer))
 
   <PreviewParts
     title="{before.register.dancers[absence.dancer].name}'s dances"
-    dances={dances.map(dance => dance_text(preview, dance))}
-    after={after}
-    effects={preview.effects}
+    dances={dances.map(dance => dance_text(absence, preview.revision, dance))}
+    preview={preview}
   />
 }
 
 // A line for each dance that's changed, under `title`, and then what follows from them.
-pub view PreviewParts(title: Str, dances: [Text], after: Report, effects: Effects) {
-  opened = effects.opened.map(at => after.plan.needs[at].slot)
+pub view PreviewParts(title: Str, dances: [Text], preview: Preview) {
+  after = preview.revision.after
+  opened = preview.opened.map(at => after.plan.needs[at].slot)
 
   <div class="stack preview" tabindex="-1" autofocus>
     <Part title={title} lines={dances}/>
     <Part
       title="Gaps"
       lines={
-        cover_words.gap_texts(after, opened) + effects.filled.map(at => filled_text(after, at))
+        cover_words.gap_texts(after, opened) + preview.filled.map(at => filled_text(after, at))
       }
       empty="No gap would open or be filled."
     />
     <Part
       title="Quick changes"
-      lines={effects.quick_changes.map(it => cover_words.quick_change_text(after, it))}
+      lines={preview.quick_changes.map(it => cover_words.quick_change_text(after, it))}
     />
-    <Part title="Pinned, but check" lines={effects.doubtful_pins.map(at => doubt_text(after, at))}/>
-    <Part title="Handovers" lines={notices_in(after, effects)}/>
+    <Part title="Pinned, but check" lines={preview.doubtful_pins.map(at => doubt_text(after, at))}/>
+    <Part title="Handovers" lines={notices_in(preview)}/>
     <Part
       title="Pieces to move"
-      lines={effects.rehanging.moves.map(it => cover_words.move_text(after.register, it))}
+      lines={preview.rehanging.moves.map(it => cover_words.move_text(after.register, it))}
       empty="Every piece starts where it does now."
     />
-    <Part title="Cards to print again" lines={names_on(effects.rehanging.to_print)} empty="None."/>
-    <Part title="Cards to take down" lines={names_on(effects.rehanging.to_take_down)}/>
+    <Part title="Cards to print again" lines={names_on(preview.rehanging.to_print)} empty="None."/>
+    <Part title="Cards to take down" lines={names_on(preview.rehanging.to_take_down)}/>
   </div>
 }
 
@@ -63,10 +64,11 @@ view Part(title: Str, lines: [Text], empty: Str = "") {
   </div>
 }
 
-fn dance_text(preview: Preview, dance: Dance) -> Text {
-  Cover { absence, before, after } = preview.cover
+fn dance_text(absence: Absence, revision: Revision, dance: Dance) -> Text {
+  Revision { before, after } = revision
   taker = "{dance.title}: {cover_words.choice_text(before, absence, dance)}"
-  outfit = preview.outfits.first_where(it => after.show.dances[it.position].id == dance.id)
+  outfit = outfits_taken_over(before.show, after)
+      .first_where(it => after.show.dances[it.position].id == dance.id)
     else return taker
   "{taker}, with {pieces_text(after, outfit)}"
 }
@@ -90,9 +92,10 @@ fn doubt_text(report: Report, at: Size) -> Text {
   "{name} would wear {tag_at(report, at)} in {report.dance_at(at)}. {reasons}"
 }
 
-fn notices_in(after: Report, effects: Effects) -> List<Text> {
-  notices = effects.too_quick.map(it => words.too_quick_notice(after, it))
-    + effects.rushes.map(it => words.rush_notice(after, it))
+fn notices_in(preview: Preview) -> List<Text> {
+  after = preview.revision.after
+  notices = preview.too_quick.map(it => words.too_quick_notice(after, it))
+    + preview.rushes.map(it => words.rush_notice(after, it))
   notices.map(it => "{it.headline} {it.detail}")
 }
 

@@ -1,6 +1,7 @@
 // Puts a cover into words. These take their report, since a preview's isn't the open show's.
 import ../clock
-import ../rules/absence { Absence, Clash, Pin }
+import ../rules/absence { Absence, Clash }
+import ../rules/pins { Pin }
 import ../rules/preview { Move }
 import ../rules/racks { QuickChange }
 import ../rules/register { Register }

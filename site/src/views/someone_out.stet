@@ -4,8 +4,9 @@ import router
 import worker
 import widgets/dialog
 import widgets/toasts
-import ../rules/absence as absences { Absence, Pin, clash_in, held_back }
+import ../rules/absence as absences { Absence, clash_in }
 import ../rules/cover
+import ../rules/pins { Pin, held_back }
 import ../rules/preview as previews { Preview, Rehanging }
 import ../rules/report { Report }
 import ../rules/show { DanceId, ShowId }
@@ -15,14 +16,18 @@ import ./cover_preview { CoverPreview }
 import ./cover_words
 import ./stand_in_list { OldPins, StandIns }
 
+// A preview, with the choices that it was worked out for.
+data Previewed { absence: Absence, preview: Preview }
+
 // This is none if the choices are refused.
-fn preview_for(report: Report, show_id: ShowId, absence: Absence) -> Preview? {
-  previews.preview_of(try cover.cover_for(report, show_id, absence))
+fn preview_for(report: Report, show_id: ShowId, absence: Absence) -> Previewed? {
+  found = try cover.cover_for(report, show_id, absence)
+  Previewed { absence, preview: previews.preview_of(found.revision) }
 }
 
 pub view SomeoneOut(show_id: ShowId, on.close, on.covered: Rehanging) {
   var entered: Absence? = none
-  var seen: Preview? = none
+  var seen: Previewed? = none
 
   // Another tab may take the dancer out of the show.
   live absence = if @entered is some(it) and is_cast(it.dancer) { some(it) } else { none }
@@ -43,14 +48,14 @@ pub view SomeoneOut(show_id: ShowId, on.close, on.covered: Rehanging) {
 
   // If the register turns out to have changed, the preview then says so.
   fn confirm() {
-    preview = copy (@seen else return)
-    if not store.change(register => preview.cover.confirm(edit register)) { return }
+    preview = copy (@seen else return).preview
+    if not store.change(register => preview.revision.confirm(edit register)) { return }
 
     toasts.show(
       "The casts are changed, and every piece is pinned. Undo takes it all back.",
       kind: :success,
     )
-    on.covered(preview.effects.rehanging)
+    on.covered(preview.rehanging)
   }
 
   <dialog.AlertDialog class="roomy" aria-label="Someone is out" on.close={on.close()}>
@@ -59,8 +64,8 @@ pub view SomeoneOut(show_id: ShowId, on.close, on.covered: Rehanging) {
       <p class="empty" role="status">"Working out the preview…"</p>
       <footer class="in-sight"><button on.click={on.close()}>"Cancel"</button></footer>
     } else if @seen is some(seen) {
-      is_stale = not seen.cover.before.register.is_same_as(store.register)
-      <CoverPreview preview={seen}/>
+      is_stale = not seen.preview.revision.before.register.is_same_as(store.register)
+      <CoverPreview absence={seen.absence} preview={seen.preview}/>
       <footer class="in-sight">
         if is_stale {
           <p class="alert warning" role="alert">

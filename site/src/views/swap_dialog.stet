@@ -2,21 +2,21 @@
 import worker
 import widgets/dialog
 import widgets/toasts
-import ../rules/preview { Effects, Rehanging, effects_of }
+import ../rules/preview { Preview, Rehanging, preview_of }
 import ../rules/report { Report }
 import ../rules/show { ShowId }
-import ../rules/swap as swaps { Swap }
+import ../rules/swap as swaps
 import ../rules/trade as trades { Refusal, Trade, Unsuitable }
 import ../store
 import ./cover_preview { PreviewParts, pieces_text }
 import ./cover_words
 import ./words
 
-type Answer = refused(Report, Refusal) | ready(Swap, Effects)
+type Answer = refused(Report, Refusal) | ready(Preview)
 
 fn answer_for(report: Report, show_id: ShowId, trade: Trade) -> Answer {
   swap = swaps.swap_for(report, show_id, trade) catch refusal { return :refused(report, refusal) }
-  :ready(swap, effects_of(swap.before, swap.after))
+  :ready(preview_of(swap.revision))
 }
 
 // This draws from its answer alone, so it stays as it was seen if the register changes.
@@ -35,14 +35,14 @@ pub view SwapDialog(trade: Trade, on.close, on.swapped: Rehanging) {
 
   // If the register turns out to have changed, the preview then says so.
   fn confirm() {
-    some(:ready(swap, effects)) = copy @seen else return
-    if not store.change(register => swap.confirm(edit register)) { return }
+    some(:ready(preview)) = copy @seen else return
+    if not store.change(register => preview.revision.confirm(edit register)) { return }
 
     toasts.show(
       "The outfits are swapped, and every piece is pinned. Undo takes it all back.",
       kind: :success,
     )
-    on.swapped(effects.rehanging)
+    on.swapped(preview.rehanging)
   }
 
   <dialog.AlertDialog class="roomy" aria-label={@title} on.close={on.close()}>
@@ -59,15 +59,14 @@ pub view SwapDialog(trade: Trade, on.close, on.swapped: Rehanging) {
         </div>
         <footer><button autofocus on.click={on.close()}>"Close"</button></footer>
       }
-      some(:ready(swap, effects)) => {
+      some(:ready(preview)) => {
         <PreviewParts
           title="Dances"
-          dances={dance_texts(swap)}
-          after={swap.after}
-          effects={effects}
+          dances={dance_texts(trade, preview.revision.after)}
+          preview={preview}
         />
         <footer class="in-sight">
-          is_stale = not swap.before.register.is_same_as(store.register)
+          is_stale = not preview.revision.before.register.is_same_as(store.register)
           if is_stale {
             <p class="alert warning" role="alert">
               "The register has changed since this preview, so it can't be confirmed."
@@ -90,8 +89,7 @@ pub view SwapDialog(trade: Trade, on.close, on.swapped: Rehanging) {
 }
 
 // Each dance of the swap, with what the two would wear in it.
-fn dance_texts(swap: Swap) -> List<Text> {
-  Swap { trade, after, .. } = swap
+fn dance_texts(trade: Trade, after: Report) -> List<Text> {
   var texts = List<Text>()
   for position, dance in after.show.dances {
     if not trade.is_in(dance) { continue }
