@@ -5,8 +5,8 @@ import ../clock
 import ../rules/cards { Appearance, Card, Item }
 import ../rules/preview { Rehanging }
 import ../store
-import ./cover_words
 import ./figure { Figure, Layer }
+import ./revision_words
 import ./swatch { Swatch }
 import ./words
 
@@ -48,7 +48,9 @@ view Changes(changes: Rehanging) {
   <div class="card moves">
     <h2>"Pieces to move"</h2>
     <ul>
-      for move in changes.moves { <li>{cover_words.move_text(changes.register, move)}</li> }
+      for move in changes.moves {
+        <li>{revision_words.move_text(changes.register, move)}</li>
+      }
       if changes.moves.is_empty() { <li class="muted">"Every piece starts where it did."</li> }
     </ul>
     for card in changes.to_take_down { <p>"Take down {card.name}'s card."</p> }

@@ -1,9 +1,7 @@
 // The dialog in which the keeper covers for a dancer who's out.
 import icons { Icon }
 import router
-import worker
 import widgets/dialog
-import widgets/toasts
 import ../rules/absence as absences { Absence, clash_in }
 import ../rules/cover
 import ../rules/pins { Pin, held_back }
@@ -12,8 +10,10 @@ import ../rules/report { Report }
 import ../rules/show { DanceId, ShowId }
 import ../rules/wardrobe { DancerId }
 import ../store
-import ./cover_preview { CoverPreview }
+import ./background
 import ./cover_words
+import ./revision_preview { RevisionPreview }
+import ./revision_words
 import ./stand_in_list { OldPins, StandIns }
 
 // A preview, with the choices that it was worked out for.
@@ -42,20 +42,7 @@ pub view SomeoneOut(show_id: ShowId, on.close, on.covered: Rehanging) {
 
     @seen = none
     (report, id, chosen) = (copy store.report, copy show_id, copy (@absence else return))
-    found = await worker.run(() => preview_for(report, id, chosen))
-    @seen = found else preview_for(report, id, chosen)
-  }
-
-  // If the register turns out to have changed, the preview then says so.
-  fn confirm() {
-    preview = copy (@seen else return).preview
-    if not store.change(register => preview.revision.confirm(edit register)) { return }
-
-    toasts.show(
-      "The casts are changed, and every piece is pinned. Undo takes it all back.",
-      kind: :success,
-    )
-    on.covered(preview.rehanging)
+    @seen = await background.run(() => preview_for(report, id, chosen))
   }
 
   <dialog.AlertDialog class="roomy" aria-label="Someone is out" on.close={on.close()}>
@@ -64,26 +51,19 @@ pub view SomeoneOut(show_id: ShowId, on.close, on.covered: Rehanging) {
       <p class="empty" role="status">"Working out the preview…"</p>
       <footer class="in-sight"><button on.click={on.close()}>"Cancel"</button></footer>
     } else if @seen is some(seen) {
-      is_stale = not seen.preview.revision.before.register.is_same_as(store.register)
-      <CoverPreview absence={seen.absence} preview={seen.preview}/>
-      <footer class="in-sight">
-        if is_stale {
-          <p class="alert warning" role="alert">
-            "The register has changed since this preview, so it can't be confirmed."
-          </p>
-        } else {
-          <p class="muted">
-            "Confirming changes the casts, and pins every piece that's then worn in this show."
-          </p>
-        }
+      revision = seen.preview.revision
+      <RevisionPreview
+        preview={seen.preview}
+        title="{revision.before.register.dancers[seen.absence.dancer].name}'s dances"
+        dances={cover_words.dance_texts(seen.absence, revision)}
+        promise="Confirming changes the casts, and pins every piece that's then worn in this show."
+        news="The casts are changed, and every piece is pinned. Undo takes it all back."
+        on.preview_again={show_preview()}
+        on.cancel={on.close()}
+        on.confirmed={on.covered(value)}
+      >
         <button class="ghost back" on.click={@seen = none}>"Back"</button>
-        <button on.click={on.close()}>"Cancel"</button>
-        if is_stale {
-          <button class="primary" on.click={show_preview()}>"Preview again"</button>
-        } else {
-          <button class="primary" on.click={confirm()}>"Confirm"</button>
-        }
-      </footer>
+      </RevisionPreview>
     } else {
       <Choices
         absence={@absence}
@@ -169,7 +149,7 @@ view HeldBack(pins: [Pin]) {
   <div class="alert warning" role="alert">
     <Icon name={icons.pin}/>
     <div class="held-back">
-      for at, line in cover_words.held_back_texts(store.report, pins) key at { <p>{line}</p> }
+      for at, line in revision_words.held_back_texts(store.report, pins) key at { <p>{line}</p> }
     </div>
   </div>
 }

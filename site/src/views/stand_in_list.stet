@@ -1,6 +1,5 @@
 // The choices for one of the absent dancer's dances.
 import locale
-import worker
 import widgets/toasts
 import ../rules/absence as absences { Absence, Choice }
 import ../rules/report { Report }
@@ -8,7 +7,9 @@ import ../rules/show { Dance, DanceId }
 import ../rules/stand_ins { StandIn, stand_ins_for }
 import ../rules/wardrobe { DancerId }
 import ../store
+import ./background
 import ./cover_words
+import ./revision_words
 
 // Stand-ins are only shown beside the plan and the other choices that they were ranked for.
 data Ranking { report: Report, others: Absence, stand_ins: List<StandIn> }
@@ -31,10 +32,7 @@ pub view StandIns(absence: Absence, dance: Dance, on.choose: Absence) {
 
     (report, chosen, wanted) = (copy store.report, copy @others, copy dance)
     dancers = by_name(report.register.dancers.keys())
-    found = await worker.run(() => stand_ins_for(report, chosen, wanted, dancers))
-
-    // Backstage there may be no connection to load a worker by, and a pause is better than nothing.
-    stand_ins = found else stand_ins_for(report, chosen, wanted, dancers)
+    stand_ins = await background.run(() => stand_ins_for(report, chosen, wanted, dancers))
     @ranking = Ranking { report, others: chosen, stand_ins }
   }
 
@@ -75,8 +73,8 @@ view Offer(
 ) {
   name = store.register.dancers[stand_in.dancer].name
   (gaps, changes) = (stand_in.gaps, stand_in.quick_changes)
-  details = cover_words.gap_texts(store.report, gaps)
-    + changes.map(it => cover_words.quick_change_text(store.report, it))
+  details = revision_words.gap_texts(store.report, gaps)
+    + changes.map(it => revision_words.quick_change_text(store.report, it))
 
   <li class="stand-in">
     <div>

@@ -1,15 +1,14 @@
 // The dialog in which the keeper sees what a swap would do and confirms it, or is told why not.
-import worker
 import widgets/dialog
-import widgets/toasts
 import ../rules/preview { Preview, Rehanging, preview_of }
 import ../rules/report { Report }
 import ../rules/show { ShowId }
 import ../rules/swap as swaps
 import ../rules/trade as trades { Refusal, Trade, Unsuitable }
 import ../store
-import ./cover_preview { PreviewParts, pieces_text }
-import ./cover_words
+import ./background
+import ./revision_preview { RevisionPreview }
+import ./revision_words { held_back_texts, pieces_text }
 import ./words
 
 type Answer = refused(Report, Refusal) | ready(Preview)
@@ -29,20 +28,7 @@ pub view SwapDialog(trade: Trade, on.close, on.swapped: Rehanging) {
     run while @seen is none
 
     (report, id, chosen) = (copy store.report, copy (store.show_id else return), copy trade)
-    found = await worker.run(() => answer_for(report, id, chosen))
-    @seen = found else answer_for(report, id, chosen)
-  }
-
-  // If the register turns out to have changed, the preview then says so.
-  fn confirm() {
-    some(:ready(preview)) = copy @seen else return
-    if not store.change(register => preview.revision.confirm(edit register)) { return }
-
-    toasts.show(
-      "The outfits are swapped, and every piece is pinned. Undo takes it all back.",
-      kind: :success,
-    )
-    on.swapped(preview.rehanging)
+    @seen = await background.run(() => answer_for(report, id, chosen))
   }
 
   <dialog.AlertDialog class="roomy" aria-label={@title} on.close={on.close()}>
@@ -60,29 +46,16 @@ pub view SwapDialog(trade: Trade, on.close, on.swapped: Rehanging) {
         <footer><button autofocus on.click={on.close()}>"Close"</button></footer>
       }
       some(:ready(preview)) => {
-        <PreviewParts
+        <RevisionPreview
+          preview={preview}
           title="Dances"
           dances={dance_texts(trade, preview.revision.after)}
-          preview={preview}
+          promise="Confirming swaps their outfits in these dances, and pins every piece that's then worn in this show."
+          news="The outfits are swapped, and every piece is pinned. Undo takes it all back."
+          on.preview_again={@seen = none}
+          on.cancel={on.close()}
+          on.confirmed={on.swapped(value)}
         />
-        <footer class="in-sight">
-          is_stale = not preview.revision.before.register.is_same_as(store.register)
-          if is_stale {
-            <p class="alert warning" role="alert">
-              "The register has changed since this preview, so it can't be confirmed."
-            </p>
-          } else {
-            <p class="muted">
-              "Confirming swaps their outfits in these dances, and pins every piece that's then worn in this show."
-            </p>
-          }
-          <button on.click={on.close()}>"Cancel"</button>
-          if is_stale {
-            <button class="primary" on.click={@seen = none}>"Preview again"</button>
-          } else {
-            <button class="primary" on.click={confirm()}>"Confirm"</button>
-          }
-        </footer>
       }
     }
   </dialog.AlertDialog>
@@ -108,7 +81,7 @@ fn dance_texts(trade: Trade, after: Report) -> List<Text> {
 fn reasons_for(report: Report, refusal: Refusal) -> List<Text> {
   match refusal {
     :apart => ["They no longer wear that costume in any dance together."]
-    :held_back(pins) => cover_words.held_back_texts(report, pins)
+    :held_back(pins) => held_back_texts(report, pins)
     :unsuitable(pieces) => pieces.map(it => unsuitable_text(report, it))
     :too_quick(handover) => {
       notice = words.too_quick_notice(report, handover)

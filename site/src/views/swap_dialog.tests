@@ -60,6 +60,9 @@ test "the preview names the dance and says that all will be pinned, and Cancel c
 test "Confirm pins every piece and shows what to move and print, and one Undo takes it back" {
   tab = swapping(la_negra())
   tab.click("Confirm")
+  expect tab.is_visible(
+    "The outfits are swapped, and every piece is pinned. Undo takes it all back."
+  )
   expect tab.texts(css(".moves li"))
     == ["F-1 goes from Ana's rack to Bea's rack.", "F-2 goes from Bea's rack to Ana's rack."]
   expect on_cards(tab) == ["Ana", "F-2", "Bea", "F-1"]

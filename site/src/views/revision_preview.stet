@@ -1,29 +1,58 @@
-// All that a cover or a swap would change, to be read before confirming. This draws from the
-// preview alone, so it stays as it was seen if the register changes.
+// The last step of a cover or a swap, in which the keeper reads all that would change and confirms.
 import locale
-import ../rules/absence { Absence, outfits_taken_over }
+import widgets/toasts
 import ../rules/cards { Card }
-import ../rules/preview as previews { Preview }
-import ../rules/racks { Outfit }
+import ../rules/preview as previews { Preview, Rehanging }
 import ../rules/report { Report }
-import ../rules/revision { Revision }
-import ../rules/show { Dance }
-import ./cover_words
+import ../store
+import ./revision_words
 import ./words
 
-pub view CoverPreview(absence: Absence, preview: Preview) {
-  before = preview.revision.before
-  dances = before.show.dances.filter(it => it.cast.has(absence.dancer))
+// `dances` has a line for each dance that's changed, which go under `title`. `promise` says what
+// confirming will do, and `news` says that it's done. Any children are further buttons.
+pub view RevisionPreview(
+  preview: Preview,
+  title: Str,
+  dances: [Text],
+  promise: Str,
+  news: Str,
+  on.preview_again,
+  on.cancel,
+  on.confirmed: Rehanging,
+  children: view() = view() {},
+) {
+  live is_stale = not preview.revision.before.register.is_same_as(store.register)
 
-  <PreviewParts
-    title="{before.register.dancers[absence.dancer].name}'s dances"
-    dances={dances.map(dance => dance_text(absence, preview.revision, dance))}
-    preview={preview}
-  />
+  // If the register turns out to have changed, the preview then says so.
+  fn confirm() {
+    seen = copy preview
+    if not store.change(register => seen.revision.confirm(edit register)) { return }
+
+    toasts.show(news, kind: :success)
+    on.confirmed(seen.rehanging)
+  }
+
+  <Parts preview={preview} title={title} dances={dances}/>
+  <footer class="in-sight">
+    if @is_stale {
+      <p class="alert warning" role="alert">
+        "The register has changed since this preview, so it can't be confirmed."
+      </p>
+    } else {
+      <p class="muted">{promise}</p>
+    }
+    children()
+    <button on.click={on.cancel()}>"Cancel"</button>
+    if @is_stale {
+      <button class="primary" on.click={on.preview_again()}>"Preview again"</button>
+    } else {
+      <button class="primary" on.click={confirm()}>"Confirm"</button>
+    }
+  </footer>
 }
 
-// A line for each dance that's changed, under `title`, and then what follows from them.
-pub view PreviewParts(title: Str, dances: [Text], preview: Preview) {
+// This draws from the preview alone, so it stays as it was seen if the register changes.
+view Parts(preview: Preview, title: Str, dances: [Text]) {
   after = preview.revision.after
   opened = preview.opened.map(at => after.plan.needs[at].slot)
 
@@ -32,19 +61,19 @@ pub view PreviewParts(title: Str, dances: [Text], preview: Preview) {
     <Part
       title="Gaps"
       lines={
-        cover_words.gap_texts(after, opened) + preview.filled.map(at => filled_text(after, at))
+        revision_words.gap_texts(after, opened) + preview.filled.map(at => filled_text(after, at))
       }
       empty="No gap would open or be filled."
     />
     <Part
       title="Quick changes"
-      lines={preview.quick_changes.map(it => cover_words.quick_change_text(after, it))}
+      lines={preview.quick_changes.map(it => revision_words.quick_change_text(after, it))}
     />
     <Part title="Pinned, but check" lines={preview.doubtful_pins.map(at => doubt_text(after, at))}/>
     <Part title="Handovers" lines={notices_in(preview)}/>
     <Part
       title="Pieces to move"
-      lines={preview.rehanging.moves.map(it => cover_words.move_text(after.register, it))}
+      lines={preview.rehanging.moves.map(it => revision_words.move_text(after.register, it))}
       empty="Every piece starts where it does now."
     />
     <Part title="Cards to print again" lines={names_on(preview.rehanging.to_print)} empty="None."/>
@@ -62,22 +91,6 @@ view Part(title: Str, lines: [Text], empty: Str = "") {
       if lines.is_empty() { <li class="muted">{empty}</li> }
     </ul>
   </div>
-}
-
-fn dance_text(absence: Absence, revision: Revision, dance: Dance) -> Text {
-  Revision { before, after } = revision
-  taker = "{dance.title}: {cover_words.choice_text(before, absence, dance)}"
-  outfit = outfits_taken_over(before.show, after)
-      .first_where(it => after.show.dances[it.position].id == dance.id)
-    else return taker
-  "{taker}, with {pieces_text(after, outfit)}"
-}
-
-pub fn pieces_text(report: Report, outfit: Outfit) -> Text {
-  words.listed(outfit.needs.map(at => {
-    kind = words.noun(report.plan.needs[at].slot.kind)
-    if report.piece_at(at) is some(piece) { "{kind} {piece.tag}" } else { "no {kind}" }
-  }))
 }
 
 fn tag_at(report: Report, at: Size) -> Text { report.piece_at(at)?.tag else panic("it's worn") }

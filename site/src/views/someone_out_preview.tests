@@ -1,3 +1,4 @@
+// What a cover's preview says, and what confirming it does.
 import test_tabs { BrowserTab, css, wait }
 import ../covering {
   gala, open_dance, part, pins, preview, previewing, put_out, saved, two_dances, with_old_pin,
