@@ -3,7 +3,8 @@ import ./gaps { Gap, Obstacle }
 import ./needs { matched_with, time_between }
 import ./pairing { Offer }
 import ./plan { Plan, is_eligible }
-import ./search
+import ./search/draft { Draft }
+import ./search/moves { improve, is_dressed }
 import ./show { Dance, DanceId, Seconds, Show, max_seconds }
 import ./wardrobe { Dancer, DancerId, PieceId }
 
@@ -124,7 +125,7 @@ fn missed_by_others(
   })
 
   var found = List<Handover>(), seen = Set.of(flagged.map(it => (it.piece, it.from, it.to)))
-  for way in search.given_time(plan, dancers, unexplained) {
+  for way in given_time(plan, dancers, unexplained) {
     for (at, piece) in way.pieces {
       for it in missed_for(at, piece, gaps.obstacles(plan, at, piece)) {
         if seen.add((piece, it.from, it.to)) {
@@ -132,6 +133,34 @@ fn missed_by_others(
         }
       }
     }
+  }
+
+  found
+}
+
+// What a dance would wear to fill the gap at `gap`, where that differs from the plan.
+data Rearrangement { gap: Size, pieces: List<(Size, PieceId)> }
+
+// How the other dancers in its dance could make way for each of these gaps, and the rest of its
+// set, if any piece could change hands at once. A gap is left out if that wouldn't help.
+fn given_time(plan: Plan, dancers: Map<DancerId, Dancer>, gaps: [Size]) -> List<Rearrangement> {
+  var draft = Draft(plan, dancers), found = List<Rearrangement>(), tried = Set<Size>()
+  draft.sharing = :between_any_dances
+  for gap in gaps {
+    (group, mark) = (copy draft.group_of[gap], draft.mark())
+    if not tried.add(group) { continue }
+
+    improve(edit draft, group)
+    if is_dressed(draft, group) {
+      var pieces = List<(Size, PieceId)>()
+      for need, piece in draft.proposal() {
+        if piece is some(id) and plan.given[need] != id { pieces.push((need, id)) }
+      }
+
+      found.push(Rearrangement { gap, pieces })
+    }
+
+    draft.rewind(mark)
   }
 
   found

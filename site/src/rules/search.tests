@@ -1,12 +1,15 @@
 import ./company { Company }
 import ./needs
+import ./plan
 import ./planner
 import ./worlds { crowded_world, mixed_world, small_worlds }
 
 fn compare_with_first_draft(company: Company) {
   register = company.register
   var first = plan.with_pins(needs.needs_of(register, company.show()), register.pieces)
-  first.complete(first_draft(first, register.dancers).proposal())
+  var draft = first_draft(first, register.dancers)
+  avoid_hurried_changes(edit draft)
+  first.complete(draft.proposal())
 
   given = planner.plan_show(register, company.show()).given
   expect given.count(id => id is none) <= first.given.count(id => id is none)

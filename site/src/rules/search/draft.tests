@@ -1,4 +1,4 @@
-import ./company { Company }
+import ../company { Company }
 
 fn draft_of(company: Company) -> Draft {
   register = company.register

@@ -1,5 +1,5 @@
-// Settles who goes without when there aren't enough pieces. Unlike the rest of the search, a pass
-// takes a piece from someone even if there's nothing else for them to wear.
+// The passes that sharing_out.stet makes when there aren't enough pieces. Unlike any other step of
+// the search, a pass takes a piece from someone even if there's nothing else for them to wear.
 import ./draft { Draft, Neighbors }
 
 // What a change adds to a show's gaps, to its hurried changes, and to the places with a piece that

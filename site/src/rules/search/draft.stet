@@ -1,10 +1,10 @@
 // The scratch paper that the search works on: a plan that can be changed, scored and rewound.
 // Needs, pieces, sets and groups are all known here by their positions, which is faster than ids.
-import ./fit { Body }
-import ./needs { Need, can_share, is_for, must_match, time_between }
-import ./plan { Plan }
-import ./show { Slot }
-import ./wardrobe { Dancer, DancerId, Piece, PieceId }
+import ../fit { Body }
+import ../needs { Need, can_share, is_for, must_match, time_between }
+import ../plan { Plan }
+import ../show { Slot }
+import ../wardrobe { Dancer, DancerId, Piece, PieceId }
 
 // Each aim outweighs any likely amount of those below it.
 const reward_for_need_met = 1_000_000_000_000
