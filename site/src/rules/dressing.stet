@@ -7,7 +7,8 @@ import ./plan { are_at_odds }
 import ./register { Register }
 import ./wardrobe { CostumeId, DancerId, Kind, PieceId }
 
-// Each aim outweighs any likely amount of those below it.
+// These aims aren't the search's, since they put an inherited piece ahead of one that was worn
+// before, and take no notice of the latest. Each outweighs any likely amount of those below it.
 const cost_of_gap = 1_000_000_000_000
 const cost_of_hurried_change = 1_000_000_000
 const cost_unless_inherited = 1_000_000

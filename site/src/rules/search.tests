@@ -7,7 +7,7 @@ import ./worlds { crowded_world, mixed_world, small_worlds }
 fn compare_with_first_draft(company: Company) {
   register = company.register
   var first = plan.with_pins(needs.needs_of(register, company.show()), register.pieces)
-  var draft = first_draft(first, register.dancers)
+  var draft = first_draft(first, register.dancers).weighing_hurried_changes()
   avoid_hurried_changes(edit draft)
   first.complete(draft.proposal())
 

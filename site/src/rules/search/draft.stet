@@ -5,14 +5,10 @@ import ../needs { Need, can_share, is_for, must_match, time_between }
 import ../plan { Plan }
 import ../show { Slot }
 import ../wardrobe { Dancer, DancerId, Piece, PieceId }
-
-// Each aim outweighs any likely amount of those below it.
-const reward_for_need_met = 1_000_000_000_000
-const cost_of_hurried_change = 3_000_000_000
-const reward_for_worn_before = 10_000_000
-const cost_of_age = 1_000
-const cost_of_another_piece = 2
-const cost_of_sharing = 1
+import ./aims {
+  Standing, Tally, cost_of_age, cost_of_another_piece, cost_of_hurried_change, cost_of_sharing,
+  reward_for_need_met, reward_for_worn_before,
+}
 
 // Needs that have to be met from one set. A need that matches nothing is a group by itself.
 pub data Group {
@@ -31,6 +27,8 @@ pub data Neighbors { before: Size? = none, after: Size? = none }
 // When the search lets a piece go from one dancer to another.
 pub type Sharing = if_there_is_time | not_at_all | between_any_dances
 
+// A draft weighs the same aims for as long as it lasts. A new one leaves out hurried changes and
+// the pieces' ages, and a stage that needs either begins another from it.
 pub type Draft {
   pub sharing: Sharing = :if_there_is_time,
   pub readonly needs: List<Need>,
@@ -41,10 +39,12 @@ pub type Draft {
   pub readonly group_of: List<Size>,
   pub readonly set_of: List<Size>,
   pub readonly worn: List<Size?>,
+  // What has been gained since this draft was begun, by the weights in aims.stet.
   pub readonly score: Int = 0,
   pub readonly wearers: List<List<Size>>,
+  // These are all empty, unless this draft weighs hurried changes.
   pub readonly neighbors: List<Neighbors>,
-  // The age of each familiar piece, once the search minds that.
+  // The age of each familiar piece. These are all 0, unless this draft weighs ages.
   ages: List<List<Size>>,
   ids: List<PieceId>,
   journal: List<Undo> = [],
@@ -151,8 +151,9 @@ fn Draft.sets_for(self, members: [Size]) -> List<Size?> {
   sets
 }
 
-// From here on, a hurried change counts against the score. Scores and marks from before don't hold.
-pub fn Draft.mind_hurried_changes(edit self) {
+// A new draft with everyone dressed as in this one, which also weighs hurried changes.
+pub fn Draft.weighing_hurried_changes(take self) -> Draft {
+  var neighbors = List.filled(@needs.size, Neighbors {})
   for at, need in @needs {
     last = @needs[..at].last_where(it => {
       it.slot.dancer == need.slot.dancer and it.position < need.position
@@ -161,31 +162,52 @@ pub fn Draft.mind_hurried_changes(edit self) {
     if time_between(last, need) >= need.changing_time { continue }
     slot = Slot { ..last.slot, kind: need.slot.kind }
     before = @needs[..at].find_last_where(it => it.slot == slot) else continue
-    @neighbors[at].before = before
-    @neighbors[before].after = at
+    neighbors[at].before = before
+    neighbors[before].after = at
   }
+
+  Draft { ..self, neighbors, score: 0, journal: [] }
 }
 
-// From here on, an older piece counts against the score. Scores and marks from before don't hold.
-// Returns whether any of these places has a recording to go by.
-pub fn Draft.mind_ages(
-  edit self,
+// A new draft with everyone dressed as in this one, which also weighs the pieces' ages.
+pub fn Draft.weighing_ages(
+  take self,
   pieces: Map<PieceId, Piece>,
   dancers: Map<DancerId, Dancer>,
-) -> Bool {
-  var is_any_recorded = false
+) -> Draft {
+  var ages = List<List<Size>>.filled(@needs.size, [])
   for at, need in @needs {
     if @familiar[at].is_empty() { continue }
-    shows = dancers[need.slot.dancer].recorded.filter(
-      show => show.any(id => is_for(pieces[id], need.slot))
-    )
-    is_any_recorded = is_any_recorded or not shows.is_empty()
-    @ages[at] = @familiar[at].map(piece => {
+    shows = recordings_for(need.slot, pieces, dancers)
+    ages[at] = @familiar[at].map(piece => {
       shows.find_where(show => show.has(@ids[piece])) else max(shows.size, 1)
     })
   }
 
-  is_any_recorded
+  Draft { ..self, ages, score: 0, journal: [] }
+}
+
+// Whether any need that has a familiar piece also has a recording to go by.
+pub fn Draft.has_recordings(
+  self,
+  pieces: Map<PieceId, Piece>,
+  dancers: Map<DancerId, Dancer>,
+) -> Bool {
+  for at, need in @needs {
+    if @familiar[at].is_empty() { continue }
+    if not recordings_for(need.slot, pieces, dancers).is_empty() { return true }
+  }
+
+  false
+}
+
+// The recorded shows in which a slot's dancer had such a piece, with the latest first.
+fn recordings_for(
+  slot: Slot,
+  pieces: Map<PieceId, Piece>,
+  dancers: Map<DancerId, Dancer>,
+) -> List<List<PieceId>> {
+  dancers[slot.dancer].recorded.filter(show => show.any(id => is_for(pieces[id], slot)))
 }
 
 // How many shows back a need's dancer wore this piece, counting only those with such a place. What
@@ -204,6 +226,10 @@ pub fn Draft.later_pieces(self, need: Size) -> List<Size> {
 // Whether `neighbor` is met by some other piece than this one.
 pub fn Draft.differs(self, neighbor: Size?, piece: Size) -> Bool {
   neighbor is some(need) and @worn[need] is some(other) and other != piece
+}
+
+pub fn Draft.is_hurried_after(self, need: Size) -> Bool {
+  @worn[need] is some(piece) and @differs(@neighbors[need].after, piece)
 }
 
 // Whether a piece is the one that's pinned and worn for a need, or else would do for it.
@@ -236,6 +262,17 @@ pub fn Draft.options(self, need: Size) -> List<Size> {
 }
 
 pub fn Draft.was_worn_before(self, need: Size, piece: Size) -> Bool { @familiar[need].has(piece) }
+
+pub fn Draft.standing(self) -> Standing {
+  all = List.filled_by(@needs.size, need => Size(need))
+  tally = Tally {
+    gaps: all.count(need => @worn[need] is none),
+    hurried: all.count(need => @is_hurried_after(need)),
+    familiar: all.count(need => @worn[need] is some(piece) and @was_worn_before(need, piece)),
+  }
+
+  Standing { tally, score: @score }
+}
 
 // What the score would rise by if an open need got this piece.
 fn Draft.gain(self, need: Size, piece: Size) -> Int {

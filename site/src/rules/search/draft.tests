@@ -40,3 +40,20 @@ test "rewinding restores the pieces and the score" (steps: List<(u8, u8?)>) {
   draft.rewind(mark)
   expect draft.score == score and draft.worn == [1, none, none, none]
 }
+
+test "a hurried change only counts in a draft that weighs them, in both its score and its tally" {
+  var company = Company()
+  ana = company.dancer("Ana", 66, wore: [company.piece("hers", 60, 70)])
+  company.piece("spare", 60, 70)
+  for _ in 0..2 { company.dance([ana]) }
+  var draft = draft_of(company)
+  for need in 0..2 { draft.wear(need, 1) }
+
+  is_weighed = each(false, true)
+  if is_weighed { draft = draft.weighing_hurried_changes() }
+  kept_on = draft.standing()
+  draft.wear(1, 0)
+  expect draft.standing().tally == Tally { hurried: Int(is_weighed), familiar: 1 }
+  expect (draft.score < kept_on.score) == is_weighed
+    and kept_on.beats(draft.standing()) == is_weighed
+}

@@ -1,14 +1,12 @@
 // The search's second stage, which spares dancers the changes that they haven't time for.
 import ./draft { Draft }
-import ./moves {
-  is_hurried_after, keep_if_better, most_rounds, reclaim, try_each_set, wear_throughout,
-}
+import ./moves { keep_if_better, most_rounds, reclaim, try_each_set, wear_throughout }
 
 // Doing away with one hurried change may cause another. This many in a row are dealt with as one.
 const longest_knock_on = 2
 
+// The draft has to be one that weighs hurried changes.
 pub fn avoid_hurried_changes(edit draft: Draft) {
-  draft.mind_hurried_changes()
   for round in 0..most_rounds {
     before = copy draft.score
     keep_pieces_on(edit draft)
@@ -28,7 +26,7 @@ fn keep_on(edit draft: Draft, need: Size, reach: Size) {
   claim terminates
   decreases reach
 
-  if reach == 0 or not is_hurried_after(draft, need) { return }
+  if reach == 0 or not draft.is_hurried_after(need) { return }
   next = copy (draft.neighbors[need].after else return)
   pieces = [need, next].filter_map(it => draft.worn[it]) + draft.choices[need]
   for may_displace in [false, true] {
@@ -46,7 +44,7 @@ fn keep_on(edit draft: Draft, need: Size, reach: Size) {
       keep_if_better(edit draft, mark, score)
     }
 
-    if not is_hurried_after(draft, need) { return }
+    if not draft.is_hurried_after(need) { return }
   }
 }
 

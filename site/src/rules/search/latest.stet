@@ -1,10 +1,9 @@
 // The search's last stage, which gives dancers back the pieces that they wore most recently.
 import ./draft { Draft }
-import ./moves {
-  change_into, improve, is_dressed, is_hurried_after, most_rounds, try_each_set, wear_throughout,
-}
+import ./moves { change_into, improve, is_dressed, most_rounds, try_each_set, wear_throughout }
 import ./sharing_out { share_out }
 
+// The draft has to be one that weighs ages.
 pub fn prefer_latest(edit draft: Draft) {
   var settled = copy draft.score
   groups = List.filled_by(draft.groups.size, group => Size(group))
@@ -31,7 +30,7 @@ fn dress_in_latest(edit draft: Draft, groups: [Size]) {
   needs = groups.flat_map(group => draft.groups[group].members)
   if needs.all(need => draft.later_pieces(need).is_empty()) { return }
 
-  (mark, before) = (draft.mark(), standing(draft))
+  (mark, before) = (draft.mark(), draft.standing())
   for group in groups { draft.start_over(group, none) }
   for group in groups {
     start = draft.mark()
@@ -43,7 +42,7 @@ fn dress_in_latest(edit draft: Draft, groups: [Size]) {
     if not is_dressed(draft, group) { improve(edit draft, group) }
   }
 
-  if standing(draft) <= before { draft.rewind(mark) }
+  if not draft.standing().beats(before) { draft.rewind(mark) }
 }
 
 // Whether all that the page has given a group is what its dancers last wore.
@@ -52,18 +51,6 @@ fn is_in_latest(draft: Draft, group: Size) -> Bool {
     piece = draft.worn[need] else return true
     draft.is_pinned(need) or draft.age_of(need, piece) == 0
   })
-}
-
-// The higher this is, the better. When a whole show changes at once, the score alone could let many
-// small gains outweigh a large loss.
-fn standing(draft: Draft) -> (Int, Int, Int, Int) {
-  needs = List.filled_by(draft.needs.size, need => Size(need))
-  (
-    needs.count(need => draft.worn[need] is not none),
-    -needs.count(need => is_hurried_after(draft, need)),
-    needs.count(need => draft.worn[need] is some(piece) and draft.was_worn_before(need, piece)),
-    draft.score,
-  )
 }
 
 // Changes a dancer into a piece that they wore later, for one dance or for a run of them, if the

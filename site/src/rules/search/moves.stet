@@ -78,7 +78,7 @@ pub fn wear_throughout(edit draft: Draft, need: Size, piece: Size, may_displace:
       if not change_into(edit draft, at, piece, may_displace) { break }
     }
 
-    if is_hurried_after(draft, need) { return false }
+    if draft.is_hurried_after(need) { return false }
   }
 
   true
@@ -104,8 +104,4 @@ pub fn keep_if_better(edit draft: Draft, mark: Size, score: Int) {
 
 fn leaves_without(draft: Draft, mark: Size) -> Bool {
   draft.undressed_since(mark).any(need => draft.worn[need] is none)
-}
-
-pub fn is_hurried_after(draft: Draft, need: Size) -> Bool {
-  draft.worn[need] is some(piece) and draft.differs(draft.neighbors[need].after, piece)
 }

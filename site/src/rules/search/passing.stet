@@ -1,28 +1,12 @@
 // The passes that sharing_out.stet makes when there aren't enough pieces. Unlike any other step of
 // the search, a pass takes a piece from someone even if there's nothing else for them to wear.
+import ./aims { Tally }
 import ./draft { Draft, Neighbors }
-
-// What a change adds to a show's gaps, to its hurried changes, and to the places with a piece that
-// was worn before. These are counted apart, since no one score says when a pass is worthwhile.
-data Effect { gaps: Int = 0, hurried: Int = 0, familiar: Int = 0 }
-
-fn Effect.add(edit self, other: Effect, sign: Int = 1) {
-  @gaps += other.gaps * sign
-  @hurried += other.hurried * sign
-  @familiar += other.familiar * sign
-}
-
-fn Effect.is_worthwhile(self) -> Bool {
-  @gaps < 0 or (@gaps == 0 and @hurried <= 0 and @familiar > 0)
-}
-
-// The lower this is, the better.
-fn Effect.rank(self) -> (Int, Int, Int) { (@gaps, @hurried, -@familiar) }
 
 data Gift { need: Size, piece: Size }
 
-// Pieces for one dancer, and what would come of passing them.
-data Pass { gifts: List<Gift> = [], effect: Effect = Effect {} }
+// Pieces for one dancer, and what passing them would add to the draft's counts.
+data Pass { gifts: List<Gift> = [], effect: Tally = Tally {} }
 
 fn Pass.joined_with(self, other: Pass) -> Pass {
   var effect = @effect
@@ -125,7 +109,7 @@ fn offers_for(draft: Draft, places: [Size]) -> List<List<Gift>> {
 // no kind of piece affects another, so there's no need to try them in every combination.
 fn best_outfits(edit draft: Draft, offers: [List<Gift>]) -> List<Pass> {
   mark = draft.mark()
-  var effect = Effect {}
+  var effect = Tally {}
   for gift in offers.flatten() { effect.add(move_to_set(edit draft, gift)) }
 
   var outfits: List<Pass> = [Pass { effect }]
@@ -158,8 +142,8 @@ fn weigh(edit draft: Draft, gifts: [Gift]) -> Pass {
 }
 
 // Whoever is in the way goes without.
-fn hand_over(edit draft: Draft, gifts: [Gift]) -> ignorable Effect {
-  var effect = Effect {}
+fn hand_over(edit draft: Draft, gifts: [Gift]) -> ignorable Tally {
+  var effect = Tally {}
   for gift in gifts {
     effect.add(move_to_set(edit draft, gift))
     for rival in draft.rivals(gift.need, gift.piece) { effect.add(dress(edit draft, rival, none)) }
@@ -170,8 +154,8 @@ fn hand_over(edit draft: Draft, gifts: [Gift]) -> ignorable Effect {
 }
 
 // Takes away what wouldn't match a gift, from its dancer or from their whole line.
-fn move_to_set(edit draft: Draft, gift: Gift) -> Effect {
-  var effect = Effect {}
+fn move_to_set(edit draft: Draft, gift: Gift) -> Tally {
+  var effect = Tally {}
   for need in mismatched(draft, gift) { effect.add(dress(edit draft, need, none)) }
   draft.choose_set_of(gift.need, gift.piece)
   effect
@@ -187,7 +171,7 @@ fn mismatched(draft: Draft, gift: Gift) -> List<Size> {
   })
 }
 
-fn dress(edit draft: Draft, need: Size, piece: Size?) -> Effect {
+fn dress(edit draft: Draft, need: Size, piece: Size?) -> Tally {
   before = effect_of(draft, need)
   draft.wear(need, piece)
   var effect = effect_of(draft, need)
@@ -195,11 +179,11 @@ fn dress(edit draft: Draft, need: Size, piece: Size?) -> Effect {
   effect
 }
 
-// What one need adds to the counts, with all the others as they are.
-fn effect_of(draft: Draft, need: Size) -> Effect {
-  piece = draft.worn[need] else return Effect { gaps: 1 }
+// What one need adds to the draft's counts, with all the others as they are.
+fn effect_of(draft: Draft, need: Size) -> Tally {
+  piece = draft.worn[need] else return Tally { gaps: 1 }
   Neighbors { before, after } = draft.neighbors[need]
-  Effect {
+  Tally {
     hurried: Int(draft.differs(before, piece)) + Int(draft.differs(after, piece)),
     familiar: Int(draft.was_worn_before(need, piece)),
   }

@@ -1,5 +1,5 @@
 fn pass_with(effect: (i8, i8, i8)) -> Pass {
-  Pass { effect: Effect { gaps: effect.0 % 2, hurried: effect.1 % 3, familiar: effect.2 % 3 } }
+  Pass { effect: Tally { gaps: effect.0 % 2, hurried: effect.1 % 3, familiar: effect.2 % 3 } }
 }
 
 // Drawn companies seldom have an outfit whose pieces make up for each other's hurried changes.
