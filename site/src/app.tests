@@ -1,4 +1,5 @@
-import test_tabs { css, open_tab, wait }
+import test_tabs { css, open_tab }
+import ./covering { choose_out }
 
 with test_tabs
 
@@ -29,10 +30,7 @@ test "Someone is out fits a phone, and survives whatever is clicked and typed" {
   set_time_limit(120s)
   tab = open_tab("/")
   tab.resize(360, 740)
-  tab.click("This show")
-  tab.click("Someone is out")
-  tab.type("Who is out?", "Lupita Arámbula")
-  wait(1s)
+  choose_out(tab, "Lupita Arámbula")
   expect not tab.overflows_horizontally(css("dialog"))
   expect tab.bounding_boxes(css(".stand-in strong")).all(name => name.height < 30.0)
   tab.run_random_steps(40)

@@ -1,9 +1,8 @@
-// The owner's cases for a change that's only to the order of a cast.
-import test_tabs { BrowserTab, css, open_tab, role, wait }
-import ./covering { part, previewing, saved }
-import ./rules/backup
+// A new order for a cast can change who wears what, so it counts as a change like any other.
+import test_tabs { BrowserTab, open_tab, role, wait }
+import ./covering { previewing }
 import ./rules/company { Company }
-import ./visit { worn }
+import ./visit { ask_to_swap, part, put_saved, saved, worn }
 
 with test_tabs
 
@@ -60,9 +59,7 @@ test "it can be undone and redone when it's the first change after a reload" {
 
 test "a swap waits for a new preview after another tab puts Ana last" {
   tab = visit.open(la_negra(), "/")
-  tab.click("Ana: Swap with…")
-  tab.click(css("[role=menuitem]", text: "Bea"))
-  wait(1s)
+  ask_to_swap(tab, "Ana", "Bea")
   put_last(open_tab("/"), "Ana")
   expect tab.is_visible(stale) and not tab.is_visible("Confirm")
 
@@ -105,7 +102,7 @@ test "neither Undo nor Redo erases a change that this tab hasn't heard of yet" {
 
   var theirs = saved(tab)
   theirs.dancers.value_at(2).body[:waist] = 70
-  tab.store(:unsent, "wardrobe", backup.write(theirs), is_heard: false)
+  put_saved(tab, theirs, is_heard: false)
   tab.click(button)
   expect saved(tab).is_same_as(theirs) and tab.is_disabled(button)
 }

@@ -1,9 +1,7 @@
-// The companies of the owner's cases for Someone is out, and the steps that their tests share.
+// The companies and steps that the page tests of Someone is out share.
 import test_tabs { BrowserTab, css, wait }
 import time
-import ./rules/backup
 import ./rules/company { Company }
-import ./rules/register { Register }
 import ./rules/show { Seconds }
 import ./rules/wardrobe { Costume, Piece }
 import ./visit
@@ -33,49 +31,27 @@ pub fn two_dances(pause: Seconds) -> Company {
   company
 }
 
-// Bea is pinned to F-1 and Cata to F-2, and Eva still has a pin for F-1 in that dance.
-pub fn with_old_pin(pause: Seconds = 180) -> Company {
-  var company = Company()
-  (first, second) = (company.piece("F-1", 64, 72), company.piece("F-2", 64, 72))
-  (bea, cata) = (company.dancer("Bea", 66), company.dancer("Cata", 66))
-  (dora, eva) = (company.dancer("Dora", 66), company.dancer("Eva", 66))
-  dance = company.titled("La Negra", [bea, cata], pause: pause)
-  company.pin(dance, bea, first)
-  company.pin(dance, cata, second)
-  company.pin(dance, eva, first)
-  company.pin(company.titled("Jarabe", [dora]), dora, second)
-  company
-}
-
 pub fn open_dialog(company: Company) -> BrowserTab {
   tab = visit.open(company, "/")
-  tab.click("This show")
-  tab.click("Someone is out")
+  visit.choose(tab, "This show", "Someone is out")
   tab
 }
 
-pub fn put_out(company: Company, name: Str) -> BrowserTab {
-  tab = open_dialog(company)
+pub fn choose_out(tab: BrowserTab, name: Str) {
+  visit.choose(tab, "This show", "Someone is out")
   tab.type("Who is out?", name)
   wait(1s)
+}
+
+pub fn put_out(company: Company, name: Str) -> BrowserTab {
+  tab = visit.open(company, "/")
+  choose_out(tab, name)
   tab
 }
 
 pub fn open_dance(tab: BrowserTab, title: Str) {
   tab.click(css(".part strong", text: title))
   wait(1s)
-}
-
-pub fn saved(tab: BrowserTab) -> Register {
-  backup.read(tab.stored(:unsent, "wardrobe") else "") else panic("the register can't be read")
-}
-
-// Each pin of the show, as its dancer and its piece.
-pub fn pins(tab: BrowserTab) -> List<Text> {
-  register = saved(tab)
-  register.shows.value_at(0).pins
-    .map((slot, id) => "{register.dancers[slot.dancer].name} {register.pieces[id].tag}")
-    .sorted()
 }
 
 pub fn preview(tab: BrowserTab) {
@@ -89,8 +65,4 @@ pub fn previewing(company: Company, absent: Str, substitute: Str? = none) -> Bro
   if substitute is some(name) { tab.click("Choose {name}") }
   preview(tab)
   tab
-}
-
-pub fn part(tab: BrowserTab, title: Str) -> List<Text> {
-  tab.texts(css(".preview [aria-label=\"{title}\"] li"))
 }

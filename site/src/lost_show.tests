@@ -1,9 +1,7 @@
 // What's open in a show must leave the other shows alone, if that one goes.
 import test_tabs { BrowserTab, css, open_tab, wait }
-import ./covering { pins, saved }
-import ./rules/backup
 import ./rules/company { Company }
-import ./visit { choose, copy_show }
+import ./visit { choose, copy_show, pins, put_saved, saved }
 
 with test_tabs
 
@@ -73,7 +71,7 @@ test "nothing that was opened in one show is saved in another" {
   if opened is :dance | :question { tab.type("Title", "Typed here") }
   if opened == :question {
     theirs.shows.value_at(1).dances[0].pause = 600
-    tab.store(:unsent, "wardrobe", backup.write(theirs))
+    put_saved(tab, theirs)
     tab.click("Save")
   } else if opened == :cover {
     tab.type("Who is out?", "Ana")
@@ -83,7 +81,7 @@ test "nothing that was opened in one show is saved in another" {
   wait(1s)
   expect tab.is_visible(opened.last)
   theirs.shows.retain((id, _) => id == company.show_id)
-  tab.store(:unsent, "wardrobe", backup.write(theirs), is_heard: each(true, false))
+  put_saved(tab, theirs, is_heard: each(true, false))
   if tab.is_visible(opened.last) { tab.click(opened.last) }
   expect saved(tab).is_same_as(theirs)
 }

@@ -1,8 +1,8 @@
 // Names are in a dictionary's order wherever they're listed, whatever their accents and capitals.
-import test_tabs { css, wait }
-import ./covering { part, put_out }
+import test_tabs { css }
+import ./covering { put_out }
 import ./rules/company { Company }
-import ./visit
+import ./visit { ask_to_swap, part }
 
 with test_tabs
 
@@ -30,8 +30,6 @@ test "so are those who could be out, and stand-ins who tie" {
 
 test "so are a preview's cards to print again" {
   tab = visit.open(la_negra(), "/")
-  tab.click("Zoe: Swap with…")
-  tab.click(css("[role=menuitem]", text: "Ángela"))
-  wait(1s)
+  ask_to_swap(tab, "Zoe", "Ángela")
   expect part(tab, "Cards to print again") == ["Ángela", "Zoe"]
 }

@@ -1,10 +1,8 @@
-// The owner's cases for Record as worn.
-import test_tabs { BrowserTab, css, open_tab, role, wait }
-import ./covering { pins, saved }
-import ./rules/backup
+// Record as worn keeps the plan that's on screen, and the next show prefers those pieces.
+import test_tabs { BrowserTab, css, open_tab, role }
 import ./rules/company { Company }
 import ./rules/wardrobe { Costume }
-import ./visit { choose, copy_show, worn }
+import ./visit { ask_to_swap, choose, copy_show, on_cards, pins, put_saved, saved, worn }
 
 with test_tabs
 
@@ -21,8 +19,6 @@ fn three_dances() -> Company {
   company.titled("Jarabe", [cata])
   company
 }
-
-fn on_cards(tab: BrowserTab) -> List<Text> { tab.texts(css(".rack h2, .items b")) }
 
 fn histories(tab: BrowserTab) -> List<Text> {
   register = saved(tab)
@@ -60,7 +56,7 @@ test "nothing is recorded over another tab's change that isn't on screen yet" {
   tab = visit.open(company, "/")
   (ana, first) = (company.register.dancers.keys()[0], company.register.pieces.keys()[0])
   company.pin(company.show().dances[0].id, ana, first)
-  tab.store(:unsent, "wardrobe", backup.write(company.register), is_heard: false)
+  put_saved(tab, company.register, is_heard: false)
   record(tab)
   expect saved(tab) == company.register
   expect tab.has_text(css(".toast"), "The register has changed, so that wasn't recorded.")
@@ -79,9 +75,7 @@ test "the next show has the plan that was recorded" {
 }
 
 fn swap_and_record(tab: BrowserTab) {
-  tab.click("Ana: Swap with…")
-  tab.click(css("[role=menuitem]", text: "Bea"))
-  wait(1s)
+  ask_to_swap(tab, "Ana", "Bea")
   tab.click("Confirm")
   tab.click("Program")
   record(tab)

@@ -6,7 +6,7 @@ import ./racks { Outfit }
 import ./register { Register }
 import ./report { Report }
 import ./show { Dance, DanceId, Show, Slot }
-import ./wardrobe { DancerId, PieceId }
+import ./wardrobe { DancerId }
 
 pub type Choice = nobody | stays | substitute(DancerId)
 

@@ -99,3 +99,18 @@ pub fn Company.start_another_show(edit self, name: Str, date: time.Date? = none)
 
   @show_id = @register.put_show(Show { name: "Feria" })
 }
+
+// Bea is pinned to F-1 and Cata to F-2, and Eva still has a pin for F-1 in that dance. Dora is
+// pinned to F-2 in the next, which is held back if the pause is under 3:00.
+pub fn with_old_pin(pause: Seconds = 180) -> Company {
+  var company = Company()
+  (first, second) = (company.piece("F-1", 64, 72), company.piece("F-2", 64, 72))
+  (bea, cata) = (company.dancer("Bea", 66), company.dancer("Cata", 66))
+  (dora, eva) = (company.dancer("Dora", 66), company.dancer("Eva", 66))
+  dance = company.titled("La Negra", [bea, cata], pause: pause)
+  company.pin(dance, bea, first)
+  company.pin(dance, cata, second)
+  company.pin(dance, eva, first)
+  company.pin(company.titled("Jarabe", [dora]), dora, second)
+  company
+}

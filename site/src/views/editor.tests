@@ -1,9 +1,9 @@
 // What every form does to keep the keeper's work.
 import test_tabs { BrowserTab, css, open_tab, wait }
-import ../rules/backup
 import ../rules/register { Register }
 import ../rules/wardrobe { PieceId }
 import ../sample
+import ../visit { put_saved, saved, saved_text }
 
 with test_tabs
 
@@ -40,8 +40,6 @@ fn change_record(edit register: Register, form: Form) {
   }
 }
 
-fn saved_text(tab: BrowserTab) -> Text { tab.stored(:unsent, "wardrobe") else "" }
-
 test "a piece's form doesn't take back an alteration that's marked as done while it's open" {
   set_time_limit(120s)
   tab = open_tab("/pieces")
@@ -65,12 +63,12 @@ test "no form saves over another tab's change to its record, until the keeper sa
   change_record(edit theirs, form)
 
   // A tab that's been asleep may not have heard of the change.
-  tab.store(:unsent, "wardrobe", backup.write(theirs), is_heard: each(true, false))
+  put_saved(tab, theirs, is_heard: each(true, false))
 
   tab.click("Save")
-  expect backup.read(saved_text(tab)) == theirs
+  expect saved(tab) == theirs
   tab.click("Go back")
-  expect backup.read(saved_text(tab)) == theirs and tab.value(form.field) == "Typed here"
+  expect saved(tab) == theirs and tab.value(form.field) == "Typed here"
 
   tab.click("Save")
   tab.click("Save mine")
@@ -86,7 +84,7 @@ test "a form keeps another tab's changes to other records, and doesn't ask about
     if other != form { change_record(edit theirs, other) }
   }
 
-  tab.store(:unsent, "wardrobe", backup.write(theirs))
+  put_saved(tab, theirs)
   tab.click("Save")
   match form {
     :dancer => theirs.dancers.value_at(0).name = "Typed here"
@@ -96,7 +94,7 @@ test "a form keeps another tab's changes to other records, and doesn't ask about
     :show => theirs.shows.value_at(0).name = "Typed here"
   }
 
-  expect backup.read(saved_text(tab)) == theirs
+  expect saved(tab) == theirs
 }
 
 test "Back doesn't throw away a half-entered dancer without asking" {

@@ -1,8 +1,7 @@
 import test_tabs { css, open_tab }
-import ../rules/backup
 import ../rules/company { Company }
 import ../rules/wardrobe { Costume, Kind, Piece }
-import ../visit { open }
+import ../visit { open, put_saved }
 
 with test_tabs
 
@@ -64,7 +63,7 @@ test "a handover is flagged if it would let one dancer leave her piece for anoth
   company.dance([company.dancer("Ana", 62)])
   company.dance([company.dancer("Bea", 66), company.dancer("Cata", 72)])
   tab = open_tab("/?tab=gaps")
-  tab.store(:unsent, "wardrobe", backup.write(company.register))
+  put_saved(tab, company.register)
   expect tab.texts(css(".gaps .headline")) == ["Cata has no skirt in Dance 2"]
 
   tab.visit("/?tab=handovers")

@@ -1,6 +1,6 @@
 import test_tabs { BrowserTab, css, open_tab }
-import ../rules/backup
 import ../rules/company { Company }
+import ../visit { put_saved }
 
 with test_tabs
 
@@ -74,7 +74,7 @@ test "the picker won't make a pin that clashes with one that's held back" {
 
   company.dance([company.dancer("Cata", 66)])
   tab = open_tab("/")
-  tab.store(:unsent, "wardrobe", backup.write(company.register))
+  put_saved(tab, company.register)
   tab.click("Dance 3")
   tab.click("Cata's skirt: S-1")
   expect tab.is_disabled("Pin S-1")

@@ -1,9 +1,8 @@
-import test_tabs { BrowserTab, css, open_tab, wait }
+import test_tabs { BrowserTab, css, open_tab }
 import time
-import ../covering { gala, part, preview, previewing, put_out, saved }
-import ../rules/backup
+import ../covering { choose_out, gala, preview, previewing, put_out }
 import ../rules/company { Company }
-import ../visit
+import ../visit { part, put_saved, saved }
 
 with test_tabs
 
@@ -110,11 +109,11 @@ test "the cover's list outlasts the absent dancer's record, but not a change to 
   tab = after_cover()
   var register = saved(tab)
   register.remove_dancer(register.dancers.keys()[0])
-  tab.store(:unsent, "wardrobe", backup.write(register))
+  put_saved(tab, register)
   expect tab.texts(css(".moves li")) == ["F-1 goes from Ana's rack to Eva's rack."]
 
   register.shows.value_at(0).dances[1].title = "La Bruja"
-  tab.store(:unsent, "wardrobe", backup.write(register))
+  put_saved(tab, register)
   expect headings(tab) == ["Bea", "Cata", "Eva"]
 }
 
@@ -159,10 +158,7 @@ test "in the sample gala, the cards that the preview names are just those that r
   set_time_limit(120s)
   tab = open_tab("/?tab=racks")
   hung = drawn_cards(tab)
-  tab.click("This show")
-  tab.click("Someone is out")
-  tab.type("Who is out?", each("Lupita Arámbula", "Itzel Navarro", "Renata Plascencia"))
-  wait(1s)
+  choose_out(tab, each("Lupita Arámbula", "Itzel Navarro", "Renata Plascencia"))
   tab.click(css(".stand-in:first-child .ghost"))
   preview(tab)
   (to_print, to_take_down) = (part(tab, "Cards to print again"), part(tab, "Cards to take down"))

@@ -1,6 +1,6 @@
-import test_tabs { BrowserTab, css, open_blank_tab, open_tab, role, wait }
+import test_tabs { css, open_tab, role, wait }
 import ../rules/company { Company }
-import ../visit { choose, worn }
+import ../visit { choose, put_saved, put_saved_text, worn }
 
 with test_tabs
 
@@ -69,7 +69,7 @@ test "the keeper is told when a change can't be saved" {
 
 test "the keeper is told when what was saved can't be read" {
   tab = open_tab("/")
-  tab.store(:unsent, "wardrobe", "damaged")
+  put_saved_text(tab, "damaged")
   tab.reload()
   expect tab.has_text(css(".notice"), "couldn't be read")
 }
@@ -86,7 +86,7 @@ test "a saved register with a loose end isn't lost" {
   }
 
   tab = open_tab("/")
-  tab.store(:unsent, "wardrobe", backup.write(register))
+  put_saved(tab, register)
   tab.reload()
   expect tab.texts(css("h1")) == ["My own"]
 }

@@ -1,9 +1,7 @@
 import test_tabs { BrowserTab, css, role, wait }
-import ../covering {
-  gala, open_dance, open_dialog, part, pins, preview, put_out, saved, two_dances, with_old_pin,
-}
-import ../rules/backup
-import ../rules/company { Company }
+import ../covering { choose_out, gala, open_dance, open_dialog, preview, put_out, two_dances }
+import ../rules/company { Company, with_old_pin }
+import ../visit { part, pins, put_saved, saved }
 
 with test_tabs
 
@@ -58,13 +56,6 @@ test "someone whose old pin would clash can't be chosen, and the pin is named" {
     "Dora No gap or quick change",
     "Eva Can't be chosen. Eva's pin of F-1 in La Negra would apply again, and clash with Bea's F-1 in La Negra. Take out Eva's old pins in La Negra",
   ]
-}
-
-fn choose_out(tab: BrowserTab, name: Str) {
-  tab.click("This show")
-  tab.click("Someone is out")
-  tab.type("Who is out?", name)
-  wait(1s)
 }
 
 fn confirm_cover(tab: BrowserTab, substitute: Str) {
@@ -127,7 +118,7 @@ test "a refusal goes when another tab deletes its dance or its dancer" {
     company.register.shows[company.show_id].remove_dance(dance)
   }
 
-  tab.store(:unsent, "wardrobe", backup.write(company.register))
+  put_saved(tab, company.register)
   wait(1s)
   expect tab.count(css(".old-pins")) == 0 and tab.browser_messages() == []
 }
@@ -178,17 +169,17 @@ test "the choices follow another tab's changes, and the dialog closes with its s
   tab.click("Choose Eva")
 
   company.register.remove_dancer(company.register.dancers.keys()[4])
-  tab.store(:unsent, "wardrobe", backup.write(company.register))
+  put_saved(tab, company.register)
   wait(1s)
   expect outcomes(tab) == ["Nobody"] and tab.texts(css(".stand-in strong")) == ["Cata", "Dora"]
 
   company.register.remove_dancer(company.register.dancers.keys()[0])
-  tab.store(:unsent, "wardrobe", backup.write(company.register))
+  put_saved(tab, company.register)
   expect outcomes(tab) == [] and tab.count(css("dialog")) == 1
 
   gone = copy company.show_id
   company.start_another_show("Gala")
   company.register.shows.retain((id, _) => id != gone)
-  tab.store(:unsent, "wardrobe", backup.write(company.register))
+  put_saved(tab, company.register)
   expect tab.count(css("dialog")) == 0
 }

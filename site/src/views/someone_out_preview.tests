@@ -1,11 +1,9 @@
 // What a cover's preview says, and what confirming it does.
 import test_tabs { BrowserTab, css, wait }
-import ../covering {
-  gala, open_dance, part, pins, preview, previewing, put_out, saved, two_dances, with_old_pin,
-}
-import ../rules/backup
-import ../rules/company { Company }
+import ../covering { gala, open_dance, preview, previewing, put_out, two_dances }
+import ../rules/company { Company, with_old_pin }
 import ../rules/wardrobe { Kind }
+import ../visit { on_cards, part, pins, put_saved, saved }
 
 with test_tabs
 
@@ -46,7 +44,7 @@ test "Confirm pins every piece, as a reload shows, and one Undo takes it all bac
   tab.reload()
   expect pins(tab) == ["Bea F-2", "Cata V-1", "Eva F-1"] and tab.browser_messages() == []
   tab.visit("/?tab=racks")
-  expect tab.texts(css(".rack h2, .items b")) == ["Bea", "F-2", "Cata", "V-1", "Eva", "F-1"]
+  expect on_cards(tab) == ["Bea", "F-2", "Cata", "V-1", "Eva", "F-1"]
 }
 
 test "a dancer keeps her skirt, though a swap would dress the substitute" {
@@ -218,7 +216,7 @@ test "nothing is confirmed after another tab's change, until a new preview has b
 
   // The page may not hear of the change until it tries to save.
   is_heard = each(true, false)
-  tab.store(:unsent, "wardrobe", backup.write(company.register), is_heard: is_heard)
+  put_saved(tab, company.register, is_heard: is_heard)
   if not is_heard { tab.click("Confirm") }
   expect saved(tab) == company.register and not tab.is_visible("Confirm")
   expect tab.is_visible("The register has changed since this preview, so it can't be confirmed.")
@@ -237,7 +235,7 @@ test "a choice that another tab has made to clash gets no new preview" {
   company.costume = company.register.costumes.keys()[0]
   (eva, skirt) = (company.register.dancers.keys()[4], company.register.pieces.keys()[1])
   company.pin(company.show().dances[0].id, eva, skirt)
-  tab.store(:unsent, "wardrobe", backup.write(company.register))
+  put_saved(tab, company.register)
 
   tab.click("Preview again")
   wait(1s)

@@ -1,10 +1,8 @@
-// The owner's cases for Swap with…, and the page's other answers.
+// What Swap with… offers, previews, confirms and refuses.
 import test_tabs { BrowserTab, css, wait }
-import ../covering { part, pins, saved, with_old_pin }
-import ../rules/backup
-import ../rules/company { Company }
+import ../rules/company { Company, with_old_pin }
 import ../rules/wardrobe { Costume, DancerId, Kind }
-import ../visit { worn }
+import ../visit { ask_to_swap, on_cards, part, pins, put_saved, saved, worn }
 
 with test_tabs
 
@@ -21,19 +19,11 @@ fn la_negra() -> Company {
   company
 }
 
-fn choose(tab: BrowserTab, one: Str, other: Str) {
-  tab.click("{one}: Swap with…")
-  tab.click(css("[role=menuitem]", text: other))
-  wait(1s)
-}
-
 fn swapping(company: Company) -> BrowserTab {
   tab = visit.open(company, "/")
-  choose(tab, "Ana", "Bea")
+  ask_to_swap(tab, "Ana", "Bea")
   tab
 }
-
-fn on_cards(tab: BrowserTab) -> List<Text> { tab.texts(css(".rack h2, .items b")) }
 
 test "the preview names the dance and says that all will be pinned, and Cancel changes nothing" {
   tab = swapping(la_negra())
@@ -88,7 +78,7 @@ test "a swap from either of two dances names both, and replaces the pins in both
 
   tab = visit.open(company, "/")
   tab.click(each("La Negra", "Jarabe"))
-  choose(tab, "Ana", "Bea")
+  ask_to_swap(tab, "Ana", "Bea")
   expect part(tab, "Dances") == [
     "La Negra: Ana would have skirt F-2. Bea would have skirt F-1.",
     "Jarabe: Ana would have skirt F-2. Bea would have skirt F-1.",
@@ -154,7 +144,7 @@ test "only those in the dance and the costume are offered, and a dance alone kee
   expect worn(tab) == ["Ana", "F-1", "Bea", "F-2", "Cata", "V-1"]
   expect offers(tab, "Ana") == ["Bea"]
   expect offers(tab, "Cata") == ["Nobody else wears this costume here"]
-  choose(tab, "Ana", "Bea")
+  ask_to_swap(tab, "Ana", "Bea")
   expect part(tab, "Dances") == ["La Negra: Ana would have skirt F-2. Bea would have skirt F-1."]
   tab.click("Confirm")
   expect on_cards(tab) == ["Ana", "F-2", "F-3", "Bea", "F-1"]
@@ -199,7 +189,7 @@ test "so does one that's in repair, or no longer in the costume" {
 test "so does anyone's pin that's held back" {
   company = with_old_pin(pause: 30)
   tab = visit.open(company, "/")
-  choose(tab, "Bea", "Cata")
+  ask_to_swap(tab, "Bea", "Cata")
   expect reasons(tab, company)
     == ["Dora's pin of F-2 in Jarabe is held back.", "Settle it first, under Gaps."]
 }
@@ -220,7 +210,7 @@ test "nothing is confirmed after another tab's change, until a new preview has b
 
   // The page may not hear of the change until it tries to save.
   is_heard = each(true, false)
-  tab.store(:unsent, "wardrobe", backup.write(company.register), is_heard: is_heard)
+  put_saved(tab, company.register, is_heard: is_heard)
   if not is_heard { tab.click("Confirm") }
   expect saved(tab) == company.register and not tab.is_visible("Confirm")
   expect tab.is_visible("The register has changed since this preview, so it can't be confirmed.")
@@ -237,7 +227,7 @@ test "the page says why if another tab deletes one of the two" {
   var company = la_negra()
   tab = swapping(company)
   company.register.remove_dancer(company.register.dancers.keys()[1])
-  tab.store(:unsent, "wardrobe", backup.write(company.register))
+  put_saved(tab, company.register)
   tab.click("Preview again")
   wait(1s)
   expect reasons(tab, company) == ["They no longer wear that costume in any dance together."]

@@ -1,18 +1,11 @@
 import test_tabs { BrowserTab, css, open_blank_tab, wait }
 import time
-import ../covering { saved }
 import ../rules/backup
 import ../rules/company { Company, today }
 import ../rules/fit { Span }
-import ../visit { worn }
+import ../visit { open_gaps, put_saved, saved, saved_text, worn }
 
 with test_tabs
-
-fn open_gaps(company: Company) -> BrowserTab {
-  tab = visit.open(company, "/?tab=gaps")
-  wait(1s)
-  tab
-}
 
 // Each ticket's pieces, sewing and warnings.
 fn lines(tab: BrowserTab) -> List<Text> { tab.texts(css(".ticket h3, .stitch, .warnings li")) }
@@ -87,7 +80,7 @@ test "a show is over once its day has ended where the keeper is" {
   tab = open_blank_tab()
   tab.set_time_zone("Pacific/Honolulu")
   tab.visit("/?tab=gaps")
-  tab.store(:unsent, "wardrobe", backup.write(pinned_in_gala(date: today.plus_days(-1)).register))
+  put_saved(tab, pinned_in_gala(date: today.plus_days(-1)).register)
   tab.reload()
   wait(1s)
   expect lines(tab) == f1_for_bea + spoils_gala
@@ -142,11 +135,11 @@ test "a ticket can still be done early, and the list is then worked out afresh" 
 test "a ticket isn't done on the strength of warnings that another tab has made out of date" {
   tab = open_gaps(pinned_in_gala(waist: 65))
   expect lines(tab) == f1_for_bea
-  latest = backup.write(pinned_in_gala(waist: 64).register)
-  tab.store(:unsent, "wardrobe", latest, is_heard: false)
+  latest = pinned_in_gala(waist: 64).register
+  put_saved(tab, latest, is_heard: false)
 
   tab.click("Mark F-1 as done")
-  expect tab.stored(:unsent, "wardrobe") == latest
+  expect saved_text(tab) == backup.write(latest)
   expect tab.is_visible("The register has changed, so that wasn't marked. Check the new list.")
   wait(1s)
   expect lines(tab) == f1_for_bea + spoils_gala
