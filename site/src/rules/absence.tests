@@ -1,11 +1,8 @@
 import ./company { Company }
-import ./report { report_on }
 import ./wardrobe { Costume, Kind }
 
-fn report_for(company: Company) -> Report { report_on(company.register, company.show()) }
-
 fn casts(company: Company, absence: Absence) -> List<List<DancerId>> {
-  recast(report_for(company), absence).dances.map(dance => dance.cast.keys())
+  recast(company.report(), absence).dances.map(dance => dance.cast.keys())
 }
 
 test "each dance goes to nobody, stays or goes to a substitute, who takes that place in the line" {
@@ -49,7 +46,7 @@ test "what's kept is pinned, and the absent dancer has just the pins that she ha
   (first, second) = (company.dance([ana]), company.dance([ana, bea]))
   company.pin(first, ana, small)
 
-  pins = recast(report_for(company), Absence { dancer: ana }).pins
+  pins = recast(company.report(), Absence { dancer: ana }).pins
   company.pin(second, bea, large)
   expect pins == company.show().pins
 }
@@ -63,8 +60,7 @@ test "a pin from an earlier time clashes with a piece that's kept, or with anoth
   company.pin(first, cata, skirt)
   company.pin(second, eva, skirt)
 
-  (before, absence) =
-    (report_for(company), Absence { dancer: ana }.choosing(second, :substitute(eva)))
+  (before, absence) = (company.report(), Absence { dancer: ana }.choosing(second, :substitute(eva)))
   expect clash_in(before, absence) is none
   expect clash_in(before, absence.choosing(first, :substitute(eva))) is none
 
@@ -84,7 +80,7 @@ test "a pin from an earlier time clashes with a line that's in another set" {
   blue = company.piece("A-1", 64, 72, set: "Azul")
   company.pin(dance, eva, blue)
 
-  clash = clash_in(report_for(company), Absence { dancer: ana }.choosing(dance, :substitute(eva)))
+  clash = clash_in(company.report(), Absence { dancer: ana }.choosing(dance, :substitute(eva)))
   expect clash?.pin.piece == blue and clash?.rival.slot.dancer == bea
 }
 

@@ -3,7 +3,7 @@ import ./wardrobe { Costume, DancerId, Kind }
 import ./worlds { mixed_world, world, world_of_sets }
 
 fn suggested(company: Company) -> List<Alteration> {
-  suggest(company.register, company.show(), plan_of(company), today)
+  suggest(company.register, company.show(), company.plan(), today)
 }
 
 fn tickets(company: Company) -> List<Text> {
@@ -88,7 +88,7 @@ test "a blouse is offered alone if it gets her into a skirt, even where two woul
   add_outgrown(edit company, 70, [:blouse, :skirt])
   company.piece("verde blouse", 60, 67, kind: :blouse, set: "Verde", allowance: 3)
   company.piece("verde skirt", 66, 70, set: "Verde")
-  expect plan_of(company).given.map(id => id is none) == [false, true]
+  expect company.plan().given.map(id => id is none) == [false, true]
   expect tickets(company) == ["verde blouse by 3"]
 }
 
@@ -156,7 +156,7 @@ test "a harmless blouse that gets her into a skirt is preferred to a skirt that 
 }
 
 fn check_list(take company: Company) {
-  var open = planner.plan_show(company.register, company.show()).given.map(id => id is none)
+  var open = company.plan().given.map(id => id is none)
   for alteration in suggested(company) {
     expect not alteration.fills.is_empty() and alteration.fills.all(at => open[at])
     for at in alteration.fills { open[at] = false }
@@ -167,7 +167,7 @@ fn check_list(take company: Company) {
       company.register.pieces[it.id] = it.after
     }
 
-    plan = plan_of(company)
+    plan = company.plan()
     expect plan.given.map(id => id is none) == open
 
     // No allowance is spent in vain: someone now wears each piece who couldn't have before.
@@ -190,12 +190,10 @@ test "nothing is sewn that would only hang on the rail" {
   )
 }
 
-fn plan_of(company: Company) -> Plan { planner.plan_show(company.register, company.show()) }
-
 // A dancer's gaps that are filled by altering these pieces, if that does nobody any harm. Several
 // pieces only count as altered for the dancer in a dance where they'd wear them all.
 fn filled_by(take company: Company, dancer: DancerId, ids: [PieceId]) -> List<Size> {
-  before = plan_of(company)
+  before = company.plan()
   for id in ids {
     after =
       altered_for(company.register.pieces[id], company.register.dancers[dancer].body) else return []
@@ -203,7 +201,7 @@ fn filled_by(take company: Company, dancer: DancerId, ids: [PieceId]) -> List<Si
     company.register.pieces[id] = after
   }
 
-  plan = plan_of(company)
+  plan = company.plan()
   var filled = List<Size>(), worn = List<(Size, PieceId?)>()
   for at, id in plan.given {
     if id is none and before.given[at] is not none { return [] }
@@ -243,7 +241,7 @@ test "no pieces are overlooked that would fill a dancer's gap together" (seed: u
       company.register.pieces[it.id] = Piece { ..it.after, allowance: 0 }
     }
 
-    plan = plan_of(company)
+    plan = company.plan()
     for dancer in company.register.dancers.keys() {
       for ids in choices_to_sew(company, dancer) {
         if ids.size < 2 or ids.any(id => plan.pieces[id].is_in_repair) { continue }

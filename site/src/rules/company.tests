@@ -1,7 +1,11 @@
 // A small company that tests can build up a line at a time.
 import time
 import ./fit { Body, Measure, Ranges, Span }
+import ./keeping
+import ./plan { Plan }
+import ./planner { plan_show }
 import ./register { Register }
+import ./report { Report, report_on }
 import ./show { Dance, DanceId, Length, Seconds, Show, ShowId, Slot }
 import ./wardrobe { Costume, CostumeId, Dancer, DancerId, Kind, Piece, PieceId }
 
@@ -23,6 +27,10 @@ pub fn Company.new(
 }
 
 pub fn Company.show(self) -> Show { @register.shows.get(@show_id) else panic("no show") }
+
+pub fn Company.plan(self) -> Plan { plan_show(@register, @show()) }
+
+pub fn Company.report(self) -> Report { report_on(@register, @show()) }
 
 pub fn Company.dancer(
   edit self,
@@ -88,6 +96,11 @@ pub fn Company.titled(
 pub fn Company.pin(edit self, dance: DanceId, dancer: DancerId, piece: PieceId) {
   kind = @register.pieces.get(piece)?.kind else panic("no such piece")
   @register.shows[@show_id].pins[Slot { dance, dancer, costume: @costume, kind }] = piece
+}
+
+pub fn Company.record_as_worn(edit self) {
+  seen = @report()
+  expect keeping.record_as_worn(edit @register, @show_id, seen)
 }
 
 // Puts the show aside with this name and date, and opens a new one that has no dances.

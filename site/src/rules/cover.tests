@@ -1,17 +1,6 @@
-import ./absences { Case, all_cases, allowed_cases }
 import ./company { Company }
+import ./drawn_covers { Case, all_cases, allowed_cases, confirmed, cover_in }
 import ./model { Wearing, can_join, pieces_for, wearings }
-import ./report { report_on }
-
-pub fn cover_in(case: Case) -> Cover {
-  cover_for(case.before, case.company.show_id, case.absence) else panic("it was refused")
-}
-
-pub fn confirmed(case: Case) -> Company {
-  var company = case.company
-  if not cover_in(case).revision.confirm(edit company.register) { panic("it wasn't confirmed") }
-  company
-}
 
 fn stays(company: Company, worn: Wearing) -> Bool {
   company.show().dances[worn.position].cast.has(worn.slot.dancer)
@@ -35,8 +24,7 @@ test "what's worn afterwards is pinned and keeps the rules, and no other pin cha
 
     var pins = case.company.show().pins
     for worn in all { _ = pins.get_or_insert(worn.slot, worn.piece) }
-    expect company.show().pins == pins
-      and held_back(report_on(company.register, company.show())) == []
+    expect company.show().pins == pins and held_back(company.report()) == []
   }
 }
 
@@ -75,7 +63,7 @@ test "nothing is confirmed in a register that has changed" {
   var company = Company()
   ana = company.dancer("Ana", 66)
   company.dance([ana])
-  before = report_on(company.register, company.show())
+  before = company.report()
   cover = cover_in(Case { company, before, absence: Absence { dancer: ana } })
 
   company.piece("F-1", 64, 72)

@@ -1,10 +1,10 @@
 // Dresses the places that a cover or a swap leaves open. Like the search, it only proposes, and a
 // Plan decides. Unlike it, this never moves anyone else, so it can weigh the few open places all
 // together, and is quick enough to run for everyone who could step in.
-import ./search/draft { distance_from_middle }
 import ./needs { Need, can_share, must_match, time_between }
 import ./plan { are_at_odds }
 import ./register { Register }
+import ./search/draft { distance_from_middle }
 import ./wardrobe { CostumeId, DancerId, Kind, PieceId }
 
 // These aims aren't the search's, since they put an inherited piece ahead of one that was worn

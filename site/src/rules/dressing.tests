@@ -1,10 +1,9 @@
-// Compares the substitutes' pieces with trying every way to dress them, by the ticket's words.
+// Compares the substitutes' pieces with trying every way to dress them.
 import ./absence { Absence, recast }
-import ./absences { Case, allowed_cases }
 import ./company { Company }
 import ./cover { dress_substitutes }
+import ./drawn_covers { Case, allowed_cases }
 import ./model { Wearing, can_join, hurried_changes, pieces_for, slots_in, wearings }
-import ./report { report_on }
 
 // The company with its new casts, and what it's proposed to wear.
 fn dressed(case: Case) -> (Company, List<Wearing>) {
@@ -120,7 +119,7 @@ test "a substitute keeps on her own outfit through the dances before it, in a la
   for piece in outfits[11] { company.pin(own, eva, piece) }
 
   absence = Absence { dancer: ana }.giving_all(company.show(), eva)
-  (_, all) = dressed(Case { before: report_on(company.register, company.show()), company, absence })
+  (_, all) = dressed(Case { before: company.report(), company, absence })
   expect all.size == 12 and all.all(it => outfits[11].has(it.piece))
 }
 
@@ -133,6 +132,6 @@ test "a substitute's pieces count the same, however lately she wore them" {
   company.dance([ana])
 
   absence = Absence { dancer: ana }.giving_all(company.show(), eva)
-  (_, all) = dressed(Case { before: report_on(company.register, company.show()), company, absence })
+  (_, all) = dressed(Case { before: company.report(), company, absence })
   expect all.map(it => it.piece) == [nearer]
 }

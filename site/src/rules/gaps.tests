@@ -1,9 +1,8 @@
 import ./company { Company }
-import ./planner
 import ./worlds { mixed_world, world }
 
 fn reasons(company: Company) -> List<List<Obstacle>?> {
-  gaps_in(planner.plan_show(company.register, company.show())).map(gap => gap.nearest?.obstacles)
+  gaps_in(company.plan()).map(gap => gap.nearest?.obstacles)
 }
 
 test "a gap names the piece that came closest" {
@@ -33,7 +32,7 @@ test "two dancers who are waiting are pointed to different pieces" {
   pieces = [company.piece("red", 60, 70), company.piece("blue", 60, 70)]
   company.dance([company.dancer("Ana", 66), company.dancer("Bea", 66)])
   company.dance([company.dancer("Cleo", 66), company.dancer("Dora", 66)])
-  gaps = gaps_in(planner.plan_show(company.register, company.show()))
+  gaps = gaps_in(company.plan())
   expect gaps.filter_map(gap => gap.nearest?.id) == pieces
 }
 

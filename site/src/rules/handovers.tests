@@ -1,5 +1,4 @@
 import ./company { Company }
-import ./planner
 
 test "a handover is from the last dancer who wore the piece, and counts the dances between" {
   var company = Company()
@@ -10,7 +9,7 @@ test "a handover is from the last dancer who wore the piece, and counts the danc
   company.dance([], pause: 50)
   company.dance([bea])
 
-  plan = planner.plan_show(company.register, company.show())
+  plan = company.plan()
   expect handovers_in(plan) == [Handover { piece, from: 1, to: 2, seconds: 190, needed: 180 }]
   expect too_quick(plan, gaps.gaps_in(plan), company.register.dancers).is_empty()
 }
@@ -23,14 +22,14 @@ test "a handover that's too quick is flagged and isn't made, whichever end is pi
   if each(false, true) { company.pin(first, ana, piece) }
   if each(false, true) { company.pin(second, bea, piece) }
 
-  plan = planner.plan_show(company.register, company.show())
+  plan = company.plan()
   expect handovers_in(plan).is_empty()
   expect too_quick(plan, gaps.gaps_in(plan), company.register.dancers)
     == [Handover { piece, from: 0, to: 1, seconds: 40, needed: 180 }]
 }
 
 fn flags(company: Company) -> List<Text> {
-  plan = planner.plan_show(company.register, company.show())
+  plan = company.plan()
   too_quick(plan, gaps.gaps_in(plan), company.register.dancers).map(it => {
     names = [it.from, it.to].map(at => company.register.dancers[plan.needs[at].slot.dancer].name)
     "{plan.pieces[it.piece].tag}: {names.join(" to ")}"

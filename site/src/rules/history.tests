@@ -1,44 +1,11 @@
-// Judges the show after some recorded ones by the owner's words, from this file's own log of them.
-import random
+// Judges whether the latest pieces come first, by the log that pasts.tests keeps of earlier shows.
 import ./backup
 import ./company { Company }
-import ./keeping { pin_all, record }
 import ./model { Wearing, can_join, hurried_changes, pieces_for, wearings }
-import ./planner
-import ./wardrobe { Dancer, DancerId, PieceId }
+import ./pasts { Past, with_past, with_typed }
 import ./worlds { crowded_world, fitted_world, mixed_world, small_worlds }
 
-// `log` has the number of the last show in which a dancer wore a piece. `last` is the latest show.
-pub data Past { company: Company, log: Map<(DancerId, PieceId), Int>, last: List<Wearing> }
-
-// The same company, with these histories typed in.
-fn with_typed(take company: Company, history: fn(Dancer) -> List<PieceId>) -> Company {
-  for _, edit dancer in company.register.dancers {
-    dancer = Dancer { name: dancer.name, body: dancer.body, wore: history(dancer) }
-  }
-
-  company
-}
-
-// The show is given up to three times, in pieces that the keeper pins, and each time is recorded.
-pub fn with_past(company: Company, seed: u32) -> Past {
-  var rng = random.new(seed), past = Past { company, log: Map(), last: [] }
-  pieces = company.register.pieces.keys()
-  for number in 1..=1 + rng.below(3) {
-    other = with_typed(company, _ => pieces.filter(_ => rng.below(3) == 0))
-    plan = planner.plan_show(other.register, other.show())
-    pin_all(edit past.company.register.shows[company.show_id], plan)
-    past.last = wearings(past.company)
-    for it in past.last { past.log[(it.slot.dancer, it.piece)] = number }
-
-    record(edit past.company)
-    past.company.register.shows[company.show_id] = company.show()
-  }
-
-  past
-}
-
-fn pasts(seed: u32) -> List<Past> {
+fn drawn(seed: u32) -> List<Past> {
   (small_worlds(seed) + [crowded_world(seed)]).map(company => with_past(company, seed))
 }
 
@@ -56,7 +23,7 @@ fn Past.merit(self, all: [Wearing]) -> (Int, Int, Int) {
 test "nobody has an older piece while one that was recorded later could take its place" (
   seed: u32,
 ) {
-  for past in pasts(seed) {
+  for past in drawn(seed) {
     all = wearings(past.company)
     for wearing in all {
       rest = all.filter(it => it != wearing)
@@ -74,7 +41,7 @@ test "nobody has an older piece while one that was recorded later could take its
 test "preferring the latest never costs a piece, a hurried change or something worn before" (
   seed: u32,
 ) {
-  for past in pasts(seed) {
+  for past in drawn(seed) {
     typed = with_typed(past.company, dancer => dancer.wore)
     expect past.merit(wearings(past.company)) >= past.merit(wearings(typed))
   }

@@ -1,8 +1,6 @@
-// Judges plans by the brief's own words, with none of the planner's helpers.
+// Judges plans by the rules in SPEC.md and README.md, with none of the planner's helpers.
 import random
 import ./company { Company }
-import ./planner
-import ./report
 import ./show { Slot }
 import ./wardrobe { Kind, PieceId }
 import ./worlds { crowded_world, fitted_world, mixed_world, small_worlds, world, world_of_sets }
@@ -10,7 +8,7 @@ import ./worlds { crowded_world, fitted_world, mixed_world, small_worlds, world,
 pub data Wearing { position: Size, slot: Slot, piece: PieceId }
 
 pub fn wearings(company: Company) -> List<Wearing> {
-  plan = planner.plan_show(company.register, company.show())
+  plan = company.plan()
   var all = List<Wearing>()
   for at, need in plan.needs {
     if plan.given[at] is some(piece) {
@@ -107,7 +105,7 @@ pub fn slots_in(company: Company, position: Size) -> List<Slot> {
 
 test "each slot is met or is a gap, once, and no piece could be added for a gap" (seed: u32) {
   for company in small_worlds(seed) {
-    (all, found) = (wearings(company), report.report_on(company.register, company.show()))
+    (all, found) = (wearings(company), company.report())
     open = found.gaps.map(gap => found.plan.needs[gap.at].slot)
     for position in 0..company.show().dances.size {
       for slot in slots_in(company, position) {
@@ -124,7 +122,7 @@ test "each slot is met or is a gap, once, and no piece could be added for a gap"
 test "the pins are worn in the order of the program, unless an earlier one clashes" (seed: u32) {
   for company in small_worlds(seed) {
     var kept = List<Wearing>()
-    for need in planner.plan_show(company.register, company.show()).needs {
+    for need in company.plan().needs {
       piece = company.show().pins.get(need.slot) else continue
       wearing = Wearing { position: need.position, slot: need.slot, piece }
       expect kept.all(it => it.position <= need.position)
@@ -253,7 +251,7 @@ test "a show has no gaps if every dancer could have an outfit to themselves" {
   set_time_limit(120s)
   with_gaps = List.filled_by(1000, seed => u32(seed)).filter(seed => {
     company = fitted_world(seed)
-    planner.plan_show(company.register, company.show()).given.has(none)
+    company.plan().given.has(none)
   })
 
   expect with_gaps == []
@@ -290,7 +288,7 @@ fn whole_outfits(company: Company, position: Size, slots: [Slot]) -> List<List<W
 // Expects that where only time keeps some slots from a whole set, the pieces of one are flagged.
 fn check_flags(company: Company, position: Size, slots: [Slot]) {
   all = wearings(company)
-  found = report.report_on(company.register, company.show())
+  found = company.report()
   var flagged = List<Wearing>(), for_outfit = List<Wearing>()
   for it in found.too_quick {
     at = if found.plan.given[it.from] == it.piece { it.to } else { it.from }
@@ -353,7 +351,7 @@ test "a dance that only the changing time keeps from being dressed has a flag" {
   var short_of_time = 0, unflagged = 0
   for seed in 0..1000 {
     for company in small_worlds(u32(seed)) {
-      found = report.report_on(company.register, company.show())
+      found = company.report()
       waiting = found.too_quick.map(it => if found.plan.given[it.from] == it.piece {
         it.to
       } else {
@@ -379,7 +377,7 @@ test "a handover is only said to make way for a gap that could be filled at nobo
   seed: u32,
 ) {
   for company in small_worlds(seed) {
-    found = report.report_on(company.register, company.show())
+    found = company.report()
     for flag in found.too_quick {
       gap = flag.makes_way_for else continue
       (position, slot) = (found.plan.needs[gap].position, found.plan.needs[gap].slot)

@@ -3,7 +3,7 @@ import ./wardrobe
 
 // The tag of the piece for each need, or a dash for a gap.
 fn tags(company: Company) -> Text {
-  planned = plan_show(company.register, company.show())
+  planned = company.plan()
   planned.given.map(id => id.map(it => planned.pieces[it].tag) else "-").join(" ")
 }
 
@@ -135,7 +135,7 @@ test "a search that goes round in a circle ends, with the better of its plans" {
   company.dance([bea, cata, dora])
   company.dance([cata, dora], pause: 45)
   company.dance([ana, cata])
-  expect plan_show(company.register, company.show()).given.count(id => id is not none) == 11
+  expect company.plan().given.count(id => id is not none) == 11
 }
 
 // Ana has the Rosa outfit just before Bea's four dances, or needs it just after them.

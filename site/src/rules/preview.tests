@@ -1,15 +1,11 @@
 // Compares a preview with the page's own reports, before and after it's confirmed.
 import ./absence { outfits_taken_over }
-import ./absences { Case, allowed_cases }
-import ./cover { confirmed, cover_in }
-import ./report { report_on }
+import ./drawn_covers { Case, allowed_cases, confirmed, cover_in }
+import ./report
 
 fn preview_in(case: Case) -> Preview { preview_of(cover_in(case).revision) }
 
-fn report_after(case: Case) -> Report {
-  company = confirmed(case)
-  report_on(company.register, company.show())
-}
+fn report_after(case: Case) -> Report { confirmed(case).report() }
 
 fn hanger_of(report: Report, piece: PieceId) -> DancerId? {
   report.register.dancers.keys().first_where(id => report.rack_for(id)?.hangers.has(piece) == true)

@@ -1,5 +1,4 @@
 import ./company { Company }
-import ./planner
 import ./worlds { mixed_world, world }
 
 test "a shared piece starts on its first wearer's rack, and a quick change is noticed" {
@@ -13,7 +12,7 @@ test "a shared piece starts on its first wearer's rack, and a quick change is no
   company.pin(company.dance([ana], pause: 600), ana, blue)
   company.pin(company.dance([bea]), bea, red)
 
-  plan = planner.plan_show(company.register, company.show())
+  plan = company.plan()
   outfits = outfits_in(plan)
   expect rack_for(plan, outfits, ana)?.hangers == [red, hat, blue]
   expect rack_for(plan, outfits, ana)?.entrances.map(it => it.change)
@@ -24,7 +23,7 @@ test "a shared piece starts on its first wearer's rack, and a quick change is no
 
 test "every need is on its own dancer's rack list, and every piece hangs once" (seed: u32) {
   company = each(world(seed), mixed_world(seed))
-  plan = planner.plan_show(company.register, company.show())
+  plan = company.plan()
   racks = company.register.dancers.keys().filter_map(id => rack_for(plan, outfits_in(plan), id))
 
   for at, need in plan.needs {

@@ -4,7 +4,7 @@ import ./backup
 import ./company { Company, today }
 import ./cover { cover_for }
 import ./keeping
-import ./report { Report, report_on }
+import ./report { Report }
 import ./swap { swap_for }
 import ./trade { Trade }
 import ./worlds { mixed_world, short_world }
@@ -56,7 +56,7 @@ fn after_each_save(company: Company, seen: Report, now: Register) -> List<Regist
 test "nothing is saved over a register that has changed, even if only in its order" (seed: u32) {
   var company = each(short_world(seed), mixed_world(seed))
   company.register.put_show(company.show())
-  seen = report_on(company.register, company.show())
+  seen = company.report()
   for now in reordered(company.register) {
     text = backup.write(now)
     is_kept = after_each_save(company, seen, now).all(it => backup.write(it) == text)

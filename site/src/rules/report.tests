@@ -5,11 +5,9 @@ import ./racks { Change }
 import ./wardrobe { CostumeId, Kind }
 import ./worlds { small_worlds }
 
-fn report_of(company: Company) -> Report { report_on(company.register, company.show()) }
-
 test "dancers who go by their rack lists and the cue sheet have each piece in time" (seed: u32) {
   for company in small_worlds(seed) {
-    found = report_of(company)
+    found = company.report()
     (needs, lists) =
       (found.plan.needs, company.register.dancers.keys().filter_map(id => found.rack_for(id)))
 
@@ -49,7 +47,7 @@ test "dancers who go by their rack lists and the cue sheet have each piece in ti
 
 test "a dancer's own change takes as long as the slowest piece that's new to them" (seed: u32) {
   for company in small_worlds(seed) {
-    (found, all) = (report_of(company), wearings(company))
+    (found, all) = (company.report(), wearings(company))
     for dancer in company.register.dancers.keys() {
       var expected = List<Change?>(), last: Size? = none, had = List<(Kind, PieceId?, CostumeId?)>()
       for position, dance in company.show().dances {
@@ -79,7 +77,7 @@ test "a dancer's own change takes as long as the slowest piece that's new to the
 
 test "a flagged handover is too quick, is flagged once, and a longer pause makes time" (seed: u32) {
   for company in small_worlds(seed) {
-    found = report_of(company)
+    found = company.report()
     for flag in found.too_quick {
       (from, to) = (found.plan.needs[flag.from], found.plan.needs[flag.to])
       expect found.too_quick.count(it => it == flag) == 1
@@ -99,7 +97,7 @@ test "a flagged handover is too quick, is flagged once, and a longer pause makes
 
 test "the time that a rush asks for is just enough for its entrance" (seed: u32) {
   for company in small_worlds(seed) {
-    found = report_of(company)
+    found = company.report()
     for rush in found.rushes {
       var later = copy company
       due_in = company.show().dances[rush.outfit.position].id
@@ -123,7 +121,7 @@ fn in_the_way(company: Company, wish: Wearing) -> List<Wearing> {
 
 test "a gap that only the changing time keeps open is flagged" (seed: u32) {
   for company in small_worlds(seed) {
-    found = report_of(company)
+    found = company.report()
     for gap in found.gaps {
       (position, slot) = (found.plan.needs[gap.at].position, found.plan.needs[gap.at].slot)
       only_lacks_time = pieces_for(company, slot).any(piece => {
@@ -139,7 +137,7 @@ test "a gap that only the changing time keeps open is flagged" (seed: u32) {
 
 test "the reasons that are given for a gap are true" (seed: u32) {
   for company in small_worlds(seed) {
-    found = report_of(company)
+    found = company.report()
     for gap in found.gaps {
       (position, slot) = (found.plan.needs[gap.at].position, found.plan.needs[gap.at].slot)
       if gap.nearest is none {
@@ -175,7 +173,7 @@ test "the reasons that are given for a gap are true" (seed: u32) {
 
 test "just the pieces that are worn but don't suit their place are to be checked" (seed: u32) {
   for company in small_worlds(seed) {
-    found = report_of(company)
+    found = company.report()
     expect found.doubtful_pins().map(at => found.plan.needs[at].slot)
       == wearings(company)
         .filter(it => not model.suits(company, it.slot, it.piece))

@@ -1,7 +1,6 @@
 import ./company { Company }
 import ./needs
 import ./plan
-import ./planner
 import ./worlds { crowded_world, mixed_world, small_worlds }
 
 fn compare_with_first_draft(company: Company) {
@@ -11,7 +10,7 @@ fn compare_with_first_draft(company: Company) {
   avoid_hurried_changes(edit draft)
   first.complete(draft.proposal())
 
-  given = planner.plan_show(register, company.show()).given
+  given = company.plan().given
   expect given.count(id => id is none) <= first.given.count(id => id is none)
   expect first.given.has(none) or given == first.given
 }

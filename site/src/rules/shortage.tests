@@ -1,8 +1,8 @@
 // Tries every way to pass a piece or an outfit to a dancer who has a gap, on drawn companies.
 import random
 import ./company { Company }
-import ./history { with_past }
 import ./model { Wearing, clash, hurried_changes, slots_in, suits, wearings }
+import ./pasts { with_past }
 import ./show { Slot }
 import ./wardrobe { Kind, PieceId }
 import ./worlds { crowded_world, short_world, small_worlds }

@@ -1,5 +1,5 @@
-import ./absences { allowed_cases }
 import ./cover { cover_for }
+import ./drawn_covers { allowed_cases }
 import ./preview { preview_of }
 
 test "what's said of each stand-in is what the preview has once they're chosen" (seed: u32) {

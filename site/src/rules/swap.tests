@@ -1,8 +1,7 @@
-// Judges swaps in drawn companies by the ticket's words, with none of the code's helpers.
+// Judges swaps in drawn companies by README.md's rules, with none of the code's helpers.
 import random
 import ./company { Company }
 import ./model { Wearing, can_join, slots_in, wearings }
-import ./report { report_on }
 import ./show { Slot }
 import ./trade { Refusal }
 import ./wardrobe { DancerId }
@@ -11,7 +10,7 @@ import ./worlds { crowded_world, small_worlds }
 data Case { company: Company, before: Report, trade: Trade }
 
 fn Case.new(company: Company, trade: Trade) -> Case {
-  Case { company, before: report_on(company.register, company.show()), trade }
+  Case { company, before: company.report(), trade }
 }
 
 fn case_in(company: Company, seed: u32) -> Case? {

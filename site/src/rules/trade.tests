@@ -1,9 +1,6 @@
 import ./company { Company }
-import ./report { report_on }
 import ./show { Seconds }
 import ./wardrobe { Costume }
-
-fn report_for(company: Company) -> Report { report_on(company.register, company.show()) }
 
 // Ana wore F-1 and Bea F-2, which fit them both.
 fn pair() -> (Company, Trade) {
@@ -31,7 +28,7 @@ test "pins are exchanged where both dance, and those that aren't in use stay" {
   company.pin(alone, bea, pieces[1])
   company.pin(both, ana, company.piece("S-1", 64, 72, kind: :hat))
 
-  pins = traded(report_for(company), trade).pins
+  pins = traded(company.report(), trade).pins
   company.pin(both, ana, pieces[1])
   company.pin(both, bea, pieces[0])
   company.pin(alone, ana, pieces[0])
@@ -45,13 +42,13 @@ test "a piece that can't go to its new wearer is listed once, with each reason" 
     company.pin(company.dance([trade.one, trade.other]), trade.one, piece)
   }
 
-  expect refusal_for(report_for(company), trade) is none
+  expect refusal_for(company.report(), trade) is none
 
   company.register.dancers[trade.other].body[:waist] = 73
   company.register.pieces[piece].is_in_repair = true
   company.register.pieces[piece].costumes = []
   flaws: List<Obstacle> = [:other_costume, :misfit(:off(:waist, 1)), :in_repair]
-  expect refusal_for(report_for(company), trade)
+  expect refusal_for(company.report(), trade)
     == :unsuitable([Unsuitable { dancer: trade.other, piece, flaws }])
 }
 
@@ -61,8 +58,8 @@ test "a doubtful pin stops nothing if it's a third dancer's, or if its piece fit
   dance = company.dance([trade.one, trade.other, cata])
   company.pin(dance, cata, company.piece("F-3", 64, 72))
   company.pin(dance, trade.one, company.piece("F-4", 70, 72))
-  expect report_for(company).doubtful_pins().size == 2
-  expect refusal_for(report_for(company), trade) is none
+  expect company.report().doubtful_pins().size == 2
+  expect refusal_for(company.report(), trade) is none
 }
 
 test "a piece that one of them keeps on for another dance needs the changing time" {
@@ -77,11 +74,11 @@ test "a piece that one of them keeps on for another dance needs the changing tim
   piece = company.register.pieces.keys()[0]
   (from, to) = (0, if is_alone_first { 1 } else { 2 })
   late = Refusal.too_quick(Handover { piece, from, to, seconds: 179, needed: 180 })
-  expect refusal_for(report_for(company), trade) == if pause == 179 { some(late) } else { none }
+  expect refusal_for(company.report(), trade) == if pause == 179 { some(late) } else { none }
 }
 
 test "dancers who share no dance in the costume can't trade" {
   var (company, trade) = pair()
   for dancer in [trade.one, trade.other] { company.dance([dancer]) }
-  expect refusal_for(report_for(company), trade) == :apart
+  expect refusal_for(company.report(), trade) == :apart
 }

@@ -2,7 +2,6 @@
 import random
 import ./company { Company, today }
 import ./model { slots_in, suits }
-import ./report
 import ./sewing
 import ./worlds { small_worlds, world_to_sew }
 
@@ -31,9 +30,7 @@ fn drawn(seed: u32) -> List<Company> {
   (small_worlds(seed) + [world_to_sew(seed)]).map(it => with_other_shows(it, seed))
 }
 
-fn tickets_of(company: Company) -> List<Ticket> {
-  report.report_on(company.register, company.show()).tickets(today)
-}
+fn tickets_of(company: Company) -> List<Ticket> { company.report().tickets(today) }
 
 fn once_sewn(take company: Company, alteration: Alteration) -> Company {
   worklist.mark_done(edit company.register, alteration)
@@ -74,9 +71,7 @@ test "a ticket names each pin that it spoils once, and no other" (seed: u32) {
   }
 }
 
-fn gaps_of(company: Company) -> List<Size> {
-  report.report_on(company.register, company.show()).gaps.map(gap => gap.at)
-}
+fn gaps_of(company: Company) -> List<Size> { company.report().gaps.map(gap => gap.at) }
 
 test "whichever ticket is done first, it opens just the gaps that it names" {
   set_time_limit(120s)
@@ -98,7 +93,7 @@ test "whichever ticket is done first, it opens just the gaps that it names" {
 
 // Whether one piece, sewn for the dancer, would fill a gap without opening one or spoiling a pin.
 fn has_harmless_piece(company: Company, gap: Size, listed: [PieceId]) -> Bool {
-  needs = report.report_on(company.register, company.show()).plan.needs
+  needs = company.report().plan.needs
   company.register.pieces.any((id, piece) => {
     var sewn = copy company
     after = sewing.altered_for(piece, needs[gap].body) else return false

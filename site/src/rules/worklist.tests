@@ -3,7 +3,7 @@ import ./sewing { sewing_for }
 import ./wardrobe { DancerId, Piece }
 
 fn list_for(company: Company) -> Worklist {
-  Worklist(company.register, company.show(), plan_show(company.register, company.show()))
+  Worklist(company.register, company.show(), company.plan())
 }
 
 fn sewn(company: Company, id: PieceId, dancer: DancerId) -> Sewing {

@@ -3,7 +3,6 @@ import random
 import ./alterations
 import ./company { Company, today }
 import ./fit { Body, Measure, Ranges, Span }
-import ./report
 import ./show { ChangingTime, Seconds, Slot }
 import ./wardrobe { Costume, CostumeId, Dancer, Kind, Piece }
 
@@ -286,14 +285,14 @@ pub fn small_worlds(seed: u32) -> List<Company> {
 // A test on drawn companies shows little if they never get into trouble.
 test "mixed companies often have handovers, clashing pins and sewing to do" {
   companies = List.filled_by(200, seed => mixed_world(u32(seed)))
-  reports = companies.map(it => report.report_on(it.register, it.show()))
+  reports = companies.map(it => it.report())
   expect reports.count(it => not it.handovers.is_empty()) >= 20
   expect reports.count(it => not it.rushes.is_empty()) >= 10
   expect reports.count(it => not it.too_quick.is_empty()) >= 20
   expect reports.count(it => not it.doubtful_pins().is_empty()) >= 20
   expect reports.count(it => it.gaps.any(gap => it.plan.needs[gap.at].pin is not none)) >= 20
   expect companies.count(it => {
-    plan = report.report_on(it.register, it.show()).plan
+    plan = it.report().plan
     not alterations.suggest(it.register, it.show(), plan, today).is_empty()
   }) >= 20
 }

@@ -2,8 +2,9 @@
 import random
 import ./absence { Absence, Choice, clash_in }
 import ./company { Company }
+import ./cover { Cover, cover_for }
 import ./pins { held_back }
-import ./report { Report, report_on }
+import ./report { Report }
 import ./show { Slot }
 import ./worlds { crowded_world, fitted_world, small_worlds }
 
@@ -45,7 +46,7 @@ fn case_in(take company: Company, seed: u32) -> Case? {
     company.register.shows[company.show_id].pins[slot] = piece
   }
 
-  Case { before: report_on(company.register, company.show()), company, absence }
+  Case { before: company.report(), company, absence }
 }
 
 // These include the cases that the page refuses.
@@ -59,3 +60,14 @@ pub fn Case.is_allowed(self) -> Bool {
 }
 
 pub fn allowed_cases(seed: u32) -> List<Case> { all_cases(seed).filter(it => it.is_allowed()) }
+
+pub fn cover_in(case: Case) -> Cover {
+  cover_for(case.before, case.company.show_id, case.absence) else panic("it was refused")
+}
+
+// The company once the cover has been confirmed.
+pub fn confirmed(case: Case) -> Company {
+  var company = case.company
+  if not cover_in(case).revision.confirm(edit company.register) { panic("it wasn't confirmed") }
+  company
+}
