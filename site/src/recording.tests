@@ -15,7 +15,7 @@ fn three_dances() -> Company {
   (bea, cata) =
     (company.dancer("Bea", 66, wore: [first, second]), company.dancer("Cata", 66, wore: [first]))
   company.titled("La Bamba", [ana], pause: 600)
-  company.titled("La Negra", [bea, cata])
+  company.titled("La Negra", [bea, cata], length: 200)
   company.titled("Jarabe", [cata])
   company
 }

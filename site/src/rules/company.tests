@@ -61,35 +61,22 @@ pub fn Company.piece(
   @register.put_piece(Piece { tag, kind, costumes: [@costume], set, ranges, allowance })
 }
 
-// Adds a dance of 100 seconds to the end of the show.
+// Adds a dance to the end of the show, which is called "Dance 1" if it's the first, and so on.
 pub fn Company.dance(edit self, dancers: [DancerId], pause: Seconds = 30) -> ignorable DanceId {
-  id = DanceId(@register.new_id())
-  cast = Map.of(dancers, dancer => (dancer, @costume))
-  title = "Dance {@show().dances.size + 1}"
-  @register.change_show(@show_id, it => it.dances.push(Dance {
-    id,
-    title,
-    length: 100,
-    pause,
-    cast,
-  }))
-
-  id
+  @titled("Dance {@show().dances.size + 1}", dancers, pause: pause)
 }
 
-// Adds a dance of 3:20 with a title of its own.
+// Adds a dance that has a title of its own.
 pub fn Company.titled(
   edit self,
-  title: Str,
+  title: Text,
   dancers: [DancerId],
+  length: Length = 100,
   pause: Seconds = 30,
 ) -> ignorable DanceId {
-  id = @dance(dancers, pause: pause)
-  @register.change_show(@show_id, show => if edit show.dances.last() is some(dance) {
-    dance.title = title
-    dance.length = 200
-  })
-
+  id = DanceId(@register.new_id())
+  cast = Map.of(dancers, dancer => (dancer, @costume))
+  @register.shows[@show_id].dances.push(Dance { id, title, length, pause, cast })
   id
 }
 

@@ -1,4 +1,3 @@
-import ./company
 import ./worlds { crowded_world, mixed_world, small_worlds, world }
 
 test "pinning everything keeps the plan, even if every dancer then changes size" (seed: u32) {

@@ -173,7 +173,7 @@ test "a dancer still changes in a hurry if that fills a gap" {
   company.piece("large", 70, 80)
   (ana, bea, cata) =
     (company.dancer("Ana", 62), company.dancer("Bea", 70), company.dancer("Cata", 78))
-  for dancer in [ana, bea, bea, cata] { company.titled("Solo", [dancer], pause: 15) }
+  for dancer in [ana, bea, bea, cata] { company.titled("Solo", [dancer], length: 200, pause: 15) }
   expect tags(company) == "small large small large"
 }
 

@@ -92,7 +92,7 @@ fn bea_in_between() -> Company {
   (ana, bea) = (company.dancer("Ana", 66), company.dancer("Bea", 66))
   company.titled("La Negra", [ana], pause: 10)
   company.costume = veracruz
-  company.titled("La Bamba", [bea], pause: 50)
+  company.titled("La Bamba", [bea], length: 200, pause: 50)
   company.costume = jalisco
   company.titled("Jarabe", [bea])
   company
@@ -143,7 +143,7 @@ test "a dancer keeps her skirt on, unless she has the time to change into one sh
   company.piece("F-2", 68, 76)
   bea = company.dancer("Bea", 70, wore: [hers])
   company.titled("Solo", [company.dancer("Ana", 66)], pause: 15)
-  company.titled("La Negra", [bea], pause: pause)
+  company.titled("La Negra", [bea], length: 200, pause: pause)
   company.titled("Jarabe", [bea])
 
   tab = open(company, "/?tab=racks")

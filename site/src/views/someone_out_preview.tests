@@ -191,7 +191,8 @@ test "the preview has the Handovers notices that are added, and not those that w
   [ana, bea, cata, eva, flor, gloria] = dancers else panic("there are six")
   lines = [("La Negra", [bea, cata], 0), ("La Bamba", [eva, flor], 2), ("Jarabe", [ana, flor], 0)]
   for (title, cast, first) in lines {
-    dance = company.titled(title, if title == "Jarabe" { cast + [gloria] } else { cast })
+    dance =
+      company.titled(title, if title == "Jarabe" { cast + [gloria] } else { cast }, length: 200)
     for at, dancer in cast { company.pin(dance, dancer, skirts[first + at]) }
   }
 
