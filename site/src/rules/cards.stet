@@ -1,7 +1,7 @@
 // All that a rack card says, and nothing else, so that two cards read alike just when they're
 // equal.
 import time
-import ./gaps { Obstacle }
+import ./gaps { Flaw }
 import ./racks { Entrance, Rack }
 import ./report { Report }
 import ./wardrobe { DancerId, Dye, Kind, Piece }
@@ -15,7 +15,7 @@ pub data Receiver { name: Text, title: Text }
 pub data Item {
   key kind: Kind,
   label: Label?,
-  flaws: List<Obstacle>,
+  flaws: List<Flaw>,
   giver: Text?,
   receiver: Receiver?,
 }

@@ -5,25 +5,26 @@ import ./plan { Plan }
 import ./promises { takes_in }
 import ./wardrobe { Piece, PieceId }
 
+// What's wrong with a piece itself for a need, whoever else wants it.
+pub type Flaw = in_repair | misfit(Misfit) | other_costume
+
 // Why a piece can't be given for a need. `other` is the place in the plan of the need in the way.
 pub type Obstacle =
   | too_quick(other: Size, seconds: Int, needed: Int)
   | other_set(other: Size)
   | on_stage(other: Size)
-  | in_repair
-  | misfit(Misfit)
-  | other_costume
+  | flaw(Flaw)
 
 // The higher this is, the less hope there is of getting past the obstacle.
 fn Obstacle.weight(self) -> (Int, Int) {
   match self {
     :too_quick(_, seconds, needed) => (1, needed - seconds)
-    :in_repair => (2, 0)
-    :misfit(:unmeasured(_)) => (3, 0)
+    :flaw(:in_repair) => (2, 0)
+    :flaw(:misfit(:unmeasured(_))) => (3, 0)
     :on_stage(_) => (4, 0)
     :other_set(_) => (5, 0)
-    :misfit(:off(_, excess)) => (6, excess.abs())
-    :other_costume => (7, 0)
+    :flaw(:misfit(:off(_, excess))) => (6, excess.abs())
+    :flaw(:other_costume) => (7, 0)
   }
 }
 
@@ -31,28 +32,28 @@ fn Obstacle.weight(self) -> (Int, Int) {
 pub fn Obstacle.rival(self) -> Size? {
   match self {
     :too_quick(other, _, _) | :other_set(other) | :on_stage(other) => other
-    :in_repair | :misfit(_) | :other_costume => none
+    :flaw(_) => none
   }
 }
 
-// What's wrong with a piece itself for a need, whoever else wants it, with the worst first.
-pub fn flaws(need: Need, piece: Piece) -> List<Obstacle> {
+// The worst comes first.
+pub fn flaws(need: Need, piece: Piece) -> List<Flaw> {
   claim result.is_empty() == need.accepts(piece)
   claim result.has(:in_repair) == piece.is_in_repair
   claim result.has(:other_costume) != is_for(piece, need.slot)
   claim result.any(it => it is :misfit(_)) != takes_in(piece.ranges, need.body)
 
-  var found = fit.misfits(piece.ranges, need.body).map(misfit => Obstacle.misfit(misfit))
+  var found = fit.misfits(piece.ranges, need.body).map(misfit => Flaw.misfit(misfit))
   if piece.is_in_repair { found.push(:in_repair) }
   if not is_for(piece, need.slot) { found.push(:other_costume) }
-  found.sort_with((a, b) => a.weight() > b.weight())
+  found.sort_with((a, b) => Obstacle.flaw(a).weight() > Obstacle.flaw(b).weight())
   found
 }
 
 // All that keeps a piece from the need at `at`, with the worst first.
 pub fn obstacles(plan: Plan, at: Size, id: PieceId) -> List<Obstacle> {
   need = plan.needs[at]
-  var found = flaws(need, plan.pieces[id])
+  var found = flaws(need, plan.pieces[id]).map(flaw => Obstacle.flaw(flaw))
   for other, rival in plan.needs {
     if not plan.blocks(other, at, id) { continue }
     if plan.given[other] != id or can_share(need, rival) {

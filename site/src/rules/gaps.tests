@@ -12,7 +12,7 @@ test "a gap names the piece that came closest" {
 
   company.piece("far too small", 50, 60)
   company.piece("too small", 60, 70)
-  expect reasons(company) == [[:misfit(:off(:waist, 2))]]
+  expect reasons(company) == [[:flaw(:misfit(:off(:waist, 2)))]]
 
   company.piece("right", 70, 80)
   company.dance([company.dancer("Bea", 72)])

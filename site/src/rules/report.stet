@@ -1,7 +1,7 @@
 // A show's plan, with all that the page reads from it.
 import time
 import ./alterations { suggest }
-import ./gaps { Gap, Obstacle }
+import ./gaps { Flaw, Gap }
 import ./handovers { Handover, is_cue_sheet }
 import ./needs { can_share, is_faithful, must_match }
 import ./plan { Plan, are_at_odds }
@@ -159,7 +159,7 @@ pub fn Report.pin_in_the_way(self, at: Size, id: PieceId) -> Size? {
 }
 
 // What's wrong with the piece that's worn at `at`. The page never chooses one that has a flaw.
-pub fn Report.flaws_at(self, at: Size) -> List<Obstacle> {
+pub fn Report.flaws_at(self, at: Size) -> List<Flaw> {
   require at < @plan.needs.size
   claim result.is_empty()
     != (@plan.given[at] is some(id) and not suits(@register, @plan.needs[at].slot, id))

@@ -157,10 +157,11 @@ test "the reasons that are given for a gap are true" (seed: u32) {
             else panic("not in the way")
         )
         expect match obstacle {
-          :in_repair => piece.is_in_repair
-          :other_costume => not piece.costumes.has(slot.costume)
-          :misfit(:unmeasured(measure)) => piece.ranges.has(measure) and not body.has(measure)
-          :misfit(:off(measure, excess)) => body[measure] - excess
+          :flaw(:in_repair) => piece.is_in_repair
+          :flaw(:other_costume) => not piece.costumes.has(slot.costume)
+          :flaw(:misfit(:unmeasured(measure))) =>
+            piece.ranges.has(measure) and not body.has(measure)
+          :flaw(:misfit(:off(measure, excess))) => body[measure] - excess
             == if excess > 0 { piece.ranges[measure].high } else { piece.ranges[measure].low }
           :on_stage(_) => rival?.piece == nearest.id and rival?.position == position
           :other_set(_) => rival?.piece != nearest.id and rival?.position == position

@@ -1,5 +1,5 @@
 // Two dancers' trade of outfits: where it applies, the pins that follow, and what would stop it.
-import ./gaps { Obstacle }
+import ./gaps { Flaw }
 import ./handovers { Handover }
 import ./keeping
 import ./needs { Need, covers_dance, is_faithful, needs_of, time_between }
@@ -129,7 +129,7 @@ pub fn traded(before: Report, trade: Trade) -> Show {
 }
 
 // A piece that its new wearer can't be given.
-pub data Unsuitable { dancer: DancerId, piece: PieceId, flaws: List<Obstacle> }
+pub data Unsuitable { dancer: DancerId, piece: PieceId, flaws: List<Flaw> }
 
 // Dancers are `apart` if they share no dance in the costume.
 pub type Refusal = apart | held_back(List<Pin>) | unsuitable(List<Unsuitable>) | too_quick(Handover)

@@ -47,7 +47,7 @@ test "a piece that can't go to its new wearer is listed once, with each reason" 
   company.register.dancers[trade.other].body[:waist] = 73
   company.register.pieces[piece].is_in_repair = true
   company.register.pieces[piece].costumes = []
-  flaws: List<Obstacle> = [:other_costume, :misfit(:off(:waist, 1)), :in_repair]
+  flaws: List<Flaw> = [:other_costume, :misfit(:off(:waist, 1)), :in_repair]
   expect refusal_for(company.report(), trade)
     == :unsuitable([Unsuitable { dancer: trade.other, piece, flaws }])
 }

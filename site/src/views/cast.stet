@@ -67,7 +67,7 @@ view PieceButton(at: Size) {
     class="piece"
     class.open={piece is none}
     class.pinned={need.pin is not none}
-    aria-label="{words.dancer_at(at)}'s {words.kind_at(at)}: {piece?.tag else "none"}"
+    aria-label="{store.report.dancer_at(at)}'s {words.noun(need.slot.kind)}: {piece?.tag else "none"}"
     on.click={picker.open(need.slot)}
   >
     if piece is some(given) {
@@ -75,7 +75,7 @@ view PieceButton(at: Size) {
       <span>"{need.slot.kind.label} " <b>{given.tag}</b></span>
     } else {
       <Icon name={icons.circle_dashed}/>
-      <span>"No {words.kind_at(at)}"</span>
+      <span>"No {words.noun(need.slot.kind)}"</span>
     }
     if store.report.familiar.has(at) { <Icon class="mark familiar" name={icons.history}/> }
     if store.report.handovers.any(it => it.to == at) {

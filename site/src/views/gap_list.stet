@@ -19,7 +19,11 @@ pub view Gaps() {
       }
       <ul class="list gaps" tabindex="-1">
         for gap in store.report.gaps {
-          <Problem at={gap.at} headline="has no {words.kind_at(gap.at)}" reason={reason_for(gap)}/>
+          <Problem
+            at={gap.at}
+            headline="has no {words.kind_at(store.report, gap.at)}"
+            reason={reason_for(gap)}
+          />
         }
       </ul>
       if not @doubtful.is_empty() {
@@ -30,7 +34,7 @@ pub view Gaps() {
             <Problem
               at={at}
               headline="wears {store.register.pieces[id].tag}"
-              reason={words.explain(at, store.report.flaws_at(at))}
+              reason={words.explain_flaws(store.report.dancer_at(at), store.report.flaws_at(at))}
             />
           }
         </ul>
@@ -44,13 +48,13 @@ view Problem(at: Size, headline: Str, reason: Str) {
   <li>
     <div>
       <span class="headline">
-        <strong>{words.dancer_at(at)}</strong>" {headline} in {words.dance_at(at)}"
+        <strong>{store.report.dancer_at(at)}</strong>" {headline} in {store.report.dance_at(at)}"
       </span>
       <small>{reason}</small>
     </div>
     <button
       class="small"
-      aria-label="Choose {words.dancer_at(at)}'s {words.kind_at(at)} in {words.dance_at(at)}"
+      aria-label="Choose {words.place_at(store.report, at)}"
       on.click={picker.open(store.report.plan.needs[at].slot)}
     >
       "Choose"
@@ -59,9 +63,10 @@ view Problem(at: Size, headline: Str, reason: Str) {
 }
 
 fn reason_for(gap: Gap) -> Text {
-  nearest = gap.nearest else return "The wardrobe has no {words.kind_at(gap.at)} for this costume."
+  nearest = gap.nearest
+    else return "The wardrobe has no {words.kind_at(store.report, gap.at)} for this costume."
   tag = store.register.pieces[nearest.id].tag
-  why = words.explain(gap.at, nearest.obstacles)
+  why = words.explain(store.report, gap.at, nearest.obstacles)
   if store.report.plan.needs[gap.at].pin is none { return "The closest is {tag}. {why}" }
 
   "Your pin of {tag} is kept, but it clashes with another pin. {why}"

@@ -125,11 +125,11 @@ fn row_for(cue: Cue) -> Row {
   handover = cue.handover
   Row {
     id: handover.to,
-    piece: "{store.register.pieces[handover.piece].tag} {words.kind_at(handover.to)}",
-    from: words.dancer_at(handover.from),
-    after: words.dance_at(handover.from),
-    to: words.dancer_at(handover.to),
-    before: words.dance_at(handover.to),
+    piece: "{store.register.pieces[handover.piece].tag} {words.kind_at(store.report, handover.to)}",
+    from: store.report.dancer_at(handover.from),
+    after: store.report.dance_at(handover.from),
+    to: store.report.dancer_at(handover.to),
+    before: store.report.dance_at(handover.to),
     seconds: handover.seconds,
     spare: cue.spare,
   }

@@ -37,7 +37,7 @@ pub view Picker() {
 
   at = store.report.plan.needs.find_where(need => need.slot == @opened?.slot) else return
   need = store.report.plan.needs[at]
-  title = "{need.slot.kind.label} for {words.dancer_at(at)}"
+  title = "{need.slot.kind.label} for {store.report.dancer_at(at)}"
   sizes = Measure.all.filter_map(measure => "{measure.name} {try need.body.get(measure)}")
   candidates = gaps.candidates(store.report.plan, at)
 
@@ -45,11 +45,11 @@ pub view Picker() {
     <hgroup>
       <h2>{title}</h2>
       <p>
-        "{words.dance_at(at)} · {if sizes.is_empty() { "not measured yet" } else { sizes.join(", ") }}"
+        "{store.report.dance_at(at)} · {if sizes.is_empty() { "not measured yet" } else { sizes.join(", ") }}"
       </p>
     </hgroup>
     if candidates.is_empty() {
-      <p class="empty">"The wardrobe has no {words.kind_at(at)} for this costume."</p>
+      <p class="empty">"The wardrobe has no {words.noun(need.slot.kind)} for this costume."</p>
     } else {
       <p class="muted">"A pinned piece stays put, and everyone else is planned around it."</p>
     }
@@ -83,9 +83,9 @@ view Choice(at: Size, candidate: Candidate) {
         <span class="verdict success">"It fits, and nobody else needs it then."</span>
       } else {
         <span class="verdict warning">
-          {words.explain(at, candidate.obstacles)}
+          {words.explain(store.report, at, candidate.obstacles)}
           if in_the_way is some(other) {
-            " The pin for {words.dancer_at(other)}'s {words.kind_at(other)} in {words.dance_at(other)} is in the way."
+            " The pin for {words.place_at(store.report, other)} is in the way."
           }
         </span>
       }

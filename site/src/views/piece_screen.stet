@@ -35,7 +35,7 @@ const columns = [
 fn row_for(id: PieceId, piece: Piece) -> Row {
   var wearers = Set<Text>()
   for at, given in store.report.plan.given {
-    if given == id { wearers.add(words.dancer_at(at)) }
+    if given == id { wearers.add(store.report.dancer_at(at)) }
   }
 
   if piece.is_in_repair { wearers.add("In repair") }

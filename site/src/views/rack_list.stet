@@ -105,7 +105,7 @@ view ItemNotes(name: Str, item: Item) {
     if item.label is some(label) {
       <b>{label.tag}</b>" {words.look(label.dye, label.kind)}"
       if not item.flaws.is_empty() {
-        <strong class="danger flaws">"Check: {words.explain_for(name, item.flaws)}"</strong>
+        <strong class="danger flaws">"Check: {words.explain_flaws(name, item.flaws)}"</strong>
       }
     } else {
       <strong class="danger">"No {words.noun(item.kind)}"</strong>

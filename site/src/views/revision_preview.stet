@@ -101,7 +101,7 @@ fn filled_text(report: Report, at: Size) -> Text {
 
 fn doubt_text(report: Report, at: Size) -> Text {
   name = report.dancer_at(at)
-  reasons = words.explain_for(name, report.flaws_at(at))
+  reasons = words.explain_flaws(name, report.flaws_at(at))
   "{name} would wear {tag_at(report, at)} in {report.dance_at(at)}. {reasons}"
 }
 

@@ -22,7 +22,7 @@ pub fn held_back_texts(report: Report, pins: [Pin]) -> List<Text> {
 // Such as "blouse B-1 and no skirt".
 pub fn pieces_text(report: Report, outfit: Outfit) -> Text {
   words.listed(outfit.needs.map(at => {
-    kind = words.noun(report.plan.needs[at].slot.kind)
+    kind = words.kind_at(report, at)
     if report.piece_at(at) is some(piece) { "{kind} {piece.tag}" } else { "no {kind}" }
   }))
 }

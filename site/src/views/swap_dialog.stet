@@ -93,5 +93,5 @@ fn reasons_for(report: Report, refusal: Refusal) -> List<Text> {
 fn unsuitable_text(report: Report, it: Unsuitable) -> Text {
   (tag, name) = (report.register.pieces[it.piece].tag, report.register.dancers[it.dancer].name)
   verb = if it.flaws.any(flaw => flaw is :misfit(_)) { "doesn't fit" } else { "can't go to" }
-  "{tag} {verb} {name}. {words.explain_for(name, it.flaws)}"
+  "{tag} {verb} {name}. {words.explain_flaws(name, it.flaws)}"
 }

@@ -101,7 +101,7 @@ view TicketCard(ticket: Ticket) {
     }
     <ul class="fills muted">
       for at in alteration.fills {
-        <li>"Fills {words.dancer_at(at)}'s {words.kind_at(at)} in {words.dance_at(at)}"</li>
+        <li>"Fills {words.place_at(store.report, at)}"</li>
       }
     </ul>
     <Warnings ticket={ticket}/>
@@ -115,7 +115,7 @@ view Warnings(ticket: Ticket) {
     <ul class="warnings">
       for at in ticket.opens {
         <li>
-          "Done before the tickets above it, this leaves {words.dancer_at(at)} with no {words.kind_at(at)} in {words.dance_at(at)}."
+          "Done before the tickets above it, this leaves {store.report.dancer_at(at)} with no {words.kind_at(store.report, at)} in {store.report.dance_at(at)}."
         </li>
       }
       for pin in ticket.spoils key pin {

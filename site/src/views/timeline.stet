@@ -66,9 +66,9 @@ view Turn(at: Size, is_missed: Bool) {
     class.missed={is_missed}
     style.left="{percent(need.start)}%"
     style.width="{percent(need.end - need.start)}%"
-    data-tip="{words.dancer_at(at)}, {words.dance_at(at)}{if is_missed { ": too quick" } else { "" }}"
+    data-tip="{store.report.dancer_at(at)}, {store.report.dance_at(at)}{if is_missed { ": too quick" } else { "" }}"
   >
-    {words.dancer_at(at).cut(' ').0}
+    {store.report.dancer_at(at).cut(' ').0}
   </span>
 }
 

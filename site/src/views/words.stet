@@ -1,21 +1,22 @@
-// Puts the open show's plan into words. Each `at` is a need's place in that plan.
+// Puts pieces and plans into words. Whatever speaks of a plan is given that plan's report, which
+// may be the open show's or a preview's. Each `at` is a need's place in that plan.
 import unicode
 import ../clock
 import ../rules/fit { Measure, Ranges, Span }
-import ../rules/gaps { Obstacle }
+import ../rules/gaps { Flaw, Obstacle }
 import ../rules/handovers { Handover }
 import ../rules/report { Report }
 import ../rules/rushes { Rush }
 import ../rules/wardrobe { Dye, Kind, Piece }
-import ../store
-
-pub fn dancer_at(at: Size) -> Text { store.report.dancer_at(at) }
-
-pub fn dance_at(at: Size) -> Text { store.report.dance_at(at) }
-
-pub fn kind_at(at: Size) -> Text { noun(store.report.plan.needs[at].slot.kind) }
 
 pub fn noun(kind: Kind) -> Text { unicode.lower(kind.label) }
+
+pub fn kind_at(report: Report, at: Size) -> Text { noun(report.plan.needs[at].slot.kind) }
+
+// Such as "Ana's skirt in La Negra".
+pub fn place_at(report: Report, at: Size) -> Text {
+  "{report.dancer_at(at)}'s {kind_at(report, at)} in {report.dance_at(at)}"
+}
 
 // Such as "Pink skirt".
 pub fn look(dye: Dye, kind: Kind) -> Text { "{dye.label} {noun(kind)}" }
@@ -38,30 +39,48 @@ pub fn listed(items: [Text]) -> Text {
 }
 
 // Says what keeps a piece from the need at `at`, as whole sentences.
-pub fn explain(at: Size, obstacles: [Obstacle]) -> Text { explain_for(dancer_at(at), obstacles) }
-
-// A piece's own flaws name no place in a plan, so this serves for any plan's.
-pub fn explain_for(name: Str, obstacles: [Obstacle]) -> Text {
-  var sizes = List<Text>(), sentences = List<Text>()
+pub fn explain(report: Report, at: Size, obstacles: [Obstacle]) -> Text {
+  var reasons = Reasons { name: report.dancer_at(at) }
   for obstacle in obstacles {
     match obstacle {
-      :misfit(:off(measure, excess)) => sizes.push(misfit_text(measure, excess))
-      :misfit(:unmeasured(measure)) => sentences.push("{name} has no {measure.name} measurement.")
-      :in_repair => sentences.push("It's in repair.")
-      :other_costume => sentences.push("It's no longer in the costume.")
-      :on_stage(other) => sentences.push("{dancer_at(other)} has it in this dance.")
-      :too_quick(other, seconds, needed) => sentences.push(
-        "{dancer_at(other)} has it in {dance_at(other)}, which leaves {clock.write(seconds)} for a handover that takes {clock.write(needed)}."
+      :flaw(flaw) => reasons.add(flaw)
+      :on_stage(other) => reasons.sentences.push("{report.dancer_at(other)} has it in this dance.")
+      :too_quick(other, seconds, needed) => reasons.sentences.push(
+        "{report.dancer_at(other)} has it in {report.dance_at(other)}, which leaves {clock.write(seconds)} for a handover that takes {clock.write(needed)}."
       )
       // A whole line can be in another set, and saying so once is enough.
       :other_set(other) => if obstacles.first_where(it => it is :other_set(_)) == obstacle {
-        sentences.push("It doesn't match {store.report.piece_at(other)?.tag else "the rest"}.")
+        reasons.sentences.push("It doesn't match {report.piece_at(other)?.tag else "the rest"}.")
       }
     }
   }
 
-  if not sizes.is_empty() { sentences.insert(0, "It's {listed(sizes)}.") }
-  sentences.join(" ")
+  reasons.joined()
+}
+
+// Says what's wrong with a piece for the dancer of this name, which takes no plan.
+pub fn explain_flaws(name: Str, flaws: [Flaw]) -> Text {
+  var reasons = Reasons { name }
+  for flaw in flaws { reasons.add(flaw) }
+  reasons.joined()
+}
+
+// Why a dancer can't have a piece. All its wrong sizes share one sentence, which comes first.
+data Reasons { name: Text, sizes: List<Text> = [], sentences: List<Text> = [] }
+
+fn Reasons.add(edit self, flaw: Flaw) {
+  match flaw {
+    :misfit(:off(measure, excess)) => @sizes.push(misfit_text(measure, excess))
+    :misfit(:unmeasured(measure)) => @sentences.push("{@name} has no {measure.name} measurement.")
+    :in_repair => @sentences.push("It's in repair.")
+    :other_costume => @sentences.push("It's no longer in the costume.")
+  }
+}
+
+fn Reasons.joined(self) -> Text {
+  var all = @sentences
+  if not @sizes.is_empty() { all.insert(0, "It's {listed(@sizes)}.") }
+  all.join(" ")
 }
 
 table misfit_text(measure: Measure, excess: Int) -> Text {
@@ -71,14 +90,14 @@ table misfit_text(measure: Measure, excess: Int) -> Text {
   _       | _   => "{-excess} cm too loose at the {measure.name}"
 }
 
-// What Handovers says of a problem. These take their report, since a preview has them too.
+// What Handovers or a preview says of a problem.
 pub data Notice { headline: Text, detail: Text }
 
 pub fn too_quick_notice(report: Report, handover: Handover) -> Notice {
   Handover { from, to, seconds, needed, .. } = handover
   tag = report.register.pieces[handover.piece].tag
   loss = handover.makes_way_for.map(gap => {
-    " That leaves {report.dancer_at(gap)} with no {noun(report.plan.needs[gap].slot.kind)}."
+    " That leaves {report.dancer_at(gap)} with no {kind_at(report, gap)}."
   })
 
   Notice {
