@@ -6,7 +6,7 @@ import ../rules/show { Dance }
 import ../rules/trade { Trade, partners_in }
 import ../store
 import ./picker
-import ./stand_in_list { by_name }
+import ./sorting { dancers_by_name }
 import ./swatch { Swatch }
 import ./words
 
@@ -37,7 +37,7 @@ pub view Cast(dance: Dance, outfits: [Outfit], on.swap: Trade) {
 }
 
 view SwapMenu(dance: Dance, outfit: Outfit, on.swap: Trade) {
-  live partners = by_name(partners_in(dance, outfit.dancer))
+  live partners = dancers_by_name(store.register, partners_in(dance, outfit.dancer))
 
   <menus.Menu
     class="ghost small"

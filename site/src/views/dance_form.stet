@@ -7,6 +7,7 @@ import ../rules/show { Dance, DanceId, Length }
 import ../rules/wardrobe { CostumeId, DancerId }
 import ../store
 import ./editor { Editor, Named, Several }
+import ./sorting { by_name }
 
 // The dancers who wear one costume.
 data Line { key costume: CostumeId, dancers: List<DancerId> }
@@ -94,9 +95,10 @@ pub view DanceForm(dance: Dance?, on.saved: DanceId, on.close) {
 }
 
 view CastFields(edit lines: List<Line>) {
-  live dancers = editor.by_name(store.register.dancers.map((id, it) => Named { id, name: it.name }))
+  live dancers =
+    by_name(store.register.dancers.map((id, it) => Named { id, name: it.name }), it => it.name)
   live costumes =
-    editor.by_name(store.register.costumes.map((id, it) => Named { id, name: it.name }))
+    by_name(store.register.costumes.map((id, it) => Named { id, name: it.name }), it => it.name)
 
   // Someone who is in one line isn't offered for another.
   fn free_for(line: Line) -> List<Named<DancerId>> {

@@ -6,6 +6,7 @@ import ../rules/register { is_same_name }
 import ../rules/wardrobe { Dancer, DancerId }
 import ../store
 import ./editor { Editor, Named, Several }
+import ./sorting { by_name }
 import ./words
 
 fn starting_point(id: DancerId?) -> Dancer {
@@ -18,9 +19,12 @@ pub view DancerForm(id: DancerId?, on.close) {
   var dancer = starting_point(id)
   var sizes: List<Centimeters?> = Measure.all.map(measure => starting_point(id).body.get(measure))
   var problem: Text? = none
-  live pieces = editor.by_name(store.register.pieces.map((piece_id, it) => {
-    Named { id: piece_id, name: "{it.tag} {words.noun(it.kind)}" }
-  }))
+  live pieces = by_name(
+    store.register.pieces.map((piece_id, it) => {
+      Named { id: piece_id, name: "{it.tag} {words.noun(it.kind)}" }
+    }),
+    it => it.name,
+  )
 
   fn refuse(message: Str) { @problem = message }
 

@@ -1,6 +1,5 @@
 // The parts that every form for a record shares.
 import icons { Icon }
-import locale
 import router
 import text_search
 import widgets/combobox
@@ -62,11 +61,6 @@ fn may_save_over() -> Bool {
 }
 
 pub data Named<K> { key id: K, name: Text }
-
-pub fn by_name<K: Copy + Owned>(take all: List<Named<K>>) -> List<Named<K>> {
-  locale.sort_by(edit all, it => it.name)
-  all
-}
 
 // Picks several records by typing their names.
 pub view Several<K: Equal + Copy + Owned>(

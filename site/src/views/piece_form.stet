@@ -8,6 +8,7 @@ import ../rules/register { is_same_name }
 import ../rules/wardrobe { Dye, Kind, Piece, PieceId }
 import ../store
 import ./editor { Editor, Named, Several }
+import ./sorting { by_name }
 
 // A range as it stands in the form, where either end may be blank.
 data Ends { low: Centimeters?, high: Centimeters? }
@@ -35,10 +36,10 @@ pub view PieceForm(id: PieceId?, start: Piece, on.close) {
   var ends =
     Measure.all.map(it => Ends { low: start.ranges.get(it)?.low, high: start.ranges.get(it)?.high })
   var problem: Text? = none
-  live costumes = editor.by_name(store.register.costumes.map((it, costume) => Named {
-    id: it,
-    name: costume.name,
-  }))
+  live costumes = by_name(
+    store.register.costumes.map((it, costume) => Named { id: it, name: costume.name }),
+    it => it.name,
+  )
 
   fn refuse(message: Str) { @problem = message }
 

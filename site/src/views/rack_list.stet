@@ -7,6 +7,7 @@ import ../rules/preview { Rehanging }
 import ../store
 import ./figure { Figure, Layer }
 import ./revision_words
+import ./sorting { by_name }
 import ./swatch { Swatch }
 import ./words
 
@@ -14,11 +15,6 @@ import ./words
 var rehanging: Rehanging? = none
 
 pub fn show_only(changes: Rehanging) { @rehanging = changes }
-
-fn by_name(take all: List<Card>) -> List<Card> {
-  locale.sort_by(edit all, card => card.name)
-  all
-}
 
 pub view Racks() {
   live all = cards.cards_in(store.report)
@@ -61,7 +57,7 @@ view Changes(changes: Rehanging) {
 
 view Cards(shown: [Card]) {
   <div class="racks">
-    for card in by_name(shown) { <RackCard card={card}/> }
+    for card in by_name(shown, it => it.name) { <RackCard card={card}/> }
   </div>
 }
 

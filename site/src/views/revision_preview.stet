@@ -1,11 +1,11 @@
 // The last step of a cover or a swap, in which the keeper reads all that would change and confirms.
-import locale
 import widgets/toasts
 import ../rules/cards { Card }
 import ../rules/preview as previews { Preview, Rehanging }
 import ../rules/report { Report }
 import ../store
 import ./revision_words
+import ./sorting { by_name }
 import ./words
 
 // `dances` has a line for each dance that's changed, which go under `title`. `promise` says what
@@ -112,8 +112,4 @@ fn notices_in(preview: Preview) -> List<Text> {
   notices.map(it => "{it.headline} {it.detail}")
 }
 
-fn names_on(cards: [Card]) -> List<Text> {
-  var names = cards.map(card => card.name)
-  locale.sort_by(edit names, name => name)
-  names
-}
+fn names_on(cards: [Card]) -> List<Text> { by_name(cards.map(card => card.name), name => name) }

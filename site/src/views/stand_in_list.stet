@@ -1,5 +1,4 @@
 // The choices for one of the absent dancer's dances.
-import locale
 import widgets/toasts
 import ../rules/absence as absences { Absence, Choice }
 import ../rules/report { Report }
@@ -10,14 +9,10 @@ import ../store
 import ./background
 import ./cover_words
 import ./revision_words
+import ./sorting { dancers_by_name }
 
 // Stand-ins are only shown beside the plan and the other choices that they were ranked for.
 data Ranking { report: Report, others: Absence, stand_ins: List<StandIn> }
-
-pub fn by_name(take dancers: List<DancerId>) -> List<DancerId> {
-  locale.sort_by(edit dancers, id => store.register.dancers[id].name)
-  dancers
-}
 
 pub view StandIns(absence: Absence, dance: Dance, on.choose: Absence) {
   var ranking: Ranking? = none
@@ -31,7 +26,7 @@ pub view StandIns(absence: Absence, dance: Dance, on.choose: Absence) {
     restart on store.report, @others
 
     (report, chosen, wanted) = (copy store.report, copy @others, copy dance)
-    dancers = by_name(report.register.dancers.keys())
+    dancers = dancers_by_name(report.register, report.register.dancers.keys())
     stand_ins = await background.run(() => stand_ins_for(report, chosen, wanted, dancers))
     @ranking = Ranking { report, others: chosen, stand_ins }
   }

@@ -1,8 +1,8 @@
 // Names are in a dictionary's order wherever they're listed, whatever their accents and capitals.
 import test_tabs { css }
-import ./covering { put_out }
-import ./rules/company { Company }
-import ./visit { ask_to_swap, part }
+import ../covering { put_out }
+import ../rules/company { Company }
+import ../visit { ask_to_swap, part }
 
 with test_tabs
 
