@@ -19,7 +19,7 @@ test "the gala has the problems that it's meant to show" {
       "6: Renata Plascencia, skirt",
       "6: Renata Plascencia, rebozo",
     ]
-  expect found.too_quick.map(it => it.spare()) == [-15]
+  expect found.too_quick.map(it => it.lack()) == [15]
   expect alterations.suggest(register, gala, found.plan, today)
       .map(ticket => ticket.pieces.map(it => it.after.tag))
     == [["JF-6"], ["MF-3"]]

@@ -1,6 +1,6 @@
 // What a cover or a swap would change. Each Size here is a place in the plan afterwards.
 import ./cards { Card, cards_in }
-import ./handovers { Handover }
+import ./missed_handovers { MissedHandover }
 import ./plan { Plan }
 import ./racks { QuickChange, quick_changes, wears_first }
 import ./register { Register }
@@ -31,7 +31,7 @@ pub type Preview {
   // These have only what's added.
   pub readonly quick_changes: List<QuickChange>,
   pub readonly doubtful_pins: List<Size>,
-  pub readonly too_quick: List<Handover>,
+  pub readonly too_quick: List<MissedHandover>,
   pub readonly rushes: List<Rush>,
   pub readonly rehanging: Rehanging,
 }
@@ -63,7 +63,7 @@ pub fn preview_of(revision: Revision) -> Preview {
 }
 
 // A notice is known by its slots, since its places in the plan move when a cast changes.
-fn miss_in(report: Report, handover: Handover) -> (PieceId, Slot, Slot, Slot?) {
+fn miss_in(report: Report, handover: MissedHandover) -> (PieceId, Slot, Slot, Slot?) {
   needs = report.plan.needs
   gap = handover.makes_way_for.map(at => needs[at].slot)
   (handover.piece, needs[handover.from].slot, needs[handover.to].slot, gap)

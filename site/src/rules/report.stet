@@ -3,6 +3,7 @@ import time
 import ./alterations { suggest }
 import ./gaps { Flaw, Gap }
 import ./handovers { Handover, is_cue_sheet }
+import ./missed_handovers { MissedHandover }
 import ./needs { can_share, is_faithful, must_match }
 import ./plan { Plan, are_at_odds }
 import ./planner
@@ -24,7 +25,7 @@ pub type Report {
   pub readonly handovers: List<Handover>,
   pub readonly cues: List<Cue>,
   pub readonly rushes: List<Rush>,
-  pub readonly too_quick: List<Handover>,
+  pub readonly too_quick: List<MissedHandover>,
   // The places in the plan where a dancer has a piece that they wore in an earlier show.
   pub readonly familiar: Set<Size>,
 }
@@ -75,7 +76,7 @@ pub fn report_on(register: Register, show: Show) -> Report {
     outfits,
     handovers: made,
     cues,
-    too_quick: handovers.too_quick(plan, open, register.dancers),
+    too_quick: missed_handovers.too_quick(plan, open, register.dancers),
     gaps: open,
     familiar,
     plan,

@@ -25,7 +25,7 @@ test "dancers who go by their rack lists and the cue sheet have each piece in ti
         expect holders[cue.piece] == (needs[cue.from].slot.dancer, some(needs[cue.from].position))
         expect cue.seconds == seconds_between(company, needs[cue.from].position, position)
         expect cue.needed == seconds_for(company, company.register.pieces[cue.piece].kind)
-        expect cue.spare() == cue.seconds - cue.needed and cue.spare() >= 0
+        expect cue.seconds >= cue.needed
         holders[cue.piece] = (needs[cue.to].slot.dancer, none)
       }
 
@@ -89,7 +89,7 @@ test "a flagged handover is too quick, is flagged once, and a longer pause makes
       expect flag.seconds < flag.needed and flag.needed == seconds_for(company, to.slot.kind)
 
       var later = copy company
-      handovers.make_time(edit later.register.shows[later.show_id], to.slot.dance, -flag.spare())
+      handovers.make_time(edit later.register.shows[later.show_id], to.slot.dance, flag.lack())
       expect seconds_between(later, from.position, to.position) == flag.needed
     }
   }

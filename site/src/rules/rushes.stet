@@ -14,7 +14,8 @@ pub spec fn is_timed(show: Show, plan: Plan, handover: Handover) -> Bool {
     and handover.needed == time_to_change(show, to.slot.kind)
 }
 
-// A line of the cue sheet. `spare` is negative if the receiver lacks time.
+// A line of the cue sheet. `spare` is the time that its receiver has to spare, which is negative if
+// they lack time.
 pub data Cue { handover: Handover, spare: Int }
 
 // Whether the time to spare is what's left after the giver's exit and after each of the receiver's,

@@ -1,7 +1,7 @@
 // Two dancers' trade of outfits: where it applies, the pins that follow, and what would stop it.
 import ./gaps { Flaw }
-import ./handovers { Handover }
 import ./keeping
+import ./missed_handovers { MissedHandover }
 import ./needs { Need, covers_dance, is_faithful, needs_of, time_between }
 import ./pins { Pin, held_back }
 import ./plan { are_at_odds }
@@ -132,7 +132,11 @@ pub fn traded(before: Report, trade: Trade) -> Show {
 pub data Unsuitable { dancer: DancerId, piece: PieceId, flaws: List<Flaw> }
 
 // Dancers are `apart` if they share no dance in the costume.
-pub type Refusal = apart | held_back(List<Pin>) | unsuitable(List<Unsuitable>) | too_quick(Handover)
+pub type Refusal =
+  | apart
+  | held_back(List<Pin>)
+  | unsuitable(List<Unsuitable>)
+  | too_quick(MissedHandover)
 
 // Whether each traded piece suits its new wearer, and breaks no rule beside any other pin.
 spec fn is_wearable(before: Report, trade: Trade, wanted: [Need]) -> Bool {
@@ -206,7 +210,7 @@ fn unsuitable_among(before: Report, trade: Trade, wanted: [Need]) -> List<Unsuit
 }
 
 // Outfits are traded whole, so their sets still match, and only time can set two pins at odds.
-fn late_among(before: Report, trade: Trade, wanted: [Need]) -> Handover? {
+fn late_among(before: Report, trade: Trade, wanted: [Need]) -> MissedHandover? {
   claim (result is none) == every at, need in wanted {
     every other, rival in wanted {
       if other != at
@@ -226,7 +230,7 @@ fn late_among(before: Report, trade: Trade, wanted: [Need]) -> Handover? {
       if other != at
           and rival.pin is some(it)
           and are_at_odds(before.register.pieces, need, piece, rival, it) {
-        return Handover {
+        return MissedHandover {
           piece,
           from: min(at, other),
           to: max(at, other),

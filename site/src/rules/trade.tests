@@ -73,7 +73,7 @@ test "a piece that one of them keeps on for another dance needs the changing tim
 
   piece = company.register.pieces.keys()[0]
   (from, to) = (0, if is_alone_first { 1 } else { 2 })
-  late = Refusal.too_quick(Handover { piece, from, to, seconds: 179, needed: 180 })
+  late = Refusal.too_quick(MissedHandover { piece, from, to, seconds: 179, needed: 180 })
   expect refusal_for(company.report(), trade) == if pause == 179 { some(late) } else { none }
 }
 

@@ -4,7 +4,8 @@ import icons { Icon }
 import extra/data_table
 import widgets/toasts
 import ../clock
-import ../rules/handovers { Handover }
+import ../rules/handovers
+import ../rules/missed_handovers { MissedHandover }
 import ../rules/rushes { Cue, Rush }
 import ../rules/show { Seconds }
 import ../store
@@ -60,10 +61,10 @@ view TimeField(label: Str, seconds: Seconds, on.change: Seconds) {
   <label>{label} <input size="6" value={clock.write(seconds)} on.change={enter(value)}/></label>
 }
 
-view TooQuick(handover: Handover) {
+view TooQuick(handover: MissedHandover) {
   tag = store.register.pieces[handover.piece].tag
   notice = words.too_quick_notice(store.report, handover)
-  missing = -handover.spare()
+  missing = handover.lack()
   due_in = store.report.plan.needs[handover.to].slot.dance
 
   <div class="alert danger too-quick">

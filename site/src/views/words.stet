@@ -4,7 +4,7 @@ import unicode
 import ../clock
 import ../rules/fit { Measure, Ranges, Span }
 import ../rules/gaps { Flaw, Obstacle }
-import ../rules/handovers { Handover }
+import ../rules/missed_handovers { MissedHandover }
 import ../rules/report { Report }
 import ../rules/rushes { Rush }
 import ../rules/wardrobe { Dye, Kind, Piece }
@@ -93,8 +93,8 @@ table misfit_text(measure: Measure, excess: Int) -> Text {
 // What Handovers or a preview says of a problem.
 pub data Notice { headline: Text, detail: Text }
 
-pub fn too_quick_notice(report: Report, handover: Handover) -> Notice {
-  Handover { from, to, seconds, needed, .. } = handover
+pub fn too_quick_notice(report: Report, handover: MissedHandover) -> Notice {
+  MissedHandover { from, to, seconds, needed, .. } = handover
   tag = report.register.pieces[handover.piece].tag
   loss = handover.makes_way_for.map(gap => {
     " That leaves {report.dancer_at(gap)} with no {kind_at(report, gap)}."
