@@ -61,8 +61,8 @@ pub fn change<R: Owned>(make_change: pure fn(edit Register) -> R) -> ignorable R
     earlier = copy it
     made = make_change(edit it)
     it.mend()
-    was_sound = backup.keep_if_sound(edit it, earlier)
-    (earlier, made, was_sound)
+    was_loadable = backup.keep_if_loadable(edit it, earlier)
+    (earlier, made, was_loadable)
   })
 
   if not is_kept {

@@ -24,32 +24,32 @@ pub fn read(text: Str) -> Register? {
 
   var register = try json.try_decode<Register>(text)
   register.mend()
-  if is_sound(register) { register } else { none }
+  if is_loadable(register) { register } else { none }
 }
 
 // Takes a change back if `read` would refuse the register after it, since saving that would lose
 // everything at the next reload.
-pub fn keep_if_sound(edit register: Register, before: Register) -> Bool {
-  claim result == is_sound(old register)
+pub fn keep_if_loadable(edit register: Register, before: Register) -> Bool {
+  claim result == is_loadable(old register)
   claim identical(register, if result { old register } else { before })
   claim if result { has_whole_casts(register) }
 
-  if is_sound(register) { return true }
+  if is_loadable(register) { return true }
   register = before
   false
 }
 
 // A new id mustn't land on an old record.
-fn is_sound(register: Register) -> Bool {
+fn is_loadable(register: Register) -> Bool {
   last = register.last_id
   0 <= last <= most_ids
     and register.dancers.all((id, _) => Int(id) <= last)
     and register.costumes.all((id, _) => Int(id) <= last)
     and register.pieces.all((id, _) => Int(id) <= last)
-    and register.shows.all((id, show) => Int(id) <= last and is_sound_show(register, show))
+    and register.shows.all((id, show) => Int(id) <= last and is_loadable_show(register, show))
 }
 
-fn is_sound_show(register: Register, show: Show) -> Bool {
+fn is_loadable_show(register: Register, show: Show) -> Bool {
   Set.of(show.dances.map(dance => dance.id)).size == show.dances.size
     and show.dances.all(dance => Int(dance.id) <= register.last_id)
     and show.dances.all(dance => dance.cast.all((dancer, costume) => {

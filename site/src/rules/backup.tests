@@ -57,7 +57,7 @@ test "a change with a loose end is only kept once it's mended, and a fair one is
   (ana, skirt) = (company.dancer("Ana", 66), company.piece("skirt", 60, 70))
   before = copy company.register
   company.pin(company.dance([ana]), ana, skirt)
-  expect keep_if_sound(edit company.register, before) and company.register != before
+  expect keep_if_loadable(edit company.register, before) and company.register != before
 
   var register = copy company.register
   unused = register.last_id + 1
@@ -77,8 +77,8 @@ test "a change with a loose end is only kept once it's mended, and a fair one is
 
   var mended = copy register
   mended.mend()
-  expect read(write(register)) == mended and keep_if_sound(edit mended, company.register)
-  expect not keep_if_sound(edit register, company.register) and register == company.register
+  expect read(write(register)) == mended and keep_if_loadable(edit mended, company.register)
+  expect not keep_if_loadable(edit register, company.register) and register == company.register
 }
 
 test "a backup from before recordings were kept apart still loads, with its history as oldest" {

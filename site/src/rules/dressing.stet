@@ -74,15 +74,15 @@ fn Fitting.wear(edit self, at: Size, piece: PieceId?) {
 
 // An open need, with the pieces that are free for it. `neighbors` are its dancer's places for the
 // same kind in their last dance and their next, where there's too little time to change.
-data Place { at: Size, pieces: List<PieceId>, neighbors: List<Size> }
+data Opening { at: Size, pieces: List<PieceId>, neighbors: List<Size> }
 
 fn Fitting.dress(edit self, open: [Size]) {
-  places = open.filter_map(at => {
+  openings = open.filter_map(at => {
     pieces = @free_for(at)
-    if pieces.is_empty() { none } else { Place { at, pieces, neighbors: @neighbors_of(at) } }
+    if pieces.is_empty() { none } else { Opening { at, pieces, neighbors: @neighbors_of(at) } }
   })
 
-  for knot in @knots_in(places) {
+  for knot in @knots_in(openings) {
     for step, piece in @best_for(knot) { @wear(knot[step].at, piece) }
   }
 }
@@ -125,27 +125,27 @@ fn Fitting.neighbors_of(self, at: Size) -> List<Size> {
   })
 }
 
-// Whether the choice for one place bears on the choice for the other.
-fn Fitting.are_tied(self, a: Place, b: Place) -> Bool {
+// Whether the choice for one opening bears on the choice for the other.
+fn Fitting.are_tied(self, a: Opening, b: Opening) -> Bool {
   a.neighbors.has(b.at)
     or must_match(@needs[a.at], @needs[b.at])
     or (not can_share(@needs[a.at], @needs[b.at]) and a.pieces.any(id => b.pieces.has(id)))
 }
 
-// Parts the places into groups that have no bearing on each other, each in the program's order.
-fn Fitting.knots_in(self, places: [Place]) -> List<List<Place>> {
-  var knot_of = List.filled_by(places.size, it => Size(it))
-  for later in 0..places.size {
+// Parts the openings into groups that have no bearing on each other, each in the program's order.
+fn Fitting.knots_in(self, openings: [Opening]) -> List<List<Opening>> {
+  var knot_of = List.filled_by(openings.size, it => Size(it))
+  for later in 0..openings.size {
     for earlier in 0..later {
       (kept, joined) = (copy knot_of[earlier], copy knot_of[later])
-      if kept != joined and @are_tied(places[earlier], places[later]) {
+      if kept != joined and @are_tied(openings[earlier], openings[later]) {
         knot_of = knot_of.map(it => if it == joined { kept } else { it })
       }
     }
   }
 
-  steps = List.filled_by(places.size, it => Size(it))
-  steps.group_by(it => knot_of[it]).map((_, knot) => knot.map(it => places[it]))
+  steps = List.filled_by(openings.size, it => Size(it))
+  steps.group_by(it => knot_of[it]).map((_, knot) => knot.map(it => openings[it]))
 }
 
 // A piece, or none for a gap. `ahead` is the least that the dancer's next dances would then cost,
@@ -157,10 +157,10 @@ fn hurry(one: PieceId?, other: PieceId?) -> Int {
 }
 
 // What a piece costs beside all that's worn so far.
-fn Fitting.cost_of(self, place: Place, id: PieceId) -> Int {
-  dancer = @needs[place.at].slot.dancer
-  var cost = place.neighbors.sum(it => hurry(id, @worn[it]))
-  if @inherited.get(place.at) != id { cost += cost_unless_inherited }
+fn Fitting.cost_of(self, opening: Opening, id: PieceId) -> Int {
+  dancer = @needs[opening.at].slot.dancer
+  var cost = opening.neighbors.sum(it => hurry(id, @worn[it]))
+  if @inherited.get(opening.at) != id { cost += cost_unless_inherited }
   if not @register.dancers[dancer].wore.has(id) { cost += cost_unless_worn_before }
 
   others = @wearers.get(id) else return cost + cost_of_another_piece
@@ -168,11 +168,11 @@ fn Fitting.cost_of(self, place: Place, id: PieceId) -> Int {
   cost + cost_of_another_piece + cost_of_sharing
 }
 
-fn Fitting.options_for(self, knot: [Place]) -> List<List<Option>> {
+fn Fitting.options_for(self, knot: [Opening]) -> List<List<Option>> {
   var options = List<List<Option>>.filled(knot.size, [])
-  for step, place in reverse knot {
-    next = knot.find_where(it => it.at > place.at and place.neighbors.has(it.at))
-    costs = place.pieces.map(id => (some(id), @cost_of(place, id))) + [(none, cost_of_gap)]
+  for step, opening in reverse knot {
+    next = knot.find_where(it => it.at > opening.at and opening.neighbors.has(it.at))
+    costs = opening.pieces.map(id => (some(id), @cost_of(opening, id))) + [(none, cost_of_gap)]
     options[step] = costs.map(((piece, cost)) => {
       after = next else return Option { piece, cost, ahead: 0 }
       ahead = options[after].map(it => hurry(piece, it.piece) + it.cost + it.ahead).min()
@@ -183,24 +183,24 @@ fn Fitting.options_for(self, knot: [Place]) -> List<List<Option>> {
   options
 }
 
-// One way to dress the first places of a knot. Its cost counts what's known to be ahead.
+// One way to dress the first openings of a knot. Its cost counts what's known to be ahead.
 data Way { options: List<Option> = [], cost: Int = 0 }
 
-// Goes through the places in order. Of the ways that leave the rest with the same choices, only the
-// cheapest has to go on.
-fn Fitting.best_for(self, knot: [Place]) -> List<PieceId?> {
+// Goes through the openings in order. Of the ways that leave the rest with the same choices, only
+// the cheapest has to go on.
+fn Fitting.best_for(self, knot: [Opening]) -> List<PieceId?> {
   options = @options_for(knot)
-  last_ties = knot.map(place => knot.find_last_where(it => @are_tied(place, it)))
+  last_ties = knot.map(opening => knot.find_last_where(it => @are_tied(opening, it)))
   var ways: List<Way> = [Way {}], pending = List<Size>()
-  for step, place in knot {
-    tied = pending.filter(it => @are_tied(knot[it], place))
-    previous = tied.first_where(it => place.neighbors.has(knot[it].at))
+  for step, opening in knot {
+    tied = pending.filter(it => @are_tied(knot[it], opening))
+    previous = tied.first_where(it => opening.neighbors.has(knot[it].at))
     pending = (pending + [step]).filter(it => last_ties[it] is some(last) and last > step)
 
     var cheapest = Map<List<PieceId?>, Way>()
     for way in ways {
       for option in options[step] {
-        if tied.any(it => @clashes(place.at, option.piece, knot[it].at, way.options[it].piece)) {
+        if tied.any(it => @clashes(opening.at, option.piece, knot[it].at, way.options[it].piece)) {
           continue
         }
 

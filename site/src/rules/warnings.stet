@@ -10,10 +10,10 @@ import ./wardrobe { DancerId, PieceId }
 import ./worklist { Alteration, with_sewn }
 
 // A dancer who's pinned to a piece in a show, in however many of its dances.
-pub data Pin { piece: PieceId, dancer: DancerId, show: ShowId }
+pub data PinnedDancer { piece: PieceId, dancer: DancerId, show: ShowId }
 
 // `opens` has the places in the plan that would lose their piece if this were the first to be done.
-pub data Ticket { alteration: Alteration, opens: List<Size>, spoils: Set<Pin> }
+pub data Ticket { alteration: Alteration, opens: List<Size>, spoils: Set<PinnedDancer> }
 
 // Whether these are just the places that have a piece now, and have none in the plan for `after`.
 spec fn opens_just(plan: Plan, after: Register, show: Show, opens: [Size]) -> Bool {
@@ -35,7 +35,7 @@ spec fn is_cast(register: Register, show: Show, slot: Slot) -> Bool {
 }
 
 // Whether sewing stops a piece fitting a cast dancer who's pinned to it in a show that isn't over.
-spec fn is_spoiled(before: Register, after: Register, today: time.Date, pin: Pin) -> Bool {
+spec fn is_spoiled(before: Register, after: Register, today: time.Date, pin: PinnedDancer) -> Bool {
   show = before.shows.get(pin.show) else return false
   dancer = before.dancers.get(pin.dancer) else return false
   piece = before.pieces.get(pin.piece) else return false
@@ -58,7 +58,7 @@ pub spec fn is_frank(
   ticket: Ticket,
 ) -> Bool {
   sewn = with_sewn(register, ticket.alteration.pieces)
-  opens_just(plan, sewn, show, ticket.opens) and every pin: Pin {
+  opens_just(plan, sewn, show, ticket.opens) and every pin: PinnedDancer {
     ticket.spoils.has(pin) == is_spoiled(register, sewn, today, pin)
   }
 }
@@ -96,19 +96,19 @@ fn opened_gaps(plan: Plan, after: Register, show: Show) -> List<Size> {
 }
 
 // The pins that sewing would spoil, where `after` is the register once it's done.
-pub fn spoiled_pins(before: Register, after: Register, today: time.Date) -> Set<Pin> {
-  claim every pin: Pin { result.has(pin) == is_spoiled(before, after, today, pin) }
+pub fn spoiled_pins(before: Register, after: Register, today: time.Date) -> Set<PinnedDancer> {
+  claim every pin: PinnedDancer { result.has(pin) == is_spoiled(before, after, today, pin) }
 
-  var found = Set<Pin>()
+  var found = Set<PinnedDancer>()
   for show_id, show in before.shows {
-    invariant every pin: Pin {
+    invariant every pin: PinnedDancer {
       found.has(pin) == (not _rest.has(pin.show) and is_spoiled(before, after, today, pin))
     }
 
     if show.date is some(day) and day < today { continue }
     spec earlier = found
     for slot, piece in show.pins {
-      invariant every pin: Pin {
+      invariant every pin: PinnedDancer {
         found.has(pin)
           == (earlier.has(pin)
             or (pin.show == show_id
@@ -122,7 +122,7 @@ pub fn spoiled_pins(before: Register, after: Register, today: time.Date) -> Set<
       }
 
       if stops_fitting(before, after, slot.dancer, piece) and applies(before, show, slot) {
-        found.add(Pin { piece, dancer: slot.dancer, show: show_id })
+        found.add(PinnedDancer { piece, dancer: slot.dancer, show: show_id })
       }
     }
   }

@@ -38,8 +38,8 @@ fn once_sewn(take company: Company, alteration: Alteration) -> Company {
 }
 
 // The pins of everyone who'll be on stage, today or later, in a piece that fits them.
-fn good_pins(company: Company) -> Set<Pin> {
-  var good = Set<Pin>()
+fn good_pins(company: Company) -> Set<PinnedDancer> {
+  var good = Set<PinnedDancer>()
   for show_id, show in company.register.shows {
     if (show.date else today) < today { continue }
     for position in 0..show.dances.size {
@@ -49,7 +49,9 @@ fn good_pins(company: Company) -> Set<Pin> {
         is_good = company.register.pieces[piece].ranges.all(
           (measure, span) => span.low <= (body.get(measure) else 0) <= span.high
         )
-        if is_good { good.add(Pin { piece, dancer: slot.dancer, show: show_id }) }
+        if is_good {
+          good.add(PinnedDancer { piece, dancer: slot.dancer, show: show_id })
+        }
       }
     }
   }
@@ -57,7 +59,7 @@ fn good_pins(company: Company) -> Set<Pin> {
   good
 }
 
-fn lost_pins(before: Company, after: Company) -> List<Pin> {
+fn lost_pins(before: Company, after: Company) -> List<PinnedDancer> {
   kept = good_pins(after)
   good_pins(before).map(pin => pin).filter(pin => not kept.has(pin))
 }

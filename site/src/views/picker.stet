@@ -10,16 +10,16 @@ import ./swatch { Swatch }
 import ./words
 
 // A copy of a show has the same slots, so a slot alone doesn't say where a pin goes.
-data Place { show_id: ShowId, slot: Slot }
+data SlotInShow { show_id: ShowId, slot: Slot }
 
-var opened: Place? = none
+var opened: SlotInShow? = none
 
 pub fn open(slot: Slot) {
-  @opened = store.show_id.map(show_id => Place { show_id, slot })
+  @opened = store.show_id.map(show_id => SlotInShow { show_id, slot })
 }
 
 fn set_pin(piece: PieceId?) {
-  Place { show_id, slot } = @opened.take() else return
+  SlotInShow { show_id, slot } = @opened.take() else return
   store.change(it => it.change_show(show_id, show => {
     if piece is some(id) { show.pins[slot] = id } else { show.unpin(slot) }
   }))
@@ -54,13 +54,13 @@ pub view Picker() {
       <p class="muted">"A pinned piece stays put, and everyone else is planned around it."</p>
     }
     <ul class="list">
-      for candidate in candidates { <Choice at={at} candidate={candidate}/> }
+      for candidate in candidates { <CandidateRow at={at} candidate={candidate}/> }
     </ul>
     <footer><button on.click={@opened = none}>"Close"</button></footer>
   </dialog.Dialog>
 }
 
-view Choice(at: Size, candidate: Candidate) {
+view CandidateRow(at: Size, candidate: Candidate) {
   plan = store.report.plan
   piece = plan.pieces[candidate.id]
 

@@ -81,7 +81,8 @@ fn is_cast(dancer: DancerId) -> Bool { store.show.dances.any(it => it.cast.has(d
 view Choices(absence: Absence?, on.change: Absence?, on.preview, on.close) {
   var refused: Absence? = none
   live held = held_back(store.report)
-  live cast = dancers_by_name(store.register, store.register.dancers.keys().filter(id => is_cast(id)))
+  live cast =
+    dancers_by_name(store.register, store.register.dancers.keys().filter(id => is_cast(id)))
 
   // Another tab may set a pin against a choice that was made. Any choice may then be the way out.
   live clash = absence.map(it => clash_in(store.report, it)) else none

@@ -43,7 +43,7 @@ pub view StandIns(absence: Absence, dance: Dance, on.choose: Absence) {
     if ranking.stand_ins.is_empty() { <p class="muted">"Everyone is in this dance already."</p> }
     <ul class="list stand-ins" aria-label="Who could step into {dance.title}">
       for it in ranking.stand_ins {
-        <Offer
+        <StandInRow
           stand_in={it}
           dance={dance.id}
           is_chosen={@choice == :substitute(it.dancer)}
@@ -58,7 +58,7 @@ pub view StandIns(absence: Absence, dance: Dance, on.choose: Absence) {
   }
 }
 
-view Offer(
+view StandInRow(
   stand_in: StandIn,
   dance: DanceId,
   is_chosen: Bool,
