@@ -137,5 +137,17 @@ pub fn swap_for(before: Report, show_id: ShowId, trade: Trade) -> Swap {
     }
   }
 
+  prove every at, need in before.plan.needs {
+    if before.plan.given[at] is some(id) {
+      wears(after.plan, trade.counterpart(register, before.show, need.slot), id)
+    }
+  }
+
+  prove every at, need in after.plan.needs {
+    if after.plan.given[at] is some(id) {
+      suits(register, need.slot, id) or show.pins.get(need.slot) == id
+    }
+  }
+
   Swap { trade, revision }
 }
