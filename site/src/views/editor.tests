@@ -121,3 +121,12 @@ test "the page asks before it's left with any form open, and not once that's clo
 
   expect tab.browser_messages() == ["Leave site?"]
 }
+
+test "Escape closes any form, and saves nothing" {
+  set_time_limit(120s)
+  tab = fill_in(each(Form.all))
+  tab.press("escape")
+  expect tab.count(css("dialog")) == 0 and tab.is_disabled("Undo")
+}
+
+test "a piece's kind can't be changed" { expect fill_in(:piece).is_disabled("Kind") }

@@ -72,6 +72,8 @@ test "the keeper is told when what was saved can't be read" {
   put_saved_text(tab, "damaged")
   tab.reload()
   expect tab.has_text(css(".notice"), "couldn't be read")
+  choose(tab, "This show", "Pin every piece")
+  expect tab.stored(:unsent, "wardrobe.unread") == "damaged"
 }
 
 // An earlier version of the page could save either of these.
