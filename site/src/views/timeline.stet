@@ -7,7 +7,8 @@ import ./swatch { Swatch }
 import ./words
 
 pub view Timeline() {
-  live shared = Set.of(store.report.too_quick.map(it => it.piece) + store.report.handovers.map(it => it.piece))
+  live shared =
+    Set.of(store.report.too_quick.map(it => it.piece) + store.report.handovers.map(it => it.piece))
 
   <small class="muted narrow-only">"Scroll sideways to follow the show."</small>
   <div class="timeline" tabindex="0" role="group" aria-label="Timeline of shared pieces">
